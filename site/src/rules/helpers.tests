@@ -1,0 +1,37 @@
+// Short ways to write jobs in tests. Days are counted from 1 January 2027, which is day 0.
+import ./days
+import ./span { Span }
+import ./works { Job }
+
+pub const day_zero = days.day_of(2027, 1, 1)
+
+pub fn span(from: Int, to: Int) -> Span { Span { from, to } }
+
+pub fn day_span(from: Int, to: Int) -> Span { span(day_zero + from, day_zero + to) }
+
+pub fn job(id: Int, from: Int, to: Int, depth: Int = 100, start: Int = 0, length: Int = 10) -> Job {
+  Job {
+    id,
+    title: "Job {id}",
+    applicant: "Applicant {id}",
+    utility: :water,
+    stretch: span(from, to),
+    depth,
+    work_days: length,
+    requested: day_zero + start,
+    leeway: 90,
+    pencilled: day_zero + start,
+  }
+}
+
+// Generated jobs are drawn from a small world, so that they often overlap and tie.
+pub type Small = Int where 0 <= it <= 12
+pub data Sketch { from: Small, metres: Small, depth: Small, week: Small, length: Small }
+
+pub fn jobs_from(sketches: [Sketch]) -> List<Job> {
+  List.filled_by(min(sketches.size, 8), i => {
+    it = sketches[i]
+    to = it.from + it.metres + 1
+    job(i + 1, it.from, to, depth: 50 + it.depth / 3, start: it.week * 7, length: it.length + 1)
+  })
+}

@@ -1,0 +1,102 @@
+// Merges the jobs on one street into openings, and gives each job its turn, deepest first.
+import ./span { Span }
+import ./works { Job, Policy }
+
+// One cut in the road. Its crews work one after another, and then it's resurfaced.
+pub type Opening { pub readonly jobs: List<Job>, pub readonly days: Span }
+  claim @jobs.size > 0
+  claim every later in 0..@jobs.size {
+    every earlier in 0..later { @jobs[earlier].depth >= @jobs[later].depth }
+  }
+  // The deepest job keeps its date, and the road stays open until all the work is done.
+  claim @days.from == @jobs[0].pencilled
+  claim @days.size() >= @jobs.sum(job => job.work_days)
+
+pub fn Opening.new(take jobs: List<Job>, policy: Policy) -> Opening {
+  require jobs.size > 0
+  claim is_permutation(result.jobs, old jobs)
+  claim result.days.size() == result.jobs.sum(job => job.work_days) + policy.resurfacing_days
+
+  jobs.sort_by(job => (-job.depth, job.pencilled, job.id))
+  from = jobs[0].pencilled
+  to = from + jobs.sum(job => job.work_days) + policy.resurfacing_days
+  Opening { jobs, days: Span { from, to } }
+}
+
+// The days on which the job at `position` has the trench to itself.
+pub fn Opening.turn(self, position: Size) -> Span {
+  require position < @jobs.size
+  claim result.size() == @jobs[position].work_days
+  claim @days.covers(result)
+
+  from = @days.from + @jobs[..position].sum(job => job.work_days)
+  Span { from, to: from + @jobs[position].work_days }
+}
+
+// No crew has to dig under a pipe that has just been laid, or work on top of another crew.
+pub proof fn deeper_work_is_finished_first(opening: Opening, a: Size, b: Size) {
+  require a < opening.jobs.size and b < opening.jobs.size
+  claim if opening.jobs[a].depth > opening.jobs[b].depth {
+    opening.turn(a).to <= opening.turn(b).from
+  }
+
+  claim if a != b { not opening.turn(a).overlaps(opening.turn(b)) }
+}
+
+pub fn Opening.has(self, job_id: Int) -> Bool { @jobs.any(job => job.id == job_id) }
+
+pub fn Opening.is_shared(self) -> Bool { @jobs.size > 1 }
+
+// Whether some length of road is dug by both openings.
+pub fn Opening.shares_road_with(self, other: Opening) -> Bool {
+  @jobs.any(mine => other.jobs.any(theirs => mine.stretch.overlaps(theirs.stretch)))
+}
+
+fn are_close(a: Opening, b: Opening, policy: Policy) -> Bool {
+  a.days.is_within(policy.merge_gap, b.days) and a.shares_road_with(b)
+}
+
+spec fn are_all_apart(openings: [Opening], policy: Policy) -> Bool {
+  every later in 0..openings.size {
+    every earlier in 0..later { not are_close(openings[earlier], openings[later], policy) }
+  }
+}
+
+spec fn copies_in(openings: [Opening], job: Job) -> Int {
+  openings.sum(opening => opening.jobs.count(it => it == job))
+}
+
+// Merging changes an opening's dates, which can bring it close to another. So each job's opening
+// goes on taking in its neighbours until it has none.
+pub fn merge(jobs: [Job], policy: Policy) -> List<Opening> {
+  // Every job is in exactly one opening.
+  claim every job: Job { copies_in(result, job) == jobs.count(it => it == job) }
+
+  // No two openings are left that are close in both place and time.
+  claim are_all_apart(result, policy)
+
+  by_date = jobs.sorted_by(job => (job.pencilled, job.id))
+  var openings = List<Opening>()
+  for done, next in by_date {
+    invariant are_all_apart(openings, policy)
+    invariant every job: Job {
+      copies_in(openings, job) == by_date[..done].count(it => it == job)
+    }
+
+    var growing = Opening([next], policy)
+    while openings.find_where(other => are_close(other, growing, policy)) is some(position) {
+      invariant are_all_apart(openings, policy)
+      invariant every job: Job {
+        copies_in(openings, job) + growing.jobs.count(it => it == job)
+          == by_date[..done + 1].count(it => it == job)
+      }
+
+      neighbour = openings.remove(position)
+      growing = Opening(neighbour.jobs + growing.jobs, policy)
+    }
+
+    openings.push(growing)
+  }
+
+  openings
+}

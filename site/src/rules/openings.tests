@@ -1,0 +1,52 @@
+import ./helpers { Sketch, day_span, job, jobs_from }
+
+const policy = Policy { merge_gap: 7, resurfacing_days: 4 }
+
+fn merged_ids(jobs: [Job]) -> List<List<Int>> {
+  merge(jobs, policy).map(opening => opening.jobs.map(it => it.id)).sorted()
+}
+
+test "the deepest job keeps its date, and the others follow it" {
+  cable = job(1, 0, 100, depth: 60, start: 0, length: 5)
+  water = job(2, 50, 150, depth: 180, start: 8, length: 12)
+  gas = job(3, 0, 80, depth: 110, start: 10, length: 7)
+  [opening] = merge([cable, water, gas], policy) else panic("they should all merge")
+
+  expect opening.jobs == [water, gas, cable]
+  expect opening.turn(0) == day_span(8, 20)
+  expect opening.turn(1) == day_span(20, 27)
+  expect opening.turn(2) == day_span(27, 32)
+  expect opening.days == day_span(8, 36)
+}
+
+test "jobs merge across a gap of seven days, but not of eight" {
+  // The first job closes the street for days 0 to 13.
+  expect merged_ids([job(1, 0, 100), job(2, 0, 100, start: 21)]) == [[1, 2]]
+  expect merged_ids([job(1, 0, 100), job(2, 0, 100, start: 22)]) == [[1], [2]]
+}
+
+test "jobs that only meet end to end don't merge" {
+  expect merged_ids([job(1, 0, 100), job(2, 100, 200)]) == [[1], [2]]
+  expect merged_ids([job(1, 0, 101), job(2, 100, 200)]) == [[1, 2]]
+}
+
+test "a job that overlaps two others joins them" {
+  expect merged_ids([job(1, 0, 50), job(2, 150, 200), job(3, 40, 160)]) == [[1, 2, 3]]
+}
+
+test "an opening that has grown takes in a job that it now reaches" {
+  late = job(3, 0, 100, start: 30)
+  expect merged_ids([job(1, 0, 100), late]) == [[1], [3]]
+  expect merged_ids([job(1, 0, 100), job(2, 0, 100), late]) == [[1, 2, 3]]
+}
+
+test "at equal depths the earlier job goes first" {
+  expect merged_ids([job(1, 0, 100, start: 3), job(2, 0, 100, start: 1)]) == [[2, 1]]
+}
+
+test "a street with no jobs has no openings" { expect merge([], policy).is_empty() }
+
+test "the order in which jobs were entered makes no difference" (sketches: List<Sketch>) {
+  jobs = jobs_from(sketches)
+  expect merged_ids(jobs) == merged_ids(jobs.reversed())
+}
