@@ -1,7 +1,7 @@
 // Short ways to write jobs in tests. Days are counted from 1 January 2027, which is day 0.
 import ./days
 import ./span { Span }
-import ./works { Job }
+import ./works { Job, Paving }
 
 pub const day_zero = days.day_of(2027, 1, 1)
 
@@ -22,6 +22,11 @@ pub fn job(id: Int, from: Int, to: Int, depth: Int = 100, start: Int = 0, length
     leeway: 90,
     pencilled: day_zero + start,
   }
+}
+
+// Ten days of repaving, and a year in which nobody may dig.
+pub fn paving(id: Int, from: Int, to: Int, start: Int) -> Paving {
+  Paving { id, stretch: span(from, to), start: day_zero + start, work_days: 10, no_dig_months: 12 }
 }
 
 // Generated jobs are drawn from a small world, so that they often overlap and tie.
