@@ -1,7 +1,7 @@
 // Short ways to write jobs in tests. Days are counted from 1 January 2027, which is day 0.
 import ./days
 import ./span { Span }
-import ./works { Job, Paving }
+import ./works { Job, Paving, Street }
 
 pub const day_zero = days.day_of(2027, 1, 1)
 
@@ -27,6 +27,11 @@ pub fn job(id: Int, from: Int, to: Int, depth: Int = 100, start: Int = 0, length
 // Ten days of repaving, and a year in which nobody may dig.
 pub fn paving(id: Int, from: Int, to: Int, start: Int) -> Paving {
   Paving { id, stretch: span(from, to), start: day_zero + start, work_days: 10, no_dig_months: 12 }
+}
+
+// Resurfacing costs $10 a metre here.
+pub fn street_with(jobs: [Job], pavings: [Paving] = []) -> Street {
+  Street { id: 100, name: "Test Street", length: 1000, rate: 1000, jobs, pavings }
 }
 
 // Generated jobs are drawn from a small world, so that they often overlap and tie.

@@ -30,6 +30,28 @@ pub fn Span.is_within(self, gap: Int, other: Span) -> Bool {
   other.from - @to <= gap and @from - other.to <= gap
 }
 
+pub fn Span.shifted(self, amount: Int) -> Span { Span { from: @from + amount, to: @to + amount } }
+
+// Joins the spans that overlap or meet, so that no point is in two of them.
+pub fn union(spans: [Span]) -> List<Span> {
+  var joined = List<Span>()
+  for next in spans.sorted_by(it => it.from) {
+    if joined.last() is some(last) and next.from <= last.to {
+      joined[joined.size - 1] = Span { from: last.from, to: max(last.to, next.to) }
+    } else {
+      joined.push(next)
+    }
+  }
+
+  joined
+}
+
+test "a union counts each point once" (ends: List<(u8, u8)>) {
+  spans = ends.map(((from, size)) => Span { from, to: Int(from) + size + 1 })
+  points = List.filled_by(512, point => point)
+  expect union(spans).sum(it => it.size()) == points.count(p => spans.any(it => it.has(p)))
+}
+
 test "spans that meet end to end don't overlap" {
   first = Span { from: 0, to: 10 }
   expect first.common(Span { from: 10, to: 20 }) is none

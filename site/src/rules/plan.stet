@@ -1,0 +1,92 @@
+// Applies the rules to a street, and gives each job its dates, its charge and its flags.
+import ./no_dig
+import ./openings { Opening }
+import ./span { Span }
+import ./trench { Piece }
+import ./works { Job, Paving, Policy, Street, max_street_length }
+
+pub data Booking {
+  job: Job,
+  // The days on which its own crew is at work.
+  turn: Span,
+  // Its trench is open from its first day until the whole opening has been resurfaced.
+  open: Span,
+  charge: Int,
+  flags: List<Paving>,
+}
+
+// An opening with all that follows from it. The bookings are in the order of its jobs.
+pub data Dig { opening: Opening, pieces: List<Piece>, bookings: List<Booking> }
+
+pub data StreetPlan { street: Street, digs: List<Dig> }
+
+// How many days later than requested the job starts. It's negative if the job is brought forward.
+pub fn Booking.shift(self) -> Int { @turn.from - @job.requested }
+
+pub fn Booking.is_past_leeway(self) -> Bool { @shift().abs() > @job.leeway }
+
+pub fn Dig.cost(self) -> Int { @bookings.sum(booking => booking.charge) }
+
+pub fn cost_alone(job: Job, street: Street) -> Int { job.stretch.size() * street.rate }
+
+// Each job is booked for its turn, and is flagged by those dates and not by the ones it asked for.
+spec fn is_booked_rightly(dig: Dig, street: Street) -> Bool {
+  dig.bookings.size == dig.opening.jobs.size
+    and dig.cost() == street.rate * trench.metres_dug(dig.opening.jobs, max_street_length)
+    and every i, booking in dig.bookings {
+      booking.job == dig.opening.jobs[i]
+        and booking.turn == dig.opening.turn(i)
+        and booking.open.covers(booking.turn)
+        and booking.open.to == dig.opening.days.to
+        and booking.charge <= cost_alone(booking.job, street)
+        and booking.flags == no_dig.flags(booking.job, booking.open, street.pavings)
+    }
+}
+
+fn book(opening: Opening, street: Street) -> Dig {
+  claim result.opening == opening and is_booked_rightly(result, street)
+
+  cut = trench.cut(opening.jobs, street.rate)
+  var bookings = List<Booking>()
+  for i, job in opening.jobs {
+    turn = opening.turn(i)
+    open = Span { from: turn.from, to: opening.days.to }
+    flags = no_dig.flags(job, open, street.pavings)
+    bookings.push(Booking { job, turn, open, charge: cut.charges[i], flags })
+  }
+
+  Dig { opening, pieces: cut.pieces, bookings }
+}
+
+pub fn coordinated(street: Street, policy: Policy) -> StreetPlan {
+  claim result.digs.map(dig => dig.opening) == openings.merge(street.jobs, policy)
+  claim every dig in result.digs { is_booked_rightly(dig, street) }
+
+  digs = openings.merge(street.jobs, policy).map(opening => book(opening, street))
+  StreetPlan { street, digs }
+}
+
+// What would happen if every job dug its own trench on the dates that it asked for.
+pub fn as_requested(street: Street, policy: Policy) -> StreetPlan {
+  digs = street.jobs.map(job => {
+    book(Opening([Job { ..job, pencilled: job.requested }], policy), street)
+  })
+
+  StreetPlan { street, digs }
+}
+
+pub fn StreetPlan.bookings(self) -> List<Booking> { @digs.flat_map(dig => dig.bookings) }
+
+// The days on which some part of the street is closed for a dig.
+pub fn StreetPlan.closures(self) -> List<Span> { span.union(@digs.map(dig => dig.opening.days)) }
+
+pub data Totals { openings: Int, closure_days: Int, cost: Int, flagged_jobs: Int }
+
+pub fn totals(plans: [StreetPlan]) -> Totals {
+  Totals {
+    openings: plans.sum(it => it.digs.size),
+    closure_days: plans.sum(it => it.closures().sum(days => days.size())),
+    cost: plans.sum(it => it.digs.sum(dig => dig.cost())),
+    flagged_jobs: plans.sum(it => it.bookings().count(booking => not booking.flags.is_empty())),
+  }
+}
