@@ -1,4 +1,5 @@
 // What the clerk enters: streets, the jobs and repaving projects on them, and the office's policy.
+import unicode
 import ./days { Day }
 import ./span { Span }
 
@@ -13,6 +14,8 @@ pub type Leeway = Int where 0 <= it <= 365, "Enter 0 to 365 days."
 pub type NoDigMonths = Int where 1 <= it <= 120, "Enter 1 to 120 months."
 pub type PolicyDays = Int where 0 <= it <= 60, "Enter 0 to 60 days."
 pub type CentsPerMetre = Int where 0 <= it <= 10_000_000
+
+pub fn is_same_name(a: Str, b: Str) -> Bool { unicode.name_key(a) == unicode.name_key(b) }
 
 pub table Utility | label: Str | letter: Str {
   water           | "Water"    | "W"

@@ -1,0 +1,186 @@
+// Everything that the office has on file, and the changes that the clerk can make to it.
+import json { Json }
+import ./days { Day }
+import ./works { Exemption, Job, Name, Paving, Policy, Street }
+
+type Counter = Int where 1 <= it <= 1_000_000_000
+
+// Ids are never reused, so an old exemption can't come to cover a new repaving project. Jobs have a
+// counter of their own, because people see their ids.
+pub data Register {
+  office: Name = "Street Works Permit Office",
+  policy: Policy = Policy {},
+  streets: List<Street>,
+  next_job_id: Counter = 1,
+  next_id: Counter = 1,
+}
+
+pub Register is Json
+
+// `gone` means that the thing to be changed has been deleted, as it can be from another tab.
+pub type Refusal = gone | past_the_end(length: Int) | too_short(needed: Int) | name_taken
+
+// A new place on the calendar for one job.
+pub data Move { job_id: Int, to: Day }
+
+pub fn Register.empty() -> Register { Register { streets: [] } }
+
+pub fn Register.street(self, id: Int) -> read Street? { @streets.first_where(it => it.id == id) }
+
+pub fn Register.jobs(self) -> List<Job> { @streets.flat_map(street => street.jobs) }
+
+pub fn Register.applicants(self) -> List<Text> {
+  var names = List<Text>()
+  for job in @jobs() {
+    if not names.has(job.applicant) { names.push(job.applicant) }
+  }
+
+  names.sorted()
+}
+
+fn Register.position_of(self, street_id: Int) -> Size {
+  @streets.find_where(it => it.id == street_id) else fail Refusal.gone
+}
+
+// The positions of a job's street, and of the job in it.
+fn Register.place_of(self, job_id: Int) -> (Size, Size) {
+  for at, street in @streets {
+    if street.jobs.find_where(it => it.id == job_id) is some(position) { return (at, position) }
+  }
+
+  fail Refusal.gone
+}
+
+fn Register.new_id(edit self) -> Int {
+  @next_id += 1
+  @next_id - 1
+}
+
+fn length_in_use(street: Street) -> Int {
+  ends = street.jobs.map(it => it.stretch.to) + street.pavings.map(it => it.stretch.to)
+  ends.max() else 0
+}
+
+// Each `save_` method adds a record whose id is `unsaved`, and otherwise replaces the one with that
+// id. It returns the id.
+pub const unsaved = 0
+
+// This takes the street's name, length and rate, and leaves its works as they are.
+pub fn Register.save_street(edit self, street: Street) -> Int {
+  if @streets.any(it => it.id != street.id and works.is_same_name(it.name, street.name)) {
+    fail Refusal.name_taken
+  }
+
+  if street.id == unsaved {
+    id = @new_id()
+    @streets.push(Street { ..street, id })
+    return id
+  }
+
+  edit saved = @streets[@position_of(street.id)]
+  if street.length < length_in_use(saved) { fail Refusal.too_short(length_in_use(saved)) }
+  (saved.name, saved.length, saved.rate) = (street.name, street.length, street.rate)
+  street.id
+}
+
+pub fn Register.save_job(edit self, street_id: Int, job: Job) -> Int {
+  at = @position_of(street_id)
+  if job.stretch.to > @streets[at].length { fail Refusal.past_the_end(@streets[at].length) }
+
+  // An applicant gets one letter, however their name was typed.
+  others = @jobs().filter(it => it.id != job.id)
+  namesake = others.first_where(it => works.is_same_name(it.applicant, job.applicant))
+  var saved = Job { ..job, applicant: namesake?.applicant else job.applicant }
+  if job.id == unsaved {
+    saved.id = @next_job_id
+    @next_job_id += 1
+  } else {
+    (was_at, position) = @place_of(job.id)
+    before = @streets[was_at].jobs.remove(position)
+    if before.requested == job.requested { saved.pencilled = before.pencilled }
+
+    // An exemption was granted for a certain length of road, and doesn't extend to any other.
+    is_still_covered = was_at == at and before.stretch.covers(job.stretch)
+    saved.exemptions = if is_still_covered { before.exemptions } else { [] }
+  }
+
+  id = saved.id
+  @streets[at].jobs.push(saved)
+  id
+}
+
+// A repaving project stays on the street that it was added to.
+pub fn Register.save_paving(edit self, street_id: Int, paving: Paving) -> Int {
+  at = @position_of(street_id)
+  if paving.stretch.to > @streets[at].length { fail Refusal.past_the_end(@streets[at].length) }
+  if paving.id == unsaved {
+    id = @new_id()
+    @streets[at].pavings.push(Paving { ..paving, id })
+    return id
+  }
+
+  position = @streets[at].pavings.find_where(it => it.id == paving.id) else fail Refusal.gone
+  @streets[at].pavings[position] = paving
+  paving.id
+}
+
+pub fn Register.remove_street(edit self, id: Int) { @streets.retain(it => it.id != id) }
+
+pub fn Register.remove_job(edit self, id: Int) {
+  for edit street in @streets { street.jobs.retain(it => it.id != id) }
+}
+
+pub fn Register.remove_paving(edit self, id: Int) {
+  for edit street in @streets {
+    street.pavings.retain(it => it.id != id)
+    for edit job in street.jobs { job.exemptions.retain(it => it.paving_id != id) }
+  }
+}
+
+pub fn Register.exempt(edit self, job_id: Int, exemption: Exemption) {
+  (at, position) = @place_of(job_id)
+  if not @streets[at].pavings.any(it => it.id == exemption.paving_id) { fail Refusal.gone }
+  @revoke(job_id, exemption.paving_id)
+  @streets[at].jobs[position].exemptions.push(exemption)
+}
+
+pub fn Register.revoke(edit self, job_id: Int, paving_id: Int) {
+  for edit street in @streets {
+    for edit job in street.jobs {
+      if job.id == job_id { job.exemptions.retain(it => it.paving_id != paving_id) }
+    }
+  }
+}
+
+pub fn move_on(edit street: Street, moves: [Move]) {
+  for edit job in street.jobs {
+    if moves.first_where(it => it.job_id == job.id) is some(move) { job.pencilled = move.to }
+  }
+}
+
+pub fn Register.move(edit self, moves: [Move]) {
+  for edit street in @streets { move_on(edit street, moves) }
+}
+
+fn are_distinct_and_issued(ids: [Int], next_id: Int) -> Bool {
+  Set.of(ids).size == ids.size and ids.all(id => unsaved < id < next_id)
+}
+
+fn is_sound(street: Street) -> Bool {
+  exemptions = street.jobs.flat_map(job => job.exemptions)
+  length_in_use(street) <= street.length
+    and exemptions.all(exemption => street.pavings.any(it => it.id == exemption.paving_id))
+}
+
+// Saved text may have been edited by hand, so this checks what the types alone can't.
+pub fn read(text: Str) -> Register? {
+  register = try json.try_decode<Register>(text)
+  other_ids = register.streets.flat_map(street => street.pavings.map(it => it.id) + [street.id])
+  if not are_distinct_and_issued(register.jobs().map(it => it.id), register.next_job_id)
+      or not are_distinct_and_issued(other_ids, register.next_id)
+      or not register.streets.all(is_sound) {
+    return none
+  }
+
+  register
+}

@@ -1,0 +1,83 @@
+import ./helpers { day_zero, job, paving, span, street_with }
+
+const leak = Exemption { paving_id: 2, reason: "Gas leak", approved_by: "R. Osei" }
+
+// Street 1 has repaving project 2, and job 1, which has been moved and is exempt from it.
+fn office() -> Register {
+  var register = Register.empty()
+  street = register.save_street(Street { ..street_with([]), id: unsaved })
+  _ = register.save_paving(street, paving(unsaved, 0, 500, 0))
+  id = register.save_job(street, Job { ..job(1, 100, 200), id: unsaved })
+  register.move([Move { job_id: id, to: day_zero + 30 }])
+  register.exempt(id, leak)
+  register
+}
+
+test "editing a job keeps its place and its exemption" {
+  var register = office()
+  _ = register.save_job(1, job(1, 120, 200, depth: 90))
+  expect register.jobs()
+    == [Job { ..job(1, 120, 200, depth: 90), pencilled: day_zero + 30, exemptions: [leak] }]
+}
+
+test "a new requested date puts the job there" {
+  var register = office()
+  _ = register.save_job(1, job(1, 100, 200, start: 60))
+  expect register.jobs()[0].pencilled == day_zero + 60
+}
+
+test "an exemption lapses if the job grows, changes street or loses its repaving project" {
+  var grown = office(), moved = office(), unpaved = office()
+  _ = grown.save_job(1, job(1, 100, 201))
+  other = moved.save_street(Street { ..street_with([]), id: unsaved, name: "Other Street" })
+  _ = moved.save_job(other, job(1, 100, 200))
+  unpaved.remove_paving(2)
+  for register in [grown, moved, unpaved] {
+    expect register.jobs().map(it => it.exemptions.size) == [0]
+  }
+}
+
+test "nothing can run past the end of its street" {
+  var register = office()
+  expect register.save_job(1, job(1, 900, 1001)) fails :past_the_end(1000)
+  expect register.save_paving(1, paving(2, 900, 1001, 0)) fails :past_the_end(1000)
+  expect register.save_street(Street { ..street_with([]), id: 1, length: 499 }) fails :too_short(
+    500
+  )
+  expect register == office()
+}
+
+test "names that differ only in case are the same" {
+  var register = office()
+  expect register.save_street(Street {
+    ..street_with([]),
+    id: unsaved,
+    name: "test street",
+  }) fails :name_taken
+
+  _ = register.save_job(1, Job { ..job(unsaved, 0, 10), applicant: "APPLICANT 1" })
+  expect register.applicants() == ["Applicant 1"]
+}
+
+test "what has been deleted can't be changed" {
+  var register = office()
+  register.remove_paving(2)
+  expect register.exempt(1, leak) fails :gone
+  register.remove_job(1)
+  expect register.save_job(1, job(1, 0, 10)) fails :gone
+}
+
+test "a register reads back, and a damaged one doesn't" {
+  text = json.encode(office())
+  expect read(text) == office()
+  expect read("\{}") is none
+  for (good, bad) in [
+    (`"length":1000`, `"length":300`),
+    (`"next_job_id":2`, `"next_job_id":1`),
+    (`"paving_id":2`, `"paving_id":3`),
+    (`"from":100`, `"from":200`),
+    (`"Gas leak"`, `" "`),
+  ] {
+    expect text.contains(good) and read(text.replace(good, bad)) is none
+  }
+}
