@@ -1,5 +1,6 @@
 // The rules count in whole days from 1 January 1970, so that moving a job is plain addition.
 import time
+import ./span { Span }
 
 pub const first_year = 2000
 pub const last_year = 2099
@@ -17,5 +18,17 @@ pub fn day_of(year: Int, month: Int, day: Int) -> Int {
   date.day_number()
 }
 
+pub fn year(number: Int) -> Span {
+  Span { from: day_of(number, 1, 1), to: day_of(number + 1, 1, 1) }
+}
+
+pub fn months(number: Int) -> List<Span> {
+  List.filled_by(12, i => {
+    to = if i == 11 { year(number).to } else { day_of(number, i + 2, 1) }
+    Span { from: day_of(number, i + 1, 1), to }
+  })
+}
+
+expect months(2028).map(it => it.size()) == [31, 29, 31, 30, 31, 30, 31, 31, 30, 31, 30, 31]
 expect day_of(first_year, 1, 1) == first_day
 expect day_of(last_year, 12, 31) == last_day

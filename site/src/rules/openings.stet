@@ -47,6 +47,22 @@ pub fn Opening.has(self, job_id: Int) -> Bool { @jobs.any(job => job.id == job_i
 
 pub fn Opening.is_shared(self) -> Bool { @jobs.size > 1 }
 
+// From where the first of its jobs begins to where the last one ends.
+pub fn Opening.stretch(self) -> Span {
+  var whole = @jobs[0].stretch
+  for job in @jobs {
+    whole = Span { from: min(whole.from, job.stretch.from), to: max(whole.to, job.stretch.to) }
+  }
+
+  whole
+}
+
+// It's none if the policy allows no days for resurfacing.
+pub fn Opening.resurfacing_days(self) -> Span? {
+  from = @turn(@jobs.size - 1).to
+  if from < @days.to { Span { from, to: @days.to } } else { none }
+}
+
 // Whether some length of road is dug by both openings.
 pub fn Opening.shares_road_with(self, other: Opening) -> Bool {
   @jobs.any(mine => other.jobs.any(theirs => mine.stretch.overlaps(theirs.stretch)))

@@ -16,7 +16,9 @@ test "the deepest job keeps its date, and the others follow it" {
   expect opening.turn(0) == day_span(8, 20)
   expect opening.turn(1) == day_span(20, 27)
   expect opening.turn(2) == day_span(27, 32)
+  expect opening.resurfacing_days() == day_span(32, 36)
   expect opening.days == day_span(8, 36)
+  expect opening.stretch() == Span { from: 0, to: 150 }
 }
 
 test "jobs merge across a gap of seven days, but not of eight" {

@@ -89,8 +89,11 @@ pub fn Register.save_job(edit self, street_id: Int, job: Job) -> Int {
 
   // An applicant gets one letter, however their name was typed.
   others = @jobs().filter(it => it.id != job.id)
-  namesake = others.first_where(it => works.is_same_name(it.applicant, job.applicant))
-  var saved = Job { ..job, applicant: namesake?.applicant else job.applicant }
+  var saved = job
+  if others.first_where(it => works.is_same_name(it.applicant, job.applicant)) is some(namesake) {
+    saved.applicant = namesake.applicant
+  }
+
   if job.id == unsaved {
     saved.id = @next_job_id
     @next_job_id += 1

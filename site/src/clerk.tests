@@ -1,0 +1,28 @@
+// What the page tests do and read. Their clock stands at 1 March 2027, so the example town is set
+// in 2027.
+import test_tabs { BrowserTab, css, open_tab }
+import ./rules/days
+
+pub fn open_office() -> BrowserTab {
+  tab = open_tab("/")
+  tab.resize(1400, 1000)
+  tab
+}
+
+// Openings, closure days, resurfacing and flagged digs.
+pub fn scores(tab: BrowserTab) -> List<Text> { tab.texts(css(".score b")) }
+
+pub fn track(street: Str) -> Text { css(`.lane[aria-label="` + street + `"] .track`) }
+
+fn nearest(pixels: F64, whole: F64, units: Int) -> Int {
+  (pixels / whole * F64(units)).round().to_int() else panic("the track has no size")
+}
+
+// Measures a block on the screen, and says which days of 2027 and which metres it covers.
+pub fn measure(tab: BrowserTab, target: Str, street: Str, length: Int) -> Text {
+  (lane, block) = (tab.bounding_box(track(street)), tab.bounding_box(target))
+  first = days.day_of(2027, 1, 1) + nearest(block.x - lane.x, lane.width, 365)
+  from = nearest(block.y - lane.y, lane.height, length)
+  to = nearest(block.y + block.height - lane.y, lane.height, length)
+  "{days.date_of(first)} for {nearest(block.width, lane.width, 365)} days, {from} to {to} m"
+}

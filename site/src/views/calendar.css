@@ -1,0 +1,14 @@
+.calendar { min-width: 0; border: 1px solid var(--border); border-radius: 10px; background: var(--card) }
+.toolbar { display: flex; flex-wrap: wrap; align-items: center; gap: 8px; padding: 8px 12px }
+.year { display: flex; align-items: center; gap: 2px; margin-right: auto }
+.year h2 { margin: 0; font-size: 1.15rem; font-variant-numeric: tabular-nums }
+.year small { margin-left: 8px }
+
+.scroller { overflow-x: auto }
+.sheet { min-width: 760px; padding: 0 12px 8px 0 }
+
+.months { display: flex; margin-left: var(--gutter); color: var(--muted-foreground); font-size: 0.75rem; font-weight: 600 }
+.months span { padding: 2px 0 2px 5px; border-left: 1px solid var(--border); overflow: hidden }
+
+.legend { display: flex; flex-wrap: wrap; gap: 4px 14px; margin: 0; padding: 10px 14px; border-top: 1px solid var(--border); list-style: none; color: var(--muted-foreground); font-size: 0.78rem }
+.legend li { display: flex; align-items: center; gap: 5px; margin: 0 }

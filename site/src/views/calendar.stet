@@ -1,0 +1,86 @@
+// The year runs across the calendar, and each street has a lane in it.
+import icons { Icon }
+import ../rules/days
+import ../rules/words
+import ../rules/works { Utility }
+import ../state/desk
+import ../state/focus
+import ./lane { Lane }
+import ./scale
+
+table Zoom | label: Str | percent: Int {
+  year     | "Year"     | 100
+  half     | "6 months" | 200
+  quarter  | "3 months" | 400
+}
+
+pub view Calendar() {
+  var zoom = Zoom.year
+
+  <section class="calendar" aria-label="Calendar">
+    <div class="toolbar">
+      <YearPicker/>
+      <div class="segmented" role="group" aria-label="Zoom">
+        for choice in Zoom.all {
+          <button aria-pressed={choice == @zoom} on.click={@zoom = choice}>{choice.label}</button>
+        }
+      </div>
+    </div>
+    <div class="scroller">
+      <div class="sheet" style.width="{@zoom.percent}%">
+        <Months/>
+        for street_plan in desk.plans key street_plan.street.id { <Lane plan={street_plan}/> }
+      </div>
+    </div>
+    <Legend/>
+  </section>
+}
+
+view YearPicker() {
+  live elsewhere = desk.plans.sum(plan => {
+    plan.bookings().count(booking => not booking.open.overlaps(focus.window))
+  })
+
+  <div class="year">
+    <button
+      class="ghost icon"
+      aria-label="Previous year"
+      disabled={focus.year <= days.first_year}
+      on.click={focus.show_year(focus.year - 1)}
+    >
+      <Icon name={icons.chevron_left}/>
+    </button>
+    <h2>"{focus.year}"</h2>
+    <button
+      class="ghost icon"
+      aria-label="Next year"
+      disabled={focus.year >= days.last_year}
+      on.click={focus.show_year(focus.year + 1)}
+    >
+      <Icon name={icons.chevron_right}/>
+    </button>
+    if @elsewhere > 0 {
+      <small class="muted">"{@elsewhere.with_noun("job", "jobs")} in other years"</small>
+    }
+  </div>
+}
+
+pub view Months() {
+  <div class="months" aria-hidden="true">
+    for month in days.months(focus.year) key month.from {
+      <span style.width="{scale.extent(month, focus.window).size}%">{words.month(month.from)}</span>
+    }
+  </div>
+}
+
+view Legend() {
+  <ul class="legend" aria-label="Legend">
+    for utility in Utility.all {
+      <li><i class="swatch" data-utility={utility}></i>{utility.label}</li>
+    }
+    <li><i class="swatch trench-fill"></i>"Open trench"</li>
+    <li><i class="swatch resurfacing-fill"></i>"Resurfacing"</li>
+    <li><i class="swatch repaving-fill"></i>"Repaving"</li>
+    <li><i class="swatch no-dig-fill"></i>"No digging"</li>
+  </ul>
+}

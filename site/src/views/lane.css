@@ -1,0 +1,35 @@
+.lane { display: grid; grid-template-columns: var(--gutter) 1fr; margin-top: 4px }
+.lane > header { grid-column: 1 / -1; justify-self: start; position: sticky; left: 0; display: flex; align-items: baseline; gap: 10px; padding: 4px 14px }
+h3 { margin: 0; font-size: 0.92rem }
+header small { color: var(--muted-foreground); font-size: 0.75rem }
+
+.ruler { position: sticky; left: 0; z-index: 1; display: flex; flex-direction: column; justify-content: space-between; padding-right: 6px; background: var(--card); color: var(--muted-foreground); font-size: 0.68rem; text-align: right; white-space: nowrap }
+.track { position: relative; isolation: isolate; height: 104px; border-radius: 4px; background: var(--road); user-select: none }
+
+.gridline { position: absolute; inset-block: 0; border-left: 1px solid var(--card) }
+.gridline.today { border-left: 2px dotted var(--primary) }
+
+.area { position: absolute; pointer-events: none }
+.no-dig { overflow: hidden; container-type: inline-size }
+.no-dig span { position: absolute; top: 3px; right: 4px; padding: 0 5px; border-radius: 3px; background: var(--card); color: var(--no-dig-text); font-size: 0.68rem; font-weight: 600; white-space: nowrap }
+
+.no-dig span.carried-over { right: auto; left: 4px }
+
+.frame { border-radius: 2px; outline: 2px solid var(--foreground); outline-offset: 2px }
+.tag { position: absolute; z-index: 3; top: -4px; left: calc(100% + 3px); padding: 0 6px; border-radius: 0 4px 4px 0; background: var(--foreground); color: var(--background); font-size: 0.68rem; font-weight: 600; line-height: 1.6; white-space: nowrap }
+
+/* A short job on a long street still has to be big enough to take hold of. */
+.block { position: absolute; top: 50%; left: 0; translate: 0 -50%; display: flex; flex-direction: column; align-items: center; justify-content: center; gap: 0; width: 100%; min-width: 7px; height: 100%; min-height: 14px; padding: 0; overflow: hidden; border-radius: 3px; font-size: 0.68rem; line-height: 1.15; pointer-events: auto }
+.job { z-index: 2; container-type: inline-size }
+.job .block { background: var(--utility); color: var(--on-utility) }
+.block.flagged { box-shadow: 0 0 0 2px var(--card), 0 0 0 4px var(--flag) }
+.title { display: none; padding: 0 3px; text-align: center; white-space: normal }
+
+.mark { position: absolute; top: -9px; right: -11px; display: grid; place-items: center; width: 17px; height: 17px; border-radius: 50%; color: white; font-size: 10px }
+.mark.flag { background: var(--flag) }
+.mark.exempt { background: var(--saving-fill) }
+
+@container (width < 22px) { .block b { writing-mode: vertical-rl } }
+@container (width < 11px) { .block b { display: none } }
+@container (width > 84px) { .title { display: block } }
+@container (width < 160px) { .no-dig span { display: none } }

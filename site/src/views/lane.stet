@@ -1,0 +1,118 @@
+// One street, with time running across and distance running down. So two jobs that could share a
+// trench are side by side, and a job in a no-dig period is on top of it.
+import icons { Icon }
+import ../rules/days
+import ../rules/no_dig
+import ../rules/plan { Booking, Dig, StreetPlan }
+import ../rules/span { Span }
+import ../rules/words
+import ../rules/works { Paving, Street }
+import ../state/desk
+import ../state/focus
+import ./scale
+
+pub view Lane(plan: StreetPlan) {
+  live street = plan.street
+  live bookings = plan.bookings().sorted_by(booking => booking.job.id)
+
+  <section class="lane" aria-label={@street.name}>
+    <header>
+      <h3>{@street.name}</h3>
+      <small>"resurfacing {words.money(@street.rate)} a metre"</small>
+    </header>
+    <div class="ruler" aria-hidden="true">
+      <span>"0 m"</span>
+      <span>{words.metres(@street.length)}</span>
+    </div>
+    <div class="track">
+      <Gridlines/>
+      for paving in @street.pavings { <PavingBlock paving={paving} street={@street}/> }
+      for dig in plan.digs key dig.opening.jobs[0].id { <OpeningBlock dig={dig} street={@street}/> }
+      for booking in @bookings key booking.job.id { <JobBlock booking={booking} street={@street}/> }
+    </div>
+  </section>
+}
+
+view Gridlines() {
+  for month in days.months(focus.year) key month.from {
+    <i class="gridline" style.left="{scale.percent(month.from, focus.window)}%"></i>
+  }
+  if focus.window.has(desk.today) {
+    <i class="gridline today" style.left="{scale.percent(desk.today, focus.window)}%"></i>
+  }
+}
+
+// A box that covers these days and this stretch, if any of the days are in the year on show.
+view Area(period: Span, stretch: Span, street: Street, children: view(), ...div) {
+  live across = scale.extent(period, focus.window)
+  live down = scale.extent(stretch, Span { from: 0, to: street.length })
+
+  if period.overlaps(focus.window) {
+    <div
+      class="area"
+      style.left="{@across.start}%"
+      style.width="{@across.size}%"
+      style.top="{@down.start}%"
+      style.height="{@down.size}%"
+      ...
+    >
+      children()
+    </div>
+  }
+}
+
+view PavingBlock(paving: Paving, street: Street) {
+  live no_dig_days = no_dig.no_dig_days(paving)
+
+  <Area class="no-dig no-dig-fill" period={@no_dig_days} stretch={paving.stretch} street={street}>
+    <span class.carried-over={@no_dig_days.from < focus.window.from}>
+      "No digging until {words.date(@no_dig_days.to)}"
+    </span>
+  </Area>
+  <Area period={no_dig.repaving_days(paving)} stretch={paving.stretch} street={street}>
+    <button
+      class="plain block repaving-fill"
+      aria-label="Repaving of {street.name}, {words.stretch(paving.stretch)}"
+    ></button>
+  </Area>
+}
+
+view OpeningBlock(dig: Dig, street: Street) {
+  live opening = dig.opening
+
+  if @opening.is_shared() {
+    <Area class="frame" period={@opening.days} stretch={@opening.stretch()} street={street}>
+      <span class="tag">"{@opening.jobs.size} share"</span>
+    </Area>
+  }
+  for booking in dig.bookings key booking.job.id {
+    <Area class="trench-fill" period={booking.open} stretch={booking.job.stretch} street={street}/>
+  }
+  if @opening.resurfacing_days() is some(period) {
+    <Area class="resurfacing-fill" period={period} stretch={@opening.stretch()} street={street}/>
+  }
+}
+
+view JobBlock(booking: Booking, street: Street) {
+  live job = booking.job
+  live is_flagged = not booking.flags.is_empty()
+  live summary = "{@job.title}, {words.stretch(@job.stretch)}, {words.dates(booking.turn)}"
+
+  <Area class="job" period={booking.turn} stretch={@job.stretch} street={street}>
+    <button
+      class="plain block"
+      class.flagged={@is_flagged}
+      data-utility={@job.utility}
+      aria-label={@job.code()}
+      aria-description="{@summary}{if @is_flagged { ", flagged" } else { "" }}"
+    >
+      <b>{@job.code()}</b>
+      <span class="title">{@job.title}</span>
+    </button>
+    if @is_flagged {
+      <span class="mark flag"><Icon name={icons.flag}/></span>
+    } else if not @job.exemptions.is_empty() {
+      <span class="mark exempt"><Icon name={icons.check}/></span>
+    }
+  </Area>
+}
