@@ -1,15 +1,57 @@
 import icons { Icon }
+import widgets/shortcuts
+import widgets/tooltips
+import ./state/desk
+import ./state/drag
 import ./views/calendar { Calendar }
 import ./views/scoreboard { Scoreboard }
 
+type Command = undo | redo | let_go
+
+const commands = [
+  shortcuts.Command { id: Command.undo, label: "Undo", keys: "mod+z" },
+  shortcuts.Command { id: Command.redo, label: "Redo", keys: "mod+shift+z" },
+  shortcuts.Command { id: Command.let_go, label: "Cancel a drag", keys: "escape" },
+]
+
+fn run(command: Command) {
+  drag.cancel()
+  match command {
+    :undo => desk.undo_change()
+    :redo => desk.redo_change()
+    :let_go => {}
+  }
+}
+
 view Page() {
-  <div class="app">
+  var listener = shortcuts.Listener()
+
+  <div class="app" on.keydown={if @listener.press(event, commands) is some(id) { run(id) }}>
     <header class="masthead dark">
       <div class="top">
         <h1><span class="sign"><Icon name={icons.shovel}/></span>"Dig the Street Once"</h1>
+        <button
+          class="ghost icon"
+          aria-label="Undo"
+          data-tip="Undo"
+          disabled={not desk.can_undo}
+          on.click={run(:undo)}
+        >
+          <Icon name={icons.undo_2}/>
+        </button>
+        <button
+          class="ghost icon"
+          aria-label="Redo"
+          data-tip="Redo"
+          disabled={not desk.can_redo}
+          on.click={run(:redo)}
+        >
+          <Icon name={icons.redo_2}/>
+        </button>
       </div>
       <Scoreboard/>
     </header>
     <main><Calendar/></main>
+    <tooltips.Tooltips/>
   </div>
 }

@@ -14,6 +14,20 @@ pub fn scores(tab: BrowserTab) -> List<Text> { tab.texts(css(".score b")) }
 
 pub fn track(street: Str) -> Text { css(`.lane[aria-label="` + street + `"] .track`) }
 
+// Presses on a block, and takes it some days along its track without letting go.
+pub fn pull(tab: BrowserTab, target: Str, street: Str, count: Int) {
+  (lane, block) = (tab.bounding_box(track(street)), tab.bounding_box(target))
+  (x, y) = (block.width / 2.0, block.height / 2.0)
+  tab.point_at(target, x, y)
+  tab.pointer_down()
+  tab.point_at(track(street), block.x + x - lane.x + F64(count) * lane.width / 365.0, 50.0)
+}
+
+pub fn drag(tab: BrowserTab, target: Str, street: Str, count: Int) {
+  pull(tab, target, street, count)
+  tab.pointer_up()
+}
+
 fn nearest(pixels: F64, whole: F64, units: Int) -> Int {
   (pixels / whole * F64(units)).round().to_int() else panic("the track has no size")
 }

@@ -77,6 +77,14 @@ pub fn as_requested(street: Street, policy: Policy) -> StreetPlan {
 
 pub fn StreetPlan.bookings(self) -> List<Booking> { @digs.flat_map(dig => dig.bookings) }
 
+pub fn StreetPlan.booking(self, job_id: Int) -> Booking? {
+  @bookings().first_where(booking => booking.job.id == job_id)
+}
+
+pub fn StreetPlan.dig_with(self, job_id: Int) -> read Dig? {
+  @digs.first_where(dig => dig.opening.has(job_id))
+}
+
 // The days on which some part of the street is closed for a dig.
 pub fn StreetPlan.closures(self) -> List<Span> { span.union(@digs.map(dig => dig.opening.days)) }
 

@@ -20,8 +20,8 @@ pub Register is Json
 // `gone` means that the thing to be changed has been deleted, as it can be from another tab.
 pub type Refusal = gone | past_the_end(length: Int) | too_short(needed: Int) | name_taken
 
-// A new place on the calendar for one job.
-pub data Move { job_id: Int, to: Day }
+// A new place on the calendar.
+pub type Move = job(id: Int, to: Day) | paving(id: Int, to: Day)
 
 pub fn Register.empty() -> Register { Register { streets: [] } }
 
@@ -156,8 +156,15 @@ pub fn Register.revoke(edit self, job_id: Int, paving_id: Int) {
 }
 
 pub fn move_on(edit street: Street, moves: [Move]) {
-  for edit job in street.jobs {
-    if moves.first_where(it => it.job_id == job.id) is some(move) { job.pencilled = move.to }
+  for move in moves {
+    match move {
+      :job(id, to) => for edit job in street.jobs {
+        if job.id == id { job.pencilled = to }
+      }
+      :paving(id, to) => for edit paving in street.pavings {
+        if paving.id == id { paving.start = to }
+      }
+    }
   }
 }
 

@@ -8,7 +8,7 @@ fn office() -> Register {
   street = register.save_street(Street { ..street_with([]), id: unsaved })
   _ = register.save_paving(street, paving(unsaved, 0, 500, 0))
   id = register.save_job(street, Job { ..job(1, 100, 200), id: unsaved })
-  register.move([Move { job_id: id, to: day_zero + 30 }])
+  register.move([Move.job(id, day_zero + 30)])
   register.exempt(id, leak)
   register
 }

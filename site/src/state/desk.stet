@@ -2,10 +2,11 @@
 import locale
 import storage
 import time
+import extra/undo
 import ../rules/days
 import ../rules/example
 import ../rules/plan
-import ../rules/register { Register }
+import ../rules/register { Move, Register }
 
 fn local_day() -> Int {
   (locale.local_date(Clock.now()) else time.date(Clock.now())).day_number()
@@ -20,8 +21,38 @@ fn example_town() -> Register {
   example.town(year.clamp(days.first_year + 1, days.last_year))
 }
 
-live store = storage.slot("register", example_town(), from_text: register.read)
+var history = undo.History<Register>.new(max_steps: 200)
+
+// Undoing after another tab has saved would erase that tab's work.
+live store = storage.slot(
+  "register",
+  example_town(),
+  from_text: register.read,
+  on.outside_change: @history.clear(),
+)
 
 pub live saved = @store.value
 pub live plans = @saved.streets.map(street => plan.coordinated(street, @saved.policy))
 pub live requests = @saved.streets.map(street => plan.as_requested(street, @saved.policy))
+
+pub live can_undo = @history.can_undo()
+pub live can_redo = @history.can_redo()
+
+// Every change goes through here, and is one step for Undo.
+pub fn change<R: Owned, E>(make_change: pure fn(edit Register) -> R fails E) -> R fails E {
+  (before, answer) = @store.change(it => (copy it, make_change(edit it)))
+  if before != @store.value { @history.record(before) }
+  answer
+}
+
+pub fn move(moves: [Move]) { change(it => it.move(moves)) }
+
+pub fn undo_change() {
+  var restored = copy @saved
+  if @history.undo(edit restored) { @store.set(restored) }
+}
+
+pub fn redo_change() {
+  var restored = copy @saved
+  if @history.redo(edit restored) { @store.set(restored) }
+}

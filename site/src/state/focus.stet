@@ -11,4 +11,6 @@ fn first_year() -> Int {
 pub var year = first_year()
 pub live window = days.year(@year)
 
+pub fn show_day(day: Int) { show_year(days.date_of(day).year) }
+
 pub fn show_year(number: Int) { @year = number.clamp(days.first_year, days.last_year) }

@@ -4,6 +4,7 @@ import ../rules/days
 import ../rules/words
 import ../rules/works { Utility }
 import ../state/desk
+import ../state/drag
 import ../state/focus
 import ./lane { Lane }
 import ./scale
@@ -29,7 +30,7 @@ pub view Calendar() {
     <div class="scroller">
       <div class="sheet" style.width="{@zoom.percent}%">
         <Months/>
-        for street_plan in desk.plans key street_plan.street.id { <Lane plan={street_plan}/> }
+        for street_plan in drag.plans key street_plan.street.id { <Lane plan={street_plan}/> }
       </div>
     </div>
     <Legend/>

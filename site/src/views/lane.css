@@ -15,11 +15,16 @@ header small { color: var(--muted-foreground); font-size: 0.75rem }
 
 .no-dig span.carried-over { right: auto; left: 4px }
 
+.grip { cursor: grab; touch-action: none; pointer-events: auto }
+.track:has(.outline), .track:has(.outline) .grip { cursor: grabbing }
+.outline { z-index: 4; border: 2px dashed var(--foreground); border-radius: 3px }
+.readout { position: absolute; bottom: calc(100% + 5px); left: -2px; padding: 1px 7px; border-radius: 4px; background: var(--foreground); color: var(--background); font-size: 0.75rem; font-weight: 600; white-space: nowrap }
+
 .frame { border-radius: 2px; outline: 2px solid var(--foreground); outline-offset: 2px }
-.tag { position: absolute; z-index: 3; top: -4px; left: calc(100% + 3px); padding: 0 6px; border-radius: 0 4px 4px 0; background: var(--foreground); color: var(--background); font-size: 0.68rem; font-weight: 600; line-height: 1.6; white-space: nowrap }
+.tag { position: absolute; z-index: 3; top: -4px; left: calc(100% + 3px); display: flex; align-items: center; gap: 0; width: auto; min-height: 0; padding: 0 6px 0 1px; border-radius: 0 4px 4px 0; background: var(--foreground); color: var(--background); font-size: 0.68rem; font-weight: 600; line-height: 1.6; white-space: nowrap }
 
 /* A short job on a long street still has to be big enough to take hold of. */
-.block { position: absolute; top: 50%; left: 0; translate: 0 -50%; display: flex; flex-direction: column; align-items: center; justify-content: center; gap: 0; width: 100%; min-width: 7px; height: 100%; min-height: 14px; padding: 0; overflow: hidden; border-radius: 3px; font-size: 0.68rem; line-height: 1.15; pointer-events: auto }
+.block { position: absolute; top: 50%; left: 0; translate: 0 -50%; display: flex; flex-direction: column; align-items: center; justify-content: center; gap: 0; width: 100%; min-width: 7px; height: 100%; min-height: 14px; padding: 0; overflow: hidden; border-radius: 3px; font-size: 0.68rem; line-height: 1.15 }
 .job { z-index: 2; container-type: inline-size }
 .job .block { background: var(--utility); color: var(--on-utility) }
 .block.flagged { box-shadow: 0 0 0 2px var(--card), 0 0 0 4px var(--flag) }

@@ -2,12 +2,14 @@
 // trench are side by side, and a job in a no-dig period is on top of it.
 import icons { Icon }
 import ../rules/days
+import ../rules/moves { Handle }
 import ../rules/no_dig
 import ../rules/plan { Booking, Dig, StreetPlan }
 import ../rules/span { Span }
 import ../rules/words
 import ../rules/works { Paving, Street }
 import ../state/desk
+import ../state/drag
 import ../state/focus
 import ./scale
 
@@ -24,11 +26,23 @@ pub view Lane(plan: StreetPlan) {
       <span>"0 m"</span>
       <span>{words.metres(@street.length)}</span>
     </div>
-    <div class="track">
+    // The track follows the pointer, since a block may be redrawn as openings merge and part.
+    <div
+      class="track"
+      on.pointerdown={drag.begin(event)}
+      on.pointermove={drag.follow(event)}
+      on.pointerup={drag.drop(event)}
+      on.pointercancel={drag.cancel()}
+    >
       <Gridlines/>
       for paving in @street.pavings { <PavingBlock paving={paving} street={@street}/> }
       for dig in plan.digs key dig.opening.jobs[0].id { <OpeningBlock dig={dig} street={@street}/> }
       for booking in @bookings key booking.job.id { <JobBlock booking={booking} street={@street}/> }
+      if drag.outline is some(outline) and outline.street_id == @street.id {
+        <Area class="outline" period={outline.period} stretch={outline.stretch} street={@street}>
+          <span class="readout">{words.short_date(outline.period.from)}</span>
+        </Area>
+      }
     </div>
   </section>
 }
@@ -61,6 +75,19 @@ view Area(period: Span, stretch: Span, street: Street, children: view(), ...div)
   }
 }
 
+// A button that can be dragged, or moved by the arrow keys.
+view Grip(handle: Handle, children: view(), ...button) {
+  <button
+    type="button"
+    class="plain grip"
+    on.pointerdown={drag.grab(handle, event)}
+    on.keydown={drag.press_key(handle, event)}
+    ...
+  >
+    children()
+  </button>
+}
+
 view PavingBlock(paving: Paving, street: Street) {
   live no_dig_days = no_dig.no_dig_days(paving)
 
@@ -70,10 +97,13 @@ view PavingBlock(paving: Paving, street: Street) {
     </span>
   </Area>
   <Area period={no_dig.repaving_days(paving)} stretch={paving.stretch} street={street}>
-    <button
-      class="plain block repaving-fill"
+    <Grip
+      handle={:paving(paving.id)}
+      class="block repaving-fill"
       aria-label="Repaving of {street.name}, {words.stretch(paving.stretch)}"
-    ></button>
+    >
+      ""
+    </Grip>
   </Area>
 }
 
@@ -82,7 +112,14 @@ view OpeningBlock(dig: Dig, street: Street) {
 
   if @opening.is_shared() {
     <Area class="frame" period={@opening.days} stretch={@opening.stretch()} street={street}>
-      <span class="tag">"{@opening.jobs.size} share"</span>
+      <Grip
+        handle={:opening(@opening.jobs[0].id)}
+        class="tag"
+        aria-label="Opening of {words.list(@opening.jobs.map(job => job.code()))}"
+      >
+        <Icon name={icons.grip_vertical}/>
+        "{@opening.jobs.size} share"
+      </Grip>
     </Area>
   }
   for booking in dig.bookings key booking.job.id {
@@ -99,8 +136,9 @@ view JobBlock(booking: Booking, street: Street) {
   live summary = "{@job.title}, {words.stretch(@job.stretch)}, {words.dates(booking.turn)}"
 
   <Area class="job" period={booking.turn} stretch={@job.stretch} street={street}>
-    <button
-      class="plain block"
+    <Grip
+      handle={:job(@job.id)}
+      class="block"
       class.flagged={@is_flagged}
       data-utility={@job.utility}
       aria-label={@job.code()}
@@ -108,7 +146,7 @@ view JobBlock(booking: Booking, street: Street) {
     >
       <b>{@job.code()}</b>
       <span class="title">{@job.title}</span>
-    </button>
+    </Grip>
     if @is_flagged {
       <span class="mark flag"><Icon name={icons.flag}/></span>
     } else if not @job.exemptions.is_empty() {

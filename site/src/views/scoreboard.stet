@@ -2,9 +2,10 @@
 import ../rules/plan
 import ../rules/words
 import ../state/desk
+import ../state/drag
 
 pub view Scoreboard() {
-  live planned = plan.totals(desk.plans)
+  live planned = plan.totals(drag.plans)
   live requested = plan.totals(desk.requests)
 
   <dl class="scoreboard">

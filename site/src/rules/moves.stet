@@ -1,0 +1,74 @@
+// Turns "take this so many days along the calendar" into changes to the register.
+import ./days { Day }
+import ./no_dig
+import ./plan { StreetPlan }
+import ./register { Move }
+import ./span { Span }
+import ./works { Policy }
+
+// What the clerk can take hold of. An opening has no id of its own, so it goes by one of its jobs.
+pub type Handle = job(Int) | opening(job_id: Int) | paving(Int)
+
+pub data Footprint { street_id: Int, period: Span, stretch: Span }
+
+// Where the thing is now. It's none if it isn't on this street.
+pub fn footprint(current: StreetPlan, handle: Handle) -> Footprint? {
+  street_id = current.street.id
+  match handle {
+    :job(id) => {
+      booking = try current.booking(id)
+      Footprint { street_id, period: booking.turn, stretch: booking.job.stretch }
+    }
+    :opening(job_id) => {
+      dig = try current.dig_with(job_id)
+      Footprint { street_id, period: dig.opening.days, stretch: dig.opening.stretch() }
+    }
+    :paving(id) => {
+      paving = try current.street.pavings.first_where(it => it.id == id)
+      Footprint { street_id, period: no_dig.repaving_days(paving), stretch: paving.stretch }
+    }
+  }
+}
+
+// It's none if that would leave the calendar.
+pub fn shift(current: StreetPlan, handle: Handle, count: Int) -> List<Move>? {
+  to = (try footprint(current, handle)).period.from + count
+  var moves = List<Move>()
+  match handle {
+    :job(id) => moves.push(:job(id, try Day.of(to)))
+    :paving(id) => moves.push(:paving(id, try Day.of(to)))
+    :opening(job_id) => for job in (try current.dig_with(job_id)).opening.jobs {
+      moves.push(:job(job.id, try Day.of(job.pencilled + count)))
+    }
+  }
+
+  moves
+}
+
+pub fn after(current: StreetPlan, moves: [Move], policy: Policy) -> StreetPlan {
+  var street = current.street
+  register.move_on(edit street, moves)
+  plan.coordinated(street, policy)
+}
+
+// A job that's dropped near its own opening falls back into its old turn.
+pub fn changes_dates(before: StreetPlan, later: StreetPlan) -> Bool {
+  before.street.pavings != later.street.pavings
+    or before.bookings().any(booking => later.booking(booking.job.id)?.turn != booking.turn)
+}
+
+// Takes the thing `step` days along, and then on to the first date that it can have. So the arrow
+// keys can take a job out of an opening, although a small move would leave it where it was.
+pub fn nudge(current: StreetPlan, handle: Handle, step: Int, policy: Policy) -> List<Move>? {
+  require step != 0
+
+  start = (try footprint(current, handle)).period.from
+  direction = if step < 0 { -1 } else { 1 }
+  var count = step
+  loop {
+    moves = try shift(current, handle, count)
+    landed = (try footprint(after(current, moves, policy), handle)).period.from
+    if (landed - start) * direction > 0 { return moves }
+    count += direction
+  }
+}

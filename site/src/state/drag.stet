@@ -1,0 +1,96 @@
+// Moving things along the calendar. A drag is only a preview until it's dropped, so one that's
+// interrupted leaves the register as it was.
+import ../rules/moves { Footprint, Handle }
+import ../rules/plan { StreetPlan }
+import ../rules/register { Move }
+import ./desk
+import ./focus
+
+// A day is only a few pixels wide, so an unsteady click mustn't count as a drag.
+const slack_pixels = 4.0
+
+// `origin` is where the track was pressed, and `count` is none until the pointer has left there.
+data Hold { handle: Handle, pointer: Int, origin: F64 = 0.0, count: Int? = none }
+
+var held: Hold? = none
+
+live pending: List<Move> = moves_so_far() else []
+
+// The plans as they'd be if the drag were dropped now.
+pub live plans = desk.plans.map(saved => {
+  if @pending.is_empty() { copy saved } else { moves.after(saved, @pending, desk.saved.policy) }
+})
+
+// Where the pointer has taken the thing, which an opening may pull it away from.
+pub live outline = outline_so_far()
+
+fn plan_with(handle: Handle) -> StreetPlan? {
+  desk.plans.first_where(it => moves.footprint(it, handle) is not none)
+}
+
+fn footprint(handle: Handle) -> Footprint? { moves.footprint(try plan_with(handle), handle) }
+
+fn moves_so_far() -> List<Move>? {
+  hold = try @held
+  count = try hold.count
+  if count == 0 { return none }
+  moves.shift(try plan_with(hold.handle), hold.handle, count)
+}
+
+fn outline_so_far() -> Footprint? {
+  hold = try @held
+  start = try footprint(hold.handle)
+  Footprint { ..start, period: start.period.shifted(try hold.count) }
+}
+
+// A block hears the press first, and then the track that it's on.
+pub fn grab(handle: Handle, event: PointerEvent) {
+  if event.button == 0 { @held = Hold { handle, pointer: event.id } }
+}
+
+pub fn begin(event: PointerEvent) {
+  if edit @held is some(hold) and hold.pointer == event.id { hold.origin = event.x }
+}
+
+pub fn follow(event: PointerEvent) {
+  hold = copy (@held else return)
+  pixels = event.x - hold.origin
+  if hold.pointer != event.id or (hold.count is none and pixels.abs() < slack_pixels) { return }
+
+  // Nothing is dragged out of sight.
+  start = (footprint(hold.handle) else return).period.from
+  earliest = min(0, focus.window.from - start)
+  latest = max(0, focus.window.to - 1 - start)
+  count = (pixels / event.width * F64(focus.window.size())).round()
+  @held = Hold { ..hold, count: count.to_int_clamped(earliest, latest) }
+}
+
+pub fn drop(event: PointerEvent) {
+  if @held?.pointer != event.id { return }
+  chosen = copy @pending
+  cancel()
+  if desk.plans.any(it => moves.changes_dates(it, moves.after(it, chosen, desk.saved.policy))) {
+    desk.move(chosen)
+  }
+}
+
+pub fn cancel() { @held = none }
+
+pub fn press_key(handle: Handle, event: KeyEvent) {
+  direction = match event.key {
+    "ArrowLeft" => -1
+    "ArrowRight" => 1
+    else => return
+  }
+
+  // With Alt, these keys are the browser's Back and Forward.
+  if event.alt or event.meta { return }
+  event.prevent_default()
+  cancel()
+  step = if event.shift { 7 * direction } else { direction }
+  chosen = moves.nudge(plan_with(handle) else return, handle, step, desk.saved.policy) else return
+  desk.move(chosen)
+  if footprint(handle) is some(landed) and not landed.period.overlaps(focus.window) {
+    focus.show_day(landed.period.from)
+  }
+}
