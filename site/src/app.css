@@ -9,3 +9,8 @@ h1 { display: flex; align-items: center; gap: 14px; margin: 0 auto 0 4px; font-s
 .sign :global(svg) { rotate: -45deg }
 
 main { padding: 10px var(--margin) 32px }
+.workspace { display: grid; grid-template-columns: minmax(0, 1fr) 360px; align-items: start; gap: 14px }
+
+@media (width < 1100px) {
+  .workspace { grid-template-columns: minmax(0, 1fr) }
+}

@@ -3,7 +3,9 @@ import widgets/shortcuts
 import widgets/tooltips
 import ./state/desk
 import ./state/drag
+import ./state/focus
 import ./views/calendar { Calendar }
+import ./views/side_panel { SidePanel }
 import ./views/scoreboard { Scoreboard }
 
 type Command = undo | redo | let_go
@@ -11,15 +13,16 @@ type Command = undo | redo | let_go
 const commands = [
   shortcuts.Command { id: Command.undo, label: "Undo", keys: "mod+z" },
   shortcuts.Command { id: Command.redo, label: "Redo", keys: "mod+shift+z" },
-  shortcuts.Command { id: Command.let_go, label: "Cancel a drag", keys: "escape" },
+  shortcuts.Command { id: Command.let_go, label: "Cancel a drag, or close a job", keys: "escape" },
 ]
 
 fn run(command: Command) {
+  was_dragging = drag.is_dragging
   drag.cancel()
   match command {
     :undo => desk.undo_change()
     :redo => desk.redo_change()
-    :let_go => {}
+    :let_go => if not was_dragging { focus.select(none) }
   }
 }
 
@@ -51,7 +54,12 @@ view Page() {
       </div>
       <Scoreboard/>
     </header>
-    <main><Calendar/></main>
+    <main>
+      <div class="workspace">
+        <Calendar/>
+        <SidePanel/>
+      </div>
+    </main>
     <tooltips.Tooltips/>
   </div>
 }

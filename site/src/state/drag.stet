@@ -45,7 +45,9 @@ fn outline_so_far() -> Footprint? {
 
 // A block hears the press first, and then the track that it's on.
 pub fn grab(handle: Handle, event: PointerEvent) {
-  if event.button == 0 { @held = Hold { handle, pointer: event.id } }
+  if event.button != 0 { return }
+  @held = Hold { handle, pointer: event.id }
+  if handle is :job(id) { focus.select(id) }
 }
 
 pub fn begin(event: PointerEvent) {
@@ -73,6 +75,8 @@ pub fn drop(event: PointerEvent) {
     desk.move(chosen)
   }
 }
+
+pub live is_dragging = @held is not none
 
 pub fn cancel() { @held = none }
 

@@ -11,6 +11,10 @@ fn first_year() -> Int {
 pub var year = first_year()
 pub live window = days.year(@year)
 
+pub var selected_job: Int? = none
+
+pub fn select(job_id: Int?) { @selected_job = job_id }
+
 pub fn show_day(day: Int) { show_year(days.date_of(day).year) }
 
 pub fn show_year(number: Int) { @year = number.clamp(days.first_year, days.last_year) }

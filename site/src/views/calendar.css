@@ -1,4 +1,3 @@
-.calendar { min-width: 0; border: 1px solid var(--border); border-radius: 10px; background: var(--card) }
 .toolbar { display: flex; flex-wrap: wrap; align-items: center; gap: 8px; padding: 8px 12px }
 .year { display: flex; align-items: center; gap: 2px; margin-right: auto }
 .year h2 { margin: 0; font-size: 1.15rem; font-variant-numeric: tabular-nums }

@@ -18,7 +18,7 @@ table Zoom | label: Str | percent: Int {
 pub view Calendar() {
   var zoom = Zoom.year
 
-  <section class="calendar" aria-label="Calendar">
+  <section class="panel" aria-label="Calendar">
     <div class="toolbar">
       <YearPicker/>
       <div class="segmented" role="group" aria-label="Zoom">

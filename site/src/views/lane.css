@@ -28,6 +28,10 @@ header small { color: var(--muted-foreground); font-size: 0.75rem }
 .job { z-index: 2; container-type: inline-size }
 .job .block { background: var(--utility); color: var(--on-utility) }
 .block.flagged { box-shadow: 0 0 0 2px var(--card), 0 0 0 4px var(--flag) }
+.block[aria-current="true"] { outline: 3px solid var(--foreground); outline-offset: 0 }
+.job:has([aria-current="true"]) { z-index: 3 }
+.leeway { border-radius: 3px; background: color-mix(in srgb, var(--utility) 16%, transparent) }
+.asked { border: 2px dashed var(--utility); border-radius: 3px }
 .title { display: none; padding: 0 3px; text-align: center; white-space: normal }
 
 .mark { position: absolute; top: -9px; right: -11px; display: grid; place-items: center; width: 17px; height: 17px; border-radius: 50%; color: white; font-size: 10px }

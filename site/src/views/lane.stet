@@ -7,7 +7,7 @@ import ../rules/no_dig
 import ../rules/plan { Booking, Dig, StreetPlan }
 import ../rules/span { Span }
 import ../rules/words
-import ../rules/works { Paving, Street }
+import ../rules/works { Job, Paving, Street }
 import ../state/desk
 import ../state/drag
 import ../state/focus
@@ -36,6 +36,9 @@ pub view Lane(plan: StreetPlan) {
     >
       <Gridlines/>
       for paving in @street.pavings { <PavingBlock paving={paving} street={@street}/> }
+      for booking in @bookings key booking.job.id {
+        if focus.selected_job == booking.job.id { <Request job={booking.job} street={@street}/> }
+      }
       for dig in plan.digs key dig.opening.jobs[0].id { <OpeningBlock dig={dig} street={@street}/> }
       for booking in @bookings key booking.job.id { <JobBlock booking={booking} street={@street}/> }
       if drag.outline is some(outline) and outline.street_id == @street.id {
@@ -107,6 +110,27 @@ view PavingBlock(paving: Paving, street: Street) {
   </Area>
 }
 
+// Where the applicant asked for the job to be, and how far they can go from there.
+view Request(job: Job, street: Street) {
+  live asked = Span { from: job.requested, to: job.requested + job.work_days }
+  live leeway = Span { from: @asked.from - job.leeway, to: @asked.to + job.leeway }
+
+  <Area
+    class="leeway"
+    data-utility={job.utility}
+    period={@leeway}
+    stretch={job.stretch}
+    street={street}
+  />
+  <Area
+    class="asked"
+    data-utility={job.utility}
+    period={@asked}
+    stretch={job.stretch}
+    street={street}
+  />
+}
+
 view OpeningBlock(dig: Dig, street: Street) {
   live opening = dig.opening
 
@@ -139,6 +163,8 @@ view JobBlock(booking: Booking, street: Street) {
     <Grip
       handle={:job(@job.id)}
       class="block"
+      aria-current={focus.selected_job == @job.id}
+      on.click={focus.select(@job.id)}
       class.flagged={@is_flagged}
       data-utility={@job.utility}
       aria-label={@job.code()}

@@ -1,0 +1,77 @@
+// Everything about one job: its dates, its flags and the trench that it's in.
+import icons { Icon }
+import time
+import ../rules/days { Day }
+import ../rules/plan { Booking, StreetPlan }
+import ../rules/register { Move }
+import ../rules/words
+import ../state/desk
+import ../state/focus
+import ./job_code { JobCode }
+import ./trench_card { TrenchCard }
+
+pub view JobPanel(plan: StreetPlan, job_id: Int) {
+  if plan.booking(job_id) is some(booking) and plan.dig_with(job_id) is some(dig) {
+    job = booking.job
+    <article aria-label="Job {job.code()}">
+      <header>
+        <JobCode job={job}/>
+        <h2>{job.title}</h2>
+        <button class="ghost icon small" aria-label="Close the job" on.click={focus.select(none)}>
+          <Icon name={icons.x}/>
+        </button>
+        <p class="place">
+          {job.applicant}
+          <br/>
+          "{plan.street.name}, {words.stretch(job.stretch)}, {words.depth(job.depth)} deep"
+        </p>
+      </header>
+      <Dates booking={booking}/>
+      <TrenchCard dig={dig} street={plan.street}/>
+    </article>
+  }
+}
+
+view Dates(booking: Booking) {
+  var wanted: time.Date? = none
+  live job = booking.job
+
+  fn move_to(day: Day) {
+    desk.move([Move.job(@job.id, day)])
+    focus.show_day(day)
+  }
+
+  fn submit() {
+    move_to(Day.of((@wanted else return).day_number()) else return)
+    @wanted = none
+  }
+
+  <section aria-label="Dates">
+    <p class="dates"><b>{words.dates(booking.turn)}</b>", {words.shift(booking.shift())}"</p>
+    <p class="muted request">
+      "Asked for {words.date(@job.requested)}, "
+      if @job.leeway == 0 {
+        "and can't move."
+      } else {
+        "give or take {words.day_count(@job.leeway)}."
+      }
+      if @job.pencilled != @job.requested {
+        " "
+        <button class="link" on.click={move_to(@job.requested)}>"Put it back"</button>
+      }
+    </p>
+    if booking.is_past_leeway() {
+      <p class="alert warning">"That's further than {@job.applicant} said it could move."</p>
+    }
+    <form on.submit={submit()}>
+      <input
+        type="date"
+        aria-label="New start"
+        min={days.date_of(days.first_day)}
+        max={days.date_of(days.last_day)}
+        value={edit @wanted}
+      />
+      <button class="small" disabled={@wanted is none}>"Move there"</button>
+    </form>
+  </section>
+}
