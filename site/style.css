@@ -41,3 +41,14 @@ body { background: light-dark(#f7f5f1, #141312) }
 .panel { min-width: 0; border: 1px solid var(--border); border-radius: 10px; background: var(--card) }
 .job-code { flex: none; padding: 1px 6px; border-radius: 4px; background: var(--utility); color: var(--on-utility); font-size: 0.75rem; font-weight: 700; white-space: nowrap }
 .saving { color: var(--saving); font-weight: 600 }
+
+.form-dialog { width: min(560px, 100vw - 24px); max-width: none }
+.fields { display: grid; grid-template-columns: repeat(6, 1fr); align-items: start; gap: 12px }
+.fields > * { grid-column: span 2; min-width: 0; margin: 0 }
+.fields > .half { grid-column: span 3 }
+.fields > .whole { grid-column: 1 / -1 }
+.fields input, .fields select, .fields textarea { width: 100%; min-width: 0 }
+
+@media (width < 520px) {
+  .fields > * { grid-column: span 3 }
+}

@@ -3,6 +3,7 @@ import ./no_dig
 import ./openings { Opening }
 import ./span { Span }
 import ./trench { Piece }
+import ./words
 import ./works { Job, Paving, Policy, Street, max_street_length }
 
 pub data Booking {
@@ -24,6 +25,18 @@ pub data StreetPlan { street: Street, digs: List<Dig> }
 pub fn Booking.shift(self) -> Int { @turn.from - @job.requested }
 
 pub fn Booking.is_past_leeway(self) -> Bool { @shift().abs() > @job.leeway }
+
+// Completes a sentence that begins "This dig".
+pub fn Booking.describe_flag(self, paving: Paving) -> Text {
+  repaving = no_dig.repaving_days(paving)
+  if @open.overlaps(repaving) {
+    return "is open during the repaving of {words.dates(repaving)}"
+  }
+
+  cut = @job.stretch.common(paving.stretch) else panic("a flagged job overlaps the repaving")
+  free_again = words.date(no_dig.no_dig_days(paving).to)
+  "cuts {words.metres(cut.size())} of new surface, which can't be dug until {free_again}"
+}
 
 pub fn Dig.cost(self) -> Int { @bookings.sum(booking => booking.charge) }
 

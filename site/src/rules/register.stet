@@ -1,6 +1,7 @@
 // Everything that the office has on file, and the changes that the clerk can make to it.
 import json { Json }
 import ./days { Day }
+import ./words
 import ./works { Exemption, Job, Name, Paving, Policy, Street }
 
 type Counter = Int where 1 <= it <= 1_000_000_000
@@ -19,6 +20,15 @@ pub Register is Json
 
 // `gone` means that the thing to be changed has been deleted, as it can be from another tab.
 pub type Refusal = gone | past_the_end(length: Int) | too_short(needed: Int) | name_taken
+
+pub fn Refusal.message(self) -> Text {
+  match self {
+    :gone => "That has been deleted in another tab."
+    :past_the_end(length) => "The street is only {words.metres(length)} long."
+    :too_short(needed) => "The street has works as far as {words.metres(needed)}."
+    :name_taken => "There's already a street with that name."
+  }
+}
 
 // A new place on the calendar.
 pub type Move = job(id: Int, to: Day) | paving(id: Int, to: Day)

@@ -8,6 +8,7 @@ import ../rules/words
 import ../state/desk
 import ../state/focus
 import ./job_code { JobCode }
+import ./no_dig_notices { NoDigNotices }
 import ./trench_card { TrenchCard }
 
 pub view JobPanel(plan: StreetPlan, job_id: Int) {
@@ -27,6 +28,7 @@ pub view JobPanel(plan: StreetPlan, job_id: Int) {
         </p>
       </header>
       <Dates booking={booking}/>
+      <NoDigNotices booking={booking} pavings={plan.street.pavings}/>
       <TrenchCard dig={dig} street={plan.street}/>
     </article>
   }

@@ -1,0 +1,38 @@
+import test_tabs { css, open_tab, role }
+import ../clerk { scores }
+
+with test_tabs
+
+test "a flag stays until an exemption is recorded in full, and comes back if that's withdrawn" {
+  tab = open_tab("/")
+  tab.click("C6")
+  expect tab.texts(css(".notice p"))
+    == ["This dig cuts 200 m of new surface, which can't be dug until 1 May 2029."]
+
+  tab.click("Record an exemption")
+  tab.type("Reason", "Hospital link")
+  tab.type("Approved by", "  ")
+  tab.click("Record")
+  expect tab.texts(css("dialog [role=alert]")) == ["Enter who approved it."]
+  expect scores(tab)[3] == "3"
+
+  tab.type("Approved by", "A. Wong")
+  tab.click("Record")
+  expect scores(tab)[3] == "2" and tab.is_visible("“Hospital link” Approved by A. Wong.")
+
+  tab.click("Withdraw the exemption")
+  expect scores(tab)[3] == "3" and not tab.is_visible(role(:dialog))
+}
+
+test "a dig that's still open when the pavers arrive is flagged too" {
+  tab = open_tab("/")
+  tab.click("P4")
+
+  // Ten days of work end on 2 September, and four of resurfacing on the 6th.
+  tab.type("New start", "2027-08-24")
+  tab.click("Move there")
+  expect tab.texts(css(".notice p"))
+    == ["This dig is open during the repaving of 6 Sep – 17 Sep 2027."]
+  tab.press_in("P4", "left")
+  expect tab.count(css(".notice")) == 0
+}
