@@ -1,9 +1,12 @@
 import icons { Icon }
 import widgets/shortcuts
+import widgets/toasts
 import widgets/tooltips
 import ./state/desk
 import ./state/drag
 import ./state/focus
+import ./state/forms
+import ./views/open_form { OpenForm }
 import ./views/calendar { Calendar }
 import ./views/side_panel { SidePanel }
 import ./views/scoreboard { Scoreboard }
@@ -51,6 +54,11 @@ view Page() {
         >
           <Icon name={icons.redo_2}/>
         </button>
+        if desk.saved.streets.first() is some(street) {
+          <button class="primary" on.click={forms.open(:job(street.id, none))}>
+            <Icon name={icons.plus}/>"Add job"
+          </button>
+        }
       </div>
       <Scoreboard/>
     </header>
@@ -60,6 +68,8 @@ view Page() {
         <SidePanel/>
       </div>
     </main>
+    <OpenForm/>
+    <toasts.ToastList/>
     <tooltips.Tooltips/>
   </div>
 }

@@ -5,7 +5,8 @@ import time
 import extra/undo
 import ../rules/days
 import ../rules/example
-import ../rules/plan
+import ../rules/moves { Footprint, Handle }
+import ../rules/plan { StreetPlan }
 import ../rules/register { Move, Register }
 
 fn local_day() -> Int {
@@ -34,6 +35,12 @@ live store = storage.slot(
 pub live saved = @store.value
 pub live plans = @saved.streets.map(street => plan.coordinated(street, @saved.policy))
 pub live requests = @saved.streets.map(street => plan.as_requested(street, @saved.policy))
+
+pub fn plan_with(handle: Handle) -> StreetPlan? {
+  @plans.first_where(it => moves.footprint(it, handle) is not none)
+}
+
+pub fn footprint(handle: Handle) -> Footprint? { moves.footprint(try plan_with(handle), handle) }
 
 pub live can_undo = @history.can_undo()
 pub live can_redo = @history.can_redo()

@@ -1,7 +1,6 @@
 // Moving things along the calendar. A drag is only a preview until it's dropped, so one that's
 // interrupted leaves the register as it was.
 import ../rules/moves { Footprint, Handle }
-import ../rules/plan { StreetPlan }
 import ../rules/register { Move }
 import ./desk
 import ./focus
@@ -24,22 +23,16 @@ pub live plans = desk.plans.map(saved => {
 // Where the pointer has taken the thing, which an opening may pull it away from.
 pub live outline = outline_so_far()
 
-fn plan_with(handle: Handle) -> StreetPlan? {
-  desk.plans.first_where(it => moves.footprint(it, handle) is not none)
-}
-
-fn footprint(handle: Handle) -> Footprint? { moves.footprint(try plan_with(handle), handle) }
-
 fn moves_so_far() -> List<Move>? {
   hold = try @held
   count = try hold.count
   if count == 0 { return none }
-  moves.shift(try plan_with(hold.handle), hold.handle, count)
+  moves.shift(try desk.plan_with(hold.handle), hold.handle, count)
 }
 
 fn outline_so_far() -> Footprint? {
   hold = try @held
-  start = try footprint(hold.handle)
+  start = try desk.footprint(hold.handle)
   Footprint { ..start, period: start.period.shifted(try hold.count) }
 }
 
@@ -47,7 +40,7 @@ fn outline_so_far() -> Footprint? {
 pub fn grab(handle: Handle, event: PointerEvent) {
   if event.button != 0 { return }
   @held = Hold { handle, pointer: event.id }
-  if handle is :job(id) { focus.select(id) }
+  focus.select(handle)
 }
 
 pub fn begin(event: PointerEvent) {
@@ -60,7 +53,7 @@ pub fn follow(event: PointerEvent) {
   if hold.pointer != event.id or (hold.count is none and pixels.abs() < slack_pixels) { return }
 
   // Nothing is dragged out of sight.
-  start = (footprint(hold.handle) else return).period.from
+  start = (desk.footprint(hold.handle) else return).period.from
   earliest = min(0, focus.window.from - start)
   latest = max(0, focus.window.to - 1 - start)
   count = (pixels / event.width * F64(focus.window.size())).round()
@@ -92,9 +85,8 @@ pub fn press_key(handle: Handle, event: KeyEvent) {
   event.prevent_default()
   cancel()
   step = if event.shift { 7 * direction } else { direction }
-  chosen = moves.nudge(plan_with(handle) else return, handle, step, desk.saved.policy) else return
+  chosen =
+    moves.nudge(desk.plan_with(handle) else return, handle, step, desk.saved.policy) else return
   desk.move(chosen)
-  if footprint(handle) is some(landed) and not landed.period.overlaps(focus.window) {
-    focus.show_day(landed.period.from)
-  }
+  focus.go_to(handle)
 }

@@ -1,5 +1,6 @@
 // What the clerk is looking at.
 import ../rules/days
+import ../rules/moves { Handle }
 import ./desk
 
 // The calendar opens at the next job that's due, or else at the present.
@@ -11,10 +12,21 @@ fn first_year() -> Int {
 pub var year = first_year()
 pub live window = days.year(@year)
 
-pub var selected_job: Int? = none
+pub var selected: Handle? = none
 
-pub fn select(job_id: Int?) { @selected_job = job_id }
+// Selecting an opening shows its deepest job.
+pub live selected_job: Int? = match @selected {
+  some(:job(id)) | some(:opening(id)) => some(id)
+  else => none
+}
 
-pub fn show_day(day: Int) { show_year(days.date_of(day).year) }
+pub fn select(handle: Handle?) { @selected = handle }
+
+// Selects something, and turns to its year.
+pub fn go_to(handle: Handle) {
+  select(handle)
+  period = (desk.footprint(handle) else return).period
+  if not period.overlaps(@window) { show_year(days.date_of(period.from).year) }
+}
 
 pub fn show_year(number: Int) { @year = number.clamp(days.first_year, days.last_year) }

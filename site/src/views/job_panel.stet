@@ -1,15 +1,24 @@
 // Everything about one job: its dates, its flags and the trench that it's in.
 import icons { Icon }
 import time
+import widgets/toasts
 import ../rules/days { Day }
 import ../rules/plan { Booking, StreetPlan }
 import ../rules/register { Move }
 import ../rules/words
+import ../rules/works { Job }
 import ../state/desk
+import ../state/forms
 import ../state/focus
 import ./job_code { JobCode }
 import ./no_dig_notices { NoDigNotices }
 import ./trench_card { TrenchCard }
+
+fn delete(job: Job) {
+  (id, code) = (job.id, job.code())
+  desk.change(it => it.remove_job(id))
+  toasts.show("Deleted {code}. Undo brings it back.")
+}
 
 pub view JobPanel(plan: StreetPlan, job_id: Int) {
   if plan.booking(job_id) is some(booking) and plan.dig_with(job_id) is some(dig) {
@@ -30,6 +39,14 @@ pub view JobPanel(plan: StreetPlan, job_id: Int) {
       <Dates booking={booking}/>
       <NoDigNotices booking={booking} pavings={plan.street.pavings}/>
       <TrenchCard dig={dig} street={plan.street}/>
+      <footer class="row">
+        <button class="small" on.click={forms.open(:job(plan.street.id, job))}>
+          <Icon name={icons.pencil}/>"Edit job"
+        </button>
+        <button class="small ghost" on.click={delete(job)}>
+          <Icon name={icons.trash_2}/>"Delete job"
+        </button>
+      </footer>
     </article>
   }
 }
@@ -40,7 +57,7 @@ view Dates(booking: Booking) {
 
   fn move_to(day: Day) {
     desk.move([Move.job(@job.id, day)])
-    focus.show_day(day)
+    focus.go_to(:job(@job.id))
   }
 
   fn submit() {

@@ -84,6 +84,7 @@ view Grip(handle: Handle, children: view(), ...button) {
     type="button"
     class="plain grip"
     on.pointerdown={drag.grab(handle, event)}
+    on.click={focus.select(handle)}
     on.keydown={drag.press_key(handle, event)}
     ...
   >
@@ -164,7 +165,6 @@ view JobBlock(booking: Booking, street: Street) {
       handle={:job(@job.id)}
       class="block"
       aria-current={focus.selected_job == @job.id}
-      on.click={focus.select(@job.id)}
       class.flagged={@is_flagged}
       data-utility={@job.utility}
       aria-label={@job.code()}

@@ -1,4 +1,5 @@
 // An opening from the side, with the order of its crews and the division of its cost.
+import ../rules/moves { Handle }
 import ../rules/plan { Dig }
 import ../rules/trench { Piece }
 import ../rules/words
@@ -25,7 +26,7 @@ pub view TrenchCard(dig: Dig, street: Street) {
           <button
             class="plain"
             aria-current={focus.selected_job == booking.job.id}
-            on.click={focus.select(booking.job.id)}
+            on.click={focus.select(Handle.job(booking.job.id))}
           >
             <JobCode job={booking.job}/>
             <span class="turn">{words.dates(booking.turn)}</span>
