@@ -12,6 +12,8 @@ pub fn open_office() -> BrowserTab {
 // Openings, closure days, resurfacing and flagged digs.
 pub fn scores(tab: BrowserTab) -> List<Text> { tab.texts(css(".score b")) }
 
+pub fn problems(tab: BrowserTab) -> List<Text> { tab.texts(css("dialog form > [role=alert]")) }
+
 pub fn track(street: Str) -> Text { css(`.lane[aria-label="` + street + `"] .track`) }
 
 // Presses on a block, and takes it some days along its track without letting go.

@@ -6,6 +6,7 @@ import ../rules/works { Utility }
 import ../state/desk
 import ../state/drag
 import ../state/focus
+import ../state/forms
 import ./lane { Lane }
 import ./scale
 
@@ -21,6 +22,9 @@ pub view Calendar() {
   <section class="panel" aria-label="Calendar">
     <div class="toolbar">
       <YearPicker/>
+      <button class="ghost small" on.click={forms.open(:street(none))}>
+        <Icon name={icons.plus}/>"Add street"
+      </button>
       <div class="segmented" role="group" aria-label="Zoom">
         for choice in Zoom.all {
           <button aria-pressed={choice == @zoom} on.click={@zoom = choice}>{choice.label}</button>
@@ -33,6 +37,12 @@ pub view Calendar() {
         for street_plan in drag.plans key street_plan.street.id { <Lane plan={street_plan}/> }
       </div>
     </div>
+    if desk.saved.streets.is_empty() {
+      <div class="empty">
+        <h3>"No streets yet"</h3>
+        <p>"Add a street, and then the jobs and the repaving that are planned on it."</p>
+      </div>
+    }
     <Legend/>
   </section>
 }

@@ -1,5 +1,5 @@
 import test_tabs { BrowserTab, css, open_tab, role }
-import ../clerk { scores }
+import ../clerk { problems, scores }
 
 with test_tabs
 
@@ -16,8 +16,6 @@ fn fill_in(tab: BrowserTab) {
   tab.type("Requested start", "2027-09-15")
   tab.type("Days of work", "3")
 }
-
-fn problems(tab: BrowserTab) -> List<Text> { tab.texts(css("dialog form > [role=alert]")) }
 
 test "a new job shares the one metre that it overlaps" {
   tab = open_tab("/")

@@ -10,8 +10,8 @@ import ../rules/works { Job }
 import ../state/desk
 import ../state/forms
 import ../state/focus
-import ./job_code { JobCode }
 import ./no_dig_notices { NoDigNotices }
+import ./panel_heading { PanelHeading }
 import ./trench_card { TrenchCard }
 
 fn delete(job: Job) {
@@ -24,18 +24,11 @@ pub view JobPanel(plan: StreetPlan, job_id: Int) {
   if plan.booking(job_id) is some(booking) and plan.dig_with(job_id) is some(dig) {
     job = booking.job
     <article aria-label="Job {job.code()}">
-      <header>
-        <JobCode job={job}/>
-        <h2>{job.title}</h2>
-        <button class="ghost icon small" aria-label="Close the job" on.click={focus.select(none)}>
-          <Icon name={icons.x}/>
-        </button>
-        <p class="place">
-          {job.applicant}
-          <br/>
-          "{plan.street.name}, {words.stretch(job.stretch)}, {words.depth(job.depth)} deep"
-        </p>
-      </header>
+      <PanelHeading title={job.title} job={job}>
+        {job.applicant}
+        <br/>
+        "{plan.street.name}, {words.stretch(job.stretch)}, {words.depth(job.depth)} deep"
+      </PanelHeading>
       <Dates booking={booking}/>
       <NoDigNotices booking={booking} pavings={plan.street.pavings}/>
       <TrenchCard dig={dig} street={plan.street}/>

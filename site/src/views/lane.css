@@ -1,5 +1,5 @@
 .lane { display: grid; grid-template-columns: var(--gutter) 1fr; margin-top: 4px }
-.lane > header { grid-column: 1 / -1; justify-self: start; position: sticky; left: 0; display: flex; align-items: baseline; gap: 10px; padding: 4px 14px }
+.lane > header { grid-column: 1 / -1; justify-self: start; position: sticky; left: 0; display: flex; align-items: center; gap: 4px; padding: 0 14px }
 h3 { margin: 0; font-size: 0.92rem }
 header small { color: var(--muted-foreground); font-size: 0.75rem }
 
@@ -10,10 +10,10 @@ header small { color: var(--muted-foreground); font-size: 0.75rem }
 .gridline.today { border-left: 2px dotted var(--primary) }
 
 .area { position: absolute; pointer-events: none }
-.no-dig { overflow: hidden; container-type: inline-size }
-.no-dig span { position: absolute; top: 3px; right: 4px; padding: 0 5px; border-radius: 3px; background: var(--card); color: var(--no-dig-text); font-size: 0.68rem; font-weight: 600; white-space: nowrap }
+.no-dig { overflow: hidden }
+.no-dig button { position: absolute; top: 3px; right: 4px; width: auto; min-height: 0; pointer-events: auto; padding: 0 5px; border-radius: 3px; background: var(--card); color: var(--no-dig-text); font-size: 0.68rem; font-weight: 600; white-space: nowrap }
 
-.no-dig span.carried-over { right: auto; left: 4px }
+.no-dig button.carried-over { right: auto; left: 4px }
 
 .grip { cursor: grab; touch-action: none; pointer-events: auto }
 .track:has(.outline), .track:has(.outline) .grip { cursor: grabbing }
@@ -41,4 +41,3 @@ header small { color: var(--muted-foreground); font-size: 0.75rem }
 @container (width < 22px) { .block b { writing-mode: vertical-rl } }
 @container (width < 11px) { .block b { display: none } }
 @container (width > 84px) { .title { display: block } }
-@container (width < 160px) { .no-dig span { display: none } }

@@ -1,6 +1,7 @@
 // One street, with time running across and distance running down. So two jobs that could share a
 // trench are side by side, and a job in a no-dig period is on top of it.
 import icons { Icon }
+import widgets/menus
 import ../rules/days
 import ../rules/moves { Handle }
 import ../rules/no_dig
@@ -11,7 +12,9 @@ import ../rules/works { Job, Paving, Street }
 import ../state/desk
 import ../state/drag
 import ../state/focus
+import ../state/forms
 import ./scale
+import ./street_form
 
 pub view Lane(plan: StreetPlan) {
   live street = plan.street
@@ -20,6 +23,7 @@ pub view Lane(plan: StreetPlan) {
   <section class="lane" aria-label={@street.name}>
     <header>
       <h3>{@street.name}</h3>
+      <StreetMenu street={@street}/>
       <small>"resurfacing {words.money(@street.rate)} a metre"</small>
     </header>
     <div class="ruler" aria-hidden="true">
@@ -48,6 +52,16 @@ pub view Lane(plan: StreetPlan) {
       }
     </div>
   </section>
+}
+
+view StreetMenu(street: Street) {
+  <menus.Menu class="ghost icon small" aria-label="Options for {street.name}">
+    view label() { <Icon name={icons.ellipsis}/> }
+    <menus.MenuItem on.click={forms.open(:job(street.id, none))}>"Add a job here"</menus.MenuItem>
+    <menus.MenuItem on.click={forms.open(:paving(street, none))}>"Add repaving"</menus.MenuItem>
+    <menus.MenuItem on.click={forms.open(:street(street))}>"Edit street"</menus.MenuItem>
+    <menus.MenuItem on.click={street_form.delete(street)}>"Delete street"</menus.MenuItem>
+  </menus.Menu>
 }
 
 view Gridlines() {
@@ -96,9 +110,14 @@ view PavingBlock(paving: Paving, street: Street) {
   live no_dig_days = no_dig.no_dig_days(paving)
 
   <Area class="no-dig no-dig-fill" period={@no_dig_days} stretch={paving.stretch} street={street}>
-    <span class.carried-over={@no_dig_days.from < focus.window.from}>
+    <button
+      class="plain"
+      class.carried-over={@no_dig_days.from < focus.window.from}
+      on.click={focus.select(Handle.paving(paving.id))}
+      on.pointerdown={event.stop_propagation()}
+    >
       "No digging until {words.date(@no_dig_days.to)}"
-    </span>
+    </button>
   </Area>
   <Area period={no_dig.repaving_days(paving)} stretch={paving.stretch} street={street}>
     <Grip

@@ -1,10 +1,18 @@
 import ../state/forms
 import ./job_form { JobForm }
+import ./paving_form { PavingForm }
+import ./street_form { StreetForm }
 
 pub view OpenForm() {
   form = forms.current else return
 
   match form {
     :job(street_id, job) => <JobForm key={job?.id} first_street_id={street_id} original={job}/>
+    :paving(street, paving) => <PavingForm
+      key={(street.id, paving?.id)}
+      street={street}
+      original={paving}
+    />
+    :street(street) => <StreetForm key={street?.id} original={street}/>
   }
 }

@@ -1,14 +1,19 @@
+import ../rules/moves
 import ../state/drag
 import ../state/focus
 import ./job_panel { JobPanel }
+import ./paving_panel { PavingPanel }
 
 pub view SidePanel() {
-  live open_on =
-    drag.plans.first_where(plan => plan.street.jobs.any(it => it.id == focus.selected_job))
-
   <aside class="panel" tabindex="-1">
-    if @open_on is some(plan) and focus.selected_job is some(id) {
-      <JobPanel key={id} plan={plan} job_id={id}/>
+    if focus.selected is some(handle)
+        and drag.plans.first_where(it => moves.footprint(it, handle) is not none) is some(plan) {
+      match handle {
+        :job(id) | :opening(id) => <JobPanel key={id} plan={plan} job_id={id}/>
+        :paving(id) => for paving in plan.street.pavings {
+          if paving.id == id { <PavingPanel plan={plan} paving={paving}/> }
+        }
+      }
     } else {
       <p class="muted">"Drag a job along its street, or click it to see its trench."</p>
     }
