@@ -46,7 +46,7 @@ pub fn shift(current: StreetPlan, handle: Handle, count: Int) -> List<Move>? {
 }
 
 pub fn after(current: StreetPlan, moves: [Move], policy: Policy) -> StreetPlan {
-  var street = current.street
+  var street = copy current.street
   register.move_on(edit street, moves)
   plan.coordinated(street, policy)
 }

@@ -98,6 +98,12 @@ pub fn StreetPlan.dig_with(self, job_id: Int) -> read Dig? {
   @digs.first_where(dig => dig.opening.has(job_id))
 }
 
+pub fn StreetPlan.cost(self) -> Int { @digs.sum(dig => dig.cost()) }
+
+pub fn StreetPlan.flag_count(self) -> Int {
+  @digs.sum(dig => dig.bookings.sum(booking => booking.flags.size))
+}
+
 // The days on which some part of the street is closed for a dig.
 pub fn StreetPlan.closures(self) -> List<Span> { span.union(@digs.map(dig => dig.opening.days)) }
 
@@ -107,7 +113,7 @@ pub fn totals(plans: [StreetPlan]) -> Totals {
   Totals {
     openings: plans.sum(it => it.digs.size),
     closure_days: plans.sum(it => it.closures().sum(days => days.size())),
-    cost: plans.sum(it => it.digs.sum(dig => dig.cost())),
+    cost: plans.sum(it => it.cost()),
     flagged_jobs: plans.sum(it => it.bookings().count(booking => not booking.flags.is_empty())),
   }
 }

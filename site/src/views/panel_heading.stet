@@ -3,7 +3,7 @@ import ../rules/works { Job }
 import ../state/focus
 import ./job_code { JobCode }
 
-pub view PanelHeading(title: Str, job: Job? = none, children: view()) {
+pub view PanelHeading(title: Str, job: read Job? = none, children: view()) {
   <header>
     if job is some(shown) { <JobCode job={shown}/> }
     <h2>{title}</h2>

@@ -1,0 +1,167 @@
+// Looks for moves that would let jobs share a trench, or take them out of a no-dig period.
+import ./moves { Footprint, Handle }
+import ./no_dig
+import ./plan { Booking, Dig, StreetPlan }
+import ./register { Move }
+import ./works { Job, Policy }
+
+pub data Suggestion {
+  moves: List<Move>,
+  // The jobs that are picked up, deepest first, and the others in the opening that they land in.
+  movers: List<Job>,
+  partners: List<Job>,
+  from: Footprint,
+  to: Footprint,
+  flags_cleared: Int,
+  saving: Int,
+  // How far all the street's jobs would be from the dates that they asked for.
+  days_shifted: Int,
+}
+
+// A suggestion never raises a new flag, asks more of an applicant than their leeway, or moves a job
+// into or out of the past.
+spec fn does_no_harm(before: StreetPlan, later: StreetPlan, today: Int) -> Bool {
+  every now in later.bookings() {
+    any was in before.bookings() {
+      was.job.id == now.job.id
+        and (every paving in now.flags { was.flags.has(paving) })
+        and if now.turn != was.turn {
+          (now.turn.from - now.job.requested).abs() <= now.job.leeway
+            and min(now.turn.from, was.turn.from) >= today
+        }
+    }
+  }
+}
+
+fn is_acceptable(was: Booking, now: Booking, today: Int) -> Bool {
+  if now.flags.any(paving => not was.flags.has(paving)) { return false }
+  now.turn == was.turn
+    or (not now.is_past_leeway() and was.turn.from >= today and now.turn.from >= today)
+}
+
+fn is_harmless(before: StreetPlan, later: StreetPlan, today: Int) -> Bool {
+  claim result == does_no_harm(before, later, today)
+
+  earlier = before.bookings()
+  later.bookings()
+    .all(now => earlier.any(was => was.job.id == now.job.id and is_acceptable(was, now, today)))
+}
+
+// Some jobs that could be picked up together, and a number of days by which to try moving them.
+data Idea { handle: Handle, movers: List<Job>, count: Int }
+
+// The first days that are worth trying: just before or after the work in another opening, and just
+// clear of a repaving project.
+fn starts_to_try(current: StreetPlan, own: Dig, movers: [Booking], policy: Policy) -> List<Int> {
+  work_days = movers.sum(it => it.job.work_days)
+  var starts = List<Int>()
+  for other in current.digs {
+    if other.opening.has(movers[0].job.id) or not other.opening.shares_road_with(own.opening) {
+      continue
+    }
+
+    starts.push(other.opening.days.from - work_days)
+    starts.push(other.opening.days.to - policy.resurfacing_days)
+  }
+
+  for paving in movers.flat_map(it => it.flags) {
+    starts.push(paving.start - work_days - policy.resurfacing_days)
+    starts.push(no_dig.no_dig_days(paving).to)
+  }
+
+  starts
+}
+
+// An opening moves as a whole, but a flagged job may also leave its opening.
+fn ideas(current: StreetPlan, policy: Policy) -> List<Idea> {
+  var found = List<Idea>()
+  for dig in current.digs {
+    var groups: List<(Handle, List<Booking>)> = [(:opening(dig.opening.jobs[0].id), dig.bookings)]
+    for booking in dig.bookings {
+      if dig.opening.is_shared() and not booking.flags.is_empty() {
+        groups.push((:job(booking.job.id), [booking]))
+      }
+    }
+
+    for (handle, group) in groups {
+      for start in starts_to_try(current, dig, group, policy) {
+        found.push(Idea {
+          handle,
+          movers: group.map(it => it.job),
+          count: start - group[0].turn.from,
+        })
+      }
+    }
+  }
+
+  found
+}
+
+// It's none if the idea would do harm, or would neither clear a flag nor save money.
+fn try_out(current: StreetPlan, idea: Idea, policy: Policy, today: Int) -> Suggestion? {
+  claim if result is some(found) {
+    does_no_harm(current, moves.after(current, found.moves, policy), today)
+  }
+
+  chosen = try moves.shift(current, idea.handle, idea.count)
+  later = moves.after(current, chosen, policy)
+  flags_cleared = current.flag_count() - later.flag_count()
+  saving = current.cost() - later.cost()
+  if (flags_cleared <= 0 and saving <= 0) or not is_harmless(current, later, today) { return none }
+
+  lead = idea.movers[0].id
+  Suggestion {
+    moves: chosen,
+    movers: idea.movers,
+    partners: (try later.dig_with(lead)).opening.jobs.filter(
+      job => idea.movers.all(it => it.id != job.id)
+    ),
+    from: try moves.footprint(current, :job(lead)),
+    to: try moves.footprint(later, :job(lead)),
+    flags_cleared,
+    saving,
+    days_shifted: later.bookings().sum(it => it.shift().abs()),
+  }
+}
+
+pub fn Suggestion.shift(self) -> Int { @to.period.from - @from.period.from }
+
+pub fn Suggestion.involves(self, job_id: Int) -> Bool {
+  @movers.any(it => it.id == job_id) or @partners.any(it => it.id == job_id)
+}
+
+// Sorting by this puts the best first.
+pub fn Suggestion.rank(self) -> (Int, Int, Int) { (-@flags_cleared, -@saving, @days_shifted) }
+
+// Moving A to B is much the same as moving B to A, so only the better of the two is offered.
+fn Suggestion.repeats(self, better: Suggestion) -> Bool {
+  @movers[0].id == better.movers[0].id or (@movers + @partners).all(job => better.involves(job.id))
+}
+
+// The best comes first.
+pub fn suggestions(current: StreetPlan, policy: Policy, today: Int) -> List<Suggestion> {
+  claim every found in result {
+    does_no_harm(current, moves.after(current, found.moves, policy), today)
+  }
+
+  var useful = ideas(current, policy).filter_map(idea => try_out(current, idea, policy, today))
+  useful.sort_by(it => it.rank())
+  var kept = List<Suggestion>()
+  for found in useful {
+    if not kept.any(better => found.repeats(better)) { kept.push(found) }
+  }
+
+  kept
+}
+
+// Takes the best suggestion until there are none. That ends, since each one leaves fewer flags, or
+// as many flags and a lower cost.
+pub fn follow_all(start: StreetPlan, policy: Policy, today: Int) -> List<Move> {
+  var current = start, taken = List<Move>()
+  while suggestions(current, policy, today).first() is some(best) {
+    taken.extend(best.moves)
+    current = moves.after(current, best.moves, policy)
+  }
+
+  taken
+}

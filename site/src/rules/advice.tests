@@ -1,0 +1,45 @@
+import ./helpers { Sketch, day_zero, job, jobs_from, paving, street_with }
+import ./works { Paving }
+
+const policy = Policy { merge_gap: 7, resurfacing_days: 4 }
+
+// Each suggestion's first job, how far that moves, and what's gained.
+fn advise(jobs: [Job], pavings: [Paving] = [], today: Int = -100) -> List<(Int, Int, Int, Int)> {
+  current = plan.coordinated(street_with(jobs, pavings: pavings), policy)
+  suggestions(current, policy, day_zero + today)
+    .map(it => (it.movers[0].id, it.shift(), it.flags_cleared, it.saving))
+}
+
+fn with_leeway(job: Job, leeway: Int) -> Job { Job { ..job, leeway } }
+
+test "the job that has the leeway is the one that moves" {
+  (deep, shallow) = (job(1, 0, 100, depth: 150), job(2, 60, 150, start: 60))
+  expect advise([with_leeway(deep, 0), with_leeway(shallow, 50)]) == [(2, -50, 0, 40_000)]
+  expect advise([with_leeway(deep, 50), with_leeway(shallow, 0)]) == [(1, 50, 0, 40_000)]
+  expect advise([with_leeway(deep, 0), with_leeway(shallow, 49)]) == []
+}
+
+test "a flagged job is moved to the nearer side of the protected days" {
+  expect advise([job(1, 0, 100, start: 40)], pavings: [paving(9, 0, 100, 20)]) == [(1, -34, 1, 0)]
+  expect advise([job(1, 0, 100, start: 340)], pavings: [paving(9, 0, 100, 20)]) == [(1, 55, 1, 0)]
+}
+
+test "nothing is moved into the past" {
+  flagged = [job(1, 0, 100, start: 40)]
+  expect advise(flagged, pavings: [paving(9, 0, 100, 20)], today: 6).size == 1
+  expect advise(flagged, pavings: [paving(9, 0, 100, 20)], today: 7) == []
+}
+
+test "a job isn't drawn into a no-dig period to share a trench" {
+  fixed = with_leeway(job(2, 50, 150, depth: 150, start: 60), 0)
+  expect advise([job(1, 0, 100), fixed]).size == 1
+  expect advise([job(1, 0, 100), fixed], pavings: [paving(9, 0, 40, 30)]) == []
+}
+
+test "following every suggestion leaves none, and no new flags" (sketches: [Sketch], week: u8) {
+  street = street_with(jobs_from(sketches), pavings: [paving(99, 3, 9, week)])
+  before = plan.coordinated(street, policy)
+  later = moves.after(before, follow_all(before, policy, day_zero), policy)
+  expect suggestions(later, policy, day_zero).is_empty()
+  expect (later.flag_count(), later.cost()) <= (before.flag_count(), before.cost())
+}
