@@ -17,7 +17,7 @@
   --saving-fill: #1c8049;
 }
 
-body { background: light-dark(#f7f5f1, #141312) }
+html, body { background: light-dark(#f7f5f1, #141312) }
 
 [data-utility] { --on-utility: white }
 [data-utility="water"] { --utility: #1f6fd1 }

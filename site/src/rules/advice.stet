@@ -18,15 +18,16 @@ pub data Suggestion {
   days_shifted: Int,
 }
 
-// A suggestion never raises a new flag, asks more of an applicant than their leeway, or moves a job
-// into or out of the past.
+// A suggestion never raises a new flag. Any job that it moves ends up with no flags and within its
+// leeway, and isn't moved into or out of the past.
 spec fn does_no_harm(before: StreetPlan, later: StreetPlan, today: Int) -> Bool {
   every now in later.bookings() {
     any was in before.bookings() {
       was.job.id == now.job.id
         and (every paving in now.flags { was.flags.has(paving) })
         and if now.turn != was.turn {
-          (now.turn.from - now.job.requested).abs() <= now.job.leeway
+          now.flags.size == 0
+            and (now.turn.from - now.job.requested).abs() <= now.job.leeway
             and min(now.turn.from, was.turn.from) >= today
         }
     }
@@ -34,9 +35,9 @@ spec fn does_no_harm(before: StreetPlan, later: StreetPlan, today: Int) -> Bool 
 }
 
 fn is_acceptable(was: Booking, now: Booking, today: Int) -> Bool {
-  if now.flags.any(paving => not was.flags.has(paving)) { return false }
-  now.turn == was.turn
-    or (not now.is_past_leeway() and was.turn.from >= today and now.turn.from >= today)
+  if now.turn == was.turn { return now.flags.all(paving => was.flags.has(paving)) }
+  if was.turn.from < today or now.turn.from < today { return false }
+  now.flags.is_empty() and not now.is_past_leeway()
 }
 
 fn is_harmless(before: StreetPlan, later: StreetPlan, today: Int) -> Bool {

@@ -36,6 +36,12 @@ test "a job isn't drawn into a no-dig period to share a trench" {
   expect advise([job(1, 0, 100), fixed], pavings: [paving(9, 0, 40, 30)]) == []
 }
 
+test "a flagged job isn't offered another date on which it would still be flagged" {
+  jobs = [job(1, 0, 100, start: 150), job(2, 0, 100, start: 200)]
+  expect advise(jobs).size == 1
+  expect advise(jobs, pavings: [paving(9, 0, 100, 20)]) == []
+}
+
 test "following every suggestion leaves none, and no new flags" (sketches: [Sketch], week: u8) {
   street = street_with(jobs_from(sketches), pavings: [paving(99, 3, 9, week)])
   before = plan.coordinated(street, policy)

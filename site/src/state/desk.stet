@@ -15,19 +15,28 @@ fn local_day() -> Int {
 
 pub var today = local_day()
 
+task keep_date {
+  loop {
+    await sleep(1h)
+    @today = local_day()
+  }
+}
+
 // The example's jobs begin in March, so after that it's set in the coming year.
 fn example_town() -> Register {
-  date = days.date_of(@today)
+  date = days.date_of(local_day())
   year = if date.month <= 3 { date.year } else { date.year + 1 }
   example.town(year.clamp(days.first_year + 1, days.last_year))
 }
+
+var first_register = example_town()
 
 var history = undo.History<Register>.new(max_steps: 200)
 
 // Undoing after another tab has saved would erase that tab's work.
 live store = storage.slot(
   "register",
-  example_town(),
+  @first_register,
   from_text: register.read,
   on.outside_change: @history.clear(),
 )

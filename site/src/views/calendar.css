@@ -11,3 +11,5 @@
 
 .legend { display: flex; flex-wrap: wrap; gap: 4px 14px; margin: 0; padding: 10px 14px; border-top: 1px solid var(--border); list-style: none; color: var(--muted-foreground); font-size: 0.78rem }
 .legend li { display: flex; align-items: center; gap: 5px; margin: 0 }
+.key.suggested { width: 16px; border-top: 2px dashed var(--saving) }
+.key.today { height: 14px; border-left: 2px dotted var(--primary) }

@@ -7,11 +7,13 @@ import ../rules/plan { Booking, StreetPlan }
 import ../rules/register { Move }
 import ../rules/words
 import ../rules/works { Job }
+import ../state/advisor
 import ../state/desk
 import ../state/forms
 import ../state/focus
 import ./no_dig_notices { NoDigNotices }
 import ./panel_heading { PanelHeading }
+import ./suggestion_list { SuggestionList }
 import ./trench_card { TrenchCard }
 
 fn delete(job: Job) {
@@ -31,6 +33,8 @@ pub view JobPanel(plan: StreetPlan, job_id: Int) {
       </PanelHeading>
       <Dates booking={booking}/>
       <NoDigNotices booking={booking} pavings={plan.street.pavings}/>
+      suggestions = advisor.suggestions.filter(it => it.involves(job_id))
+      if not suggestions.is_empty() { <SuggestionList suggestions={suggestions}/> }
       <TrenchCard dig={dig} street={plan.street}/>
       <footer class="row">
         <button class="small" on.click={forms.open(:job(plan.street.id, job))}>

@@ -20,6 +20,11 @@ header small { color: var(--muted-foreground); font-size: 0.75rem }
 .outline { z-index: 4; border: 2px dashed var(--foreground); border-radius: 3px }
 .readout { position: absolute; bottom: calc(100% + 5px); left: -2px; padding: 1px 7px; border-radius: 4px; background: var(--foreground); color: var(--background); font-size: 0.75rem; font-weight: 600; white-space: nowrap }
 
+.arrow { z-index: 1; color: var(--saving) }
+.arrow.earlier { scale: -1 1 }
+.arrow::before { content: ""; position: absolute; inset: calc(50% - 1px) 6px auto 0; border-top: 2px dashed }
+.arrow::after { content: ""; position: absolute; top: calc(50% - 5px); right: 0; border: solid transparent; border-width: 5px 0 5px 8px; border-left-color: currentColor }
+
 .frame { border-radius: 2px; outline: 2px solid var(--foreground); outline-offset: 2px }
 .tag { position: absolute; z-index: 3; top: -4px; left: calc(100% + 3px); display: flex; align-items: center; gap: 0; width: auto; min-height: 0; padding: 0 6px 0 1px; border-radius: 0 4px 4px 0; background: var(--foreground); color: var(--background); font-size: 0.68rem; font-weight: 600; line-height: 1.6; white-space: nowrap }
 

@@ -2,6 +2,7 @@
 // trench are side by side, and a job in a no-dig period is on top of it.
 import icons { Icon }
 import widgets/menus
+import ../rules/advice { Suggestion }
 import ../rules/days
 import ../rules/moves { Handle }
 import ../rules/no_dig
@@ -9,6 +10,7 @@ import ../rules/plan { Booking, Dig, StreetPlan }
 import ../rules/span { Span }
 import ../rules/words
 import ../rules/works { Job, Paving, Street }
+import ../state/advisor
 import ../state/desk
 import ../state/drag
 import ../state/focus
@@ -42,6 +44,11 @@ pub view Lane(plan: StreetPlan) {
       for paving in @street.pavings { <PavingBlock paving={paving} street={@street}/> }
       for booking in @bookings key booking.job.id {
         if focus.selected_job == booking.job.id { <Request job={booking.job} street={@street}/> }
+      }
+      for suggestion in advisor.suggestions key suggestion.movers[0].id {
+        if suggestion.from.street_id == @street.id and drag.outline is none {
+          <Arrow suggestion={suggestion} street={@street}/>
+        }
       }
       for dig in plan.digs key dig.opening.jobs[0].id { <OpeningBlock dig={dig} street={@street}/> }
       for booking in @bookings key booking.job.id { <JobBlock booking={booking} street={@street}/> }
@@ -149,6 +156,21 @@ view Request(job: Job, street: Street) {
     stretch={job.stretch}
     street={street}
   />
+}
+
+// It runs from the day on which a job starts to the day on which it could.
+view Arrow(suggestion: Suggestion, street: Street) {
+  (from, to) = (suggestion.from.period.from, suggestion.to.period.from)
+
+  if from != to {
+    <Area
+      class="arrow"
+      class.earlier={to < from}
+      period={Span { from: min(from, to), to: max(from, to) }}
+      stretch={suggestion.from.stretch}
+      street={street}
+    />
+  }
 }
 
 view OpeningBlock(dig: Dig, street: Street) {

@@ -2,6 +2,7 @@ import ../rules/moves
 import ../state/drag
 import ../state/focus
 import ./job_panel { JobPanel }
+import ./overview { Overview }
 import ./paving_panel { PavingPanel }
 
 pub view SidePanel() {
@@ -15,7 +16,7 @@ pub view SidePanel() {
         }
       }
     } else {
-      <p class="muted">"Drag a job along its street, or click it to see its trench."</p>
+      <Overview/>
     }
   </aside>
 }

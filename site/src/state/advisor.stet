@@ -1,0 +1,20 @@
+// The suggestions for the saved plans. They don't follow a drag, since finding them takes a while.
+import widgets/toasts
+import ../rules/advice
+import ../rules/plan
+import ../rules/words
+import ./desk
+
+pub live suggestions = desk.plans
+  .flat_map(it => advice.suggestions(it, desk.saved.policy, desk.today))
+  .sorted_by(it => it.rank())
+
+pub fn apply_all() {
+  before = plan.totals(desk.plans)
+  desk.move(desk.plans.flat_map(it => advice.follow_all(it, desk.saved.policy, desk.today)))
+  now = plan.totals(desk.plans)
+  toasts.show(
+    "Done. Resurfacing went from {words.money(before.cost)} to {words.money(now.cost)}.",
+    kind: :success,
+  )
+}

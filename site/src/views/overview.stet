@@ -1,0 +1,59 @@
+// What needs the clerk's attention, which the side panel shows while nothing is selected.
+import icons { Icon }
+import ../rules/moves { Handle }
+import ../rules/plan { Booking }
+import ../state/advisor
+import ../state/desk
+import ../state/focus
+import ./job_code { JobCode }
+import ./suggestion_list { SuggestionList }
+
+pub view Overview() {
+  live bookings = desk.plans.flat_map(plan => plan.bookings())
+
+  <div class="overview">
+    <p class="muted">"Drag a job along its street, or click it to see its trench."</p>
+    <Concern
+      kind="cutting"
+      label="Flagged for new surface"
+      bookings={@bookings.filter(it => not it.flags.is_empty())}
+    />
+    <Concern
+      kind="stretched"
+      label="Moved past their leeway"
+      bookings={@bookings.filter(it => it.is_past_leeway())}
+    />
+    <header>
+      <h2>"Suggestions"</h2>
+      if advisor.suggestions.size > 1 {
+        <button class="small" on.click={advisor.apply_all()}>
+          <Icon name={icons.wand_sparkles}/>"Coordinate them all"
+        </button>
+      }
+    </header>
+    if advisor.suggestions.is_empty() {
+      <p class="settled">
+        "No move was found that would save money or clear a flag within the applicants' leeway."
+      </p>
+    } else {
+      <SuggestionList suggestions={advisor.suggestions}/>
+    }
+  </div>
+}
+
+view Concern(kind: Literal, label: Str, bookings: [Booking]) {
+  if not bookings.is_empty() {
+    <div class="concern {kind}" role="group" aria-label={label}>
+      <b>{label}</b>
+      for booking in bookings key booking.job.id {
+        <button
+          class="plain"
+          aria-label="Show {booking.job.code()}"
+          on.click={focus.go_to(Handle.job(booking.job.id))}
+        >
+          <JobCode job={booking.job}/>
+        </button>
+      }
+    </div>
+  }
+}

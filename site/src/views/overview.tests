@@ -1,0 +1,63 @@
+import test_tabs { css, open_tab, wait }
+import ../clerk { measure, open_office, scores }
+
+with test_tabs
+
+// P13 and C14 overlap for 160 m at $198.30, C3 and its partners for 340 m at $187.40, and W8 and S7
+// for 140 m at $212.75.
+test "suggestions that clear flags come first, and then those that save most" {
+  tab = open_office()
+  expect tab.texts(css(".movers .job-code")) == ["P13", "C6", "P4", "C3", "W8"]
+  expect tab.texts(css(".move")) == [
+    "Start 86 days later, on 1 Sep, to share with C14.",
+    "Start 44 days earlier, on 3 Apr.",
+    "Start 56 days earlier, on 23 Aug.",
+    "Start 56 days earlier, on 19 Apr, to share with W1 and G2.",
+    "Start 38 days earlier, on 3 Sep, to share with S7.",
+  ]
+  expect tab.texts(css(".gains span")) == [
+    "Clears 1 flag",
+    "Saves $31,728.00",
+    "Clears 1 flag",
+    "Clears 1 flag",
+    "Saves $63,716.00",
+    "Saves $29,785.00",
+  ]
+  expect measure(tab, css(".arrow:not(.earlier)"), "Station Lane", 320)
+    == "2027-06-07 for 86 days, 40 to 260 m"
+}
+
+test "a suggestion does what it says, and a double click takes only the one" {
+  tab = open_office()
+  tab.double_click("Move P13")
+  expect scores(tab) == ["10", "233", "$528,700.50", "2"]
+  expect measure(tab, "P13", "Station Lane", 320) == "2027-09-01 for 12 days, 40 to 260 m"
+}
+
+test "taking every suggestion is one step for Undo" {
+  tab = open_tab("/")
+  tab.click("Coordinate them all")
+  expect scores(tab) == ["8", "225", "$435,199.50", "0"]
+  expect tab.count(css(".suggestions li")) == 0 and tab.count(css(".concern")) == 0
+  tab.click("Undo")
+  expect tab.texts(css(".cutting .job-code")) == ["P4", "C6", "P13"]
+}
+
+test "a job's panel has the suggestions that it's part of" {
+  tab = open_tab("/")
+  tab.click("C14")
+  expect tab.texts(css(".movers .job-code")) == ["P13"]
+}
+
+test "a job that has been moved too far is pointed out" {
+  tab = open_tab("/")
+  tab.press_in("G5", "right")
+  tab.click("Close the panel")
+  expect tab.texts(css(".stretched .job-code")) == ["G5"]
+}
+
+test "a page that's left open stops suggesting dates that have passed" {
+  tab = open_tab("/")
+  wait(24h * 34)
+  expect tab.texts(css(".movers .job-code")) == ["P13", "P4", "C3", "W8"]
+}

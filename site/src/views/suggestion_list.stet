@@ -1,0 +1,52 @@
+import ../rules/advice { Suggestion }
+import ../rules/words
+import ../rules/works { Job }
+import ../state/desk
+import ./job_code { JobCode }
+
+fn codes(jobs: [Job]) -> Text { words.list(jobs.map(job => job.code())) }
+
+fn describe(suggestion: Suggestion) -> Text {
+  shift = suggestion.shift()
+  first_day = words.short_date(suggestion.to.period.from)
+  move = if shift == 0 { "Keep {first_day}" } else { "Start {words.shift(shift)}, on {first_day}" }
+  if suggestion.partners.is_empty() {
+    "{move}."
+  } else {
+    "{move}, to share with {codes(suggestion.partners)}."
+  }
+}
+
+pub view SuggestionList(suggestions: [Suggestion]) {
+  <ul class="suggestions">
+    for suggestion in suggestions key suggestion.movers[0].id {
+      <li>
+        <div class="movers">
+          for job in suggestion.movers { <JobCode job={job}/> }
+          if suggestion.movers is [job] { <b>{job.title}</b> } else { <b>"The whole opening"</b> }
+        </div>
+        <p class="move">{describe(suggestion)}</p>
+        <p class="gains">
+          if suggestion.flags_cleared > 0 {
+            <span class="saving">
+              "Clears {suggestion.flags_cleared.with_noun("flag", "flags")}"
+            </span>
+          }
+          if suggestion.saving > 0 {
+            <span class="saving">"Saves {words.money(suggestion.saving)}"</span>
+          }
+          if suggestion.saving < 0 {
+            <span class="danger">"Costs {words.money(-suggestion.saving)} more"</span>
+          }
+        </p>
+        <button
+          class="small"
+          aria-label="Move {codes(suggestion.movers)}"
+          on.click={desk.move(suggestion.moves)}
+        >
+          "Move"
+        </button>
+      </li>
+    }
+  </ul>
+}
