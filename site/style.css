@@ -38,7 +38,7 @@ html, body { background: light-dark(#f7f5f1, #141312) }
 }
 .no-dig-fill { background: repeating-linear-gradient(135deg, #d92d2038 0 5px, #d92d2012 5px 10px) }
 
-.panel { min-width: 0; border: 1px solid var(--border); border-radius: 10px; background: var(--card) }
+.panel { --row-background: var(--card); min-width: 0; border: 1px solid var(--border); border-radius: 10px; background: var(--card) }
 .job-code { flex: none; padding: 1px 6px; border-radius: 4px; background: var(--utility); color: var(--on-utility); font-size: 0.75rem; font-weight: 700; white-space: nowrap }
 .saving { color: var(--saving); font-weight: 600 }
 

@@ -8,7 +8,8 @@ h1 { display: flex; align-items: center; gap: 14px; margin: 0 auto 0 4px; font-s
 .sign { display: grid; place-items: center; width: 28px; height: 28px; rotate: 45deg; border-radius: 5px; background: var(--paint); color: var(--asphalt); font-size: 17px }
 .sign :global(svg) { rotate: -45deg }
 
-main { padding: 10px var(--margin) 32px }
+main { padding: 2px var(--margin) 32px }
+main :global([role="tabpanel"]) { padding-top: 10px }
 .workspace { display: grid; grid-template-columns: minmax(0, 1fr) 360px; align-items: start; gap: 14px }
 
 @media (width < 1100px) {

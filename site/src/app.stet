@@ -1,11 +1,13 @@
 import icons { Icon }
 import widgets/shortcuts
+import widgets/tabs
 import widgets/toasts
 import widgets/tooltips
 import ./state/desk
 import ./state/drag
 import ./state/focus
 import ./state/forms
+import ./views/comparison_page { ComparisonPage }
 import ./views/open_form { OpenForm }
 import ./views/calendar { Calendar }
 import ./views/side_panel { SidePanel }
@@ -63,10 +65,21 @@ view Page() {
       <Scoreboard/>
     </header>
     <main>
-      <div class="workspace">
-        <Calendar/>
-        <SidePanel/>
-      </div>
+      <tabs.Tabs
+        id="screens"
+        aria-label="Screens"
+        items={focus.Screen.all}
+        selected={focus.screen}
+        on.select={focus.show_screen(value)}
+      >
+        view label(screen) { {screen.label} }
+      </tabs.Tabs>
+      <tabs.Panel id="screens">
+        match focus.screen {
+          :calendar => <div class="workspace"><Calendar/><SidePanel/></div>
+          :comparison => <ComparisonPage/>
+        }
+      </tabs.Panel>
     </main>
     <OpenForm/>
     <toasts.ToastList/>

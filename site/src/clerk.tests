@@ -14,6 +14,11 @@ pub fn scores(tab: BrowserTab) -> List<Text> { tab.texts(css(".score b")) }
 
 pub fn problems(tab: BrowserTab) -> List<Text> { tab.texts(css("dialog form > [role=alert]")) }
 
+pub fn rows(tab: BrowserTab, section: Str, columns: Int) -> List<Text> {
+  cells = tab.texts(css(`section[aria-label="` + section + `"] tbody :is(td, th)`))
+  cells.chunks(columns).map(row => row.join(" | "))
+}
+
 pub fn track(street: Str) -> Text { css(`.lane[aria-label="` + street + `"] .track`) }
 
 // Presses on a block, and takes it some days along its track without letting go.

@@ -9,6 +9,15 @@ fn first_year() -> Int {
   days.date_of(coming.min() else desk.today).year
 }
 
+pub table Screen | label: Str {
+  calendar       | "Calendar"
+  comparison     | "Comparison"
+}
+
+pub var screen = Screen.calendar
+
+pub fn show_screen(chosen: Screen) { @screen = chosen }
+
 pub var year = first_year()
 pub live window = days.year(@year)
 
@@ -22,9 +31,10 @@ pub live selected_job: Int? = match @selected {
 
 pub fn select(handle: Handle?) { @selected = handle }
 
-// Selects something, and turns to its year.
+// Selects something, and turns to its year on the calendar.
 pub fn go_to(handle: Handle) {
   select(handle)
+  @screen = :calendar
   period = (desk.footprint(handle) else return).period
   if not period.overlaps(@window) { show_year(days.date_of(period.from).year) }
 }

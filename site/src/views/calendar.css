@@ -1,5 +1,6 @@
 .toolbar { display: flex; flex-wrap: wrap; align-items: center; gap: 8px; padding: 8px 12px }
-.year { display: flex; align-items: center; gap: 2px; margin-right: auto }
+.year { display: flex; align-items: center; gap: 2px }
+.toolbar .year { margin-right: auto }
 .year h2 { margin: 0; font-size: 1.15rem; font-variant-numeric: tabular-nums }
 .year small { margin-left: 8px }
 

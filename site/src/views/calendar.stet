@@ -47,7 +47,7 @@ pub view Calendar() {
   </section>
 }
 
-view YearPicker() {
+pub view YearPicker() {
   live elsewhere = desk.plans.sum(plan => {
     plan.bookings().count(booking => not booking.open.overlaps(focus.window))
   })
