@@ -15,3 +15,7 @@ main :global([role="tabpanel"]) { padding-top: 10px }
 @media (width < 1100px) {
   .workspace { grid-template-columns: minmax(0, 1fr) }
 }
+
+@media print {
+  .masthead, main :global([role="tablist"]) { display: none }
+}

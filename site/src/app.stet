@@ -8,6 +8,7 @@ import ./state/drag
 import ./state/focus
 import ./state/forms
 import ./views/comparison_page { ComparisonPage }
+import ./views/letters_page { LettersPage }
 import ./views/open_form { OpenForm }
 import ./views/calendar { Calendar }
 import ./views/side_panel { SidePanel }
@@ -78,6 +79,7 @@ view Page() {
         match focus.screen {
           :calendar => <div class="workspace"><Calendar/><SidePanel/></div>
           :comparison => <ComparisonPage/>
+          :letters => <LettersPage/>
         }
       </tabs.Panel>
     </main>

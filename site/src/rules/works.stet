@@ -48,6 +48,8 @@ pub data Job {
 // A short name for the job, such as W12.
 pub fn Job.code(self) -> Text { "{@utility.letter}{@id}" }
 
+pub fn Job.requested_days(self) -> Span { Span { from: @requested, to: @requested + @work_days } }
+
 pub data Paving {
   key id: Int,
   stretch: Stretch,

@@ -12,6 +12,7 @@ fn first_year() -> Int {
 pub table Screen | label: Str {
   calendar       | "Calendar"
   comparison     | "Comparison"
+  letters        | "Letters"
 }
 
 pub var screen = Screen.calendar

@@ -139,7 +139,7 @@ view PavingBlock(paving: Paving, street: Street) {
 
 // Where the applicant asked for the job to be, and how far they can go from there.
 view Request(job: Job, street: Street) {
-  live asked = Span { from: job.requested, to: job.requested + job.work_days }
+  live asked = job.requested_days()
   live leeway = Span { from: @asked.from - job.leeway, to: @asked.to + job.leeway }
 
   <Area

@@ -1,0 +1,133 @@
+// Drafts a letter to an applicant, which proposes the plan's dates and says why.
+import ./no_dig
+import ./plan { Booking, Dig, StreetPlan }
+import ./register { Register }
+import ./span { Span }
+import ./words
+import ./works { Job, Policy, Street }
+
+pub data Note { label: Text, text: Text, is_warning: Bool = false }
+pub data Item { job: Job, heading: Text, shift: Int, charge: Int, notes: List<Note> }
+pub data Letter { applicant: Text, office: Text, date: Text, items: List<Item> }
+
+fn date_notes(booking: Booking) -> List<Note> {
+  job = booking.job
+  if booking.shift() == 0 {
+    return [Note { label: "Dates", text: "{words.dates(booking.turn)}, as you requested." }]
+  }
+
+  var notes: List<Note> = [
+    Note { label: "Requested", text: "{words.dates(job.requested_days())}." },
+    Note {
+      label: "Proposed",
+      text: "{words.dates(booking.turn)}, {words.shift(booking.shift())}.",
+    },
+  ]
+
+  if booking.is_past_leeway() {
+    text = "You gave us {words.day_count(job.leeway)} of leeway, and this change needs more."
+    notes.push(Note { label: "Leeway", text, is_warning: true })
+  }
+
+  notes
+}
+
+// A job is said to share only with those that it overlaps, and not with its whole opening.
+fn sharing_notes(booking: Booking, dig: Dig) -> List<Note> {
+  dig.bookings.filter(it => it.job.id != booking.job.id).filter_map(other => {
+    common = try booking.job.stretch.common(other.job.stretch)
+    order = if other.turn.from < booking.turn.from { "before" } else { "after" }
+    partner = "{other.job.code()} ({other.job.applicant})"
+    text = "{words.metres(common.size())}, at {words.stretch(common)}, with {partner}, which goes in {order} you."
+    some(Note { label: "Shared trench", text })
+  })
+}
+
+fn no_dig_notes(booking: Booking, street: Street, policy: Policy) -> List<Note> {
+  job = booking.job
+  asked = Span { from: job.requested, to: job.requested_days().to + policy.resurfacing_days }
+  var notes = List<Note>()
+  for paving in street.pavings {
+    if booking.flags.has(paving) {
+      text = "This dig {booking.describe_flag(paving)}. It needs other dates or an exemption."
+      notes.push(Note { label: "Flagged", text, is_warning: true })
+    } else if no_dig.exemption_for(job, paving) is some(exemption) {
+      text = "Approved by {exemption.approved_by}, for the repaving of {words.date(paving.start)}: {exemption.reason}"
+      notes.push(Note { label: "Exemption", text })
+    } else if no_dig.cuts_into(job, asked, paving) {
+      closed = words.dates(no_dig.protected_days(paving))
+      text = "This road can't be dug during {closed}, and the proposal avoids that."
+      notes.push(Note { label: "Repaving", text })
+    }
+  }
+
+  notes
+}
+
+fn cost_note(booking: Booking, street: Street) -> Note {
+  alone = plan.cost_alone(booking.job, street)
+  comparison = if booking.charge < alone { ", instead of {words.money(alone)} alone" } else { "" }
+  Note { label: "Resurfacing", text: "{words.money(booking.charge)}{comparison}." }
+}
+
+fn item(booking: Booking, dig: Dig, street: Street, policy: Policy) -> Item {
+  job = booking.job
+  notes = date_notes(booking) + sharing_notes(booking, dig) + no_dig_notes(booking, street, policy)
+  Item {
+    job,
+    heading: "{job.title}, {street.name}, {words.stretch(job.stretch)}",
+    shift: booking.shift(),
+    charge: booking.charge,
+    notes: notes + [cost_note(booking, street)],
+  }
+}
+
+pub fn draft(applicant: Str, plans: [StreetPlan], register: Register, today: Int) -> Letter {
+  var items = List<Item>()
+  for planned in plans {
+    for dig in planned.digs {
+      for booking in dig.bookings {
+        if booking.job.applicant == applicant {
+          items.push(item(booking, dig, planned.street, register.policy))
+        }
+      }
+    }
+  }
+
+  // The changes come first, since they're what needs an answer.
+  items.sort_by(it => (it.shift == 0, it.job.requested, it.job.id))
+  Letter { applicant, office: register.office, date: words.date(today), items }
+}
+
+pub fn Letter.changes(self) -> Size { @items.count(it => it.shift != 0) }
+
+pub fn Letter.needs_attention(self) -> Bool {
+  @items.any(it => it.notes.any(note => note.is_warning))
+}
+
+pub fn Letter.introduction(self) -> Text {
+  proposal = if @changes() == 0 {
+    "no change of dates"
+  } else {
+    "new dates for {@changes().with_noun("job", "jobs")}"
+  }
+
+  "We have checked your {@items.size.with_noun("request", "requests")} against the other works on our streets, and we propose {proposal}."
+}
+
+pub fn Letter.conclusion(self) -> Text {
+  total = "Your resurfacing comes to {words.money(@items.sum(it => it.charge))} in all."
+  if @changes() == 0 and not @needs_attention() { return total }
+  "{total} Please reply to confirm these dates, or to offer others."
+}
+
+pub fn Letter.text(self) -> Text {
+  var text = "{@office}\n{@date}\n\nDear {@applicant},\n\n{@introduction()}\n\n"
+  for entry in @items {
+    text.add("{entry.job.code()}: {entry.heading}\n")
+    for note in entry.notes { text.add("  {note.label}: {note.text}\n") }
+    text.add("\n")
+  }
+
+  text + "{@conclusion()}\n\nYours faithfully,\n{@office}\n"
+}
