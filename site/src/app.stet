@@ -8,6 +8,7 @@ import ./state/drag
 import ./state/focus
 import ./state/forms
 import ./views/comparison_page { ComparisonPage }
+import ./views/jobs_page { JobsPage }
 import ./views/letters_page { LettersPage }
 import ./views/open_form { OpenForm }
 import ./views/calendar { Calendar }
@@ -78,6 +79,7 @@ view Page() {
       <tabs.Panel id="screens">
         match focus.screen {
           :calendar => <div class="workspace"><Calendar/><SidePanel/></div>
+          :jobs => <JobsPage/>
           :comparison => <ComparisonPage/>
           :letters => <LettersPage/>
         }

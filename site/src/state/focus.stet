@@ -11,6 +11,7 @@ fn first_year() -> Int {
 
 pub table Screen | label: Str {
   calendar       | "Calendar"
+  jobs           | "Jobs"
   comparison     | "Comparison"
   letters        | "Letters"
 }

@@ -1,0 +1,2 @@
+section { padding: 14px 16px }
+.link { text-align: left }
