@@ -1,4 +1,5 @@
 import icons { Icon }
+import widgets/dialog
 import widgets/shortcuts
 import widgets/tabs
 import widgets/toasts
@@ -10,6 +11,7 @@ import ./state/forms
 import ./views/comparison_page { ComparisonPage }
 import ./views/jobs_page { JobsPage }
 import ./views/letters_page { LettersPage }
+import ./views/office_menu { OfficeMenu }
 import ./views/open_form { OpenForm }
 import ./views/calendar { Calendar }
 import ./views/side_panel { SidePanel }
@@ -58,15 +60,25 @@ view Page() {
         >
           <Icon name={icons.redo_2}/>
         </button>
+        <OfficeMenu/>
         if desk.saved.streets.first() is some(street) {
           <button class="primary" on.click={forms.open(:job(street.id, none))}>
             <Icon name={icons.plus}/>"Add job"
+          </button>
+        } else {
+          <button class="primary" on.click={forms.open(:street(none))}>
+            <Icon name={icons.plus}/>"Add the first street"
           </button>
         }
       </div>
       <Scoreboard/>
     </header>
     <main>
+      if desk.is_unreadable {
+        <p class="alert danger unreadable" role="alert">
+          "The plan that this browser had saved can't be read, so this is the example town."
+        </p>
+      }
       <tabs.Tabs
         id="screens"
         aria-label="Screens"
@@ -86,6 +98,7 @@ view Page() {
       </tabs.Panel>
     </main>
     <OpenForm/>
+    <dialog.ConfirmDialog/>
     <toasts.ToastList/>
     <tooltips.Tooltips/>
   </div>

@@ -23,7 +23,7 @@ task keep_date {
 }
 
 // The example's jobs begin in March, so after that it's set in the coming year.
-fn example_town() -> Register {
+pub fn example_town() -> Register {
   date = days.date_of(local_day())
   year = if date.month <= 3 { date.year } else { date.year + 1 }
   example.town(year.clamp(days.first_year + 1, days.last_year))
@@ -42,6 +42,7 @@ live store = storage.slot(
 )
 
 pub live saved = @store.value
+pub live is_unreadable = @store.is_unreadable
 pub live plans = @saved.streets.map(street => plan.coordinated(street, @saved.policy))
 pub live requests = @saved.streets.map(street => plan.as_requested(street, @saved.policy))
 

@@ -42,3 +42,7 @@ pub fn go_to(handle: Handle) {
 }
 
 pub fn show_year(number: Int) { @year = number.clamp(days.first_year, days.last_year) }
+
+pub fn start_over() {
+  (@screen, @year, @selected) = (:calendar, first_year(), none)
+}

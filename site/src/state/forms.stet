@@ -1,7 +1,12 @@
 // Which form is open. One that's given a record changes it, and one that isn't adds a new one.
 import ../rules/works { Job, Paving, Street }
 
-pub type Form = job(street_id: Int, Job?) | paving(Street, Paving?) | street(Street?)
+pub type Form =
+  | job(street_id: Int, Job?)
+  | paving(Street, Paving?)
+  | street(Street?)
+  | policy
+  | file
 
 pub var current: Form? = none
 

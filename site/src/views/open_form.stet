@@ -1,6 +1,8 @@
 import ../state/forms
 import ./job_form { JobForm }
+import ./open_file_dialog { OpenFileDialog }
 import ./paving_form { PavingForm }
+import ./policy_form { PolicyForm }
 import ./street_form { StreetForm }
 
 pub view OpenForm() {
@@ -14,5 +16,7 @@ pub view OpenForm() {
       original={paving}
     />
     :street(street) => <StreetForm key={street?.id} original={street}/>
+    :policy => <PolicyForm/>
+    :file => <OpenFileDialog/>
   }
 }
