@@ -1,13 +1,3 @@
-.masthead { position: relative; display: grid; gap: 12px; padding: 12px var(--margin) 22px; background: var(--asphalt); color: white }
-
-/* The line down the middle of a road. */
-.masthead::after { content: ""; position: absolute; inset: auto 0 6px; height: 3px; background: repeating-linear-gradient(90deg, var(--paint) 0 34px, transparent 34px 56px) }
-
-.top { display: flex; flex-wrap: wrap; align-items: center; gap: 8px }
-h1 { display: flex; align-items: center; gap: 14px; margin: 0 auto 0 4px; font-size: 1.25rem }
-.sign { display: grid; place-items: center; width: 28px; height: 28px; rotate: 45deg; border-radius: 5px; background: var(--paint); color: var(--asphalt); font-size: 17px }
-.sign :global(svg) { rotate: -45deg }
-
 main { padding: 2px var(--margin) 32px }
 main :global([role="tabpanel"]) { padding-top: 10px }
 .workspace { display: grid; grid-template-columns: minmax(0, 1fr) 360px; align-items: start; gap: 14px }
@@ -17,5 +7,5 @@ main :global([role="tabpanel"]) { padding-top: 10px }
 }
 
 @media print {
-  .masthead, main :global([role="tablist"]) { display: none }
+  main :global([role="tablist"]) { display: none }
 }

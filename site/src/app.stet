@@ -1,78 +1,26 @@
-import icons { Icon }
+// A street works calendar. rules/ has the rules as plain functions, state/ has what the page
+// remembers, and views/ has what it draws.
 import widgets/dialog
 import widgets/shortcuts
 import widgets/tabs
 import widgets/toasts
 import widgets/tooltips
+import ./state/commands
 import ./state/desk
-import ./state/drag
 import ./state/focus
-import ./state/forms
+import ./views/calendar { Calendar }
 import ./views/comparison_page { ComparisonPage }
 import ./views/jobs_page { JobsPage }
 import ./views/letters_page { LettersPage }
-import ./views/office_menu { OfficeMenu }
+import ./views/masthead { Masthead }
 import ./views/open_form { OpenForm }
-import ./views/calendar { Calendar }
 import ./views/side_panel { SidePanel }
-import ./views/scoreboard { Scoreboard }
-
-type Command = undo | redo | let_go
-
-const commands = [
-  shortcuts.Command { id: Command.undo, label: "Undo", keys: "mod+z" },
-  shortcuts.Command { id: Command.redo, label: "Redo", keys: "mod+shift+z" },
-  shortcuts.Command { id: Command.let_go, label: "Cancel a drag, or close a job", keys: "escape" },
-]
-
-fn run(command: Command) {
-  was_dragging = drag.is_dragging
-  drag.cancel()
-  match command {
-    :undo => desk.undo_change()
-    :redo => desk.redo_change()
-    :let_go => if not was_dragging { focus.select(none) }
-  }
-}
 
 view Page() {
   var listener = shortcuts.Listener()
 
-  <div class="app" on.keydown={if @listener.press(event, commands) is some(id) { run(id) }}>
-    <header class="masthead dark">
-      <div class="top">
-        <h1><span class="sign"><Icon name={icons.shovel}/></span>"Dig the Street Once"</h1>
-        <button
-          class="ghost icon"
-          aria-label="Undo"
-          data-tip="Undo"
-          disabled={not desk.can_undo}
-          on.click={run(:undo)}
-        >
-          <Icon name={icons.undo_2}/>
-        </button>
-        <button
-          class="ghost icon"
-          aria-label="Redo"
-          data-tip="Redo"
-          disabled={not desk.can_redo}
-          on.click={run(:redo)}
-        >
-          <Icon name={icons.redo_2}/>
-        </button>
-        <OfficeMenu/>
-        if desk.saved.streets.first() is some(street) {
-          <button class="primary" on.click={forms.open(:job(street.id, none))}>
-            <Icon name={icons.plus}/>"Add job"
-          </button>
-        } else {
-          <button class="primary" on.click={forms.open(:street(none))}>
-            <Icon name={icons.plus}/>"Add the first street"
-          </button>
-        }
-      </div>
-      <Scoreboard/>
-    </header>
+  <div on.keydown={if @listener.press(event, commands.all) is some(id) { commands.run(id) }}>
+    <Masthead/>
     <main>
       if desk.is_unreadable {
         <p class="alert danger unreadable" role="alert">

@@ -1,0 +1,1 @@
+.area { position: absolute; pointer-events: none }
