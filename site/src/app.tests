@@ -1,4 +1,4 @@
-import test_tabs { css, open_tab }
+import test_tabs { css, open_blank_tab, open_tab, wait }
 import ./clerk { scores }
 
 with test_tabs
@@ -11,4 +11,46 @@ test "the totals compare the plan with every job digging alone" {
   expect tab.texts(css(".score .change")) == ["−3", "−11", "−$139,253.00"]
   expect tab.texts(css(".score .before")).map(it => it.replace(" if each dug alone", ""))
     == ["14", "248", "$699,681.50", "3"]
+}
+
+test "the help gives the office's own policy" {
+  tab = open_tab("/")
+  tab.click("How it works")
+  expect tab.has_text(css("dialog"), "no more than 7 days apart")
+}
+
+test "every screen fits a phone" {
+  tab = open_tab("/")
+  tab.resize(360, 740)
+  for screen in ["Jobs", "Comparison", "Letters", "Calendar"] {
+    tab.click(screen)
+    expect not tab.overflows_horizontally(css("html"))
+  }
+}
+
+test "on a phone, a finger drags a job, and its panel then comes into sight" {
+  tab = open_blank_tab()
+  tab.add_touch_screen()
+  tab.resize(390, 800)
+  tab.visit("/")
+  tab.finger_down("C3", 8.0, 30.0)
+  tab.finger_move("G2", 8.0, 20.0)
+  tab.finger_up()
+  wait(1s)
+  expect scores(tab)[0] == "10"
+  expect tab.bounding_box(css("aside h2")).y < 600.0
+}
+
+test "a job that's chosen from the list is scrolled into sight" {
+  tab = open_tab("/")
+  tab.resize(1200, 650)
+  tab.click("Jobs")
+  tab.click("C14 Link the bus depot")
+  tab.click("3 months")
+  expect tab.bounding_box("C14").overlaps(tab.bounding_box(css(".scroller")))
+}
+
+test "the page survives a clerk who clicks at random" {
+  set_time_limit(120s)
+  open_tab("/").run_random_steps(80)
 }

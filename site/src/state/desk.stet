@@ -42,6 +42,7 @@ live store = storage.slot(
 )
 
 pub live saved = @store.value
+pub live is_first_visit = @store.found is none
 pub live is_unreadable = @store.is_unreadable
 pub live plans = @saved.streets.map(street => plan.coordinated(street, @saved.policy))
 pub live requests = @saved.streets.map(street => plan.as_requested(street, @saved.policy))

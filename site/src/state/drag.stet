@@ -73,6 +73,14 @@ pub live is_dragging = @held is not none
 
 pub fn cancel() { @held = none }
 
+// A button that's let go in another window is never reported.
+task let_go_on_leaving {
+  loop {
+    await Window.wait_for(["blur"])
+    cancel()
+  }
+}
+
 pub fn press_key(handle: Handle, event: KeyEvent) {
   direction = match event.key {
     "ArrowLeft" => -1

@@ -31,7 +31,10 @@ pub live selected_job: Int? = match @selected {
   else => none
 }
 
-pub fn select(handle: Handle?) { @selected = handle }
+pub fn select(handle: Handle?) {
+  if handle != @selected { Window.scroll("side-panel", 0, 0) }
+  @selected = handle
+}
 
 // Selects something, and turns to its year on the calendar.
 pub fn go_to(handle: Handle) {
@@ -39,6 +42,15 @@ pub fn go_to(handle: Handle) {
   @screen = :calendar
   period = (desk.footprint(handle) else return).period
   if not period.overlaps(@window) { show_year(days.date_of(period.from).year) }
+  scroll_to_selection()
+}
+
+pub fn scroll_to_selection() {
+  handle = @selected else return
+  match handle {
+    :job(id) | :opening(id) => Window.scroll_into_view("job-{id}")
+    :paving(id) => Window.scroll_into_view("paving-{id}")
+  }
 }
 
 pub fn show_year(number: Int) { @year = number.clamp(days.first_year, days.last_year) }

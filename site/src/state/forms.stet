@@ -7,6 +7,7 @@ pub type Form =
   | street(Street?)
   | policy
   | file
+  | help
 
 pub var current: Form? = none
 

@@ -23,3 +23,6 @@
 @container (width < 22px) { .block b { writing-mode: vertical-rl } }
 @container (width < 11px) { .block b { display: none } }
 @container (width > 84px) { .title { display: block } }
+
+/* The panel covers the lower half of a narrow screen. */
+@media (width < 1100px) { .block { scroll-margin-bottom: 50dvh } }

@@ -15,7 +15,7 @@ view Grip(handle: Handle, children: view(), ...button) {
     type="button"
     class="plain grip"
     on.pointerdown={drag.grab(handle, event)}
-    on.click={focus.select(handle)}
+    on.click={focus.go_to(handle)}
     on.keydown={drag.press_key(handle, event)}
     ...
   >
@@ -38,6 +38,7 @@ pub view PavingBlock(paving: Paving, street: Street) {
   <Area period={no_dig.repaving_days(paving)} stretch={paving.stretch} street={street}>
     <Grip
       handle={:paving(paving.id)}
+      id="paving-{paving.id}"
       class="block repaving-fill"
       aria-label="Repaving of {street.name}, {words.stretch(paving.stretch)}"
     >
@@ -77,7 +78,9 @@ pub view JobBlock(booking: Booking, street: Street) {
   <Area class="job" period={booking.turn} stretch={@job.stretch} street={street}>
     <Grip
       handle={:job(@job.id)}
+      id="job-{@job.id}"
       class="block"
+      data-tip={if drag.is_dragging { none } else { some("{@job.title}, {@job.applicant}") }}
       aria-current={focus.selected_job == @job.id}
       class.flagged={@is_flagged}
       data-utility={@job.utility}

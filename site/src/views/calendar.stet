@@ -27,12 +27,20 @@ pub view Calendar() {
       </button>
       <div class="segmented" role="group" aria-label="Zoom">
         for choice in Zoom.all {
-          <button aria-pressed={choice == @zoom} on.click={@zoom = choice}>{choice.label}</button>
+          <button
+            aria-pressed={choice == @zoom}
+            on.click={
+              @zoom = choice
+              focus.scroll_to_selection()
+            }
+          >
+            {choice.label}
+          </button>
         }
       </div>
     </div>
     <div class="scroller">
-      <div class="sheet" style.width="{@zoom.percent}%">
+      <div class="sheet" style.width="{@zoom.percent}%" style.min-width="{@zoom.percent * 6}px">
         <Months/>
         for street_plan in drag.plans key street_plan.street.id { <Lane plan={street_plan}/> }
       </div>

@@ -80,17 +80,15 @@ view ApplicantTable() {
 }
 
 view Closures() {
-  <div class="scroller">
-    <div class="chart">
-      <Months/>
-      for i, planned in desk.plans key planned.street.id {
-        <div class="street" role="group" aria-label={planned.street.name}>
-          <b>{planned.street.name}</b>
-          <Strip kind="alone" label="Alone" closures={desk.requests[i].closures()}/>
-          <Strip kind="planned" label="Planned" closures={planned.closures()}/>
-        </div>
-      }
-    </div>
+  <div class="chart">
+    <Months/>
+    for i, planned in desk.plans key planned.street.id {
+      <div class="street" role="group" aria-label={planned.street.name}>
+        <b>{planned.street.name}</b>
+        <Strip kind="alone" label="Alone" closures={desk.requests[i].closures()}/>
+        <Strip kind="planned" label="Planned" closures={planned.closures()}/>
+      </div>
+    }
   </div>
 }
 

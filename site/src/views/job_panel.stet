@@ -9,6 +9,7 @@ import ../rules/words
 import ../rules/works { Job }
 import ../state/advisor
 import ../state/desk
+import ../state/drag
 import ../state/forms
 import ../state/focus
 import ./no_dig_notices { NoDigNotices }
@@ -34,7 +35,9 @@ pub view JobPanel(plan: StreetPlan, job_id: Int) {
       <Dates booking={booking}/>
       <NoDigNotices booking={booking} pavings={plan.street.pavings}/>
       suggestions = advisor.suggestions.filter(it => it.involves(job_id))
-      if not suggestions.is_empty() { <SuggestionList suggestions={suggestions}/> }
+      if not suggestions.is_empty() and drag.outline is none {
+        <SuggestionList suggestions={suggestions}/>
+      }
       <TrenchCard dig={dig} street={plan.street}/>
       <footer class="row">
         <button class="small" on.click={forms.open(:job(plan.street.id, job))}>

@@ -10,6 +10,7 @@ const width = 320.0
 const margin = 14.0
 const surface = 26.0
 const deepest_drop = 96.0
+const least_scale = 200  // In centimetres, so that a shallow trench looks shallow.
 const least_spacing = 21.0
 
 // How far down the drawing each pipe lies. Depths are to scale, except that pipes at nearly the
@@ -17,7 +18,10 @@ const least_spacing = 21.0
 fn levels(jobs: [Job]) -> List<F64> {
   var found = List<F64>(), above = surface + 4.0
   for job in reverse jobs {
-    above = max(above + least_spacing, surface + deepest_drop * F64(job.depth) / F64(jobs[0].depth))
+    above = max(
+      above + least_spacing,
+      surface + deepest_drop * F64(job.depth) / F64(max(jobs[0].depth, least_scale)),
+    )
     found.push(above)
   }
 

@@ -8,6 +8,11 @@ h1 { display: flex; align-items: center; gap: 14px; margin: 0 auto 0 4px; font-s
 .sign { display: grid; place-items: center; width: 28px; height: 28px; rotate: 45deg; border-radius: 5px; background: var(--paint); color: var(--asphalt); font-size: 17px }
 .sign :global(svg) { rotate: -45deg }
 
+@media (width < 520px) {
+  .top { gap: 2px }
+  h1 { gap: 10px; font-size: 1rem }
+}
+
 @media print {
   .masthead { display: none }
 }

@@ -1,4 +1,5 @@
 import ../state/forms
+import ./help_dialog { HelpDialog }
 import ./job_form { JobForm }
 import ./open_file_dialog { OpenFileDialog }
 import ./paving_form { PavingForm }
@@ -18,5 +19,6 @@ pub view OpenForm() {
     :street(street) => <StreetForm key={street?.id} original={street}/>
     :policy => <PolicyForm/>
     :file => <OpenFileDialog/>
+    :help => <HelpDialog/>
   }
 }

@@ -5,6 +5,7 @@ import ../rules/plan { Booking }
 import ../state/advisor
 import ../state/desk
 import ../state/focus
+import ../state/forms
 import ./job_code { JobCode }
 import ./suggestion_list { SuggestionList }
 
@@ -12,7 +13,13 @@ pub view Overview() {
   live bookings = desk.plans.flat_map(plan => plan.bookings())
 
   <div class="overview">
-    <p class="muted">"Drag a job along its street, or click it to see its trench."</p>
+    <p class="muted">
+      if desk.is_first_visit {
+        "This town is made up, and the Office menu starts your own. "
+      }
+      "Drag a job along its street, or click it to see its trench. "
+      <button class="link" on.click={forms.open(:help)}>"How it works"</button>
+    </p>
     <Concern
       kind="cutting"
       label="Flagged for new surface"

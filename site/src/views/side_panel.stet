@@ -6,9 +6,18 @@ import ./overview { Overview }
 import ./paving_panel { PavingPanel }
 
 pub view SidePanel() {
-  <aside class="panel" tabindex="-1">
-    if focus.selected is some(handle)
-        and drag.plans.first_where(it => moves.footprint(it, handle) is not none) is some(plan) {
+  live street_plan = drag.plans.first_where(plan => {
+    focus.selected is some(handle) and moves.footprint(plan, handle) is not none
+  })
+
+  <aside
+    id="side-panel"
+    class="panel"
+    class.has-selection={@street_plan is not none}
+    class.tucked={drag.is_dragging}
+    tabindex="-1"
+  >
+    if focus.selected is some(handle) and @street_plan is some(plan) {
       match handle {
         :job(id) | :opening(id) => <JobPanel key={id} plan={plan} job_id={id}/>
         :paving(id) => for paving in plan.street.pavings {
