@@ -3,6 +3,7 @@ import ./moves { Footprint, Handle }
 import ./no_dig
 import ./plan { Booking, Dig, StreetPlan }
 import ./register { Move }
+import ./span { Span }
 import ./works { Job, Policy }
 
 pub data Suggestion {
@@ -51,16 +52,16 @@ fn is_harmless(before: StreetPlan, later: StreetPlan, today: Int) -> Bool {
 // Some jobs that could be picked up together, and a number of days by which to try moving them.
 data Idea { handle: Handle, movers: List<Job>, count: Int }
 
-// The first days that are worth trying: just before or after the work in another opening, and just
-// clear of a repaving project.
+// The first days that are worth trying: just before or after the work in another opening that's
+// within reach, and just clear of a repaving project.
 fn starts_to_try(current: StreetPlan, own: Dig, movers: [Booking], policy: Policy) -> List<Int> {
   work_days = movers.sum(it => it.job.work_days)
+  lead = movers[0].job
+  reach = Span { from: lead.requested - lead.leeway, to: lead.requested + lead.leeway + work_days }
   var starts = List<Int>()
   for other in current.digs {
-    if other.opening.has(movers[0].job.id) or not other.opening.shares_road_with(own.opening) {
-      continue
-    }
-
+    if other.opening.has(lead.id) or not other.opening.days.is_within(0, reach) { continue }
+    if not other.opening.shares_road_with(own.opening) { continue }
     starts.push(other.opening.days.from - work_days)
     starts.push(other.opening.days.to - policy.resurfacing_days)
   }

@@ -17,7 +17,8 @@ live pending: List<Move> = moves_so_far() else []
 
 // The plans as they'd be if the drag were dropped now.
 pub live plans = desk.plans.map(saved => {
-  if @pending.is_empty() { copy saved } else { moves.after(saved, @pending, desk.saved.policy) }
+  is_touched = @outline?.street_id == saved.street.id
+  if is_touched { moves.after(saved, @pending, desk.saved.policy) } else { copy saved }
 })
 
 // Where the pointer has taken the thing, which an opening may pull it away from.
@@ -60,13 +61,15 @@ pub fn follow(event: PointerEvent) {
   @held = Hold { ..hold, count: count.to_int_clamped(earliest, latest) }
 }
 
+fn changes_dates() -> Bool {
+  before = desk.plan_with((@held else return false).handle) else return false
+  moves.changes_dates(before, moves.after(before, @pending, desk.saved.policy))
+}
+
 pub fn drop(event: PointerEvent) {
   if @held?.pointer != event.id { return }
-  chosen = copy @pending
+  if changes_dates() { desk.move(@pending) }
   cancel()
-  if desk.plans.any(it => moves.changes_dates(it, moves.after(it, chosen, desk.saved.policy))) {
-    desk.move(chosen)
-  }
 }
 
 pub live is_dragging = @held is not none

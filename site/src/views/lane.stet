@@ -19,6 +19,8 @@ import ./street_form
 pub view Lane(plan: StreetPlan) {
   live street = plan.street
   live bookings = plan.bookings().sorted_by(booking => booking.job.id)
+  live suggestions = advisor.suggestions.filter(it => it.from.street_id == @street.id)
+  live outline = if drag.outline?.street_id == @street.id { copy drag.outline } else { none }
 
   <section class="lane" aria-label={@street.name}>
     <header>
@@ -33,7 +35,7 @@ pub view Lane(plan: StreetPlan) {
     // The track follows the pointer, since a block may be redrawn as openings merge and part.
     <div
       class="track"
-      class.dragging={drag.outline is not none}
+      class.dragging={@outline is not none}
       on.pointerdown={drag.begin(event)}
       on.pointermove={drag.follow(event)}
       on.pointerup={drag.drop(event)}
@@ -44,14 +46,14 @@ pub view Lane(plan: StreetPlan) {
       for booking in @bookings key booking.job.id {
         if focus.selected_job == booking.job.id { <Request job={booking.job} street={@street}/> }
       }
-      for suggestion in advisor.suggestions key suggestion.movers[0].id {
-        if suggestion.from.street_id == @street.id and drag.outline is none {
+      if @outline is none {
+        for suggestion in @suggestions key suggestion.movers[0].id {
           <Arrow suggestion={suggestion} street={@street}/>
         }
       }
       for dig in plan.digs key dig.opening.jobs[0].id { <OpeningBlock dig={dig} street={@street}/> }
       for booking in @bookings key booking.job.id { <JobBlock booking={booking} street={@street}/> }
-      if drag.outline is some(outline) and outline.street_id == @street.id {
+      if @outline is some(outline) {
         <DragOutline outline={outline} street={@street}/>
       }
     </div>
