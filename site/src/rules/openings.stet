@@ -69,6 +69,13 @@ pub fn Opening.shares_road_with(self, other: Opening) -> Bool {
 }
 
 fn are_close(a: Opening, b: Opening, policy: Policy) -> Bool {
+  spec days_between = max(a.days.from, b.days.from) - min(a.days.to, b.days.to)
+  spec meet = any mine in a.jobs {
+    any theirs in b.jobs { mine.stretch.common(theirs.stretch) is not none }
+  }
+
+  claim result == (meet and days_between <= policy.merge_gap)
+
   a.days.is_within(policy.merge_gap, b.days) and a.shares_road_with(b)
 }
 
@@ -76,6 +83,42 @@ spec fn are_all_apart(openings: [Opening], policy: Policy) -> Bool {
   every later in 0..openings.size {
     every earlier in 0..later { not are_close(openings[earlier], openings[later], policy) }
   }
+}
+
+spec fn overlap_count(jobs: [Job], job: Job) -> Int {
+  jobs.count(it => it.stretch.overlaps(job.stretch))
+}
+
+// A job overlaps itself, so a count of two means that it overlaps another.
+spec fn is_linked(jobs: [Job]) -> Bool {
+  jobs.size == 1 or every job in jobs { overlap_count(jobs, job) >= 2 }
+}
+
+// A job that was alone is the one by which the two openings meet, and the rest were already linked.
+proof fn stays_linked(a: Opening, b: Opening, joined: Opening) {
+  require is_linked(a.jobs) and is_linked(b.jobs) and a.shares_road_with(b)
+  require is_permutation(joined.jobs, a.jobs + b.jobs)
+  claim is_linked(joined.jobs)
+
+  prove every job in joined.jobs { overlap_count(joined.jobs, job) >= 2 } by {
+    prove overlap_count(joined.jobs, job) == overlap_count(a.jobs, job) + overlap_count(b.jobs, job)
+    prove a.jobs.has(job) or b.jobs.has(job)
+    prove if a.jobs.has(job) { overlap_count(a.jobs, job) + overlap_count(b.jobs, job) >= 2 }
+    prove if b.jobs.has(job) { overlap_count(a.jobs, job) + overlap_count(b.jobs, job) >= 2 }
+  }
+}
+
+fn join(a: Opening, b: Opening, policy: Policy) -> Opening {
+  proved require is_linked(a.jobs) and is_linked(b.jobs) and a.shares_road_with(b)
+  claim is_linked(result.jobs)
+  claim every job: Job {
+    result.jobs.count(it => it == job)
+      == a.jobs.count(it => it == job) + b.jobs.count(it => it == job)
+  }
+
+  joined = Opening(a.jobs + copy b.jobs, policy)
+  proof stays_linked(a, b, joined)
+  joined
 }
 
 spec fn copies_in(openings: [Opening], job: Job) -> Int {
@@ -91,24 +134,28 @@ pub fn merge(jobs: [Job], policy: Policy) -> List<Opening> {
   // No two openings are left that are close in both place and time.
   claim are_all_apart(result, policy)
 
+  // No job is put in with others unless it overlaps one of them.
+  claim every opening in result { is_linked(opening.jobs) }
+
   by_date = jobs.sorted_by(job => (job.pencilled, job.id))
   var openings = List<Opening>()
   for done, next in by_date {
-    invariant are_all_apart(openings, policy)
+    invariant are_all_apart(openings, policy) and openings.all(it => is_linked(it.jobs))
     invariant every job: Job {
       copies_in(openings, job) == by_date[..done].count(it => it == job)
     }
 
     var growing = Opening([next], policy)
     while openings.find_where(other => are_close(other, growing, policy)) is some(position) {
-      invariant are_all_apart(openings, policy)
+      invariant are_all_apart(openings, policy) and openings.all(it => is_linked(it.jobs))
+      invariant is_linked(growing.jobs)
       invariant every job: Job {
         copies_in(openings, job) + growing.jobs.count(it => it == job)
           == by_date[..done + 1].count(it => it == job)
       }
 
       neighbour = openings.remove(position)
-      growing = Opening(neighbour.jobs + growing.jobs, policy)
+      growing = join(neighbour, growing, policy)
     }
 
     openings.push(growing)

@@ -48,6 +48,19 @@ test "at equal depths the earlier job goes first" {
 
 test "a street with no jobs has no openings" { expect merge([], policy).is_empty() }
 
+test "two jobs merge just when they're close in both place and time" (a: Sketch, b: Sketch) {
+  [first, second] = jobs_from([a, b]) else panic("there are two")
+  (early, late) = if first.pencilled <= second.pencilled {
+    (first, second)
+  } else {
+    (second, first)
+  }
+
+  idle_days = late.pencilled - (early.pencilled + early.work_days + 4)
+  metres = min(first.stretch.to, second.stretch.to) - max(first.stretch.from, second.stretch.from)
+  expect (merge([first, second], policy).size == 1) == (idle_days <= 7 and metres > 0)
+}
+
 test "the order in which jobs were entered makes no difference" (sketches: List<Sketch>) {
   jobs = jobs_from(sketches)
   expect merged_ids(jobs) == merged_ids(jobs.reversed())

@@ -45,12 +45,15 @@ pub fn cost_alone(job: Job, street: Street) -> Int { job.stretch.size() * street
 // Each job is booked for its turn, and is flagged by those dates and not by the ones it asked for.
 spec fn is_booked_rightly(dig: Dig, street: Street) -> Bool {
   dig.bookings.size == dig.opening.jobs.size
+    and dig.pieces == trench.cut(dig.opening.jobs, street.rate).pieces
     and dig.cost() == street.rate * trench.metres_dug(dig.opening.jobs, max_street_length)
     and every i, booking in dig.bookings {
       booking.job == dig.opening.jobs[i]
         and booking.turn == dig.opening.turn(i)
         and booking.open.covers(booking.turn)
+        and booking.open.from == booking.turn.from
         and booking.open.to == dig.opening.days.to
+        and booking.charge == dig.pieces.sum(piece => piece.shares[i])
         and booking.charge <= cost_alone(booking.job, street)
         and booking.flags == no_dig.flags(booking.job, booking.open, street.pavings)
     }
