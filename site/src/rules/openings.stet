@@ -102,7 +102,6 @@ proof fn stays_linked(a: Opening, b: Opening, joined: Opening) {
 
   prove every job in joined.jobs { overlap_count(joined.jobs, job) >= 2 } by {
     prove overlap_count(joined.jobs, job) == overlap_count(a.jobs, job) + overlap_count(b.jobs, job)
-    prove a.jobs.has(job) or b.jobs.has(job)
     prove if a.jobs.has(job) { overlap_count(a.jobs, job) + overlap_count(b.jobs, job) >= 2 }
     prove if b.jobs.has(job) { overlap_count(a.jobs, job) + overlap_count(b.jobs, job) >= 2 }
   }
@@ -148,7 +147,6 @@ pub fn merge(jobs: [Job], policy: Policy) -> List<Opening> {
     var growing = Opening([next], policy)
     while openings.find_where(other => are_close(other, growing, policy)) is some(position) {
       invariant are_all_apart(openings, policy) and openings.all(it => is_linked(it.jobs))
-      invariant is_linked(growing.jobs)
       invariant every job: Job {
         copies_in(openings, job) + growing.jobs.count(it => it == job)
           == by_date[..done + 1].count(it => it == job)

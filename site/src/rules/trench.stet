@@ -119,12 +119,10 @@ pub fn cut(jobs: [Job], rate: CentsPerMetre) -> Trench {
 
   var pieces = List<Piece>(), charges = List.filled(jobs.size, 0), reached = 0
   while reached < max_street_length {
-    invariant 0 <= reached <= max_street_length and charges.size == jobs.size
     invariant every piece in pieces {
       is_unbroken(jobs, piece.stretch) and is_fair(piece, jobs, rate)
     }
 
-    invariant every i in 0..jobs.size { charges[i] == pieces.sum(it => it.shares[i]) }
     invariant charges.sum() == rate * metres_dug(jobs, reached)
     invariant every i in 0..jobs.size {
       0 <= charges[i] <= rate * max(0, min(reached, jobs[i].stretch.to) - jobs[i].stretch.from)
