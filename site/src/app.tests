@@ -13,6 +13,14 @@ test "the totals compare the plan with every job digging alone" {
     == ["14", "248", "$699,681.50", "3"]
 }
 
+test "a plan that's worse than what was asked for says so" {
+  tab = open_tab("/")
+  tab.click("C3")
+  tab.type("New start", "2027-12-01")
+  tab.click("Move there")
+  expect scores(tab)[3] == "4" and tab.texts(css(".score .worse")) == ["+1"]
+}
+
 test "the help gives the office's own policy" {
   tab = open_tab("/")
   tab.click("How it works")

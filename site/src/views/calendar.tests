@@ -32,3 +32,13 @@ test "no-dig periods run on into later years" {
   expect tab.texts(css(".no-dig"))
     == ["No digging until 18 Sep 2030", "No digging until 1 May 2029"]
 }
+
+test "a trench is drawn open until it's resurfaced, and today is marked" {
+  tab = open_office()
+  mill_road = ".lane:nth-of-type(1)"
+  expect measure(tab, css("{mill_road} .frame + .trench-fill"), "Mill Road", 600)
+    == "2027-03-15 for 39 days, 60 to 380 m"
+  expect measure(tab, css("{mill_road} :nth-child(1 of .resurfacing-fill)"), "Mill Road", 600)
+    == "2027-04-19 for 4 days, 60 to 460 m"
+  expect measure(tab, css("{mill_road} .today"), "Mill Road", 600).starts_with("2027-03-01")
+}

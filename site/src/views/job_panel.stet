@@ -79,6 +79,11 @@ view Dates(booking: Booking) {
         <button class="link" on.click={move_to(@job.requested)}>"Put it back"</button>
       }
     </p>
+    if @job.pencilled != booking.turn.from {
+      <p class="muted turn-note">
+        "It was put on {words.short_date(@job.pencilled)}, and takes its turn in the shared opening."
+      </p>
+    }
     if booking.is_past_leeway() {
       <p class="alert warning">"That's further than {@job.applicant} said it could move."</p>
     }

@@ -63,3 +63,12 @@ test "a job can be moved to a typed date, and put back" {
   expect tab.texts(css(".dates")) == ["4 Oct – 15 Oct 2027, as requested"]
   expect not tab.is_visible(too_far)
 }
+
+test "a job that an opening holds on to says why it isn't on the date that was typed" {
+  tab = open_tab("/")
+  tab.click("G2")
+  tab.type("New start", "2027-04-08")
+  tab.click("Move there")
+  expect tab.texts(css(".dates")) == ["5 Apr – 18 Apr 2027, 7 days earlier"]
+  expect tab.is_visible("It was put on 8 Apr, and takes its turn in the shared opening.")
+}

@@ -62,3 +62,11 @@ test "a letter warns of flagged digs until the plan clears them" {
   expect tab.count(css(".paper dd.danger")) == 0
   expect tab.is_visible("1 Sep – 12 Sep 2027, 86 days later.")
 }
+
+test "the list of applicants shows who has changes, and who has a warning" {
+  tab = open_tab("/")
+  tab.click("Letters")
+  expect tab.texts(css(".applicants small")).map(it => it.first_bytes(1))
+    == ["1", "1", "0", "1", "0"]
+  expect tab.texts(css(".applicants button:has(.badge) b")) == ["Brightline Fibre", "Valley Power"]
+}
