@@ -28,6 +28,7 @@ pub fn Opening.turn(self, position: Size) -> Span {
   require position < @jobs.size
   claim result.size() == @jobs[position].work_days
   claim @days.covers(result)
+  claim if position == 0 { result.from == @jobs[0].pencilled }
 
   from = @days.from + @jobs[..position].sum(job => job.work_days)
   Span { from, to: from + @jobs[position].work_days }

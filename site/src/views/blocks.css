@@ -13,6 +13,7 @@
 .job .block { background: var(--utility); color: var(--on-utility) }
 .block.flagged { box-shadow: 0 0 0 2px var(--card), 0 0 0 4px var(--flag) }
 .block[aria-current="true"] { outline: 3px solid var(--foreground); outline-offset: 0 }
+.repaving-fill[aria-current="true"] { outline-color: var(--paint) }
 .job:has([aria-current="true"]) { z-index: 3 }
 .title { display: none; padding: 0 3px; text-align: center; white-space: normal }
 

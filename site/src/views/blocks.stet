@@ -40,6 +40,7 @@ pub view PavingBlock(paving: Paving, street: Street) {
       handle={:paving(paving.id)}
       id="paving-{paving.id}"
       class="block repaving-fill"
+      aria-current={focus.selected == Handle.paving(paving.id)}
       aria-label="Repaving of {street.name}, {words.stretch(paving.stretch)}"
     >
       ""
