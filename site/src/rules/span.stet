@@ -6,7 +6,11 @@ pub fn Span.size(self) -> Int { @to - @from }
 
 pub fn Span.has(self, point: Int) -> Bool { @from <= point < @to }
 
-pub fn Span.covers(self, other: Span) -> Bool { @from <= other.from and other.to <= @to }
+pub fn Span.covers(self, other: Span) -> Bool {
+  claim result == every point in other.from..other.to { @has(point) }
+
+  @from <= other.from and other.to <= @to
+}
 
 pub fn Span.overlaps(self, other: Span) -> Bool {
   claim result == (@has(other.from) or other.has(@from))
