@@ -24,7 +24,7 @@ The brief is loose, so the details here were decided for this page.
 
 1. **Merging.** Two openings merge if they dig some of the same road, and no more than 7 days lie between them. Meeting end to end isn't enough. The deepest job keeps its date, and the others follow it one at a time, with the earlier job first at equal depths. Resurfacing then takes 4 days. Both numbers are the office's policy.
 2. **Sharing.** Jobs share a trench only along the length where they overlap.
-3. **Cost.** Each metre of an opening is resurfaced once, at its street's rate. The jobs that lie in a length pay equal parts of it, and cents that are left over go to the deepest. A dig just before repaving is still charged.
+3. **Cost.** Each metre of an opening is resurfaced once, at its street's rate. The trench is cut into pieces wherever a job begins or ends. The jobs that lie in a piece pay equal parts of it, and cents that are left over go one each to the deepest, in their order of work. A dig just before repaving is still charged.
 4. **No digging.** A job is flagged if its trench is open on a repaved stretch during the repaving or the no-dig period after it. A trench is open from the job's first day until its whole opening is resurfaced. A period that begins on 21 April lets digging start again on the 21st, so many months later, or on the last day of a month that's too short to have that date.
 5. **Exemptions.** One needs a reason and an approver, and covers one job for one repaving project, whatever their dates. It lapses if the job is edited to take in any other road.
 6. **Leeway** is how far an applicant can move. Suggestions keep within it. A drag or a merge can go beyond it, and then the page and the letter give a warning.
@@ -37,7 +37,7 @@ These hold for every input, in calls that return. The claims are in site/src/rul
 
 - Every job is in exactly one opening, and no two openings are left that are close in both place and time. A job is only put in with others if it overlaps one of them. That jobs far apart in time stay apart is only tested. (openings.stet)
 - In an opening, the deepest job keeps its date, deeper work ends before shallower work begins, and no two crews have the same day. (openings.stet)
-- A job pays for a piece of trench only if it runs the whole length of that piece, and those who pay differ by a cent at most. An opening's charges add up to exactly the rate times the metres dug, with each metre counted once. Nobody pays more than they would alone. (trench.stet, plan.stet)
+- Each metre that an opening digs is in exactly one piece of its trench, no other metre is in any, and a piece ends only where a job begins or ends. A job pays for a piece only if it runs the whole length of it. Those who pay differ by a cent at most, and the spare cents go to the deepest. An opening's charges add up to exactly the rate times the metres dug, with each metre counted once. Nobody pays more than they would alone. (trench.stet, plan.stet)
 - A job is flagged just when its open trench meets a repaving project's stretch and protected days, and it has no exemption for that project. So a dig that's beside the new surface, or outside those days, is never flagged. That goes by the dates that it has after merging. The no-dig period begins on the day after the repaving, and runs for its number of calendar months. (no_dig.stet, plan.stet)
 - No suggestion raises a new flag. Any job that one moves ends up unflagged and within its leeway, and isn't moved into or out of the past. That's because each idea is tried and checked before it's offered. (advice.stet)
 

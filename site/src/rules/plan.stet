@@ -59,8 +59,23 @@ spec fn is_booked_rightly(dig: Dig, street: Street) -> Bool {
     }
 }
 
+// In each piece, a job never pays less than a shallower one.
+spec fn gives_spare_cents_to_the_deepest(dig: Dig) -> Bool {
+  jobs = dig.opening.jobs
+  every piece in dig.pieces {
+    piece.shares.size == jobs.size and every deep in 0..jobs.size {
+      every shallow in 0..jobs.size {
+        if jobs[deep].depth > jobs[shallow].depth and jobs[deep].stretch.covers(piece.stretch) {
+          piece.shares[deep] >= piece.shares[shallow]
+        }
+      }
+    }
+  }
+}
+
 fn book(opening: Opening, street: Street) -> Dig {
   claim result.opening == opening and is_booked_rightly(result, street)
+  claim gives_spare_cents_to_the_deepest(result)
 
   cut = trench.cut(opening.jobs, street.rate)
   var bookings = List<Booking>()
@@ -77,6 +92,7 @@ fn book(opening: Opening, street: Street) -> Dig {
 pub fn coordinated(street: Street, policy: Policy) -> StreetPlan {
   claim result.digs.map(dig => dig.opening) == openings.merge(street.jobs, policy)
   claim every dig in result.digs { is_booked_rightly(dig, street) }
+  claim every dig in result.digs { gives_spare_cents_to_the_deepest(dig) }
 
   digs = openings.merge(street.jobs, policy).map(opening => book(opening, street))
   StreetPlan { street, digs }

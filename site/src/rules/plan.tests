@@ -51,3 +51,9 @@ test "a job that overlaps no other keeps its date and an opening to itself" (ske
     }
   }
 }
+
+test "spare cents go by depth, and not by who was entered or dated first" {
+  jobs = [job(1, 0, 1, depth: 60), job(2, 0, 1, depth: 90, start: 1), job(3, 0, 1, start: 2)]
+  bookings = coordinated(Street { ..street_with(jobs), rate: 1001 }, policy).bookings()
+  expect bookings.map(it => (it.job.id, it.charge)) == [(3, 334), (2, 334), (1, 333)]
+}

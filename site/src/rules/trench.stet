@@ -41,10 +41,23 @@ spec fn is_fair(piece: Piece, jobs: [Job], rate: Int) -> Bool {
   }
 }
 
+// Of two jobs in the piece, the one that's listed first never pays less. With `is_fair`, that
+// settles every share.
+spec fn has_spare_cents_first(piece: Piece, jobs: [Job]) -> Bool {
+  piece.shares.size == jobs.size and every later in 0..jobs.size {
+    every earlier in 0..later {
+      if jobs[earlier].stretch.covers(piece.stretch) {
+        piece.shares[earlier] >= piece.shares[later]
+      }
+    }
+  }
+}
+
 // The cents that are left over go one each to the first jobs, which are the deepest.
 fn divide(jobs: [Job], stretch: Span, rate: CentsPerMetre) -> Piece {
   require crew_size(jobs, stretch) > 0
   claim result.stretch == stretch and is_fair(result, jobs, rate)
+  claim has_spare_cents_first(result, jobs)
 
   cost = stretch.size() * rate
   crew = crew_size(jobs, stretch)
@@ -61,6 +74,16 @@ fn divide(jobs: [Job], stretch: Span, rate: CentsPerMetre) -> Piece {
       }
     }
 
+    invariant every i in 0..done {
+      if jobs[i].stretch.covers(stretch) and served <= left_over { shares[i] == even + 1 }
+    }
+
+    invariant every later in 0..done {
+      every earlier in 0..later {
+        if jobs[earlier].stretch.covers(stretch) { shares[earlier] >= shares[later] }
+      }
+    }
+
     if job.stretch.covers(stretch) {
       shares.push(if served < left_over { even + 1 } else { even })
       served += 1
@@ -72,10 +95,15 @@ fn divide(jobs: [Job], stretch: Span, rate: CentsPerMetre) -> Piece {
   Piece { stretch, shares }
 }
 
+spec fn is_an_end(jobs: [Job], metre: Int) -> Bool {
+  any job in jobs { job.stretch.from == metre or job.stretch.to == metre }
+}
+
 // The stretch from `from` up to the next place where a job begins or ends.
 fn stretch_from(jobs: [Job], from: Int) -> Span {
   require from < max_street_length
   claim result.from == from and result.to <= max_street_length and is_unbroken(jobs, result)
+  claim result.to == max_street_length or is_an_end(jobs, result.to)
 
   var to = max_street_length
   for job in jobs {
@@ -108,6 +136,16 @@ pub fn cut(jobs: [Job], rate: CentsPerMetre) -> Trench {
     is_unbroken(jobs, piece.stretch) and is_fair(piece, jobs, rate)
   }
 
+  // A metre that's dug is in exactly one piece, and any other metre is in none.
+  claim every metre: Int {
+    result.pieces.count(it => it.stretch.has(metre)) == if is_dug(jobs, metre) { 1 } else { 0 }
+  }
+
+  // Each piece has its own spare cents, so the trench isn't cut anywhere that it needn't be.
+  claim every piece in result.pieces {
+    is_an_end(jobs, piece.stretch.to) and has_spare_cents_first(piece, jobs)
+  }
+
   claim result.charges.size == jobs.size
   claim every i in 0..jobs.size { result.charges[i] == result.pieces.sum(it => it.shares[i]) }
 
@@ -121,6 +159,15 @@ pub fn cut(jobs: [Job], rate: CentsPerMetre) -> Trench {
   while reached < max_street_length {
     invariant every piece in pieces {
       is_unbroken(jobs, piece.stretch) and is_fair(piece, jobs, rate)
+    }
+
+    invariant every metre: Int {
+      pieces.count(it => it.stretch.has(metre))
+        == if metre < reached and is_dug(jobs, metre) { 1 } else { 0 }
+    }
+
+    invariant every piece in pieces {
+      is_an_end(jobs, piece.stretch.to) and has_spare_cents_first(piece, jobs)
     }
 
     invariant charges.sum() == rate * metres_dug(jobs, reached)
@@ -140,4 +187,15 @@ pub fn cut(jobs: [Job], rate: CentsPerMetre) -> Trench {
   }
 
   Trench { pieces, charges }
+}
+
+// Nobody gets a length of trench for nothing.
+pub proof fn every_job_pays_for_its_whole_stretch(jobs: [Job], rate: CentsPerMetre, i: Size) {
+  require i < jobs.size
+  claim every metre in jobs[i].stretch.from..jobs[i].stretch.to {
+    any piece in cut(jobs, rate).pieces {
+      piece.stretch.has(metre)
+        and piece.shares[i] >= piece.stretch.size() * rate / crew_size(jobs, piece.stretch)
+    }
+  }
 }
