@@ -35,7 +35,7 @@ Days are calendar days, from 2000 to 2099. A closure day is a day on which some 
 
 These hold for every input, in calls that return. The claims are in site/src/rules.
 
-- Every job is in exactly one opening, and no two openings are left that are close in both place and time. A job is only put in with others if it overlaps one of them. That jobs far apart in time stay apart is only tested. (openings.stet)
+- Every job is in exactly one opening, and no two openings are left that are close in both place and time. An opening is one trench: its jobs can't be split into two groups that have no road in common. That jobs far apart in time stay apart is only tested. (openings.stet)
 - In an opening, the deepest job keeps its date, deeper work ends before shallower work begins, and no two crews have the same day. (openings.stet)
 - Each metre that an opening digs is in exactly one piece of its trench, no other metre is in any, and a piece ends only where a job begins or ends. A job pays for a piece only if it runs the whole length of it. Those who pay differ by a cent at most, and the spare cents go to the deepest. An opening's charges add up to exactly the rate times the metres dug, with each metre counted once. Nobody pays more than they would alone. (trench.stet, plan.stet)
 - A job is flagged just when its open trench meets a repaving project's stretch and protected days, and it has no exemption for that project. So a dig that's beside the new surface, or outside those days, is never flagged. That goes by the dates that it has after merging. The no-dig period begins on the day after the repaving, and runs for its number of calendar months. (no_dig.stet, plan.stet)

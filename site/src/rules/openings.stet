@@ -86,39 +86,41 @@ spec fn are_all_apart(openings: [Opening], policy: Policy) -> Bool {
   }
 }
 
-spec fn overlap_count(jobs: [Job], job: Job) -> Int {
-  jobs.count(it => it.stretch.overlaps(job.stretch))
-}
-
-// A job overlaps itself, so a count of two means that it overlaps another.
-spec fn is_linked(jobs: [Job]) -> Bool {
-  jobs.size == 1 or every job in jobs { overlap_count(jobs, job) >= 2 }
-}
-
-// A job that was alone is the one by which the two openings meet, and the rest were already linked.
-proof fn stays_linked(a: Opening, b: Opening, joined: Opening) {
-  require is_linked(a.jobs) and is_linked(b.jobs) and a.shares_road_with(b)
-  require is_permutation(joined.jobs, a.jobs + b.jobs)
-  claim is_linked(joined.jobs)
-
-  prove every job in joined.jobs { overlap_count(joined.jobs, job) >= 2 } by {
-    prove overlap_count(joined.jobs, job) == overlap_count(a.jobs, job) + overlap_count(b.jobs, job)
-    prove if a.jobs.has(job) { overlap_count(a.jobs, job) + overlap_count(b.jobs, job) >= 2 }
-    prove if b.jobs.has(job) { overlap_count(a.jobs, job) + overlap_count(b.jobs, job) >= 2 }
+// The jobs can't be split at any point on the road into two groups with no road in common.
+spec fn is_one_trench(jobs: [Job]) -> Bool {
+  every point: Int {
+    if jobs.any(it => it.stretch.to <= point) and jobs.any(it => point <= it.stretch.from) {
+      jobs.any(it => it.stretch.from < point < it.stretch.to)
+    }
   }
 }
 
+// No job is put in with others unless it overlaps one of them.
+pub proof fn no_job_is_a_stranger(jobs: [Job], i: Size) {
+  require is_one_trench(jobs) and i < jobs.size and jobs.size > 1
+  claim any j, other in jobs { j != i and other.stretch.overlaps(jobs[i].stretch) }
+
+  spec (from, to) = (jobs[i].stretch.from, jobs[i].stretch.to)
+  prove if jobs.any(it => it.stretch.to <= from) {
+    jobs.any(it => it.stretch.from < from < it.stretch.to)
+  }
+
+  prove if jobs.any(it => to <= it.stretch.from) {
+    jobs.any(it => it.stretch.from < to < it.stretch.to)
+  }
+
+  prove jobs[if i == 0 { 1 } else { 0 }].stretch.size() > 0
+}
+
 fn join(a: Opening, b: Opening, policy: Policy) -> Opening {
-  proved require is_linked(a.jobs) and is_linked(b.jobs) and a.shares_road_with(b)
-  claim is_linked(result.jobs)
+  proved require is_one_trench(a.jobs) and is_one_trench(b.jobs) and are_close(a, b, policy)
+  claim is_one_trench(result.jobs)
   claim every job: Job {
     result.jobs.count(it => it == job)
       == a.jobs.count(it => it == job) + b.jobs.count(it => it == job)
   }
 
-  joined = Opening(a.jobs + copy b.jobs, policy)
-  proof stays_linked(a, b, joined)
-  joined
+  Opening(a.jobs + copy b.jobs, policy)
 }
 
 spec fn copies_in(openings: [Opening], job: Job) -> Int {
@@ -134,20 +136,20 @@ pub fn merge(jobs: [Job], policy: Policy) -> List<Opening> {
   // No two openings are left that are close in both place and time.
   claim are_all_apart(result, policy)
 
-  // No job is put in with others unless it overlaps one of them.
-  claim every opening in result { is_linked(opening.jobs) }
+  // Each opening is one trench, whose jobs are all linked by overlapping one another.
+  claim every opening in result { is_one_trench(opening.jobs) }
 
   by_date = jobs.sorted_by(job => (job.pencilled, job.id))
   var openings = List<Opening>()
   for done, next in by_date {
-    invariant are_all_apart(openings, policy) and openings.all(it => is_linked(it.jobs))
+    invariant are_all_apart(openings, policy) and openings.all(it => is_one_trench(it.jobs))
     invariant every job: Job {
       copies_in(openings, job) == by_date[..done].count(it => it == job)
     }
 
     var growing = Opening([next], policy)
     while openings.find_where(other => are_close(other, growing, policy)) is some(position) {
-      invariant are_all_apart(openings, policy) and openings.all(it => is_linked(it.jobs))
+      invariant are_all_apart(openings, policy) and openings.all(it => is_one_trench(it.jobs))
       invariant every job: Job {
         copies_in(openings, job) + growing.jobs.count(it => it == job)
           == by_date[..done + 1].count(it => it == job)

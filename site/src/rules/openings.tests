@@ -65,3 +65,8 @@ test "the order in which jobs were entered makes no difference" (sketches: List<
   jobs = jobs_from(sketches)
   expect merged_ids(jobs) == merged_ids(jobs.reversed())
 }
+
+test "two pairs of jobs with no road in common are two openings" {
+  pairs = [job(1, 0, 60), job(2, 40, 100), job(3, 100, 160), job(4, 140, 200)]
+  expect merged_ids(pairs) == [[1, 2], [3, 4]]
+}
