@@ -23,6 +23,8 @@ Every change can be undone, until the page is reloaded or another tab changes th
 The brief is loose, so the details here were decided for this page.
 
 1. **Merging.** Two openings merge if they dig some of the same road, and no more than 7 days lie between them. Meeting end to end isn't enough. The deepest job keeps its date, and the others follow it one at a time, with the earlier job first at equal depths. Resurfacing then takes 4 days. Both numbers are the office's policy.
+
+   Merging changes dates, so its order matters. Jobs come up by the date that they were put on, and then by number. Each job's opening takes in the close openings one at a time, looking again from its new dates after each. Of several, it takes the one whose last job came up first. So with 10-day jobs on the same road on 1 April, 22 April and 13 May, each shallower than the last, the second is brought forward to follow the first, and the third is left alone.
 2. **Sharing.** Jobs share a trench only along the length where they overlap.
 3. **Cost.** Each metre of an opening is resurfaced once, at its street's rate. The trench is cut into pieces wherever a job begins or ends. The jobs that lie in a piece pay equal parts of it, and cents that are left over go one each to the deepest, in their order of work. A dig just before repaving is still charged.
 4. **No digging.** A job is flagged if its trench is open on a repaved stretch during the repaving or the no-dig period after it. A trench is open from the job's first day until its whole opening is resurfaced. A period that begins on 21 April lets digging start again on the 21st, so many months later, or on the last day of a month that's too short to have that date.
@@ -35,7 +37,8 @@ Days are calendar days, from 2000 to 2099. A closure day is a day on which some 
 
 These hold for every input, in calls that return. The claims are in site/src/rules.
 
-- Every job is in exactly one opening, and no two openings are left that are close in both place and time. An opening is one trench: its jobs can't be split into two groups that have no road in common. That jobs far apart in time stay apart is only tested. (openings.stet)
+- The openings are exactly those that rule 1 gives, in its order of merging, however many jobs they have. (merging.stet states the rule, and openings.stet is proved to follow it.)
+- Every job is in exactly one opening, and no two openings are left that are close in both place and time. An opening is one trench: its jobs can't be split into two groups that have no road in common. (openings.stet)
 - In an opening, the deepest job keeps its date, deeper work ends before shallower work begins, and no two crews have the same day. (openings.stet)
 - Each metre that an opening digs is in exactly one piece of its trench, no other metre is in any, and a piece ends only where a job begins or ends. A job pays for a piece only if it runs the whole length of it. Those who pay differ by a cent at most, and the spare cents go to the deepest. An opening's charges add up to exactly the rate times the metres dug, with each metre counted once. Nobody pays more than they would alone. (trench.stet, plan.stet)
 - A job is flagged just when its open trench meets a repaving project's stretch and protected days, and it has no exemption for that project. So a dig that's beside the new surface, or outside those days, is never flagged. That goes by the dates that it has after merging. The no-dig period begins on the day after the repaving, and runs for its number of calendar months. (no_dig.stet, plan.stet)

@@ -1,4 +1,5 @@
 // Merges the jobs on one street into openings, and gives each job its turn, deepest first.
+import ./merging
 import ./span { Span }
 import ./works { Job, Policy }
 
@@ -15,9 +16,14 @@ pub type Opening { pub readonly jobs: List<Job>, pub readonly days: Span }
 pub fn Opening.new(take jobs: List<Job>, policy: Policy) -> Opening {
   require jobs.size > 0
   claim is_permutation(result.jobs, old jobs)
+  claim result.jobs == merging.in_order_of_work(old jobs)
   claim result.days.size() == result.jobs.sum(job => job.work_days) + policy.resurfacing_days
 
   jobs.sort_by(job => (-job.depth, job.pencilled, job.id))
+  proof stable_sorts_agree(jobs, merging.in_order_of_work(old jobs), old jobs, (a, b) => {
+    (-a.depth, a.pencilled, a.id) < (-b.depth, b.pencilled, b.id)
+  })
+
   from = jobs[0].pencilled
   to = from + jobs.sum(job => job.work_days) + policy.resurfacing_days
   Opening { jobs, days: Span { from, to } }
@@ -76,6 +82,9 @@ fn are_close(a: Opening, b: Opening, policy: Policy) -> Bool {
   }
 
   claim result == (meet and days_between <= policy.merge_gap)
+  claim if follows(a, policy) and follows(b, policy) {
+    result == merging.should_merge(a.jobs, b.jobs, policy)
+  }
 
   a.days.is_within(policy.merge_gap, b.days) and a.shares_road_with(b)
 }
@@ -112,9 +121,17 @@ pub proof fn no_job_is_a_stranger(jobs: [Job], i: Size) {
   prove jobs[if i == 0 { 1 } else { 0 }].stretch.size() > 0
 }
 
+// The road is closed for the work and the resurfacing, and no longer.
+spec fn follows(opening: Opening, policy: Policy) -> Bool {
+  opening.days.size() == opening.jobs.sum(job => job.work_days) + policy.resurfacing_days
+}
+
+spec fn groups_of(openings: [Opening]) -> [[Job]] { openings.map(opening => opening.jobs[..]) }
+
 fn join(a: Opening, b: Opening, policy: Policy) -> Opening {
   proved require is_one_trench(a.jobs) and is_one_trench(b.jobs) and are_close(a, b, policy)
-  claim is_one_trench(result.jobs)
+  claim is_one_trench(result.jobs) and follows(result, policy)
+  claim result.jobs == merging.in_order_of_work(a.jobs + b.jobs)
   claim every job: Job {
     result.jobs.count(it => it == job)
       == a.jobs.count(it => it == job) + b.jobs.count(it => it == job)
@@ -130,6 +147,10 @@ spec fn copies_in(openings: [Opening], job: Job) -> Int {
 // Merging changes an opening's dates, which can bring it close to another. So each job's opening
 // goes on taking in its neighbours until it has none.
 pub fn merge(jobs: [Job], policy: Policy) -> List<Opening> {
+  // The openings are just those that the rule gives, in its order of merging.
+  claim groups_of(result) == merging.grouped(merging.in_order_of_date(jobs), policy)
+  claim every opening in result { follows(opening, policy) }
+
   // Every job is in exactly one opening.
   claim every job: Job { copies_in(result, job) == jobs.count(it => it == job) }
 
@@ -140,9 +161,15 @@ pub fn merge(jobs: [Job], policy: Policy) -> List<Opening> {
   claim every opening in result { is_one_trench(opening.jobs) }
 
   by_date = jobs.sorted_by(job => (job.pencilled, job.id))
+  proof stable_sorts_agree(by_date, merging.in_order_of_date(jobs), jobs, (a, b) => {
+    (a.pencilled, a.id) < (b.pencilled, b.id)
+  })
+
   var openings = List<Opening>()
   for done, next in by_date {
     invariant are_all_apart(openings, policy) and openings.all(it => is_one_trench(it.jobs))
+    invariant openings.all(it => follows(it, policy))
+    invariant groups_of(openings) == merging.grouped(by_date[..done], policy)
     invariant every job: Job {
       copies_in(openings, job) == by_date[..done].count(it => it == job)
     }
@@ -150,15 +177,25 @@ pub fn merge(jobs: [Job], policy: Policy) -> List<Opening> {
     var growing = Opening([next], policy)
     while openings.find_where(other => are_close(other, growing, policy)) is some(position) {
       invariant are_all_apart(openings, policy) and openings.all(it => is_one_trench(it.jobs))
+      invariant openings.all(it => follows(it, policy)) and follows(growing, policy)
+      invariant merging.settled(groups_of(openings), growing.jobs, policy)
+        == merging.grouped(by_date[..done + 1], policy)
       invariant every job: Job {
         copies_in(openings, job) + growing.jobs.count(it => it == job)
           == by_date[..done + 1].count(it => it == job)
       }
 
+      spec groups = groups_of(openings)
+      prove groups.find_where(it => merging.should_merge(it, growing.jobs, policy)) == position
       neighbour = openings.remove(position)
+      prove groups_of(openings) == groups[..position] + groups[position + 1..]
       growing = join(neighbour, growing, policy)
     }
 
+    spec groups = groups_of(openings)
+    prove groups.find_where(it => merging.should_merge(it, growing.jobs, policy)) is none
+    prove merging.settled(groups, growing.jobs, policy) == groups + [growing.jobs[..]]
+    prove groups_of(openings + [growing]) == groups + [growing.jobs[..]]
     openings.push(growing)
   }
 

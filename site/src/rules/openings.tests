@@ -70,3 +70,42 @@ test "two pairs of jobs with no road in common are two openings" {
   pairs = [job(1, 0, 60), job(2, 40, 100), job(3, 100, 160), job(4, 140, 200)]
   expect merged_ids(pairs) == [[1, 2], [3, 4]]
 }
+
+test "an opening of three jobs merges across a gap of seven days, but not of eight" {
+  // They close the street for days 0 to 33.
+  three = [job(1, 0, 100), job(2, 0, 100), job(3, 0, 100)]
+  expect merged_ids(three + [job(4, 0, 100, start: 41)]) == [[1, 2, 3, 4]]
+  expect merged_ids(three + [job(4, 0, 100, start: 42)]) == [[1, 2, 3], [4]]
+}
+
+test "an opening that has grown to three jobs reaches back seven days, but not eight" {
+  // Job 1 reopens the street on day 14, and only job 4 digs any of its road.
+  ends = [job(1, 0, 50), job(4, 0, 200, start: 40)]
+  expect merged_ids(ends + [job(2, 100, 200, start: 21), job(3, 100, 200, start: 21)])
+    == [[1, 2, 3, 4]]
+  expect merged_ids(ends + [job(2, 100, 200, start: 22), job(3, 100, 200, start: 22)])
+    == [[1], [2, 3, 4]]
+}
+
+// Jobs 2 and 3 are seven days apart, but job 2 has been brought forward by the time that 3 comes
+// up.
+test "the earliest jobs merge first" {
+  jobs = [
+    job(1, 0, 100, depth: 200),
+    job(2, 0, 100, depth: 150, start: 21),
+    job(3, 0, 100, start: 42),
+  ]
+  expect merged_ids(jobs) == [[1, 2], [3]]
+}
+
+// Job 4 is close to 2 and 3. Joining 2 takes it back to day 0, where it reaches job 1. Joining 3
+// first would have held it at day 20.
+test "a job that's close to two openings joins the earlier one first" {
+  jobs = [
+    job(1, 100, 150, start: -10, length: 5),
+    job(2, 0, 50, depth: 150),
+    job(3, 55, 95, depth: 200, start: 20),
+    job(4, 0, 150, depth: 50, start: 21),
+  ]
+  expect merged_ids(jobs) == [[3, 2, 1, 4]]
+}
