@@ -38,8 +38,8 @@ Days are calendar days, from 2000 to 2099. A closure day is a day on which some 
 These hold for every input, in calls that return. The claims are in site/src/rules.
 
 - The openings are exactly those that rule 1 gives, in its order of merging, however many jobs they have. (merging.stet states the rule, and openings.stet is proved to follow it.)
-- Every job is in exactly one opening, and no two openings are left that are close in both place and time. An opening is one trench: its jobs can't be split into two groups that have no road in common. (openings.stet)
-- In an opening, the deepest job keeps its date, deeper work ends before shallower work begins, and no two crews have the same day. (openings.stet)
+- Every job is in exactly one opening, and no two openings are left that are close in both place and time. An opening is one trench: its jobs can't be split into two groups that have no road in common. Nor were they put on either side of a lull that's long enough for all of its work, its resurfacing and the gap. (openings.stet)
+- In an opening, the deepest job keeps its date, deeper work ends before shallower work begins, and the earlier job goes first at equal depths. Each crew starts as the last one leaves, so no two have the same day, and the road is closed for just the work and the resurfacing. (openings.stet)
 - Each metre that an opening digs is in exactly one piece of its trench, no other metre is in any, and a piece ends only where a job begins or ends. A job pays for a piece only if it runs the whole length of it. Those who pay differ by a cent at most, and the spare cents go to the deepest. An opening's charges add up to exactly the rate times the metres dug, with each metre counted once. Nobody pays more than they would alone. (trench.stet, plan.stet)
 - A job is flagged just when its open trench meets a repaving project's stretch and protected days, and it has no exemption for that project. So a dig that's beside the new surface, or outside those days, is never flagged. That goes by the dates that it has after merging. The no-dig period begins on the day after the repaving, and runs for its number of calendar months. (no_dig.stet, plan.stet)
 - No suggestion raises a new flag. Any job that one moves ends up unflagged and within its leeway, and isn't moved into or out of the past. That's because each idea is tried and checked before it's offered. (advice.stet)

@@ -9,6 +9,13 @@ pub type Opening { pub readonly jobs: List<Job>, pub readonly days: Span }
   claim every later in 0..@jobs.size {
     every earlier in 0..later { @jobs[earlier].depth >= @jobs[later].depth }
   }
+  // At equal depths, the earlier job goes first.
+  claim every later in 0..@jobs.size {
+    every earlier in 0..later {
+      @jobs[earlier].depth > @jobs[later].depth
+        or @jobs[earlier].pencilled <= @jobs[later].pencilled
+    }
+  }
   // The deepest job keeps its date, and the road stays open until all the work is done.
   claim @days.from == @jobs[0].pencilled
   claim @days.size() >= @jobs.sum(job => job.work_days)
@@ -48,6 +55,12 @@ pub proof fn deeper_work_is_finished_first(opening: Opening, a: Size, b: Size) {
   }
 
   claim if a != b { not opening.turn(a).overlaps(opening.turn(b)) }
+}
+
+// The trench never stands idle between one crew and the next.
+pub proof fn each_crew_starts_as_the_last_one_leaves(opening: Opening, position: Size) {
+  require position + 1 < opening.jobs.size
+  claim opening.turn(position + 1).from == opening.turn(position).to
 }
 
 pub fn Opening.has(self, job_id: Int) -> Bool { @jobs.any(job => job.id == job_id) }
@@ -121,16 +134,31 @@ pub proof fn no_job_is_a_stranger(jobs: [Job], i: Size) {
   prove jobs[if i == 0 { 1 } else { 0 }].stretch.size() > 0
 }
 
+// No two of the jobs were put on either side of a lull that's long enough to do all of their work,
+// resurface the road and wait out the gap.
+spec fn spans_no_lull(jobs: [Job], policy: Policy) -> Bool {
+  every lull: Span {
+    longest = jobs.sum(it => it.work_days) + policy.resurfacing_days + policy.merge_gap
+    if lull.size() >= longest and jobs.all(it => not lull.has(it.pencilled)) {
+      jobs.all(it => it.pencilled < lull.from) or jobs.all(it => lull.to <= it.pencilled)
+    }
+  }
+}
+
 // The road is closed for the work and the resurfacing, and no longer.
 spec fn follows(opening: Opening, policy: Policy) -> Bool {
   opening.days.size() == opening.jobs.sum(job => job.work_days) + policy.resurfacing_days
 }
 
+spec fn is_well_formed(opening: Opening, policy: Policy) -> Bool {
+  is_one_trench(opening.jobs) and spans_no_lull(opening.jobs, policy) and follows(opening, policy)
+}
+
 spec fn groups_of(openings: [Opening]) -> [[Job]] { openings.map(opening => opening.jobs[..]) }
 
 fn join(a: Opening, b: Opening, policy: Policy) -> Opening {
-  proved require is_one_trench(a.jobs) and is_one_trench(b.jobs) and are_close(a, b, policy)
-  claim is_one_trench(result.jobs) and follows(result, policy)
+  proved require is_well_formed(a, policy) and is_well_formed(b, policy) and are_close(a, b, policy)
+  claim is_well_formed(result, policy)
   claim result.jobs == merging.in_order_of_work(a.jobs + b.jobs)
   claim every job: Job {
     result.jobs.count(it => it == job)
@@ -160,6 +188,9 @@ pub fn merge(jobs: [Job], policy: Policy) -> List<Opening> {
   // Each opening is one trench, whose jobs are all linked by overlapping one another.
   claim every opening in result { is_one_trench(opening.jobs) }
 
+  // No job is pulled across the calendar to join work that's far from it in time.
+  claim every opening in result { spans_no_lull(opening.jobs, policy) }
+
   by_date = jobs.sorted_by(job => (job.pencilled, job.id))
   proof stable_sorts_agree(by_date, merging.in_order_of_date(jobs), jobs, (a, b) => {
     (a.pencilled, a.id) < (b.pencilled, b.id)
@@ -167,8 +198,7 @@ pub fn merge(jobs: [Job], policy: Policy) -> List<Opening> {
 
   var openings = List<Opening>()
   for done, next in by_date {
-    invariant are_all_apart(openings, policy) and openings.all(it => is_one_trench(it.jobs))
-    invariant openings.all(it => follows(it, policy))
+    invariant are_all_apart(openings, policy) and openings.all(it => is_well_formed(it, policy))
     invariant groups_of(openings) == merging.grouped(by_date[..done], policy)
     invariant every job: Job {
       copies_in(openings, job) == by_date[..done].count(it => it == job)
@@ -176,8 +206,8 @@ pub fn merge(jobs: [Job], policy: Policy) -> List<Opening> {
 
     var growing = Opening([next], policy)
     while openings.find_where(other => are_close(other, growing, policy)) is some(position) {
-      invariant are_all_apart(openings, policy) and openings.all(it => is_one_trench(it.jobs))
-      invariant openings.all(it => follows(it, policy)) and follows(growing, policy)
+      invariant are_all_apart(openings, policy) and openings.all(it => is_well_formed(it, policy))
+      invariant is_well_formed(growing, policy)
       invariant merging.settled(groups_of(openings), growing.jobs, policy)
         == merging.grouped(by_date[..done + 1], policy)
       invariant every job: Job {
