@@ -42,6 +42,7 @@ These hold for every input, in calls that return. The claims are in site/src/rul
 - In an opening, the deepest job keeps its date, deeper work ends before shallower work begins, and the earlier job goes first at equal depths. Each crew starts as the last one leaves, so no two have the same day, and the road is closed for just the work and the resurfacing. (openings.stet)
 - Each metre that an opening digs is in exactly one piece of its trench, no other metre is in any, and a piece ends only where a job begins or ends. A job pays for a piece only if it runs the whole length of it. Those who pay differ by a cent at most, and the spare cents go to the deepest. An opening's charges add up to exactly the rate times the metres dug, with each metre counted once. Nobody pays more than they would alone. (trench.stet, plan.stet)
 - A job is flagged just when its open trench meets a repaving project's stretch and protected days, and it has no exemption for that project. So a dig that's beside the new surface, or outside those days, is never flagged. That goes by the dates that it has after merging. The no-dig period begins on the day after the repaving, and runs for its number of calendar months. (no_dig.stet, plan.stet)
+- Whatever the clerk changes, no two jobs, streets or repaving projects have the same id, all works lie within their street, and each exemption is from a project on its job's street. A saved plan is checked for the same things as it's read, and what's written reads back the same. (register.stet, integrity.stet)
 - No suggestion raises a new flag. Any job that one moves ends up unflagged and within its leeway, and isn't moved into or out of the past. That's because each idea is tried and checked before it's offered. (advice.stet)
 
 ## What's only tested

@@ -74,6 +74,7 @@ pub fn town(year: Int) -> Register {
   streets[3].pavings.push(paving(7, 320, days.day_of(year - 1, 7, 6), 12))
   for request in Request.all { streets[request.street - 1].jobs.push(job(request, year)) }
 
-  office = "Alderbrook Permit Office"
-  Register { office, streets, next_job_id: Request.all.size + 1, next_id: 8 }
+  var register = Register.holding(streets, Request.all.size + 1, 8) else panic("the town is sound")
+  register.office = "Alderbrook Permit Office"
+  register
 }

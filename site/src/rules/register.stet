@@ -1,6 +1,9 @@
 // Everything that the office has on file, and the changes that the clerk can make to it.
 import json { Json }
 import ./days { Day }
+import ./integrity {
+  has_issued_ids, have_own_job_ids, have_own_paving_ids, have_own_street_ids, is_sound,
+}
 import ./words
 import ./works { Exemption, Job, Name, Paving, Policy, Street }
 
@@ -8,13 +11,19 @@ type Counter = Int where 1 <= it <= 1_000_000_000
 
 // Ids are never reused, so an old exemption can't come to cover a new repaving project. Jobs have a
 // counter of their own, because people see their ids.
-pub data Register {
-  office: Name = "Street Works Permit Office",
-  policy: Policy = Policy {},
-  streets: List<Street>,
+pub type Register {
+  pub office: Name = "Street Works Permit Office",
+  pub policy: Policy = Policy {},
+  pub readonly streets: List<Street>,
   next_job_id: Counter = 1,
   next_id: Counter = 1,
 }
+  // Saved text may have been edited by hand, so these are also tested whenever one is read.
+  claim have_own_job_ids(@streets)
+  claim have_own_paving_ids(@streets)
+  claim have_own_street_ids(@streets)
+  claim every street in @streets { has_issued_ids(street, @next_job_id, @next_id) }
+  claim every street in @streets { is_sound(street) }
 
 pub Register is Json
 
@@ -35,6 +44,16 @@ pub type Move = job(id: Int, to: Day) | paving(id: Int, to: Day)
 
 pub fn Register.empty() -> Register { Register { streets: [] } }
 
+// A register of streets that already have their ids and works. It's none if they don't fit
+// together.
+pub fn Register.holding(streets: [Street], next_job_id: Counter, next_id: Counter) -> Register? {
+  is_valid = have_own_job_ids(streets)
+    and have_own_paving_ids(streets)
+    and have_own_street_ids(streets)
+    and streets.all(street => has_issued_ids(street, next_job_id, next_id) and is_sound(street))
+  if is_valid { Register { streets, next_job_id, next_id } } else { none }
+}
+
 pub fn Register.street(self, id: Int) -> read Street? { @streets.first_where(it => it.id == id) }
 
 pub fn Register.jobs(self) -> List<Job> { @streets.flat_map(street => street.jobs) }
@@ -54,6 +73,9 @@ fn Register.position_of(self, street_id: Int) -> Size {
 
 // The positions of a job's street, and of the job in it.
 fn Register.place_of(self, job_id: Int) -> (Size, Size) {
+  claim succeeds == @streets.any(street => street.jobs.any(it => it.id == job_id))
+  claim if succeeds { @streets.get(result.0)?.jobs.get(result.1)?.id == job_id }
+
   for at, street in @streets {
     if street.jobs.find_where(it => it.id == job_id) is some(position) { return (at, position) }
   }
@@ -83,7 +105,7 @@ pub fn Register.save_street(edit self, street: Street) -> Int {
 
   if street.id == unsaved {
     id = @new_id()
-    @streets.push(Street { ..street, id })
+    @streets.push(Street { ..street, id, jobs: [], pavings: [] })
     return id
   }
 
@@ -105,7 +127,7 @@ pub fn Register.save_job(edit self, street_id: Int, job: Job) -> Int {
   }
 
   if job.id == unsaved {
-    saved.id = @next_job_id
+    (saved.id, saved.exemptions) = (@next_job_id, [])
     @next_job_id += 1
   } else {
     (was_at, position) = @place_of(job.id)
@@ -140,14 +162,27 @@ pub fn Register.save_paving(edit self, street_id: Int, paving: Paving) -> Int {
 pub fn Register.remove_street(edit self, id: Int) { @streets.retain(it => it.id != id) }
 
 pub fn Register.remove_job(edit self, id: Int) {
-  for edit street in @streets { street.jobs.retain(it => it.id != id) }
+  (at, position) = @place_of(id) catch _ { return }
+  _ = @streets[at].jobs.remove(position)
+}
+
+fn drop_exemptions(edit jobs: List<Job>, paving_id: Int) {
+  claim jobs.size == (old jobs).size and every i, was in old jobs {
+    jobs[i] == Job { ..was, exemptions: jobs[i].exemptions } and every exemption: Exemption {
+      jobs[i].exemptions.has(exemption)
+        == (was.exemptions.has(exemption) and exemption.paving_id != paving_id)
+    }
+  }
+
+  for edit job in jobs { job.exemptions.retain(it => it.paving_id != paving_id) }
 }
 
 pub fn Register.remove_paving(edit self, id: Int) {
-  for edit street in @streets {
-    street.pavings.retain(it => it.id != id)
-    for edit job in street.jobs { job.exemptions.retain(it => it.paving_id != id) }
-  }
+  at = @streets.find_where(street => street.pavings.any(it => it.id == id)) else return
+  edit street = @streets[at]
+  position = street.pavings.find_where(it => it.id == id) else panic("it was just found")
+  _ = street.pavings.remove(position)
+  drop_exemptions(edit street.jobs, id)
 }
 
 pub fn Register.exempt(edit self, job_id: Int, exemption: Exemption) {
@@ -182,25 +217,10 @@ pub fn Register.move(edit self, moves: [Move]) {
   for edit street in @streets { move_on(edit street, moves) }
 }
 
-fn are_distinct_and_issued(ids: [Int], next_id: Int) -> Bool {
-  Set.of(ids).size == ids.size and ids.all(id => unsaved < id < next_id)
-}
+pub fn read(text: Str) -> Register? { json.try_decode<Register>(text) }
 
-fn is_sound(street: Street) -> Bool {
-  exemptions = street.jobs.flat_map(job => job.exemptions)
-  length_in_use(street) <= street.length
-    and exemptions.all(exemption => street.pavings.any(it => it.id == exemption.paving_id))
-}
-
-// Saved text may have been edited by hand, so this checks what the types alone can't.
-pub fn read(text: Str) -> Register? {
-  register = try json.try_decode<Register>(text)
-  other_ids = register.streets.flat_map(street => street.pavings.map(it => it.id) + [street.id])
-  if not are_distinct_and_issued(register.jobs().map(it => it.id), register.next_job_id)
-      or not are_distinct_and_issued(other_ids, register.next_id)
-      or not register.streets.all(is_sound) {
-    return none
+pub proof fn what_is_saved_reads_back(register: Register) {
+  claim if json.encode(register) returns text {
+    if read(text) returns found { found == register }
   }
-
-  register
 }

@@ -81,3 +81,37 @@ test "a register reads back, and a damaged one doesn't" {
     expect text.contains(good) and read(text.replace(good, bad)) is none
   }
 }
+
+data Unchecked { streets: List<Street>, next_job_id: Int, next_id: Int }
+Unchecked is Json
+
+fn are_distinct_and_issued(ids: [Int], next_id: Int) -> Bool {
+  Set.of(ids).size == ids.size and ids.all(id => unsaved < id < next_id)
+}
+
+test "saved text is read just when its ids are distinct and issued" {
+  // Each id in turn is given every value, from one that's too low to one that hasn't been issued.
+  var ids = [1, 2, 3, 4, 5, 1, 2, 3]
+  ids[each(0..8)] = each(0..=7)
+  pavings = [paving(ids[2], 0, 10, 0), paving(ids[3], 0, 10, 0), paving(ids[4], 0, 10, 0)]
+  jobs = [job(ids[5], 0, 10), job(ids[6], 0, 10), job(ids[7], 0, 10)]
+  streets: List<Street> = [
+    Street { ..street_with(jobs[..2], pavings: pavings[..2]), id: ids[0] },
+    Street { ..street_with(jobs[2..], pavings: pavings[2..]), id: ids[1] },
+  ]
+
+  job_ids = streets.flat_map(street => street.jobs.map(it => it.id))
+  other_ids = streets.flat_map(street => street.pavings.map(it => it.id) + [street.id])
+  is_valid = are_distinct_and_issued(job_ids, 7) and are_distinct_and_issued(other_ids, 7)
+  text = json.encode(Unchecked { streets, next_job_id: 7, next_id: 7 })
+  expect (read(text) is not none) == is_valid
+  expect read(text) == Register.holding(streets, 7, 7)
+}
+
+test "a new street or job brings no works or exemptions with it" {
+  var register = office()
+  _ = register.save_street(Street { ..register.streets[0], id: unsaved, name: "Other Street" })
+  _ = register.save_job(1, Job { ..job(unsaved, 0, 500), exemptions: [leak] })
+  expect register.streets.map(it => (it.jobs.size, it.pavings.size)) == [(2, 1), (0, 0)]
+  expect register.jobs().map(it => it.exemptions.size) == [1, 0]
+}

@@ -25,7 +25,7 @@ fn city(street_count: Int) -> Register {
     streets.push(Street { id, name: "Street {id}", length: 1000, rate: 18_741, jobs, pavings })
   }
 
-  Register { streets, next_job_id, next_id: 2 * street_count + 1 }
+  Register.holding(streets, next_job_id, 2 * street_count + 1) else panic("the city is sound")
 }
 
 test "a city with 330 jobs can be coordinated" {

@@ -1,0 +1,46 @@
+// What has to be true of a register's streets, for an id to name just one thing.
+import ./works { Street }
+
+pub fn have_own_job_ids(streets: [Street]) -> Bool {
+  every a, one in streets {
+    every b, other in streets {
+      every i, job in one.jobs {
+        every j, rival in other.jobs { job.id != rival.id or (a == b and i == j) }
+      }
+    }
+  }
+}
+
+pub fn have_own_paving_ids(streets: [Street]) -> Bool {
+  every a, one in streets {
+    every b, other in streets {
+      every i, paving in one.pavings {
+        every j, rival in other.pavings { paving.id != rival.id or (a == b and i == j) }
+      }
+    }
+  }
+}
+
+// Streets and repaving projects take their ids from the same counter.
+pub fn have_own_street_ids(streets: [Street]) -> Bool {
+  every a, one in streets {
+    every b, other in streets {
+      (one.id != other.id or a == b) and other.pavings.all(paving => paving.id != one.id)
+    }
+  }
+}
+
+pub fn has_issued_ids(street: Street, next_job_id: Int, next_id: Int) -> Bool {
+  0 < street.id < next_id
+    and (street.jobs.all(job => 0 < job.id < next_job_id))
+    and street.pavings.all(paving => 0 < paving.id < next_id)
+}
+
+// Its works lie within it, and each exemption is from one of its own repaving projects.
+pub fn is_sound(street: Street) -> Bool {
+  (street.pavings.all(paving => paving.stretch.to <= street.length)) and street.jobs.all(job => {
+    job.stretch.to <= street.length and job.exemptions.all(exemption => {
+      street.pavings.any(paving => paving.id == exemption.paving_id)
+    })
+  })
+}
