@@ -24,6 +24,26 @@ pub type Register {
   claim have_own_street_ids(@streets)
   claim every street in @streets { has_issued_ids(street, @next_job_id, @next_id) }
   claim every street in @streets { is_sound(street) }
+  // Only recording an exemption can bring any road under one.
+  claim every pub method except [exempt] {
+    every street in @streets {
+      every job in street.jobs {
+        every exemption in job.exemptions { was_approved(old @streets, street.id, job, exemption) }
+      }
+    }
+  }
+
+// The same job, on the same street, already had this exemption for every metre that it now digs.
+spec fn was_approved(before: [Street], street_id: Int, job: Job, exemption: Exemption) -> Bool {
+  any street in before {
+    street.id == street_id and any was in street.jobs {
+      was.id == job.id
+        and was.exemptions.has(exemption)
+        and was.stretch.from <= job.stretch.from
+        and job.stretch.to <= was.stretch.to
+    }
+  }
+}
 
 pub Register is Json
 
@@ -116,6 +136,26 @@ pub fn Register.save_street(edit self, street: Street) -> Int {
 }
 
 pub fn Register.save_job(edit self, street_id: Int, job: Job) -> Int {
+  // The job is filed as it was entered, and keeps its exemptions if it takes in no other road.
+  claim if succeeds {
+    any street in @streets {
+      street.id == street_id and any filed in street.jobs {
+        filed == Job {
+          ..job,
+          id: result,
+          applicant: filed.applicant,
+          pencilled: filed.pencilled,
+          exemptions: filed.exemptions,
+        }
+          and every exemption: Exemption {
+            filed.exemptions.has(exemption) == was_approved(old @streets, street_id, job, exemption)
+          }
+      }
+    }
+  }
+
+  claim if fails { identical(self, old self) }
+
   at = @position_of(street_id)
   if job.stretch.to > @streets[at].length { fail Refusal.past_the_end(@streets[at].length) }
 
@@ -186,6 +226,21 @@ pub fn Register.remove_paving(edit self, id: Int) {
 }
 
 pub fn Register.exempt(edit self, job_id: Int, exemption: Exemption) {
+  // It goes to this job, and no other job or project gains one.
+  claim if succeeds {
+    any street in @streets {
+      any job in street.jobs { job.id == job_id and job.exemptions.has(exemption) }
+    }
+  }
+
+  claim every street in @streets {
+    every job in street.jobs {
+      every held in job.exemptions {
+        (job.id == job_id and held == exemption) or was_approved(old @streets, street.id, job, held)
+      }
+    }
+  }
+
   (at, position) = @place_of(job_id)
   if not @streets[at].pavings.any(it => it.id == exemption.paving_id) { fail Refusal.gone }
   @revoke(job_id, exemption.paving_id)
@@ -193,6 +248,12 @@ pub fn Register.exempt(edit self, job_id: Int, exemption: Exemption) {
 }
 
 pub fn Register.revoke(edit self, job_id: Int, paving_id: Int) {
+  claim every street in @streets {
+    every job in street.jobs {
+      job.id != job_id or job.exemptions.all(it => it.paving_id != paving_id)
+    }
+  }
+
   for edit street in @streets {
     for edit job in street.jobs {
       if job.id == job_id { job.exemptions.retain(it => it.paving_id != paving_id) }

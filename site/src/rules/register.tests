@@ -115,3 +115,17 @@ test "a new street or job brings no works or exemptions with it" {
   expect register.streets.map(it => (it.jobs.size, it.pavings.size)) == [(2, 1), (0, 0)]
   expect register.jobs().map(it => it.exemptions.size) == [1, 0]
 }
+
+test "an exemption is kept just when the edited job stays inside the road that was approved" {
+  (from, to) = (each(0, 99, 100, 101), each(199, 200, 201))
+  var register = office()
+  _ = register.save_job(1, job(1, from, to))
+  expect register.jobs()[0].exemptions.has(leak) == (from >= 100 and to <= 200)
+}
+
+test "a job that's shortened doesn't get its exemption back by growing again" {
+  var register = office()
+  _ = register.save_job(1, job(1, 150, 200))
+  _ = register.save_job(1, job(1, 100, 200))
+  expect register.jobs()[0].exemptions == []
+}

@@ -36,3 +36,17 @@ test "a dig that's still open when the pavers arrive is flagged too" {
   tab.press_in("P4", "left")
   expect tab.count(css(".notice")) == 0
 }
+
+// G5 is exempt for 70–190 m of Harbour Street.
+test "a job that's extended towards 0 m loses its exemption, and is flagged" {
+  tab = open_tab("/")
+  tab.click("G5")
+  for (from, flagged) in [("71", "3"), ("70", "4")] {
+    tab.click("Edit job")
+    tab.type("From (m)", from)
+    tab.click("Save")
+    expect scores(tab)[3] == flagged
+  }
+
+  expect tab.count(css(".notice.flag")) == 1 and tab.count(css(".notice.exempt")) == 0
+}
