@@ -49,6 +49,16 @@ fn is_harmless(before: StreetPlan, later: StreetPlan, today: Int) -> Bool {
     .all(now => earlier.any(was => was.job.id == now.job.id and is_acceptable(was, now, today)))
 }
 
+// What the page says of a suggestion is true of the plan that it leads to, and it's a gain.
+spec fn is_as_shown(shown: Suggestion, before: StreetPlan, later: StreetPlan) -> Bool {
+  lead = shown.movers.first() else return false
+  shown.saving == plan.cents_charged(before) - plan.cents_charged(later)
+    and shown.flags_cleared == plan.flags_raised(before) - plan.flags_raised(later)
+    and (shown.saving > 0 or shown.flags_cleared > 0)
+    and before.bookings().any(it => it.job.id == lead.id and it.turn == shown.from.period)
+    and later.bookings().any(it => it.job.id == lead.id and it.turn == shown.to.period)
+}
+
 // Some jobs that could be picked up together, and a number of days by which to try moving them.
 data Idea { handle: Handle, movers: List<Job>, count: Int }
 
@@ -102,7 +112,8 @@ fn ideas(current: StreetPlan, policy: Policy) -> List<Idea> {
 // It's none if the idea would do harm, or would neither clear a flag nor save money.
 fn try_out(current: StreetPlan, idea: Idea, policy: Policy, today: Int) -> Suggestion? {
   claim if result is some(found) {
-    does_no_harm(current, moves.after(current, found.moves, policy), today)
+    later = moves.after(current, found.moves, policy)
+    does_no_harm(current, later, today) and is_as_shown(found, current, later)
   }
 
   chosen = try moves.shift(current, idea.handle, idea.count)
@@ -143,7 +154,8 @@ fn Suggestion.repeats(self, better: Suggestion) -> Bool {
 // The best comes first.
 pub fn suggestions(current: StreetPlan, policy: Policy, today: Int) -> List<Suggestion> {
   claim every found in result {
-    does_no_harm(current, moves.after(current, found.moves, policy), today)
+    later = moves.after(current, found.moves, policy)
+    does_no_harm(current, later, today) and is_as_shown(found, current, later)
   }
 
   var useful = ideas(current, policy).filter_map(idea => try_out(current, idea, policy, today))

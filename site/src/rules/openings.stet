@@ -168,8 +168,12 @@ fn join(a: Opening, b: Opening, policy: Policy) -> Opening {
   Opening(a.jobs + copy b.jobs, policy)
 }
 
-spec fn copies_in(openings: [Opening], job: Job) -> Int {
+pub spec fn copies_in(openings: [Opening], job: Job) -> Int {
   openings.sum(opening => opening.jobs.count(it => it == job))
+}
+
+pub proof fn is_in_an_opening(openings: [Opening], job: Job) {
+  claim (copies_in(openings, job) > 0) == openings.any(opening => opening.jobs.has(job))
 }
 
 // Merging changes an opening's dates, which can bring it close to another. So each job's opening

@@ -73,9 +73,14 @@ spec fn gives_spare_cents_to_the_deepest(dig: Dig) -> Bool {
   }
 }
 
+spec fn books_its_jobs(dig: Dig) -> Bool {
+  dig.bookings.size == dig.opening.jobs.size
+    and every i, booking in dig.bookings { booking.job == dig.opening.jobs[i] }
+}
+
 fn book(opening: Opening, street: Street) -> Dig {
   claim result.opening == opening and is_booked_rightly(result, street)
-  claim gives_spare_cents_to_the_deepest(result)
+  claim books_its_jobs(result) and gives_spare_cents_to_the_deepest(result)
 
   cut = trench.cut(opening.jobs, street.rate)
   var bookings = List<Booking>()
@@ -89,12 +94,54 @@ fn book(opening: Opening, street: Street) -> Dig {
   Dig { opening, pieces: cut.pieces, bookings }
 }
 
+pub spec fn books_just(digs: [Dig], jobs: [Job]) -> Bool {
+  (every dig in digs {
+    every booking in dig.bookings { jobs.has(booking.job) }
+  })
+    and every job in jobs {
+      any dig in digs {
+        any booking in dig.bookings { booking.job == job }
+      }
+    }
+}
+
+proof fn books_what_was_merged(digs: [Dig], merged: [Opening], jobs: [Job]) {
+  require digs.map(dig => dig.opening) == merged
+  require every dig in digs { books_its_jobs(dig) }
+  require every job: Job {
+    openings.copies_in(merged, job) == jobs.count(it => it == job)
+  }
+
+  claim books_just(digs, jobs)
+
+  prove every i, dig in digs { merged[i] == dig.opening }
+  prove every dig in digs {
+    every booking in dig.bookings { jobs.has(booking.job) }
+  } by {
+    openings.is_in_an_opening(merged, booking.job)
+  }
+
+  prove every job in jobs {
+    any dig in digs {
+      any booking in dig.bookings { booking.job == job }
+    }
+  } by {
+    openings.is_in_an_opening(merged, job)
+  }
+}
+
 pub fn coordinated(street: Street, policy: Policy) -> StreetPlan {
+  claim result.street == street
   claim result.digs.map(dig => dig.opening) == openings.merge(street.jobs, policy)
   claim every dig in result.digs { is_booked_rightly(dig, street) }
   claim every dig in result.digs { gives_spare_cents_to_the_deepest(dig) }
 
-  digs = openings.merge(street.jobs, policy).map(opening => book(opening, street))
+  // No job is left out of what's judged for harm, and none is made up.
+  claim books_just(result.digs, street.jobs)
+
+  merged = openings.merge(street.jobs, policy)
+  digs = merged.map(opening => book(opening, street))
+  proof books_what_was_merged(digs, merged, street.jobs)
   StreetPlan { street, digs }
 }
 
@@ -117,9 +164,23 @@ pub fn StreetPlan.dig_with(self, job_id: Int) -> read Dig? {
   @digs.first_where(dig => dig.opening.has(job_id))
 }
 
-pub fn StreetPlan.cost(self) -> Int { @digs.sum(dig => dig.cost()) }
+pub spec fn cents_charged(planned: StreetPlan) -> Int {
+  planned.digs.sum(dig => dig.bookings.sum(it => it.charge))
+}
+
+pub fn StreetPlan.cost(self) -> Int {
+  claim result == cents_charged(self)
+
+  @digs.sum(dig => dig.cost())
+}
+
+pub spec fn flags_raised(planned: StreetPlan) -> Int {
+  planned.digs.sum(dig => dig.bookings.sum(it => it.flags.size))
+}
 
 pub fn StreetPlan.flag_count(self) -> Int {
+  claim result == flags_raised(self)
+
   @digs.sum(dig => dig.bookings.sum(booking => booking.flags.size))
 }
 

@@ -61,3 +61,22 @@ test "a page that's left open stops suggesting dates that have passed" {
   wait(24h * 34)
   expect tab.texts(css(".movers .job-code")) == ["P13", "P4", "C3", "W8"]
 }
+
+fn cents(money: Str) -> Int {
+  money.replace("$", "").replace(",", "").replace(".", "").to_int() else panic("it isn't money")
+}
+
+test "each suggestion's Move saves and clears just what it shows" {
+  (code, saving, flagged, dates) = each(
+    ("P13", 3_172_800, "2", "1 Sep – 12 Sep 2027, 86 days later"),
+    ("C6", 0, "2", "3 Apr – 14 Apr 2027, 44 days earlier"),
+    ("P4", 0, "2", "23 Aug – 1 Sep 2027, 56 days earlier"),
+    ("C3", 6_371_600, "3", "19 Apr – 30 Apr 2027, 56 days earlier"),
+    ("W8", 2_978_500, "3", "3 Sep – 13 Sep 2027, 38 days earlier"),
+  )
+  tab = open_tab("/")
+  tab.click("Move {code}")
+  expect cents(scores(tab)[2]) == 56_042_850 - saving and scores(tab)[3] == flagged
+  tab.click(code)
+  expect tab.texts(css(".dates")) == [dates]
+}
