@@ -2,7 +2,7 @@
 import ./moves { Footprint, Handle }
 import ./no_dig
 import ./plan { Booking, Dig, StreetPlan }
-import ./register { Move }
+import ./register { Move, Register }
 import ./span { Span }
 import ./works { Job, Policy }
 
@@ -166,6 +166,53 @@ pub fn suggestions(current: StreetPlan, policy: Policy, today: Int) -> List<Sugg
   }
 
   kept
+}
+
+fn plan_at(register: Register, at: Size) -> StreetPlan {
+  plan.coordinated(register.streets[at], register.policy)
+}
+
+// Another tab may have changed the street since the suggestion was drawn. So this returns false,
+// and changes nothing, unless it would still be offered.
+pub fn follow(edit register: Register, shown: Suggestion, today: Int) -> Bool {
+  claim register.streets.size == (old register).streets.size
+  claim result == any at, street in (old register).streets {
+    street.id == shown.from.street_id
+      and suggestions(plan_at(old register, at), (old register).policy, today).has(shown)
+  }
+
+  claim if not result { identical(register, old register) }
+
+  // Its street gets the very plan that was checked, and no other street changes.
+  claim every at, street in (old register).streets {
+    if result and street.id == shown.from.street_id {
+      before = plan_at(old register, at)
+      if moves.after(before, shown.moves, register.policy) returns checked {
+        plan_at(register, at) == checked
+          and does_no_harm(before, checked, today)
+          and is_as_shown(shown, before, checked)
+      }
+    } else {
+      register.streets[at] == street
+    }
+  }
+
+  at = register.streets.find_where(it => it.id == shown.from.street_id) else return false
+  current = plan_at(register, at)
+  if not suggestions(current, register.policy, today).has(shown) { return false }
+  prove current.street == register.streets[at]
+  prove does_no_harm(current, moves.after(current, shown.moves, register.policy), today)
+  prove is_as_shown(shown, current, moves.after(current, shown.moves, register.policy))
+  register.move_within(at, shown.moves)
+  prove if moves.after(current, shown.moves, register.policy) returns checked {
+    identical(plan_at(register, at), checked)
+  }
+
+  prove every other, street in (old register).streets {
+    (street.id == shown.from.street_id) == (other == at)
+  }
+
+  true
 }
 
 // Takes the best suggestion until there are none. That ends, since each one leaves fewer flags, or

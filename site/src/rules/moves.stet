@@ -46,9 +46,7 @@ pub fn shift(current: StreetPlan, handle: Handle, count: Int) -> List<Move>? {
 }
 
 pub fn after(current: StreetPlan, moves: [Move], policy: Policy) -> StreetPlan {
-  var street = copy current.street
-  register.move_on(edit street, moves)
-  plan.coordinated(street, policy)
+  plan.coordinated(register.moved(copy current.street, moves), policy)
 }
 
 // A job that's dropped near its own opening falls back into its old turn.

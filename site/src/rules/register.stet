@@ -261,8 +261,39 @@ pub fn Register.revoke(edit self, job_id: Int, paving_id: Int) {
   }
 }
 
-pub fn move_on(edit street: Street, moves: [Move]) {
-  for move in moves {
+// Where the moves leave a job or a repaving project. The last one that names it counts.
+spec fn job_date(job: Job, moves: [Move]) -> Int {
+  last = moves.last() else return job.pencilled
+  if last is :job(id, to) and id == job.id { to } else { job_date(job, moves[..moves.size - 1]) }
+}
+
+spec fn paving_date(paving: Paving, moves: [Move]) -> Int {
+  last = moves.last() else return paving.start
+  if last is :paving(id, to) and id == paving.id { return to }
+  paving_date(paving, moves[..moves.size - 1])
+}
+
+// The things that are named have their new dates, and nothing else has changed.
+pub spec fn is_moved(before: Street, later: Street, moves: [Move]) -> Bool {
+  later == Street { ..before, jobs: later.jobs, pavings: later.pavings }
+    and later.jobs.size == before.jobs.size
+    and later.pavings.size == before.pavings.size
+    and (every i, job in later.jobs {
+      job == Job { ..before.jobs[i], pencilled: job.pencilled }
+        and job.pencilled == job_date(before.jobs[i], moves)
+    })
+    and every i, paving in later.pavings {
+      paving == Paving { ..before.pavings[i], start: paving.start }
+        and paving.start == paving_date(before.pavings[i], moves)
+    }
+}
+
+fn move_on(edit street: Street, moves: [Move]) {
+  claim is_moved(old street, street, moves)
+
+  for done, move in moves {
+    invariant is_moved(old street, street, moves[..done])
+
     match move {
       :job(id, to) => for edit job in street.jobs {
         if job.id == id { job.pencilled = to }
@@ -274,8 +305,28 @@ pub fn move_on(edit street: Street, moves: [Move]) {
   }
 }
 
+pub fn moved(take street: Street, moves: [Move]) -> Street {
+  claim is_moved(old street, result, moves)
+
+  move_on(edit street, moves)
+  street
+}
+
 pub fn Register.move(edit self, moves: [Move]) {
+  claim @streets.size == (old @streets).size and @policy == old @policy
+  claim every at, street in @streets { is_moved((old @streets)[at], street, moves) }
+
   for edit street in @streets { move_on(edit street, moves) }
+}
+
+// Makes the moves on the street at this position alone.
+pub fn Register.move_within(edit self, at: Size, moves: [Move]) {
+  require at < @streets.size
+  claim @streets.size == (old @streets).size and @policy == old @policy
+  claim @streets[at] == moved((old @streets)[at], moves)
+  claim every other, street in @streets { other == at or street == (old @streets)[other] }
+
+  move_on(edit @streets[at], moves)
 }
 
 pub fn read(text: Str) -> Register? { json.try_decode<Register>(text) }

@@ -1,6 +1,6 @@
 // The suggestions for the saved plans. They don't follow a drag, since finding them takes a while.
 import widgets/toasts
-import ../rules/advice
+import ../rules/advice { Suggestion }
 import ../rules/plan
 import ../rules/words
 import ./desk
@@ -8,6 +8,13 @@ import ./desk
 pub live suggestions = desk.plans
   .flat_map(it => advice.suggestions(it, desk.saved.policy, desk.today))
   .sorted_by(it => it.rank())
+
+pub fn apply(suggestion: Suggestion) {
+  today = desk.today
+  if not desk.change(it => advice.follow(edit it, suggestion, today)) {
+    toasts.show("That street has changed in another tab, so nothing was moved.", kind: :warning)
+  }
+}
 
 pub fn apply_all() {
   before = plan.totals(desk.plans)

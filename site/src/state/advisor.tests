@@ -1,6 +1,7 @@
 import json
-import test_tabs { css }
+import test_tabs { BrowserTab, css, open_tab, wait }
 import ../clerk { drag, open_office }
+import ../rules/example
 import ../rules/helpers { job, paving }
 import ../rules/register { Register }
 import ../rules/works { Job, Street }
@@ -40,4 +41,26 @@ test "a city with 330 jobs can be coordinated" {
   expect tab.count(css(".suggestions li")) > 0
   tab.click("Coordinate them all")
   expect tab.count(css(".suggestions li")) == 0 and tab.count(css(".job")) == 330
+}
+
+// Another tab takes away W8's leeway, and this one hasn't heard yet.
+fn fix_the_date_of_w8(tab: BrowserTab) {
+  var town = example.town(2027)
+  hydrants = town.jobs().first_where(it => it.id == 8) else panic("the town has W8")
+  _ = town.save_job(2, Job { ..hydrants, leeway: 0 })
+  tab.store(:local, "register", json.encode(town), is_heard: false)
+}
+
+fn dates_of(tab: BrowserTab, code: Str) -> Text {
+  tab.click(code)
+  tab.texts(css(".dates")).join("")
+}
+
+test "a suggestion that another tab has made harmful isn't followed" {
+  tab = open_tab("/")
+  fix_the_date_of_w8(tab)
+  tab.click("Move W8")
+  expect tab.is_visible("That street has changed in another tab, so nothing was moved.")
+  expect tab.is_disabled("Undo")
+  expect dates_of(tab, "W8") == "11 Oct – 21 Oct 2027, as requested"
 }

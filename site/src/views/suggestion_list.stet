@@ -1,7 +1,7 @@
 import ../rules/advice { Suggestion }
 import ../rules/words
 import ../rules/works { Job }
-import ../state/desk
+import ../state/advisor
 import ./job_code { JobCode }
 
 fn codes(jobs: [Job]) -> Text { words.list(jobs.map(job => job.code())) }
@@ -42,7 +42,7 @@ pub view SuggestionList(suggestions: [Suggestion]) {
         <button
           class="small"
           aria-label="Move {codes(suggestion.movers)}"
-          on.click={desk.move(suggestion.moves)}
+          on.click={advisor.apply(suggestion)}
         >
           "Move"
         </button>
