@@ -46,10 +46,11 @@ These hold for every input, in calls that return. The claims are in site/src/rul
 - Recording an exemption gives it to that job and project alone, and no other change brings a metre of road under one. An edited job keeps its exemptions just when it stays on its street and inside its old stretch. Withdrawing one removes it. Undo and opening a file replace the whole plan, so this doesn't cover them. (register.stet)
 - No suggestion raises a new flag. Any job that one moves ends up unflagged and within its leeway, and isn't moved into or out of the past. That's because each idea is tried and checked before it's offered. The saving, the flags cleared and the new start that it shows are those of the plan that was checked, and it either saves money or clears a flag. (advice.stet)
 - Following a suggestion gives its street exactly the plan that was checked, and changes no other. It's refused just when the newest saved plan wouldn't offer it, as can happen after a change in another tab. Any move changes only the dates of what it names. (advice.stet, register.stet)
+- “Coordinate them all” keeps the same promises about flags, leeway and the past, measured from before its first move to after its last, and leaves no suggestion untaken. (advice.stet)
 
 ## What's only tested
 
-- That suggestions are found at all, their order, and taking them all at once. The search is greedy, so it may miss the best plan.
+- That suggestions are found at all, their order, and that taking them all comes to an end. The search is greedy, so it may miss the best plan.
 - Closure days, the “alone” figures, the totals across openings and streets, and the letters.
 - The rest of editing, such as which changes are refused, and keeping the plan in the browser or a file.
 - Everything that's drawn, and dragging, Undo and working in two tabs. Page tests read back figures and measure drawings against answers that were worked out by hand.

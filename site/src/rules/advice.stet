@@ -1,10 +1,11 @@
 // Looks for moves that would let jobs share a trench, or take them out of a no-dig period.
+import ./integrity
 import ./moves { Footprint, Handle }
 import ./no_dig
 import ./plan { Booking, Dig, StreetPlan }
-import ./register { Move, Register }
+import ./register { Move, Register, differs_only_at, is_moved }
 import ./span { Span }
-import ./works { Job, Policy }
+import ./works { Job, Policy, Street }
 
 pub data Suggestion {
   moves: List<Move>,
@@ -215,14 +216,91 @@ pub fn follow(edit register: Register, shown: Suggestion, today: Int) -> Bool {
   true
 }
 
-// Takes the best suggestion until there are none. That ends, since each one leaves fewer flags, or
-// as many flags and a lower cost.
-pub fn follow_all(start: StreetPlan, policy: Policy, today: Int) -> List<Move> {
-  var current = start, taken = List<Move>()
-  while suggestions(current, policy, today).first() is some(best) {
-    taken.extend(best.moves)
-    current = moves.after(current, best.moves, policy)
+// Each job asks for the same date, with the same leeway, in both plans.
+spec fn has_same_terms(one: StreetPlan, other: StreetPlan) -> Bool {
+  every a in one.bookings() {
+    every b in other.bookings() {
+      a.job.id != b.job.id or (a.job.requested == b.job.requested and a.job.leeway == b.job.leeway)
+    }
+  }
+}
+
+proof fn harmless_steps_add_up(
+  first: StreetPlan,
+  middle: StreetPlan,
+  last: StreetPlan,
+  today: Int,
+) {
+  require does_no_harm(first, middle, today) and does_no_harm(middle, last, today)
+  require has_same_terms(middle, last)
+  claim does_no_harm(first, last, today)
+}
+
+proof fn moves_keep_the_terms(before: StreetPlan, later: StreetPlan, chosen: [Move]) {
+  spec jobs = before.street.jobs
+
+  require integrity.have_different_ids(jobs)
+
+  require plan.books_just(before.digs, jobs) and plan.books_just(later.digs, later.street.jobs)
+  require is_moved(before.street, later.street, chosen)
+
+  claim has_same_terms(before, later)
+
+  prove every a in before.bookings() { jobs.has(a.job) }
+  prove every b in later.bookings() { later.street.jobs.has(b.job) }
+}
+
+// All the moves together have done no more harm than any one of them may, and none is left to make.
+spec fn is_coordinated(was: Street, now: Street, policy: Policy, today: Int) -> Bool {
+  opaque
+  if plan.coordinated(was, policy) returns before {
+    if plan.coordinated(now, policy) returns later {
+      does_no_harm(before, later, today)
+        and if suggestions(later, policy, today) returns left { left.is_empty() }
+    }
+  }
+}
+
+// Takes the street's best suggestion until there are none. That ends, since each one leaves fewer
+// flags, or as many flags and a lower cost.
+fn follow_all_at(edit register: Register, at: Size, today: Int) {
+  require at < register.streets.size
+  claim differs_only_at(old register, register, at)
+  claim is_coordinated((old register).streets[at], register.streets[at], register.policy, today)
+
+  var current = plan_at(register, at)
+  spec start = current
+  while suggestions(current, register.policy, today).first() is some(best) {
+    invariant differs_only_at(old register, register, at)
+    invariant identical(current, plan_at(register, at))
+    invariant current.street == register.streets[at]
+      and plan.books_just(current.digs, current.street.jobs)
+    invariant does_no_harm(start, current, today)
+
+    later = moves.after(current, best.moves, register.policy)
+    proof integrity.job_ids_differ_on_a_street(register.streets, at)
+    proof moves_keep_the_terms(current, later, best.moves)
+    proof harmless_steps_add_up(start, current, later, today)
+    register.move_within(at, best.moves)
+    current = later
+  }
+}
+
+pub fn follow_all(edit register: Register, today: Int) {
+  claim register.streets.size == (old register).streets.size
+    and register.policy == (old register).policy
+  claim every at, street in register.streets {
+    is_coordinated((old register).streets[at], street, register.policy, today)
   }
 
-  taken
+  for at in 0..register.streets.size {
+    invariant register.streets.size == (old register).streets.size
+      and register.policy == (old register).policy
+    invariant every other, street in register.streets {
+      was = (old register).streets[other]
+      if other < at { is_coordinated(was, street, register.policy, today) } else { street == was }
+    }
+
+    follow_all_at(edit register, at, today)
+  }
 }

@@ -1,5 +1,5 @@
 // What has to be true of a register's streets, for an id to name just one thing.
-import ./works { Street }
+import ./works { Job, Street }
 
 pub fn have_own_job_ids(streets: [Street]) -> Bool {
   every a, one in streets {
@@ -9,6 +9,17 @@ pub fn have_own_job_ids(streets: [Street]) -> Bool {
       }
     }
   }
+}
+
+pub spec fn have_different_ids(jobs: [Job]) -> Bool {
+  every i, job in jobs {
+    every j, rival in jobs { job.id != rival.id or i == j }
+  }
+}
+
+pub proof fn job_ids_differ_on_a_street(streets: [Street], at: Size) {
+  require have_own_job_ids(streets) and at < streets.size
+  claim have_different_ids(streets[at].jobs)
 }
 
 pub fn have_own_paving_ids(streets: [Street]) -> Bool {

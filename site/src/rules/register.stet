@@ -319,12 +319,16 @@ pub fn Register.move(edit self, moves: [Move]) {
   for edit street in @streets { move_on(edit street, moves) }
 }
 
-// Makes the moves on the street at this position alone.
+// The policy is the same, and so is every street but the one at this position.
+pub spec fn differs_only_at(before: Register, later: Register, at: Int) -> Bool {
+  later.policy == before.policy
+    and later.streets.size == before.streets.size
+    and every other, street in later.streets { other == at or street == before.streets[other] }
+}
+
 pub fn Register.move_within(edit self, at: Size, moves: [Move]) {
   require at < @streets.size
-  claim @streets.size == (old @streets).size and @policy == old @policy
-  claim @streets[at] == moved((old @streets)[at], moves)
-  claim every other, street in @streets { other == at or street == (old @streets)[other] }
+  claim differs_only_at(old self, self, at) and @streets[at] == moved((old @streets)[at], moves)
 
   move_on(edit @streets[at], moves)
 }

@@ -17,8 +17,8 @@ pub fn apply(suggestion: Suggestion) {
 }
 
 pub fn apply_all() {
-  before = plan.totals(desk.plans)
-  desk.move(desk.plans.flat_map(it => advice.follow_all(it, desk.saved.policy, desk.today)))
+  (before, today) = (plan.totals(desk.plans), desk.today)
+  desk.change(it => advice.follow_all(edit it, today))
   now = plan.totals(desk.plans)
   toasts.show(
     "Done. Resurfacing went from {words.money(before.cost)} to {words.money(now.cost)}.",

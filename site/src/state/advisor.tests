@@ -64,3 +64,23 @@ test "a suggestion that another tab has made harmful isn't followed" {
   expect tab.is_disabled("Undo")
   expect dates_of(tab, "W8") == "11 Oct – 21 Oct 2027, as requested"
 }
+
+test "coordinating them all goes by the plan that another tab has just saved" {
+  tab = open_tab("/")
+  fix_the_date_of_w8(tab)
+  tab.click("Coordinate them all")
+  expect dates_of(tab, "W8") == "11 Oct – 21 Oct 2027, as requested"
+  expect dates_of(tab, "P4") == "23 Aug – 1 Sep 2027, 56 days earlier"
+}
+
+// On 1 March, C6 would go to 3 April, C3 to 19 April, P4 to 23 August and P13 from 7 June.
+test "coordinating them all moves nothing into the past, or out of it" {
+  set_time_limit(120s)
+  tab = open_tab("/")
+  wait(24h * 99)
+  tab.click("Coordinate them all")
+  expect dates_of(tab, "C3") == "14 Jun – 25 Jun 2027, as requested"
+  expect dates_of(tab, "C6") == "17 May – 28 May 2027, as requested"
+  expect dates_of(tab, "P13") == "7 Jun – 18 Jun 2027, as requested"
+  expect dates_of(tab, "P4") == "23 Aug – 1 Sep 2027, 56 days earlier"
+}
