@@ -173,8 +173,8 @@ fn plan_at(register: Register, at: Size) -> StreetPlan {
   plan.coordinated(register.streets[at], register.policy)
 }
 
-// Another tab may have changed the street since the suggestion was drawn. So this returns false,
-// and changes nothing, unless it would still be offered.
+// The date may have changed since the suggestion was drawn, or another tab may have changed the
+// street. So this returns false, and changes nothing, unless it would still be offered.
 pub fn follow(edit register: Register, shown: Suggestion, today: Int) -> Bool {
   claim register.streets.size == (old register).streets.size
   claim result == any at, street in (old register).streets {

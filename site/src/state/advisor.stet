@@ -10,13 +10,15 @@ pub live suggestions = desk.plans
   .sorted_by(it => it.rank())
 
 pub fn apply(suggestion: Suggestion) {
+  desk.check_date()
   today = desk.today
   if not desk.change(it => advice.follow(edit it, suggestion, today)) {
-    toasts.show("That street has changed in another tab, so nothing was moved.", kind: :warning)
+    toasts.show("That suggestion is out of date, so nothing was moved.", kind: :warning)
   }
 }
 
 pub fn apply_all() {
+  desk.check_date()
   (before, today) = (plan.totals(desk.plans), desk.today)
   desk.change(it => advice.follow_all(edit it, today))
   now = plan.totals(desk.plans)

@@ -1,5 +1,5 @@
 import json
-import test_tabs { BrowserTab, css, open_tab, wait }
+import test_tabs { BrowserTab, css, open_blank_tab, open_tab, wait }
 import ../clerk { drag, open_office }
 import ../rules/example
 import ../rules/helpers { job, paving }
@@ -60,7 +60,7 @@ test "a suggestion that another tab has made harmful isn't followed" {
   tab = open_tab("/")
   fix_the_date_of_w8(tab)
   tab.click("Move W8")
-  expect tab.is_visible("That street has changed in another tab, so nothing was moved.")
+  expect tab.is_visible("That suggestion is out of date, so nothing was moved.")
   expect tab.is_disabled("Undo")
   expect dates_of(tab, "W8") == "11 Oct – 21 Oct 2027, as requested"
 }
@@ -83,4 +83,18 @@ test "coordinating them all moves nothing into the past, or out of it" {
   expect dates_of(tab, "C6") == "17 May – 28 May 2027, as requested"
   expect dates_of(tab, "P13") == "7 Jun – 18 Jun 2027, as requested"
   expect dates_of(tab, "P4") == "23 Aug – 1 Sep 2027, 56 days earlier"
+}
+
+// The clock starts at 09:00 UTC on 1 March, and C6 would go to 3 April. Midnight in Kathmandu is at
+// 18:15 UTC.
+test "just after midnight, nothing is moved to yesterday" {
+  button = each("Move C6", "Coordinate them all")
+  tab = open_blank_tab()
+  tab.set_time_zone("Asia/Kathmandu")
+  tab.visit("/")
+  wait(24h * 33 + 9h + 14m)
+  expect tab.is_visible("Move C6")
+  wait(2m)
+  tab.click(button)
+  expect dates_of(tab, "C6") == "17 May – 28 May 2027, as requested"
 }

@@ -15,10 +15,13 @@ fn local_day() -> Int {
 
 pub var today = local_day()
 
+// Midnight may have passed since the last look, or the computer may have been asleep.
+pub fn check_date() { @today = local_day() }
+
 task keep_date {
   loop {
     await sleep(1h)
-    @today = local_day()
+    check_date()
   }
 }
 
