@@ -52,7 +52,7 @@ These hold for every input, in calls that return. The claims are in site/src/rul
 ## What's only tested
 
 - That suggestions are found at all, their order, and that taking them all comes to an end. The search is greedy, so it may miss the best plan.
-- Closure days, the “alone” figures, the totals across openings and streets, and the letters.
+- Closure days, the “alone” figures, the totals across openings and streets, and the letters. The figures are compared with a slow model that counts metre by metre and day by day, on generated plans (comparison.tests).
 - The rest of editing, such as which changes are refused, and keeping the plan in the browser or a file.
 - Everything that's drawn, and dragging, Undo and working in two tabs. Page tests read back figures and measure drawings against answers that were worked out by hand.
 

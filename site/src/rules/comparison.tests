@@ -1,0 +1,125 @@
+// The totals and the tables, against a slow model that counts metre by metre and day by day. It
+// takes the openings' members from the plan, since those are proved, and works out all the rest.
+import ./helpers { Sketch, Small, day_zero, jobs_from, paving, street_with }
+import ./letters
+import ./plan { Totals }
+import ./register { Register }
+import ./works { Exemption, Job, Street }
+
+type Rate = Int where 0 <= it <= 1000
+type Sketches = List<Sketch> where it.size <= 8
+
+data StreetSketch { jobs: Sketches, rate: Rate, paving: Sketch, dragged: Small }
+
+// Two applicants share the jobs. Every third job has been dragged, and every fourth is exempt.
+fn street_from(sketch: StreetSketch, id: Int) -> Street {
+  (from, paving_id) = (sketch.paving.from, id + 10)
+  repaving = paving(paving_id, from, from + sketch.paving.metres + 1, sketch.paving.week * 7)
+  exemption = Exemption { paving_id, reason: "Gas leak", approved_by: "R. Osei" }
+  jobs = jobs_from(sketch.jobs).map(it => Job {
+    ..it,
+    id: id * 10 + it.id,
+    applicant: if it.id % 2 == 0 { "Even" } else { "Odd" },
+    pencilled: it.requested + if it.id % 3 == 0 { sketch.dragged * 5 - 30 } else { 0 },
+    exemptions: if it.id % 4 == 0 { [exemption] } else { [] },
+  })
+
+  Street { ..street_with(jobs, pavings: [repaving]), id, rate: sketch.rate }
+}
+
+fn digs_metre(job: Job, metre: Int) -> Bool { job.stretch.from <= metre and metre < job.stretch.to }
+
+// Each group is an opening's jobs, in their order of work. No sketch goes past 25 m.
+fn modelled(groups: [List<Job>], street: Street, policy: Policy) -> Totals {
+  var closed = Set<Int>(), cost = 0, flagged_jobs = 0
+  for group in groups {
+    day = group[0].pencilled
+    reopening = day + group.sum(it => it.work_days) + policy.resurfacing_days
+    for closed_day in day..reopening { closed.add(closed_day) }
+    for metre in 0..25 {
+      if group.any(it => digs_metre(it, metre)) { cost += street.rate }
+    }
+
+    // The no-dig period outlasts every sketch, so only its beginning matters here.
+    repaving = street.pavings[0]
+    for job in group {
+      var is_on_it = false
+      for metre in repaving.stretch.from..repaving.stretch.to {
+        if digs_metre(job, metre) { is_on_it = true }
+      }
+
+      if is_on_it and reopening > repaving.start and job.exemptions.is_empty() { flagged_jobs += 1 }
+    }
+  }
+
+  Totals { openings: groups.size, closure_days: closed.size, cost, flagged_jobs }
+}
+
+fn modelled_together(planned: StreetPlan, policy: Policy) -> Totals {
+  modelled(planned.digs.map(dig => dig.opening.jobs), planned.street, policy)
+}
+
+fn modelled_alone(street: Street, policy: Policy) -> Totals {
+  modelled(street.jobs.map(it => [Job { ..it, pencilled: it.requested }]), street, policy)
+}
+
+fn both(a: Totals, b: Totals) -> Totals {
+  Totals {
+    openings: a.openings + b.openings,
+    closure_days: a.closure_days + b.closure_days,
+    cost: a.cost + b.cost,
+    flagged_jobs: a.flagged_jobs + b.flagged_jobs,
+  }
+}
+
+test "the totals and each street's row agree with the model" (
+  a: StreetSketch,
+  b: StreetSketch,
+  merge_gap: Small,
+  resurfacing_days: Small,
+) {
+  policy = Policy { merge_gap, resurfacing_days }
+  streets = [street_from(a, 1), street_from(b, 2)]
+  plans = streets.map(it => plan.coordinated(it, policy))
+  together = plans.map(it => modelled_together(it, policy))
+  alone = streets.map(it => modelled_alone(it, policy))
+  expect plan.totals(plans) == both(together[0], together[1])
+  expect plan.totals(streets.map(it => plan.as_requested(it, policy))) == both(alone[0], alone[1])
+  expect street_row(plans[1], policy) == StreetRow {
+    id: 2,
+    street: "Test Street",
+    days_alone: alone[1].closure_days,
+    days_planned: together[1].closure_days,
+    cost_alone: alone[1].cost,
+    cost_planned: together[1].cost,
+    saving: alone[1].cost - together[1].cost,
+  }
+}
+
+test "the applicants' rows and letters account for every job and every cent" (
+  a: StreetSketch,
+  b: StreetSketch,
+) {
+  streets = [street_from(a, 1), street_from(b, 2)]
+  office = Register.holding(streets, 100, 100) else panic("the streets are sound")
+  plans = streets.map(it => plan.coordinated(it, office.policy))
+  rows = applicant_rows(plans)
+  expect rows.map(it => it.applicant) == office.applicants()
+  expect rows.sum(it => it.cost_planned)
+    == plans.sum(it => modelled_together(it, office.policy).cost)
+  expect rows.sum(it => it.cost_alone) == streets.sum(it => modelled_alone(it, office.policy).cost)
+
+  for row in rows {
+    own = plans.flat_map(it => it.bookings()).filter(it => it.job.applicant == row.applicant)
+    expect row.jobs == own.size and row.moved == own.count(it => it.turn.from != it.job.requested)
+    expect row.cost_planned == own.sum(it => it.charge)
+    expect row.saving == row.cost_alone - row.cost_planned
+
+    letter = letters.draft(row.applicant, plans, office, day_zero)
+    expect letter.items.map(it => (it.job.id, it.shift, it.charge)).sorted()
+      == own.map(it => (it.job.id, it.turn.from - it.job.requested, it.charge)).sorted()
+    expect letter.needs_attention() == own.any(it => {
+      not it.flags.is_empty() or (it.turn.from - it.job.requested).abs() > it.job.leeway
+    })
+  }
+}
