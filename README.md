@@ -44,7 +44,7 @@ These hold for every input, in calls that return. The claims are in site/src/rul
 - Each metre that an opening digs is in exactly one piece of its trench, no other metre is in any, and a piece ends only where a job begins or ends. A job pays for a piece only if it runs the whole length of it. Those who pay differ by a cent at most, and the spare cents go to the deepest. An opening's charges add up to exactly the rate times the metres dug, with each metre counted once. Nobody pays more than they would alone. (trench.stet, plan.stet)
 - A job is flagged just when its open trench meets a repaving project's stretch and protected days, and it has no exemption for that project. So a dig that's beside the new surface, or outside those days, is never flagged. That goes by the dates that it has after merging. The no-dig period begins on the day after the repaving, and runs for its number of calendar months. (no_dig.stet, plan.stet)
 - Whatever the clerk changes, no two jobs, streets or repaving projects have the same id, all works lie within their street, and each exemption is from a project on its job's street. A saved plan is checked for the same things as it's read, and what's written reads back the same. (register.stet, integrity.stet)
-- Recording an exemption gives it to that job and project alone, and no other change brings a metre of road under one. An edited job keeps its exemptions just when it stays on its street and inside its old stretch. Withdrawing one removes it. Undo and opening a file replace the whole plan, so this doesn't cover them. (register.stet)
+- Recording an exemption gives it to that job and project alone, and no other change brings a metre of road under one. An edited job keeps its exemptions just when it stays on its street and inside its old stretch. Withdrawing one removes it, and neither recording nor withdrawing disturbs another. Undo and opening a file replace the whole plan, so this doesn't cover them. (register.stet)
 - No suggestion raises a new flag. Any job that one moves ends up unflagged and within its leeway, and isn't moved into or out of the past. That's because each idea is tried and checked before it's offered. The saving, the flags cleared and the new start that it shows are those of the plan that was checked, and it either saves money or clears a flag. (advice.stet)
 - Following a suggestion gives its street exactly the plan that was checked, and changes no other. It's refused just when the newest saved plan wouldn't offer it, as can happen after a change in another tab. Any move changes only the dates of what it names. (advice.stet, register.stet)
 - “Coordinate them all” keeps the same promises about flags, leeway and the past, measured from before its first move to after its last, and leaves no suggestion untaken. (advice.stet)

@@ -225,7 +225,25 @@ pub fn Register.remove_paving(edit self, id: Int) {
   drop_exemptions(edit street.jobs, id)
 }
 
+// Every job still has all of its exemptions, apart from this job's from this project.
+spec fn keeps_other_exemptions(
+  before: [Street],
+  later: [Street],
+  job_id: Int,
+  paving_id: Int,
+) -> Bool {
+  later.size == before.size and every at, street in before {
+    later[at].jobs.size == street.jobs.size and every i, job in street.jobs {
+      later[at].jobs[i].id == job.id and every held in job.exemptions {
+        (job.id == job_id and held.paving_id == paving_id) or later[at].jobs[i].exemptions.has(held)
+      }
+    }
+  }
+}
+
 pub fn Register.exempt(edit self, job_id: Int, exemption: Exemption) {
+  claim keeps_other_exemptions(old @streets, @streets, job_id, exemption.paving_id)
+
   // It goes to this job, and no other job or project gains one.
   claim if succeeds {
     any street in @streets {
@@ -248,6 +266,7 @@ pub fn Register.exempt(edit self, job_id: Int, exemption: Exemption) {
 }
 
 pub fn Register.revoke(edit self, job_id: Int, paving_id: Int) {
+  claim keeps_other_exemptions(old @streets, @streets, job_id, paving_id)
   claim every street in @streets {
     every job in street.jobs {
       job.id != job_id or job.exemptions.all(it => it.paving_id != paving_id)

@@ -129,3 +129,12 @@ test "a job that's shortened doesn't get its exemption back by growing again" {
   _ = register.save_job(1, job(1, 100, 200))
   expect register.jobs()[0].exemptions == []
 }
+
+test "a job's exemptions from two projects are recorded and withdrawn one at a time" {
+  var register = office()
+  second = Exemption { ..leak, paving_id: register.save_paving(1, paving(unsaved, 0, 150, 50)) }
+  register.exempt(1, second)
+  expect register.jobs()[0].exemptions == [leak, second]
+  register.revoke(1, leak.paving_id)
+  expect register.jobs()[0].exemptions == [second]
+}
