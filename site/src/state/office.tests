@@ -1,5 +1,5 @@
 import test_tabs { BrowserTab, css, open_tab }
-import ../clerk { scores }
+import ../clerk { open_office, pull, rows, scores }
 
 with test_tabs
 
@@ -14,13 +14,46 @@ fn open_file(tab: BrowserTab, contents: [u8]) {
   tab.drop_files(css(".drop-zone"), ["plan.json"])
 }
 
-test "the policy decides what merges, and how long streets are closed" {
-  tab = open_tab("/")
+// With no gap and no days for resurfacing, nothing in the example town merges.
+fn open_with_a_strict_policy() -> BrowserTab {
+  tab = open_office()
   choose(tab, "Office policy…")
   tab.type("Longest gap (days)", "0")
   tab.type("Resurfacing (days)", "0")
   tab.click("Save")
+  tab
+}
+
+test "the policy decides what merges, and how long streets are closed" {
+  tab = open_with_a_strict_policy()
   expect scores(tab) == ["14", "193", "$699,681.50", "3"]
+}
+
+// Mill Road's four jobs take 57 days, and dig 1,190 m at $187.40.
+test "the figures for digging alone go by the office's policy" {
+  tab = open_with_a_strict_policy()
+  expect tab.texts(css(".score .before"))[1] == "193 if each dug alone"
+  tab.click("Comparison")
+  expect rows(tab, "By street", 6).has("Mill Road | 57 | 57 | $223,006.00 | $223,006.00 | $0.00")
+}
+
+// P4's ten days can now run right up to the repaving of 6 September.
+test "suggestions go by the office's policy" {
+  tab = open_with_a_strict_policy()
+  tab.click("Move P4")
+  tab.click("P4")
+  expect tab.texts(css(".dates")) == ["27 Aug – 5 Sep 2027, 52 days earlier"]
+}
+
+// W1 ends on 4 April, so under the usual policy G2 would share its trench from any of these dates.
+test "a drag and the arrow keys go by the office's policy" {
+  tab = open_with_a_strict_policy()
+  tab.press_in("G2", "right")
+  expect tab.texts(css(".dates")) == ["13 Apr – 26 Apr 2027, 1 day later"]
+  pull(tab, "G2", "Mill Road", -4)
+  expect scores(tab)[0] == "14"
+  tab.pointer_up()
+  expect tab.texts(css(".dates")) == ["9 Apr – 22 Apr 2027, 3 days earlier"]
 }
 
 test "every job can be put back where it asked to be" {
