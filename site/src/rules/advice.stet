@@ -245,9 +245,6 @@ proof fn moves_keep_the_terms(before: StreetPlan, later: StreetPlan, chosen: [Mo
   require is_moved(before.street, later.street, chosen)
 
   claim has_same_terms(before, later)
-
-  prove every a in before.bookings() { jobs.has(a.job) }
-  prove every b in later.bookings() { later.street.jobs.has(b.job) }
 }
 
 // All the moves together have done no more harm than any one of them may, and none is left to make.
@@ -294,8 +291,6 @@ pub fn follow_all(edit register: Register, today: Int) {
   }
 
   for at in 0..register.streets.size {
-    invariant register.streets.size == (old register).streets.size
-      and register.policy == (old register).policy
     invariant every other, street in register.streets {
       was = (old register).streets[other]
       if other < at { is_coordinated(was, street, register.policy, today) } else { street == was }

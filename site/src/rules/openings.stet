@@ -121,17 +121,6 @@ spec fn is_one_trench(jobs: [Job]) -> Bool {
 pub proof fn no_job_is_a_stranger(jobs: [Job], i: Size) {
   require is_one_trench(jobs) and i < jobs.size and jobs.size > 1
   claim any j, other in jobs { j != i and other.stretch.overlaps(jobs[i].stretch) }
-
-  spec (from, to) = (jobs[i].stretch.from, jobs[i].stretch.to)
-  prove if jobs.any(it => it.stretch.to <= from) {
-    jobs.any(it => it.stretch.from < from < it.stretch.to)
-  }
-
-  prove if jobs.any(it => to <= it.stretch.from) {
-    jobs.any(it => it.stretch.from < to < it.stretch.to)
-  }
-
-  prove jobs[if i == 0 { 1 } else { 0 }].stretch.size() > 0
 }
 
 // No two of the jobs were put on either side of a lull that's long enough to do all of their work,
@@ -170,10 +159,6 @@ fn join(a: Opening, b: Opening, policy: Policy) -> Opening {
 
 pub spec fn copies_in(openings: [Opening], job: Job) -> Int {
   openings.sum(opening => opening.jobs.count(it => it == job))
-}
-
-pub proof fn is_in_an_opening(openings: [Opening], job: Job) {
-  claim (copies_in(openings, job) > 0) == openings.any(opening => opening.jobs.has(job))
 }
 
 // Merging changes an opening's dates, which can bring it close to another. So each job's opening

@@ -115,19 +115,6 @@ proof fn books_what_was_merged(digs: [Dig], merged: [Opening], jobs: [Job]) {
   claim books_just(digs, jobs)
 
   prove every i, dig in digs { merged[i] == dig.opening }
-  prove every dig in digs {
-    every booking in dig.bookings { jobs.has(booking.job) }
-  } by {
-    openings.is_in_an_opening(merged, booking.job)
-  }
-
-  prove every job in jobs {
-    any dig in digs {
-      any booking in dig.bookings { booking.job == job }
-    }
-  } by {
-    openings.is_in_an_opening(merged, job)
-  }
 }
 
 pub fn coordinated(street: Street, policy: Policy) -> StreetPlan {

@@ -310,9 +310,7 @@ pub spec fn is_moved(before: Street, later: Street, moves: [Move]) -> Bool {
 fn move_on(edit street: Street, moves: [Move]) {
   claim is_moved(old street, street, moves)
 
-  for done, move in moves {
-    invariant is_moved(old street, street, moves[..done])
-
+  for move in moves {
     match move {
       :job(id, to) => for edit job in street.jobs {
         if job.id == id { job.pencilled = to }
