@@ -46,8 +46,8 @@ These hold for every input, in calls that return. The claims are in site/src/rul
 - Whatever the clerk changes, no two jobs, streets or repaving projects have the same id, all works lie within their street, and each exemption is from a project on its job's street. A saved plan is checked for the same things as it's read, and what's written reads back the same. (register.stet, integrity.stet)
 - Recording an exemption gives it to that job and project alone, and no other change brings a metre of road under one. An edited job keeps its exemptions just when it stays on its street and inside its old stretch. Withdrawing one removes it, and neither recording nor withdrawing disturbs another. Undo and opening a file replace the whole plan, so this doesn't cover them. (register.stet)
 - No suggestion raises a new flag. Any job that one moves ends up unflagged and within its leeway, and isn't moved into or out of the past. That's because each idea is tried and checked before it's offered. The saving, the flags cleared and the new start that it shows are those of the plan that was checked, and it either saves money or clears a flag. (advice.stet)
-- Following a suggestion gives its street exactly the plan that was checked, and changes no other. It's refused just when the newest saved plan wouldn't offer it, as can happen after a change in another tab. Any move changes only the dates of what it names. (advice.stet, register.stet)
-- “Coordinate them all” keeps the same promises about flags, leeway and the past, measured from before its first move to after its last, and leaves no suggestion untaken. (advice.stet)
+- Following a suggestion gives its street exactly the plan that was checked, and changes no other. It's refused just when the newest saved plan wouldn't offer it, as can happen after a change in another tab. Any move changes only the dates of what it names. (following.stet, register.stet)
+- “Coordinate them all” keeps the same promises about flags, leeway and the past, measured from before its first move to after its last, and leaves no suggestion untaken. (following.stet)
 
 ## What's only tested
 

@@ -1,4 +1,4 @@
-import ./helpers { Sketch, Small, day_zero, job, jobs_from, paving, street_with }
+import ./helpers { day_zero, job, paving, street_with }
 import ./works { Paving }
 
 const policy = Policy { merge_gap: 7, resurfacing_days: 4 }
@@ -40,30 +40,4 @@ test "a flagged job isn't offered another date on which it would still be flagge
   jobs = [job(1, 0, 100, start: 150), job(2, 0, 100, start: 200)]
   expect advise(jobs).size == 1
   expect advise(jobs, pavings: [paving(9, 0, 100, 20)]) == []
-}
-
-// Each job has little enough leeway that it often runs out, and today may fall among the jobs.
-test "following every suggestion leaves none, and does no harm" (
-  sketches: [Sketch],
-  week: u8,
-  this_week: Small,
-) {
-  jobs = jobs_from(sketches).map(it => with_leeway(it, it.stretch.size() * 7))
-  street = street_with(jobs, pavings: [paving(99, 3, 9, week)])
-  today = day_zero + this_week * 7
-  var register = Register.holding([street], 10, 101) else panic("the street is sound")
-  follow_all(edit register, today)
-
-  (before, later) =
-    (plan.coordinated(street, policy), plan.coordinated(register.streets[0], policy))
-  expect suggestions(later, policy, today).is_empty()
-  expect (later.flag_count(), later.cost()) <= (before.flag_count(), before.cost())
-  for was in before.bookings() {
-    now = later.booking(was.job.id) else panic("no job is lost")
-    expect now.flags.size <= was.flags.size
-    if now.turn != was.turn {
-      expect was.turn.from >= today and now.turn.from >= today
-      expect (now.turn.from - was.job.requested).abs() <= was.job.leeway and now.flags.is_empty()
-    }
-  }
 }

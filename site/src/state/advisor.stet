@@ -1,6 +1,7 @@
 // The suggestions for the saved plans. They don't follow a drag, since finding them takes a while.
 import widgets/toasts
 import ../rules/advice { Suggestion }
+import ../rules/following
 import ../rules/plan
 import ../rules/words
 import ./desk
@@ -12,7 +13,7 @@ pub live suggestions = desk.plans
 pub fn apply(suggestion: Suggestion) {
   desk.check_date()
   today = desk.today
-  if not desk.change(it => advice.follow(edit it, suggestion, today)) {
+  if not desk.change(it => following.follow(edit it, suggestion, today)) {
     toasts.show("That suggestion is out of date, so nothing was moved.", kind: :warning)
   }
 }
@@ -20,7 +21,7 @@ pub fn apply(suggestion: Suggestion) {
 pub fn apply_all() {
   desk.check_date()
   (before, today) = (plan.totals(desk.plans), desk.today)
-  desk.change(it => advice.follow_all(edit it, today))
+  desk.change(it => following.follow_all(edit it, today))
   now = plan.totals(desk.plans)
   toasts.show(
     "Done. Resurfacing went from {words.money(before.cost)} to {words.money(now.cost)}.",

@@ -1,0 +1,137 @@
+// Carries out one suggestion, or all of them, on the register.
+import ./advice { Suggestion, does_no_harm, is_as_shown, suggestions }
+import ./integrity
+import ./moves
+import ./plan { StreetPlan }
+import ./register { Move, Register, differs_only_at, is_moved }
+import ./works { Policy, Street }
+
+fn plan_at(register: Register, at: Size) -> StreetPlan {
+  plan.coordinated(register.streets[at], register.policy)
+}
+
+// The date may have changed since the suggestion was drawn, or another tab may have changed the
+// street. So this returns false, and changes nothing, unless it would still be offered.
+pub fn follow(edit register: Register, shown: Suggestion, today: Int) -> Bool {
+  claim register.streets.size == (old register).streets.size
+  claim result == any at, street in (old register).streets {
+    street.id == shown.from.street_id
+      and suggestions(plan_at(old register, at), (old register).policy, today).has(shown)
+  }
+
+  claim if not result { identical(register, old register) }
+
+  // Its street gets the very plan that was checked, and no other street changes.
+  claim every at, street in (old register).streets {
+    if result and street.id == shown.from.street_id {
+      before = plan_at(old register, at)
+      if moves.after(before, shown.moves, register.policy) returns checked {
+        plan_at(register, at) == checked
+          and does_no_harm(before, checked, today)
+          and is_as_shown(shown, before, checked)
+      }
+    } else {
+      register.streets[at] == street
+    }
+  }
+
+  at = register.streets.find_where(it => it.id == shown.from.street_id) else return false
+  current = plan_at(register, at)
+  if not suggestions(current, register.policy, today).has(shown) { return false }
+  prove current.street == register.streets[at]
+  prove does_no_harm(current, moves.after(current, shown.moves, register.policy), today)
+  prove is_as_shown(shown, current, moves.after(current, shown.moves, register.policy))
+  register.move_within(at, shown.moves)
+  prove if moves.after(current, shown.moves, register.policy) returns checked {
+    identical(plan_at(register, at), checked)
+  }
+
+  prove every other, street in (old register).streets {
+    (street.id == shown.from.street_id) == (other == at)
+  }
+
+  true
+}
+
+// Each job asks for the same date, with the same leeway, in both plans.
+spec fn has_same_terms(one: StreetPlan, other: StreetPlan) -> Bool {
+  every a in one.bookings() {
+    every b in other.bookings() {
+      a.job.id != b.job.id or (a.job.requested == b.job.requested and a.job.leeway == b.job.leeway)
+    }
+  }
+}
+
+proof fn harmless_steps_add_up(
+  first: StreetPlan,
+  middle: StreetPlan,
+  last: StreetPlan,
+  today: Int,
+) {
+  require does_no_harm(first, middle, today) and does_no_harm(middle, last, today)
+  require has_same_terms(middle, last)
+  claim does_no_harm(first, last, today)
+}
+
+proof fn moves_keep_the_terms(before: StreetPlan, later: StreetPlan, chosen: [Move]) {
+  spec jobs = before.street.jobs
+
+  require integrity.have_different_ids(jobs)
+  require plan.books_just(before.digs, jobs) and plan.books_just(later.digs, later.street.jobs)
+  require is_moved(before.street, later.street, chosen)
+
+  claim has_same_terms(before, later)
+}
+
+// All the moves together have done no more harm than any one of them may, and none is left to make.
+spec fn is_coordinated(was: Street, now: Street, policy: Policy, today: Int) -> Bool {
+  opaque
+  if plan.coordinated(was, policy) returns before {
+    if plan.coordinated(now, policy) returns later {
+      does_no_harm(before, later, today)
+        and if suggestions(later, policy, today) returns left { left.is_empty() }
+    }
+  }
+}
+
+// Takes the street's best suggestion until there are none. That ends, since each one leaves fewer
+// flags, or as many flags and a lower cost.
+fn follow_all_at(edit register: Register, at: Size, today: Int) {
+  require at < register.streets.size
+  claim differs_only_at(old register, register, at)
+  claim is_coordinated((old register).streets[at], register.streets[at], register.policy, today)
+
+  var current = plan_at(register, at)
+  spec start = current
+  while suggestions(current, register.policy, today).first() is some(best) {
+    invariant differs_only_at(old register, register, at)
+    invariant identical(current, plan_at(register, at))
+    invariant current.street == register.streets[at]
+      and plan.books_just(current.digs, current.street.jobs)
+    invariant does_no_harm(start, current, today)
+
+    later = moves.after(current, best.moves, register.policy)
+    proof integrity.job_ids_differ_on_a_street(register.streets, at)
+    proof moves_keep_the_terms(current, later, best.moves)
+    proof harmless_steps_add_up(start, current, later, today)
+    register.move_within(at, best.moves)
+    current = later
+  }
+}
+
+pub fn follow_all(edit register: Register, today: Int) {
+  claim register.streets.size == (old register).streets.size
+    and register.policy == (old register).policy
+  claim every at, street in register.streets {
+    is_coordinated((old register).streets[at], street, register.policy, today)
+  }
+
+  for at in 0..register.streets.size {
+    invariant every other, street in register.streets {
+      was = (old register).streets[other]
+      if other < at { is_coordinated(was, street, register.policy, today) } else { street == was }
+    }
+
+    follow_all_at(edit register, at, today)
+  }
+}

@@ -1,0 +1,32 @@
+import ./helpers { Sketch, Small, day_zero, jobs_from, paving, street_with }
+import ./works { Job }
+
+const policy = Policy { merge_gap: 7, resurfacing_days: 4 }
+
+// Leeway may be ample or run out, and today may fall before the jobs or among them.
+test "following every suggestion leaves none, and does no harm" (
+  sketches: [Sketch],
+  week: u8,
+  this_week: Small,
+  is_tight: Bool,
+) {
+  jobs = jobs_from(sketches)
+    .map(it => Job { ..it, leeway: if is_tight { it.stretch.size() * 7 } else { 90 } })
+  street = street_with(jobs, pavings: [paving(99, 3, 9, week)])
+  today = day_zero + this_week * 7
+  var register = Register.holding([street], 10, 101) else panic("the street is sound")
+  follow_all(edit register, today)
+
+  (before, later) =
+    (plan.coordinated(street, policy), plan.coordinated(register.streets[0], policy))
+  expect suggestions(later, policy, today).is_empty()
+  expect (later.flag_count(), later.cost()) <= (before.flag_count(), before.cost())
+  for was in before.bookings() {
+    now = later.booking(was.job.id) else panic("no job is lost")
+    expect now.flags.size <= was.flags.size
+    if now.turn != was.turn {
+      expect was.turn.from >= today and now.turn.from >= today
+      expect (now.turn.from - was.job.requested).abs() <= was.job.leeway and now.flags.is_empty()
+    }
+  }
+}
