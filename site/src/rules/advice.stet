@@ -60,6 +60,18 @@ pub spec fn is_as_shown(shown: Suggestion, before: StreetPlan, later: StreetPlan
     and later.bookings().any(it => it.job.id == lead.id and it.turn == shown.to.period)
 }
 
+pub spec fn is_good_advice(
+  found: Suggestion,
+  current: StreetPlan,
+  policy: Policy,
+  today: Int,
+) -> Bool {
+  opaque
+  if moves.after(current, found.moves, policy) returns later {
+    does_no_harm(current, later, today) and is_as_shown(found, current, later)
+  }
+}
+
 // Some jobs that could be picked up together, and a number of days by which to try moving them.
 data Idea { handle: Handle, movers: List<Job>, count: Int }
 
@@ -112,10 +124,7 @@ fn ideas(current: StreetPlan, policy: Policy) -> List<Idea> {
 
 // It's none if the idea would do harm, or would neither clear a flag nor save money.
 fn try_out(current: StreetPlan, idea: Idea, policy: Policy, today: Int) -> Suggestion? {
-  claim if result is some(found) {
-    later = moves.after(current, found.moves, policy)
-    does_no_harm(current, later, today) and is_as_shown(found, current, later)
-  }
+  claim if result is some(found) { is_good_advice(found, current, policy, today) }
 
   chosen = try moves.shift(current, idea.handle, idea.count)
   later = moves.after(current, chosen, policy)
@@ -154,10 +163,7 @@ fn Suggestion.repeats(self, better: Suggestion) -> Bool {
 
 // The best comes first.
 pub fn suggestions(current: StreetPlan, policy: Policy, today: Int) -> List<Suggestion> {
-  claim every found in result {
-    later = moves.after(current, found.moves, policy)
-    does_no_harm(current, later, today) and is_as_shown(found, current, later)
-  }
+  claim every found in result { is_good_advice(found, current, policy, today) }
 
   var useful = ideas(current, policy).filter_map(idea => try_out(current, idea, policy, today))
   useful.sort_by(it => it.rank())

@@ -39,8 +39,7 @@ pub fn follow(edit register: Register, shown: Suggestion, today: Int) -> Bool {
   current = plan_at(register, at)
   if not suggestions(current, register.policy, today).has(shown) { return false }
   prove current.street == register.streets[at]
-  prove does_no_harm(current, moves.after(current, shown.moves, register.policy), today)
-  prove is_as_shown(shown, current, moves.after(current, shown.moves, register.policy))
+  prove advice.is_good_advice(shown, current, register.policy, today)
   register.move_within(at, shown.moves)
   prove if moves.after(current, shown.moves, register.policy) returns checked {
     identical(plan_at(register, at), checked)

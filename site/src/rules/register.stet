@@ -179,6 +179,9 @@ pub fn Register.save_job(edit self, street_id: Int, job: Job) -> Int {
     saved.exemptions = if is_still_covered { before.exemptions } else { [] }
   }
 
+  // The job has been taken out, or has a new id, so putting it back can't make two alike.
+  prove have_own_job_ids(@streets)
+  prove @streets.all(street => street.jobs.all(it => it.id != saved.id))
   id = saved.id
   @streets[at].jobs.push(saved)
   id
