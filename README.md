@@ -36,24 +36,52 @@ Days are calendar days, from 2000 to 2099. A closure day is a day on which some 
 
 ## What's proved
 
-These hold for every input, in calls that return. The claims are in site/src/rules.
+These hold for every input, in calls that return. The claims are in site/src/rules. Each proof stops at a rule's answer: that the page passes it the right street, policy and date, and draws what it returns, is only tested.
 
-- The openings are exactly those that rule 1 gives, in its order of merging, however many jobs they have. (merging.stet states the rule, and openings.stet is proved to follow it.)
-- Every job is in exactly one opening, and no two openings are left that are close in both place and time. An opening is one trench: its jobs can't be split into two groups that have no road in common. Nor were they put on either side of a lull that's long enough for all of its work, its resurfacing and the gap. (openings.stet)
-- In an opening, the deepest job keeps its date, deeper work ends before shallower work begins, and the earlier job goes first at equal depths. Each crew starts as the last one leaves, so no two have the same day, and the road is closed for just the work and the resurfacing. (openings.stet)
-- Each metre that an opening digs is in exactly one piece of its trench, no other metre is in any, and a piece ends only where a job begins or ends. A job pays for a piece only if it runs the whole length of it. Those who pay differ by a cent at most, and the spare cents go to the deepest. An opening's charges add up to exactly the rate times the metres dug, with each metre counted once. Nobody pays more than they would alone. (trench.stet, plan.stet)
-- A job is flagged just when its open trench meets a repaving project's stretch and protected days, and it has no exemption for that project. So a dig that's beside the new surface, or outside those days, is never flagged. That goes by the dates that it has after merging. The no-dig period begins on the day after the repaving, and runs for its number of calendar months. (no_dig.stet, plan.stet)
-- Whatever the clerk changes, no two jobs, streets or repaving projects have the same id, all works lie within their street, and each exemption is from a project on its job's street. A saved plan is checked for the same things as it's read, and what's written reads back the same. (register.stet, integrity.stet)
-- Recording an exemption gives it to that job and project alone, and no other change brings a metre of road under one. An edited job keeps its exemptions just when it stays on its street and inside its old stretch. Withdrawing one removes it, and neither recording nor withdrawing disturbs another. Undo and opening a file replace the whole plan, so this doesn't cover them. (register.stet)
-- No suggestion raises a new flag. Any job that one moves ends up unflagged and within its leeway, and isn't moved into or out of the past. That's because each idea is tried and checked before it's offered. The saving, the flags cleared and the new start that it shows are those of the plan that was checked, and it either saves money or clears a flag. (advice.stet)
-- Following a suggestion gives its street exactly the plan that was checked, and changes no other. It's refused just when the newest saved plan wouldn't offer it, as can happen after a change in another tab. Any move changes only the dates of what it names. (following.stet, register.stet)
-- “Coordinate them all” keeps the same promises about flags, leeway and the past, measured from before its first move to after its last, and leaves no suggestion untaken. (following.stet)
+**Merging** (openings.stet, which is proved to follow the rule as merging.stet writes it out)
+
+- The openings are exactly those that rule 1 gives, in its order of merging, however many jobs they have.
+- Every job is in exactly one opening, and no two openings are left that are close in both place and time.
+- An opening is one trench: its jobs can't be split into two groups that have no road in common. Nor were they put on either side of a lull that's long enough for all of its work, its resurfacing and the gap.
+- The deepest job keeps its date, deeper work ends before shallower work begins, and the earlier job goes first at equal depths. Each crew starts as the last one leaves, so no two have the same day, and the road is closed for just the work and the resurfacing.
+
+**Cost** (trench.stet, plan.stet)
+
+- Each metre that an opening digs is in exactly one piece of its trench, no other metre is in any, and a piece ends only where a job begins or ends.
+- A job pays for a piece just when it runs the whole length of it. Those who pay differ by a cent at most, and the spare cents go to the deepest.
+- An opening's charges add up to exactly the rate times the metres dug, with each metre counted once. Nobody pays more than they would alone.
+
+**No digging** (no_dig.stet, plan.stet)
+
+- A job is flagged for a repaving project just when some metre of it is repaved, its trench is open on some protected day, and it has no exemption for that project. That goes by the dates that it has after merging.
+- The no-dig period begins on the day after the repaving, and runs for its number of calendar months.
+
+**Exemptions and the saved plan** (register.stet, integrity.stet)
+
+- Recording an exemption gives it to that job and project alone, and no other edit brings a metre of road under one. Withdrawing one removes it, and neither of those disturbs another. Undo, opening a file and starting over replace the whole plan, so this doesn't cover them.
+- When an edited job is saved, it keeps its exemptions just when it's still on its street and inside its old stretch. One that's refused changes nothing.
+- A move changes only the dates of what it names.
+- In every plan, each job, street and repaving project has an id of its own among its kind, all works lie within their street, and each exemption is from a project on its job's street. What's written as JSON reads back the same.
+
+**Suggestions** (advice.stet, following.stet)
+
+- No suggestion raises a new flag. Any job that one moves ends up unflagged and within its leeway, and isn't moved into or out of the past.
+- The saving, the flags cleared and the new start that a suggestion carries are those of the plan that was checked, and it either saves money or clears a flag.
+- Following one gives its street exactly that plan, and changes no other street. It's refused, with nothing changed, just when it's no longer among the suggestions.
+- “Coordinate them all” keeps the same promises about flags, leeway and the past, from before its first move to after its last, and leaves no suggestion untaken.
+
+## What's checked as it runs
+
+- Suggestions are harmless because each idea is tried and checked on every call, and dropped if it fails. What's proved is that the check is right and can't be skipped.
+- A plan that's read from the browser or a file is checked for the ids, lengths and exemptions above, and refused if it fails.
+- The limits on what's typed are checked by each form, such as a depth's range, or an exemption's having a reason and an approver.
 
 ## What's only tested
 
-- That suggestions are found at all, their order, and that taking them all comes to an end. The search is greedy, so it may miss the best plan.
-- Closure days, the “alone” figures, the totals across openings and streets, and the letters. The figures are compared with a slow model that counts metre by metre and day by day, on generated plans (comparison.tests).
-- The rest of editing, such as which changes are refused, and keeping the plan in the browser or a file.
+- That suggestions are found at all, their order, the partners that they name, and that taking them all comes to an end. The search is greedy, so it may miss the best plan.
+- Closure days, the “alone” figures, the totals across openings and streets, and the letters, with their warnings about leeway. The figures are compared on generated plans with a slow model that counts metre by metre and day by day (comparison.tests).
+- The rest of editing, such as which changes are accepted and what a deletion removes, and keeping the plan in the browser or a file.
+- That a suggestion is taken by the newest saved plan and the date at that moment. The list itself looks at the date once an hour.
 - Everything that's drawn, and dragging, Undo and working in two tabs. Page tests read back figures and measure drawings against answers that were worked out by hand.
 
 Printing isn't tested. With 330 jobs, a change took about a third of a second on the machine that this was written on.
