@@ -41,3 +41,9 @@ test "a flagged job isn't offered another date on which it would still be flagge
   expect advise(jobs).size == 1
   expect advise(jobs, pavings: [paving(9, 0, 100, 20)]) == []
 }
+
+// The no-dig period ends on day 75, and job 2 gives up the 50 m that it shared.
+test "clearing a flag may cost money, and the suggestion says how much" {
+  jobs = [with_leeway(job(1, 0, 100, depth: 150), 0), job(2, 50, 200)]
+  expect advise(jobs, pavings: [paving(9, 150, 200, -300)]) == [(2, 65, 1, -50_000)]
+}
