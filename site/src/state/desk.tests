@@ -1,5 +1,6 @@
 import json
 import test_tabs { BrowserTab, css, open_tab }
+import ../clerk { scores }
 import ../rules/register { Register }
 
 with test_tabs
@@ -21,4 +22,39 @@ test "Undo doesn't erase a save that this tab hasn't heard of" {
   rename_the_office_unheard(tab)
   tab.click("Undo")
   expect stored_plan(tab).office == "Renamed Office"
+}
+
+const controls: List<List<Text>> = [
+  ["Undo"],
+  ["Redo"],
+  ["Move P13"],
+  ["Coordinate them all"],
+  ["G2", "Delete job"],
+  ["G2", "Edit job", "Save"],
+  ["G5", "Withdraw the exemption"],
+  ["Office", "Put every job back"],
+  ["Office", "Save to a file"],
+]
+
+test "whatever is saved or downloaded next has another tab's work in it, heard of or not" {
+  tab = open_tab("/")
+  for control in ["Move C3", "Move W8", "Undo"] { tab.click(control) }
+  rename_the_office_unheard(tab)
+  for control in controls[each(0..controls.size)] { tab.click(control) }
+  for _ in 0..2 { tab.press("ctrl+z") }
+
+  expect stored_plan(tab).office == "Renamed Office"
+  for file in tab.downloads() { expect register.read(file.text()) == stored_plan(tab) }
+}
+
+test "changes that a full browser couldn't save can still be undone, and saved to a file" {
+  tab = open_tab("/")
+  tab.click("Move C3")
+  tab.set_storage_full(true)
+  for control in ["Move W8", "Move P13", "Undo", "Office", "Save to a file"] { tab.click(control) }
+  expect scores(tab) == ["9", "229", "$466,927.50", "3"]
+
+  other = open_tab("/", browser: "at home")
+  other.store(:local, "register", tab.downloads()[0].text())
+  expect scores(other) == scores(tab)
 }
