@@ -19,6 +19,7 @@ pub fn apply(suggestion: Suggestion) {
 }
 
 pub fn apply_all() {
+  desk.catch_up()
   desk.check_date()
   (before, today) = (plan.totals(desk.plans), desk.today)
   desk.change(it => following.follow_all(edit it, today))

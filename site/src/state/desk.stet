@@ -44,6 +44,9 @@ live store = storage.slot(
   on.outside_change: @history.clear(),
 )
 
+// A tab that's frozen in the background isn't told of another's save.
+pub fn catch_up() { @store.read_again() }
+
 pub live saved = @store.value
 pub live is_first_visit = @store.found is none
 pub live is_unreadable = @store.is_unreadable
@@ -69,11 +72,13 @@ pub fn change<R: Owned, E>(make_change: pure fn(edit Register) -> R fails E) -> 
 pub fn move(moves: [Move]) { change(it => it.move(moves)) }
 
 pub fn undo_change() {
+  catch_up()
   var restored = copy @saved
   if @history.undo(edit restored) { @store.set(restored) }
 }
 
 pub fn redo_change() {
+  catch_up()
   var restored = copy @saved
   if @history.redo(edit restored) { @store.set(restored) }
 }

@@ -8,6 +8,7 @@ import ./desk
 import ./focus
 
 pub fn save_file() {
+  desk.catch_up()
   name = "street-works-{days.date_of(desk.today)}.json"
   Files.download(File([json.encode(desk.saved)], name))
 }
@@ -29,5 +30,5 @@ pub action ask_to_replace(question: Text, replacement: Register) {
 }
 
 pub fn put_jobs_back() {
-  desk.move(desk.saved.jobs().map(job => Move.job(job.id, job.requested)))
+  desk.change(it => it.move(it.jobs().map(job => Move.job(job.id, job.requested))))
 }
