@@ -1,4 +1,5 @@
-import test_tabs { css, open_tab }
+import test_tabs { BrowserTab, css, open_tab }
+import ../clerk { problems, scores }
 
 with test_tabs
 
@@ -14,4 +15,101 @@ test "a form that was left open doesn't put back what another tab has changed" {
   first.type("Work", "Renew the gas main")
   first.click("Save")
   expect second.texts(css(".crews .job-code")) == ["G2", "W1"]
+}
+
+const edit_job: List<Text> = ["C6", "Edit job"]
+const edit_paving: List<Text> = ["Repaving of Harbour Street, 0–260 m", "Edit repaving"]
+const edit_street: List<Text> = ["Options for Harbour Street", "Edit street"]
+const edit_policy: List<Text> = ["Office", "Office policy…"]
+
+// How to reach each field of each form, and something new to type there.
+const edits: List<(List<Text>, Text, Text)> = [
+  (edit_job, "Work", "Fibre to the dock"),
+  (edit_job, "Applicant", "Signal Co"),
+  (edit_job, "Utility", "Power"),
+  (edit_job, "Street", "Station Lane (320 m)"),
+  (edit_job, "From (m)", "10"),
+  (edit_job, "To (m)", "250"),
+  (edit_job, "Depth (cm)", "70"),
+  (edit_job, "Requested start", "2027-05-18"),
+  (edit_job, "Days of work", "13"),
+  (edit_job, "Leeway (days)", "5"),
+  (edit_paving, "First day", "2027-04-20"),
+  (edit_paving, "Days of work", "13"),
+  (edit_paving, "No digging (months)", "30"),
+  (edit_paving, "From (m)", "10"),
+  (edit_paving, "To (m)", "300"),
+  (edit_street, "Name", "Harbour Road"),
+  (edit_street, "Length (m)", "500"),
+  (edit_street, "Resurfacing ($ a metre)", "200"),
+  (edit_policy, "Office's name", "Renamed Office"),
+  (edit_policy, "Longest gap (days)", "3"),
+  (edit_policy, "Resurfacing (days)", "2"),
+]
+
+const changed: List<Text> = [
+  "That has been changed in another tab. Cancel, and open it again to see how.",
+]
+
+fn click_all(tab: BrowserTab, controls: [Text]) {
+  for control in controls { tab.click(control) }
+}
+
+fn make_edit(tab: BrowserTab, number: Int) {
+  (controls, field, text) = edits[number]
+  click_all(tab, controls)
+  tab.type(field, text)
+  tab.click("Save")
+}
+
+fn begin_exemption(tab: BrowserTab) {
+  click_all(tab, ["C6", "Record an exemption"])
+  tab.type("Reason", "Hospital link")
+  tab.type("Approved by", "A. Wong")
+}
+
+test "no form is saved over a change to any of its fields" {
+  number = each(0..edits.size)
+  (first, second) = (open_tab("/"), open_tab("/"))
+  click_all(first, edits[number].0)
+  make_edit(second, number)
+  newest = second.stored(:local, "register")
+  first.click("Save")
+  expect first.stored(:local, "register") == newest and problems(first) == changed
+}
+
+test "an exemption is only recorded for the job and the repaving that the clerk saw" {
+  number = each(0..edits.size)
+  (first, second) = (open_tab("/"), open_tab("/"))
+  begin_exemption(first)
+  make_edit(second, number)
+  first.click("Record")
+  is_affected = edits[number].0 == edit_job or edits[number].0 == edit_paving
+  expect first.count(css(".notice.exempt")) == if is_affected { 0 } else { 1 }
+  if is_affected {
+    expect problems(first) == changed and first.value("Reason") == "Hospital link"
+  }
+}
+
+test "a form is saved although another tab has moved its job, or changed the street's other works" {
+  number = each(0, 11, 17, 18)
+  (first, second) = (open_tab("/"), open_tab("/"))
+  (controls, field, text) = edits[number]
+  click_all(first, controls)
+  first.type(field, text)
+  click_all(second, ["Move C6", "Move W8"])
+  first.click("Save")
+  expect first.count(css("dialog form")) == 0 and scores(first)[0] == "10"
+}
+
+test "repaving isn't added to a street that has become another since the form opened" {
+  (first, second) = (open_tab("/"), open_tab("/"))
+  click_all(first, ["Options for Mill Road", "Add repaving"])
+  first.type("First day", "2027-04-01")
+  click_all(second, ["Office", "Start empty…", "Replace", "Add the first street"])
+  second.type("Name", "High Street")
+  second.type("Length (m)", "900")
+  second.click("Save")
+  first.click("Save")
+  expect problems(first) == changed
 }
