@@ -47,12 +47,13 @@ spec fn was_approved(before: [Street], street_id: Int, job: Job, exemption: Exem
 
 pub Register is Json
 
-// `gone` means that the thing to be changed has been deleted, as it can be from another tab.
-pub type Refusal = gone | past_the_end(length: Int) | too_short(needed: Int) | name_taken
+// `gone` and `changed` mean that another tab got to the thing first.
+pub type Refusal = gone | changed | past_the_end(length: Int) | too_short(needed: Int) | name_taken
 
 pub fn Refusal.message(self) -> Text {
   match self {
     :gone => "That has been deleted in another tab."
+    :changed => "That has been changed in another tab. Cancel, and open it again to see how."
     :past_the_end(length) => "The street is only {words.metres(length)} long."
     :too_short(needed) => "The street has works as far as {words.metres(needed)}."
     :name_taken => "There's already a street with that name."

@@ -1,16 +1,22 @@
-// Which form is open. One that's given a record changes it, and one that isn't adds a new one.
-import ../rules/works { Job, Paving, Street }
-
-pub type Form =
-  | job(street_id: Int, Job?)
-  | paving(Street, Paving?)
-  | street(Street?)
-  | policy
-  | file
-  | help
+// Which form is open.
+import ../rules/form { Form }
+import ../rules/register { Refusal, Register }
+import ./desk
 
 pub var current: Form? = none
 
 pub fn open(form: Form) { @current = form }
 
 pub fn close() { @current = none }
+
+// Makes the open form's change and closes it, unless another tab has overtaken it.
+pub fn save<R: Owned>(make_change: pure fn(edit Register) -> R fails Refusal) -> R {
+  opened = copy (@current else panic("only an open form can be saved"))
+  answer = desk.change(it => {
+    opened.check(it)
+    make_change(edit it)
+  })
+
+  close()
+  answer
+}

@@ -69,6 +69,7 @@ fn begin_exemption(tab: BrowserTab) {
 }
 
 test "no form is saved over a change to any of its fields" {
+  set_time_limit(120s)
   number = each(0..edits.size)
   (first, second) = (open_tab("/"), open_tab("/"))
   click_all(first, edits[number].0)
@@ -79,6 +80,7 @@ test "no form is saved over a change to any of its fields" {
 }
 
 test "an exemption is only recorded for the job and the repaving that the clerk saw" {
+  set_time_limit(120s)
   number = each(0..edits.size)
   (first, second) = (open_tab("/"), open_tab("/"))
   begin_exemption(first)

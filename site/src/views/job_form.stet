@@ -46,8 +46,7 @@ pub view JobForm(first_street_id: Int, original: Job?) {
 
   fn save() {
     (chosen_street, job) = (@street_id, entered())
-    focus.go_to(:job(desk.change(it => it.save_job(chosen_street, job))))
-    forms.close()
+    focus.go_to(:job(forms.save(it => it.save_job(chosen_street, job))))
   }
 
   <FormDialog

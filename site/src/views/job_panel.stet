@@ -33,7 +33,7 @@ pub view JobPanel(plan: StreetPlan, job_id: Int) {
         "{plan.street.name}, {words.stretch(job.stretch)}, {words.depth(job.depth)} deep"
       </PanelHeading>
       <Dates booking={booking}/>
-      <NoDigNotices booking={booking} pavings={plan.street.pavings}/>
+      <NoDigNotices booking={booking} street={plan.street}/>
       suggestions = advisor.suggestions.filter(it => it.involves(job_id))
       if not suggestions.is_empty() and drag.outline is none {
         <SuggestionList suggestions={suggestions}/>

@@ -1,35 +1,33 @@
 // A job's flags, and the exemptions that lift them.
 import icons { Icon }
-import ../rules/entry
 import ../rules/no_dig
 import ../rules/plan { Booking }
 import ../rules/words
-import ../rules/works { Exemption, Job, Paving }
+import ../rules/works { Exemption, Job, Paving, Street }
 import ../state/desk
-import ./form_dialog { FormDialog }
+import ../state/forms
 
-pub view NoDigNotices(booking: Booking, pavings: [Paving]) {
-  for paving in booking.flags { <Flag booking={booking} paving={paving}/> }
-  for paving in pavings {
+pub view NoDigNotices(booking: Booking, street: Street) {
+  for paving in booking.flags {
+    <Flag booking={booking} paving={paving} street_id={street.id}/>
+  }
+  for paving in street.pavings {
     if no_dig.exemption_for(booking.job, paving) is some(exemption) {
       <Granted job={booking.job} paving={paving} exemption={exemption}/>
     }
   }
 }
 
-view Flag(booking: Booking, paving: Paving) {
-  var is_recording = false
-
+view Flag(booking: Booking, paving: Paving, street_id: Int) {
   <div class="notice flag">
     <Icon name={icons.flag}/>
     <div>
       <p>"This dig {booking.describe_flag(paving)}."</p>
-      <button class="small" on.click={@is_recording = true}>"Record an exemption"</button>
+      <button class="small" on.click={forms.open(:exemption(street_id, booking.job, paving))}>
+        "Record an exemption"
+      </button>
     </div>
   </div>
-  if @is_recording {
-    <ExemptionForm job={booking.job} paving={paving} on.close={@is_recording = false}/>
-  }
 }
 
 view Granted(job: Job, paving: Paving, exemption: Exemption) {
@@ -46,36 +44,4 @@ view Granted(job: Job, paving: Paving, exemption: Exemption) {
       <button class="small" on.click={withdraw()}>"Withdraw the exemption"</button>
     </div>
   </div>
-}
-
-view ExemptionForm(job: Job, paving: Paving, on.close) {
-  var reason = ""
-  var approved_by = ""
-  var problem: Text? = none
-
-  fn record() {
-    job_id = job.id
-    exemption = Exemption {
-      paving_id: paving.id,
-      reason: entry.name(@reason, "the reason"),
-      approved_by: entry.name(@approved_by, "who approved it"),
-    }
-
-    desk.change(it => it.exempt(job_id, exemption))
-    on.close()
-  }
-
-  <FormDialog
-    title="Exempt {job.code()}"
-    accept="Record"
-    problem={@problem}
-    on.accept={@problem = entry.attempt(() => record())}
-    on.close={on.close()}
-  >
-    <label class="whole">"Reason" <textarea autofocus value={edit @reason}></textarea></label>
-    <label class="whole">"Approved by" <input value={edit @approved_by}/></label>
-    <p class="whole muted">
-      "It covers this job and the repaving of {words.date(paving.start)}, and nothing else."
-    </p>
-  </FormDialog>
 }

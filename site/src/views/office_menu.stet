@@ -10,7 +10,9 @@ pub view OfficeMenu() {
     view label() {
       <Icon name={icons.menu}/><span class="wide-only">"Office"</span>
     }
-    <menus.MenuItem on.click={forms.open(:policy)}>"Office policy…"</menus.MenuItem>
+    <menus.MenuItem on.click={forms.open(:policy(desk.saved.office, desk.saved.policy))}>
+      "Office policy…"
+    </menus.MenuItem>
     <menus.MenuItem on.click={office.put_jobs_back()}>"Put every job back"</menus.MenuItem>
     <hr/>
     <menus.MenuItem on.click={office.save_file()}>"Save to a file"</menus.MenuItem>

@@ -1,4 +1,5 @@
 import ../state/forms
+import ./exemption_form { ExemptionForm }
 import ./help_dialog { HelpDialog }
 import ./job_form { JobForm }
 import ./open_file_dialog { OpenFileDialog }
@@ -16,8 +17,13 @@ pub view OpenForm() {
       street={street}
       original={paving}
     />
+    :exemption(_, job, paving) => <ExemptionForm
+      key={(job.id, paving.id)}
+      job={job}
+      paving={paving}
+    />
     :street(street) => <StreetForm key={street?.id} original={street}/>
-    :policy => <PolicyForm/>
+    :policy(office, policy) => <PolicyForm first_office={office} original={policy}/>
     :file => <OpenFileDialog/>
     :help => <HelpDialog/>
   }

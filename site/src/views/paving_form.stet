@@ -3,7 +3,6 @@ import ../rules/days
 import ../rules/entry
 import ../rules/register
 import ../rules/works { NoDigMonths, Paving, Street, WorkDays }
-import ../state/desk
 import ../state/focus
 import ../state/forms
 import ./fields { DateField, StretchFields }
@@ -27,8 +26,7 @@ pub view PavingForm(street: Street, original: Paving?) {
       no_dig_months: entry.given(@months, "the no-dig period"),
     }
 
-    focus.go_to(:paving(desk.change(it => it.save_paving(street_id, paving))))
-    forms.close()
+    focus.go_to(:paving(forms.save(it => it.save_paving(street_id, paving))))
   }
 
   <FormDialog

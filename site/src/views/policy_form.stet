@@ -1,13 +1,12 @@
 import ../rules/entry
 import ../rules/works { Policy, PolicyDays }
-import ../state/desk
 import ../state/forms
 import ./form_dialog { FormDialog }
 
-pub view PolicyForm() {
-  var office: Text = desk.saved.office
-  var merge_gap: PolicyDays? = desk.saved.policy.merge_gap
-  var resurfacing_days: PolicyDays? = desk.saved.policy.resurfacing_days
+pub view PolicyForm(first_office: Str, original: Policy) {
+  var office: Text = first_office
+  var merge_gap: PolicyDays? = original.merge_gap
+  var resurfacing_days: PolicyDays? = original.resurfacing_days
   var problem: Text? = none
 
   fn save() {
@@ -17,8 +16,7 @@ pub view PolicyForm() {
       resurfacing_days: entry.given(@resurfacing_days, "the days for resurfacing"),
     }
 
-    desk.change(it => { (it.office, it.policy) = (name, policy) })
-    forms.close()
+    forms.save(it => { (it.office, it.policy) = (name, policy) })
   }
 
   <FormDialog

@@ -23,8 +23,7 @@ pub view StreetForm(original: Street?) {
       rate: entry.given(@rate, "the cost of resurfacing").units,
     }
 
-    _ = desk.change(it => it.save_street(street))
-    forms.close()
+    _ = forms.save(it => it.save_street(street))
   }
 
   <FormDialog
