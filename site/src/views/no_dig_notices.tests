@@ -50,3 +50,15 @@ test "a job that's extended towards 0 m loses its exemption, and is flagged" {
 
   expect tab.count(css(".notice.flag")) == 1 and tab.count(css(".notice.exempt")) == 0
 }
+
+// G5 digs 70–190 m, and the repaving that it's exempt from runs from 0 m.
+test "repaving that's extended along an exempt job flags it" {
+  tab = open_tab("/")
+  tab.click("Repaving of Harbour Street, 0–260 m")
+  for (to, flagged) in [("71", "3"), ("260", "4")] {
+    tab.click("Edit repaving")
+    tab.type("To (m)", to)
+    tab.click("Save")
+    expect scores(tab)[3] == flagged
+  }
+}
