@@ -32,6 +32,18 @@ pub type Register {
       }
     }
   }
+  // Nor can any change put more new surface under one, by altering its repaving project.
+  claim every pub method {
+    every street in @streets {
+      every job in street.jobs {
+        every paving in street.pavings {
+          if job.exemptions.any(it => it.paving_id == paving.id) {
+            was_repaved(old @streets, job, paving)
+          }
+        }
+      }
+    }
+  }
 
 // The same job, on the same street, already had this exemption for every metre that it now digs.
 spec fn was_approved(before: [Street], street_id: Int, job: Job, exemption: Exemption) -> Bool {
@@ -41,6 +53,16 @@ spec fn was_approved(before: [Street], street_id: Int, job: Job, exemption: Exem
         and was.exemptions.has(exemption)
         and was.stretch.from <= job.stretch.from
         and job.stretch.to <= was.stretch.to
+    }
+  }
+}
+
+// The same project already had every metre that it now has in common with the job.
+spec fn was_repaved(before: [Street], job: Job, paving: Paving) -> Bool {
+  (from, to) = (max(job.stretch.from, paving.stretch.from), min(job.stretch.to, paving.stretch.to))
+  any street in before {
+    any was in street.pavings {
+      was.id == paving.id and (to <= from or (was.stretch.from <= from and to <= was.stretch.to))
     }
   }
 }

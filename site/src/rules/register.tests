@@ -138,3 +138,21 @@ test "a job's exemptions from two projects are recorded and withdrawn one at a t
   register.revoke(1, leak.paving_id)
   expect register.jobs()[0].exemptions == [second]
 }
+
+test "an exemption is kept just when the edited repaving takes in no more of the job's road" {
+  (from, to) = (each(0, 119, 120, 121), each(179, 180, 181, 500))
+  var register = office()
+  _ = register.save_paving(1, paving(2, 120, 180, 0))
+  other = Exemption { ..leak, paving_id: register.save_paving(1, paving(unsaved, 0, 500, 50)) }
+  register.exempt(1, other)
+  _ = register.save_paving(1, paving(2, from, to, 7))
+  expect register.jobs()[0].exemptions
+    == if from >= 120 and to <= 180 { [leak, other] } else { [other] }
+}
+
+test "repaving that changes only beside an exempt job, or leaves it, keeps the exemption" {
+  (from, to) = each((100, 200), (0, 1000), (300, 600))
+  var register = office()
+  _ = register.save_paving(1, paving(2, from, to, 0))
+  expect register.jobs()[0].exemptions == [leak]
+}
