@@ -28,7 +28,7 @@ The brief is loose, so the details here were decided for this page.
 2. **Sharing.** Jobs share a trench only along the length where they overlap.
 3. **Cost.** Each metre of an opening is resurfaced once, at its street's rate. The trench is cut into pieces wherever a job begins or ends. The jobs that lie in a piece pay equal parts of it, and cents that are left over go one each to the deepest, in their order of work. A dig just before repaving is still charged.
 4. **No digging.** A job is flagged if its trench is open on a repaved stretch during the repaving or the no-dig period after it. A trench is open from the job's first day until its whole opening is resurfaced. A period that begins on 21 April lets digging start again on the 21st, so many months later, or on the last day of a month that's too short to have that date.
-5. **Exemptions.** One needs a reason and an approver, and covers one job for one repaving project, whatever their dates. It lapses if the job is edited to take in any other road.
+5. **Exemptions.** One needs a reason and an approver, and covers one job for one repaving project, whatever their dates. It lapses if the job is edited to take in any other road, or the project to take in more of the job's.
 6. **Leeway** is how far an applicant can move. Suggestions keep within it. A drag or a merge can go beyond it, and then the page and the letter give a warning.
 7. **Suggestions** raise no new flag, and move no job into or out of the past, by the browser's date. Taking one goes by the date and the saved plan at that moment. If it's no longer on offer, nothing moves and the page says so.
 
@@ -58,7 +58,7 @@ These hold for every input, in calls that return. The claims are in site/src/rul
 
 **Exemptions and the saved plan** (register.stet, integrity.stet)
 
-- Recording an exemption gives it to that job and project alone, and no other edit brings a metre of road under one. Withdrawing one removes it, and neither of those disturbs another. Undo, opening a file and starting over replace the whole plan, so this doesn't cover them.
+- Recording an exemption gives it to that job and project alone, and no other edit, to the job or the project, brings a metre of new surface under one. Withdrawing one removes it, and neither of those disturbs another. Undo, opening a file and starting over replace the whole plan, so this doesn't cover them.
 - When an edited job is saved, it keeps its exemptions just when it's still on its street and inside its old stretch. One that's refused changes nothing.
 - A move changes only the dates of what it names.
 - In every plan, each job, street and repaving project has an id of its own among its kind, all works lie within their street, and each exemption is from a project on its job's street. What's written as JSON reads back the same.

@@ -4,6 +4,7 @@ import ./days { Day }
 import ./integrity {
   has_issued_ids, have_own_job_ids, have_own_paving_ids, have_own_street_ids, is_sound,
 }
+import ./span { Span }
 import ./words
 import ./works { Exemption, Job, Name, Paving, Policy, Street }
 
@@ -221,8 +222,28 @@ pub fn Register.save_paving(edit self, street_id: Int, paving: Paving) -> Int {
   }
 
   position = @streets[at].pavings.find_where(it => it.id == paving.id) else fail Refusal.gone
-  @streets[at].pavings[position] = paving
+  before = replace(edit @streets[at].pavings[position], paving)
+  drop_outgrown_exemptions(edit @streets[at].jobs, before.stretch, paving)
   paving.id
+}
+
+// An exemption was granted for the new surface that its job would cut then, and for no more.
+fn drop_outgrown_exemptions(edit jobs: List<Job>, was: Span, paving: Paving) {
+  claim jobs.size == (old jobs).size and every i, before in old jobs {
+    (from, to) =
+      (max(before.stretch.from, paving.stretch.from), min(before.stretch.to, paving.stretch.to))
+    is_covered = to <= from or (was.from <= from and to <= was.to)
+    jobs[i] == Job { ..before, exemptions: jobs[i].exemptions } and every exemption: Exemption {
+      jobs[i].exemptions.has(exemption)
+        == (before.exemptions.has(exemption) and (is_covered or exemption.paving_id != paving.id))
+    }
+  }
+
+  for edit job in jobs {
+    if job.stretch.common(paving.stretch) is some(cut) and not was.covers(cut) {
+      job.exemptions.retain(it => it.paving_id != paving.id)
+    }
+  }
 }
 
 pub fn Register.remove_street(edit self, id: Int) { @streets.retain(it => it.id != id) }

@@ -57,6 +57,7 @@ test "repaving that's extended along an exempt job flags it" {
   tab.click("Repaving of Harbour Street, 0–260 m")
   for (to, flagged) in [("71", "3"), ("260", "4")] {
     tab.click("Edit repaving")
+    expect tab.has_text(css("dialog"), "exemption lapses")
     tab.type("To (m)", to)
     tab.click("Save")
     expect scores(tab)[3] == flagged

@@ -1,6 +1,7 @@
 import time
 import ../rules/days
 import ../rules/entry
+import ../rules/no_dig
 import ../rules/register
 import ../rules/works { NoDigMonths, Paving, Street, WorkDays }
 import ../state/focus
@@ -43,5 +44,11 @@ pub view PavingForm(street: Street, original: Paving?) {
     <small class="whole muted">
       "Enter past repaving too, if its no-dig period is still running."
     </small>
+    if original is some(paving)
+        and street.jobs.any(job => no_dig.exemption_for(job, paving) is not none) {
+      <p class="whole alert warning">
+        "A job's exemption lapses if the repaving takes in more of that job's road."
+      </p>
+    }
   </FormDialog>
 }
