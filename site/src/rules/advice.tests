@@ -1,5 +1,5 @@
 import ./helpers { day_zero, job, paving, street_with }
-import ./works { Paving }
+import ./works { Exemption, Paving }
 
 const policy = Policy { merge_gap: 7, resurfacing_days: 4 }
 
@@ -46,4 +46,15 @@ test "a flagged job isn't offered another date on which it would still be flagge
 test "clearing a flag may cost money, and the suggestion says how much" {
   jobs = [with_leeway(job(1, 0, 100, depth: 150), 0), job(2, 50, 200)]
   expect advise(jobs, pavings: [paving(9, 150, 200, -300)]) == [(2, 65, 1, -50_000)]
+}
+
+// The pavers are on 0–90 m from day 20 to day 29, just when job 1 would follow job 2.
+test "an exempt job isn't sent to dig while the pavers are there" {
+  leak = Exemption { paving_id: 9, reason: "Gas leak", approved_by: "R. Osei" }
+  exempt = Job { ..job(1, 0, 150, start: 100), exemptions: [leak] }
+  jobs = [exempt, with_leeway(job(2, 100, 200, depth: 150, start: 10), 0)]
+  expect advise(jobs, pavings: [paving(9, 0, 90, 20)]) == []
+
+  // It may still share a trench elsewhere in the no-dig period.
+  expect advise(jobs, pavings: [paving(9, 0, 90, 10)]) == [(1, -80, 0, 50_000)]
 }
