@@ -4,7 +4,7 @@ import ./no_dig
 import ./plan { Booking, Dig, StreetPlan }
 import ./register { Move }
 import ./span { Span }
-import ./works { Job, Policy }
+import ./works { Job, Paving, Policy }
 
 pub data Suggestion {
   moves: List<Move>,
@@ -19,13 +19,23 @@ pub data Suggestion {
   days_shifted: Int,
 }
 
+// How far a dig gets in a project's way, exempt or not: 2 if its trench is open while the pavers
+// are there, 1 if it only cuts their new surface, and otherwise 0.
+spec fn intrusion(booking: Booking, paving: Paving) -> Int {
+  if not no_dig.digs_protected_road(booking.job, booking.open, paving) { return 0 }
+  if booking.open.from < paving.start + paving.work_days { 2 } else { 1 }
+}
+
 // A suggestion never raises a new flag. Any job that it moves ends up with no flags and within its
-// leeway, and isn't moved into or out of the past.
+// leeway, and isn't moved into or out of the past. The repaving stays as it is.
 pub spec fn does_no_harm(before: StreetPlan, later: StreetPlan, today: Int) -> Bool {
-  every now in later.bookings() {
+  later.street.pavings == before.street.pavings and every now in later.bookings() {
     any was in before.bookings() {
       was.job.id == now.job.id
         and (every paving in now.flags { was.flags.has(paving) })
+        and (every paving in before.street.pavings {
+          intrusion(now, paving) <= intrusion(was, paving)
+        })
         and if now.turn != was.turn {
           now.flags.size == 0
             and (now.turn.from - now.job.requested).abs() <= now.job.leeway
