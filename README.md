@@ -30,7 +30,7 @@ The brief is loose, so the details here were decided for this page.
 4. **No digging.** A job is flagged if its trench is open on a repaved stretch during the repaving or the no-dig period after it. A trench is open from the job's first day until its whole opening is resurfaced. A period that begins on 21 April lets digging start again on the 21st, so many months later, or on the last day of a month that's too short to have that date.
 5. **Exemptions.** One needs a reason and an approver, and covers one job for one repaving project, whatever their dates. It lapses if the job is edited to take in any other road, or the project to take in more of the job's.
 6. **Leeway** is how far an applicant can move. Suggestions keep within it. A drag or a merge can go beyond it, and then the page and the letter give a warning.
-7. **Suggestions** raise no new flag, and move no job into or out of the past, by the browser's date. Taking one goes by the date and the saved plan at that moment. If it's no longer on offer, nothing moves and the page says so.
+7. **Suggestions** raise no new flag, and move no job into or out of the past, by the browser's date. Nor do they take an exempt job into a no-dig period that it was clear of, or into the repaving itself. Taking one goes by the date and the saved plan at that moment. If it's no longer on offer, nothing moves and the page says so.
 
 Days are calendar days, from 2000 to 2099. A closure day is a day on which some part of a street is closed for a dig, counted once for each street. So merging jobs that had asked for the same days can add closure days, and the page shows that. The totals cover every year in the plan.
 
@@ -66,6 +66,7 @@ These hold for every input, in calls that return. The claims are in site/src/rul
 **Suggestions** (advice.stet, following.stet)
 
 - No suggestion raises a new flag. Any job that one moves ends up unflagged and within its leeway, and isn't moved into or out of the past.
+- Exempt or not, no dig that was clear of a project's protected road and days is taken into them, and none is taken into the repaving itself. No repaving is moved.
 - The saving, the flags cleared and the new start that a suggestion carries are those of the plan that was checked, and it either saves money or clears a flag.
 - Following one gives its street exactly that plan, and changes no other street. It's refused, with nothing changed, just when it's no longer among the suggestions.
 - “Coordinate them all” keeps the same promises about flags, leeway and the past, from before its first move to after its last, and leaves no suggestion untaken.

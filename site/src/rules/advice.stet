@@ -45,7 +45,18 @@ pub spec fn does_no_harm(before: StreetPlan, later: StreetPlan, today: Int) -> B
   }
 }
 
-fn is_acceptable(was: Booking, now: Booking, today: Int) -> Bool {
+// An exemption lifts a flag, so flags alone wouldn't show this.
+fn intrudes_further(was: Booking, now: Booking, paving: Paving) -> Bool {
+  claim result == (intrusion(now, paving) > intrusion(was, paving))
+
+  if not no_dig.cuts_into(now.job, now.open, paving) { return false }
+  repaving = no_dig.repaving_days(paving)
+  not no_dig.cuts_into(was.job, was.open, paving)
+    or (now.open.overlaps(repaving) and not was.open.overlaps(repaving))
+}
+
+fn is_acceptable(was: Booking, now: Booking, pavings: [Paving], today: Int) -> Bool {
+  if pavings.any(paving => intrudes_further(was, now, paving)) { return false }
   if now.turn == was.turn { return now.flags.all(paving => was.flags.has(paving)) }
   if was.turn.from < today or now.turn.from < today { return false }
   now.flags.is_empty() and not now.is_past_leeway()
@@ -54,9 +65,10 @@ fn is_acceptable(was: Booking, now: Booking, today: Int) -> Bool {
 fn is_harmless(before: StreetPlan, later: StreetPlan, today: Int) -> Bool {
   claim result == does_no_harm(before, later, today)
 
-  earlier = before.bookings()
-  later.bookings()
-    .all(now => earlier.any(was => was.job.id == now.job.id and is_acceptable(was, now, today)))
+  (earlier, pavings) = (before.bookings(), before.street.pavings)
+  later.street.pavings == pavings and later.bookings().all(now => {
+    earlier.any(was => was.job.id == now.job.id and is_acceptable(was, now, pavings, today))
+  })
 }
 
 // What the page says of a suggestion is true of the plan that it leads to, and it's a gain.
