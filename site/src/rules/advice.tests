@@ -58,3 +58,11 @@ test "an exempt job isn't sent to dig while the pavers are there" {
   // It may still share a trench elsewhere in the no-dig period.
   expect advise(jobs, pavings: [paving(9, 0, 90, 10)]) == [(1, -80, 0, 50_000)]
 }
+
+test "a suggestion names only the jobs that its own would share a trench with" {
+  opening = [job(1, 0, 50, depth: 200), job(2, 40, 160, depth: 150)].map(it => with_leeway(it, 0))
+  current = plan.coordinated(street_with(opening + [job(3, 150, 200, start: 60)]), policy)
+  found = suggestions(current, policy, day_zero)
+  expect found.map(it => it.partners.map(partner => partner.id)) == [[2]]
+  expect found[0].involves(1)
+}
