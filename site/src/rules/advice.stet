@@ -80,6 +80,19 @@ pub spec fn is_as_shown(shown: Suggestion, before: StreetPlan, later: StreetPlan
     and (shown.saving > 0 or shown.flags_cleared > 0)
     and before.bookings().any(it => it.job.id == lead.id and it.turn == shown.from.period)
     and later.bookings().any(it => it.job.id == lead.id and it.turn == shown.to.period)
+    and later.digs.any(
+      dig => dig.opening.has(lead.id) and names_its_partners(shown, dig.opening.jobs)
+    )
+}
+
+// The partners are just the opening's other jobs that dig some of the same road as one that's
+// moved.
+spec fn names_its_partners(shown: Suggestion, opening: [Job]) -> Bool {
+  every job: Job {
+    meets = shown.movers.any(it => it.stretch.common(job.stretch) is not none)
+    shown.partners.has(job)
+      == (opening.has(job) and meets and shown.movers.all(it => it.id != job.id))
+  }
 }
 
 pub spec fn is_good_advice(
