@@ -67,7 +67,7 @@ These hold for every input, in calls that return. The claims are in site/src/rul
 
 - No suggestion raises a new flag. Any job that one moves ends up unflagged and within its leeway, and isn't moved into or out of the past.
 - Exempt or not, no dig that was clear of a project's protected road and days is taken into them, and none is taken into the repaving itself. No repaving is moved.
-- The saving, the flags cleared and the new start that a suggestion carries are those of the plan that was checked, and it either saves money or clears a flag.
+- The saving, the flags cleared and the new start that a suggestion carries are those of the plan that was checked, and it either saves money or clears a flag. Its partners are just the jobs that it would overlap in the opening where it lands.
 - Following one gives its street exactly that plan, and changes no other street. It's refused, with nothing changed, just when it's no longer among the suggestions.
 - “Coordinate them all” keeps the same promises about flags, leeway and the past, from before its first move to after its last, and leaves no suggestion untaken.
 
@@ -79,7 +79,7 @@ These hold for every input, in calls that return. The claims are in site/src/rul
 
 ## What's only tested
 
-- That suggestions are found at all, their order, the partners that they name, and that taking them all comes to an end. The search is greedy, so it may miss the best plan.
+- That suggestions are found at all, their order, and that taking them all comes to an end. The search is greedy, so it may miss the best plan.
 - Closure days, the “alone” figures, the totals across openings and streets, and the letters, with their warnings about leeway. The figures are compared on generated plans with a slow model that counts metre by metre and day by day (comparison.tests).
 - The rest of editing, such as which changes are accepted and what a deletion removes, and keeping the plan in the browser or a file.
 - That a suggestion is taken by the newest saved plan and the date at that moment. The list itself looks at the date once an hour.

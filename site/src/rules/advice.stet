@@ -10,6 +10,8 @@ pub data Suggestion {
   moves: List<Move>,
   // The jobs that are picked up, deepest first, and the others in the opening that they land in.
   movers: List<Job>,
+  others: List<Job>,
+  // Those of the others that dig some of the same road as a mover.
   partners: List<Job>,
   from: Footprint,
   to: Footprint,
@@ -81,17 +83,18 @@ pub spec fn is_as_shown(shown: Suggestion, before: StreetPlan, later: StreetPlan
     and before.bookings().any(it => it.job.id == lead.id and it.turn == shown.from.period)
     and later.bookings().any(it => it.job.id == lead.id and it.turn == shown.to.period)
     and later.digs.any(
-      dig => dig.opening.has(lead.id) and names_its_partners(shown, dig.opening.jobs)
+      dig => dig.opening.has(lead.id)
+        and are_partners(shown.partners, shown.movers, dig.opening.jobs)
     )
 }
 
 // The partners are just the opening's other jobs that dig some of the same road as one that's
 // moved.
-spec fn names_its_partners(shown: Suggestion, opening: [Job]) -> Bool {
+spec fn are_partners(partners: [Job], movers: [Job], opening: [Job]) -> Bool {
+  opaque
   every job: Job {
-    meets = shown.movers.any(it => it.stretch.common(job.stretch) is not none)
-    shown.partners.has(job)
-      == (opening.has(job) and meets and shown.movers.all(it => it.id != job.id))
+    meets = movers.any(it => it.stretch.common(job.stretch) is not none)
+    partners.has(job) == (opening.has(job) and meets and movers.all(it => it.id != job.id))
   }
 }
 
@@ -168,12 +171,16 @@ fn try_out(current: StreetPlan, idea: Idea, policy: Policy, today: Int) -> Sugge
   if (flags_cleared <= 0 and saving <= 0) or not is_harmless(current, later, today) { return none }
 
   lead = idea.movers[0].id
+  landing = try later.dig_with(lead)
+  others = landing.opening.jobs.filter(job => idea.movers.all(it => it.id != job.id))
+  partners = others.filter(job => idea.movers.any(it => it.stretch.overlaps(job.stretch)))
+  prove later.digs.has(landing) and landing.opening.has(lead)
+  prove are_partners(partners, idea.movers, landing.opening.jobs)
   Suggestion {
     moves: chosen,
     movers: idea.movers,
-    partners: (try later.dig_with(lead)).opening.jobs.filter(
-      job => idea.movers.all(it => it.id != job.id)
-    ),
+    others,
+    partners,
     from: try moves.footprint(current, :job(lead)),
     to: try moves.footprint(later, :job(lead)),
     flags_cleared,
@@ -185,7 +192,7 @@ fn try_out(current: StreetPlan, idea: Idea, policy: Policy, today: Int) -> Sugge
 pub fn Suggestion.shift(self) -> Int { @to.period.from - @from.period.from }
 
 pub fn Suggestion.involves(self, job_id: Int) -> Bool {
-  @movers.any(it => it.id == job_id) or @partners.any(it => it.id == job_id)
+  @movers.any(it => it.id == job_id) or @others.any(it => it.id == job_id)
 }
 
 // Sorting by this puts the best first.
@@ -193,7 +200,7 @@ pub fn Suggestion.rank(self) -> (Int, Int, Int) { (-@flags_cleared, -@saving, @d
 
 // Moving A to B is much the same as moving B to A, so only the better of the two is offered.
 fn Suggestion.repeats(self, better: Suggestion) -> Bool {
-  @movers[0].id == better.movers[0].id or (@movers + @partners).all(job => better.involves(job.id))
+  @movers[0].id == better.movers[0].id or (@movers + @others).all(job => better.involves(job.id))
 }
 
 // The best comes first.
