@@ -66,3 +66,12 @@ test "a suggestion names only the jobs that its own would share a trench with" {
   expect found.map(it => it.partners.map(partner => partner.id)) == [[2]]
   expect found[0].involves(1)
 }
+
+// One no-dig period ends on day 75, and the other project runs from day 85 until day 125.
+test "a flagged job is offered a date beyond the next project, or the one that it asked for" {
+  pavings = [paving(8, 0, 50, -300), Paving { ..paving(9, 50, 100, 85), no_dig_months: 1 }]
+  expect advise([job(1, 0, 100, start: 60)], pavings: pavings) == [(1, 65, 1, 0)]
+
+  dragged = Job { ..with_leeway(job(1, 0, 100), 10), pencilled: day_zero + 200 }
+  expect advise([dragged], pavings: [paving(9, 0, 100, 100)]) == [(1, -200, 1, 0)]
+}
