@@ -1,4 +1,4 @@
-import ./helpers { day_zero, job, paving, street_with }
+import ./helpers { Sketch, Small, day_zero, job, paving, street_with }
 import ./works { Exemption, Paving }
 
 const policy = Policy { merge_gap: 7, resurfacing_days: 4 }
@@ -74,4 +74,43 @@ test "a flagged job is offered a date beyond the next project, or the one that i
 
   dragged = Job { ..with_leeway(job(1, 0, 100), 10), pencilled: day_zero + 200 }
   expect advise([dragged], pavings: [paving(9, 0, 100, 100)]) == [(1, -200, 1, 0)]
+}
+
+type Projects = List<Sketch> where 1 <= it.size <= 3
+
+// The model tries every day of the job's leeway.
+test "a flagged job that's alone is offered the clear date nearest its request, if there's one" (
+  projects: Projects,
+  asked: Small,
+  put: Small,
+  leeway: Small,
+  this_week: Small,
+) {
+  pavings = List.filled_by(projects.size, i => {
+    it = projects[i]
+    Paving { ..paving(i + 2, it.from, it.from + 9, it.week * 11), no_dig_months: it.length % 3 + 1 }
+  })
+
+  lone = Job {
+    ..job(1, 5, 11, start: asked * 15),
+    leeway: leeway * 9,
+    pencilled: day_zero + put * 15,
+  }
+
+  today = day_zero + this_week * 7 - 40
+  var clear = List<Int>()
+  for day in (lone.requested - lone.leeway)..=(lone.requested + lone.leeway) {
+    if day >= today and not is_flagged_on(day, lone, pavings) { clear.push(day) }
+  }
+
+  is_due = lone.pencilled >= today and is_flagged_on(lone.pencilled, lone, pavings)
+  nearest = if is_due { clear.map(day => (day - lone.requested).abs()).min() } else { none }
+  offered =
+    suggestions(plan.coordinated(street_with([lone], pavings: pavings), policy), policy, today)
+  expect offered.first().map(it => (it.to.period.from - lone.requested).abs()) == nearest
+}
+
+fn is_flagged_on(day: Int, job: Job, pavings: [Paving]) -> Bool {
+  open = Span { from: day, to: day + job.work_days + policy.resurfacing_days }
+  not no_dig.flags(job, open, pavings).is_empty()
 }
