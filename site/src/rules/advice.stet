@@ -114,8 +114,14 @@ pub spec fn is_good_advice(
 data Idea { handle: Handle, movers: List<Job>, count: Int }
 
 // The first days that are worth trying: just before or after the work in another opening that's
-// within reach, and just clear of a repaving project.
-fn starts_to_try(current: StreetPlan, own: Dig, movers: [Booking], policy: Policy) -> List<Int> {
+// within reach, and for a flagged job, the date that it asked for or just clear of any repaving.
+fn starts_to_try(
+  current: StreetPlan,
+  own: Dig,
+  movers: [Booking],
+  policy: Policy,
+  today: Int,
+) -> List<Int> {
   work_days = movers.sum(it => it.job.work_days)
   lead = movers[0].job
   reach = Span { from: lead.requested - lead.leeway, to: lead.requested + lead.leeway + work_days }
@@ -127,7 +133,10 @@ fn starts_to_try(current: StreetPlan, own: Dig, movers: [Booking], policy: Polic
     starts.push(other.opening.days.to - policy.resurfacing_days)
   }
 
-  for paving in movers.flat_map(it => it.flags) {
+  if movers.all(it => it.flags.is_empty()) { return starts }
+  starts.push(max(lead.requested, today))
+  for paving in current.street.pavings {
+    if not movers.any(it => it.job.stretch.overlaps(paving.stretch)) { continue }
     starts.push(paving.start - work_days - policy.resurfacing_days)
     starts.push(no_dig.no_dig_days(paving).to)
   }
@@ -136,7 +145,7 @@ fn starts_to_try(current: StreetPlan, own: Dig, movers: [Booking], policy: Polic
 }
 
 // An opening moves as a whole, but a flagged job may also leave its opening.
-fn ideas(current: StreetPlan, policy: Policy) -> List<Idea> {
+fn ideas(current: StreetPlan, policy: Policy, today: Int) -> List<Idea> {
   var found = List<Idea>()
   for dig in current.digs {
     var groups: List<(Handle, List<Booking>)> = [(:opening(dig.opening.jobs[0].id), dig.bookings)]
@@ -147,7 +156,7 @@ fn ideas(current: StreetPlan, policy: Policy) -> List<Idea> {
     }
 
     for (handle, group) in groups {
-      for start in starts_to_try(current, dig, group, policy) {
+      for start in starts_to_try(current, dig, group, policy, today) {
         found.push(Idea {
           handle,
           movers: group.map(it => it.job),
@@ -207,7 +216,8 @@ fn Suggestion.repeats(self, better: Suggestion) -> Bool {
 pub fn suggestions(current: StreetPlan, policy: Policy, today: Int) -> List<Suggestion> {
   claim every found in result { is_good_advice(found, current, policy, today) }
 
-  var useful = ideas(current, policy).filter_map(idea => try_out(current, idea, policy, today))
+  var useful =
+    ideas(current, policy, today).filter_map(idea => try_out(current, idea, policy, today))
   useful.sort_by(it => it.rank())
   var kept = List<Suggestion>()
   for found in useful {
