@@ -1,5 +1,5 @@
 import json
-import test_tabs { BrowserTab, css, open_tab }
+import test_tabs { BrowserTab, css, open_blank_tab, open_tab, wait }
 import ../clerk { scores }
 import ../rules/register { Register }
 
@@ -57,4 +57,19 @@ test "changes that a full browser couldn't save can still be undone, and saved t
   other = open_tab("/", browser: "at home")
   other.store(:local, "register", tab.downloads()[0].text())
   expect scores(other) == scores(tab)
+}
+
+// The clock starts at 09:00 UTC on 1 March, and C6 would go to 3 April.
+test "a minute after midnight, the letters and the suggestions go by the new date" {
+  (zone, until_midnight) =
+    each(("Asia/Kathmandu", 9h + 15m), ("Asia/Kolkata", 9h + 30m), ("Pacific/Marquesas", 24h + 30m))
+  tab = open_blank_tab()
+  tab.set_time_zone(zone)
+  tab.visit("/")
+  wait(24h * 33 + until_midnight - 1m)
+  expect tab.is_visible("Move C6")
+  wait(2m)
+  expect not tab.is_visible("Move C6")
+  tab.click("Letters")
+  expect tab.texts(css(".paper header span")) == ["4 Apr 2027"]
 }
