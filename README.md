@@ -82,7 +82,7 @@ These hold for every input, in calls that return. The claims are in site/src/rul
 - That suggestions are found at all, their order, and that taking them all comes to an end. The search is greedy, so it may miss the best plan.
 - Closure days, the “alone” figures, the totals across openings and streets, and the letters, with their warnings about leeway. The figures are compared on generated plans with a slow model that counts metre by metre and day by day (comparison.tests).
 - The rest of editing, such as which changes are accepted and what a deletion removes, and keeping the plan in the browser or a file.
-- That a suggestion is taken by the newest saved plan and the date at that moment. The list itself looks at the date once an hour.
+- That a suggestion is taken by the newest saved plan and the date at that moment. The list itself and the letters look at the date once a minute.
 - Everything that's drawn, and dragging, Undo and working in two tabs. Page tests read back figures and measure drawings against answers that were worked out by hand.
 
 Printing isn't tested. With 330 jobs, a change took about a third of a second on the machine that this was written on.

@@ -1,11 +1,23 @@
 // What the page tests do and read. Their clock stands at 1 March 2027, so the example town is set
 // in 2027.
-import test_tabs { BrowserTab, css, open_tab }
+import json
+import test_tabs { BrowserTab, css, open_blank_tab, open_tab, wait }
 import ./rules/days
+import ./rules/example
 
 pub fn open_office() -> BrowserTab {
   tab = open_tab("/")
   tab.resize(1400, 1000)
+  tab
+}
+
+// Opens 2027's example town at a later time. That's much quicker than waiting with the page open.
+pub fn open_after(delay: Duration, zone: Str = "UTC") -> BrowserTab {
+  tab = open_blank_tab()
+  tab.set_time_zone(zone)
+  tab.store(:local, "register", json.encode(example.town(2027)))
+  wait(delay)
+  tab.visit("/")
   tab
 }
 

@@ -1,6 +1,6 @@
 import json
-import test_tabs { BrowserTab, css, open_blank_tab, open_tab, wait }
-import ../clerk { drag, open_office }
+import test_tabs { BrowserTab, css, open_tab, wait }
+import ../clerk { drag, open_after, open_office }
 import ../rules/example
 import ../rules/helpers { job, paving }
 import ../rules/register { Register }
@@ -75,9 +75,7 @@ test "coordinating them all goes by the plan that another tab has just saved" {
 
 // On 1 March, C6 would go to 3 April, C3 to 19 April, P4 to 23 August and P13 from 7 June.
 test "coordinating them all moves nothing into the past, or out of it" {
-  set_time_limit(120s)
-  tab = open_tab("/")
-  wait(24h * 99)
+  tab = open_after(24h * 99)
   tab.click("Coordinate them all")
   expect dates_of(tab, "C3") == "14 Jun – 25 Jun 2027, as requested"
   expect dates_of(tab, "C6") == "17 May – 28 May 2027, as requested"
@@ -86,15 +84,12 @@ test "coordinating them all moves nothing into the past, or out of it" {
 }
 
 // The clock starts at 09:00 UTC on 1 March, and C6 would go to 3 April. Midnight in Kathmandu is at
-// 18:15 UTC.
+// 18:15 UTC, halfway between two of the page's looks at the date.
 test "just after midnight, nothing is moved to yesterday" {
   button = each("Move C6", "Coordinate them all")
-  tab = open_blank_tab()
-  tab.set_time_zone("Asia/Kathmandu")
-  tab.visit("/")
-  wait(24h * 33 + 9h + 14m)
+  tab = open_after(24h * 33 + 9h + 14m + 30s, zone: "Asia/Kathmandu")
   expect tab.is_visible("Move C6")
-  wait(2m)
+  wait(45s)
   tab.click(button)
   expect dates_of(tab, "C6") == "17 May – 28 May 2027, as requested"
 }

@@ -20,7 +20,7 @@ pub fn check_date() { @today = local_day() }
 
 task keep_date {
   loop {
-    await sleep(1h)
+    await sleep(1m)
     check_date()
   }
 }

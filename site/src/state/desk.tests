@@ -1,6 +1,6 @@
 import json
-import test_tabs { BrowserTab, css, open_blank_tab, open_tab, wait }
-import ../clerk { scores }
+import test_tabs { BrowserTab, css, open_tab, wait }
+import ../clerk { open_after, scores }
 import ../rules/register { Register }
 
 with test_tabs
@@ -63,10 +63,8 @@ test "changes that a full browser couldn't save can still be undone, and saved t
 test "a minute after midnight, the letters and the suggestions go by the new date" {
   (zone, until_midnight) =
     each(("Asia/Kathmandu", 9h + 15m), ("Asia/Kolkata", 9h + 30m), ("Pacific/Marquesas", 24h + 30m))
-  tab = open_blank_tab()
-  tab.set_time_zone(zone)
-  tab.visit("/")
-  wait(24h * 33 + until_midnight - 1m)
+  tab = open_after(24h * 33, zone: zone)
+  wait(until_midnight - 1m)
   expect tab.is_visible("Move C6")
   wait(2m)
   expect not tab.is_visible("Move C6")

@@ -1,5 +1,5 @@
 import test_tabs { css, open_tab, wait }
-import ../clerk { measure, open_office, scores }
+import ../clerk { measure, open_after, open_office, scores }
 
 with test_tabs
 
@@ -57,8 +57,9 @@ test "a job that has been moved too far is pointed out" {
 }
 
 test "a page that's left open stops suggesting dates that have passed" {
-  tab = open_tab("/")
-  wait(24h * 34)
+  tab = open_after(24h * 33)
+  expect tab.is_visible("Move C6")
+  wait(24h)
   expect tab.texts(css(".movers .job-code")) == ["P13", "P4", "C3", "W8"]
 }
 
