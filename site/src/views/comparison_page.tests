@@ -1,4 +1,4 @@
-import test_tabs { css }
+import test_tabs { css, role, wait }
 import ../clerk { open_office, rows }
 
 with test_tabs
@@ -39,4 +39,12 @@ test "closures are drawn as they were asked for, and as they're planned" {
   first = tab.bounding_box(css(".street:nth-child(2) .planned i:first-of-type"))
   expect ((first.x - strip.x) / strip.width * 365.0).round() == 73.0
   expect (first.width / strip.width * 365.0).round() == 39.0
+}
+
+test "the keyboard can find out the dates of a closure" {
+  tab = open_office()
+  tab.click("Comparison")
+  tab.press_in("Next year", "tab")
+  wait(1s)
+  expect tab.texts(role(:tooltip)) == ["15 Mar – 8 Apr 2027"]
 }
