@@ -62,3 +62,11 @@ test "the page survives a clerk who clicks at random" {
   set_time_limit(120s)
   open_tab("/").run_random_steps(80)
 }
+
+test "on every screen, whatever has a tooltip can take the focus" {
+  tab = open_tab("/")
+  tab.click("C6")
+  tab.click(each("Calendar", "Jobs", "Comparison", "Letters"))
+  expect tab.count(css("[data-tip]")) > 0
+  expect tab.count(css(`[data-tip]:not(button, [tabindex="0"])`)) == 0
+}
