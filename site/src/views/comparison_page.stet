@@ -100,6 +100,7 @@ view Strip(kind: Literal, label: Str, closures: [Span]) {
       across = scale.extent(closure, focus.window)
       <i
         role="img"
+        tabindex="0"
         aria-label={words.dates(closure)}
         data-tip={words.dates(closure)}
         style.left="{across.start}%"
