@@ -80,3 +80,19 @@ test "a job that another tab deletes while it's being edited isn't brought back"
   first.click("Save")
   expect problems(first) == ["That has been deleted in another tab."]
 }
+
+test "an applicant's capitals can be corrected, and they still get one letter" {
+  tab = open_tab("/")
+  tab.click("G2")
+  tab.click("Edit job")
+  tab.type("Applicant", "NorthGate Gas")
+  tab.click("Save")
+
+  // A new job takes the spelling that's on file.
+  fill_in(tab)
+  tab.type("Applicant", "northgate gas")
+  tab.click("Save")
+  tab.click("Letters")
+  expect tab.texts(css(".applicants b"))
+    == ["Alderbrook Water", "Brightline Fibre", "City Sewers", "NorthGate Gas", "Valley Power"]
+}
