@@ -115,3 +115,20 @@ test "repaving isn't added to a street that has become another since the form op
   first.click("Save")
   expect problems(first) == changed
 }
+
+test "any name can be respelled, and the old spelling is then gone" {
+  (controls, field) = each(
+    (edit_job, "Work"),
+    (edit_job, "Applicant"),
+    (edit_street, "Name"),
+    (edit_policy, "Office's name"),
+  )
+  tab = open_tab("/")
+  click_all(tab, controls)
+  before = tab.value(field)
+  typed = if each(true, false) { before.upper_ascii() } else { before.lower_ascii() }
+  tab.type(field, typed)
+  tab.click("Save")
+  saved = tab.stored(:local, "register") else ""
+  expect saved.contains(typed) and not saved.contains(before)
+}
