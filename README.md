@@ -32,6 +32,8 @@ The brief is loose, so the details here were decided for this page.
 6. **Leeway** is how far an applicant can move. Suggestions keep within it. A drag or a merge can go beyond it, and then the page and the letter give a warning.
 7. **Suggestions** raise no new flag, and move no job into or out of the past, by the browser's date. Nor do they take an exempt job into a no-dig period that it was clear of, or into the repaving itself. Taking one goes by the date and the saved plan at that moment. If it's no longer on offer, nothing moves and the page says so.
 
+Names that differ only in their capitals are the same applicant, and a new job takes the spelling that's on file. Correcting the capitals on one job corrects them on all of that applicant's.
+
 Days are calendar days, from 2000 to 2099. A closure day is a day on which some part of a street is closed for a dig, counted once for each street. So merging jobs that had asked for the same days can add closure days, and the page shows that. The totals cover every year in the plan.
 
 ## What's proved

@@ -211,6 +211,15 @@ pub fn Register.save_job(edit self, street_id: Int, job: Job) -> Int {
   id
 }
 
+// Gives this spelling to all of the applicant's jobs.
+pub fn Register.respell_applicant(edit self, name: Name) {
+  for edit street in @streets {
+    for edit job in street.jobs {
+      if works.is_same_name(job.applicant, name) { job.applicant = name }
+    }
+  }
+}
+
 // A repaving project stays on the street that it was added to.
 pub fn Register.save_paving(edit self, street_id: Int, paving: Paving) -> Int {
   at = @position_of(street_id)

@@ -46,7 +46,14 @@ pub view JobForm(first_street_id: Int, original: Job?) {
 
   fn save() {
     (chosen_street, job) = (@street_id, entered())
-    focus.go_to(:job(forms.save(it => it.save_job(chosen_street, job))))
+    is_same_applicant = original is some(was) and works.is_same_name(was.applicant, job.applicant)
+    id = forms.save(it => {
+      saved_id = it.save_job(chosen_street, job)
+      if is_same_applicant { it.respell_applicant(job.applicant) }
+      saved_id
+    })
+
+    focus.go_to(:job(id))
   }
 
   <FormDialog
