@@ -110,3 +110,12 @@ test "the clerk is told if what was saved can't be read" {
   tab.reload()
   expect tab.count(css(".unreadable")) == 1
 }
+
+test "a saved plan that can't be read can be downloaded, just as it is" {
+  damaged = each("\{", `{"office":"Ada's","streets":[{"name":"Mill Road"}]}`, "Mill Road, 60–380 m")
+  tab = open_tab("/")
+  tab.store(:local, "register", damaged)
+  tab.reload()
+  tab.click("Download what was saved")
+  expect tab.downloads().map(file => file.text()) == [damaged]
+}
