@@ -8,6 +8,7 @@ import widgets/tooltips
 import ./state/commands
 import ./state/desk
 import ./state/focus
+import ./state/office
 import ./views/calendar { Calendar }
 import ./views/comparison_page { ComparisonPage }
 import ./views/jobs_page { JobsPage }
@@ -24,7 +25,12 @@ view Page() {
     <main>
       if desk.is_unreadable {
         <p class="alert danger unreadable" role="alert">
-          "The plan that this browser had saved can't be read, so this is the example town."
+          <span>
+            "The plan that this browser had saved can't be read, so this is the example town. Any change will replace it. "
+            <button class="link" on.click={office.save_unreadable_file()}>
+              "Download what was saved"
+            </button>
+          </span>
         </p>
       }
       <tabs.Tabs

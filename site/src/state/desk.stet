@@ -36,9 +36,11 @@ var first_register = example_town()
 
 var history = undo.History<Register>.new(max_steps: 200)
 
+const storage_key = "register"
+
 // Undoing after another tab has saved would erase that tab's work.
 live store = storage.slot(
-  "register",
+  storage_key,
   @first_register,
   from_text: register.read,
   on.outside_change: @history.clear(),
@@ -46,6 +48,9 @@ live store = storage.slot(
 
 // A tab that's frozen in the background isn't told of another's save.
 pub fn catch_up() { @store.read_again() }
+
+// What the browser holds, whether or not it can be read.
+pub fn stored_text() -> Text { Storage.get(:local, storage_key) else "" }
 
 pub live saved = @store.value
 pub live is_first_visit = @store.found is none

@@ -13,6 +13,10 @@ pub fn save_file() {
   Files.download(File([json.encode(desk.saved)], name))
 }
 
+pub fn save_unreadable_file() {
+  Files.download(File([desk.stored_text()], "street-works-unreadable.json"))
+}
+
 pub fn start_from(replacement: Register) {
   desk.change(it => { it = copy replacement })
   focus.start_over()
