@@ -71,7 +71,13 @@ spec fn was_repaved(before: [Street], job: Job, paving: Paving) -> Bool {
 pub Register is Json
 
 // `gone` and `changed` mean that another tab got to the thing first.
-pub type Refusal = gone | changed | past_the_end(length: Int) | too_short(needed: Int) | name_taken
+pub type Refusal =
+  | gone
+  | changed
+  | past_the_end(length: Int)
+  | too_short(needed: Int)
+  | name_taken
+  | out_of_ids
 
 pub fn Refusal.message(self) -> Text {
   match self {
@@ -80,6 +86,7 @@ pub fn Refusal.message(self) -> Text {
     :past_the_end(length) => "The street is only {words.metres(length)} long."
     :too_short(needed) => "The street has works as far as {words.metres(needed)}."
     :name_taken => "There's already a street with that name."
+    :out_of_ids => "This plan has used up its numbers, so nothing can be added to it."
   }
 }
 
@@ -127,8 +134,10 @@ fn Register.place_of(self, job_id: Int) -> (Size, Size) {
   fail Refusal.gone
 }
 
+fn next_after(id: Counter) -> Counter { Counter.of(id + 1) else fail Refusal.out_of_ids }
+
 fn Register.new_id(edit self) -> Int {
-  @next_id += 1
+  @next_id = next_after(@next_id)
   @next_id - 1
 }
 
@@ -192,7 +201,7 @@ pub fn Register.save_job(edit self, street_id: Int, job: Job) -> Int {
 
   if job.id == unsaved {
     (saved.id, saved.exemptions) = (@next_job_id, [])
-    @next_job_id += 1
+    @next_job_id = next_after(@next_job_id)
   } else {
     (was_at, position) = @place_of(job.id)
     before = @streets[was_at].jobs.remove(position)

@@ -161,13 +161,13 @@ test "a file whose ids have run out refuses new records, and can still be edited
   var register =
     Register.holding(office().streets, 1_000_000_000, 1_000_000_000) else panic("it's sound")
   before = copy register
-  expect register.save_job(1, job(unsaved, 0, 10)) fails _
-  expect register.save_paving(1, paving(unsaved, 0, 10, 0)) fails _
+  expect register.save_job(1, job(unsaved, 0, 10)) fails :out_of_ids
+  expect register.save_paving(1, paving(unsaved, 0, 10, 0)) fails :out_of_ids
   expect register.save_street(Street {
     ..street_with([]),
     id: unsaved,
     name: "Other Street",
-  }) fails _
+  }) fails :out_of_ids
 
   expect register == before
   expect register.save_job(1, job(1, 0, 10)) == 1
