@@ -62,7 +62,7 @@ These hold for every input, in calls that return. The claims are in site/src/rul
 
 - Recording an exemption gives it to that job and project alone, and no other edit, to the job or the project, brings a metre of new surface under one. Withdrawing one removes it, and neither of those disturbs another. Undo, opening a file and starting over replace the whole plan, so this doesn't cover them.
 - When an edited job is saved, it keeps its exemptions just when it's still on its street and inside its old stretch. One that's refused changes nothing.
-- A move changes only the dates of what it names.
+- A move changes only the dates of what it names, and only a deletion loses a job or a repaving project.
 - In every plan, each job, street and repaving project has an id of its own among its kind, all works lie within their street, and each exemption is from a project on its job's street. What's written as JSON reads back the same.
 
 **Suggestions** (advice.stet, following.stet)
@@ -71,7 +71,7 @@ These hold for every input, in calls that return. The claims are in site/src/rul
 - Exempt or not, no dig that was clear of a project's protected road and days is taken into them, and none is taken into the repaving itself. No repaving is moved.
 - The saving, the flags cleared and the new start that a suggestion carries are those of the plan that was checked, and it either saves money or clears a flag. Its partners are just the jobs that it would overlap in the opening where it lands.
 - Following one gives its street exactly that plan, and changes no other street. It's refused, with nothing changed, just when it's no longer among the suggestions.
-- “Coordinate them all” keeps the same promises about flags, leeway and the past, from before its first move to after its last, and leaves no suggestion untaken.
+- “Coordinate them all” keeps the same promises about flags, leeway and the past, from before its first move to after its last, and leaves no suggestion untaken. On a street, it changes nothing but the jobs' dates.
 
 ## What's checked as it runs
 

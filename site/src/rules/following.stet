@@ -4,7 +4,7 @@ import ./integrity
 import ./moves
 import ./plan { StreetPlan }
 import ./register { Move, Register, differs_only_at, is_moved }
-import ./works { Policy, Street }
+import ./works { Job, Policy, Street }
 
 fn plan_at(register: Register, at: Size) -> StreetPlan {
   plan.coordinated(register.streets[at], register.policy)
@@ -82,6 +82,13 @@ proof fn moves_keep_the_terms(before: StreetPlan, later: StreetPlan, chosen: [Mo
   claim has_same_terms(before, later)
 }
 
+// The street has the same works as before, and at most its jobs' dates are different.
+spec fn has_same_works(was: Street, now: Street) -> Bool {
+  now == Street { ..was, jobs: now.jobs }
+    and now.jobs.size == was.jobs.size
+    and every i, job in now.jobs { job == Job { ..was.jobs[i], pencilled: job.pencilled } }
+}
+
 // All the moves together have done no more harm than any one of them may, and none is left to make.
 spec fn is_coordinated(was: Street, now: Street, policy: Policy, today: Int) -> Bool {
   opaque
@@ -99,6 +106,7 @@ fn follow_all_at(edit register: Register, at: Size, today: Int) {
   require at < register.streets.size
   claim differs_only_at(old register, register, at)
   claim is_coordinated((old register).streets[at], register.streets[at], register.policy, today)
+  claim has_same_works((old register).streets[at], register.streets[at])
 
   var current = plan_at(register, at)
   spec start = current
@@ -108,6 +116,7 @@ fn follow_all_at(edit register: Register, at: Size, today: Int) {
     invariant current.street == register.streets[at]
       and plan.books_just(current.digs, current.street.jobs)
     invariant does_no_harm(start, current, today)
+    invariant has_same_works((old register).streets[at], register.streets[at])
 
     later = moves.after(current, best.moves, register.policy)
     proof integrity.job_ids_differ_on_a_street(register.streets, at)
@@ -125,10 +134,16 @@ pub fn follow_all(edit register: Register, today: Int) {
     is_coordinated((old register).streets[at], street, register.policy, today)
   }
 
+  claim every at, street in register.streets { has_same_works((old register).streets[at], street) }
+
   for at in 0..register.streets.size {
     invariant every other, street in register.streets {
       was = (old register).streets[other]
       if other < at { is_coordinated(was, street, register.policy, today) } else { street == was }
+    }
+
+    invariant every other, street in register.streets {
+      has_same_works((old register).streets[other], street)
     }
 
     follow_all_at(edit register, at, today)

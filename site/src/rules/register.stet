@@ -45,6 +45,19 @@ pub type Register {
       }
     }
   }
+  // Only a deletion loses a job or a repaving project.
+  claim every pub method except [remove_job, remove_street] {
+    every street in old @streets {
+      every job in street.jobs { @streets.any(now => now.jobs.any(it => it.id == job.id)) }
+    }
+  }
+  claim every pub method except [remove_paving, remove_street] {
+    every street in old @streets {
+      every paving in street.pavings {
+        @streets.any(now => now.pavings.any(it => it.id == paving.id))
+      }
+    }
+  }
 
 // The same job, on the same street, already had this exemption for every metre that it now digs.
 spec fn was_approved(before: [Street], street_id: Int, job: Job, exemption: Exemption) -> Bool {
