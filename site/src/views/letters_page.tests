@@ -70,3 +70,14 @@ test "the list of applicants shows who has changes, and who has a warning" {
     == ["1", "1", "0", "1", "0"]
   expect tab.texts(css(".applicants button:has(.badge) b")) == ["Brightline Fibre", "Valley Power"]
 }
+
+test "a printout has the chosen letter, and nothing else" {
+  tab = open_tab("/")
+  tab.click("Letters")
+  tab.click("Northgate Gas")
+  others = css(".masthead, [role=tablist], .applicants, .actions")
+  expect tab.is_visible(others)
+  tab.set_printing(true)
+  expect tab.is_visible("Dear Northgate Gas,") and tab.texts(css(".paper dd")).size == 9
+  expect not tab.is_visible(others)
+}
