@@ -43,6 +43,8 @@ pub fn follow(edit register: Register, shown: Suggestion, today: Int) -> Bool {
   register.move_within(at, shown.moves)
   prove if moves.after(current, shown.moves, register.policy) returns checked {
     identical(plan_at(register, at), checked)
+      and does_no_harm(current, checked, today)
+      and is_as_shown(shown, current, checked)
   }
 
   prove every other, street in (old register).streets {
