@@ -7,6 +7,15 @@ A street works calendar for a city's permit office. It finds utility jobs that c
     stet test           # runs the tests, some of them in Chromium
     stet release        # writes the site to site/dist
 
+## Questions for the owner
+
+The brief doesn't settle these. The first can put wrong dates and charges in a letter, so it needs an answer before an office relies on the page.
+
+1. **Should work that has begun be frozen?** Merging doesn't know today's date. In the example town on 22 April, enter a 2 m deep job on Mill Road, at 200–320 m, for 3 days from 28 April. W1, which ended on 4 April, is then moved to 1 May and shares the new job's cost. A shallow job is instead pulled back to a day that has passed. A new rate or policy also changes past jobs, and letters list them for good. The alternative is to mark a job as begun, which would fix its dates and charge.
+2. **Should jobs merge when that does harm?** Today they always do. A merge can move a job that has no leeway or pull one into a no-dig period, and the page then warns of it. On a crowded street it snowballs: 120 four-day jobs on 1 km became one opening of 484 days. The alternative is to leave such jobs apart, and flag the clash.
+3. **Should an exemption be tied to dates?** One that's given for an urgent repair still holds if the clerk moves the job by a year, or into the repaving itself. The alternative is for it to lapse.
+4. **Should a suggestion move two jobs towards each other?** Each one picks up a single job or opening. So two 10-day jobs that start 45 days apart, with 30 days of leeway each, aren't found, though they could share. The alternative is a wider search, and a suggestion that lists every date that it changes.
+
 ## Using it
 
 The first visit shows a made-up town. The Office menu starts an empty one, sets the policy, and saves or opens a file.
@@ -16,7 +25,9 @@ The first visit shows a made-up town. The Office menu starts an empty one, sets 
 - **Jobs** lists every job. **Comparison** sets closure days and costs beside what they'd be if each job dug alone on the dates that it asked for.
 - **Letters** drafts each applicant's proposed date changes, to copy, download or print.
 
-Every change can be undone, until the page is reloaded or another tab changes the plan.
+The last 200 changes can be undone, until the page is reloaded or another tab changes the plan. Each step by an arrow key counts as one. A form isn't saved if another tab has changed what it was opened on.
+
+A browser that crashes can lose its last minute of changes, and clearing its data loses the plan, so save it to a file now and then. If what the browser holds can't be read, the page offers it for download until the next change.
 
 ## The rules
 
@@ -77,17 +88,18 @@ These hold for every input, in calls that return. The claims are in site/src/rul
 
 - Suggestions are harmless because each idea is tried and checked on every call, and dropped if it fails. What's proved is that the check is right and can't be skipped.
 - A plan that's read from the browser or a file is checked for the ids, lengths and exemptions above, and refused if it fails.
+- Before a form is saved, what it was opened on is compared with the newest plan.
 - The limits on what's typed are checked by each form, such as a depth's range, or an exemption's having a reason and an approver.
 
 ## What's only tested
 
-- That suggestions are found at all, their order, and that taking them all comes to an end. The search is greedy, so it may miss the best plan.
+- That suggestions are found at all, their order, and that taking them all comes to an end. The search is greedy, so it may miss a move or the best plan. For a flagged job that's alone, it's compared with trying every day.
 - Closure days, the “alone” figures, the totals across openings and streets, and the letters, with their warnings about leeway. The figures are compared on generated plans with a slow model that counts metre by metre and day by day (comparison.tests).
-- The rest of editing, such as which changes are accepted and what a deletion removes, and keeping the plan in the browser or a file.
-- That a suggestion is taken by the newest saved plan and the date at that moment. The list itself and the letters look at the date once a minute.
-- Everything that's drawn, and dragging, Undo and working in two tabs. Page tests read back figures and measure drawings against answers that were worked out by hand.
+- The rest of editing, such as which changes are accepted, what a deletion removes, and which exemptions are kept when repaving is edited, and keeping the plan in the browser or a file.
+- That a suggestion is taken by the newest saved plan and the date at that moment. The list and the letters look at the date once a minute.
+- Everything that's drawn, and dragging, Undo, the content of a printout and working in two tabs. Page tests read back figures and measure drawings against answers that were worked out by hand.
 
-Printing isn't tested. With 330 jobs, a change took about a third of a second on the machine that this was written on.
+A change took about 0.2 s with 330 jobs, and 0.7 s with 2,000, on the machine that this was written on.
 
 ## The code
 
