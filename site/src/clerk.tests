@@ -4,6 +4,9 @@ import json
 import test_tabs { BrowserTab, css, open_blank_tab, open_tab, wait }
 import ./rules/days
 import ./rules/example
+import ./rules/register { Register }
+import ./rules/span { Span }
+import ./rules/works { Job, Paving, Street, Utility }
 
 pub fn open_office() -> BrowserTab {
   tab = open_tab("/")
@@ -19,6 +22,39 @@ pub fn open_after(delay: Duration, zone: Str = "UTC") -> BrowserTab {
   wait(delay)
   tab.visit("/")
   tab
+}
+
+// A job with 30 days of leeway, which asks for a month and a day of 2027.
+pub fn request(id: Int, utility: Utility, stretch: (Int, Int), depth: Int, work_days: Int, start: (Int, Int)) -> Job {
+  requested = days.day_of(2027, start.0, start.1)
+  Job {
+    id,
+    title: "{utility.label} works",
+    applicant: "{utility.label} Co",
+    utility,
+    stretch: Span { from: stretch.0, to: stretch.1 },
+    depth,
+    work_days,
+    requested,
+    leeway: 30,
+    pencilled: requested,
+  }
+}
+
+// Opens a plan with one street, which is 600 m long, at $100 a metre.
+pub fn open_high_street(jobs: [Job], pavings: [Paving] = []) -> BrowserTab {
+  street = Street { id: 1, name: "High Street", length: 600, rate: 10_000, jobs, pavings }
+  register = Register.holding([street], jobs.size + 1, 10) else panic("the street is sound")
+  tab = open_blank_tab()
+  tab.store(:local, "register", json.encode(register))
+  tab.visit("/")
+  tab
+}
+
+pub fn move_to(tab: BrowserTab, code: Str, date: Str) {
+  tab.click(code)
+  tab.type("New start", date)
+  tab.click("Move there")
 }
 
 // Openings, closure days, resurfacing and flagged digs.

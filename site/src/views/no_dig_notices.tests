@@ -1,5 +1,6 @@
-import test_tabs { css, open_tab, role }
-import ../clerk { scores }
+import test_tabs { BrowserTab, css, open_tab, role }
+import ../clerk { move_to, open_high_street, request, scores }
+import ../rules/helpers
 
 with test_tabs
 
@@ -62,4 +63,39 @@ test "repaving that's extended along an exempt job flags it" {
     tab.click("Save")
     expect scores(tab)[3] == flagged
   }
+}
+
+// The pavers are on 0–200 m from 1 to 10 June, and G1 is exempt from their no-dig period.
+fn open_with_an_exempt_job() -> BrowserTab {
+  leak = Exemption { paving_id: 2, reason: "Gas leak", approved_by: "R. Osei" }
+  exempt = Job { ..request(1, :gas, (10, 20), 100, 2, (7, 1)), exemptions: [leak] }
+  open_high_street([exempt], pavings: [
+    Paving { ..helpers.paving(2, 0, 200, 151), no_dig_months: 36 },
+  ])
+}
+
+test "an exempt job is flagged under the pavers, and its exemption works again once it's clear" {
+  tab = open_with_an_exempt_job()
+  for (start, flagged) in [
+    ("2027-06-03", "1"),
+    ("2027-06-10", "1"),
+    ("2027-06-11", "0"),
+    ("2027-05-27", "1"),
+    ("2027-05-26", "0"),
+    ("2028-07-01", "0"),
+  ] {
+    move_to(tab, "G1", start)
+    expect scores(tab)[3] == flagged and tab.count(css(".notice.exempt")) == 1
+  }
+}
+
+test "a dig under the pavers is asked for other dates, and isn't offered an exemption" {
+  tab = open_with_an_exempt_job()
+  move_to(tab, "G1", "2027-06-03")
+  if each(false, true) { tab.click("Withdraw the exemption") }
+  warning = "This dig is open during the repaving of 1 Jun – 10 Jun 2027. It needs other dates."
+  expect tab.texts(css(".notice.flag p")) == [warning]
+    and tab.count(css(".notice.flag button")) == 0
+  tab.click("Letters")
+  expect tab.texts(css(".paper dd.danger")) == [warning]
 }
