@@ -25,7 +25,14 @@ pub fn open_after(delay: Duration, zone: Str = "UTC") -> BrowserTab {
 }
 
 // A job with 30 days of leeway, which asks for a month and a day of 2027.
-pub fn request(id: Int, utility: Utility, stretch: (Int, Int), depth: Int, work_days: Int, start: (Int, Int)) -> Job {
+pub fn request(
+  id: Int,
+  utility: Utility,
+  stretch: (Int, Int),
+  depth: Int,
+  work_days: Int,
+  start: (Int, Int),
+) -> Job {
   requested = days.day_of(2027, start.0, start.1)
   Job {
     id,

@@ -132,6 +132,25 @@ pub fn coordinated(street: Street, policy: Policy) -> StreetPlan {
   StreetPlan { street, digs }
 }
 
+// However a dig came by its dates, and whatever papers it has, it's flagged if it has a metre open
+// on a day when the pavers are there.
+pub proof fn no_dig_meets_the_pavers_unflagged(
+  street: Street,
+  policy: Policy,
+  metre: Int,
+  day: Int,
+) {
+  claim every dig in coordinated(street, policy).digs {
+    every booking in dig.bookings {
+      every paving in street.pavings {
+        is_dug = booking.job.stretch.has(metre) and booking.turn.from <= day < dig.opening.days.to
+        is_paved = paving.stretch.has(metre) and 0 <= day - paving.start < paving.work_days
+        if is_dug and is_paved { booking.flags.has(paving) }
+      }
+    }
+  }
+}
+
 // What would happen if every job dug its own trench on the dates that it asked for.
 pub fn as_requested(street: Street, policy: Policy) -> StreetPlan {
   digs = street.jobs.map(job => {
