@@ -13,8 +13,7 @@ The brief doesn't settle these. The first can put wrong dates and charges in a l
 
 1. **Should work that has begun be frozen?** Merging doesn't know today's date. In the example town on 22 April, enter a 2 m deep job on Mill Road, at 200–320 m, for 3 days from 28 April. W1, which ended on 4 April, is then moved to 1 May and shares the new job's cost. A shallow job is instead pulled back to a day that has passed. A new rate or policy also changes past jobs, and letters list them for good. The alternative is to mark a job as begun, which would fix its dates and charge.
 2. **Should jobs merge when that does harm?** Today they always do. A merge can move a job that has no leeway or pull one into a no-dig period, and the page then warns of it. On a crowded street it snowballs: 120 four-day jobs on 1 km became one opening of 484 days. The alternative is to leave such jobs apart, and flag the clash.
-3. **Should an exemption be tied to dates?** One that's given for an urgent repair still holds if the clerk moves the job by a year, or into the repaving itself. The alternative is for it to lapse.
-4. **Should a suggestion move two jobs towards each other?** Each one picks up a single job or opening. So two 10-day jobs that start 45 days apart, with 30 days of leeway each, aren't found, though they could share. The alternative is a wider search, and a suggestion that lists every date that it changes.
+3. **Should a suggestion move two jobs towards each other?** Each one picks up a single job or opening. So two 10-day jobs that start 45 days apart, with 30 days of leeway each, aren't found, though they could share. The alternative is a wider search, and a suggestion that lists every date that it changes.
 
 ## Using it
 
@@ -39,7 +38,7 @@ The brief is loose, so the details here were decided for this page.
 2. **Sharing.** Jobs share a trench only along the length where they overlap.
 3. **Cost.** Each metre of an opening is resurfaced once, at its street's rate. The trench is cut into pieces wherever a job begins or ends. The jobs that lie in a piece pay equal parts of it, and cents that are left over go one each to the deepest, in their order of work. A dig just before repaving is still charged.
 4. **No digging.** A job is flagged if its trench is open on a repaved stretch during the repaving or the no-dig period after it. A trench is open from the job's first day until its whole opening is resurfaced. A period that begins on 21 April lets digging start again on the 21st, so many months later, or on the last day of a month that's too short to have that date.
-5. **Exemptions.** One needs a reason and an approver, and covers one job for one repaving project, whatever their dates. It lapses if the job is edited to take in any other road, or the project to take in more of the job's.
+5. **Exemptions.** One needs a reason and an approver, and covers one job on any date in the no-dig period of one repaving project. It never covers the days of the repaving itself: a dig that's open then is flagged and asked for other dates, and its exemption works again once it's clear of the pavers. It lapses if the job is edited to take in any other road, or the project to take in more of the job's.
 6. **Leeway** is how far an applicant can move. Suggestions keep within it. A drag or a merge can go beyond it, and then the page and the letter give a warning.
 7. **Suggestions** raise no new flag, and move no job into or out of the past, by the browser's date. Nor do they take an exempt job into a no-dig period that it was clear of, or into the repaving itself. Taking one goes by the date and the saved plan at that moment. If it's no longer on offer, nothing moves and the page says so.
 
@@ -66,7 +65,7 @@ These hold for every input, in calls that return. The claims are in site/src/rul
 
 **No digging** (no_dig.stet, plan.stet)
 
-- A job is flagged for a repaving project just when some metre of it is repaved, its trench is open on some protected day, and it has no exemption for that project. That goes by the dates that it has after merging.
+- A job is flagged for a repaving project just when some metre of it is repaved, and its trench is open on a day of the repaving, or on a day of the no-dig period with no exemption for that project. That goes by the dates that it has after merging.
 - The no-dig period begins on the day after the repaving, and runs for its number of calendar months.
 
 **Exemptions and the saved plan** (register.stet, integrity.stet)

@@ -138,7 +138,13 @@ fn starts_to_try(
   for paving in current.street.pavings {
     if not movers.any(it => it.job.stretch.overlaps(paving.stretch)) { continue }
     starts.push(paving.start - work_days - policy.resurfacing_days)
-    starts.push(no_dig.no_dig_days(paving).to)
+    no_dig_days = no_dig.no_dig_days(paving)
+    starts.push(no_dig_days.to)
+
+    // An exempt job only has to wait for the pavers to leave.
+    if movers.any(it => no_dig.exemption_for(it.job, paving) is not none) {
+      starts.push(no_dig_days.from)
+    }
   }
 
   starts

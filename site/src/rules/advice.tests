@@ -59,6 +59,13 @@ test "an exempt job isn't sent to dig while the pavers are there" {
   expect advise(jobs, pavings: [paving(9, 0, 90, 10)]) == [(1, -80, 0, 50_000)]
 }
 
+// The pavers are there from day 20 to day 29.
+test "an exempt job under the pavers is offered the day after they leave" {
+  leak = Exemption { paving_id: 9, reason: "Gas leak", approved_by: "R. Osei" }
+  exempt = Job { ..job(1, 0, 100, start: 25), exemptions: [leak] }
+  expect advise([exempt], pavings: [paving(9, 0, 100, 20)]) == [(1, 5, 1, 0)]
+}
+
 test "a suggestion names only the jobs that its own would share a trench with" {
   opening = [job(1, 0, 50, depth: 200), job(2, 40, 160, depth: 150)].map(it => with_leeway(it, 0))
   current = plan.coordinated(street_with(opening + [job(3, 150, 200, start: 60)]), policy)

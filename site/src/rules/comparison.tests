@@ -42,13 +42,20 @@ fn modelled(groups: [List<Job>], street: Street, policy: Policy) -> Totals {
 
     // The no-dig period outlasts every sketch, so only its beginning matters here.
     repaving = street.pavings[0]
+    var first_day = day
     for job in group {
       var is_on_it = false
       for metre in repaving.stretch.from..repaving.stretch.to {
         if digs_metre(job, metre) { is_on_it = true }
       }
 
-      if is_on_it and reopening > repaving.start and job.exemptions.is_empty() { flagged_jobs += 1 }
+      is_forbidden = any open_day in first_day..reopening {
+        is_paving_day = open_day < repaving.start + repaving.work_days
+        open_day >= repaving.start and (is_paving_day or job.exemptions.is_empty())
+      }
+
+      if is_on_it and is_forbidden { flagged_jobs += 1 }
+      first_day += job.work_days
     }
   }
 

@@ -49,7 +49,8 @@ fn no_dig_notes(booking: Booking, street: Street, policy: Policy) -> List<Note> 
   var notes = List<Note>()
   for paving in street.pavings {
     if booking.flags.has(paving) {
-      text = "This dig {booking.describe_flag(paving)}. It needs other dates or an exemption."
+      alternative = if no_dig.can_be_exempt(booking.open, paving) { " or an exemption" } else { "" }
+      text = "This dig {booking.describe_flag(paving)}. It needs other dates{alternative}."
       notes.push(Note { label: "Flagged", text, is_warning: true })
     } else if no_dig.exemption_for(job, paving) is some(exemption) {
       text = "Approved by {exemption.approved_by}, for the repaving of {words.date(paving.start)}: {exemption.reason}"

@@ -53,15 +53,24 @@ pub fn cuts_into(job: Job, open: Span, paving: Paving) -> Bool {
   job.stretch.overlaps(paving.stretch) and open.overlaps(protected_days(paving))
 }
 
-// The repaving projects that the job cuts into without an exemption.
+// An exemption covers the no-dig period, and never the days of the repaving itself.
+pub fn can_be_exempt(open: Span, paving: Paving) -> Bool {
+  not open.overlaps(repaving_days(paving))
+}
+
+// The repaving projects that the job cuts into without an exemption that covers those days.
 pub fn flags(job: Job, open: Span, pavings: [Paving]) -> List<Paving> {
   claim every paving: Paving {
-    is_exempt = job.exemptions.any(it => it.paving_id == paving.id)
+    is_clear_of_pavers = open.to <= paving.start or paving.start + paving.work_days <= open.from
+    is_exempt = is_clear_of_pavers and job.exemptions.any(it => it.paving_id == paving.id)
     result.has(paving)
       == (pavings.has(paving) and digs_protected_road(job, open, paving) and not is_exempt)
   }
 
-  pavings.filter(paving => cuts_into(job, open, paving) and exemption_for(job, paving) is none)
+  pavings.filter(paving => {
+    cuts_into(job, open, paving)
+      and (exemption_for(job, paving) is none or not can_be_exempt(open, paving))
+  })
 }
 
 // One metre on one day is enough to be flagged.

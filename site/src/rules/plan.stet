@@ -73,6 +73,19 @@ spec fn gives_spare_cents_to_the_deepest(dig: Dig) -> Bool {
   }
 }
 
+// However a job came by its dates, and whatever papers it has, it's flagged if it has a metre open
+// on a day when the pavers are there.
+spec fn flags_what_meets_the_pavers(dig: Dig, pavings: [Paving]) -> Bool {
+  every booking in dig.bookings {
+    every paving in pavings {
+      is_in_the_way = booking.job.stretch.overlaps(paving.stretch)
+        and booking.turn.from < paving.start + paving.work_days
+        and paving.start < dig.opening.days.to
+      if is_in_the_way { booking.flags.has(paving) }
+    }
+  }
+}
+
 spec fn books_its_jobs(dig: Dig) -> Bool {
   dig.bookings.size == dig.opening.jobs.size
     and every i, booking in dig.bookings { booking.job == dig.opening.jobs[i] }
@@ -81,6 +94,7 @@ spec fn books_its_jobs(dig: Dig) -> Bool {
 fn book(opening: Opening, street: Street) -> Dig {
   claim result.opening == opening and is_booked_rightly(result, street)
   claim books_its_jobs(result) and gives_spare_cents_to_the_deepest(result)
+  claim flags_what_meets_the_pavers(result, street.pavings)
 
   cut = trench.cut(opening.jobs, street.rate)
   var bookings = List<Booking>()
@@ -122,6 +136,7 @@ pub fn coordinated(street: Street, policy: Policy) -> StreetPlan {
   claim result.digs.map(dig => dig.opening) == openings.merge(street.jobs, policy)
   claim every dig in result.digs { is_booked_rightly(dig, street) }
   claim every dig in result.digs { gives_spare_cents_to_the_deepest(dig) }
+  claim every dig in result.digs { flags_what_meets_the_pavers(dig, street.pavings) }
 
   // No job is left out of what's judged for harm, and none is made up.
   claim books_just(result.digs, street.jobs)
@@ -130,25 +145,6 @@ pub fn coordinated(street: Street, policy: Policy) -> StreetPlan {
   digs = merged.map(opening => book(opening, street))
   proof books_what_was_merged(digs, merged, street.jobs)
   StreetPlan { street, digs }
-}
-
-// However a dig came by its dates, and whatever papers it has, it's flagged if it has a metre open
-// on a day when the pavers are there.
-pub proof fn no_dig_meets_the_pavers_unflagged(
-  street: Street,
-  policy: Policy,
-  metre: Int,
-  day: Int,
-) {
-  claim every dig in coordinated(street, policy).digs {
-    every booking in dig.bookings {
-      every paving in street.pavings {
-        is_dug = booking.job.stretch.has(metre) and booking.turn.from <= day < dig.opening.days.to
-        is_paved = paving.stretch.has(metre) and 0 <= day - paving.start < paving.work_days
-        if is_dug and is_paved { booking.flags.has(paving) }
-      }
-    }
-  }
 }
 
 // What would happen if every job dug its own trench on the dates that it asked for.

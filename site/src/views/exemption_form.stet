@@ -30,7 +30,7 @@ pub view ExemptionForm(job: Job, paving: Paving) {
     <label class="whole">"Reason" <textarea autofocus value={edit @reason}></textarea></label>
     <label class="whole">"Approved by" <input value={edit @approved_by}/></label>
     <p class="whole muted">
-      "It covers this job and the repaving of {words.date(paving.start)}, and nothing else."
+      "It covers this job in the no-dig period after the repaving of {words.date(paving.start)}, and nothing else."
     </p>
   </FormDialog>
 }

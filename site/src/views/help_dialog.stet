@@ -33,7 +33,7 @@ pub view HelpDialog() {
       </p>
       <p>
         <b>"A dig is flagged "</b>
-        "if its trench is open during repaving or the no-dig period after it, unless you record an exemption."
+        "if its trench is open during repaving or the no-dig period after it. An exemption covers the no-dig period, and never the repaving itself."
       </p>
       <shortcuts.Sheet commands={arrow_keys}/>
       <shortcuts.Sheet commands={commands.all}/>

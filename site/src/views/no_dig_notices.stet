@@ -22,10 +22,14 @@ view Flag(booking: Booking, paving: Paving, street_id: Int) {
   <div class="notice flag">
     <Icon name={icons.flag}/>
     <div>
-      <p>"This dig {booking.describe_flag(paving)}."</p>
-      <button class="small" on.click={forms.open(:exemption(street_id, booking.job, paving))}>
-        "Record an exemption"
-      </button>
+      if no_dig.can_be_exempt(booking.open, paving) {
+        <p>"This dig {booking.describe_flag(paving)}."</p>
+        <button class="small" on.click={forms.open(:exemption(street_id, booking.job, paving))}>
+          "Record an exemption"
+        </button>
+      } else {
+        <p>"This dig {booking.describe_flag(paving)}. It needs other dates."</p>
+      }
     </div>
   </div>
 }

@@ -33,7 +33,7 @@ test "a dig that's still open when the pavers arrive is flagged too" {
   tab.type("New start", "2027-08-24")
   tab.click("Move there")
   expect tab.texts(css(".notice p"))
-    == ["This dig is open during the repaving of 6 Sep – 17 Sep 2027."]
+    == ["This dig is open during the repaving of 6 Sep – 17 Sep 2027. It needs other dates."]
   tab.press_in("P4", "left")
   expect tab.count(css(".notice")) == 0
 }
