@@ -1,5 +1,5 @@
 import test_tabs { css, open_blank_tab, open_tab, wait }
-import ./clerk { scores }
+import ./clerk { february, open_with_february_settled, opening_of, scores }
 
 with test_tabs
 
@@ -69,4 +69,13 @@ test "on every screen, whatever has a tooltip can take the focus" {
   tab.click(each("Calendar", "Jobs", "Comparison", "Letters"))
   expect tab.count(css("[data-tip]")) > 0
   expect tab.count(css(`[data-tip]:not(button, [tabindex="0"])`)) == 0
+}
+
+test "settled work isn't rebooked or billed again when a deeper job is entered" {
+  tab = open_with_february_settled()
+  if each(false, true) { tab.reload() }
+  expect opening_of(tab, "G2") == february
+  expect opening_of(tab, "S3")
+    == ["Closed 2 Mar – 8 Mar 2027, 7 days", "S3 | 2 Mar – 4 Mar 2027 | $10,000.00"]
+  expect scores(tab) == ["2", "26", "$25,000.00", "0"]
 }

@@ -58,6 +58,48 @@ pub fn open_high_street(jobs: [Job], pavings: [Paving] = []) -> BrowserTab {
   tab
 }
 
+pub fn add_job(tab: BrowserTab, job: Job) {
+  tab.click("Add job")
+  tab.type("Work", job.title)
+  tab.type("Applicant", job.applicant)
+  tab.type("Utility", job.utility.label)
+  tab.type("From (m)", "{job.stretch.from}")
+  tab.type("To (m)", "{job.stretch.to}")
+  tab.type("Depth (cm)", "{job.depth}")
+  tab.type("Requested start", "{days.date_of(job.requested)}")
+  tab.type("Days of work", "{job.work_days}")
+  tab.click("Save")
+}
+
+// W1 and G2 shared a trench in February.
+pub fn open_after_february() -> BrowserTab {
+  open_high_street([
+    request(1, :water, (0, 100), 150, 10, (2, 8)),
+    request(2, :gas, (50, 150), 100, 5, (2, 15)),
+  ])
+}
+
+// Their permit is issued, and then the deeper S3 asks for 2 March.
+pub fn open_with_february_settled() -> BrowserTab {
+  tab = open_after_february()
+  tab.click("Issue its permit")
+  add_job(tab, request(3, :sewer, (0, 100), 250, 3, (3, 2)))
+  tab
+}
+
+// The days that a job's opening is closed, and then each of its crews' code, turn and charge.
+pub fn opening_of(tab: BrowserTab, code: Str) -> List<Text> {
+  tab.click(code)
+  crews = tab.texts(css(".crews span")).chunks(3).map(crew => crew.join(" | "))
+  tab.texts(css("aside .closed")) + crews
+}
+
+pub const february: List<Text> = [
+  "Closed 8 Feb – 26 Feb 2027, 19 days",
+  "W1 | 8 Feb – 17 Feb 2027 | $7,500.00",
+  "G2 | 18 Feb – 22 Feb 2027 | $7,500.00",
+]
+
 pub fn move_to(tab: BrowserTab, code: Str, date: Str) {
   tab.click(code)
   tab.type("New start", date)
