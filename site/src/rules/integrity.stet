@@ -47,6 +47,11 @@ pub fn has_issued_ids(street: Street, next_job_id: Int, next_id: Int) -> Bool {
     and street.pavings.all(paving => 0 < paving.id < next_id)
 }
 
+// Permits take their ids from the streets' counter, so a new one is held by no other job.
+pub fn has_numbered_permits(street: Street, next_id: Int) -> Bool {
+  street.jobs.all(job => if job.permit is some(permit) { 0 < permit.id < next_id } else { true })
+}
+
 // Its works lie within it, and each exemption is from one of its own repaving projects.
 pub fn is_sound(street: Street) -> Bool {
   (street.pavings.all(paving => paving.stretch.to <= street.length)) and street.jobs.all(job => {

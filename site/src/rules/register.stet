@@ -2,11 +2,12 @@
 import json { Json }
 import ./days { Day }
 import ./integrity {
-  has_issued_ids, have_own_job_ids, have_own_paving_ids, have_own_street_ids, is_sound,
+  has_issued_ids, has_numbered_permits, have_own_job_ids, have_own_paving_ids, have_own_street_ids,
+  is_sound,
 }
 import ./span { Span }
 import ./words
-import ./works { Exemption, Job, Name, Paving, Policy, Street }
+import ./works { Exemption, Job, Name, Paving, Permit, Policy, Street }
 
 type Counter = Int where 1 <= it <= 1_000_000_000
 
@@ -25,6 +26,7 @@ pub type Register {
   claim have_own_street_ids(@streets)
   claim every street in @streets { has_issued_ids(street, @next_job_id, @next_id) }
   claim every street in @streets { is_sound(street) }
+  claim every street in @streets { has_numbered_permits(street, @next_id) }
   // Only recording an exemption can bring any road under one.
   claim every pub method except [exempt] {
     every street in @streets {
@@ -58,6 +60,33 @@ pub type Register {
       }
     }
   }
+  // An issued job stays on its street, as it was, until its permit is withdrawn.
+  claim every pub method except [withdraw] {
+    every street in old @streets {
+      every job in street.jobs {
+        if job.is_issued() { is_on_file(@streets, street.id, job) }
+      }
+    }
+  }
+  // Nor does any other job join a permit that's already issued.
+  claim every pub method {
+    every street in @streets {
+      every job in street.jobs {
+        if job.permit is some(permit) and permit.id < old @next_id {
+          is_on_file(old @streets, street.id, job)
+        }
+      }
+    }
+  }
+
+// That street has the job, which differs at most in its exemptions and its applicant's spelling.
+spec fn is_on_file(streets: [Street], street_id: Int, job: Job) -> Bool {
+  any street in streets {
+    street.id == street_id and any filed in street.jobs {
+      filed == Job { ..job, applicant: filed.applicant, exemptions: filed.exemptions }
+    }
+  }
+}
 
 // The same job, on the same street, already had this exemption for every metre that it now digs.
 spec fn was_approved(before: [Street], street_id: Int, job: Job, exemption: Exemption) -> Bool {
@@ -83,10 +112,11 @@ spec fn was_repaved(before: [Street], job: Job, paving: Paving) -> Bool {
 
 pub Register is Json
 
-// `gone` and `changed` mean that another tab got to the thing first.
+// `gone`, `changed` and `overtaken` mean that another tab got to the thing first.
 pub type Refusal =
   | gone
   | changed
+  | overtaken
   | past_the_end(length: Int)
   | too_short(needed: Int)
   | name_taken
@@ -96,6 +126,7 @@ pub fn Refusal.message(self) -> Text {
   match self {
     :gone => "That has been deleted in another tab."
     :changed => "That has been changed in another tab. Cancel, and open it again to see how."
+    :overtaken => "Another tab has changed that work, so nothing was done. Check it, and try again."
     :past_the_end(length) => "The street is only {words.metres(length)} long."
     :too_short(needed) => "The street has works as far as {words.metres(needed)}."
     :name_taken => "There's already a street with that name."
@@ -115,6 +146,7 @@ pub fn Register.holding(streets: [Street], next_job_id: Counter, next_id: Counte
     and have_own_paving_ids(streets)
     and have_own_street_ids(streets)
     and streets.all(street => has_issued_ids(street, next_job_id, next_id) and is_sound(street))
+    and streets.all(street => has_numbered_permits(street, next_id))
   if is_valid { Register { streets, next_job_id, next_id } } else { none }
 }
 
@@ -355,6 +387,24 @@ pub fn Register.revoke(edit self, job_id: Int, paving_id: Int) {
     for edit job in street.jobs {
       if job.id == job_id { job.exemptions.retain(it => it.paving_id != paving_id) }
     }
+  }
+}
+
+// Gives one new permit, at today's rate and policy, to those of the jobs that have none.
+pub fn Register.issue(edit self, street_id: Int, job_ids: [Int]) {
+  at = @position_of(street_id)
+  id = @new_id()
+  permit = Permit { id, rate: @streets[at].rate, policy: @policy }
+  for edit job in @streets[at].jobs {
+    if job_ids.has(job.id) and not job.is_issued() { job.permit = permit }
+  }
+}
+
+pub fn Register.withdraw(edit self, street_id: Int, permit: Permit) {
+  at = @position_of(street_id)
+  if not @streets[at].jobs.any(job => job.permit == permit) { fail Refusal.overtaken }
+  for edit job in @streets[at].jobs {
+    if job.permit == permit { job.permit = none }
   }
 }
 

@@ -1,4 +1,6 @@
-import ./helpers { day_zero, job, paving, span, street_with }
+import ./helpers { Sketch, Small, day_zero, job, jobs_from, paving, span, street_with }
+import ./following
+import ./plan
 
 const leak = Exemption { paving_id: 2, reason: "Gas leak", approved_by: "R. Osei" }
 
@@ -171,4 +173,79 @@ test "a file whose ids have run out refuses new records, and can still be edited
 
   expect register == before
   expect register.save_job(1, job(1, 0, 10)) == 1
+}
+
+// Everything that the clerk can do to a street, short of replacing the plan.
+type Step =
+  | add(Sketch)
+  | rewrite(job: Small, Sketch)
+  | move(job: Small, week: Small)
+  | delete(job: Small)
+  | exempt(job: Small)
+  | issue(job: Small)
+  | withdraw(job: Small)
+  | set_rate(Small)
+  | set_policy(gap: Small, resurfacing: Small)
+  | repave(week: Small)
+  | coordinate
+  | delete_street
+
+fn plan_of(register: Register) -> plan.StreetPlan {
+  plan.coordinated(register.streets[0], register.policy)
+}
+
+fn issue_opening_of(edit register: Register, job_id: Int) {
+  ids = plan_of(register).dig_with(job_id)?.opening.jobs.map(it => it.id) else panic("it's there")
+  register.issue(100, ids)
+}
+
+// It never withdraws the permit that's `kept`.
+fn take_step(edit register: Register, step: Step, kept: Permit?) {
+  jobs = register.jobs()
+  match step {
+    :add(sketch) => _ = register.save_job(100, Job { ..jobs_from([sketch])[0], id: unsaved })
+    :rewrite(n, sketch) =>
+      _ = register.save_job(100, Job { ..jobs_from([sketch])[0], id: jobs[n % jobs.size].id })
+    :move(n, week) => register.move([Move.job(jobs[n % jobs.size].id, day_zero + week * 7)])
+    :delete(n) => register.remove_job(jobs[n % jobs.size].id)
+    :exempt(n) => register.exempt(jobs[n % jobs.size].id, leak)
+    :issue(n) => issue_opening_of(edit register, jobs[n % jobs.size].id)
+    :withdraw(n) => if jobs[n % jobs.size].permit is some(permit) and permit != kept {
+      register.withdraw(100, permit)
+    }
+    :set_rate(rate) => _ = register.save_street(Street { ..street_with([]), rate })
+    :set_policy(merge_gap, resurfacing_days) => register.policy = Policy {
+      merge_gap,
+      resurfacing_days,
+    }
+    :repave(week) => _ = register.save_paving(100, paving(2, 0, 9, week * 7))
+    :coordinate => following.follow_all(edit register, day_zero)
+    :delete_street => register.remove_street(100)
+  }
+}
+
+// The id, the days and the charge of each job in job 1's opening.
+fn terms_of_job_1(register: Register) -> List<(Int, Span, Span, Int)>? {
+  if register.streets.is_empty() { return none }
+  plan_of(register).dig_with(1)?.bookings.map(it => (it.job.id, it.turn, it.open, it.charge))
+}
+
+test "whatever else the clerk does, an issued opening keeps its jobs, dates and charges" (
+  first: Sketch,
+  others: List<Sketch>,
+  steps: List<Step>,
+) {
+  street = street_with(jobs_from([first] + others), pavings: [paving(2, 0, 9, 60)])
+  var register = Register.holding([street], 10, 101) else panic("the street is sound")
+  shown = terms_of_job_1(register)
+  issue_opening_of(edit register, 1)
+  permit = register.jobs()[0].permit
+  expect terms_of_job_1(register) == shown
+  for step in steps {
+    before = copy register
+    take_step(edit register, step, permit) catch _ { expect register == before }
+    expect terms_of_job_1(register) == shown
+  }
+
+  expect read(json.encode(register)) == register
 }

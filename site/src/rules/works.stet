@@ -28,6 +28,10 @@ pub table Utility | label: Str | letter: Str {
 // Leave to dig in the no-dig period of one repaving project.
 pub data Exemption { paving_id: Int, reason: Name, approved_by: Name }
 
+// The jobs that hold the same permit are one opening for good, at the rate and under the policy
+// that it was issued with.
+pub data Permit { id: Int, rate: CentsPerMetre, policy: Policy }
+
 pub data Job {
   key id: Int,
   title: Name,
@@ -43,7 +47,10 @@ pub data Job {
   // elsewhere.
   pencilled: Day,
   exemptions: List<Exemption> = [],
+  permit: Permit? = none,
 }
+
+pub fn Job.is_issued(self) -> Bool { @permit is not none }
 
 // A short name for the job, such as W12.
 pub fn Job.code(self) -> Text { "{@utility.letter}{@id}" }
