@@ -4,14 +4,19 @@ import ./helpers { Sketch, Small, day_zero, jobs_from, paving, street_with }
 import ./letters
 import ./plan { Totals }
 import ./register { Register }
-import ./works { Exemption, Job, Street }
+import ./works { Exemption, Job, Permit, Street }
 
 type Rate = Int where 0 <= it <= 1000
 type Sketches = List<Sketch> where it.size <= 8
 
-data StreetSketch { jobs: Sketches, rate: Rate, paving: Sketch, dragged: Small }
+data StreetSketch { jobs: Sketches, rate: Rate, paving: Sketch, dragged: Small, issued: Small }
 
-// Two applicants share the jobs. Every third job has been dragged, and every fourth is exempt.
+fn old_permit(id: Int) -> Permit {
+  Permit { id, rate: 700 + id, policy: Policy { resurfacing_days: id % 7 } }
+}
+
+// Two applicants share the jobs. Every third job has been dragged, and every fourth is exempt. Some
+// may hold one of two permits, from when the rate and the policy were different.
 fn street_from(sketch: StreetSketch, id: Int) -> Street {
   (from, paving_id) = (sketch.paving.from, id + 10)
   repaving = paving(paving_id, from, from + sketch.paving.metres + 1, sketch.paving.week * 7)
@@ -22,6 +27,7 @@ fn street_from(sketch: StreetSketch, id: Int) -> Street {
     applicant: if it.id % 2 == 0 { "Even" } else { "Odd" },
     pencilled: it.requested + if it.id % 3 == 0 { sketch.dragged * 5 - 30 } else { 0 },
     exemptions: if it.id % 4 == 0 { [exemption] } else { [] },
+    permit: if it.id * 2 <= sketch.issued { some(old_permit(id * 20 + it.id % 2)) } else { none },
   })
 
   Street { ..street_with(jobs, pavings: [repaving]), id, rate: sketch.rate }
@@ -34,10 +40,15 @@ fn modelled(groups: [List<Job>], street: Street, policy: Policy) -> Totals {
   var closed = Set<Int>(), cost = 0, flagged_jobs = 0
   for group in groups {
     day = group[0].pencilled
-    reopening = day + group.sum(it => it.work_days) + policy.resurfacing_days
+    var rate = street.rate, resurfacing_days = policy.resurfacing_days
+    if group[0].permit is some(permit) {
+      (rate, resurfacing_days) = (permit.rate, permit.policy.resurfacing_days)
+    }
+
+    reopening = day + group.sum(it => it.work_days) + resurfacing_days
     for closed_day in day..reopening { closed.add(closed_day) }
     for metre in 0..25 {
-      if group.any(it => digs_metre(it, metre)) { cost += street.rate }
+      if group.any(it => digs_metre(it, metre)) { cost += rate }
     }
 
     // The no-dig period outlasts every sketch, so only its beginning matters here.

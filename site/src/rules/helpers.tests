@@ -1,7 +1,7 @@
 // Short ways to write jobs in tests. Days are counted from 1 January 2027, which is day 0.
 import ./days
 import ./span { Span }
-import ./works { Job, Paving, Street }
+import ./works { Job, Paving, Permit, Policy, Street }
 
 pub const day_zero = days.day_of(2027, 1, 1)
 
@@ -22,6 +22,11 @@ pub fn job(id: Int, from: Int, to: Int, depth: Int = 100, start: Int = 0, length
     leeway: 90,
     pencilled: day_zero + start,
   }
+}
+
+// Gives the job a permit of its own, at $10 a metre and with 4 days of resurfacing.
+pub fn with_permit(holder: Job) -> Job {
+  Job { ..holder, permit: Permit { id: 50 + holder.id, rate: 1000, policy: Policy {} } }
 }
 
 // Ten days of repaving, and a year in which nobody may dig.

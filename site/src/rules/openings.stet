@@ -1,7 +1,7 @@
 // Merges the jobs on one street into openings, and gives each job its turn, deepest first.
 import ./merging
 import ./span { Span }
-import ./works { Job, Policy }
+import ./works { Job, Permit, Policy }
 
 // One cut in the road. Its crews work one after another, and then it's resurfaced.
 pub type Opening { pub readonly jobs: List<Job>, pub readonly days: Span }
@@ -66,6 +66,8 @@ pub proof fn each_crew_starts_as_the_last_one_leaves(opening: Opening, position:
 pub fn Opening.has(self, job_id: Int) -> Bool { @jobs.any(job => job.id == job_id) }
 
 pub fn Opening.is_shared(self) -> Bool { @jobs.size > 1 }
+
+pub fn Opening.is_issued(self) -> Bool { @jobs[0].is_issued() }
 
 // From where the first of its jobs begins to where the last one ends.
 pub fn Opening.stretch(self) -> Span {
@@ -219,4 +221,46 @@ pub fn merge(jobs: [Job], policy: Policy) -> List<Opening> {
   }
 
   openings
+}
+
+// The opening has just the jobs that hold one permit, and goes by that permit's policy.
+spec fn is_as_issued(opening: Opening, jobs: [Job]) -> Bool {
+  permit = opening.jobs[0].permit else return false
+  follows(opening, permit.policy) and every job: Job {
+    opening.jobs.count(it => it == job) == if job.permit == permit { jobs.count(it => it == job) } else { 0 }
+  }
+}
+
+// One opening for each permit. These merge with nothing.
+pub fn issued(jobs: [Job]) -> List<Opening> {
+  claim every opening in result { is_as_issued(opening, jobs) }
+  claim every job: Job {
+    copies_in(result, job) == if job.is_issued() { jobs.count(it => it == job) } else { 0 }
+  }
+
+  var permits = List<Permit>(), openings = List<Opening>()
+  for next in jobs {
+    permit = next.permit else continue
+    if permits.has(permit) { continue }
+    permits.push(permit)
+    openings.push(Opening(jobs.filter(job => job.permit == permit), permit.policy))
+  }
+
+  openings
+}
+
+// The issued openings, and then the other jobs, which merge as if those weren't there.
+pub fn arrange(jobs: [Job], policy: Policy) -> List<Opening> {
+  claim result == issued(jobs) + merge(jobs.filter(job => not job.is_issued()), policy)
+
+  // Issued or not, every job is in exactly one opening.
+  claim every job: Job { copies_in(result, job) == jobs.count(it => it == job) }
+  claim every opening in result { has_one_permit(opening) }
+
+  issued(jobs) + merge(jobs.filter(job => not job.is_issued()), policy)
+}
+
+// Its jobs all hold the same permit, or none of them has one.
+pub spec fn has_one_permit(opening: Opening) -> Bool {
+  every job in opening.jobs { job.permit == opening.jobs[0].permit }
 }

@@ -4,7 +4,7 @@ import ./openings { Opening }
 import ./span { Span }
 import ./trench { Piece }
 import ./words
-import ./works { Job, Paving, Policy, Street, max_street_length }
+import ./works { CentsPerMetre, Job, Paving, Policy, Street, max_street_length }
 
 pub data Booking {
   job: Job,
@@ -40,13 +40,17 @@ pub fn Booking.describe_flag(self, paving: Paving) -> Text {
 
 pub fn Dig.cost(self) -> Int { @bookings.sum(booking => booking.charge) }
 
-pub fn cost_alone(job: Job, street: Street) -> Int { job.stretch.size() * street.rate }
+// An issued job keeps the rate that it was issued with.
+fn rate_for(job: Job, street: Street) -> CentsPerMetre { job.permit?.rate else street.rate }
+
+pub fn cost_alone(job: Job, street: Street) -> Int { job.stretch.size() * rate_for(job, street) }
 
 // Each job is booked for its turn, and is flagged by those dates and not by the ones it asked for.
 spec fn is_booked_rightly(dig: Dig, street: Street) -> Bool {
+  rate = dig.opening.jobs[0].permit?.rate else street.rate
   dig.bookings.size == dig.opening.jobs.size
-    and dig.pieces == trench.cut(dig.opening.jobs, street.rate).pieces
-    and dig.cost() == street.rate * trench.metres_dug(dig.opening.jobs, max_street_length)
+    and dig.pieces == trench.cut(dig.opening.jobs, rate).pieces
+    and dig.cost() == rate * trench.metres_dug(dig.opening.jobs, max_street_length)
     and every i, booking in dig.bookings {
       booking.job == dig.opening.jobs[i]
         and booking.turn == dig.opening.turn(i)
@@ -92,11 +96,12 @@ spec fn books_its_jobs(dig: Dig) -> Bool {
 }
 
 fn book(opening: Opening, street: Street) -> Dig {
+  proved require openings.has_one_permit(opening)
   claim result.opening == opening and is_booked_rightly(result, street)
   claim books_its_jobs(result) and gives_spare_cents_to_the_deepest(result)
   claim flags_what_meets_the_pavers(result, street.pavings)
 
-  cut = trench.cut(opening.jobs, street.rate)
+  cut = trench.cut(opening.jobs, rate_for(opening.jobs[0], street))
   var bookings = List<Booking>()
   for i, job in opening.jobs {
     turn = opening.turn(i)
@@ -133,7 +138,7 @@ proof fn books_what_was_merged(digs: [Dig], merged: [Opening], jobs: [Job]) {
 
 pub fn coordinated(street: Street, policy: Policy) -> StreetPlan {
   claim result.street == street
-  claim result.digs.map(dig => dig.opening) == openings.merge(street.jobs, policy)
+  claim result.digs.map(dig => dig.opening) == openings.arrange(street.jobs, policy)
   claim every dig in result.digs { is_booked_rightly(dig, street) }
   claim every dig in result.digs { gives_spare_cents_to_the_deepest(dig) }
   claim every dig in result.digs { flags_what_meets_the_pavers(dig, street.pavings) }
@@ -141,7 +146,7 @@ pub fn coordinated(street: Street, policy: Policy) -> StreetPlan {
   // No job is left out of what's judged for harm, and none is made up.
   claim books_just(result.digs, street.jobs)
 
-  merged = openings.merge(street.jobs, policy)
+  merged = openings.arrange(street.jobs, policy)
   digs = merged.map(opening => book(opening, street))
   proof books_what_was_merged(digs, merged, street.jobs)
   StreetPlan { street, digs }
@@ -150,7 +155,8 @@ pub fn coordinated(street: Street, policy: Policy) -> StreetPlan {
 // What would happen if every job dug its own trench on the dates that it asked for.
 pub fn as_requested(street: Street, policy: Policy) -> StreetPlan {
   digs = street.jobs.map(job => {
-    book(Opening([Job { ..job, pencilled: job.requested }], policy), street)
+    own_policy = job.permit?.policy else policy
+    book(Opening([Job { ..job, pencilled: job.requested }], own_policy), street)
   })
 
   StreetPlan { street, digs }

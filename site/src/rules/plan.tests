@@ -1,4 +1,4 @@
-import ./helpers { Sketch, day_span, job, jobs_from, paving, street_with }
+import ./helpers { Sketch, day_span, job, jobs_from, paving, street_with, with_permit }
 
 const policy = Policy { merge_gap: 7, resurfacing_days: 4 }
 
@@ -56,4 +56,15 @@ test "spare cents go by depth, and not by who was entered or dated first" {
   jobs = [job(1, 0, 1, depth: 60), job(2, 0, 1, depth: 90, start: 1), job(3, 0, 1, start: 2)]
   bookings = coordinated(Street { ..street_with(jobs), rate: 1001 }, policy).bookings()
   expect bookings.map(it => (it.job.id, it.charge)) == [(3, 334), (2, 334), (1, 333)]
+}
+
+test "an issued job merges with nothing, and the others merge as if it weren't there" (
+  first: Sketch,
+  others: List<Sketch>,
+) {
+  jobs = jobs_from([first] + others)
+  settled = with_permit(jobs[0])
+  digs = coordinated(street_with([settled] + jobs[1..]), policy).digs
+  expect digs[0].opening.jobs == [settled]
+  expect digs[1..].map(it => it.opening) == openings.merge(jobs[1..], policy)
 }
