@@ -30,8 +30,16 @@ pub fn footprint(current: StreetPlan, handle: Handle) -> Footprint? {
   }
 }
 
-// It's none if that would leave the calendar.
+pub fn is_issued(current: StreetPlan, handle: Handle) -> Bool {
+  match handle {
+    :job(id) | :opening(id) => current.street.jobs.any(job => job.id == id and job.is_issued())
+    :paving(_) => false
+  }
+}
+
+// It's none if the thing is issued, or would leave the calendar.
 pub fn shift(current: StreetPlan, handle: Handle, count: Int) -> List<Move>? {
+  if is_issued(current, handle) { return none }
   to = (try footprint(current, handle)).period.from + count
   var moves = List<Move>()
   match handle {

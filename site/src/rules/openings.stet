@@ -227,7 +227,8 @@ pub fn merge(jobs: [Job], policy: Policy) -> List<Opening> {
 spec fn is_as_issued(opening: Opening, jobs: [Job]) -> Bool {
   permit = opening.jobs[0].permit else return false
   follows(opening, permit.policy) and every job: Job {
-    opening.jobs.count(it => it == job) == if job.permit == permit { jobs.count(it => it == job) } else { 0 }
+    opening.jobs.count(it => it == job)
+      == if job.permit == permit { jobs.count(it => it == job) } else { 0 }
   }
 }
 

@@ -117,6 +117,8 @@ pub type Refusal =
   | gone
   | changed
   | overtaken
+  | issued
+  | has_permits
   | past_the_end(length: Int)
   | too_short(needed: Int)
   | name_taken
@@ -127,6 +129,8 @@ pub fn Refusal.message(self) -> Text {
     :gone => "That has been deleted in another tab."
     :changed => "That has been changed in another tab. Cancel, and open it again to see how."
     :overtaken => "Another tab has changed that work, so nothing was done. Check it, and try again."
+    :issued => "That job's permit is issued. Withdraw it to move, edit or delete the job."
+    :has_permits => "That street has issued permits. Withdraw them to delete it."
     :past_the_end(length) => "The street is only {words.metres(length)} long."
     :too_short(needed) => "The street has works as far as {words.metres(needed)}."
     :name_taken => "There's already a street with that name."
@@ -224,6 +228,7 @@ pub fn Register.save_job(edit self, street_id: Int, job: Job) -> Int {
           applicant: filed.applicant,
           pencilled: filed.pencilled,
           exemptions: filed.exemptions,
+          permit: none,
         }
           and every exemption: Exemption {
             filed.exemptions.has(exemption) == was_approved(old @streets, street_id, job, exemption)
@@ -239,7 +244,7 @@ pub fn Register.save_job(edit self, street_id: Int, job: Job) -> Int {
 
   // An applicant gets one letter, however their name was typed.
   others = @jobs().filter(it => it.id != job.id)
-  var saved = job
+  var saved = Job { ..job, permit: none }
   if others.first_where(it => works.is_same_name(it.applicant, job.applicant)) is some(namesake) {
     saved.applicant = namesake.applicant
   }
@@ -249,6 +254,7 @@ pub fn Register.save_job(edit self, street_id: Int, job: Job) -> Int {
     @next_job_id = next_after(@next_job_id)
   } else {
     (was_at, position) = @place_of(job.id)
+    if @streets[was_at].jobs[position].is_issued() { fail Refusal.issued }
     before = @streets[was_at].jobs.remove(position)
     if before.requested == job.requested { saved.pencilled = before.pencilled }
 
@@ -309,10 +315,15 @@ fn drop_outgrown_exemptions(edit jobs: List<Job>, was: Span, paving: Paving) {
   }
 }
 
-pub fn Register.remove_street(edit self, id: Int) { @streets.retain(it => it.id != id) }
+pub fn Register.remove_street(edit self, id: Int) {
+  at = @streets.find_where(it => it.id == id) else return
+  if @streets[at].jobs.any(job => job.is_issued()) { fail Refusal.has_permits }
+  _ = @streets.remove(at)
+}
 
 pub fn Register.remove_job(edit self, id: Int) {
   (at, position) = @place_of(id) catch _ { return }
+  if @streets[at].jobs[position].is_issued() { fail Refusal.issued }
   _ = @streets[at].jobs.remove(position)
 }
 
@@ -408,10 +419,12 @@ pub fn Register.withdraw(edit self, street_id: Int, permit: Permit) {
   }
 }
 
-// Where the moves leave a job or a repaving project. The last one that names it counts.
+// Where the moves leave a job or a repaving project. The last one that names it counts, but an
+// issued job stays put.
 spec fn job_date(job: Job, moves: [Move]) -> Int {
   last = moves.last() else return job.pencilled
-  if last is :job(id, to) and id == job.id { to } else { job_date(job, moves[..moves.size - 1]) }
+  if last is :job(id, to) and id == job.id and not job.is_issued() { return to }
+  job_date(job, moves[..moves.size - 1])
 }
 
 spec fn paving_date(paving: Paving, moves: [Move]) -> Int {
@@ -441,7 +454,7 @@ fn move_on(edit street: Street, moves: [Move]) {
   for move in moves {
     match move {
       :job(id, to) => for edit job in street.jobs {
-        if job.id == id { job.pencilled = to }
+        if job.id == id and not job.is_issued() { job.pencilled = to }
       }
       :paving(id, to) => for edit paving in street.pavings {
         if paving.id == id { paving.start = to }
@@ -459,8 +472,13 @@ pub fn moved(take street: Street, moves: [Move]) -> Street {
 
 pub fn Register.move(edit self, moves: [Move]) {
   claim @streets.size == (old @streets).size and @policy == old @policy
-  claim every at, street in @streets { is_moved((old @streets)[at], street, moves) }
+  claim if fails { identical(self, old self) }
+  claim if succeeds {
+    every at, street in @streets { is_moved((old @streets)[at], street, moves) }
+  }
 
+  fixed = @jobs().filter(job => job.is_issued()).map(job => job.id)
+  if moves.any(move => move is :job(id, _) and fixed.has(id)) { fail Refusal.issued }
   for edit street in @streets { move_on(edit street, moves) }
 }
 

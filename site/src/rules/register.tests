@@ -249,3 +249,34 @@ test "whatever else the clerk does, an issued opening keeps its jobs, dates and 
 
   expect read(json.encode(register)) == register
 }
+
+test "an issued job can't be moved, edited or deleted until its permit is withdrawn" {
+  var register = office()
+  register.issue(1, [1])
+  expect register.move([Move.job(1, day_zero)]) fails :issued
+  expect register.save_job(1, job(1, 100, 200)) fails :issued
+  expect register.remove_job(1) fails :issued
+  expect register.remove_street(1) fails :has_permits
+
+  permit = register.jobs()[0].permit else panic("it's issued")
+  register.withdraw(1, permit)
+  expect register.streets == office().streets
+  expect register.withdraw(1, permit) fails :overtaken
+  register.remove_street(1)
+  expect register.streets.is_empty()
+}
+
+test "a file is refused if its next permit could have an old one's id" {
+  var register = office()
+  register.issue(1, [1])
+  text = json.encode(register)
+  expect read(text) == register and read(text.replace(`"next_id":4`, `"next_id":3`)) is none
+}
+
+test "a plan from before there were permits opens with nothing issued" {
+  text = `{"office":"A","policy":{"merge_gap":7,"resurfacing_days":4},"streets":[{"id":1,`
+    + `"name":"B","length":600,"rate":10000,"jobs":[{"id":1,"title":"C","applicant":"D",`
+    + `"utility":"gas","stretch":{"from":0,"to":9},"depth":50,"work_days":2,"requested":20000,`
+    + `"leeway":0,"pencilled":20000,"exemptions":[]}],"pavings":[]}],"next_job_id":2,"next_id":2}`
+  expect read(text)?.jobs().map(it => it.is_issued()) == [false]
+}

@@ -3,11 +3,12 @@ import locale
 import storage
 import time
 import extra/undo
+import widgets/toasts
 import ../rules/days
 import ../rules/example
 import ../rules/moves { Footprint, Handle }
 import ../rules/plan { StreetPlan }
-import ../rules/register { Move, Register }
+import ../rules/register { Move, Refusal, Register }
 
 fn local_day() -> Int {
   (locale.local_date(Clock.now()) else time.date(Clock.now())).day_number()
@@ -74,7 +75,20 @@ pub fn change<R: Owned, E>(make_change: pure fn(edit Register) -> R fails E) -> 
   answer
 }
 
-pub fn move(moves: [Move]) { change(it => it.move(moves)) }
+pub fn explain(refusal: Refusal) { toasts.show(refusal.message(), kind: :warning) }
+
+// Makes a change that has no form. If it's refused, this says why and returns false.
+pub fn attempt(make_change: pure fn(edit Register) fails Refusal) -> ignorable Bool {
+  change(it => make_change(edit it)) catch refusal {
+    catch_up()
+    explain(refusal)
+    return false
+  }
+
+  true
+}
+
+pub fn move(moves: [Move]) { attempt(it => it.move(moves)) }
 
 pub fn undo_change() {
   catch_up()

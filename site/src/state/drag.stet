@@ -48,10 +48,22 @@ pub fn begin(event: PointerEvent) {
   if edit @held is some(hold) and hold.pointer == event.id { hold.origin = event.x }
 }
 
+// Says why, if the thing can't be moved.
+fn refuse_if_issued(handle: Handle) -> Bool {
+  is_issued = desk.plans.any(it => moves.is_issued(it, handle))
+  if is_issued {
+    cancel()
+    desk.explain(:issued)
+  }
+
+  is_issued
+}
+
 pub fn follow(event: PointerEvent) {
   hold = copy (@held else return)
   pixels = event.x - hold.origin
   if hold.pointer != event.id or (hold.count is none and pixels.abs() < slack_pixels) { return }
+  if refuse_if_issued(hold.handle) { return }
 
   // Nothing is dragged out of sight.
   start = (desk.footprint(hold.handle) else return).period.from
@@ -95,6 +107,7 @@ pub fn press_key(handle: Handle, event: KeyEvent) {
   if event.alt or event.meta { return }
   event.prevent_default()
   cancel()
+  if refuse_if_issued(handle) { return }
   step = if event.shift { 7 * direction } else { direction }
   chosen =
     moves.nudge(desk.plan_with(handle) else return, handle, step, desk.saved.policy) else return

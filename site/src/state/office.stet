@@ -2,6 +2,7 @@
 import browser
 import json
 import widgets/dialog
+import widgets/toasts
 import ../rules/days
 import ../rules/register { Move, Register }
 import ./desk
@@ -34,5 +35,12 @@ pub action ask_to_replace(question: Text, replacement: Register) {
 }
 
 pub fn put_jobs_back() {
-  desk.change(it => it.move(it.jobs().map(job => Move.job(job.id, job.requested))))
+  desk.attempt(it => {
+    movable = it.jobs().filter(job => not job.is_issued())
+    it.move(movable.map(job => Move.job(job.id, job.requested)))
+  })
+
+  if desk.saved.jobs().any(job => job.is_issued()) {
+    toasts.show("The jobs whose permits are issued kept their dates.")
+  }
 }

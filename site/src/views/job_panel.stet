@@ -19,8 +19,7 @@ import ./trench_card { TrenchCard }
 
 fn delete(job: Job) {
   (id, code) = (job.id, job.code())
-  desk.change(it => it.remove_job(id))
-  toasts.show("Deleted {code}. Undo brings it back.")
+  if desk.attempt(it => it.remove_job(id)) { toasts.show("Deleted {code}. Undo brings it back.") }
 }
 
 pub view JobPanel(plan: StreetPlan, job_id: Int) {

@@ -46,6 +46,5 @@ pub view StreetForm(original: Street?) {
 
 pub fn delete(street: Street) {
   (id, notice) = (street.id, "Deleted {street.name} and its works. Undo brings them back.")
-  desk.change(it => it.remove_street(id))
-  toasts.show(notice)
+  if desk.attempt(it => it.remove_street(id)) { toasts.show(notice) }
 }
