@@ -1,5 +1,7 @@
 import test_tabs { BrowserTab, css, open_tab }
-import ../clerk { open_office, pull, rows, scores }
+import ../clerk {
+  february, open_office, open_with_february_settled, opening_of, pull, rows, scores,
+}
 
 with test_tabs
 
@@ -118,4 +120,34 @@ test "a saved plan that can't be read can be downloaded, just as it is" {
   tab.reload()
   tab.click("Download what was saved")
   expect tab.downloads().map(file => file.text()) == [damaged]
+}
+
+test "permits are kept in a file" {
+  tab = open_with_february_settled()
+  choose(tab, "Save to a file")
+
+  other = open_tab("/", browser: "at home")
+  open_file(other, tab.downloads()[0].body)
+  expect opening_of(other, "G2") == february and scores(other) == ["2", "26", "$25,000.00", "0"]
+}
+
+test "an issued opening keeps its rate and its days of resurfacing, even for digging alone" {
+  tab = open_with_february_settled()
+  tab.click("Options for High Street")
+  tab.click("Edit street")
+  tab.type("Resurfacing ($ a metre)", "120")
+  tab.click("Save")
+  choose(tab, "Office policy…")
+  tab.type("Resurfacing (days)", "6")
+  tab.click("Save")
+
+  expect opening_of(tab, "G2") == february
+  expect tab.texts(css(".total .number")) == ["$15,000.00", "$5,000.00"]
+  expect opening_of(tab, "S3")
+    == ["Closed 2 Mar – 10 Mar 2027, 9 days", "S3 | 2 Mar – 4 Mar 2027 | $12,000.00"]
+  expect scores(tab) == ["2", "28", "$27,000.00", "0"]
+  tab.click("Comparison")
+  expect rows(tab, "By street", 6)
+    == ["High Street | 25 | 28 | $32,000.00 | $27,000.00 | $5,000.00"]
+  expect rows(tab, "By applicant", 6)[0] == "Gas Co | 1 | 1 | $10,000.00 | $7,500.00 | $2,500.00"
 }

@@ -53,14 +53,17 @@ pub view OpeningBlock(dig: Dig, street: Street) {
 
   if @opening.is_shared() {
     <Area class="frame" period={@opening.days} stretch={@opening.stretch()} street={street}>
-      <Grip
-        handle={:opening(@opening.jobs[0].id)}
-        class="tag"
-        aria-label="Opening of {words.list(@opening.jobs.map(job => job.code()))}"
-      >
-        <Icon name={icons.grip_vertical}/>
-        "{@opening.jobs.size} share"
-      </Grip>
+      // An issued opening can't be dragged, and its tag would cover a job that's right after it.
+      if not @opening.is_issued() {
+        <Grip
+          handle={:opening(@opening.jobs[0].id)}
+          class="tag"
+          aria-label="Opening of {words.list(@opening.jobs.map(job => job.code()))}"
+        >
+          <Icon name={icons.grip_vertical}/>
+          "{@opening.jobs.size} share"
+        </Grip>
+      }
     </Area>
   }
   for booking in dig.bookings key booking.job.id {

@@ -8,6 +8,7 @@ import ../state/drag
 import ../state/focus
 import ../state/forms
 import ./lane { Lane }
+import ./overdue_notice { OverdueNotice }
 import ./scale
 
 table Zoom | label: Str | percent: Int {
@@ -39,6 +40,7 @@ pub view Calendar() {
         }
       </div>
     </div>
+    <OverdueNotice/>
     <div class="scroller">
       <div class="sheet" style.width="{@zoom.percent}%" style.min-width="{@zoom.percent * 6}px">
         <Months/>

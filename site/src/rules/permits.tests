@@ -1,0 +1,55 @@
+import ./helpers { Sketch, Small, day_zero, job, jobs_from, paving, street_with }
+import ./register { Move, unsaved }
+import ./works { Exemption, Street }
+
+fn office(jobs: [Job]) -> Register {
+  street = street_with(jobs, pavings: [paving(9, 0, 500, -30)])
+  Register.holding([street], 10, 101) else panic("the street is sound")
+}
+
+fn plans_of(held: Register) -> List<StreetPlan> {
+  held.streets.map(street => plan.coordinated(street, held.policy))
+}
+
+fn figures(held: Register) -> List<List<(Int, Int, Int, Int)>> {
+  digs = plans_of(held)[0].digs
+  digs.map(dig => dig.bookings.map(it => (it.job.id, it.turn.from, it.open.to, it.charge))).sorted()
+}
+
+test "issuing what has begun fixes just that, and changes no opening's jobs, dates or charges" (
+  sketches: List<Sketch>,
+  this_week: Small,
+) {
+  var held = office(jobs_from(sketches))
+  (before, today) = (figures(held), day_zero + this_week * 7)
+  shown = overdue(plans_of(held), today)
+  issue(edit held, shown)
+  expect figures(held) == before and overdue(plans_of(held), today).is_empty()
+  for dig in plans_of(held)[0].digs {
+    expect dig.opening.is_issued() == (dig.opening.days.from < today)
+  }
+}
+
+test "permits are refused just when a job, a date, a charge or the last closed day has changed" {
+  var held = office([job(1, 0, 100, depth: 150), job(2, 50, 150), job(3, 300, 400, start: -5)])
+  shown = unissued(plans_of(held))
+  change = each(0..12)
+  match change {
+    0 => held.move([Move.job(1, day_zero + 1)])
+    1 => held.remove_job(2)
+    2 => _ = held.save_job(100, job(unsaved, 0, 10))
+    3 => _ = held.save_job(100, job(2, 50, 150, depth: 90))
+    4 => _ = held.save_street(Street { ..street_with([]), rate: 1001 })
+    5 => held.policy.resurfacing_days = 5
+    6 => held.issue(100, [1, 2])
+    7 => held.remove_street(100)
+    8 => held.move([Move.job(2, day_zero + 1)])
+    9 => held.policy.merge_gap = 6
+    10 => held.exempt(1, Exemption { paving_id: 9, reason: "Gas leak", approved_by: "R. Osei" })
+    else => _ = held.save_job(100, job(unsaved, 150, 160))
+  }
+
+  is_changed = change < 8
+  if is_changed { expect issue(edit held, shown) fails :overtaken } else { issue(edit held, shown) }
+  expect held.jobs().any(it => it.id == 3 and it.is_issued()) == not is_changed
+}

@@ -1,0 +1,2 @@
+.overdue { display: flex; flex-wrap: wrap; align-items: center; gap: 4px 10px; margin: 0 12px 8px; padding: 6px 10px }
+p { flex: 1 1 12em; margin: 0 }
