@@ -3,6 +3,7 @@
 .no-dig button.carried-over { right: auto; left: 4px }
 
 .grip { cursor: grab; touch-action: none; pointer-events: auto }
+.grip.issued { cursor: pointer }
 
 .frame { border-radius: 2px; outline: 2px solid var(--foreground); outline-offset: 2px }
 .tag { position: absolute; z-index: 3; top: -4px; left: calc(100% + 3px); display: flex; align-items: center; gap: 0; width: auto; min-height: 0; padding: 0 6px 0 1px; border-radius: 0 4px 4px 0; background: var(--foreground); color: var(--background); font-size: 0.68rem; font-weight: 600; line-height: 1.6; white-space: nowrap }
@@ -19,6 +20,7 @@
 
 .mark { position: absolute; top: -9px; right: -11px; display: grid; place-items: center; width: 17px; height: 17px; border-radius: 50%; color: white; font-size: 10px }
 .mark.flag { background: var(--flag) }
+.mark.lock { inset: auto auto -9px -8px; background: var(--foreground); color: var(--background) }
 .mark.exempt { background: var(--saving-fill) }
 
 @container (width < 22px) { .block b { writing-mode: vertical-rl } }

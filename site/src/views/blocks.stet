@@ -74,10 +74,17 @@ pub view OpeningBlock(dig: Dig, street: Street) {
   }
 }
 
+fn describe(booking: Booking) -> Text {
+  job = booking.job
+  var text = "{job.title}, {words.stretch(job.stretch)}, {words.dates(booking.turn)}"
+  if job.is_issued() { text.add(", issued") }
+  if not booking.flags.is_empty() { text.add(", flagged") }
+  text
+}
+
 pub view JobBlock(booking: Booking, street: Street) {
   live job = booking.job
   live is_flagged = not booking.flags.is_empty()
-  live summary = "{@job.title}, {words.stretch(@job.stretch)}, {words.dates(booking.turn)}"
 
   <Area class="job" period={booking.turn} stretch={@job.stretch} street={street}>
     <Grip
@@ -87,13 +94,15 @@ pub view JobBlock(booking: Booking, street: Street) {
       data-tip={if drag.is_dragging { none } else { some("{@job.title}, {@job.applicant}") }}
       aria-current={focus.selected_job == @job.id}
       class.flagged={@is_flagged}
+      class.issued={@job.is_issued()}
       data-utility={@job.utility}
       aria-label={@job.code()}
-      aria-description="{@summary}{if @is_flagged { ", flagged" } else { "" }}"
+      aria-description={describe(booking)}
     >
       <b>{@job.code()}</b>
       <span class="title">{@job.title}</span>
     </Grip>
+    if @job.is_issued() { <span class="mark lock"><Icon name={icons.lock}/></span> }
     if @is_flagged {
       <span class="mark flag"><Icon name={icons.flag}/></span>
     } else if not @job.exemptions.is_empty() {

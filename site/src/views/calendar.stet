@@ -103,6 +103,7 @@ view Legend() {
     <li><i class="swatch resurfacing-fill"></i>"Resurfacing"</li>
     <li><i class="swatch repaving-fill"></i>"Repaving"</li>
     <li><i class="swatch no-dig-fill"></i>"No digging"</li>
+    <li><Icon name={icons.lock}/>"Issued"</li>
     <li><i class="key suggested"></i>"Suggested move"</li>
     <li><i class="key today"></i>"Today"</li>
   </ul>

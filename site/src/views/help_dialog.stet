@@ -35,6 +35,10 @@ pub view HelpDialog() {
         <b>"A dig is flagged "</b>
         "if its trench is open during repaving or the no-dig period after it. An exemption covers the no-dig period, and never the repaving itself."
       </p>
+      <p>
+        <b>"Issue an opening's permit "</b>
+        "once it's settled. That fixes its jobs, dates and charges, and it merges with nothing until you withdraw it."
+      </p>
       <shortcuts.Sheet commands={arrow_keys}/>
       <shortcuts.Sheet commands={commands.all}/>
       <footer class="row"><button class="end" on.click={forms.close()}>"Close"</button></footer>

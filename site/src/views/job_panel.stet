@@ -14,6 +14,7 @@ import ../state/forms
 import ../state/focus
 import ./no_dig_notices { NoDigNotices }
 import ./panel_heading { PanelHeading }
+import ./permit_card { PermitCard }
 import ./suggestion_list { SuggestionList }
 import ./trench_card { TrenchCard }
 
@@ -37,12 +38,17 @@ pub view JobPanel(plan: StreetPlan, job_id: Int) {
       if not suggestions.is_empty() and drag.outline is none {
         <SuggestionList suggestions={suggestions}/>
       }
+      <PermitCard dig={dig} street_id={plan.street.id}/>
       <TrenchCard dig={dig} street={plan.street}/>
       <footer class="row">
-        <button class="small" on.click={forms.open(:job(plan.street.id, job))}>
+        <button
+          class="small"
+          disabled={job.is_issued()}
+          on.click={forms.open(:job(plan.street.id, job))}
+        >
           <Icon name={icons.pencil}/>"Edit job"
         </button>
-        <button class="small ghost" on.click={delete(job)}>
+        <button class="small ghost" disabled={job.is_issued()} on.click={delete(job)}>
           <Icon name={icons.trash_2}/>"Delete job"
         </button>
       </footer>
@@ -73,7 +79,7 @@ view Dates(booking: Booking) {
       } else {
         "give or take {words.day_count(@job.leeway)}."
       }
-      if @job.pencilled != @job.requested {
+      if @job.pencilled != @job.requested and not @job.is_issued() {
         " "
         <button class="link" on.click={move_to(@job.requested)}>"Put it back"</button>
       }
@@ -92,9 +98,10 @@ view Dates(booking: Booking) {
         aria-label="New start"
         min={days.date_of(days.first_day)}
         max={days.date_of(days.last_day)}
+        disabled={@job.is_issued()}
         value={edit @wanted}
       />
-      <button class="small" disabled={@wanted is none}>"Move there"</button>
+      <button class="small" disabled={@wanted is none or @job.is_issued()}>"Move there"</button>
     </form>
   </section>
 }

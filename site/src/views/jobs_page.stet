@@ -28,6 +28,7 @@ data Row {
   shift: Int,
   charge: Int,
   status: Status,
+  permit: Text,
 }
 
 Row is fields.Fields
@@ -52,6 +53,7 @@ fn row(booking: Booking, dig: Dig, street: Str) -> Row {
     shift: booking.shift(),
     charge: booking.charge,
     status: status(booking, dig),
+    permit: if job.is_issued() { "Issued" } else { "Not issued" },
   }
 }
 
@@ -71,6 +73,7 @@ pub view JobsPage() {
     column("shift", "Change", searchable: false),
     column("charge", "Resurfacing", numeric: true, searchable: false),
     column("status", "Status", filter: true, options: @statuses),
+    column("permit", "Permit", filter: true, searchable: false),
   ]
 
   live table = data_table.table(@rows, it => "{it.id}", @columns, default_sort: "start")
