@@ -134,9 +134,11 @@ test "the applicants' rows and letters account for every job and every cent" (
     expect row.saving == row.cost_alone - row.cost_planned
 
     letter = letters.draft(row.applicant, plans, office, day_zero)
+    waiting = own.filter(it => it.job.permit is none)
+    expect letters.addressees(office).has(row.applicant) == not waiting.is_empty()
     expect letter.items.map(it => (it.job.id, it.shift, it.charge)).sorted()
-      == own.map(it => (it.job.id, it.turn.from - it.job.requested, it.charge)).sorted()
-    expect letter.needs_attention() == own.any(it => {
+      == waiting.map(it => (it.job.id, it.turn.from - it.job.requested, it.charge)).sorted()
+    expect letter.needs_attention() == waiting.any(it => {
       not it.flags.is_empty() or (it.turn.from - it.job.requested).abs() > it.job.leeway
     })
   }

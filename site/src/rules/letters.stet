@@ -83,12 +83,18 @@ fn item(booking: Booking, dig: Dig, street: Street, policy: Policy) -> Item {
   }
 }
 
+// Those who get a letter. Issued jobs are settled, so no letter has them.
+pub fn addressees(register: Register) -> List<Text> {
+  waiting = register.jobs().filter(job => not job.is_issued())
+  register.applicants().filter(name => waiting.any(job => job.applicant == name))
+}
+
 pub fn draft(applicant: Str, plans: [StreetPlan], register: Register, today: Int) -> Letter {
   var items = List<Item>()
   for planned in plans {
     for dig in planned.digs {
       for booking in dig.bookings {
-        if booking.job.applicant == applicant {
+        if booking.job.applicant == applicant and not booking.job.is_issued() {
           items.push(item(booking, dig, planned.street, register.policy))
         }
       }

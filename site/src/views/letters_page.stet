@@ -7,8 +7,8 @@ import ./job_code { JobCode }
 
 var chosen = ""
 
-live drafts =
-  desk.saved.applicants().map(name => letters.draft(name, desk.plans, desk.saved, desk.today))
+live drafts = letters.addressees(desk.saved)
+  .map(name => letters.draft(name, desk.plans, desk.saved, desk.today))
 
 action copy_letter(text: Text) {
   skip if running
@@ -46,7 +46,7 @@ pub view LettersPage() {
   } else {
     <div class="empty">
       <h2>"No letters yet"</h2>
-      <p>"Once there are jobs, each applicant gets a draft here."</p>
+      <p>"Each applicant gets a draft here once they have a job that isn't issued."</p>
     </div>
   }
 }

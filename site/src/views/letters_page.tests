@@ -1,4 +1,5 @@
 import test_tabs { css, open_tab }
+import ../clerk { open_with_february_settled }
 
 with test_tabs
 
@@ -80,4 +81,17 @@ test "a printout has the chosen letter, and nothing else" {
   tab.set_printing(true)
   expect tab.is_visible("Dear Northgate Gas,") and tab.texts(css(".paper dd")).size == 9
   expect not tab.is_visible(others)
+}
+
+test "an applicant whose jobs are all issued gets no letter" {
+  tab = open_with_february_settled()
+  tab.click("Letters")
+  expect tab.texts(css(".applicants b")) == ["Sewer Co"]
+}
+
+test "a letter leaves out an issued job and its charge" {
+  tab = open_tab("/")
+  for control in ["G2", "Issue the permit", "Letters", "Northgate Gas"] { tab.click(control) }
+  expect tab.texts(css(".paper .job-code")) == ["G5", "G12"]
+  expect tab.is_visible("Your resurfacing comes to $74,775.00 in all.")
 }
