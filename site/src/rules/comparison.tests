@@ -2,7 +2,7 @@
 // takes the openings' members from the plan, since those are proved, and works out all the rest.
 import ./helpers { Sketch, Small, day_zero, jobs_from, paving, street_with }
 import ./letters
-import ./plan { Totals }
+import ./plan { Booking, Totals }
 import ./register { Register }
 import ./works { Exemption, Job, Permit, Street }
 
@@ -81,6 +81,17 @@ fn modelled_alone(street: Street, policy: Policy) -> Totals {
   modelled(street.jobs.map(it => [Job { ..it, pencilled: it.requested }]), street, policy)
 }
 
+fn is_clashing(booking: Booking, plans: [StreetPlan]) -> Bool {
+  own = plans.first_where(it => it.street.jobs.has(booking.job)) else panic("it has a street")
+  own.bookings().any(other => {
+    other.job.permit is not none
+      and (any metre in 0..25 {
+        digs_metre(booking.job, metre) and digs_metre(other.job, metre)
+      })
+      and any day in booking.open.from..booking.open.to { other.open.has(day) }
+  })
+}
+
 fn both(a: Totals, b: Totals) -> Totals {
   Totals {
     openings: a.openings + b.openings,
@@ -139,7 +150,9 @@ test "the applicants' rows and letters account for every job and every cent" (
     expect letter.items.map(it => (it.job.id, it.shift, it.charge)).sorted()
       == waiting.map(it => (it.job.id, it.turn.from - it.job.requested, it.charge)).sorted()
     expect letter.needs_attention() == waiting.any(it => {
-      not it.flags.is_empty() or (it.turn.from - it.job.requested).abs() > it.job.leeway
+      not it.flags.is_empty()
+        or is_clashing(it, plans)
+        or (it.turn.from - it.job.requested).abs() > it.job.leeway
     })
   }
 }

@@ -1,4 +1,5 @@
 // Drafts a letter to an applicant, which proposes the plan's dates and says why.
+import ./clashes
 import ./no_dig
 import ./plan { Booking, Dig, StreetPlan }
 import ./register { Register }
@@ -65,13 +66,18 @@ fn no_dig_notes(booking: Booking, street: Street, policy: Policy) -> List<Note> 
   notes
 }
 
+fn clash_notes(booking: Booking, neighbours: [Booking]) -> List<Note> {
+  clashes.find(booking, neighbours)
+    .map(it => Note { label: "Clash", text: clashes.warning(it), is_warning: true })
+}
+
 fn cost_note(booking: Booking, street: Street) -> Note {
   alone = plan.cost_alone(booking.job, street)
   comparison = if booking.charge < alone { ", instead of {words.money(alone)} alone" } else { "" }
   Note { label: "Resurfacing", text: "{words.money(booking.charge)}{comparison}." }
 }
 
-fn item(booking: Booking, dig: Dig, street: Street, policy: Policy) -> Item {
+fn item(booking: Booking, dig: Dig, neighbours: [Booking], street: Street, policy: Policy) -> Item {
   job = booking.job
   notes = date_notes(booking) + sharing_notes(booking, dig) + no_dig_notes(booking, street, policy)
   Item {
@@ -79,7 +85,7 @@ fn item(booking: Booking, dig: Dig, street: Street, policy: Policy) -> Item {
     heading: "{job.title}, {street.name}, {words.stretch(job.stretch)}",
     shift: booking.shift(),
     charge: booking.charge,
-    notes: notes + [cost_note(booking, street)],
+    notes: notes + clash_notes(booking, neighbours) + [cost_note(booking, street)],
   }
 }
 
@@ -92,10 +98,11 @@ pub fn addressees(register: Register) -> List<Text> {
 pub fn draft(applicant: Str, plans: [StreetPlan], register: Register, today: Int) -> Letter {
   var items = List<Item>()
   for planned in plans {
+    neighbours = planned.bookings()
     for dig in planned.digs {
       for booking in dig.bookings {
         if booking.job.applicant == applicant and not booking.job.is_issued() {
-          items.push(item(booking, dig, planned.street, register.policy))
+          items.push(item(booking, dig, neighbours, planned.street, register.policy))
         }
       }
     }

@@ -74,15 +74,16 @@ pub view OpeningBlock(dig: Dig, street: Street) {
   }
 }
 
-fn describe(booking: Booking) -> Text {
+fn describe(booking: Booking, is_clashing: Bool) -> Text {
   job = booking.job
   var text = "{job.title}, {words.stretch(job.stretch)}, {words.dates(booking.turn)}"
   if job.is_issued() { text.add(", issued") }
   if not booking.flags.is_empty() { text.add(", flagged") }
+  if is_clashing { text.add(", clashes with an issued job") }
   text
 }
 
-pub view JobBlock(booking: Booking, street: Street) {
+pub view JobBlock(booking: Booking, street: Street, is_clashing: Bool) {
   live job = booking.job
   live is_flagged = not booking.flags.is_empty()
 
@@ -97,12 +98,15 @@ pub view JobBlock(booking: Booking, street: Street) {
       class.issued={@job.is_issued()}
       data-utility={@job.utility}
       aria-label={@job.code()}
-      aria-description={describe(booking)}
+      aria-description={describe(booking, is_clashing)}
     >
       <b>{@job.code()}</b>
       <span class="title">{@job.title}</span>
     </Grip>
     if @job.is_issued() { <span class="mark lock"><Icon name={icons.lock}/></span> }
+    if is_clashing {
+      <span class="mark clash"><Icon name={icons.triangle_alert}/></span>
+    }
     if @is_flagged {
       <span class="mark flag"><Icon name={icons.flag}/></span>
     } else if not @job.exemptions.is_empty() {

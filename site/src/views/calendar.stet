@@ -104,6 +104,7 @@ view Legend() {
     <li><i class="swatch repaving-fill"></i>"Repaving"</li>
     <li><i class="swatch no-dig-fill"></i>"No digging"</li>
     <li><Icon name={icons.lock}/>"Issued"</li>
+    <li><Icon name={icons.triangle_alert}/>"Clash"</li>
     <li><i class="key suggested"></i>"Suggested move"</li>
     <li><i class="key today"></i>"Today"</li>
   </ul>

@@ -2,6 +2,7 @@
 import icons { Icon }
 import time
 import widgets/toasts
+import ../rules/clashes
 import ../rules/days { Day }
 import ../rules/plan { Booking, StreetPlan }
 import ../rules/register { Move }
@@ -33,6 +34,9 @@ pub view JobPanel(plan: StreetPlan, job_id: Int) {
         "{plan.street.name}, {words.stretch(job.stretch)}, {words.depth(job.depth)} deep"
       </PanelHeading>
       <Dates booking={booking}/>
+      for issued in clashes.find(booking, plan.bookings()) key issued.job.id {
+        <p class="alert warning clash">{clashes.warning(issued)}</p>
+      }
       <NoDigNotices booking={booking} street={plan.street}/>
       suggestions = advisor.suggestions.filter(it => it.involves(job_id))
       if not suggestions.is_empty() and drag.outline is none {

@@ -1,5 +1,5 @@
-import test_tabs { css, open_tab }
-import ../clerk { measure, open_office }
+import test_tabs { BrowserTab, css, open_tab }
+import ../clerk { add_job, measure, open_high_street, open_office, opening_of, request, scores }
 
 with test_tabs
 
@@ -71,4 +71,33 @@ test "a job that an opening holds on to says why it isn't on the date that was t
   tab.click("Move there")
   expect tab.texts(css(".dates")) == ["5 Apr – 18 Apr 2027, 7 days earlier"]
   expect tab.is_visible("It was put on 8 Apr, and takes its turn in the shared opening.")
+}
+
+// W1 is issued for 0–100 m, which it closes from 1 to 14 June.
+fn add_c2_after_issuing_w1(from: Int, day_of_june: Int) -> BrowserTab {
+  tab = open_high_street([request(1, :water, (0, 100), 150, 10, (6, 1))])
+  tab.click("W1")
+  tab.click("Issue the permit")
+  add_job(tab, request(2, :cable, (from, 200), 50, 2, (6, day_of_june)))
+  tab
+}
+
+test "a job that clashes with an issued one keeps its dates, and gets a warning but no flag" {
+  tab = add_c2_after_issuing_w1(90, 14)
+  warning =
+    "This dig clashes with W1, which has a permit to be open at 0–100 m during 1 Jun – 14 Jun 2027."
+  expect opening_of(tab, "C2")[1..] == ["C2 | 14 Jun – 15 Jun 2027 | $11,000.00"]
+  expect tab.texts(css("aside .clash")) == [warning]
+    and tab.attribute(css(".job:has(.clash) .block"), "aria-label") == "C2"
+  expect scores(tab)[3] == "0" and tab.count(css(".suggestions li")) == 0
+  tab.click("Letters")
+  expect tab.texts(css(".paper dd.danger")) == [warning]
+}
+
+test "a job that's just after an issued one, or just beside it, doesn't clash" {
+  (from, day) = each((90, 15), (100, 14))
+  tab = add_c2_after_issuing_w1(from, day)
+  expect tab.count(css(".clash")) == 0 and scores(tab)[0] == "2"
+  tab.click("Letters")
+  expect tab.count(css(".paper dd.danger")) == 0
 }

@@ -2,6 +2,7 @@
 // trench are side by side, and a job in a no-dig period is on top of it.
 import icons { Icon }
 import widgets/menus
+import ../rules/clashes
 import ../rules/days
 import ../rules/plan { StreetPlan }
 import ../rules/words
@@ -52,7 +53,10 @@ pub view Lane(plan: StreetPlan) {
         }
       }
       for dig in plan.digs key dig.opening.jobs[0].id { <OpeningBlock dig={dig} street={@street}/> }
-      for booking in @bookings key booking.job.id { <JobBlock booking={booking} street={@street}/> }
+      for booking in @bookings key booking.job.id {
+        is_clashing = not clashes.find(booking, @bookings).is_empty()
+        <JobBlock booking={booking} street={@street} is_clashing={is_clashing}/>
+      }
       if @outline is some(outline) {
         <DragOutline outline={outline} street={@street}/>
       }
