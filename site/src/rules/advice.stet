@@ -1,4 +1,5 @@
 // Looks for moves that would let jobs share a trench, or take them out of a no-dig period.
+import ./clashes
 import ./moves { Footprint, Handle }
 import ./no_dig
 import ./plan { Booking, Dig, StreetPlan }
@@ -28,8 +29,17 @@ spec fn intrusion(booking: Booking, paving: Paving) -> Int {
   if booking.open.from < paving.start + paving.work_days { 2 } else { 1 }
 }
 
-// A suggestion never raises a new flag. Any job that it moves ends up with no flags and within its
-// leeway, and isn't moved into or out of the past. The repaving stays as it is.
+// The job already clashed with each issued job that it clashes with now.
+spec fn has_no_new_clash(was: Booking, earlier: [Booking], now: Booking, later: [Booking]) -> Bool {
+  every issued in later {
+    if clashes.is_clash(now, issued) {
+      any same in earlier { same.job.id == issued.job.id and clashes.is_clash(was, same) }
+    }
+  }
+}
+
+// A suggestion makes no new flag or clash. Any job that it moves ends up with no flags and within
+// its leeway, and isn't moved into or out of the past. The repaving stays as it is.
 pub spec fn does_no_harm(before: StreetPlan, later: StreetPlan, today: Int) -> Bool {
   later.street.pavings == before.street.pavings and every now in later.bookings() {
     any was in before.bookings() {
@@ -38,6 +48,7 @@ pub spec fn does_no_harm(before: StreetPlan, later: StreetPlan, today: Int) -> B
         and (every paving in before.street.pavings {
           intrusion(now, paving) <= intrusion(was, paving)
         })
+        and has_no_new_clash(was, before.bookings(), now, later.bookings())
         and if now.turn != was.turn {
           now.flags.size == 0
             and (now.turn.from - now.job.requested).abs() <= now.job.leeway
@@ -57,6 +68,13 @@ fn intrudes_further(was: Booking, now: Booking, paving: Paving) -> Bool {
     or (now.open.overlaps(repaving) and not was.open.overlaps(repaving))
 }
 
+fn clashes_anew(was: Booking, earlier: [Booking], now: Booking, later: [Booking]) -> Bool {
+  claim result == not has_no_new_clash(was, earlier, now, later)
+
+  known = clashes.find(was, earlier)
+  clashes.find(now, later).any(issued => known.all(it => it.job.id != issued.job.id))
+}
+
 fn is_acceptable(was: Booking, now: Booking, pavings: [Paving], today: Int) -> Bool {
   if pavings.any(paving => intrudes_further(was, now, paving)) { return false }
   if now.turn == was.turn { return now.flags.all(paving => was.flags.has(paving)) }
@@ -67,9 +85,13 @@ fn is_acceptable(was: Booking, now: Booking, pavings: [Paving], today: Int) -> B
 fn is_harmless(before: StreetPlan, later: StreetPlan, today: Int) -> Bool {
   claim result == does_no_harm(before, later, today)
 
-  (earlier, pavings) = (before.bookings(), before.street.pavings)
-  later.street.pavings == pavings and later.bookings().all(now => {
-    earlier.any(was => was.job.id == now.job.id and is_acceptable(was, now, pavings, today))
+  (earlier, booked, pavings) = (before.bookings(), later.bookings(), before.street.pavings)
+  later.street.pavings == pavings and booked.all(now => {
+    earlier.any(
+      was => was.job.id == now.job.id
+        and is_acceptable(was, now, pavings, today)
+        and not clashes_anew(was, earlier, now, booked)
+    )
   })
 }
 
@@ -114,7 +136,8 @@ pub spec fn is_good_advice(
 data Idea { handle: Handle, movers: List<Job>, count: Int }
 
 // The first days that are worth trying: just before or after the work in another opening that's
-// within reach, and for a flagged job, the date that it asked for or just clear of any repaving.
+// within reach, and for a flagged job, the date that it asked for or just clear of any repaving or
+// issued trench.
 fn starts_to_try(
   current: StreetPlan,
   own: Dig,
@@ -127,6 +150,7 @@ fn starts_to_try(
   reach = Span { from: lead.requested - lead.leeway, to: lead.requested + lead.leeway + work_days }
   var starts = List<Int>()
   for other in current.digs {
+    if other.opening.is_issued() { continue }
     if other.opening.has(lead.id) or not other.opening.days.is_within(0, reach) { continue }
     if not other.opening.shares_road_with(own.opening) { continue }
     starts.push(other.opening.days.from - work_days)
@@ -147,6 +171,14 @@ fn starts_to_try(
     }
   }
 
+  for other in current.bookings() {
+    is_near = other.job.is_issued() and other.open.is_within(policy.resurfacing_days, reach)
+    if is_near and movers.any(it => it.job.stretch.overlaps(other.job.stretch)) {
+      starts.push(other.open.from - work_days - policy.resurfacing_days)
+      starts.push(other.open.to)
+    }
+  }
+
   starts
 }
 
@@ -154,6 +186,7 @@ fn starts_to_try(
 fn ideas(current: StreetPlan, policy: Policy, today: Int) -> List<Idea> {
   var found = List<Idea>()
   for dig in current.digs {
+    if dig.opening.is_issued() { continue }
     var groups: List<(Handle, List<Booking>)> = [(:opening(dig.opening.jobs[0].id), dig.bookings)]
     for booking in dig.bookings {
       if dig.opening.is_shared() and not booking.flags.is_empty() {

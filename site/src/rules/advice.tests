@@ -1,4 +1,4 @@
-import ./helpers { Sketch, Small, day_zero, job, paving, street_with }
+import ./helpers { Sketch, Small, day_zero, job, paving, street_with, with_permit }
 import ./works { Exemption, Paving }
 
 const policy = Policy { merge_gap: 7, resurfacing_days: 4 }
@@ -81,6 +81,30 @@ test "a flagged job is offered a date beyond the next project, or the one that i
 
   dragged = Job { ..with_leeway(job(1, 0, 100), 10), pencilled: day_zero + 200 }
   expect advise([dragged], pavings: [paving(9, 0, 100, 100)]) == [(1, -200, 1, 0)]
+}
+
+test "an issued job isn't moved, and nothing is offered a share of its trench" {
+  (deep, shallow) = (job(1, 0, 100, depth: 150), job(2, 60, 150, start: 60))
+  expect advise([deep, shallow]).size == 1 and advise([with_permit(deep), shallow]) == []
+  expect advise([with_permit(shallow)], pavings: [paving(9, 0, 100, 20)]) == []
+}
+
+test "a job isn't taken on top of an issued one to share a trench" {
+  jobs = [with_leeway(job(1, 0, 100, depth: 150), 0), job(2, 60, 150, start: 60)]
+  expect advise(jobs + [with_permit(job(3, 150, 200, start: 20))]) == [(2, -50, 0, 40_000)]
+  expect advise(jobs + [with_permit(job(3, 149, 200, start: 20))]) == []
+}
+
+test "a job that stays put isn't kept open into an issued one's days" {
+  jobs = [with_leeway(job(1, 0, 100, depth: 150), 0), job(2, 60, 150, start: 60)]
+  expect advise(jobs + [with_permit(job(3, 0, 10, start: 24))]) == [(2, -50, 0, 40_000)]
+  expect advise(jobs + [with_permit(job(3, 0, 10, start: 23))]) == []
+}
+
+// Without job 2, it would be offered day 6, just before the repaving.
+test "a flagged job is offered a date that's clear of an issued trench" {
+  jobs = [job(1, 0, 100, start: 40), with_permit(job(2, 0, 100))]
+  expect advise(jobs, pavings: [paving(9, 0, 100, 20)]) == [(1, -54, 1, 0)]
 }
 
 type Projects = List<Sketch> where 1 <= it.size <= 3

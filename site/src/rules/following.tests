@@ -1,4 +1,5 @@
-import ./helpers { Sketch, Small, day_zero, jobs_from, paving, street_with }
+import ./clashes
+import ./helpers { Sketch, Small, day_zero, jobs_from, paving, street_with, with_permit }
 import ./works { Job }
 
 const policy = Policy { merge_gap: 7, resurfacing_days: 4 }
@@ -28,5 +29,24 @@ test "following every suggestion leaves none, and does no harm" (
       expect was.turn.from >= today and now.turn.from >= today
       expect (now.turn.from - was.job.requested).abs() <= was.job.leeway and now.flags.is_empty()
     }
+  }
+}
+
+test "following every suggestion leaves issued jobs as they were, and makes no clash" (
+  sketches: [Sketch],
+  week: u8,
+) {
+  jobs = jobs_from(sketches).map(it => if it.id % 3 == 1 { with_permit(it) } else { copy it })
+  street = street_with(jobs, pavings: [paving(99, 3, 9, week)])
+  var register = Register.holding([street], 10, 101) else panic("the street is sound")
+  follow_all(edit register, day_zero)
+
+  (before, later) =
+    (plan.coordinated(street, policy), plan.coordinated(register.streets[0], policy))
+  for was in before.bookings() {
+    now = later.booking(was.job.id) else panic("no job is lost")
+    if was.job.is_issued() { expect now == was }
+    known = clashes.find(was, before.bookings())
+    expect clashes.find(now, later.bookings()).all(it => known.has(it))
   }
 }
