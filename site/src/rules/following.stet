@@ -121,6 +121,8 @@ fn follow_all_at(edit register: Register, at: Size, today: Int) {
     invariant has_same_works((old register).streets[at], register.streets[at])
 
     later = moves.after(current, best.moves, register.policy)
+    prove advice.is_good_advice(best, current, register.policy, today)
+    prove does_no_harm(current, later, today)
     proof integrity.job_ids_differ_on_a_street(register.streets, at)
     proof moves_keep_the_terms(current, later, best.moves)
     proof harmless_steps_add_up(start, current, later, today)

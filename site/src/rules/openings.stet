@@ -240,7 +240,17 @@ pub fn issued(jobs: [Job]) -> List<Opening> {
   }
 
   var permits = List<Permit>(), openings = List<Opening>()
-  for next in jobs {
+  for done, next in jobs {
+    invariant every opening in openings { is_as_issued(opening, jobs) }
+    invariant every job in jobs[..done] {
+      if job.permit is some(held) { permits.has(held) }
+    }
+
+    invariant every job: Job {
+      is_placed = job.permit is some(held) and permits.has(held)
+      copies_in(openings, job) == if is_placed { jobs.count(it => it == job) } else { 0 }
+    }
+
     permit = next.permit else continue
     if permits.has(permit) { continue }
     permits.push(permit)
@@ -258,7 +268,19 @@ pub fn arrange(jobs: [Job], policy: Policy) -> List<Opening> {
   claim every job: Job { copies_in(result, job) == jobs.count(it => it == job) }
   claim every opening in result { has_one_permit(opening) }
 
-  issued(jobs) + merge(jobs.filter(job => not job.is_issued()), policy)
+  waiting = jobs.filter(job => not job.is_issued())
+  (fixed, merged) = (issued(jobs), merge(waiting, policy))
+  prove every opening in fixed { has_one_permit(opening) }
+  prove every opening in merged {
+    every job in opening.jobs { copies_in(merged, job) > 0 }
+  }
+
+  prove every opening in merged {
+    every job in opening.jobs { waiting.has(job) }
+  }
+
+  prove every opening in merged { has_one_permit(opening) }
+  fixed + merged
 }
 
 // Its jobs all hold the same permit, or none of them has one.

@@ -412,9 +412,29 @@ pub fn Register.issue(edit self, street_id: Int, job_ids: [Int]) {
 }
 
 pub fn Register.withdraw(edit self, street_id: Int, permit: Permit) {
+  // Only that permit's jobs change, and they keep the dates that they'd been put on.
+  claim @streets.size == (old @streets).size and every at, was in old @streets {
+    @streets[at].jobs.size == was.jobs.size and every i, job in was.jobs {
+      is_freed = was.id == street_id and job.permit == permit
+      now = @streets[at].jobs[i]
+      now == Job { ..job, permit: now.permit }
+        and if is_freed { now.permit is none } else { now.permit == job.permit }
+    }
+  }
+
   at = @position_of(street_id)
+  prove every other, street in @streets { (street.id == street_id) == (other == at) }
   if not @streets[at].jobs.any(job => job.permit == permit) { fail Refusal.overtaken }
-  for edit job in @streets[at].jobs {
+  drop_permit(edit @streets[at].jobs, permit)
+}
+
+fn drop_permit(edit jobs: List<Job>, permit: Permit) {
+  claim jobs.size == (old jobs).size and every i, was in old jobs {
+    jobs[i] == Job { ..was, permit: jobs[i].permit }
+      and if was.permit == permit { jobs[i].permit is none } else { jobs[i].permit == was.permit }
+  }
+
+  for edit job in jobs {
     if job.permit == permit { job.permit = none }
   }
 }
@@ -422,9 +442,9 @@ pub fn Register.withdraw(edit self, street_id: Int, permit: Permit) {
 // Where the moves leave a job or a repaving project. The last one that names it counts, but an
 // issued job stays put.
 spec fn job_date(job: Job, moves: [Move]) -> Int {
+  if job.is_issued() { return job.pencilled }
   last = moves.last() else return job.pencilled
-  if last is :job(id, to) and id == job.id and not job.is_issued() { return to }
-  job_date(job, moves[..moves.size - 1])
+  if last is :job(id, to) and id == job.id { to } else { job_date(job, moves[..moves.size - 1]) }
 }
 
 spec fn paving_date(paving: Paving, moves: [Move]) -> Int {
@@ -473,6 +493,10 @@ pub fn moved(take street: Street, moves: [Move]) -> Street {
 pub fn Register.move(edit self, moves: [Move]) {
   claim @streets.size == (old @streets).size and @policy == old @policy
   claim if fails { identical(self, old self) }
+  claim fails == any job in (old self).jobs() {
+    job.is_issued() and any move in moves { move is :job(id, _) and id == job.id }
+  }
+
   claim if succeeds {
     every at, street in @streets { is_moved((old @streets)[at], street, moves) }
   }
@@ -480,6 +504,12 @@ pub fn Register.move(edit self, moves: [Move]) {
   fixed = @jobs().filter(job => job.is_issued()).map(job => job.id)
   if moves.any(move => move is :job(id, _) and fixed.has(id)) { fail Refusal.issued }
   for edit street in @streets { move_on(edit street, moves) }
+  prove every at, street in @streets {
+    was = (old @streets)[at]
+    street.id == was.id and street.jobs.size == was.jobs.size and every i, job in street.jobs {
+      if job.is_issued() or was.jobs[i].is_issued() { job == was.jobs[i] }
+    }
+  }
 }
 
 // The policy is the same, and so is every street but the one at this position.
