@@ -96,3 +96,11 @@ test "an applicant's capitals can be corrected, and they still get one letter" {
   expect tab.texts(css(".applicants b"))
     == ["Alderbrook Water", "Brightline Fibre", "City Sewers", "NorthGate Gas", "Valley Power"]
 }
+
+test "correcting an applicant's capitals reaches their issued jobs, so they're still one applicant" {
+  tab = open_tab("/")
+  for control in ["G2", "Issue the permit", "G5", "Edit job"] { tab.click(control) }
+  tab.type("Applicant", "NorthGate Gas")
+  for control in ["Save", "G2"] { tab.click(control) }
+  expect tab.has_text(css("aside"), "NorthGate Gas") and tab.is_visible("Withdraw the permit")
+}
