@@ -7,21 +7,13 @@ A street works calendar for a city's permit office. It finds utility jobs that c
     stet test           # runs the tests, some of them in Chromium
     stet release        # writes the site to site/dist
 
-## Questions for the owner
-
-The brief doesn't settle these. The first can put wrong dates and charges in a letter, so it needs an answer before an office relies on the page.
-
-1. **Should work that has begun be frozen?** Merging doesn't know today's date. In the example town on 22 April, enter a 2 m deep job on Mill Road, at 200–320 m, for 3 days from 28 April. W1, which ended on 4 April, is then moved to 1 May and shares the new job's cost. A shallow job is instead pulled back to a day that has passed. A new rate or policy also changes past jobs, and letters list them for good. The alternative is to mark a job as begun, which would fix its dates and charge.
-2. **Should jobs merge when that does harm?** Today they always do. A merge can move a job that has no leeway or pull one into a no-dig period, and the page then warns of it. On a crowded street it snowballs: 120 four-day jobs on 1 km became one opening of 484 days. The alternative is to leave such jobs apart, and flag the clash.
-3. **Should a suggestion move two jobs towards each other?** Each one picks up a single job or opening. So two 10-day jobs that start 45 days apart, with 30 days of leeway each, aren't found, though they could share. The alternative is a wider search, and a suggestion that lists every date that it changes.
-
 ## Using it
 
 The first visit shows a made-up town. The Office menu starts an empty one, sets the policy, and saves or opens a file.
 
-- **Calendar.** Each street is a lane, with time running across and distance running down. Drag a job, a shared opening or a repaving project, or move it with the arrow keys. Click a job to see its trench from the side, its share of the cost and its flags, or to record an exemption. A street's `⋯` menu adds repaving.
+- **Calendar.** Each street is a lane, with time running across and distance running down. Drag a job, a shared opening or a repaving project, or move it with the arrow keys. Click a job to see its trench from the side, its share of the cost and its flags, to record an exemption, or to issue or withdraw its opening's permit. A street's `⋯` menu adds repaving.
 - **Suggestions,** beside the calendar, are moves that would share a trench or clear a flag. Take one, or all of them.
-- **Jobs** lists every job. **Comparison** sets closure days and costs beside what they'd be if each job dug alone on the dates that it asked for.
+- **Jobs** lists every job, and whether it's issued. **Comparison** sets closure days and costs beside what they'd be if each job dug alone on the dates that it asked for.
 - **Letters** drafts each applicant's proposed date changes, to copy, download or print.
 
 The last 200 changes can be undone, until the page is reloaded or another tab changes the plan. Each step by an arrow key counts as one. A form isn't saved if another tab has changed what it was opened on.
@@ -32,7 +24,7 @@ A browser that crashes can lose its last minute of changes, and clearing its dat
 
 The brief is loose, so the details here were decided for this page.
 
-1. **Merging.** Two openings merge if they dig some of the same road, and no more than 7 days lie between them. Meeting end to end isn't enough. The deepest job keeps its date, and the others follow it one at a time, with the earlier job first at equal depths. Resurfacing then takes 4 days. Both numbers are the office's policy.
+1. **Merging.** Two openings that aren't issued always merge if they dig some of the same road, and no more than 7 days lie between them. Meeting end to end isn't enough. The deepest job keeps its date, and the others follow it one at a time, with the earlier job first at equal depths. Resurfacing then takes 4 days. Both numbers are the office's policy. A merge can take a job past its leeway or into a no-dig period, and the page then warns of it.
 
    Merging changes dates, so its order matters. Jobs come up by the date that they were put on, and then by number. Each job's opening takes in the close openings one at a time, looking again from its new dates after each. Of several, it takes the one whose last job came up first. So with 10-day jobs on the same road on 1 April, 22 April and 13 May, each shallower than the last, the second is brought forward to follow the first, and the third is left alone.
 2. **Sharing.** Jobs share a trench only along the length where they overlap.
@@ -40,11 +32,26 @@ The brief is loose, so the details here were decided for this page.
 4. **No digging.** A job is flagged if its trench is open on a repaved stretch during the repaving or the no-dig period after it. A trench is open from the job's first day until its whole opening is resurfaced. A period that begins on 21 April lets digging start again on the 21st, so many months later, or on the last day of a month that's too short to have that date.
 5. **Exemptions.** One needs a reason and an approver, and covers one job on any date in the no-dig period of one repaving project. It never covers the days of the repaving itself: a dig that's open then is flagged and asked for other dates, and its exemption works again once it's clear of the pavers. It lapses if the job is edited to take in any other road, or the project to take in more of the job's.
 6. **Leeway** is how far an applicant can move. Suggestions keep within it. A drag or a merge can go beyond it, and then the page and the letter give a warning.
-7. **Suggestions** raise no new flag, and move no job into or out of the past, by the browser's date. Nor do they take an exempt job into a no-dig period that it was clear of, or into the repaving itself. Taking one goes by the date and the saved plan at that moment. If it's no longer on offer, nothing moves and the page says so.
+7. **Suggestions** make no new flag or clash, leave issued openings alone, and move no job into or out of the past, by the browser's date. Nor do they take an exempt job into a no-dig period that it was clear of, or into the repaving itself. Taking one goes by the date and the saved plan at that moment. If it's no longer on offer, nothing moves and the page says so.
+8. **Permits.** The page can't tell from a date whether work went ahead, so the clerk says when it's settled, by issuing an opening's permit. Any opening can be issued, past or future, flagged or not. That fixes its jobs, their dates and charges, and its last closed day, as they were shown. It's refused if another tab has changed any of those, or edited one of the jobs.
+   - An issued opening merges with nothing, and the other jobs merge as if it weren't there.
+   - Its jobs can't be moved, edited or deleted, nor its street deleted, from any tab. “Put every job back” passes over them.
+   - It still counts in the totals. Its figures, including those for digging alone, keep the rate and the resurfacing days that it was issued with.
+   - Flags and exemptions still apply to it, by its fixed dates.
+   - Letters leave out issued jobs and their charges. An applicant with no other jobs gets no letter.
+   - If the permit is withdrawn, its jobs merge again from the dates that they'd been put on, at the present rate and policy.
+   - The calendar says how many openings, in any year, began before today and aren't issued, and offers to issue those. If another tab has changed one of them, none is issued.
+   - Issuing, withdrawing and taking that offer are each one step of Undo. Permits are kept with the plan, in the browser and in a file, and an older plan opens with nothing issued.
+9. **Clashes.** A job that isn't issued clashes with one that is if both trenches are open on some metre on the same day. The calendar marks it, and its panel and letter name the issued job. A clash isn't a flag, and doesn't stop the job from being issued too, which ends the warning.
 
-Names that differ only in their capitals are the same applicant, and a new job takes the spelling that's on file. Correcting the capitals on one job corrects them on all of that applicant's.
+Names that differ only in their capitals are the same applicant, and a new job takes the spelling that's on file. Correcting the capitals on one job corrects them on all of that applicant's, even those that are issued.
 
 Days are calendar days, from 2000 to 2099. A closure day is a day on which some part of a street is closed for a dig, counted once for each street. So merging jobs that had asked for the same days can add closure days, and the page shows that. The totals cover every year in the plan.
+
+## Limits
+
+- On a crowded street, merging snowballs: 120 four-day jobs on 1 km became one opening of 484 days.
+- A suggestion picks up one job or opening. So two 10-day jobs that start 45 days apart, with 30 days of leeway each, aren't found, though they could share.
 
 ## What's proved
 
@@ -52,10 +59,20 @@ These hold for every input, in calls that return. The claims are in site/src/rul
 
 **Merging** (openings.stet, which is proved to follow the rule as merging.stet writes it out)
 
+These are about the jobs that aren't issued.
+
 - The openings are exactly those that rule 1 gives, in its order of merging, however many jobs they have.
 - Every job is in exactly one opening, and no two openings are left that are close in both place and time.
 - An opening is one trench: its jobs can't be split into two groups that have no road in common. Nor were they put on either side of a lull that's long enough for all of its work, its resurfacing and the gap.
 - The deepest job keeps its date, deeper work ends before shallower work begins, and the earlier job goes first at equal depths. Each crew starts as the last one leaves, so no two have the same day, and the road is closed for just the work and the resurfacing.
+
+**Permits** (register.stet, openings.stet, plan.stet, permits.stet, clashes.stet)
+
+- Until its permit is withdrawn, no edit takes an issued job off its street, or changes anything about it but its exemptions and its applicant's name. That covers the rate and the policy that it was issued with. No other job can join its permit. Undo, opening a file and starting over replace the whole plan, so this doesn't cover them.
+- An issued opening has just the jobs that hold its permit. It's charged at that permit's rate, and closed for their work and that permit's days of resurfacing.
+- Issued or not, every job is in exactly one opening, and all that's said below of cost and flags holds for it.
+- Withdrawing a permit frees just its own jobs, and changes nothing else about any job. A refusal to issue changes nothing.
+- A job clashes with just the jobs that rule 9 gives.
 
 **Cost** (trench.stet, plan.stet)
 
@@ -77,22 +94,24 @@ These hold for every input, in calls that return. The claims are in site/src/rul
 
 **Suggestions** (advice.stet, following.stet)
 
-- No suggestion raises a new flag. Any job that one moves ends up unflagged and within its leeway, and isn't moved into or out of the past.
+- No suggestion raises a new flag, or has a job clash with an issued one that it didn't clash with before. Any job that one moves ends up unflagged and within its leeway, and isn't moved into or out of the past.
 - Exempt or not, no dig that was clear of a project's protected road and days is taken into them, and none is taken into the repaving itself. No repaving is moved.
 - The saving, the flags cleared and the new start that a suggestion carries are those of the plan that was checked, and it either saves money or clears a flag. Its partners are just the jobs that it would overlap in the opening where it lands.
 - Following one gives its street exactly that plan, and changes no other street. It's refused, with nothing changed, just when it's no longer among the suggestions.
-- “Coordinate them all” keeps the same promises about flags, leeway and the past, from before its first move to after its last, and leaves no suggestion untaken. On a street, it changes nothing but the jobs' dates.
+- “Coordinate them all” keeps the same promises about flags, clashes, leeway and the past, from before its first move to after its last, and leaves no suggestion untaken. On a street, it changes nothing but the jobs' dates.
 
 ## What's checked as it runs
 
 - Suggestions are harmless because each idea is tried and checked on every call, and dropped if it fails. What's proved is that the check is right and can't be skipped.
 - A plan that's read from the browser or a file is checked for the ids, lengths and exemptions above, and refused if it fails.
 - Before a form is saved, what it was opened on is compared with the newest plan.
+- Before a permit is issued, the opening that was shown is compared with the newest plan.
 - The limits on what's typed are checked by each form, such as a depth's range, or an exemption's having a reason and an approver.
 
 ## What's only tested
 
 - That suggestions are found at all, their order, and that taking them all comes to an end. The search is greedy, so it may miss a move or the best plan. For a flagged job that's alone, it's compared with trying every day.
+- That an issued opening's dates and charges are the very ones that were shown, and stay so. They're worked out each time from its jobs, rate and policy, which are proved to stay. Generated runs of changes compare them after each step (register.tests, permits.tests). That an issued job's applicant can only be respelled, and which openings the calendar offers to issue, aren't proved either.
 - Closure days, the “alone” figures, the totals across openings and streets, and the letters, with their warnings about leeway. The figures are compared on generated plans with a slow model that counts metre by metre and day by day (comparison.tests).
 - The rest of editing, such as which changes are accepted, what a deletion removes, and which exemptions are kept when repaving is edited, and keeping the plan in the browser or a file.
 - That a suggestion is taken by the newest saved plan and the date at that moment. The list and the letters look at the date once a minute.
