@@ -132,3 +132,15 @@ test "any name can be respelled, and the old spelling is then gone" {
   saved = tab.stored(:local, "register") else ""
   expect saved.contains(typed) and not saved.contains(before)
 }
+
+test "once another tab issues a job, an open form can still exempt it, but can't edit it" {
+  (exempting, editing, issuing) = (open_tab("/"), open_tab("/"), open_tab("/"))
+  begin_exemption(exempting)
+  click_all(editing, edit_job)
+  click_all(issuing, ["C6", "Issue the permit"])
+  editing.click("Save")
+  expect problems(editing)
+    == ["That job's permit is issued. Withdraw it to move, edit or delete the job."]
+  exempting.click("Record")
+  expect issuing.count(css(".notice.exempt")) == 1 and issuing.is_visible("Withdraw the permit")
+}
