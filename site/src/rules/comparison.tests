@@ -15,8 +15,9 @@ fn old_permit(id: Int) -> Permit {
   Permit { id, rate: 700 + id, policy: Policy { resurfacing_days: id % 7 } }
 }
 
-// Two applicants share the jobs. Every third job has been dragged, and every fourth is exempt. Some
-// may hold one of two permits, from when the rate and the policy were different.
+// Two applicants share the jobs. Every third job has been dragged, every fourth is exempt and every
+// fifth is marked. Some may hold one of two permits, from when the rate and the policy were
+// different.
 fn street_from(sketch: StreetSketch, id: Int) -> Street {
   (from, paving_id) = (sketch.paving.from, id + 10)
   repaving = paving(paving_id, from, from + sketch.paving.metres + 1, sketch.paving.week * 7)
@@ -27,6 +28,7 @@ fn street_from(sketch: StreetSketch, id: Int) -> Street {
     applicant: if it.id % 2 == 0 { "Even" } else { "Odd" },
     pencilled: it.requested + if it.id % 3 == 0 { sketch.dragged * 5 - 30 } else { 0 },
     exemptions: if it.id % 4 == 0 { [exemption] } else { [] },
+    digs_alone: (it.id + sketch.dragged) % 5 == 0,
     permit: if it.id * 2 <= sketch.issued { some(old_permit(id * 20 + it.id % 2)) } else { none },
   })
 

@@ -36,12 +36,12 @@ fn find_street(register: Register, id: Int) -> read Street {
   register.street(id) else fail Refusal.gone
 }
 
-// No form shows where a job has been put, so it may have been moved along the calendar. It may also
+// No form shows where a job has been put, or its mark, so those may have changed. It may also
 // have been issued, which allows an exemption, and the register itself refuses an edit.
 fn has_job(register: Register, street_id: Int, job: Job) -> Bool {
   jobs = register.jobs()
   now = jobs.first_where(it => it.id == job.id) else fail Refusal.gone
-  now == Job { ..job, pencilled: now.pencilled, permit: now.permit }
+  now == Job { ..job, pencilled: now.pencilled, permit: now.permit, digs_alone: now.digs_alone }
     and find_street(register, street_id).jobs.has(now)
 }
 

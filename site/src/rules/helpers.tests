@@ -29,6 +29,8 @@ pub fn with_permit(holder: Job) -> Job {
   Job { ..holder, permit: Permit { id: 50 + holder.id, rate: 1000, policy: Policy {} } }
 }
 
+pub fn marked(loner: Job) -> Job { Job { ..loner, digs_alone: true } }
+
 // Ten days of repaving, and a year in which nobody may dig.
 pub fn paving(id: Int, from: Int, to: Int, start: Int) -> Paving {
   Paving { id, stretch: span(from, to), start: day_zero + start, work_days: 10, no_dig_months: 12 }

@@ -260,16 +260,32 @@ pub fn issued(jobs: [Job]) -> List<Opening> {
   openings
 }
 
-// The issued openings, and then the other jobs, which merge as if those weren't there.
-pub fn arrange(jobs: [Job], policy: Policy) -> List<Opening> {
-  claim result == issued(jobs) + merge(jobs.filter(job => not job.is_issued()), policy)
+// One opening for each job, on the date that it was put on. An issued job goes by its permit's
+// policy.
+pub fn apart(jobs: [Job], policy: Policy) -> List<Opening> {
+  claim result.size == jobs.size and every i, opening in result {
+    opening.jobs == [jobs[i]] and follows(opening, jobs[i].permit?.policy else policy)
+  }
 
-  // Issued or not, every job is in exactly one opening.
+  claim every job: Job { copies_in(result, job) == jobs.count(it => it == job) }
+
+  jobs.map(job => Opening([job], job.permit?.policy else policy))
+}
+
+// The issued openings, the jobs that merge as if no others were there, and those that dig alone.
+pub fn arrange(jobs: [Job], policy: Policy) -> List<Opening> {
+  claim result
+    == issued(jobs.filter(job => not job.digs_alone))
+      + merge(jobs.filter(job => not job.digs_alone and not job.is_issued()), policy)
+      + apart(jobs.filter(job => job.digs_alone), policy)
+
+  // Issued, marked or neither, every job is in exactly one opening.
   claim every job: Job { copies_in(result, job) == jobs.count(it => it == job) }
   claim every opening in result { has_one_permit(opening) }
+  claim every opening in result { leaves_marked_jobs_alone(opening) }
 
-  waiting = jobs.filter(job => not job.is_issued())
-  (fixed, merged) = (issued(jobs), merge(waiting, policy))
+  waiting = jobs.filter(job => not job.digs_alone and not job.is_issued())
+  (fixed, merged) = (issued(jobs.filter(job => not job.digs_alone)), merge(waiting, policy))
   prove every opening in fixed { has_one_permit(opening) }
   prove every opening in merged {
     every job in opening.jobs { copies_in(merged, job) > 0 }
@@ -280,7 +296,16 @@ pub fn arrange(jobs: [Job], policy: Policy) -> List<Opening> {
   }
 
   prove every opening in merged { has_one_permit(opening) }
-  fixed + merged
+  fixed + merged + apart(jobs.filter(job => job.digs_alone), policy)
+}
+
+// A marked job shares with nobody, and starts on the day that it was put on.
+pub spec fn leaves_marked_jobs_alone(opening: Opening) -> Bool {
+  every job in opening.jobs {
+    if job.digs_alone {
+      opening.jobs.size == 1 and opening.days.from == job.pencilled
+    }
+  }
 }
 
 // Its jobs all hold the same permit, or none of them has one.

@@ -1,4 +1,4 @@
-import ./helpers { Sketch, day_span, job, jobs_from }
+import ./helpers { Sketch, day_span, job, jobs_from, marked, with_permit }
 
 const policy = Policy { merge_gap: 7, resurfacing_days: 4 }
 
@@ -108,4 +108,26 @@ test "a job that's close to two openings joins the earlier one first" {
     job(4, 0, 150, depth: 50, start: 21),
   ]
   expect merged_ids(jobs) == [[3, 2, 1, 4]]
+}
+
+test "a marked job keeps its date, and the others merge as if it weren't there" (
+  sketches: List<Sketch>,
+  marks: u8,
+) {
+  jobs = jobs_from(sketches).map(it => Job { ..it, digs_alone: (marks >> (it.id - 1)) % 2 == 1 })
+  arranged = arrange(jobs, policy)
+  expect arranged.filter(opening => opening.jobs.all(it => not it.digs_alone))
+    == merge(jobs.filter(it => not it.digs_alone), policy)
+  for loner in jobs.filter(it => it.digs_alone) {
+    own = arranged.filter(opening => opening.has(loner.id))
+    expect own.map(it => (it.jobs.size, it.days.from, it.days.size()))
+      == [(1, loner.pencilled, loner.work_days + 4)]
+  }
+}
+
+test "a marked job that's issued goes by its permit, even if a file gives that to another job" {
+  first = with_permit(marked(job(1, 0, 100, start: 5)))
+  second = Job { ..job(2, 0, 100, depth: 150), permit: first.permit }
+  expect arrange([first, second], Policy { resurfacing_days: 9 }).map(it => it.days)
+    == [day_span(0, 14), day_span(5, 19)]
 }

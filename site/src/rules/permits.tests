@@ -33,7 +33,7 @@ test "issuing what has begun fixes just that, and changes no opening's jobs, dat
 test "permits are refused just when a job, a date, a charge or the last closed day has changed" {
   var held = office([job(1, 0, 100, depth: 150), job(2, 50, 150), job(3, 300, 400, start: -5)])
   shown = unissued(plans_of(held))
-  change = each(0..12)
+  change = each(0..13)
   match change {
     0 => held.move([Move.job(1, day_zero + 1)])
     1 => held.remove_job(2)
@@ -43,13 +43,14 @@ test "permits are refused just when a job, a date, a charge or the last closed d
     5 => held.policy.resurfacing_days = 5
     6 => held.issue(100, [1, 2])
     7 => held.remove_street(100)
-    8 => held.move([Move.job(2, day_zero + 1)])
-    9 => held.policy.merge_gap = 6
-    10 => held.exempt(1, Exemption { paving_id: 9, reason: "Gas leak", approved_by: "R. Osei" })
+    8 => held.set_mark(3, true)
+    9 => held.move([Move.job(2, day_zero + 1)])
+    10 => held.policy.merge_gap = 6
+    11 => held.exempt(1, Exemption { paving_id: 9, reason: "Gas leak", approved_by: "R. Osei" })
     else => _ = held.save_job(100, job(unsaved, 150, 160))
   }
 
-  is_changed = change < 8
+  is_changed = change < 9
   if is_changed { expect issue(edit held, shown) fails :overtaken } else { issue(edit held, shown) }
   expect held.jobs().any(it => it.id == 3 and it.is_issued()) == not is_changed
 }

@@ -60,6 +60,16 @@ pub type Register {
       }
     }
   }
+  // A mark stays until the clerk takes it off.
+  claim every pub method except [set_mark, remove_job, remove_street] {
+    every street in old @streets {
+      every job in street.jobs {
+        if job.digs_alone {
+          @streets.any(now => now.jobs.any(it => it.id == job.id and it.digs_alone))
+        }
+      }
+    }
+  }
   // An issued job stays on its street, as it was, until its permit is withdrawn.
   claim every pub method except [withdraw] {
     every street in old @streets {
@@ -129,7 +139,7 @@ pub fn Refusal.message(self) -> Text {
     :gone => "That has been deleted in another tab."
     :changed => "That has been changed in another tab. Cancel, and open it again to see how."
     :overtaken => "Another tab has changed that work, so nothing was done. Check it, and try again."
-    :issued => "That job's permit is issued. Withdraw it to move, edit or delete the job."
+    :issued => "That job's permit is issued. Withdraw it to move, edit, mark or delete the job."
     :has_permits => "That street has issued permits. Withdraw them to delete it."
     :past_the_end(length) => "The street is only {words.metres(length)} long."
     :too_short(needed) => "The street has works as far as {words.metres(needed)}."
@@ -229,6 +239,7 @@ pub fn Register.save_job(edit self, street_id: Int, job: Job) -> Int {
           pencilled: filed.pencilled,
           exemptions: filed.exemptions,
           permit: none,
+          digs_alone: filed.digs_alone,
         }
           and every exemption: Exemption {
             filed.exemptions.has(exemption) == was_approved(old @streets, street_id, job, exemption)
@@ -250,13 +261,14 @@ pub fn Register.save_job(edit self, street_id: Int, job: Job) -> Int {
   }
 
   if job.id == unsaved {
-    (saved.id, saved.exemptions) = (@next_job_id, [])
+    (saved.id, saved.exemptions, saved.digs_alone) = (@next_job_id, [], false)
     @next_job_id = next_after(@next_job_id)
   } else {
     (was_at, position) = @place_of(job.id)
     if @streets[was_at].jobs[position].is_issued() { fail Refusal.issued }
     before = @streets[was_at].jobs.remove(position)
     if before.requested == job.requested { saved.pencilled = before.pencilled }
+    saved.digs_alone = before.digs_alone
 
     // An exemption was granted for a certain length of road, and doesn't extend to any other.
     is_still_covered = was_at == at and before.stretch.covers(job.stretch)
@@ -269,6 +281,27 @@ pub fn Register.save_job(edit self, street_id: Int, job: Job) -> Int {
   id = saved.id
   @streets[at].jobs.push(saved)
   id
+}
+
+// Marks the job to dig alone, or takes its mark off.
+pub fn Register.set_mark(edit self, job_id: Int, digs_alone: Bool) {
+  claim succeeds == any street in old @streets {
+    any job in street.jobs { job.id == job_id and not job.is_issued() }
+  }
+
+  claim if fails { identical(self, old self) }
+
+  // Nothing changes about any job but this one's mark.
+  claim @streets.size == (old @streets).size and every at, was in old @streets {
+    @streets[at].jobs.size == was.jobs.size and every i, job in was.jobs {
+      @streets[at].jobs[i]
+        == if succeeds and job.id == job_id { Job { ..job, digs_alone } } else { job }
+    }
+  }
+
+  (at, position) = @place_of(job_id)
+  if @streets[at].jobs[position].is_issued() { fail Refusal.issued }
+  @streets[at].jobs[position].digs_alone = digs_alone
 }
 
 // Gives this spelling to all of the applicant's jobs.

@@ -181,6 +181,7 @@ type Step =
   | rewrite(job: Small, Sketch)
   | move(job: Small, week: Small)
   | delete(job: Small)
+  | mark(job: Small, Bool)
   | exempt(job: Small)
   | issue(job: Small)
   | withdraw(job: Small)
@@ -208,6 +209,7 @@ fn take_step(edit register: Register, step: Step, kept: Permit?) {
       _ = register.save_job(100, Job { ..jobs_from([sketch])[0], id: jobs[n % jobs.size].id })
     :move(n, week) => register.move([Move.job(jobs[n % jobs.size].id, day_zero + week * 7)])
     :delete(n) => register.remove_job(jobs[n % jobs.size].id)
+    :mark(n, digs_alone) => register.set_mark(jobs[n % jobs.size].id, digs_alone)
     :exempt(n) => register.exempt(jobs[n % jobs.size].id, leak)
     :issue(n) => issue_opening_of(edit register, jobs[n % jobs.size].id)
     :withdraw(n) => if jobs[n % jobs.size].permit is some(permit) and permit != kept {
@@ -234,9 +236,11 @@ test "whatever else the clerk does, an issued opening keeps its jobs, dates and 
   first: Sketch,
   others: List<Sketch>,
   steps: List<Step>,
+  is_marked: Bool,
 ) {
   street = street_with(jobs_from([first] + others), pavings: [paving(2, 0, 9, 60)])
   var register = Register.holding([street], 10, 101) else panic("the street is sound")
+  register.set_mark(1, is_marked)
   shown = terms_of_job_1(register)
   issue_opening_of(edit register, 1)
   permit = register.jobs()[0].permit
@@ -273,10 +277,26 @@ test "a file is refused if its next permit could have an old one's id" {
   expect read(text) == register and read(text.replace(`"next_id":4`, `"next_id":3`)) is none
 }
 
-test "a plan from before there were permits opens with nothing issued" {
+test "a plan from before there were permits or marks opens with none" {
   text = `{"office":"A","policy":{"merge_gap":7,"resurfacing_days":4},"streets":[{"id":1,`
     + `"name":"B","length":600,"rate":10000,"jobs":[{"id":1,"title":"C","applicant":"D",`
     + `"utility":"gas","stretch":{"from":0,"to":9},"depth":50,"work_days":2,"requested":20000,`
     + `"leeway":0,"pencilled":20000,"exemptions":[]}],"pavings":[]}],"next_job_id":2,"next_id":2}`
-  expect read(text)?.jobs().map(it => it.is_issued()) == [false]
+  expect read(text)?.jobs().map(it => (it.is_issued(), it.digs_alone)) == [(false, false)]
+}
+
+test "a mark lasts through edits, moves and a permit, which fixes it" {
+  var register = office()
+  register.set_mark(1, true)
+  other = register.save_street(Street { ..street_with([]), id: unsaved, name: "Other Street" })
+  _ = register.save_job(other, job(1, 0, 300, start: 60))
+  register.move([Move.job(1, day_zero)])
+  register.issue(other, [1])
+  expect register.set_mark(1, false) fails :issued
+  register.withdraw(other, register.jobs()[0].permit else panic("it's issued"))
+  expect read(json.encode(register))?.jobs().map(it => it.digs_alone) == [true]
+
+  register.set_mark(1, false)
+  expect register.jobs().map(it => it.digs_alone) == [false]
+  expect register.set_mark(2, true) fails :gone
 }

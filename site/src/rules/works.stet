@@ -48,6 +48,8 @@ pub data Job {
   pencilled: Day,
   exemptions: List<Exemption> = [],
   permit: Permit? = none,
+  // The clerk's mark, which keeps the job out of every other opening.
+  digs_alone: Bool = false,
 }
 
 pub fn Job.is_issued(self) -> Bool { @permit is not none }

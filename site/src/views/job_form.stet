@@ -42,6 +42,7 @@ pub view JobForm(first_street_id: Int, original: Job?) {
       leeway: entry.given(@leeway, "the leeway, or 0 if the date is fixed"),
       pencilled: requested,
       permit: none,
+      digs_alone: false,
     }
   }
 
