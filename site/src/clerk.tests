@@ -144,3 +144,15 @@ pub fn measure(tab: BrowserTab, target: Str, street: Str, length: Int) -> Text {
   to = nearest(block.y + block.height - lane.y, lane.height, length)
   "{days.date_of(first)} for {nearest(block.width, lane.width, 365)} days, {from} to {to} m"
 }
+
+// A long sewer from 3 May, and a gas repair on the same road that can't move from its date.
+pub fn sewer_and_leak(start: (Int, Int)) -> List<Job> {
+  leak = Job { ..request(2, :gas, (100, 106), 100, 2, start), leeway: 0 }
+  [request(1, :sewer, (0, 400), 260, 45, (5, 3)), leak]
+}
+
+// The codes in one of the lists beside the calendar.
+pub fn listed(tab: BrowserTab, concern: Str) -> List<Text> {
+  tab.press("escape")
+  tab.texts(css(".{concern} .job-code"))
+}

@@ -1,17 +1,19 @@
-// An issued opening merges with nothing, so another job can be booked on top of it.
+// An opening that's issued or digs alone merges with nothing, so another can be booked on top of
+// it.
 import ./plan { Booking, StreetPlan }
 import ./words
 
-// Only the other job is issued, and both trenches are open on some metre on the same day.
+// The job isn't issued, the other is in another opening, and both trenches are open on some metre
+// on the same day.
 pub spec fn is_clash(booking: Booking, other: Booking) -> Bool {
   (mine, theirs) = (booking.job.stretch, other.job.stretch)
   booking.job.permit is none
-    and other.job.permit is not none
+    and booking.lead_id != other.lead_id
     and max(mine.from, theirs.from) < min(mine.to, theirs.to)
     and max(booking.open.from, other.open.from) < min(booking.open.to, other.open.to)
 }
 
-// The issued jobs that this one clashes with, among all of its street's.
+// The jobs that this one clashes with, among all of its street's.
 pub fn find(booking: Booking, bookings: [Booking]) -> List<Booking> {
   claim every other: Booking {
     result.has(other) == (bookings.has(other) and is_clash(booking, other))
@@ -19,13 +21,23 @@ pub fn find(booking: Booking, bookings: [Booking]) -> List<Booking> {
 
   if booking.job.is_issued() { return [] }
   bookings.filter(it => {
-    it.job.is_issued()
+    it.lead_id != booking.lead_id
       and it.open.overlaps(booking.open)
       and it.job.stretch.overlaps(booking.job.stretch)
   })
 }
 
-pub fn warning(issued: Booking) -> Text {
-  place = words.stretch(issued.job.stretch)
-  "This dig clashes with {issued.job.code()}, which has a permit to be open at {place} during {words.dates(issued.open)}."
+// The bookings that clash with any other.
+pub fn among(bookings: [Booking]) -> List<Booking> {
+  claim every booking: Booking {
+    result.has(booking) == (bookings.has(booking) and bookings.any(it => is_clash(booking, it)))
+  }
+
+  bookings.filter(booking => not find(booking, bookings).is_empty())
+}
+
+pub fn warning(other: Booking) -> Text {
+  standing = if other.job.is_issued() { "has a permit" } else { "is planned" }
+  place = words.stretch(other.job.stretch)
+  "This dig clashes with {other.job.code()}, which {standing} to be open at {place} during {words.dates(other.open)}."
 }

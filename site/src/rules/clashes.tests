@@ -1,4 +1,4 @@
-import ./helpers { job, street_with, with_permit }
+import ./helpers { job, marked, street_with, with_permit }
 import ./works { Job, Policy }
 
 // Job 1's trench is open on days 0 to 23, and job 2's on days 10 to 23.
@@ -18,3 +18,16 @@ test "a clash goes by each issued job's own trench, and counts the days of resur
 }
 
 test "two issued jobs don't clash" { expect clashes_of(with_permit(job(3, 0, 300))) == [] }
+
+// Jobs 1 and 2 share a trench, which is open until day 23.
+test "a marked job clashes with each job that it meets, and they with it, unless they're issued" {
+  (third, expected) = each<(Job, List<Int>)>(
+    (job(3, 99, 300, start: 23), [1, 2, 3]),
+    (job(3, 100, 300, start: 23), [2, 3]),
+    (job(3, 99, 300, start: 24), []),
+    (with_permit(job(3, 99, 300, start: 23)), [1, 2]),
+  )
+  jobs = [job(1, 0, 100, depth: 150), job(2, 50, 200), marked(third)]
+  expect among(plan.coordinated(street_with(jobs), Policy {}).bookings()).map(it => it.job.id)
+    == expected
+}

@@ -85,12 +85,11 @@ fn modelled_alone(street: Street, policy: Policy) -> Totals {
 
 fn is_clashing(booking: Booking, plans: [StreetPlan]) -> Bool {
   own = plans.first_where(it => it.street.jobs.has(booking.job)) else panic("it has a street")
-  own.bookings().any(other => {
-    other.job.permit is not none
-      and (any metre in 0..25 {
-        digs_metre(booking.job, metre) and digs_metre(other.job, metre)
-      })
-      and any day in booking.open.from..booking.open.to { other.open.has(day) }
+  others = own.digs.filter(dig => not dig.bookings.has(booking)).flat_map(dig => dig.bookings)
+  others.any(other => {
+    (any metre in 0..25 {
+      digs_metre(booking.job, metre) and digs_metre(other.job, metre)
+    }) and any day in booking.open.from..booking.open.to { other.open.has(day) }
   })
 }
 

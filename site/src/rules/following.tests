@@ -36,7 +36,12 @@ test "following every suggestion leaves issued jobs as they were, and makes no c
   sketches: [Sketch],
   week: u8,
 ) {
-  jobs = jobs_from(sketches).map(it => if it.id % 3 == 1 { with_permit(it) } else { copy it })
+  jobs = jobs_from(sketches).map(it => if it.id % 3 == 1 {
+    with_permit(it)
+  } else {
+    Job { ..it, digs_alone: it.id % 4 == 2 }
+  })
+
   street = street_with(jobs, pavings: [paving(99, 3, 9, week)])
   var register = Register.holding([street], 10, 101) else panic("the street is sound")
   follow_all(edit register, day_zero)
@@ -46,7 +51,7 @@ test "following every suggestion leaves issued jobs as they were, and makes no c
   for was in before.bookings() {
     now = later.booking(was.job.id) else panic("no job is lost")
     if was.job.is_issued() { expect now == was }
-    known = clashes.find(was, before.bookings())
-    expect clashes.find(now, later.bookings()).all(it => known.has(it))
+    known = clashes.find(was, before.bookings()).map(it => it.job.id)
+    expect clashes.find(now, later.bookings()).all(it => known.has(it.job.id))
   }
 }

@@ -8,6 +8,8 @@ import ./works { CentsPerMetre, Job, Paving, Policy, Street, max_street_length }
 
 pub data Booking {
   job: Job,
+  // An opening has no id of its own, so it goes by that of its deepest job.
+  lead_id: Int,
   // The days on which its own crew is at work.
   turn: Span,
   // Its trench is open from its first day until the whole opening has been resurfaced.
@@ -53,6 +55,7 @@ spec fn is_booked_rightly(dig: Dig, street: Street) -> Bool {
     and dig.cost() == rate * trench.metres_dug(dig.opening.jobs, max_street_length)
     and every i, booking in dig.bookings {
       booking.job == dig.opening.jobs[i]
+        and booking.lead_id == dig.opening.jobs[0].id
         and booking.turn == dig.opening.turn(i)
         and booking.open.covers(booking.turn)
         and booking.open.from == booking.turn.from
@@ -102,12 +105,13 @@ fn book(opening: Opening, street: Street) -> Dig {
   claim flags_what_meets_the_pavers(result, street.pavings)
 
   cut = trench.cut(opening.jobs, rate_for(opening.jobs[0], street))
+  lead_id = opening.jobs[0].id
   var bookings = List<Booking>()
   for i, job in opening.jobs {
     turn = opening.turn(i)
     open = Span { from: turn.from, to: opening.days.to }
     flags = no_dig.flags(job, open, street.pavings)
-    bookings.push(Booking { job, turn, open, charge: cut.charges[i], flags })
+    bookings.push(Booking { job, lead_id, turn, open, charge: cut.charges[i], flags })
   }
 
   Dig { opening, pieces: cut.pieces, bookings }

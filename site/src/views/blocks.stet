@@ -79,7 +79,7 @@ fn describe(booking: Booking, is_clashing: Bool) -> Text {
   var text = "{job.title}, {words.stretch(job.stretch)}, {words.dates(booking.turn)}"
   if job.is_issued() { text.add(", issued") }
   if not booking.flags.is_empty() { text.add(", flagged") }
-  if is_clashing { text.add(", clashes with an issued job") }
+  if is_clashing { text.add(", clashes with another job") }
   text
 }
 

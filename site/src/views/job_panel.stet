@@ -34,8 +34,8 @@ pub view JobPanel(plan: StreetPlan, job_id: Int) {
         "{plan.street.name}, {words.stretch(job.stretch)}, {words.depth(job.depth)} deep"
       </PanelHeading>
       <Dates booking={booking}/>
-      for issued in clashes.find(booking, plan.bookings()) key issued.job.id {
-        <p class="alert warning clash">{clashes.warning(issued)}</p>
+      for other in clashes.find(booking, plan.bookings()) key other.job.id {
+        <p class="alert warning clash">{clashes.warning(other)}</p>
       }
       <NoDigNotices booking={booking} street={plan.street}/>
       suggestions = advisor.suggestions.filter(it => it.involves(job_id))

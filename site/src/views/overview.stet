@@ -1,5 +1,6 @@
 // What needs the clerk's attention, which the side panel shows while nothing is selected.
 import icons { Icon }
+import ../rules/clashes
 import ../rules/moves { Handle }
 import ../rules/plan { Booking }
 import ../state/advisor
@@ -11,6 +12,7 @@ import ./suggestion_list { SuggestionList }
 
 pub view Overview() {
   live bookings = desk.plans.flat_map(plan => plan.bookings())
+  live clashing = desk.plans.flat_map(plan => clashes.among(plan.bookings()))
 
   <div class="overview">
     <p class="muted">
@@ -25,10 +27,11 @@ pub view Overview() {
       label="Flagged for new surface"
       bookings={@bookings.filter(it => not it.flags.is_empty())}
     />
+    <Concern kind="clashing" label="Clashing with another job" bookings={@clashing}/>
     <Concern
       kind="stretched"
       label="Moved past their leeway"
-      bookings={@bookings.filter(it => it.is_past_leeway())}
+      bookings={@bookings.filter(it => it.is_past_leeway() and not it.job.is_issued())}
     />
     <header>
       <h2>"Suggestions"</h2>

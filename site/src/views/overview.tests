@@ -1,5 +1,8 @@
 import test_tabs { css, open_tab, wait }
-import ../clerk { measure, open_after, open_office, scores }
+import ../clerk {
+  listed, measure, open_after, open_high_street, open_office, scores, sewer_and_leak,
+}
+import ../rules/helpers { marked }
 
 with test_tabs
 
@@ -80,4 +83,25 @@ test "each suggestion's Move saves and clears just what it shows" {
   expect cents(scores(tab)[2]) == 56_042_850 - saving and scores(tab)[3] == flagged
   tab.click(code)
   expect tab.texts(css(".dates")) == [dates]
+}
+
+test "two jobs that clash are both listed, and each one's panel and letter name the other" {
+  [sewer, leak] = sewer_and_leak((5, 10)) else panic("there are two")
+  tab = open_high_street([sewer, marked(leak)])
+  expect listed(tab, "clashing") == ["S1", "G2"]
+  (code, applicant, other) = each(
+    ("S1", "Sewer Co", "G2, which is planned to be open at 100–106 m during 10 May – 15 May 2027"),
+    ("G2", "Gas Co", "S1, which is planned to be open at 0–400 m during 3 May – 20 Jun 2027"),
+  )
+  tab.click("Show {code}")
+  expect tab.texts(css("aside .clash")) == ["This dig clashes with {other}."]
+  for control in ["Letters", applicant] { tab.click(control) }
+  expect tab.texts(css(".paper dd.danger")) == ["This dig clashes with {other}."]
+}
+
+test "a job that's issued leaves the list of those past their leeway" {
+  tab = open_high_street(sewer_and_leak((4, 26)))
+  expect listed(tab, "stretched") == ["G2"]
+  for control in ["Show G2", "Issue the permit"] { tab.click(control) }
+  expect listed(tab, "stretched") == [] and tab.is_visible("Suggestions")
 }
