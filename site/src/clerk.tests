@@ -4,7 +4,7 @@ import json
 import test_tabs { BrowserTab, css, open_blank_tab, open_tab, wait }
 import ./rules/days
 import ./rules/example
-import ./rules/register { Register }
+import ./rules/register { Refusal, Register }
 import ./rules/span { Span }
 import ./rules/works { Job, Paving, Street, Utility }
 
@@ -155,4 +155,12 @@ pub fn sewer_and_leak(start: (Int, Int)) -> List<Job> {
 pub fn listed(tab: BrowserTab, concern: Str) -> List<Text> {
   tab.press("escape")
   tab.texts(css(".{concern} .job-code"))
+}
+
+// Another tab saves a change, and this one isn't told. It returns what's then stored.
+pub fn change_unheard(tab: BrowserTab, change: fn(edit Register) fails Refusal) -> Text {
+  var held = register.read(tab.stored(:local, "register") else "") else panic("a plan is saved")
+  change(edit held)
+  tab.store(:local, "register", json.encode(held), is_heard: false)
+  json.encode(held)
 }

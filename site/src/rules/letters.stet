@@ -35,6 +35,11 @@ fn date_notes(booking: Booking) -> List<Note> {
 
 // A job is said to share only with those that it overlaps, and not with its whole opening.
 fn sharing_notes(booking: Booking, dig: Dig) -> List<Note> {
+  if booking.job.digs_alone {
+    text = "This job has an opening to itself, and shares no trench."
+    return [Note { label: "Digs alone", text }]
+  }
+
   dig.bookings.filter(it => it.job.id != booking.job.id).filter_map(other => {
     common = try booking.job.stretch.common(other.job.stretch)
     order = if other.turn.from < booking.turn.from { "before" } else { "after" }

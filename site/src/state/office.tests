@@ -1,6 +1,7 @@
 import test_tabs { BrowserTab, css, open_tab }
 import ../clerk {
-  february, open_office, open_with_february_settled, opening_of, pull, rows, scores,
+  february, open_high_street, open_office, open_with_february_settled, opening_of, pull, rows,
+  scores, sewer_and_leak,
 }
 
 with test_tabs
@@ -129,6 +130,17 @@ test "permits are kept in a file" {
   other = open_tab("/", browser: "at home")
   open_file(other, tab.downloads()[0].body)
   expect opening_of(other, "G2") == february and scores(other) == ["2", "26", "$25,000.00", "0"]
+}
+
+test "marks are kept in a file" {
+  tab = open_high_street(sewer_and_leak((4, 26)))
+  for control in ["G2", "Dig alone"] { tab.click(control) }
+  choose(tab, "Save to a file")
+
+  other = open_tab("/", browser: "at home")
+  open_file(other, tab.downloads()[0].body)
+  expect opening_of(other, "G2")[1..] == ["G2 | 26 Apr – 27 Apr 2027 | $600.00"]
+  expect scores(other) == ["2", "55", "$40,600.00", "0"]
 }
 
 test "an issued opening keeps its rate and its days of resurfacing, even for digging alone" {

@@ -21,6 +21,7 @@
 .mark { position: absolute; top: -9px; right: -11px; display: grid; place-items: center; width: 17px; height: 17px; border-radius: 50%; color: white; font-size: 10px }
 .mark.flag { background: var(--flag) }
 .mark.lock { inset: auto auto -9px -8px; background: var(--foreground); color: var(--background) }
+.mark.alone { inset: -9px auto auto -8px; background: var(--foreground); color: var(--background) }
 .mark.clash { top: auto; bottom: -9px; background: var(--paint); color: var(--asphalt) }
 .mark.exempt { background: var(--saving-fill) }
 

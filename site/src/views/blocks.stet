@@ -77,6 +77,7 @@ pub view OpeningBlock(dig: Dig, street: Street) {
 fn describe(booking: Booking, is_clashing: Bool) -> Text {
   job = booking.job
   var text = "{job.title}, {words.stretch(job.stretch)}, {words.dates(booking.turn)}"
+  if job.digs_alone { text.add(", digs alone") }
   if job.is_issued() { text.add(", issued") }
   if not booking.flags.is_empty() { text.add(", flagged") }
   if is_clashing { text.add(", clashes with another job") }
@@ -103,6 +104,7 @@ pub view JobBlock(booking: Booking, street: Street, is_clashing: Bool) {
       <b>{@job.code()}</b>
       <span class="title">{@job.title}</span>
     </Grip>
+    if @job.digs_alone { <span class="mark alone"><Icon name={icons.user}/></span> }
     if @job.is_issued() { <span class="mark lock"><Icon name={icons.lock}/></span> }
     if is_clashing {
       <span class="mark clash"><Icon name={icons.triangle_alert}/></span>

@@ -103,6 +103,7 @@ view Legend() {
     <li><i class="swatch resurfacing-fill"></i>"Resurfacing"</li>
     <li><i class="swatch repaving-fill"></i>"Repaving"</li>
     <li><i class="swatch no-dig-fill"></i>"No digging"</li>
+    <li><Icon name={icons.user}/>"Digs alone"</li>
     <li><Icon name={icons.lock}/>"Issued"</li>
     <li><Icon name={icons.triangle_alert}/>"Clash"</li>
     <li><i class="key suggested"></i>"Suggested move"</li>

@@ -28,6 +28,10 @@ pub view HelpDialog() {
         "if they overlap on the road and are no more than {words.day_count(@policy.merge_gap)} apart. The deepest keeps its date, the others follow one at a time, and resurfacing takes {words.day_count(@policy.resurfacing_days)} more."
       </p>
       <p>
+        <b>"Mark a job to dig alone "</b>
+        "in its panel, and it keeps its date and pays for all of its metres. It clashes with any other opening that's on the same road on the same day."
+      </p>
+      <p>
         <b>"Each metre is resurfaced once, "</b>
         "and the jobs that lie in it pay equal parts. Any cents left over go to the deepest."
       </p>

@@ -13,6 +13,7 @@ import ../state/desk
 import ../state/drag
 import ../state/forms
 import ../state/focus
+import ./mark_card { MarkCard }
 import ./no_dig_notices { NoDigNotices }
 import ./panel_heading { PanelHeading }
 import ./permit_card { PermitCard }
@@ -42,6 +43,7 @@ pub view JobPanel(plan: StreetPlan, job_id: Int) {
       if not suggestions.is_empty() and drag.outline is none {
         <SuggestionList suggestions={suggestions}/>
       }
+      <MarkCard job={job}/>
       <PermitCard dig={dig} street_id={plan.street.id}/>
       <TrenchCard dig={dig} street={plan.street}/>
       <footer class="row">

@@ -28,6 +28,7 @@ data Row {
   shift: Int,
   charge: Int,
   status: Status,
+  mark: Text,
   permit: Text,
 }
 
@@ -53,6 +54,7 @@ fn row(booking: Booking, dig: Dig, street: Str) -> Row {
     shift: booking.shift(),
     charge: booking.charge,
     status: status(booking, dig),
+    mark: if job.digs_alone { "Digs alone" } else { "None" },
     permit: if job.is_issued() { "Issued" } else { "Not issued" },
   }
 }
@@ -73,6 +75,7 @@ pub view JobsPage() {
     column("shift", "Change", searchable: false),
     column("charge", "Resurfacing", numeric: true, searchable: false),
     column("status", "Status", filter: true, options: @statuses),
+    column("mark", "Mark", filter: true, searchable: false),
     column("permit", "Permit", filter: true, searchable: false),
   ]
 

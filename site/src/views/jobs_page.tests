@@ -6,10 +6,10 @@ with test_tabs
 test "jobs are listed by their planned dates" {
   tab = open_office()
   tab.click("Jobs")
-  listed = rows(tab, "All jobs", 10)
+  listed = rows(tab, "All jobs", 11)
   expect listed.size == 14
   expect listed[1]
-    == "G2 Renew gas main | Northgate Gas | Mill Road | 180–460 m | 1.10 m | 5 Apr 2027 | 7 days earlier | $33,732.00 | Sharing | Not issued"
+    == "G2 Renew gas main | Northgate Gas | Mill Road | 180–460 m | 1.10 m | 5 Apr 2027 | 7 days earlier | $33,732.00 | Sharing | None | Not issued"
   expect tab.texts(css("tbody .badge"))[..5]
     == ["Sharing", "Sharing", "Sharing", "Flagged", "Sharing"]
 }

@@ -20,7 +20,7 @@ pub view PermitCard(dig: Dig, street_id: Int) {
     if dig.opening.jobs[0].permit is some(permit) {
       <p>
         <b>"The permit for {@codes} is issued. "</b>
-        "Its dates and charges are fixed, so this job can't be moved, edited or deleted."
+        "Its dates and charges are fixed, so this job can't be moved, edited, marked or deleted."
       </p>
       <button class="small" on.click={withdraw(permit, street_id)}>
         <Icon name={icons.lock_open}/>"Withdraw the permit"

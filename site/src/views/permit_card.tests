@@ -1,20 +1,11 @@
-import json
 import test_tabs { BrowserTab, css, open_tab }
 import ../clerk {
-  drag, february, move_to, open_after_february, open_with_february_settled, opening_of, problems,
-  scores,
+  change_unheard, drag, february, move_to, open_after_february, open_with_february_settled,
+  opening_of, problems, scores,
 }
-import ../rules/register { Refusal, Register }
+import ../rules/register { Refusal }
 
 with test_tabs
-
-// Another tab saves a change, and this one isn't told. It returns what's then stored.
-fn change_unheard(tab: BrowserTab, change: fn(edit Register) fails Refusal) -> Text {
-  var held = register.read(tab.stored(:local, "register") else "") else panic("a plan is saved")
-  change(edit held)
-  tab.store(:local, "register", json.encode(held), is_heard: false)
-  json.encode(held)
-}
 
 test "an opening that's still to come is issued in one step, which every screen shows" {
   tab = open_tab("/")
