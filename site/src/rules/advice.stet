@@ -1,5 +1,7 @@
-// Looks for moves that would let jobs share a trench, or take them out of a no-dig period.
+// Looks for moves that would let jobs share a trench, take them out of a no-dig period, or mend a
+// clash or a broken leeway.
 import ./clashes
+import ./mending
 import ./moves { Footprint, Handle }
 import ./no_dig
 import ./plan { Booking, Dig, StreetPlan }
@@ -14,11 +16,15 @@ pub data Suggestion {
   others: List<Job>,
   // Those of the others that dig some of the same road as a mover.
   partners: List<Job>,
+  // The jobs that would have fewer flags or clashes, or be back within their leeway.
+  helped: List<Job>,
   from: Footprint,
   to: Footprint,
   flags_cleared: Int,
+  clashes_mended: Int,
+  leeways_mended: Int,
   saving: Int,
-  // How far all the street's jobs would be from the dates that they asked for.
+  // How much further, in all, the jobs would be from the dates that they asked for.
   days_shifted: Int,
 }
 
@@ -29,21 +35,28 @@ spec fn intrusion(booking: Booking, paving: Paving) -> Int {
   if booking.open.from < paving.start + paving.work_days { 2 } else { 1 }
 }
 
-// The job already clashed with each issued job that it clashes with now.
+// The job already clashed with each job that it clashes with now.
 spec fn has_no_new_clash(was: Booking, earlier: [Booking], now: Booking, later: [Booking]) -> Bool {
-  every issued in later {
-    if clashes.is_clash(now, issued) {
-      any same in earlier { same.job.id == issued.job.id and clashes.is_clash(was, same) }
+  every other in later {
+    if clashes.is_clash(now, other) {
+      any same in earlier { same.job.id == other.job.id and clashes.is_clash(was, same) }
     }
   }
 }
 
-// A suggestion makes no new flag or clash. Any job that it moves ends up with no flags and within
-// its leeway, and isn't moved into or out of the past. The repaving stays as it is.
+spec fn is_leeway_broken(booking: Booking) -> Bool {
+  (booking.turn.from - booking.job.requested).abs() > booking.job.leeway
+}
+
+// A suggestion makes no new flag, clash or broken leeway. Any job that it moves ends up with no
+// flags and within its leeway, and isn't moved into or out of the past. Issued jobs and the
+// repaving stay as they are.
 pub spec fn does_no_harm(before: StreetPlan, later: StreetPlan, today: Int) -> Bool {
   later.street.pavings == before.street.pavings and every now in later.bookings() {
     any was in before.bookings() {
       was.job.id == now.job.id
+        and (not was.job.is_issued() or now == was)
+        and (not is_leeway_broken(now) or is_leeway_broken(was))
         and (every paving in now.flags { was.flags.has(paving) })
         and (every paving in before.street.pavings {
           intrusion(now, paving) <= intrusion(was, paving)
@@ -72,10 +85,12 @@ fn clashes_anew(was: Booking, earlier: [Booking], now: Booking, later: [Booking]
   claim result == not has_no_new_clash(was, earlier, now, later)
 
   known = clashes.find(was, earlier)
-  clashes.find(now, later).any(issued => known.all(it => it.job.id != issued.job.id))
+  clashes.find(now, later).any(other => known.all(it => it.job.id != other.job.id))
 }
 
 fn is_acceptable(was: Booking, now: Booking, pavings: [Paving], today: Int) -> Bool {
+  if was.job.is_issued() and now != was { return false }
+  if now.is_past_leeway() and not was.is_past_leeway() { return false }
   if pavings.any(paving => intrudes_further(was, now, paving)) { return false }
   if now.turn == was.turn { return now.flags.all(paving => was.flags.has(paving)) }
   if was.turn.from < today or now.turn.from < today { return false }
@@ -100,8 +115,15 @@ pub spec fn is_as_shown(shown: Suggestion, before: StreetPlan, later: StreetPlan
   lead = shown.movers.first() else return false
   shown.saving == plan.cents_charged(before) - plan.cents_charged(later)
     and shown.flags_cleared == plan.flags_raised(before) - plan.flags_raised(later)
+    and shown.clashes_mended
+      == clashes.pairs_among(before.bookings()) - clashes.pairs_among(later.bookings())
+    and shown.leeways_mended
+      == before.bookings().count(is_leeway_broken) - later.bookings().count(is_leeway_broken)
     and shown.from.street_id == before.street.id
-    and (shown.saving > 0 or shown.flags_cleared > 0)
+    and (shown.saving > 0
+      or shown.flags_cleared > 0
+      or shown.clashes_mended > 0
+      or shown.leeways_mended > 0)
     and before.bookings().any(it => it.job.id == lead.id and it.turn == shown.from.period)
     and later.bookings().any(it => it.job.id == lead.id and it.turn == shown.to.period)
     and later.digs.any(
@@ -132,12 +154,12 @@ pub spec fn is_good_advice(
   }
 }
 
-// Some jobs that could be picked up together, and a number of days by which to try moving them.
-data Idea { handle: Handle, movers: List<Job>, count: Int }
+// Some jobs that could be picked up together, and the moves to try with them.
+data Idea { movers: List<Job>, moves: List<Move> }
 
 // The first days that are worth trying: just before or after the work in another opening that's
 // within reach, and for a flagged job, the date that it asked for or just clear of any repaving or
-// issued trench.
+// trench that it can't share.
 fn starts_to_try(
   current: StreetPlan,
   own: Dig,
@@ -150,7 +172,7 @@ fn starts_to_try(
   reach = Span { from: lead.requested - lead.leeway, to: lead.requested + lead.leeway + work_days }
   var starts = List<Int>()
   for other in current.digs {
-    if other.opening.is_issued() { continue }
+    if not lead.can_merge() or not other.opening.jobs[0].can_merge() { continue }
     if other.opening.has(lead.id) or not other.opening.days.is_within(0, reach) { continue }
     if not other.opening.shares_road_with(own.opening) { continue }
     starts.push(other.opening.days.from - work_days)
@@ -172,7 +194,8 @@ fn starts_to_try(
   }
 
   for other in current.bookings() {
-    is_near = other.job.is_issued() and other.open.is_within(policy.resurfacing_days, reach)
+    if other.job.id == lead.id or (lead.can_merge() and other.job.can_merge()) { continue }
+    is_near = other.open.is_within(policy.resurfacing_days, reach)
     if is_near and movers.any(it => it.job.stretch.overlaps(other.job.stretch)) {
       starts.push(other.open.from - work_days - policy.resurfacing_days)
       starts.push(other.open.to)
@@ -196,11 +219,8 @@ fn ideas(current: StreetPlan, policy: Policy, today: Int) -> List<Idea> {
 
     for (handle, group) in groups {
       for start in starts_to_try(current, dig, group, policy, today) {
-        found.push(Idea {
-          handle,
-          movers: group.map(it => it.job),
-          count: start - group[0].turn.from,
-        })
+        chosen = moves.shift(current, handle, start - group[0].turn.from) else continue
+        found.push(Idea { movers: group.map(it => it.job), moves: chosen })
       }
     }
   }
@@ -208,15 +228,33 @@ fn ideas(current: StreetPlan, policy: Policy, today: Int) -> List<Idea> {
   found
 }
 
-// It's none if the idea would do harm, or would neither clear a flag nor save money.
+// Its flags, its clashes and its broken leeway.
+fn troubles(booking: Booking, bookings: [Booking]) -> Int {
+  booking.flags.size
+    + clashes.find(booking, bookings).size
+    + (if booking.is_past_leeway() { 1 } else { 0 })
+}
+
+fn helped(earlier: [Booking], booked: [Booking]) -> List<Job> {
+  left = Map.of(booked, now => (now.job.id, troubles(now, booked)))
+  earlier.filter(was => left[was.job.id] < troubles(was, earlier)).map(was => was.job)
+}
+
+// It's none if the idea would do harm, or would do no good.
 fn try_out(current: StreetPlan, idea: Idea, policy: Policy, today: Int) -> Suggestion? {
   claim if result is some(found) { is_good_advice(found, current, policy, today) }
 
-  chosen = try moves.shift(current, idea.handle, idea.count)
-  later = moves.after(current, chosen, policy)
+  later = moves.after(current, idea.moves, policy)
+  if not is_harmless(current, later, today) { return none }
+  (earlier, booked) = (current.bookings(), later.bookings())
   flags_cleared = current.flag_count() - later.flag_count()
+  clashes_mended = clashes.pair_count(earlier) - clashes.pair_count(booked)
+  leeways_mended =
+    earlier.count(it => it.is_past_leeway()) - booked.count(it => it.is_past_leeway())
   saving = current.cost() - later.cost()
-  if (flags_cleared <= 0 and saving <= 0) or not is_harmless(current, later, today) { return none }
+  if flags_cleared <= 0 and clashes_mended <= 0 and leeways_mended <= 0 and saving <= 0 {
+    return none
+  }
 
   lead = idea.movers[0].id
   landing = try later.dig_with(lead)
@@ -225,17 +263,43 @@ fn try_out(current: StreetPlan, idea: Idea, policy: Policy, today: Int) -> Sugge
   prove later.digs.has(landing) and landing.opening.has(lead)
   prove are_partners(partners, idea.movers, landing.opening.jobs)
   Suggestion {
-    moves: chosen,
+    moves: idea.moves,
     movers: idea.movers,
     others,
     partners,
+    helped: helped(earlier, booked),
     from: try moves.footprint(current, :job(lead)),
     to: try moves.footprint(later, :job(lead)),
     flags_cleared,
+    clashes_mended,
+    leeways_mended,
     saving,
-    days_shifted: later.bookings().sum(it => it.shift().abs()),
+    days_shifted: booked.sum(it => it.shift().abs()) - earlier.sum(it => it.shift().abs()),
   }
 }
+
+// The shortest move of the whole opening that mends something. There are two if it can go either
+// way.
+fn least_moves(current: StreetPlan, dig: Dig, policy: Policy, today: Int) -> List<Suggestion> {
+  claim every found in result { is_good_advice(found, current, policy, today) }
+
+  var least = List<Suggestion>(), distance: Int? = none
+  if dig.opening.is_issued() { return least }
+  for count in mending.moves_of(dig, current.bookings(), current.street.pavings, today) {
+    if distance is some(shortest) and count.abs() > shortest { break }
+    chosen = moves.shift(current, :opening(dig.opening.jobs[0].id), count) else continue
+    found = try_out(current, Idea { movers: copy dig.opening.jobs, moves: chosen }, policy, today)
+      else continue
+    if found.flags_cleared + found.mended() > 0 {
+      least.push(found)
+      distance = count.abs()
+    }
+  }
+
+  least
+}
+
+pub fn Suggestion.mended(self) -> Int { @clashes_mended + @leeways_mended }
 
 pub fn Suggestion.shift(self) -> Int { @to.period.from - @from.period.from }
 
@@ -244,7 +308,9 @@ pub fn Suggestion.involves(self, job_id: Int) -> Bool {
 }
 
 // Sorting by this puts the best first.
-pub fn Suggestion.rank(self) -> (Int, Int, Int) { (-@flags_cleared, -@saving, @days_shifted) }
+pub fn Suggestion.rank(self) -> (Int, Int, Int, Int) {
+  (-@flags_cleared, -@mended(), -@saving, @days_shifted)
+}
 
 // Moving A to B is much the same as moving B to A, so only the better of the two is offered.
 fn Suggestion.repeats(self, better: Suggestion) -> Bool {
@@ -257,6 +323,7 @@ pub fn suggestions(current: StreetPlan, policy: Policy, today: Int) -> List<Sugg
 
   var useful =
     ideas(current, policy, today).filter_map(idea => try_out(current, idea, policy, today))
+  for dig in current.digs { useful.append(least_moves(current, dig, policy, today)) }
   useful.sort_by(it => it.rank())
   var kept = List<Suggestion>()
   for found in useful {

@@ -1,4 +1,4 @@
-import ./helpers { Sketch, Small, day_zero, job, paving, street_with, with_permit }
+import ./helpers { Sketch, Small, day_zero, job, marked, paving, street_with, with_permit }
 import ./works { Exemption, Paving }
 
 const policy = Policy { merge_gap: 7, resurfacing_days: 4 }
@@ -138,10 +138,36 @@ test "a flagged job that's alone is offered the clear date nearest its request, 
   nearest = if is_due { clear.map(day => (day - lone.requested).abs()).min() } else { none }
   offered =
     suggestions(plan.coordinated(street_with([lone], pavings: pavings), policy), policy, today)
-  expect offered.first().map(it => (it.to.period.from - lone.requested).abs()) == nearest
+
+  // One that's only past its leeway is moved as little as it can be.
+  if not is_due
+      and lone.pencilled >= today
+      and (lone.pencilled - lone.requested).abs() > lone.leeway {
+    expect offered.first()?.to.period.from == clear.min_by(day => (day - lone.pencilled).abs())
+  } else {
+    expect offered.first().map(it => (it.to.period.from - lone.requested).abs()) == nearest
+  }
 }
 
 fn is_flagged_on(day: Int, job: Job, pavings: [Paving]) -> Bool {
   open = Span { from: day, to: day + job.work_days + policy.resurfacing_days }
   not no_dig.flags(job, open, pavings).is_empty()
+}
+
+test "a job that's past its leeway is brought back no further than it has to be" {
+  expect advise([Job { ..with_leeway(job(1, 0, 100), 10), pencilled: day_zero + 50 }])
+    == [(1, -40, 0, 0)]
+}
+
+test "a job that digs alone is moved clear of a clash, but isn't offered a share" {
+  fixed = with_leeway(job(1, 0, 100, depth: 150), 0)
+  expect advise([fixed, marked(job(2, 0, 100, start: 10))]) == [(2, 4, 0, 0)]
+  expect advise([fixed, marked(job(2, 0, 100, start: 60))]) == []
+  expect advise([marked(fixed), job(2, 0, 100, start: 60)]) == []
+}
+
+// On day 10, 11 or 12, job 1 would take job 2 in, more than 6 days after its date.
+test "an opening goes on past the dates on which a merge would do harm" {
+  dragged = Job { ..with_leeway(job(1, 0, 100, depth: 150), 12), pencilled: day_zero + 70 }
+  expect advise([dragged, with_leeway(job(2, 0, 100, start: 13), 6)])[0] == (1, -67, 0, 100_000)
 }

@@ -36,6 +36,19 @@ pub fn among(bookings: [Booking]) -> List<Booking> {
   bookings.filter(booking => not find(booking, bookings).is_empty())
 }
 
+// Each pair counts once, whether one of its jobs is warned or both are.
+pub spec fn pairs_among(bookings: [Booking]) -> Int {
+  bookings.sum(
+    a => bookings.count(b => is_clash(a, b) and (b.job.is_issued() or a.job.id < b.job.id))
+  )
+}
+
+pub fn pair_count(bookings: [Booking]) -> Int {
+  claim result == pairs_among(bookings)
+
+  bookings.sum(a => find(a, bookings).count(b => b.job.is_issued() or a.job.id < b.job.id))
+}
+
 pub fn warning(other: Booking) -> Text {
   standing = if other.job.is_issued() { "has a permit" } else { "is planned" }
   place = words.stretch(other.job.stretch)

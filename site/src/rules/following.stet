@@ -102,8 +102,8 @@ spec fn is_coordinated(was: Street, now: Street, policy: Policy, today: Int) -> 
   }
 }
 
-// Takes the street's best suggestion until there are none. That ends, since each one leaves fewer
-// flags, or as many flags and a lower cost.
+// Takes the street's best suggestion until there are none. That ends, since each one adds no flag,
+// clash or broken leeway, and leaves either fewer of those or a lower cost.
 fn follow_all_at(edit register: Register, at: Size, today: Int) {
   require at < register.streets.size
   claim differs_only_at(old register, register, at)

@@ -4,6 +4,11 @@ import ./works { Job }
 
 const policy = Policy { merge_gap: 7, resurfacing_days: 4 }
 
+// It costs more only if it has fewer flags or broken leeways.
+fn standing(planned: StreetPlan) -> (Int, Int, Int) {
+  (planned.flag_count(), planned.bookings().count(it => it.is_past_leeway()), planned.cost())
+}
+
 // Leeway may be ample or run out, and today may fall before the jobs or among them.
 test "following every suggestion leaves none, and does no harm" (
   sketches: [Sketch],
@@ -21,7 +26,7 @@ test "following every suggestion leaves none, and does no harm" (
   (before, later) =
     (plan.coordinated(street, policy), plan.coordinated(register.streets[0], policy))
   expect suggestions(later, policy, today).is_empty()
-  expect (later.flag_count(), later.cost()) <= (before.flag_count(), before.cost())
+  expect standing(later) <= standing(before)
   for was in before.bookings() {
     now = later.booking(was.job.id) else panic("no job is lost")
     expect now.flags.size <= was.flags.size

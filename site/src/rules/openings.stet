@@ -284,7 +284,7 @@ pub fn arrange(jobs: [Job], policy: Policy) -> List<Opening> {
   claim every opening in result { has_one_permit(opening) }
   claim every opening in result { leaves_marked_jobs_alone(opening) }
 
-  waiting = jobs.filter(job => not job.digs_alone and not job.is_issued())
+  waiting = jobs.filter(job => job.can_merge())
   (fixed, merged) = (issued(jobs.filter(job => not job.digs_alone)), merge(waiting, policy))
   prove every opening in fixed { has_one_permit(opening) }
   prove every opening in merged {

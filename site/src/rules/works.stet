@@ -54,6 +54,8 @@ pub data Job {
 
 pub fn Job.is_issued(self) -> Bool { @permit is not none }
 
+pub fn Job.can_merge(self) -> Bool { not @digs_alone and not @is_issued() }
+
 // A short name for the job, such as W12.
 pub fn Job.code(self) -> Text { "{@utility.letter}{@id}" }
 

@@ -89,7 +89,9 @@ test "a job that clashes with an issued one keeps its dates, and gets a warning 
   expect opening_of(tab, "C2")[1..] == ["C2 | 14 Jun – 15 Jun 2027 | $11,000.00"]
   expect tab.texts(css("aside .clash")) == [warning]
     and tab.attribute(css(".job:has(.clash) .block"), "aria-label") == "C2"
-  expect scores(tab)[3] == "0" and tab.count(css(".suggestions li")) == 0
+  expect scores(tab)[3] == "0"
+  expect tab.texts(css(".suggestions :is(.move, .gains span)"))
+    == ["Start 1 day later, on 15 Jun.", "Mends 1 clash", "No extra cost"]
   tab.click("Letters")
   expect tab.texts(css(".paper dd.danger")) == [warning]
 }

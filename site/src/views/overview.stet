@@ -43,7 +43,7 @@ pub view Overview() {
     </header>
     if advisor.suggestions.is_empty() {
       <p class="settled">
-        "No move was found that would save money or clear a flag within the applicants' leeway."
+        "Nothing was found that would save money, clear a flag, or mend a clash or a leeway without doing harm."
       </p>
     } else {
       <SuggestionList suggestions={advisor.suggestions}/>

@@ -1,8 +1,10 @@
-import test_tabs { css, open_tab, wait }
+import test_tabs { BrowserTab, css, open_tab, wait }
 import ../clerk {
-  listed, measure, open_after, open_high_street, open_office, scores, sewer_and_leak,
+  listed, measure, open_after, open_high_street, open_office, opening_of, request, scores,
+  sewer_and_leak,
 }
 import ../rules/helpers { marked }
+import ../rules/works { Job }
 
 with test_tabs
 
@@ -22,7 +24,9 @@ test "suggestions that clear flags come first, and then those that save most" {
     "Clears 1 flag",
     "Saves $31,728.00",
     "Clears 1 flag",
+    "No extra cost",
     "Clears 1 flag",
+    "No extra cost",
     "Saves $63,716.00",
     "Saves $29,785.00",
   ]
@@ -104,4 +108,27 @@ test "a job that's issued leaves the list of those past their leeway" {
   expect listed(tab, "stretched") == ["G2"]
   for control in ["Show G2", "Issue the permit"] { tab.click(control) }
   expect listed(tab, "stretched") == [] and tab.is_visible("Suggestions")
+}
+
+fn first_suggestion(tab: BrowserTab) -> List<Text> {
+  tab.texts(css(".suggestions li:first-child :is(.job-code, .move, .gains span)"))
+}
+
+test "a job is moved clear of one that digs alone" {
+  [sewer, leak] = sewer_and_leak((5, 10)) else panic("there are two")
+  tab = open_high_street([sewer, marked(leak)])
+  expect first_suggestion(tab)
+    == ["S1", "Start 13 days later, on 16 May.", "Mends 1 clash", "No extra cost"]
+  tab.click("Move S1")
+  expect listed(tab, "concern") == []
+}
+
+test "a whole opening is moved just far enough to mend a leeway" {
+  gas = Job { ..request(2, :gas, (50, 150), 100, 5, (6, 3)), leeway: 10 }
+  tab = open_high_street([request(1, :water, (0, 100), 150, 20, (6, 1)), gas])
+  expect first_suggestion(tab)
+    == ["W1", "G2", "Start 8 days earlier, on 24 May.", "Mends 1 leeway", "No extra cost"]
+  tab.click("Move W1 and G2")
+  expect opening_of(tab, "W1")[1..]
+    == ["W1 | 24 May – 12 Jun 2027 | $7,500.00", "G2 | 13 Jun – 17 Jun 2027 | $7,500.00"]
 }

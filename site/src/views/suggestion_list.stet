@@ -32,6 +32,17 @@ pub view SuggestionList(suggestions: [Suggestion]) {
               "Clears {suggestion.flags_cleared.with_noun("flag", "flags")}"
             </span>
           }
+          if suggestion.clashes_mended > 0 {
+            <span class="saving">
+              "Mends {suggestion.clashes_mended.with_noun("clash", "clashes")}"
+            </span>
+          }
+          if suggestion.leeways_mended > 0 {
+            <span class="saving">
+              "Mends {suggestion.leeways_mended.with_noun("leeway", "leeways")}"
+            </span>
+          }
+          if suggestion.saving == 0 { <span class="muted">"No extra cost"</span> }
           if suggestion.saving > 0 {
             <span class="saving">"Saves {words.money(suggestion.saving)}"</span>
           }

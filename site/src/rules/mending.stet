@@ -1,0 +1,83 @@
+// Works out which dates could mend a clash or a broken leeway, or clear a flag. These are only
+// proposals, and advice.stet tries each one before it's offered.
+import ./clashes
+import ./no_dig
+import ./plan { Booking, Dig }
+import ./span { Span }
+import ./works { Paving }
+
+// What a job would meet if it were moved. Each span is a run of moves, in days.
+data Outlook {
+  // It would clash with a job that it's now clear of.
+  new_clashes: List<Span>,
+  // It would still have one of its clashes.
+  old_clashes: List<Span>,
+  // It would be flagged, or further in the way of some repaving.
+  repaving: List<Span>,
+}
+
+// The moves that would have the trench open on one of those days.
+fn moves_onto(open: Span, days: Span) -> Span {
+  Span { from: days.from - open.to + 1, to: days.to - open.from }
+}
+
+// `open` is the job's trench before it's moved, and `others` are the jobs that it can't merge with.
+fn outlook(was: Booking, open: Span, others: [Booking], pavings: [Paving]) -> Outlook {
+  var found = Outlook { new_clashes: [], old_clashes: [], repaving: [] }
+  for other in others {
+    if other.job.id == was.job.id or not other.job.stretch.overlaps(was.job.stretch) { continue }
+    is_known = other.lead_id != was.lead_id and other.open.overlaps(was.open)
+    edit runs = if is_known { found.old_clashes } else { found.new_clashes }
+    runs.push(moves_onto(open, other.open))
+  }
+
+  for paving in pavings {
+    if not paving.stretch.overlaps(was.job.stretch) { continue }
+    may_stay = no_dig.exemption_for(was.job, paving) is not none
+      and no_dig.cuts_into(was.job, was.open, paving)
+    days = if may_stay { no_dig.repaving_days(paving) } else { no_dig.protected_days(paving) }
+    found.repaving.push(moves_onto(open, days))
+  }
+
+  found
+}
+
+fn Outlook.allows(self, count: Int) -> Bool {
+  not @new_clashes.any(it => it.has(count)) and not @repaving.any(it => it.has(count))
+}
+
+fn Outlook.ends_a_clash(self, count: Int) -> Bool { @old_clashes.any(it => not it.has(count)) }
+
+// Any move that does no harm mends this.
+fn is_misplaced(booking: Booking) -> Bool {
+  booking.is_past_leeway() or not booking.flags.is_empty()
+}
+
+// The moves that keep every one of the jobs within its leeway, and out of the past.
+fn room_to_move(group: [Booking], today: Int) -> Span? {
+  if group.any(it => it.turn.from < today) { return none }
+  from = try group.map(it => max(it.job.requested - it.job.leeway, today) - it.turn.from).max()
+  last = try group.map(it => it.job.requested + it.job.leeway - it.turn.from).min()
+  if from <= last { Span { from, to: last + 1 } } else { none }
+}
+
+// The moves of a whole opening that would mend something and do no harm, unless it then merged with
+// another. The shortest comes first.
+pub fn moves_of(dig: Dig, bookings: [Booking], pavings: [Paving], today: Int) -> List<Int> {
+  needs_moving = dig.bookings.any(it => is_misplaced(it))
+  if not needs_moving and dig.bookings.all(it => clashes.find(it, bookings).is_empty()) {
+    return []
+  }
+
+  room = room_to_move(dig.bookings, today) else return []
+
+  others = bookings.filter(it => not (it.job.can_merge() and dig.opening.jobs[0].can_merge()))
+  outlooks = dig.bookings.map(it => outlook(it, it.open, others, pavings))
+  var counts = List<Int>()
+  for count in room.from..room.to {
+    mends = needs_moving or outlooks.any(it => it.ends_a_clash(count))
+    if mends and outlooks.all(it => it.allows(count)) { counts.push(count) }
+  }
+
+  counts.sorted_by(count => count.abs())
+}
