@@ -1,13 +1,14 @@
 // Looks for moves that would let jobs share a trench, take them out of a no-dig period, or mend a
 // clash or a broken leeway.
 import ./clashes
+import ./days { Day }
 import ./mending
 import ./moves { Footprint, Handle }
 import ./no_dig
 import ./plan { Booking, Dig, StreetPlan }
 import ./register { Move }
 import ./span { Span }
-import ./works { Job, Paving, Policy }
+import ./works { Job, Paving, Policy, Street }
 
 pub data Suggestion {
   moves: List<Move>,
@@ -228,16 +229,9 @@ fn ideas(current: StreetPlan, policy: Policy, today: Int) -> List<Idea> {
   found
 }
 
-// Its flags, its clashes and its broken leeway.
-fn troubles(booking: Booking, bookings: [Booking]) -> Int {
-  booking.flags.size
-    + clashes.find(booking, bookings).size
-    + (if booking.is_past_leeway() { 1 } else { 0 })
-}
-
 fn helped(earlier: [Booking], booked: [Booking]) -> List<Job> {
-  left = Map.of(booked, now => (now.job.id, troubles(now, booked)))
-  earlier.filter(was => left[was.job.id] < troubles(was, earlier)).map(was => was.job)
+  left = Map.of(booked, now => (now.job.id, mending.troubles(now, booked)))
+  earlier.filter(was => left[was.job.id] < mending.troubles(was, earlier)).map(was => was.job)
 }
 
 // It's none if the idea would do harm, or would do no good.
@@ -285,7 +279,7 @@ fn least_moves(current: StreetPlan, dig: Dig, policy: Policy, today: Int) -> Lis
 
   var least = List<Suggestion>(), distance: Int? = none
   if dig.opening.is_issued() { return least }
-  for count in mending.moves_of(dig, current.bookings(), current.street.pavings, today) {
+  for count in mending.moves_of(dig, current, today) {
     if distance is some(shortest) and count.abs() > shortest { break }
     chosen = moves.shift(current, :opening(dig.opening.jobs[0].id), count) else continue
     found = try_out(current, Idea { movers: copy dig.opening.jobs, moves: chosen }, policy, today)
@@ -299,6 +293,28 @@ fn least_moves(current: StreetPlan, dig: Dig, policy: Policy, today: Int) -> Lis
   least
 }
 
+// Marks the job to dig alone, on the date nearest to its request that mends something.
+fn marking(current: StreetPlan, was: Booking, policy: Policy, today: Int) -> Suggestion? {
+  claim if result is some(found) { is_good_advice(found, current, policy, today) }
+
+  if not was.job.can_merge() { return none }
+  id = was.job.id
+  rest = plan.coordinated(
+    Street { ..current.street, jobs: current.street.jobs.filter(it => it.id != id) },
+    policy,
+  )
+  if not is_harmless(current, rest, today) { return none }
+  for day in mending.days_alone(was, current, rest.bookings(), policy, today) {
+    chosen: List<Move> = [:job(id, Day.of(day) else continue), :mark(id)]
+    return try_out(current, Idea { movers: [was.job], moves: chosen }, policy, today)
+  }
+
+  none
+}
+
+// Whether it marks the job that it picks up.
+pub fn Suggestion.marks(self) -> Bool { @moves.any(it => it is :mark(_)) }
+
 pub fn Suggestion.mended(self) -> Int { @clashes_mended + @leeways_mended }
 
 pub fn Suggestion.shift(self) -> Int { @to.period.from - @from.period.from }
@@ -308,8 +324,9 @@ pub fn Suggestion.involves(self, job_id: Int) -> Bool {
 }
 
 // Sorting by this puts the best first.
-pub fn Suggestion.rank(self) -> (Int, Int, Int, Int) {
-  (-@flags_cleared, -@mended(), -@saving, @days_shifted)
+pub fn Suggestion.rank(self) -> (Int, Int, Int, Bool, Int, Int) {
+  metres_marked = if @marks() { @from.stretch.size() } else { 0 }
+  (-@flags_cleared, -@mended(), -@saving, @marks(), @days_shifted, metres_marked)
 }
 
 // Moving A to B is much the same as moving B to A, so only the better of the two is offered.
@@ -324,6 +341,7 @@ pub fn suggestions(current: StreetPlan, policy: Policy, today: Int) -> List<Sugg
   var useful =
     ideas(current, policy, today).filter_map(idea => try_out(current, idea, policy, today))
   for dig in current.digs { useful.append(least_moves(current, dig, policy, today)) }
+  useful.append(current.bookings().filter_map(it => marking(current, it, policy, today)))
   useful.sort_by(it => it.rank())
   var kept = List<Suggestion>()
   for found in useful {

@@ -84,11 +84,15 @@ proof fn moves_keep_the_terms(before: StreetPlan, later: StreetPlan, chosen: [Mo
   claim has_same_terms(before, later)
 }
 
-// The street has the same works as before, and at most its jobs' dates are different.
+// The street has the same works as before, and at most its jobs' dates and marks are different. No
+// mark is taken off.
 spec fn has_same_works(was: Street, now: Street) -> Bool {
   now == Street { ..was, jobs: now.jobs }
     and now.jobs.size == was.jobs.size
-    and every i, job in now.jobs { job == Job { ..was.jobs[i], pencilled: job.pencilled } }
+    and every i, job in now.jobs {
+      job == Job { ..was.jobs[i], pencilled: job.pencilled, digs_alone: job.digs_alone }
+        and (job.digs_alone or not was.jobs[i].digs_alone)
+    }
 }
 
 // All the moves together have done no more harm than any one of them may, and none is left to make.

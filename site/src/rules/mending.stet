@@ -2,9 +2,9 @@
 // proposals, and advice.stet tries each one before it's offered.
 import ./clashes
 import ./no_dig
-import ./plan { Booking, Dig }
+import ./plan { Booking, Dig, StreetPlan }
 import ./span { Span }
-import ./works { Paving }
+import ./works { Policy }
 
 // What a job would meet if it were moved. Each span is a run of moves, in days.
 data Outlook {
@@ -22,16 +22,17 @@ fn moves_onto(open: Span, days: Span) -> Span {
 }
 
 // `open` is the job's trench before it's moved, and `others` are the jobs that it can't merge with.
-fn outlook(was: Booking, open: Span, others: [Booking], pavings: [Paving]) -> Outlook {
+fn outlook(was: Booking, current: StreetPlan, open: Span, others: [Booking]) -> Outlook {
+  known = clashes.find(was, current.bookings())
   var found = Outlook { new_clashes: [], old_clashes: [], repaving: [] }
   for other in others {
     if other.job.id == was.job.id or not other.job.stretch.overlaps(was.job.stretch) { continue }
-    is_known = other.lead_id != was.lead_id and other.open.overlaps(was.open)
+    is_known = known.any(it => it.job.id == other.job.id)
     edit runs = if is_known { found.old_clashes } else { found.new_clashes }
     runs.push(moves_onto(open, other.open))
   }
 
-  for paving in pavings {
+  for paving in current.street.pavings {
     if not paving.stretch.overlaps(was.job.stretch) { continue }
     may_stay = no_dig.exemption_for(was.job, paving) is not none
       and no_dig.cuts_into(was.job, was.open, paving)
@@ -63,7 +64,8 @@ fn room_to_move(group: [Booking], today: Int) -> Span? {
 
 // The moves of a whole opening that would mend something and do no harm, unless it then merged with
 // another. The shortest comes first.
-pub fn moves_of(dig: Dig, bookings: [Booking], pavings: [Paving], today: Int) -> List<Int> {
+pub fn moves_of(dig: Dig, current: StreetPlan, today: Int) -> List<Int> {
+  bookings = current.bookings()
   needs_moving = dig.bookings.any(it => is_misplaced(it))
   if not needs_moving and dig.bookings.all(it => clashes.find(it, bookings).is_empty()) {
     return []
@@ -72,7 +74,7 @@ pub fn moves_of(dig: Dig, bookings: [Booking], pavings: [Paving], today: Int) ->
   room = room_to_move(dig.bookings, today) else return []
 
   others = bookings.filter(it => not (it.job.can_merge() and dig.opening.jobs[0].can_merge()))
-  outlooks = dig.bookings.map(it => outlook(it, it.open, others, pavings))
+  outlooks = dig.bookings.map(it => outlook(it, current, it.open, others))
   var counts = List<Int>()
   for count in room.from..room.to {
     mends = needs_moving or outlooks.any(it => it.ends_a_clash(count))
@@ -80,4 +82,43 @@ pub fn moves_of(dig: Dig, bookings: [Booking], pavings: [Paving], today: Int) ->
   }
 
   counts.sorted_by(count => count.abs())
+}
+
+// Its flags, its clashes and its broken leeway.
+pub fn troubles(booking: Booking, bookings: [Booking]) -> Int {
+  booking.flags.size
+    + clashes.find(booking, bookings).size
+    + (if booking.is_past_leeway() { 1 } else { 0 })
+}
+
+// The days on which a job could dig alone, and mend something without harm to itself. `rest` is
+// how the other jobs would then be booked, whichever day it has. The nearest to its request comes
+// first.
+pub fn days_alone(
+  was: Booking,
+  current: StreetPlan,
+  rest: [Booking],
+  policy: Policy,
+  today: Int,
+) -> List<Int> {
+  others = current.bookings().filter(it => it.job.id != was.job.id)
+  helps_others = rest.sum(it => troubles(it, rest)) < others.sum(it => troubles(it, others))
+  open = Span { from: was.turn.from, to: was.turn.to + policy.resurfacing_days }
+  ahead = outlook(was, current, open, rest)
+  var counts = List<Int>()
+  if room_to_move([was], today) is some(room) {
+    for count in room.from..room.to {
+      mends = helps_others or is_misplaced(was) or ahead.ends_a_clash(count)
+      if count != 0 and mends and ahead.allows(count) { counts.push(count) }
+    }
+  }
+
+  // It may always keep the date that it has, and its trench may then be filled in sooner.
+  flags_left = no_dig.flags(was.job, open, current.street.pavings).size
+  mends_in_place = helps_others or flags_left < was.flags.size or ahead.ends_a_clash(0)
+  if mends_in_place and not ahead.new_clashes.any(it => it.has(0)) { counts.push(0) }
+
+  counts
+    .map(count => was.turn.from + count)
+    .sorted_by(day => ((day - was.job.requested).abs(), day))
 }

@@ -148,8 +148,8 @@ pub fn Refusal.message(self) -> Text {
   }
 }
 
-// A new place on the calendar.
-pub type Move = job(id: Int, to: Day) | paving(id: Int, to: Day)
+// A new place on the calendar, or a job's mark to dig alone.
+pub type Move = job(id: Int, to: Day) | paving(id: Int, to: Day) | mark(id: Int)
 
 pub fn Register.empty() -> Register { Register { streets: [] } }
 
@@ -480,19 +480,25 @@ spec fn job_date(job: Job, moves: [Move]) -> Int {
   if last is :job(id, to) and id == job.id { to } else { job_date(job, moves[..moves.size - 1]) }
 }
 
+// No move takes a mark off, or marks an issued job.
+spec fn is_marked(job: Job, moves: [Move]) -> Bool {
+  job.digs_alone or (not job.is_issued() and moves.has(Move.mark(job.id)))
+}
+
 spec fn paving_date(paving: Paving, moves: [Move]) -> Int {
   last = moves.last() else return paving.start
   if last is :paving(id, to) and id == paving.id { return to }
   paving_date(paving, moves[..moves.size - 1])
 }
 
-// The things that are named have their new dates, and nothing else has changed.
+// The things that are named have their new dates and marks, and nothing else has changed.
 pub spec fn is_moved(before: Street, later: Street, moves: [Move]) -> Bool {
   later == Street { ..before, jobs: later.jobs, pavings: later.pavings }
     and later.jobs.size == before.jobs.size
     and later.pavings.size == before.pavings.size
     and (every i, job in later.jobs {
-      job == Job { ..before.jobs[i], pencilled: job.pencilled }
+      job == Job { ..before.jobs[i], pencilled: job.pencilled, digs_alone: job.digs_alone }
+        and job.digs_alone == is_marked(before.jobs[i], moves)
         and job.pencilled == job_date(before.jobs[i], moves)
     })
     and every i, paving in later.pavings {
@@ -508,6 +514,9 @@ fn move_on(edit street: Street, moves: [Move]) {
     match move {
       :job(id, to) => for edit job in street.jobs {
         if job.id == id and not job.is_issued() { job.pencilled = to }
+      }
+      :mark(id) => for edit job in street.jobs {
+        if job.id == id and not job.is_issued() { job.digs_alone = true }
       }
       :paving(id, to) => for edit paving in street.pavings {
         if paving.id == id { paving.start = to }
@@ -527,7 +536,7 @@ pub fn Register.move(edit self, moves: [Move]) {
   claim @streets.size == (old @streets).size and @policy == old @policy
   claim if fails { identical(self, old self) }
   claim fails == any job in (old self).jobs() {
-    job.is_issued() and any move in moves { move is :job(id, _) and id == job.id }
+    job.is_issued() and any move in moves { move is :job(id, _) | :mark(id) and id == job.id }
   }
 
   claim if succeeds {
@@ -535,7 +544,7 @@ pub fn Register.move(edit self, moves: [Move]) {
   }
 
   fixed = @jobs().filter(job => job.is_issued()).map(job => job.id)
-  if moves.any(move => move is :job(id, _) and fixed.has(id)) { fail Refusal.issued }
+  if moves.any(move => move is :job(id, _) | :mark(id) and fixed.has(id)) { fail Refusal.issued }
   for edit street in @streets { move_on(edit street, moves) }
   prove every at, street in @streets {
     was = (old @streets)[at]

@@ -91,7 +91,7 @@ test "a job that clashes with an issued one keeps its dates, and gets a warning 
     and tab.attribute(css(".job:has(.clash) .block"), "aria-label") == "C2"
   expect scores(tab)[3] == "0"
   expect tab.texts(css(".suggestions :is(.move, .gains span)"))
-    == ["Start 1 day later, on 15 Jun.", "Mends 1 clash", "No extra cost"]
+    == ["Start 1 day later, on 15 Jun.", "Mends 1 clash", "No extra cost", "Marks no job"]
   tab.click("Letters")
   expect tab.texts(css(".paper dd.danger")) == [warning]
 }

@@ -1,10 +1,11 @@
 import test_tabs { BrowserTab, css, open_tab, wait }
 import ../clerk {
-  listed, measure, open_after, open_high_street, open_office, opening_of, request, scores,
+  listed, measure, move_to, open_after, open_high_street, open_office, opening_of, request, scores,
   sewer_and_leak,
 }
-import ../rules/helpers { marked }
-import ../rules/works { Job }
+import ../rules/days
+import ../rules/helpers { marked, span }
+import ../rules/works { Job, Paving }
 
 with test_tabs
 
@@ -21,14 +22,11 @@ test "suggestions that clear flags come first, and then those that save most" {
     "Start 38 days earlier, on 3 Sep, to share with S7.",
   ]
   expect tab.texts(css(".gains span")) == [
-    "Clears 1 flag",
-    "Saves $31,728.00",
-    "Clears 1 flag",
-    "No extra cost",
-    "Clears 1 flag",
-    "No extra cost",
-    "Saves $63,716.00",
-    "Saves $29,785.00",
+    "Clears 1 flag", "Saves $31,728.00", "Marks no job",
+    "Clears 1 flag", "No extra cost", "Marks no job",
+    "Clears 1 flag", "No extra cost", "Marks no job",
+    "Saves $63,716.00", "Marks no job",
+    "Saves $29,785.00", "Marks no job",
   ]
   expect measure(tab, css(".arrow:not(.earlier)"), "Station Lane", 320)
     == "2027-06-07 for 86 days, 40 to 260 m"
@@ -117,8 +115,13 @@ fn first_suggestion(tab: BrowserTab) -> List<Text> {
 test "a job is moved clear of one that digs alone" {
   [sewer, leak] = sewer_and_leak((5, 10)) else panic("there are two")
   tab = open_high_street([sewer, marked(leak)])
-  expect first_suggestion(tab)
-    == ["S1", "Start 13 days later, on 16 May.", "Mends 1 clash", "No extra cost"]
+  expect first_suggestion(tab) == [
+    "S1",
+    "Start 13 days later, on 16 May. That helps G2.",
+    "Mends 1 clash",
+    "No extra cost",
+    "Marks no job",
+  ]
   tab.click("Move S1")
   expect listed(tab, "concern") == []
 }
@@ -126,9 +129,79 @@ test "a job is moved clear of one that digs alone" {
 test "a whole opening is moved just far enough to mend a leeway" {
   gas = Job { ..request(2, :gas, (50, 150), 100, 5, (6, 3)), leeway: 10 }
   tab = open_high_street([request(1, :water, (0, 100), 150, 20, (6, 1)), gas])
-  expect first_suggestion(tab)
-    == ["W1", "G2", "Start 8 days earlier, on 24 May.", "Mends 1 leeway", "No extra cost"]
+  expect first_suggestion(tab) == [
+    "W1",
+    "G2",
+    "Start 8 days earlier, on 24 May.",
+    "Mends 1 leeway",
+    "No extra cost",
+    "Marks no job",
+  ]
   tab.click("Move W1 and G2")
   expect opening_of(tab, "W1")[1..]
     == ["W1 | 24 May – 12 Jun 2027 | $7,500.00", "G2 | 13 Jun – 17 Jun 2027 | $7,500.00"]
+}
+
+test "the shorter job is marked to mend its leeway, in one step of Undo" {
+  tab = open_high_street(sewer_and_leak((4, 26)))
+  expect first_suggestion(tab) == [
+    "G2",
+    "Start 52 days earlier, on 26 Apr, and dig alone.",
+    "Mends 1 leeway",
+    "Costs $600.00 more",
+    "Marks G2",
+  ]
+  tab.click(each("Mark G2", "Coordinate them all"))
+  expect scores(tab) == ["2", "55", "$40,600.00", "0"]
+  tab.click("G2")
+  expect tab.is_visible("G2 digs alone.")
+  tab.click("Undo")
+  expect scores(tab) == ["1", "51", "$40,000.00", "0"] and tab.is_visible("Dig alone")
+  expect tab.is_disabled("Undo")
+}
+
+test "the job that's marked needn't be the one in trouble, whose panel has the suggestion too" {
+  tab = open_high_street(sewer_and_leak((5, 10)))
+  if each(false, true) { tab.click("G2") }
+  expect first_suggestion(tab) == [
+    "S1",
+    "Start 13 days later, on 16 May, and dig alone. That helps G2.",
+    "Mends 1 leeway",
+    "Costs $600.00 more",
+    "Marks S1",
+  ]
+  tab.click("Mark S1")
+  expect opening_of(tab, "G2")[1..] == ["G2 | 10 May – 11 May 2027 | $600.00"]
+}
+
+test "nothing is suggested if the only cure is beyond a leeway" {
+  [sewer, leak] = sewer_and_leak((5, 10)) else panic("there are two")
+  tab = open_high_street([
+    Job { ..sewer, leeway: 12 },
+    Job { ..leak, digs_alone: each(false, true) },
+  ])
+  expect listed(tab, "concern").has("G2") and first_suggestion(tab) == []
+}
+
+test "a mark can clear flags, and stays when its job is moved and flagged again" {
+  jobs = [
+    request(1, :water, (0, 100), 150, 10, (6, 4)),
+    request(2, :gas, (20, 80), 100, 5, (5, 25)),
+  ]
+  start = days.day_of(2027, 6, 20)
+  repaving = Paving { id: 2, stretch: span(0, 600), start, work_days: 10, no_dig_months: 36 }
+  tab = open_high_street(jobs.map(it => Job { ..it, leeway: 0 }), pavings: [repaving])
+  expect listed(tab, "cutting") == ["W1", "G2"]
+  expect first_suggestion(tab) == [
+    "G2",
+    "Start 20 days earlier, on 25 May, and dig alone. That helps W1.",
+    "Clears 2 flags",
+    "Mends 1 leeway",
+    "Costs $6,000.00 more",
+    "Marks G2",
+  ]
+  tab.click("Mark G2")
+  expect listed(tab, "concern") == []
+  move_to(tab, "G2", "2027-07-05")
+  expect tab.is_visible("G2 digs alone.") and listed(tab, "cutting") == ["G2"]
 }

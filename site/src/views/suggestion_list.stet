@@ -9,12 +9,16 @@ fn codes(jobs: [Job]) -> Text { words.list(jobs.map(job => job.code())) }
 fn describe(suggestion: Suggestion) -> Text {
   shift = suggestion.shift()
   first_day = words.short_date(suggestion.to.period.from)
-  move = if shift == 0 { "Keep {first_day}" } else { "Start {words.shift(shift)}, on {first_day}" }
-  if suggestion.partners.is_empty() {
-    "{move}."
+  var text = if shift == 0 {
+    "Keep {first_day}"
   } else {
-    "{move}, to share with {codes(suggestion.partners)}."
+    "Start {words.shift(shift)}, on {first_day}"
   }
+
+  if suggestion.marks() { text.add(", and dig alone") }
+  if not suggestion.partners.is_empty() { text.add(", to share with {codes(suggestion.partners)}") }
+  bystanders = suggestion.helped.filter(job => not suggestion.movers.has(job))
+  if bystanders.is_empty() { "{text}." } else { "{text}. That helps {codes(bystanders)}." }
 }
 
 pub view SuggestionList(suggestions: [Suggestion]) {
@@ -49,13 +53,17 @@ pub view SuggestionList(suggestions: [Suggestion]) {
           if suggestion.saving < 0 {
             <span class="danger">"Costs {words.money(-suggestion.saving)} more"</span>
           }
+          <span class="muted">
+            if suggestion.marks() { "Marks {codes(suggestion.movers)}" } else { "Marks no job" }
+          </span>
         </p>
+        verb = if suggestion.marks() { "Mark" } else { "Move" }
         <button
           class="small"
-          aria-label="Move {codes(suggestion.movers)}"
+          aria-label="{verb} {codes(suggestion.movers)}"
           on.click={advisor.apply(suggestion)}
         >
-          "Move"
+          {verb}
         </button>
       </li>
     }
