@@ -1,13 +1,13 @@
 // Looks for moves that would let jobs share a trench, take them out of a no-dig period, or mend a
 // clash or a broken leeway.
 import ./clashes
-import ./days { Day }
 import ./mending
 import ./moves { Footprint, Handle }
 import ./no_dig
 import ./plan { Booking, Dig, StreetPlan }
 import ./register { Move }
 import ./span { Span }
+import ./vicinity
 import ./works { Job, Paving, Policy, Street }
 
 pub data Suggestion {
@@ -272,19 +272,29 @@ fn try_out(current: StreetPlan, idea: Idea, policy: Policy, today: Int) -> Sugge
   }
 }
 
+// The same, on just the part of the street that the idea could affect.
+fn try_nearby(current: StreetPlan, idea: Idea, policy: Policy, today: Int) -> Suggestion? {
+  own = try current.dig_with(idea.movers[0].id)
+  changed = register.moved(Street { ..current.street, jobs: own.opening.jobs }, idea.moves).jobs
+  near = vicinity.around(current, own, changed, policy)
+  if mending.strands_a_job(near, register.moved(near.street, idea.moves).jobs, policy) {
+    return none
+  }
+
+  try_out(near, idea, policy, today)
+}
+
 // The shortest move of the whole opening that mends something. There are two if it can go either
 // way.
 fn least_moves(current: StreetPlan, dig: Dig, policy: Policy, today: Int) -> List<Suggestion> {
-  claim every found in result { is_good_advice(found, current, policy, today) }
-
   var least = List<Suggestion>(), distance: Int? = none
   if dig.opening.is_issued() { return least }
-  for count in mending.moves_of(dig, current, today) {
+  for count in mending.moves_of(dig, vicinity.along(current, dig.opening.stretch()), today) {
     if distance is some(shortest) and count.abs() > shortest { break }
     chosen = moves.shift(current, :opening(dig.opening.jobs[0].id), count) else continue
-    found = try_out(current, Idea { movers: copy dig.opening.jobs, moves: chosen }, policy, today)
-      else continue
-    if found.flags_cleared + found.mended() > 0 {
+    idea = Idea { movers: copy dig.opening.jobs, moves: chosen }
+    if try_nearby(current, idea, policy, today) is some(found)
+        and found.flags_cleared + found.mended() > 0 {
       least.push(found)
       distance = count.abs()
     }
@@ -295,21 +305,19 @@ fn least_moves(current: StreetPlan, dig: Dig, policy: Policy, today: Int) -> Lis
 
 // Marks the job to dig alone, on the date nearest to its request that mends something.
 fn marking(current: StreetPlan, was: Booking, policy: Policy, today: Int) -> Suggestion? {
-  claim if result is some(found) { is_good_advice(found, current, policy, today) }
-
   if not was.job.can_merge() { return none }
   id = was.job.id
-  rest = plan.coordinated(
-    Street { ..current.street, jobs: current.street.jobs.filter(it => it.id != id) },
-    policy,
-  )
-  if not is_harmless(current, rest, today) { return none }
-  for day in mending.days_alone(was, current, rest.bookings(), policy, today) {
-    chosen: List<Move> = [:job(id, Day.of(day) else continue), :mark(id)]
-    return try_out(current, Idea { movers: [was.job], moves: chosen }, policy, today)
+  own = try current.dig_with(id)
+  near = vicinity.around(current, own, own.opening.jobs.filter(it => it.id != id), policy)
+  staying = near.street.jobs.filter(it => it.id != id)
+  if mending.strands_a_job(near, staying, policy) or mending.troubles_among(near.bookings()) == 0 {
+    return none
   }
 
-  none
+  rest = plan.coordinated(Street { ..near.street, jobs: staying }, policy)
+  if not is_harmless(near, rest, today) { return none }
+  day = try mending.day_alone(was, near, rest.bookings(), policy, today)
+  try_out(near, Idea { movers: [was.job], moves: [:job(id, day), :mark(id)] }, policy, today)
 }
 
 // Whether it marks the job that it picks up.
@@ -334,12 +342,9 @@ fn Suggestion.repeats(self, better: Suggestion) -> Bool {
   @movers[0].id == better.movers[0].id or (@movers + @others).all(job => better.involves(job.id))
 }
 
-// The best comes first.
-pub fn suggestions(current: StreetPlan, policy: Policy, today: Int) -> List<Suggestion> {
-  claim every found in result { is_good_advice(found, current, policy, today) }
-
+fn search(current: StreetPlan, policy: Policy, today: Int) -> List<Suggestion> {
   var useful =
-    ideas(current, policy, today).filter_map(idea => try_out(current, idea, policy, today))
+    ideas(current, policy, today).filter_map(idea => try_nearby(current, idea, policy, today))
   for dig in current.digs { useful.append(least_moves(current, dig, policy, today)) }
   useful.append(current.bookings().filter_map(it => marking(current, it, policy, today)))
   useful.sort_by(it => it.rank())
@@ -349,4 +354,12 @@ pub fn suggestions(current: StreetPlan, policy: Policy, today: Int) -> List<Sugg
   }
 
   kept
+}
+
+// The best comes first. Whatever the search finds is tried again on the whole street.
+pub fn suggestions(current: StreetPlan, policy: Policy, today: Int) -> List<Suggestion> {
+  claim every found in result { is_good_advice(found, current, policy, today) }
+
+  search(current, policy, today)
+    .filter_map(it => try_out(current, Idea { movers: it.movers, moves: it.moves }, policy, today))
 }

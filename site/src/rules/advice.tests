@@ -175,7 +175,7 @@ test "an opening goes on past the dates on which a merge would do harm" {
 // A slow model of the ticket's words, which tries every job on every day.
 
 data Request { job: Sketch, leeway: Small, dragged: Small, standing: Small }
-type Requests = List<Request> where 2 <= it.size <= 6
+type Requests = List<Request> where 2 <= it.size <= 8
 
 data Scene {
   requests: Requests,
@@ -319,6 +319,35 @@ test "no shorter move of an opening would mend something, if its crews kept thei
           and it.opening.jobs.map(job => job.id) == dig.opening.jobs.map(job => job.id)
       )
       expect not (is_whole and mends_harmlessly(before, later, today))
+    }
+  }
+}
+
+type Crowd = List<Request> where 5 <= it.size <= 8
+
+// The jobs are strung out along the road, so that a merge can run on from one to the next.
+test "an idea has the same result in its vicinity as on the whole street" (
+  scene: Scene,
+  crowd: Crowd,
+) {
+  set_time_limit(120s)
+  rules = Policy { merge_gap: scene.gap, resurfacing_days: scene.resurfacing }
+  street = street_of(Scene { ..scene, requests: crowd })
+  jobs = street.jobs.map(it => {
+    from = it.id * 4 + it.stretch.from % 3
+    Job {
+      ..it,
+      stretch: Span { from, to: from + 5 + it.stretch.size() % 4 },
+      leeway: it.leeway * 3,
+    }
+  })
+
+  before = plan.coordinated(Street { ..street, jobs }, rules)
+  for was in before.bookings() {
+    for count in -30..=30 by 6 {
+      chosen = moves.shift(before, :job(was.job.id), count) else continue
+      idea = Idea { movers: [was.job], moves: chosen }
+      expect try_nearby(before, idea, rules, 0) == try_out(before, idea, rules, 0)
     }
   }
 }

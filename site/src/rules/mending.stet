@@ -1,10 +1,12 @@
 // Works out which dates could mend a clash or a broken leeway, or clear a flag. These are only
 // proposals, and advice.stet tries each one before it's offered.
 import ./clashes
+import ./days { Day }
+import ./forecast
 import ./no_dig
 import ./plan { Booking, Dig, StreetPlan }
 import ./span { Span }
-import ./works { Policy }
+import ./works { Job, Policy }
 
 // What a job would meet if it were moved. Each span is a run of moves, in days.
 data Outlook {
@@ -17,8 +19,8 @@ data Outlook {
 }
 
 // The moves that would have the trench open on one of those days.
-fn moves_onto(open: Span, days: Span) -> Span {
-  Span { from: days.from - open.to + 1, to: days.to - open.from }
+fn moves_onto(open: Span, period: Span) -> Span {
+  Span { from: period.from - open.to + 1, to: period.to - open.from }
 }
 
 // `open` is the job's trench before it's moved, and `others` are the jobs that it can't merge with.
@@ -36,8 +38,8 @@ fn outlook(was: Booking, current: StreetPlan, open: Span, others: [Booking]) -> 
     if not paving.stretch.overlaps(was.job.stretch) { continue }
     may_stay = no_dig.exemption_for(was.job, paving) is not none
       and no_dig.cuts_into(was.job, was.open, paving)
-    days = if may_stay { no_dig.repaving_days(paving) } else { no_dig.protected_days(paving) }
-    found.repaving.push(moves_onto(open, days))
+    period = if may_stay { no_dig.repaving_days(paving) } else { no_dig.protected_days(paving) }
+    found.repaving.push(moves_onto(open, period))
   }
 
   found
@@ -91,18 +93,29 @@ pub fn troubles(booking: Booking, bookings: [Booking]) -> Int {
     + (if booking.is_past_leeway() { 1 } else { 0 })
 }
 
-// The days on which a job could dig alone, and mend something without harm to itself. `rest` is
-// how the other jobs would then be booked, whichever day it has. The nearest to its request comes
-// first.
-pub fn days_alone(
+pub fn troubles_among(bookings: [Booking]) -> Int { bookings.sum(it => troubles(it, bookings)) }
+
+// Whether one of these jobs would get a new date that's beyond its leeway, if they were all that
+// merged.
+pub fn strands_a_job(current: StreetPlan, jobs: [Job], policy: Policy) -> Bool {
+  starts = forecast.starts(jobs, policy)
+  current.bookings().any(was => {
+    start = starts.get(was.job.id) else return false
+    start != was.turn.from and (start - was.job.requested).abs() > was.job.leeway
+  })
+}
+
+// The day nearest to its request on which a job could dig alone, and mend something without harm to
+// itself. `rest` is how the other jobs would then be booked, whichever day it has.
+pub fn day_alone(
   was: Booking,
   current: StreetPlan,
   rest: [Booking],
   policy: Policy,
   today: Int,
-) -> List<Int> {
+) -> Day? {
   others = current.bookings().filter(it => it.job.id != was.job.id)
-  helps_others = rest.sum(it => troubles(it, rest)) < others.sum(it => troubles(it, others))
+  helps_others = troubles_among(rest) < troubles_among(others)
   open = Span { from: was.turn.from, to: was.turn.to + policy.resurfacing_days }
   ahead = outlook(was, current, open, rest)
   var counts = List<Int>()
@@ -119,6 +132,6 @@ pub fn days_alone(
   if mends_in_place and not ahead.new_clashes.any(it => it.has(0)) { counts.push(0) }
 
   counts
-    .map(count => was.turn.from + count)
-    .sorted_by(day => ((day - was.job.requested).abs(), day))
+    .filter_map(count => Day.of(was.turn.from + count))
+    .min_by(day => ((day - was.job.requested).abs(), day))
 }

@@ -29,6 +29,11 @@ pub fn Span.common(self, other: Span) -> Span? {
   Span { from: max(@from, other.from), to: min(@to, other.to) }
 }
 
+// The shortest span that covers both.
+pub fn Span.hull(self, other: Span) -> Span {
+  Span { from: min(@from, other.from), to: max(@to, other.to) }
+}
+
 // Whether the spans overlap, or have no more than `gap` between them.
 pub fn Span.is_within(self, gap: Int, other: Span) -> Bool {
   other.from - @to <= gap and @from - other.to <= gap

@@ -2,13 +2,32 @@
 import widgets/toasts
 import ../rules/advice { Suggestion }
 import ../rules/following
-import ../rules/plan
+import ../rules/plan { StreetPlan }
 import ../rules/words
+import ../rules/works { Policy, Street }
 import ./desk
 
-pub live suggestions = desk.plans
-  .flat_map(it => advice.suggestions(it, desk.saved.policy, desk.today))
-  .sorted_by(it => it.rank())
+// One street's suggestions, with all that they depend on.
+data Finding { street: Street, policy: Policy, today: Int, suggestions: List<Suggestion> }
+
+// Most changes are to one street, so the others aren't searched again.
+var remembered: List<Finding> = []
+
+fn finding_for(current: StreetPlan) -> Finding {
+  (street, policy, today) = (current.street, desk.saved.policy, desk.today)
+  @remembered.first_where(it => it.street == street and it.policy == policy and it.today == today)
+    else Finding { street, policy, today, suggestions: advice.suggestions(current, policy, today) }
+}
+
+live findings = desk.plans.map(it => finding_for(it))
+
+task remember {
+  restart on @findings
+
+  @remembered = @findings
+}
+
+pub live suggestions = @findings.flat_map(it => it.suggestions).sorted_by(it => it.rank())
 
 pub fn apply(suggestion: Suggestion) {
   desk.check_date()
