@@ -164,3 +164,10 @@ pub fn change_unheard(tab: BrowserTab, change: fn(edit Register) fails Refusal) 
   tab.store(:local, "register", json.encode(held), is_heard: false)
   json.encode(held)
 }
+
+// W1 runs the length of the street, and twelve short gas jobs cross it, one every 45 m.
+pub fn main_and_twelve_services() -> List<Job> {
+  services =
+    List.filled_by(12, i => request(i + 2, :gas, (20 + 45 * i, 28 + 45 * i), 100, 3, (5, 10)))
+  [request(1, :water, (0, 600), 150, 30, (5, 3))] + services
+}

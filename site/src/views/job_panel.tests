@@ -1,5 +1,8 @@
 import test_tabs { BrowserTab, css, open_tab }
-import ../clerk { add_job, measure, open_high_street, open_office, opening_of, request, scores }
+import ../clerk {
+  add_job, main_and_twelve_services, measure, open_high_street, open_office, opening_of, request,
+  scores,
+}
 
 with test_tabs
 
@@ -39,6 +42,15 @@ test "the drawing marks only the overlap as shared, and has the deeper pipe lowe
   expect (shared.width * 320.0 / drawing.width - 146.0).abs() < 1.0
   expect tab.bounding_box(css(".pipe[data-utility=water]")).y
     > tab.bounding_box(css(".pipe[data-utility=gas]")).y
+}
+
+test "the drawing has jobs of equal depth on one level, each with its code" {
+  tab = open_high_street(main_and_twelve_services())
+  tab.click("W1")
+  expect tab.attribute(css(".pipe[data-utility=water]"), "y") == "95"
+  expect tab.count(css(`.pipe[data-utility=gas][y="71"]`)) == 12
+  expect tab.texts(css("svg .label"))
+    == List.filled_by(12, i => "G{i + 2}") + ["All at 1.00 m", "W1 at 1.50 m"]
 }
 
 test "the calendar shows what the selected job asked for, and its leeway" {

@@ -8,3 +8,4 @@ svg { display: block; width: 100%; max-width: 440px; font-size: 10px }
 .length.shared { fill: var(--saving); font-weight: 700 }
 .pipe { fill: var(--utility); stroke: #0005; stroke-width: 0.5 }
 .label { fill: light-dark(#2b2114, #fff); font-weight: 600 }
+.label.code { font-size: 9px }
