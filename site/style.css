@@ -42,6 +42,9 @@ html, body { background: light-dark(#f7f5f1, #141312) }
 .job-code { flex: none; padding: 1px 6px; border-radius: 4px; background: var(--utility); color: var(--on-utility); font-size: 0.75rem; font-weight: 700; white-space: nowrap }
 .saving { color: var(--saving); font-weight: 600 }
 
+/* A job's tooltip may hang over the next job. */
+[role="tooltip"] { pointer-events: none }
+
 .form-dialog { width: min(560px, 100vw - 24px); max-width: none }
 .fields { display: grid; grid-template-columns: repeat(6, 1fr); align-items: start; gap: 12px }
 .fields > * { grid-column: span 2; min-width: 0; margin: 0 }

@@ -140,7 +140,7 @@ test "once another tab issues a job, an open form can still exempt it, but can't
   click_all(issuing, ["C6", "Issue the permit"])
   editing.click("Save")
   expect problems(editing)
-    == ["That job's permit is issued. Withdraw it to move, edit or delete the job."]
+    == ["That job's permit is issued. Withdraw it to move, edit, mark or delete the job."]
   exempting.click("Record")
   expect issuing.count(css(".notice.exempt")) == 1 and issuing.is_visible("Withdraw the permit")
 }

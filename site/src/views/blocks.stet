@@ -8,6 +8,8 @@ import ../rules/works { Paving, Street }
 import ../state/drag
 import ../state/focus
 import ./area { Area }
+import ./layout { Look, Spot }
+import ./room { Rect }
 
 // A button that can be dragged, or moved by the arrow keys.
 view Grip(handle: Handle, children: view(), ...button) {
@@ -48,29 +50,51 @@ pub view PavingBlock(paving: Paving, street: Street) {
   </Area>
 }
 
-pub view OpeningBlock(dig: Dig, street: Street) {
+// A grip that stands apart from what it moves, with a line to that.
+view Label(handle: Handle, spot: Spot, track: Rect, children: view(), ...button) {
+  live from = spot.owner.nearest(spot.label.middle())
+  live to = spot.label.nearest(@from)
+
+  fn percent(x: F64) -> F64 { 100.0 * x / track.width }
+
+  <svg class="leader" aria-hidden="true">
+    <line x1="{percent(@from.0)}%" y1={@from.1} x2="{percent(@to.0)}%" y2={@to.1}/>
+  </svg>
+  <Grip
+    handle={handle}
+    style.left="{percent(spot.label.left)}%"
+    style.top="{spot.label.top}px"
+    style.width="{spot.label.width}px"
+    style.height="{spot.label.height}px"
+    ...
+  >
+    children()
+  </Grip>
+}
+
+pub view OpeningBlock(dig: Dig, street: Street, tag: Spot?, track: Rect) {
   live opening = dig.opening
 
   if @opening.is_shared() {
-    <Area class="frame" period={@opening.days} stretch={@opening.stretch()} street={street}>
-      // An issued opening can't be dragged, and its tag would cover a job that's right after it.
-      if not @opening.is_issued() {
-        <Grip
-          handle={:opening(@opening.jobs[0].id)}
-          class="tag"
-          aria-label="Opening of {words.list(@opening.jobs.map(job => job.code()))}"
-        >
-          <Icon name={icons.grip_vertical}/>
-          "{@opening.jobs.size} share"
-        </Grip>
-      }
-    </Area>
+    <Area class="frame" period={@opening.days} stretch={@opening.stretch()} street={street}/>
   }
   for booking in dig.bookings key booking.job.id {
     <Area class="trench-fill" period={booking.open} stretch={booking.job.stretch} street={street}/>
   }
   if @opening.resurfacing_days() is some(period) {
     <Area class="resurfacing-fill" period={period} stretch={@opening.stretch()} street={street}/>
+  }
+  if tag is some(spot) {
+    <Label
+      handle={:opening(@opening.jobs[0].id)}
+      spot={spot}
+      track={track}
+      class="tag"
+      aria-label="Opening of {words.list(@opening.jobs.map(job => job.code()))}"
+    >
+      <Icon name={icons.grip_vertical}/>
+      "{@opening.jobs.size} share"
+    </Label>
   }
 }
 
@@ -84,35 +108,67 @@ fn describe(booking: Booking, is_clashing: Bool) -> Text {
   text
 }
 
-pub view JobBlock(booking: Booking, street: Street, is_clashing: Bool) {
-  live job = booking.job
-  live is_flagged = not booking.flags.is_empty()
+view Inscription(booking: Booking, is_clashing: Bool) {
+  <span class="inscription">
+    <b>{booking.job.code()}</b>
+    for badge in layout.badges(booking, is_clashing) {
+      <span class="mark {badge.name}">
+        match badge {
+          :alone => <Icon name={icons.user}/>
+          :lock => <Icon name={icons.lock}/>
+          :clash => <Icon name={icons.triangle_alert}/>
+          :flag => <Icon name={icons.flag}/>
+          :exempt => <Icon name={icons.check}/>
+        }
+      </span>
+    }
+  </span>
+}
 
-  <Area class="job" period={booking.turn} stretch={@job.stretch} street={street}>
+pub view JobBlock(booking: Booking, street: Street, is_clashing: Bool, look: Look, track: Rect) {
+  live job = booking.job
+
+  <Area
+    class="job"
+    class.behind={look.is_behind}
+    period={booking.turn}
+    stretch={@job.stretch}
+    street={street}
+  >
     <Grip
       handle={:job(@job.id)}
       id="job-{@job.id}"
       class="block"
       data-tip={if drag.is_dragging { none } else { some("{@job.title}, {@job.applicant}") }}
       aria-current={focus.selected_job == @job.id}
-      class.flagged={@is_flagged}
+      class.flagged={not booking.flags.is_empty()}
       class.issued={@job.is_issued()}
+      class.upright={look.lettering == :upright}
       data-utility={@job.utility}
       aria-label={@job.code()}
       aria-description={describe(booking, is_clashing)}
     >
-      <b>{@job.code()}</b>
-      <span class="title">{@job.title}</span>
+      if look.lettering is not :caption(_) {
+        <Inscription booking={booking} is_clashing={is_clashing}/>
+        <span class="title">{@job.title}</span>
+      }
     </Grip>
-    if @job.digs_alone { <span class="mark alone"><Icon name={icons.user}/></span> }
-    if @job.is_issued() { <span class="mark lock"><Icon name={icons.lock}/></span> }
-    if is_clashing {
-      <span class="mark clash"><Icon name={icons.triangle_alert}/></span>
-    }
-    if @is_flagged {
-      <span class="mark flag"><Icon name={icons.flag}/></span>
-    } else if not @job.exemptions.is_empty() {
-      <span class="mark exempt"><Icon name={icons.check}/></span>
-    }
   </Area>
+
+  // The block is the job's stop for Tab.
+  if look.lettering is :caption(spot) {
+    <Label
+      handle={:job(@job.id)}
+      spot={spot}
+      track={track}
+      class="caption"
+      class.chosen={focus.selected_job == @job.id}
+      class.issued={@job.is_issued()}
+      tabindex="-1"
+      data-utility={@job.utility}
+      aria-label="Caption of {@job.code()}"
+    >
+      <Inscription booking={booking} is_clashing={is_clashing}/>
+    </Label>
+  }
 }

@@ -17,6 +17,28 @@ table Zoom | label: Str | percent: Int {
   quarter  | "3 months" | 400
 }
 
+const least_sheet_width = 600
+
+var window_size = Window.size()
+
+task follow_window {
+  loop {
+    await Window.wait_for(["resize"])
+    @window_size = Window.size()
+  }
+}
+
+// A little under what the style sheets give a track. It allows for the page's margins, two scroll
+// bars, the side panel and the ruler.
+fn track_width(window_width: Int, zoom: Zoom) -> F64 {
+  beside = if window_width >= 1100 { 374 } else { 0 }
+  sheet = max(min(window_width, 1728) - 80 - beside, least_sheet_width)
+  F64(sheet * zoom.percent / 100 - 68)
+}
+
+// Four lanes fit the window, if it isn't too small.
+fn track_height(window_height: Int) -> F64 { F64(((window_height - 460) / 4).clamp(76, 132)) }
+
 pub view Calendar() {
   var zoom = Zoom.year
 
@@ -42,9 +64,19 @@ pub view Calendar() {
     </div>
     <OverdueNotice/>
     <div class="scroller">
-      <div class="sheet" style.width="{@zoom.percent}%" style.min-width="{@zoom.percent * 6}px">
+      <div
+        class="sheet"
+        style.width="{@zoom.percent}%"
+        style.min-width="{least_sheet_width * @zoom.percent / 100}px"
+      >
         <Months/>
-        for street_plan in drag.plans key street_plan.street.id { <Lane plan={street_plan}/> }
+        for street_plan in drag.plans key street_plan.street.id {
+          <Lane
+            plan={street_plan}
+            width={track_width(@window_size.0, @zoom)}
+            height={track_height(@window_size.1)}
+          />
+        }
       </div>
     </div>
     if desk.saved.streets.is_empty() {

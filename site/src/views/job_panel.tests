@@ -100,7 +100,7 @@ test "a job that clashes with an issued one keeps its dates, and gets a warning 
     "This dig clashes with W1, which has a permit to be open at 0–100 m during 1 Jun – 14 Jun 2027."
   expect opening_of(tab, "C2")[1..] == ["C2 | 14 Jun – 15 Jun 2027 | $11,000.00"]
   expect tab.texts(css("aside .clash")) == [warning]
-    and tab.attribute(css(".job:has(.clash) .block"), "aria-label") == "C2"
+    and tab.texts(css(".inscription:has(.clash)")) == ["C2"]
   expect scores(tab)[3] == "0"
   expect tab.texts(css(".suggestions :is(.move, .gains span)"))
     == ["Start 1 day later, on 15 Jun.", "Mends 1 clash", "No extra cost", "Marks no job"]

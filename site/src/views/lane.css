@@ -4,7 +4,7 @@ h3 { margin: 0; font-size: 0.92rem }
 header small { color: var(--muted-foreground); font-size: 0.75rem }
 
 .ruler { position: sticky; left: 0; z-index: 1; display: flex; flex-direction: column; justify-content: space-between; padding-right: 6px; background: var(--card); color: var(--muted-foreground); font-size: 0.68rem; text-align: right; white-space: nowrap }
-.track { position: relative; isolation: isolate; height: clamp(76px, (100dvh - 460px) / 4, 132px); border-radius: 4px; background: var(--road); user-select: none }
+.track { position: relative; isolation: isolate; border-radius: 4px; background: var(--road); user-select: none }
 
 .gridline { position: absolute; inset-block: 0; border-left: 1px solid var(--card) }
 .gridline.today { border-left: 2px dotted var(--primary) }

@@ -14,12 +14,16 @@ import ../state/focus
 import ../state/forms
 import ./blocks { JobBlock, OpeningBlock, PavingBlock }
 import ./hints { Arrow, DragOutline, Request }
+import ./layout
 import ./scale
 import ./street_form
 
-pub view Lane(plan: StreetPlan) {
+// The track has at least this width and height, in pixels.
+pub view Lane(plan: StreetPlan, width: F64, height: F64) {
   live street = plan.street
   live bookings = plan.bookings().sorted_by(booking => booking.job.id)
+  live clashing = clashes.among(@bookings).map(booking => booking.job.id)
+  live placed = layout.lay_out(plan, @clashing, focus.window, width, height)
   live suggestions = advisor.suggestions.filter(it => it.from.street_id == @street.id)
   live outline = if drag.outline?.street_id == @street.id { copy drag.outline } else { none }
 
@@ -36,6 +40,7 @@ pub view Lane(plan: StreetPlan) {
     // The track follows the pointer, since a block may be redrawn as openings merge and part.
     <div
       class="track"
+      style.height="{@placed.track.height}px"
       class.dragging={@outline is not none}
       on.pointerdown={drag.begin(event)}
       on.pointermove={drag.follow(event)}
@@ -52,10 +57,23 @@ pub view Lane(plan: StreetPlan) {
           <Arrow suggestion={suggestion} street={@street}/>
         }
       }
-      for dig in plan.digs key dig.opening.jobs[0].id { <OpeningBlock dig={dig} street={@street}/> }
+      for dig in plan.digs key dig.opening.jobs[0].id {
+        <OpeningBlock
+          dig={dig}
+          street={@street}
+          tag={@placed.tags.get(dig.opening.jobs[0].id)}
+          track={@placed.track}
+        />
+      }
       for booking in @bookings key booking.job.id {
-        is_clashing = not clashes.find(booking, @bookings).is_empty()
-        <JobBlock booking={booking} street={@street} is_clashing={is_clashing}/>
+        look = @placed.jobs.get(booking.job.id) else continue
+        <JobBlock
+          booking={booking}
+          street={@street}
+          is_clashing={@clashing.has(booking.job.id)}
+          look={look}
+          track={@placed.track}
+        />
       }
       if @outline is some(outline) {
         <DragOutline outline={outline} street={@street}/>
