@@ -1,7 +1,9 @@
 // An opening that's issued or digs alone merges with nothing, so another can be booked on top of
 // it.
-import ./plan { Booking, StreetPlan }
+import ./integrity
+import ./plan { Booking }
 import ./words
+import ./works { Policy, Street }
 
 // The job isn't issued, the other is in another opening, and both trenches are open on some metre
 // on the same day.
@@ -34,6 +36,29 @@ pub fn among(bookings: [Booking]) -> List<Booking> {
   }
 
   bookings.filter(booking => not find(booking, bookings).is_empty())
+}
+
+// If two openings have the same metre open on the same day, each job there that isn't issued is
+// warned of the other.
+pub proof fn no_double_booking_goes_unwarned(street: Street, policy: Policy, metre: Int, day: Int) {
+  require integrity.have_different_ids(street.jobs)
+  claim if plan.coordinated(street, policy) returns planned {
+    every a, one in planned.digs {
+      every b, other in planned.digs {
+        every mine in one.bookings {
+          every theirs in other.bookings {
+            if a != b and is_open(mine, metre, day) and is_open(theirs, metre, day) {
+              mine.job.is_issued() or find(mine, planned.bookings()).has(theirs)
+            }
+          }
+        }
+      }
+    }
+  }
+}
+
+spec fn is_open(booking: Booking, metre: Int, day: Int) -> Bool {
+  booking.job.stretch.has(metre) and booking.open.has(day)
 }
 
 // Each pair counts once, whether one of its jobs is warned or both are.

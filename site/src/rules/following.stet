@@ -29,6 +29,7 @@ pub fn follow(edit register: Register, shown: Suggestion, today: Int) -> Bool {
         plan_at(register, at) == checked
           and does_no_harm(before, checked, today)
           and is_as_shown(shown, before, checked)
+          and has_same_works(street, checked.street)
       }
     } else {
       register.streets[at] == street

@@ -284,19 +284,48 @@ pub fn arrange(jobs: [Job], policy: Policy) -> List<Opening> {
   claim every opening in result { has_one_permit(opening) }
   claim every opening in result { leaves_marked_jobs_alone(opening) }
 
-  waiting = jobs.filter(job => job.can_merge())
-  (fixed, merged) = (issued(jobs.filter(job => not job.digs_alone)), merge(waiting, policy))
-  prove every opening in fixed { has_one_permit(opening) }
+  (unmarked, waiting) =
+    (jobs.filter(job => not job.digs_alone), jobs.filter(job => job.can_merge()))
+  (fixed, merged) = (issued(unmarked), merge(waiting, policy))
+  lone = apart(jobs.filter(job => job.digs_alone), policy)
+  prove every job: Job {
+    copies_in(fixed, job)
+      == if job.is_issued() and not job.digs_alone { jobs.count(it => it == job) } else { 0 }
+  }
+
+  prove every job: Job {
+    copies_in(merged, job) == if job.can_merge() { jobs.count(it => it == job) } else { 0 }
+  }
+
+  prove every job: Job {
+    copies_in(lone, job) == if job.digs_alone { jobs.count(it => it == job) } else { 0 }
+  }
+
+  prove every opening in fixed {
+    every job in opening.jobs { copies_in(fixed, job) > 0 }
+  }
+
   prove every opening in merged {
     every job in opening.jobs { copies_in(merged, job) > 0 }
   }
 
   prove every opening in merged {
-    every job in opening.jobs { waiting.has(job) }
+    every job in opening.jobs { job.can_merge() }
   }
 
-  prove every opening in merged { has_one_permit(opening) }
-  fixed + merged + apart(jobs.filter(job => job.digs_alone), policy)
+  prove every opening in fixed {
+    has_one_permit(opening) and leaves_marked_jobs_alone(opening)
+  }
+
+  prove every opening in merged {
+    has_one_permit(opening) and leaves_marked_jobs_alone(opening)
+  }
+
+  prove every opening in lone {
+    has_one_permit(opening) and leaves_marked_jobs_alone(opening)
+  }
+
+  fixed + merged + lone
 }
 
 // A marked job shares with nobody, and starts on the day that it was put on.

@@ -1,4 +1,5 @@
 // Applies the rules to a street, and gives each job its dates, its charge and its flags.
+import ./integrity
 import ./no_dig
 import ./openings { Opening }
 import ./span { Span }
@@ -94,8 +95,9 @@ spec fn flags_what_meets_the_pavers(dig: Dig, pavings: [Paving]) -> Bool {
 }
 
 spec fn books_its_jobs(dig: Dig) -> Bool {
-  dig.bookings.size == dig.opening.jobs.size
-    and every i, booking in dig.bookings { booking.job == dig.opening.jobs[i] }
+  dig.bookings.size == dig.opening.jobs.size and every i, booking in dig.bookings {
+    booking.job == dig.opening.jobs[i] and booking.lead_id == dig.opening.jobs[0].id
+  }
 }
 
 fn book(opening: Opening, street: Street) -> Dig {
@@ -140,12 +142,59 @@ proof fn books_what_was_merged(digs: [Dig], merged: [Opening], jobs: [Job]) {
   prove every i, dig in digs { merged[i] == dig.opening }
 }
 
+pub spec fn have_own_leads(digs: [Dig]) -> Bool {
+  every a, one in digs {
+    every b, other in digs {
+      every mine in one.bookings {
+        every theirs in other.bookings { (mine.lead_id == theirs.lead_id) == (a == b) }
+      }
+    }
+  }
+}
+
+proof fn leads_differ(merged: [Opening], jobs: [Job], a: Size, b: Size) {
+  require integrity.have_different_ids(jobs) and a < b < merged.size
+  require every job: Job {
+    openings.copies_in(merged, job) == jobs.count(it => it == job)
+  }
+
+  claim merged[a].jobs[0].id != merged[b].jobs[0].id
+
+  (first, second) = (merged[a].jobs[0], merged[b].jobs[0])
+  prove openings.copies_in(merged[..b], first) > 0 and openings.copies_in(merged[b..], second) > 0
+  prove openings.copies_in(merged, first)
+    == openings.copies_in(merged[..b], first) + openings.copies_in(merged[b..], first)
+  prove jobs.has(first) and jobs.has(second)
+  prove jobs.count(it => it == first) <= 1
+}
+
+proof fn openings_have_own_leads(digs: [Dig], merged: [Opening], jobs: [Job]) {
+  require integrity.have_different_ids(jobs) and digs.map(dig => dig.opening) == merged
+  require every dig in digs { books_its_jobs(dig) }
+  require every job: Job {
+    openings.copies_in(merged, job) == jobs.count(it => it == job)
+  }
+
+  claim have_own_leads(digs)
+
+  prove every i, dig in digs { merged[i] == dig.opening }
+  prove every b in 0..merged.size {
+    every a in 0..b { merged[a].jobs[0].id != merged[b].jobs[0].id }
+  } by {
+    leads_differ(merged, jobs, a, b)
+  }
+}
+
 pub fn coordinated(street: Street, policy: Policy) -> StreetPlan {
   claim result.street == street
   claim result.digs.map(dig => dig.opening) == openings.arrange(street.jobs, policy)
   claim every dig in result.digs { is_booked_rightly(dig, street) }
+  claim every dig in result.digs { openings.leaves_marked_jobs_alone(dig.opening) }
   claim every dig in result.digs { gives_spare_cents_to_the_deepest(dig) }
   claim every dig in result.digs { flags_what_meets_the_pavers(dig, street.pavings) }
+
+  // A booking's `lead_id` tells its opening from every other.
+  claim if integrity.have_different_ids(street.jobs) { have_own_leads(result.digs) }
 
   // No job is left out of what's judged for harm, and none is made up.
   claim books_just(result.digs, street.jobs)
@@ -153,6 +202,10 @@ pub fn coordinated(street: Street, policy: Policy) -> StreetPlan {
   merged = openings.arrange(street.jobs, policy)
   digs = merged.map(opening => book(opening, street))
   proof books_what_was_merged(digs, merged, street.jobs)
+  proof if integrity.have_different_ids(street.jobs) {
+    openings_have_own_leads(digs, merged, street.jobs)
+  }
+
   StreetPlan { street, digs }
 }
 
