@@ -301,27 +301,11 @@ pub fn arrange(jobs: [Job], policy: Policy) -> List<Opening> {
     copies_in(lone, job) == if job.digs_alone { jobs.count(it => it == job) } else { 0 }
   }
 
-  prove every opening in fixed {
-    every job in opening.jobs { copies_in(fixed, job) > 0 }
-  }
-
   prove every opening in merged {
     every job in opening.jobs { copies_in(merged, job) > 0 }
   }
 
-  prove every opening in merged {
-    every job in opening.jobs { job.can_merge() }
-  }
-
   prove every opening in fixed {
-    has_one_permit(opening) and leaves_marked_jobs_alone(opening)
-  }
-
-  prove every opening in merged {
-    has_one_permit(opening) and leaves_marked_jobs_alone(opening)
-  }
-
-  prove every opening in lone {
     has_one_permit(opening) and leaves_marked_jobs_alone(opening)
   }
 

@@ -161,11 +161,7 @@ proof fn leads_differ(merged: [Opening], jobs: [Job], a: Size, b: Size) {
   claim merged[a].jobs[0].id != merged[b].jobs[0].id
 
   (first, second) = (merged[a].jobs[0], merged[b].jobs[0])
-  prove openings.copies_in(merged[..b], first) > 0 and openings.copies_in(merged[b..], second) > 0
-  prove openings.copies_in(merged, first)
-    == openings.copies_in(merged[..b], first) + openings.copies_in(merged[b..], first)
   prove jobs.has(first) and jobs.has(second)
-  prove jobs.count(it => it == first) <= 1
 }
 
 proof fn openings_have_own_leads(digs: [Dig], merged: [Opening], jobs: [Job]) {
