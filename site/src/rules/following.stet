@@ -41,6 +41,10 @@ pub fn follow(edit register: Register, shown: Suggestion, today: Int) -> Bool {
   if not suggestions(current, register.policy, today).has(shown) { return false }
   prove current.street == register.streets[at]
   prove advice.is_good_advice(shown, current, register.policy, today)
+  prove if moves.after(current, shown.moves, register.policy) returns checked {
+    does_no_harm(current, checked, today) and is_as_shown(shown, current, checked)
+  }
+
   register.move_within(at, shown.moves)
   prove if moves.after(current, shown.moves, register.policy) returns checked {
     identical(plan_at(register, at), checked)
