@@ -11,9 +11,9 @@ A street works calendar for a city's permit office. It finds utility jobs that c
 
 The first visit shows a made-up town. The Office menu starts an empty one, sets the policy, and saves or opens a file.
 
-- **Calendar.** Each street is a lane, with time running across and distance running down. Drag a job, a shared opening or a repaving project, or move it with the arrow keys. Click a job to see its trench from the side, its share of the cost and its flags, to record an exemption, or to issue or withdraw its opening's permit. A street's `⋯` menu adds repaving.
-- **Suggestions,** beside the calendar, are moves that would share a trench or clear a flag. Take one, or all of them.
-- **Jobs** lists every job, and whether it's issued. **Comparison** sets closure days and costs beside what they'd be if each job dug alone on the dates that it asked for.
+- **Calendar.** Each street is a lane, with time running across and distance running down. Drag a job, a shared opening or a repaving project, or move it with the arrow keys. Click a job to see its trench from the side, its share of the cost and its flags, to record an exemption, to mark it to dig alone, or to issue or withdraw its opening's permit. A street's `⋯` menu adds repaving. A job that's too small for its code and badges, or lies under another, has them in a caption beside it, which can be clicked and dragged too. A lane with many such jobs is taller.
+- **Suggestions,** beside the calendar, are moves or marks that would share a trench, clear a flag, or mend a clash or a broken leeway. Take one, or all of them. Above them are the jobs that are flagged, clash or are past their leeway.
+- **Jobs** lists every job, and whether it digs alone or is issued. **Comparison** sets closure days and costs beside what they'd be if each job dug alone on the dates that it asked for.
 - **Letters** drafts each applicant's proposed date changes, to copy, download or print.
 
 The last 200 changes can be undone, until the page is reloaded or another tab changes the plan. Each step by an arrow key counts as one. A form isn't saved if another tab has changed what it was opened on.
@@ -24,7 +24,7 @@ A browser that crashes can lose its last minute of changes, and clearing its dat
 
 The brief is loose, so the details here were decided for this page.
 
-1. **Merging.** Two openings that aren't issued, or marked to dig alone, always merge if they dig some of the same road, and no more than 7 days lie between them. Meeting end to end isn't enough. The deepest job keeps its date, and the others follow it one at a time, with the earlier job first at equal depths. Resurfacing then takes 4 days. Both numbers are the office's policy. A merge can take a job past its leeway or into a no-dig period, and the page then warns of it.
+1. **Merging.** Two openings that are neither issued nor marked to dig alone always merge if they dig some of the same road, and no more than 7 days lie between them. Meeting end to end isn't enough. The deepest job keeps its date, and the others follow it one at a time, with the earlier job first at equal depths. Resurfacing then takes 4 days. Both numbers are the office's policy. A merge can take a job past its leeway or into a no-dig period, and the page then warns of it.
 
    Merging changes dates, so its order matters. Jobs come up by the date that they were put on, and then by number. Each job's opening takes in the close openings one at a time, looking again from its new dates after each. Of several, it takes the one whose last job came up first. So with 10-day jobs on the same road on 1 April, 22 April and 13 May, each shallower than the last, the second is brought forward to follow the first, and the third is left alone.
 2. **Sharing.** Jobs share a trench only along the length where they overlap.
@@ -35,7 +35,7 @@ The brief is loose, so the details here were decided for this page.
 7. **Suggestions** share a trench, clear a flag, or mend a clash or a broken leeway. The last three may cost more. They make no new flag, clash or broken leeway, leave issued openings alone, take no mark off, and move no job into or out of the past, by the browser's date. Any job whose dates they change ends up unflagged and within its leeway. Nor do they take an exempt job into a no-dig period that it was clear of, or into the repaving itself. Taking one goes by the date and the saved plan at that moment. If it's no longer on offer, nothing moves and the page says so.
    - One may move a whole opening by the fewest days that mend anything. If it has two clashes, that may mend just one. A flagged job or opening is also offered the clear date nearest to its request, which comes first if it does as much.
    - One may mark any one job to dig alone, on the date nearest to its request that mends something and does no harm, and the earlier in a tie. That may be the date that it already has, even if that's in the past or beyond its leeway. Whenever marking one job could do that, the street has a suggestion.
-   - The best comes first: the most flags cleared, the most clashing pairs and broken leeways mended, the lowest cost, marking no job, the fewest days from the requested dates over the whole plan, and then marking the job with fewer metres. Only the best is listed of those that pick up the same job first, or only jobs that a better one deals with.
+   - The best comes first: the most flags cleared, the most clashing pairs and broken leeways mended, the lowest cost, marking no job, the fewest days from the requested dates over the whole plan, and then marking the job with fewer metres. One is left out if a better one picks up the same job, or already deals with all of its jobs.
 8. **Permits.** The page can't tell from a date whether work went ahead, so the clerk says when it's settled, by issuing an opening's permit. Any opening can be issued, past or future, flagged or not. That fixes its jobs, their dates and charges, and its last closed day, as they were shown. It's refused if another tab has changed any of those, or edited or marked one of the jobs.
    - An issued opening merges with nothing, and the other jobs merge as if it weren't there.
    - Its jobs can't be moved, edited, marked, unmarked or deleted, nor its street deleted, from any tab. “Put every job back” passes over them.
@@ -59,7 +59,9 @@ Days are calendar days, from 2000 to 2099. A closure day is a day on which some 
 ## Limits
 
 - On a crowded street, merging snowballs: 120 four-day jobs on 1 km became one opening of 484 days.
-- A suggestion picks up one job or opening. So two 10-day jobs that start 45 days apart, with 30 days of leeway each, aren't found, though they could share.
+- A suggestion picks up one job or opening. So two 10-day jobs that start 45 days apart, with 30 days of leeway each, aren't found, though they could share. Nor is a trouble mended if it takes two marks at once.
+- The least move of an opening is sought among the dates that would suit its crews if they kept their turns. A shorter drag might work by letting another opening pull it in, and that's only found as a move to share a trench.
+- Captions and tags keep off other jobs where there's room within 120 pixels. Otherwise they lie under the blocks, and a caption comes to the front when its job is pointed at or selected. Zooming in makes room.
 
 ## What's proved
 
@@ -67,20 +69,25 @@ These hold for every input, in calls that return. The claims are in site/src/rul
 
 **Merging** (openings.stet, which is proved to follow the rule as merging.stet writes it out)
 
-These are about the jobs that aren't issued.
+These are about the jobs that are neither issued nor marked.
 
 - The openings are exactly those that rule 1 gives, in its order of merging, however many jobs they have.
 - Every job is in exactly one opening, and no two openings are left that are close in both place and time.
 - An opening is one trench: its jobs can't be split into two groups that have no road in common. Nor were they put on either side of a lull that's long enough for all of its work, its resurfacing and the gap.
 - The deepest job keeps its date, deeper work ends before shallower work begins, and the earlier job goes first at equal depths. Each crew starts as the last one leaves, so no two have the same day, and the road is closed for just the work and the resurfacing.
 
-**Permits** (register.stet, openings.stet, plan.stet, permits.stet, clashes.stet)
+**Digging alone, and clashes** (openings.stet, register.stet, clashes.stet)
 
-- Until its permit is withdrawn, no edit takes an issued job off its street, or changes anything about it but its exemptions and its applicant's name. That covers the rate and the policy that it was issued with. No other job can join its permit. Undo, opening a file and starting over replace the whole plan, so this doesn't cover them.
-- An issued opening has just the jobs that hold its permit. It's charged at that permit's rate, and closed for their work and that permit's days of resurfacing.
-- Issued or not, every job is in exactly one opening, and all that's said below of cost and flags holds for it.
+- A marked job is the only job in its opening, and starts on the date that it was put on. The other jobs merge just as they would without it.
+- Marking a job, or taking its mark off, changes nothing else about any job. It's refused just when the job is issued or gone. No other edit takes a mark off. Undo, opening a file and starting over replace the whole plan, so this doesn't cover them.
+- A job clashes with just the jobs that rule 9 gives. If two openings have the same metre open on the same day, each job there that isn't issued is found to clash with the other. Showing the warning is only tested.
+
+**Permits** (register.stet, openings.stet, plan.stet, permits.stet)
+
+- Until its permit is withdrawn, no edit takes an issued job off its street, or changes anything about it but its exemptions and its applicant's name. That covers its mark, and the rate and the policy that it was issued with. No other job can join its permit. Undo, opening a file and starting over replace the whole plan, so this doesn't cover them.
+- An issued opening has just the unmarked jobs that hold its permit, or else one marked job. It's charged at that permit's rate, and closed for their work and that permit's days of resurfacing.
+- Issued, marked or neither, every job is in exactly one opening, and all that's said below of cost and flags holds for it.
 - Withdrawing a permit frees just its own jobs, and changes nothing else about any job. A refusal to issue changes nothing.
-- A job clashes with just the jobs that rule 9 gives.
 
 **Cost** (trench.stet, plan.stet)
 
@@ -97,16 +104,16 @@ These are about the jobs that aren't issued.
 
 - Recording an exemption gives it to that job and project alone, and no other edit, to the job or the project, brings a metre of new surface under one. Withdrawing one removes it, and neither of those disturbs another. Undo, opening a file and starting over replace the whole plan, so this doesn't cover them.
 - When an edited job is saved, it keeps its exemptions just when it's still on its street and inside its old stretch. One that's refused changes nothing.
-- A move changes only the dates of what it names, and only a deletion loses a job or a repaving project.
+- A move changes only the dates of what it names, and marks only a job that it says to mark. Only a deletion loses a job or a repaving project.
 - In every plan, each job, street and repaving project has an id of its own among its kind, all works lie within their street, and each exemption is from a project on its job's street. What's written as JSON reads back the same.
 
 **Suggestions** (advice.stet, following.stet)
 
-- No suggestion raises a new flag, or has a job clash with an issued one that it didn't clash with before. Any job that one moves ends up unflagged and within its leeway, and isn't moved into or out of the past.
+- No suggestion raises a new flag, breaks a leeway, or has a job clash with one that it didn't clash with before. None changes an issued job, its dates or its charge. Any job that one moves ends up unflagged and within its leeway, and isn't moved into or out of the past.
 - Exempt or not, no dig that was clear of a project's protected road and days is taken into them, and none is taken into the repaving itself. No repaving is moved.
-- The saving, the flags cleared and the new start that a suggestion carries are those of the plan that was checked, and it either saves money or clears a flag. Its partners are just the jobs that it would overlap in the opening where it lands.
-- Following one gives its street exactly that plan, and changes no other street. It's refused, with nothing changed, just when it's no longer among the suggestions.
-- “Coordinate them all” keeps the same promises about flags, clashes, leeway and the past, from before its first move to after its last, and leaves no suggestion untaken. On a street, it changes nothing but the jobs' dates.
+- The saving, the flags cleared, the clashes and leeways mended and the new start that a suggestion carries are those of the plan that was checked, and it saves money, clears a flag or mends something. Its partners are just the jobs that it would overlap in the opening where it lands.
+- Following one gives its street exactly that plan, and changes no other street. It changes nothing but jobs' dates and marks, and takes no mark off. It's refused, with nothing changed, just when it's no longer among the suggestions.
+- “Coordinate them all” keeps the same promises about flags, clashes, leeway, issued jobs and the past, from before its first move to after its last, and leaves no suggestion untaken. On a street, it changes nothing but the jobs' dates and marks, and takes no mark off.
 
 ## What's checked as it runs
 
@@ -118,14 +125,15 @@ These are about the jobs that aren't issued.
 
 ## What's only tested
 
-- That suggestions are found at all, their order, and that taking them all comes to an end. The search is greedy, so it may miss a move or the best plan. For a flagged job that's alone, it's compared with trying every day.
+- That suggestions are found at all, their order, and that taking them all comes to an end. The search is greedy, so it may miss a move or the best plan. For a flagged job that's alone, it's compared with trying every day. So are each job's mark and its date, the order of the list, and the least move of an opening, on generated streets (advice.tests). Which job a suggestion says that it marks is checked there too, and whom it helps in page tests.
+- That the search's short cuts lose nothing. It tries an idea on just the nearby openings, after a quick forecast of how they'd merge. Both are compared with the full rules on generated streets. The page also reuses a street's suggestions until the street, the policy or the date changes.
 - That an issued opening's dates and charges are the very ones that were shown, and stay so. They're worked out each time from its jobs, rate and policy, which are proved to stay. Generated runs of changes compare them after each step (register.tests, permits.tests). That an issued job's applicant can only be respelled, and which openings the calendar offers to issue, aren't proved either.
 - Closure days, the “alone” figures, the totals across openings and streets, and the letters, with their warnings about leeway. The figures are compared on generated plans with a slow model that counts metre by metre and day by day (comparison.tests).
 - The rest of editing, such as which changes are accepted, what a deletion removes, and which exemptions are kept when repaving is edited, and keeping the plan in the browser or a file.
 - That a suggestion is taken by the newest saved plan and the date at that moment. The list and the letters look at the date once a minute.
 - Everything that's drawn, and dragging, Undo, the content of a printout and working in two tabs. Page tests read back figures and measure drawings against answers that were worked out by hand.
 
-A change took about 0.2 s with 330 jobs, and 0.7 s with 2,000, on the machine that this was written on.
+With 2,000 jobs, a change took about 0.25 s on the machine that this was written on, whether they were on 10 streets or 200, since only the changed street is searched. Opening the plan searches them all, and took 1 to 3 s. “Coordinate them all” took 2 s with 10 jobs to a street, and 8 to 12 s with 40 or 200. Hundreds of jobs in one opening make each change to that street take seconds.
 
 ## The code
 
