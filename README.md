@@ -133,7 +133,7 @@ These are about the jobs that are neither issued nor marked.
 - That a suggestion is taken by the newest saved plan and the date at that moment. The list and the letters look at the date once a minute.
 - Everything that's drawn, and dragging, Undo, the content of a printout and working in two tabs. Page tests read back figures and measure drawings against answers that were worked out by hand.
 
-With 2,000 jobs, a change took about 0.25 s on the machine that this was written on, whether they were on 10 streets or 200, since only the changed street is searched. Opening the plan searches them all, and took 1 to 3 s. “Coordinate them all” took 2 s with 10 jobs to a street, and 8 to 12 s with 40 or 200. Hundreds of jobs in one opening make each change to that street take seconds.
+With 2,000 jobs, a change took about 0.25 s on the machine that this was written on, whether they were on 10 streets or 200, since only the changed street is searched. Opening the plan searches them all, and took 1 to 3 s. “Coordinate them all” took 2 s with 10 jobs to a street, and 8 to 12 s with 40 or 200. Each job is tried for a mark, so a street whose openings have snowballed to hundreds of jobs is slow: a change took 0.5 to 3 s with 400 jobs on it, and about 50 s with all 2,000.
 
 ## The code
 
