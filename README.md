@@ -28,29 +28,34 @@ The brief is loose, so the details here were decided for this page.
 
    Merging changes dates, so its order matters. Jobs come up by the date that they were put on, and then by number. Each job's opening takes in the close openings one at a time, looking again from its new dates after each. Of several, it takes the one whose last job came up first. So with 10-day jobs on the same road on 1 April, 22 April and 13 May, each shallower than the last, the second is brought forward to follow the first, and the third is left alone.
 2. **Sharing.** Jobs share a trench only along the length where they overlap.
-3. **Cost.** Each metre of an opening is resurfaced once, at its street's rate. The trench is cut into pieces wherever a job begins or ends. The jobs that lie in a piece pay equal parts of it, and cents that are left over go one each to the deepest, in their order of work. A dig just before repaving is still charged.
+3. **Cost.** Each metre of an opening is resurfaced once, at its street's rate, unless it's waived (rule 11). The trench is cut into pieces wherever a job begins or ends, and a piece costs the rate times its metres that aren't waived. The jobs that lie in a piece pay equal parts of it, and cents that are left over go one each to the deepest, in their order of work.
 4. **No digging.** A job is flagged if its trench is open on a repaved stretch during the repaving or the no-dig period after it. A trench is open from the job's first day until its whole opening is resurfaced. A period that begins on 21 April lets digging start again on the 21st, so many months later, or on the last day of a month that's too short to have that date.
 5. **Exemptions.** One needs a reason and an approver, and covers one job on any date in the no-dig period of one repaving project. It never covers the days of the repaving itself: a dig that's open then is flagged and asked for other dates, and its exemption works again once it's clear of the pavers. It lapses if the job is edited to take in any other road, or the project to take in more of the job's.
 6. **Leeway** is how far an applicant can move. Suggestions keep within it. A drag or a merge can go beyond it, and then the page and the letter give a warning.
-7. **Suggestions** share a trench, clear a flag, or mend a clash or a broken leeway. The last three may cost more. They make no new flag, clash or broken leeway, leave issued openings alone, take no mark off, and move no job into or out of the past, by the browser's date. Any job whose dates they change ends up unflagged and within its leeway. Nor do they take an exempt job into a no-dig period that it was clear of, or into the repaving itself. Taking one goes by the date and the saved plan at that moment. If it's no longer on offer, nothing moves and the page says so.
+7. **Suggestions** share a trench, clear a flag, or mend a clash or a broken leeway. The last three may cost more. What they save or add counts waivers, but they don't look for them. They make no new flag, clash or broken leeway, leave issued openings alone, take no mark off, and move no job into or out of the past, by the browser's date. Any job whose dates they change ends up unflagged and within its leeway. Nor do they take an exempt job into a no-dig period that it was clear of, or into the repaving itself. Taking one goes by the date and the saved plan at that moment. If it's no longer on offer, nothing moves and the page says so.
    - One may move a whole opening by the fewest days that mend anything. If it has two clashes, that may mend just one. A flagged job or opening is also offered the clear date nearest to its request, which comes first if it does as much.
    - One may mark any one job to dig alone, on the date nearest to its request that mends something and does no harm, and the earlier in a tie. That may be the date that it already has, even if that's in the past or beyond its leeway. Whenever marking one job could do that, the street has a suggestion.
    - The best comes first: the most flags cleared, the most clashing pairs and broken leeways mended, the lowest cost, marking no job, the fewest days from the requested dates over the whole plan, and then marking the job with fewer metres. One is left out if a better one picks up the same job, or already deals with all of its jobs.
 8. **Permits.** The page can't tell from a date whether work went ahead, so the clerk says when it's settled, by issuing an opening's permit. Any opening can be issued, past or future, flagged or not. That fixes its jobs, their dates and charges, and its last closed day, as they were shown. It's refused if another tab has changed any of those, or edited or marked one of the jobs.
    - An issued opening merges with nothing, and the other jobs merge as if it weren't there.
    - Its jobs can't be moved, edited, marked, unmarked or deleted, nor its street deleted, from any tab. “Put every job back” passes over them.
-   - It still counts in the totals. Its figures, including those for digging alone, keep the rate and the resurfacing days that it was issued with.
+   - It still counts in the totals. Its figures, including those for digging alone, keep the rate, the resurfacing days and the repaving projects that it was issued with. So adding, moving or deleting a project neither gives it a waiver nor takes one away, and a permit from before there were waivers has none.
    - Flags and exemptions still apply to it, by its fixed dates.
    - The list of jobs that are past their leeway leaves out issued ones.
    - Letters leave out issued jobs and their charges. An applicant with no other jobs gets no letter.
-   - If the permit is withdrawn, its jobs merge again from the dates that they'd been put on, at the present rate and policy.
+   - If the permit is withdrawn, its jobs merge again from the dates that they'd been put on, at the present rate, policy and repaving.
    - The calendar says how many openings, in any year, began before today and aren't issued, and offers to issue those. If another tab has changed one of them, none is issued.
    - Issuing, withdrawing and taking that offer are each one step of Undo. Permits are kept with the plan, in the browser and in a file, and an older plan opens with nothing issued.
 9. **Clashes.** A job that isn't issued clashes with any job of another opening, issued or not, if both trenches are open on some metre on the same day. The calendar gives it a badge and lists it, and its panel and letter name the other job. If neither is issued, both get those warnings. A clash isn't a flag, and doesn't stop the job from being issued, which ends its own warning.
-10. **Digging alone.** A job that's marked to dig alone is an opening to itself, on the date that it was put on, and pays for all of its metres. The other jobs merge as if it weren't there. It can still be moved, edited, flagged, exempted and issued.
+10. **Digging alone.** A job that's marked to dig alone is an opening to itself, on the date that it was put on, and pays for all of its metres that aren't waived. The other jobs merge as if it weren't there. It can still be moved, edited, flagged, exempted and issued.
     - Marking a job, or taking the mark off, is one step of Undo.
     - The mark lasts through edits, moves, “Put every job back”, and a permit's issue and withdrawal. A form that was opened before another tab changed the mark can still be saved, and leaves the mark as it is.
     - Marks are kept with the plan, in the browser and in a file, and an older plan opens with none.
+11. **Waivers.** A metre of an opening is waived if a repaving project covers it, and starts after the opening's last closed day with no more than 60 days between. The 60 is fixed. A metre under two such projects is waived once. A waiver changes no date, closure day or flag, and a job that's flagged for one project can still have a waiver from another.
+    - A job's panel and letter say how many of its metres are waived, if any.
+    - The “alone” figures follow the same rule, on each job's requested dates. So a job may pay more than it would alone. The comparison shows that as a loss, and the letter gives both amounts.
+    - “Saved by sharing” counts only the metres that the opening is charged for.
+    - A suggestion has to save money or mend something, so jobs aren't brought together if that would only save metres that are waived anyway.
 
 Names that differ only in their capitals are the same applicant, and a new job takes the spelling that's on file. Correcting the capitals on one job corrects them on all of that applicant's, even those that are issued.
 
