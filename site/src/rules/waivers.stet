@@ -1,0 +1,50 @@
+// Nobody is charged for a surface that the pavers are about to tear up.
+import ./span { Span }
+import ./works { Paving }
+
+pub const max_days_between = 60
+
+// Some project covers the metre, and starts after the last closed day with at most 60 days between.
+pub spec fn is_waived(metre: Int, closed: Span, pavings: [Paving]) -> Bool {
+  last_closed_day = closed.to - 1
+  any paving in pavings {
+    paving.stretch.has(metre)
+      and paving.start > last_closed_day
+      and paving.start - last_closed_day - 1 <= 60
+  }
+}
+
+pub fn is_among(stretches: [Span], metre: Int) -> Bool { stretches.any(it => it.has(metre)) }
+
+// The road that's waived for an opening that's closed on those days. The stretches may overlap.
+pub fn stretches(closed: Span, pavings: [Paving]) -> List<Span> {
+  claim every metre: Int { is_among(result, metre) == is_waived(metre, closed, pavings) }
+
+  pavings.filter(it => 0 <= it.start - closed.to <= max_days_between).map(it => it.stretch)
+}
+
+// A metre counts once, however many of the waived stretches have it.
+pub spec fn metres_among(waived: [Span], from: Int, to: Int) -> Int {
+  range_list(from, to).count(metre => is_among(waived, metre))
+}
+
+// How many metres of the stretch are waived.
+pub fn metres(stretch: Span, waived: [Span]) -> Int {
+  claim result == metres_among(waived, stretch.from, stretch.to)
+  claim 0 <= result <= stretch.size()
+
+  var count = 0, reached = stretch.from
+  while reached < stretch.to {
+    // Up to the next place where a waived stretch begins or ends, all is waived or nothing is.
+    var next = stretch.to
+    for it in waived {
+      if it.from > reached { next = min(next, it.from) }
+      if it.to > reached { next = min(next, it.to) }
+    }
+
+    if is_among(waived, reached) { count += next - reached }
+    reached = next
+  }
+
+  count
+}
