@@ -6,6 +6,7 @@ import ./integrity {
   is_sound,
 }
 import ./span { Span }
+import ./waivers
 import ./words
 import ./works { Exemption, Job, Name, Paving, Permit, Policy, Street }
 
@@ -434,11 +435,13 @@ pub fn Register.revoke(edit self, job_id: Int, paving_id: Int) {
   }
 }
 
-// Gives one new permit, at today's rate and policy, to those of the jobs that have none.
+// Gives one new permit, at today's rate, policy and repaving, to those of the jobs that have none.
 pub fn Register.issue(edit self, street_id: Int, job_ids: [Int]) {
   at = @position_of(street_id)
   id = @new_id()
-  permit = Permit { id, rate: @streets[at].rate, policy: @policy }
+  pavings =
+    waivers.ahead_of(@streets[at].jobs.filter(it => job_ids.has(it.id)), @streets[at].pavings)
+  permit = Permit { id, rate: @streets[at].rate, policy: @policy, pavings }
   for edit job in @streets[at].jobs {
     if job_ids.has(job.id) and not job.is_issued() { job.permit = permit }
   }

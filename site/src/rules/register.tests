@@ -270,6 +270,16 @@ test "an issued job can't be moved, edited or deleted until its permit is withdr
   expect register.streets.is_empty()
 }
 
+// Job 1 asked for day 0, and was moved to day 30.
+test "a permit keeps the projects that lie ahead of its jobs, as they were" {
+  var register = office()
+  ahead = register.save_paving(1, paving(unsaved, 199, 300, 20))
+  _ = register.save_paving(1, paving(unsaved, 200, 300, 50))
+  register.issue(1, [1])
+  register.remove_paving(ahead)
+  expect read(json.encode(register))?.jobs()[0].permit?.pavings == [paving(ahead, 199, 300, 20)]
+}
+
 test "a file is refused if its next permit could have an old one's id" {
   var register = office()
   register.issue(1, [1])

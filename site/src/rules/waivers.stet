@@ -1,6 +1,6 @@
 // Nobody is charged for a surface that the pavers are about to tear up.
 import ./span { Span }
-import ./works { Paving }
+import ./works { Job, Paving }
 
 pub const max_days_between = 60
 
@@ -21,6 +21,25 @@ pub fn stretches(closed: Span, pavings: [Paving]) -> List<Span> {
   claim every metre: Int { is_among(result, metre) == is_waived(metre, closed, pavings) }
 
   pavings.filter(it => 0 <= it.start - closed.to <= max_days_between).map(it => it.stretch)
+}
+
+// The projects that could waive a metre for these jobs, together or on the dates that they asked
+// for. Each job of a permit is saved with a copy, so the street's other projects are left out.
+pub fn ahead_of(jobs: [Job], pavings: [Paving]) -> List<Paving> {
+  claim every closed: Span {
+    if jobs.any(job => closed.from == job.pencilled or closed.from == job.requested) {
+      every job in jobs {
+        every metre in job.stretch.from..job.stretch.to {
+          is_waived(metre, closed, result) == is_waived(metre, closed, pavings)
+        }
+      }
+    }
+  }
+
+  pavings.filter(paving => {
+    jobs.any(job => job.stretch.overlaps(paving.stretch))
+      and jobs.any(job => min(job.pencilled, job.requested) < paving.start)
+  })
 }
 
 // A metre counts once, however many of the waived stretches have it.

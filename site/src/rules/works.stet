@@ -29,8 +29,9 @@ pub table Utility | label: Str | letter: Str {
 pub data Exemption { paving_id: Int, reason: Name, approved_by: Name }
 
 // The jobs that hold the same permit are one opening for good, at the rate and under the policy
-// that it was issued with.
-pub data Permit { id: Int, rate: CentsPerMetre, policy: Policy }
+// that it was issued with. Its waivers go by `pavings`, which are as they were then. A permit from
+// before there were waivers has none, and so keeps its charges.
+pub data Permit { id: Int, rate: CentsPerMetre, policy: Policy, pavings: List<Paving> = [] }
 
 pub data Job {
   key id: Int,
