@@ -20,7 +20,8 @@ test "the job that has the leeway is the one that moves" {
 }
 
 test "a flagged job is moved to the nearer side of the protected days" {
-  expect advise([job(1, 0, 100, start: 40)], pavings: [paving(9, 0, 100, 20)]) == [(1, -34, 1, 0)]
+  expect advise([job(1, 0, 100, start: 40)], pavings: [paving(9, 0, 100, 20)])
+    == [(1, -34, 1, 100_000)]
   expect advise([job(1, 0, 100, start: 340)], pavings: [paving(9, 0, 100, 20)]) == [(1, 55, 1, 0)]
 }
 
@@ -60,10 +61,11 @@ test "an exempt job isn't sent to dig while the pavers are there" {
 }
 
 // The pavers are there from day 20 to day 29.
-test "an exempt job under the pavers is offered the day after they leave" {
+test "an exempt job under the pavers is offered the day after they leave, or else a waiver" {
   leak = Exemption { paving_id: 9, reason: "Gas leak", approved_by: "R. Osei" }
   exempt = Job { ..job(1, 0, 100, start: 25), exemptions: [leak] }
-  expect advise([exempt], pavings: [paving(9, 0, 100, 20)]) == [(1, 5, 1, 0)]
+  expect advise([with_leeway(exempt, 18)], pavings: [paving(9, 0, 100, 20)]) == [(1, 5, 1, 0)]
+  expect advise([exempt], pavings: [paving(9, 0, 100, 20)]) == [(1, -19, 1, 100_000)]
 }
 
 test "a suggestion names only the jobs that its own would share a trench with" {
@@ -74,10 +76,11 @@ test "a suggestion names only the jobs that its own would share a trench with" {
   expect found[0].involves(1)
 }
 
-// One no-dig period ends on day 75, and the other project runs from day 85 until day 125.
+// One no-dig period ends on day 75, and the other project runs from day 85 until day 125. Going
+// beyond it gives up its waiver.
 test "a flagged job is offered a date beyond the next project, or the one that it asked for" {
   pavings = [paving(8, 0, 50, -300), Paving { ..paving(9, 50, 100, 85), no_dig_months: 1 }]
-  expect advise([job(1, 0, 100, start: 60)], pavings: pavings) == [(1, 65, 1, 0)]
+  expect advise([job(1, 0, 100, start: 60)], pavings: pavings) == [(1, 65, 1, -50_000)]
 
   dragged = Job { ..with_leeway(job(1, 0, 100), 10), pencilled: day_zero + 200 }
   expect advise([dragged], pavings: [paving(9, 0, 100, 100)]) == [(1, -200, 1, 0)]
@@ -104,12 +107,20 @@ test "a job that stays put isn't kept open into an issued one's days" {
 // Without job 2, it would be offered day 6, just before the repaving.
 test "a flagged job is offered a date that's clear of an issued trench" {
   jobs = [job(1, 0, 100, start: 40), with_permit(job(2, 0, 100))]
-  expect advise(jobs, pavings: [paving(9, 0, 100, 20)]) == [(1, -54, 1, 0)]
+  expect advise(jobs, pavings: [paving(9, 0, 100, 20)]) == [(1, -54, 1, 100_000)]
+}
+
+// Job 2 is closed until day 73, and would lose its waiver by joining job 1.
+test "a share is offered only if it saves more than the waiver that it loses" {
+  jobs = [with_leeway(job(1, 0, 100, depth: 150), 0), job(2, 60, 150, start: 60)]
+  expect advise(jobs, pavings: [paving(9, 111, 150, 100)]) == [(2, -50, 0, 1000)]
+  expect advise(jobs, pavings: [paving(9, 110, 150, 100)]) == []
 }
 
 type Projects = List<Sketch> where 1 <= it.size <= 3
 
-// The model tries every day of the job's leeway.
+// The model tries every day of the job's leeway. Only a lower cost puts another date ahead of its
+// own, and at a rate of nothing there's none.
 test "a flagged job that's alone is offered the clear date nearest its request, if there's one" (
   projects: Projects,
   asked: Small,
@@ -136,17 +147,31 @@ test "a flagged job that's alone is offered the clear date nearest its request, 
 
   is_due = lone.pencilled >= today and is_flagged_on(lone.pencilled, lone, pavings)
   nearest = if is_due { clear.map(day => (day - lone.requested).abs()).min() } else { none }
-  offered =
-    suggestions(plan.coordinated(street_with([lone], pavings: pavings), policy), policy, today)
+  street = Street { ..street_with([lone], pavings: pavings), rate: each(0, 1000) }
+  offered = suggestions(plan.coordinated(street, policy), policy, today).first()?.to.period.from
 
   // One that's only past its leeway is moved as little as it can be.
-  if not is_due
-      and lone.pencilled >= today
-      and (lone.pencilled - lone.requested).abs() > lone.leeway {
-    expect offered.first()?.to.period.from == clear.min_by(day => (day - lone.pencilled).abs())
+  is_stretched =
+    not is_due and lone.pencilled >= today and (lone.pencilled - lone.requested).abs() > lone.leeway
+  least = clear.min_by(day => (day - lone.pencilled).abs())
+  expected = clear.filter(day => if is_stretched {
+    least == day
   } else {
-    expect offered.first().map(it => (it.to.period.from - lone.requested).abs()) == nearest
+    nearest == (day - lone.requested).abs()
+  })
+
+  if offered is some(day) {
+    cheapest = expected.map(it => cost_on(it, street)).min() else panic("nothing should be offered")
+    expect clear.has(day) and cost_on(day, street) <= cheapest
+    expect expected.has(day) or cost_on(day, street) < cheapest
+  } else {
+    expect expected.is_empty()
   }
+}
+
+// What the street's one job would pay.
+fn cost_on(day: Int, street: Street) -> Int {
+  plan.coordinated(register.moved(copy street, [:job(1, day)]), policy).cost()
 }
 
 fn is_flagged_on(day: Int, job: Job, pavings: [Paving]) -> Bool {

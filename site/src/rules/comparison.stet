@@ -39,7 +39,7 @@ pub data ApplicantRow {
 
 pub ApplicantRow is fields.Fields
 
-pub fn applicant_rows(plans: [StreetPlan]) -> List<ApplicantRow> {
+pub fn applicant_rows(plans: [StreetPlan], policy: Policy) -> List<ApplicantRow> {
   var rows = Map<Text, ApplicantRow>()
   for planned in plans {
     for booking in planned.bookings() {
@@ -47,7 +47,7 @@ pub fn applicant_rows(plans: [StreetPlan]) -> List<ApplicantRow> {
       edit row = rows.get_or_insert(applicant, ApplicantRow { applicant })
       row.jobs += 1
       if booking.shift() != 0 { row.moved += 1 }
-      row.cost_alone += plan.cost_alone(booking.job, planned.street)
+      row.cost_alone += plan.cost_alone(booking.job, planned.street, policy)
       row.cost_planned += booking.charge
       row.saving = row.cost_alone - row.cost_planned
     }

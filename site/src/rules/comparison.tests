@@ -4,23 +4,38 @@ import ./helpers { Sketch, Small, day_zero, jobs_from, paving, street_with }
 import ./letters
 import ./plan { Booking, Totals }
 import ./register { Register }
-import ./works { Exemption, Job, Permit, Street }
+import ./works { Exemption, Job, Paving, Permit, Street }
 
 type Rate = Int where 0 <= it <= 1000
 type Sketches = List<Sketch> where it.size <= 8
 
-data StreetSketch { jobs: Sketches, rate: Rate, paving: Sketch, dragged: Small, issued: Small }
+data StreetSketch {
+  jobs: Sketches,
+  rate: Rate,
+  paving: Sketch,
+  next_paving: Sketch,
+  dragged: Small,
+  issued: Small,
+}
 
 fn old_permit(id: Int) -> Permit {
-  Permit { id, rate: 700 + id, policy: Policy { resurfacing_days: id % 7 } }
+  pavings: List<Paving> = if id % 2 == 0 { [] } else { [paving(99, 3, 15, 80)] }
+  Permit { id, rate: 700 + id, policy: Policy { resurfacing_days: id % 7 }, pavings }
+}
+
+fn paving_from(sketch: Sketch, id: Int, start: Int) -> Paving {
+  paving(id, sketch.from, sketch.from + sketch.metres + 1, start)
 }
 
 // Two applicants share the jobs. Every third job has been dragged, every fourth is exempt and every
-// fifth is marked. Some may hold one of two permits, from when the rate and the policy were
-// different.
+// fifth is marked. Some may hold one of two permits, from when the rate, the policy and the
+// repaving were different.
 fn street_from(sketch: StreetSketch, id: Int) -> Street {
-  (from, paving_id) = (sketch.paving.from, id + 10)
-  repaving = paving(paving_id, from, from + sketch.paving.metres + 1, sketch.paving.week * 7)
+  paving_id = id + 10
+  pavings = [
+    paving_from(sketch.paving, paving_id, sketch.paving.week * 7),
+    paving_from(sketch.next_paving, id + 12, 50 + sketch.next_paving.week * 9),
+  ]
   exemption = Exemption { paving_id, reason: "Gas leak", approved_by: "R. Osei" }
   jobs = jobs_from(sketch.jobs).map(it => Job {
     ..it,
@@ -32,10 +47,25 @@ fn street_from(sketch: StreetSketch, id: Int) -> Street {
     permit: if it.id * 2 <= sketch.issued { some(old_permit(id * 20 + it.id % 2)) } else { none },
   })
 
-  Street { ..street_with(jobs, pavings: [repaving]), id, rate: sketch.rate }
+  Street { ..street_with(jobs, pavings: pavings), id, rate: sketch.rate }
 }
 
 fn digs_metre(job: Job, metre: Int) -> Bool { job.stretch.from <= metre and metre < job.stretch.to }
+
+// The metres that would be waived for an opening of these jobs.
+fn modelled_waiver(group: [Job], street: Street, policy: Policy) -> Set<Int> {
+  resurfacing_days = (group[0].permit?.policy else policy).resurfacing_days
+  last_closed_day = group[0].pencilled + group.sum(it => it.work_days) + resurfacing_days - 1
+  var waived = Set<Int>()
+  for project in (group[0].permit?.pavings else street.pavings) {
+    for days_between in 0..=60 {
+      if project.start != last_closed_day + days_between + 1 { continue }
+      for metre in project.stretch.from..project.stretch.to { waived.add(metre) }
+    }
+  }
+
+  waived
+}
 
 // Each group is an opening's jobs, in their order of work. No sketch goes past 25 m.
 fn modelled(groups: [List<Job>], street: Street, policy: Policy) -> Totals {
@@ -49,25 +79,27 @@ fn modelled(groups: [List<Job>], street: Street, policy: Policy) -> Totals {
 
     reopening = day + group.sum(it => it.work_days) + resurfacing_days
     for closed_day in day..reopening { closed.add(closed_day) }
+    waived = modelled_waiver(group, street, policy)
     for metre in 0..25 {
-      if group.any(it => digs_metre(it, metre)) { cost += rate }
+      if group.any(it => digs_metre(it, metre)) and not waived.has(metre) { cost += rate }
     }
 
     // The no-dig period outlasts every sketch, so only its beginning matters here.
-    repaving = street.pavings[0]
     var first_day = day
     for job in group {
-      var is_on_it = false
-      for metre in repaving.stretch.from..repaving.stretch.to {
-        if digs_metre(job, metre) { is_on_it = true }
-      }
+      is_flagged = street.pavings.any(repaving => {
+        is_on_it = any metre in repaving.stretch.from..repaving.stretch.to {
+          digs_metre(job, metre)
+        }
 
-      is_forbidden = any open_day in first_day..reopening {
-        is_paving_day = open_day < repaving.start + repaving.work_days
-        open_day >= repaving.start and (is_paving_day or job.exemptions.is_empty())
-      }
+        is_exempt = job.exemptions.any(it => it.paving_id == repaving.id)
+        is_on_it and any open_day in first_day..reopening {
+          is_paving_day = open_day < repaving.start + repaving.work_days
+          open_day >= repaving.start and (is_paving_day or not is_exempt)
+        }
+      })
 
-      if is_on_it and is_forbidden { flagged_jobs += 1 }
+      if is_flagged { flagged_jobs += 1 }
       first_day += job.work_days
     }
   }
@@ -126,6 +158,29 @@ test "the totals and each street's row agree with the model" (
   }
 }
 
+test "each job's waived metres, and what its opening saves by sharing, agree with the model" (
+  sketch: StreetSketch,
+) {
+  (street, policy) = (street_from(sketch, 1), Policy {})
+  for dig in plan.coordinated(street, policy).digs {
+    waived = modelled_waiver(dig.opening.jobs, street, policy)
+    var saved = 0
+    for metre in 0..25 {
+      crew = dig.opening.jobs.count(it => digs_metre(it, metre))
+      if crew > 1 and not waived.has(metre) {
+        saved += (crew - 1) * (dig.opening.jobs[0].permit?.rate else street.rate)
+      }
+    }
+
+    expect dig.saved_by_sharing(street) == saved
+    for booking in dig.bookings {
+      expect booking.metres_waived == List
+        .filled_by(25, metre => metre)
+        .count(it => digs_metre(booking.job, it) and waived.has(it))
+    }
+  }
+}
+
 test "the applicants' rows and letters account for every job and every cent" (
   a: StreetSketch,
   b: StreetSketch,
@@ -133,7 +188,7 @@ test "the applicants' rows and letters account for every job and every cent" (
   streets = [street_from(a, 1), street_from(b, 2)]
   office = Register.holding(streets, 100, 100) else panic("the streets are sound")
   plans = streets.map(it => plan.coordinated(it, office.policy))
-  rows = applicant_rows(plans)
+  rows = applicant_rows(plans, office.policy)
   expect rows.map(it => it.applicant) == office.applicants()
   expect rows.sum(it => it.cost_planned)
     == plans.sum(it => modelled_together(it, office.policy).cost)
@@ -143,6 +198,11 @@ test "the applicants' rows and letters account for every job and every cent" (
     own = plans.flat_map(it => it.bookings()).filter(it => it.job.applicant == row.applicant)
     expect row.jobs == own.size and row.moved == own.count(it => it.turn.from != it.job.requested)
     expect row.cost_planned == own.sum(it => it.charge)
+    expect row.cost_alone == streets.sum(street => {
+      jobs = street.jobs.filter(it => it.applicant == row.applicant)
+      modelled_alone(Street { ..street, jobs }, office.policy).cost
+    })
+
     expect row.saving == row.cost_alone - row.cost_planned
 
     letter = letters.draft(row.applicant, plans, office, day_zero)

@@ -76,8 +76,8 @@ fn clash_notes(booking: Booking, neighbours: [Booking]) -> List<Note> {
     .map(it => Note { label: "Clash", text: clashes.warning(it), is_warning: true })
 }
 
-fn cost_note(booking: Booking, street: Street) -> Note {
-  alone = plan.cost_alone(booking.job, street)
+fn cost_note(booking: Booking, street: Street, policy: Policy) -> Note {
+  alone = plan.cost_alone(booking.job, street, policy)
   comparison = if booking.charge < alone { ", instead of {words.money(alone)} alone" } else { "" }
   Note { label: "Resurfacing", text: "{words.money(booking.charge)}{comparison}." }
 }
@@ -90,7 +90,7 @@ fn item(booking: Booking, dig: Dig, neighbours: [Booking], street: Street, polic
     heading: "{job.title}, {street.name}, {words.stretch(job.stretch)}",
     shift: booking.shift(),
     charge: booking.charge,
-    notes: notes + clash_notes(booking, neighbours) + [cost_note(booking, street)],
+    notes: notes + clash_notes(booking, neighbours) + [cost_note(booking, street, policy)],
   }
 }
 

@@ -3,7 +3,7 @@ import ./register { Move, unsaved }
 import ./works { Exemption, Street }
 
 fn office(jobs: [Job]) -> Register {
-  street = street_with(jobs, pavings: [paving(9, 0, 500, -30)])
+  street = street_with(jobs, pavings: [paving(9, 0, 500, -30), paving(8, 3, 9, 80)])
   Register.holding([street], 10, 101) else panic("the street is sound")
 }
 
@@ -11,8 +11,9 @@ fn plans_of(held: Register) -> List<StreetPlan> {
   held.streets.map(street => plan.coordinated(street, held.policy))
 }
 
+// Each opening as it's planned, and each job as it would be alone.
 fn figures(held: Register) -> List<List<(Int, Int, Int, Int)>> {
-  digs = plans_of(held)[0].digs
+  digs = plans_of(held)[0].digs + plan.as_requested(held.streets[0], held.policy).digs
   digs.map(dig => dig.bookings.map(it => (it.job.id, it.turn.from, it.open.to, it.charge))).sorted()
 }
 
@@ -33,7 +34,7 @@ test "issuing what has begun fixes just that, and changes no opening's jobs, dat
 test "permits are refused just when a job, a date, a charge or the last closed day has changed" {
   var held = office([job(1, 0, 100, depth: 150), job(2, 50, 150), job(3, 300, 400, start: -5)])
   shown = unissued(plans_of(held))
-  change = each(0..13)
+  change = each(0..15)
   match change {
     0 => held.move([Move.job(1, day_zero + 1)])
     1 => held.remove_job(2)
@@ -44,13 +45,15 @@ test "permits are refused just when a job, a date, a charge or the last closed d
     6 => held.issue(100, [1, 2])
     7 => held.remove_street(100)
     8 => held.set_mark(3, true)
-    9 => held.move([Move.job(2, day_zero + 1)])
-    10 => held.policy.merge_gap = 6
-    11 => held.exempt(1, Exemption { paving_id: 9, reason: "Gas leak", approved_by: "R. Osei" })
+    9 => held.remove_paving(8)
+    10 => held.move([Move.job(2, day_zero + 1)])
+    11 => held.policy.merge_gap = 6
+    12 => held.move([Move.paving(8, day_zero + 81)])
+    13 => held.exempt(1, Exemption { paving_id: 9, reason: "Gas leak", approved_by: "R. Osei" })
     else => _ = held.save_job(100, job(unsaved, 150, 160))
   }
 
-  is_changed = change < 9
+  is_changed = change < 10
   if is_changed { expect issue(edit held, shown) fails :overtaken } else { issue(edit held, shown) }
   expect held.jobs().any(it => it.id == 3 and it.is_issued()) == not is_changed
 }

@@ -4,6 +4,7 @@ import ./no_dig
 import ./openings { Opening }
 import ./span { Span }
 import ./trench { Piece }
+import ./waivers
 import ./words
 import ./works { CentsPerMetre, Job, Paving, Policy, Street, max_street_length }
 
@@ -16,6 +17,7 @@ pub data Booking {
   // Its trench is open from its first day until the whole opening has been resurfaced.
   open: Span,
   charge: Int,
+  metres_waived: Int,
   flags: List<Paving>,
 }
 
@@ -46,14 +48,27 @@ pub fn Dig.cost(self) -> Int { @bookings.sum(booking => booking.charge) }
 // An issued job keeps the rate that it was issued with.
 fn rate_for(job: Job, street: Street) -> CentsPerMetre { job.permit?.rate else street.rate }
 
-pub fn cost_alone(job: Job, street: Street) -> Int { job.stretch.size() * rate_for(job, street) }
+// The road that an opening isn't charged for. An issued one keeps the repaving that it was issued
+// with.
+fn waived_for(opening: Opening, street: Street) -> List<Span> {
+  waivers.stretches(opening.days, opening.jobs[0].permit?.pavings else street.pavings)
+}
+
+// What its jobs would pay for the metres that it's charged for, if none of them shared, less what
+// they do pay.
+pub fn Dig.saved_by_sharing(self, street: Street) -> Int {
+  metres = @bookings.sum(it => it.job.stretch.size() - it.metres_waived)
+  metres * rate_for(@opening.jobs[0], street) - @cost()
+}
 
 // Each job is booked for its turn, and is flagged by those dates and not by the ones it asked for.
 spec fn is_booked_rightly(dig: Dig, street: Street) -> Bool {
   rate = dig.opening.jobs[0].permit?.rate else street.rate
+  waived =
+    waivers.stretches(dig.opening.days, dig.opening.jobs[0].permit?.pavings else street.pavings)
   dig.bookings.size == dig.opening.jobs.size
-    and dig.pieces == trench.cut(dig.opening.jobs, rate).pieces
-    and dig.cost() == rate * trench.metres_dug(dig.opening.jobs, max_street_length)
+    and dig.pieces == trench.cut(dig.opening.jobs, rate, waived).pieces
+    and dig.cost() == rate * trench.metres_charged(dig.opening.jobs, waived, max_street_length)
     and every i, booking in dig.bookings {
       booking.job == dig.opening.jobs[i]
         and booking.lead_id == dig.opening.jobs[0].id
@@ -62,7 +77,9 @@ spec fn is_booked_rightly(dig: Dig, street: Street) -> Bool {
         and booking.open.from == booking.turn.from
         and booking.open.to == dig.opening.days.to
         and booking.charge == dig.pieces.sum(piece => piece.shares[i])
-        and booking.charge <= cost_alone(booking.job, street)
+        and booking.metres_waived
+          == waivers.metres_among(waived, booking.job.stretch.from, booking.job.stretch.to)
+        and 0 <= booking.charge <= rate * (booking.job.stretch.size() - booking.metres_waived)
         and booking.flags == no_dig.flags(booking.job, booking.open, street.pavings)
     }
 }
@@ -106,14 +123,24 @@ fn book(opening: Opening, street: Street) -> Dig {
   claim books_its_jobs(result) and gives_spare_cents_to_the_deepest(result)
   claim flags_what_meets_the_pavers(result, street.pavings)
 
-  cut = trench.cut(opening.jobs, rate_for(opening.jobs[0], street))
+  waived = waived_for(opening, street)
+  cut = trench.cut(opening.jobs, rate_for(opening.jobs[0], street), waived)
   lead_id = opening.jobs[0].id
   var bookings = List<Booking>()
   for i, job in opening.jobs {
     turn = opening.turn(i)
     open = Span { from: turn.from, to: opening.days.to }
     flags = no_dig.flags(job, open, street.pavings)
-    bookings.push(Booking { job, lead_id, turn, open, charge: cut.charges[i], flags })
+    metres_waived = waivers.metres(job.stretch, waived)
+    bookings.push(Booking {
+      job,
+      lead_id,
+      turn,
+      open,
+      charge: cut.charges[i],
+      metres_waived,
+      flags,
+    })
   }
 
   Dig { opening, pieces: cut.pieces, bookings }
@@ -205,14 +232,18 @@ pub fn coordinated(street: Street, policy: Policy) -> StreetPlan {
   StreetPlan { street, digs }
 }
 
-// What would happen if every job dug its own trench on the dates that it asked for.
-pub fn as_requested(street: Street, policy: Policy) -> StreetPlan {
-  digs = street.jobs.map(job => {
-    own_policy = job.permit?.policy else policy
-    book(Opening([Job { ..job, pencilled: job.requested }], own_policy), street)
-  })
+// What would happen if the job dug its own trench on the dates that it asked for.
+fn book_alone(job: Job, street: Street, policy: Policy) -> Dig {
+  own_policy = job.permit?.policy else policy
+  book(Opening([Job { ..job, pencilled: job.requested }], own_policy), street)
+}
 
-  StreetPlan { street, digs }
+pub fn cost_alone(job: Job, street: Street, policy: Policy) -> Int {
+  book_alone(job, street, policy).cost()
+}
+
+pub fn as_requested(street: Street, policy: Policy) -> StreetPlan {
+  StreetPlan { street, digs: street.jobs.map(job => book_alone(job, street, policy)) }
 }
 
 pub fn StreetPlan.bookings(self) -> List<Booking> { @digs.flat_map(dig => dig.bookings) }

@@ -226,10 +226,12 @@ fn take_step(edit register: Register, step: Step, kept: Permit?) {
   }
 }
 
-// The id, the days and the charge of each job in job 1's opening.
-fn terms_of_job_1(register: Register) -> List<(Int, Span, Span, Int)>? {
-  if register.streets.is_empty() { return none }
-  plan_of(register).dig_with(1)?.bookings.map(it => (it.job.id, it.turn, it.open, it.charge))
+// The id, the days, the charge and the cost alone of each job in job 1's opening.
+fn terms_of_job_1(register: Register) -> List<(Int, Span, Span, Int, Int)>? {
+  street = try register.streets.first()
+  plan_of(register).dig_with(1)?.bookings.map(it => {
+    (it.job.id, it.turn, it.open, it.charge, plan.cost_alone(it.job, street, register.policy))
+  })
 }
 
 test "whatever else the clerk does, an issued opening keeps its jobs, dates and charges" (
@@ -293,6 +295,18 @@ test "a plan from before there were permits or marks opens with none" {
     + `"utility":"gas","stretch":{"from":0,"to":9},"depth":50,"work_days":2,"requested":20000,`
     + `"leeway":0,"pencilled":20000,"exemptions":[]}],"pavings":[]}],"next_job_id":2,"next_id":2}`
   expect read(text)?.jobs().map(it => (it.is_issued(), it.digs_alone)) == [(false, false)]
+}
+
+test "a permit from before there were waivers keeps its charge until it's withdrawn" {
+  street = street_with([job(1, 0, 100)], pavings: [paving(2, 0, 500, 20)])
+  var register = Register.holding([street], 10, 101) else panic("the street is sound")
+  old_permit = `"permit":{"id":7,"rate":1000,"policy":{"merge_gap":7,"resurfacing_days":4}},`
+  text =
+    json.encode(register).replace(`"permit":null,`, "").replace(`"depth"`, old_permit + `"depth"`)
+  register = read(text) else panic("it opens")
+  expect terms_of_job_1(register)?.map(it => (it.3, it.4)) == [(100_000, 100_000)]
+  register.withdraw(100, register.jobs()[0].permit else panic("it's issued"))
+  expect terms_of_job_1(register)?.map(it => (it.3, it.4)) == [(0, 0)]
 }
 
 test "a mark lasts through edits, moves and a permit, which fixes it" {

@@ -1,20 +1,22 @@
 // Cuts an opening's trench into pieces wherever a job begins or ends, and divides the cost of
-// resurfacing each piece among the jobs that lie in it.
+// resurfacing each piece's metres that aren't waived among the jobs that lie in it.
 import ./span { Span }
+import ./waivers
 import ./works { CentsPerMetre, Job, max_street_length }
 
 // `shares` has an amount in cents for each of the opening's jobs, in their order.
-pub data Piece { stretch: Span, shares: List<Int> }
+pub data Piece { stretch: Span, metres_waived: Int = 0, shares: List<Int> }
 
 // `charges` has what each job pays for all of its pieces together.
 pub data Trench { pieces: List<Piece>, charges: List<Int> }
 
 spec fn is_dug(jobs: [Job], metre: Int) -> Bool { jobs.any(job => job.stretch.has(metre)) }
 
-// A metre counts once, however many jobs dig it.
-pub spec fn metres_dug(jobs: [Job], before: Int) -> Int {
+// The metres that are dug and not waived. One counts once, however many jobs dig it.
+pub spec fn metres_charged(jobs: [Job], waived: [Span], before: Int) -> Int {
   if before <= 0 { return 0 }
-  metres_dug(jobs, before - 1) + (if is_dug(jobs, before - 1) { 1 } else { 0 })
+  is_charged = is_dug(jobs, before - 1) and not waivers.is_among(waived, before - 1)
+  metres_charged(jobs, waived, before - 1) + (if is_charged { 1 } else { 0 })
 }
 
 // No job begins or ends partway along the stretch.
@@ -30,7 +32,7 @@ pub fn crew_size(jobs: [Job], stretch: Span) -> Size {
 
 // The jobs in the piece pay all of its cost, equally to within a cent, and the others pay nothing.
 spec fn is_fair(piece: Piece, jobs: [Job], rate: Int) -> Bool {
-  cost = piece.stretch.size() * rate
+  cost = (piece.stretch.size() - piece.metres_waived) * rate
   even = cost / crew_size(jobs, piece.stretch)
   piece.shares.size == jobs.size and piece.shares.sum() == cost and every i in 0..jobs.size {
     if jobs[i].stretch.covers(piece.stretch) {
@@ -54,12 +56,12 @@ spec fn has_spare_cents_first(piece: Piece, jobs: [Job]) -> Bool {
 }
 
 // The cents that are left over go one each to the first jobs, which are the deepest.
-fn divide(jobs: [Job], stretch: Span, rate: CentsPerMetre) -> Piece {
-  require crew_size(jobs, stretch) > 0
-  claim result.stretch == stretch and is_fair(result, jobs, rate)
-  claim has_spare_cents_first(result, jobs)
+fn divide(jobs: [Job], stretch: Span, metres_waived: Int, rate: CentsPerMetre) -> Piece {
+  require crew_size(jobs, stretch) > 0 and 0 <= metres_waived <= stretch.size()
+  claim result.stretch == stretch and result.metres_waived == metres_waived
+  claim is_fair(result, jobs, rate) and has_spare_cents_first(result, jobs)
 
-  cost = stretch.size() * rate
+  cost = (stretch.size() - metres_waived) * rate
   crew = crew_size(jobs, stretch)
   (even, left_over) = (cost / crew, cost % crew)
   var shares = List<Int>(), served = 0
@@ -92,7 +94,7 @@ fn divide(jobs: [Job], stretch: Span, rate: CentsPerMetre) -> Piece {
     }
   }
 
-  Piece { stretch, shares }
+  Piece { stretch, metres_waived, shares }
 }
 
 spec fn is_an_end(jobs: [Job], metre: Int) -> Bool {
@@ -114,12 +116,16 @@ fn stretch_from(jobs: [Job], from: Int) -> Span {
   Span { from, to }
 }
 
-proof fn metres_dug_along(jobs: [Job], stretch: Span, before: Int) {
+proof fn metres_charged_along(jobs: [Job], waived: [Span], stretch: Span, before: Int) {
   require is_unbroken(jobs, stretch) and 0 <= stretch.from <= before <= stretch.to
-  claim metres_dug(jobs, before) - metres_dug(jobs, stretch.from)
-    == if crew_size(jobs, stretch) > 0 { before - stretch.from } else { 0 }
+  claim metres_charged(jobs, waived, before) - metres_charged(jobs, waived, stretch.from)
+    == if crew_size(jobs, stretch) > 0 {
+      waivers.metres_outside(waived, stretch.from, before)
+    } else {
+      0
+    }
 
-  if before > stretch.from { metres_dug_along(jobs, stretch, before - 1) }
+  if before > stretch.from { metres_charged_along(jobs, waived, stretch, before - 1) }
 }
 
 fn add_shares(edit charges: List<Int>, shares: [Int]) {
@@ -130,7 +136,7 @@ fn add_shares(edit charges: List<Int>, shares: [Int]) {
   for i, share in shares { charges[i] += share }
 }
 
-pub fn cut(jobs: [Job], rate: CentsPerMetre) -> Trench {
+pub fn cut(jobs: [Job], rate: CentsPerMetre, waived: [Span]) -> Trench {
   // Jobs share a piece only if they run the whole length of it.
   claim every piece in result.pieces {
     is_unbroken(jobs, piece.stretch) and is_fair(piece, jobs, rate)
@@ -146,14 +152,22 @@ pub fn cut(jobs: [Job], rate: CentsPerMetre) -> Trench {
     is_an_end(jobs, piece.stretch.to) and has_spare_cents_first(piece, jobs)
   }
 
+  claim every piece in result.pieces {
+    piece.metres_waived == waivers.metres_among(waived, piece.stretch.from, piece.stretch.to)
+  }
+
   claim result.charges.size == jobs.size
   claim every i in 0..jobs.size { result.charges[i] == result.pieces.sum(it => it.shares[i]) }
 
-  // Each metre that's dug is charged once, and no cent is lost or made up.
-  claim result.charges.sum() == rate * metres_dug(jobs, max_street_length)
+  // Each metre that's dug and not waived is charged once, and no cent is lost or made up.
+  claim result.charges.sum() == rate * metres_charged(jobs, waived, max_street_length)
 
-  // Nobody pays more for sharing than they'd have paid to dig alone.
-  claim every i in 0..jobs.size { 0 <= result.charges[i] <= rate * jobs[i].stretch.size() }
+  // Nobody pays for a waived metre, or more than the rate for any other.
+  claim every i, job in jobs {
+    0
+      <= result.charges[i]
+      <= rate * waivers.metres_outside(waived, job.stretch.from, job.stretch.to)
+  }
 
   var pieces = List<Piece>(), charges = List.filled(jobs.size, 0), reached = 0
   while reached < max_street_length {
@@ -170,15 +184,17 @@ pub fn cut(jobs: [Job], rate: CentsPerMetre) -> Trench {
       is_an_end(jobs, piece.stretch.to) and has_spare_cents_first(piece, jobs)
     }
 
-    invariant charges.sum() == rate * metres_dug(jobs, reached)
-    invariant every i in 0..jobs.size {
-      0 <= charges[i] <= rate * max(0, min(reached, jobs[i].stretch.to) - jobs[i].stretch.from)
+    invariant charges.sum() == rate * metres_charged(jobs, waived, reached)
+    invariant every i, job in jobs {
+      0
+        <= charges[i]
+        <= rate * waivers.metres_outside(waived, job.stretch.from, min(reached, job.stretch.to))
     }
 
     stretch = stretch_from(jobs, reached)
-    proof metres_dug_along(jobs, stretch, stretch.to)
+    proof metres_charged_along(jobs, waived, stretch, stretch.to)
     if crew_size(jobs, stretch) > 0 {
-      piece = divide(jobs, stretch, rate)
+      piece = divide(jobs, stretch, waivers.metres(stretch, waived), rate)
       add_shares(edit charges, piece.shares)
       pieces.push(piece)
     }
@@ -189,13 +205,19 @@ pub fn cut(jobs: [Job], rate: CentsPerMetre) -> Trench {
   Trench { pieces, charges }
 }
 
-// Nobody gets a length of trench for nothing.
-pub proof fn every_job_pays_for_its_whole_stretch(jobs: [Job], rate: CentsPerMetre, i: Size) {
+// Nobody gets a length of trench for nothing, unless it's waived.
+pub proof fn every_job_pays_for_its_whole_stretch(
+  jobs: [Job],
+  rate: CentsPerMetre,
+  waived: [Span],
+  i: Size,
+) {
   require i < jobs.size
   claim every metre in jobs[i].stretch.from..jobs[i].stretch.to {
-    any piece in cut(jobs, rate).pieces {
+    any piece in cut(jobs, rate, waived).pieces {
+      charged = waivers.metres_outside(waived, piece.stretch.from, piece.stretch.to)
       piece.stretch.has(metre)
-        and piece.shares[i] >= piece.stretch.size() * rate / crew_size(jobs, piece.stretch)
+        and piece.shares[i] >= charged * rate / crew_size(jobs, piece.stretch)
     }
   }
 }

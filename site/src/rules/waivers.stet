@@ -47,6 +47,10 @@ pub spec fn metres_among(waived: [Span], from: Int, to: Int) -> Int {
   range_list(from, to).count(metre => is_among(waived, metre))
 }
 
+pub spec fn metres_outside(waived: [Span], from: Int, to: Int) -> Int {
+  max(0, to - from) - metres_among(waived, from, to)
+}
+
 // How many metres of the stretch are waived.
 pub fn metres(stretch: Span, waived: [Span]) -> Int {
   claim result == metres_among(waived, stretch.from, stretch.to)

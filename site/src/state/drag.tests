@@ -91,5 +91,5 @@ test "two tabs keep each other's moves, and neither can undo the other's" {
   drag(second, "C6", "Harbour Street", -60)
   expect first.is_disabled("Undo")
   first.pointer_up()
-  for tab in [first, second] { expect scores(tab) == ["10", "233", "$496,712.50", "1"] }
+  for tab in [first, second] { expect scores(tab) == ["10", "233", "$422,304.50", "1"] }
 }

@@ -73,7 +73,7 @@ test "a plan that's saved to a file opens in another browser" {
 
   other = open_tab("/", browser: "at home")
   open_file(other, tab.downloads()[0].body)
-  expect scores(other) == ["8", "225", "$435,199.50", "0"]
+  expect scores(other) == ["8", "225", "$360,791.50", "0"]
 }
 
 test "a file that isn't a plan changes nothing" {

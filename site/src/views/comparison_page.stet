@@ -64,7 +64,7 @@ view ApplicantTable() {
     column("saving", "Saved", numeric: true),
   ]
 
-  live rows = comparison.applicant_rows(desk.plans)
+  live rows = comparison.applicant_rows(desk.plans, desk.saved.policy)
   live table = data_table.table(@rows, row => row.applicant, @columns, is_paged: false)
 
   <data_table.Table table={@table} label="Applicants" empty="There are no jobs yet.">

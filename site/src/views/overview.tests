@@ -9,22 +9,22 @@ import ../rules/works { Job, Paving }
 
 with test_tabs
 
-// P13 and C14 overlap for 160 m at $198.30, C3 and its partners for 340 m at $187.40, and W8 and S7
-// for 140 m at $212.75.
+// C6 would have 200 m waived at $212.75, and P4 170 m at $187.40. P13 and C14 overlap for 160 m at
+// $198.30, C3 and its partners for 340 m at $187.40, and W8 and S7 for 140 m at $212.75.
 test "suggestions that clear flags come first, and then those that save most" {
   tab = open_office()
-  expect tab.texts(css(".movers .job-code")) == ["P13", "C6", "P4", "C3", "W8"]
+  expect tab.texts(css(".movers .job-code")) == ["C6", "P4", "P13", "C3", "W8"]
   expect tab.texts(css(".move")) == [
-    "Start 86 days later, on 1 Sep, to share with C14.",
     "Start 44 days earlier, on 3 Apr.",
     "Start 56 days earlier, on 23 Aug.",
+    "Start 86 days later, on 1 Sep, to share with C14.",
     "Start 56 days earlier, on 19 Apr, to share with W1 and G2.",
     "Start 38 days earlier, on 3 Sep, to share with S7.",
   ]
   expect tab.texts(css(".gains span")) == [
+    "Clears 1 flag", "Saves $42,550.00", "Marks no job",
+    "Clears 1 flag", "Saves $31,858.00", "Marks no job",
     "Clears 1 flag", "Saves $31,728.00", "Marks no job",
-    "Clears 1 flag", "No extra cost", "Marks no job",
-    "Clears 1 flag", "No extra cost", "Marks no job",
     "Saves $63,716.00", "Marks no job",
     "Saves $29,785.00", "Marks no job",
   ]
@@ -42,7 +42,7 @@ test "a suggestion does what it says, and a double click takes only the one" {
 test "taking every suggestion is one step for Undo" {
   tab = open_tab("/")
   tab.click("Coordinate them all")
-  expect scores(tab) == ["8", "225", "$435,199.50", "0"]
+  expect scores(tab) == ["8", "225", "$360,791.50", "0"]
   expect tab.count(css(".suggestions li")) == 0 and tab.count(css(".concern")) == 0
   tab.click("Undo")
   expect tab.texts(css(".cutting .job-code")) == ["P4", "C6", "P13"]
@@ -65,7 +65,7 @@ test "a page that's left open stops suggesting dates that have passed" {
   tab = open_after(24h * 33)
   expect tab.is_visible("Move C6")
   wait(24h)
-  expect tab.texts(css(".movers .job-code")) == ["P13", "P4", "C3", "W8"]
+  expect tab.texts(css(".movers .job-code")) == ["P4", "P13", "C3", "W8"]
 }
 
 fn cents(money: Str) -> Int {
@@ -75,8 +75,8 @@ fn cents(money: Str) -> Int {
 test "each suggestion's Move saves and clears just what it shows" {
   (code, saving, flagged, dates) = each(
     ("P13", 3_172_800, "2", "1 Sep – 12 Sep 2027, 86 days later"),
-    ("C6", 0, "2", "3 Apr – 14 Apr 2027, 44 days earlier"),
-    ("P4", 0, "2", "23 Aug – 1 Sep 2027, 56 days earlier"),
+    ("C6", 4_255_000, "2", "3 Apr – 14 Apr 2027, 44 days earlier"),
+    ("P4", 3_185_800, "2", "23 Aug – 1 Sep 2027, 56 days earlier"),
     ("C3", 6_371_600, "3", "19 Apr – 30 Apr 2027, 56 days earlier"),
     ("W8", 2_978_500, "3", "3 Sep – 13 Sep 2027, 38 days earlier"),
   )
@@ -197,7 +197,7 @@ test "a mark can clear flags, and stays when its job is moved and flagged again"
     "Start 20 days earlier, on 25 May, and dig alone. That helps W1.",
     "Clears 2 flags",
     "Mends 1 leeway",
-    "Costs $6,000.00 more",
+    "Saves $10,000.00",
     "Marks G2",
   ]
   tab.click("Mark G2")

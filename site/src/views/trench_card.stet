@@ -10,7 +10,6 @@ import ./long_section { LongSection }
 
 pub view TrenchCard(dig: Dig, street: Street) {
   live jobs = dig.opening.jobs
-  live saving = @jobs.sum(job => plan.cost_alone(job, street)) - dig.cost()
 
   <section aria-label="Trench">
     <h3>
@@ -38,7 +37,8 @@ pub view TrenchCard(dig: Dig, street: Street) {
     <p class="total"><span>"Resurfacing"</span><b class="number">{words.money(dig.cost())}</b></p>
     if dig.opening.is_shared() {
       <p class="total saving">
-        <span>"Saved by sharing"</span><span class="number">{words.money(@saving)}</span>
+        <span>"Saved by sharing"</span>
+        <span class="number">{words.money(dig.saved_by_sharing(street))}</span>
       </p>
       <details>
         <summary>"How it's divided"</summary>
