@@ -76,10 +76,15 @@ fn clash_notes(booking: Booking, neighbours: [Booking]) -> List<Note> {
     .map(it => Note { label: "Clash", text: clashes.warning(it), is_warning: true })
 }
 
-fn cost_note(booking: Booking, street: Street, policy: Policy) -> Note {
+fn cost_notes(booking: Booking, street: Street, policy: Policy) -> List<Note> {
   alone = plan.cost_alone(booking.job, street, policy)
-  comparison = if booking.charge < alone { ", instead of {words.money(alone)} alone" } else { "" }
-  Note { label: "Resurfacing", text: "{words.money(booking.charge)}{comparison}." }
+  comparison = if booking.charge != alone { ", instead of {words.money(alone)} alone" } else { "" }
+  cost = Note { label: "Resurfacing", text: "{words.money(booking.charge)}{comparison}." }
+  if booking.describe_waiver() is some(text) {
+    [Note { label: "Waiver", text }, cost]
+  } else {
+    [cost]
+  }
 }
 
 fn item(booking: Booking, dig: Dig, neighbours: [Booking], street: Street, policy: Policy) -> Item {
@@ -90,7 +95,7 @@ fn item(booking: Booking, dig: Dig, neighbours: [Booking], street: Street, polic
     heading: "{job.title}, {street.name}, {words.stretch(job.stretch)}",
     shift: booking.shift(),
     charge: booking.charge,
-    notes: notes + clash_notes(booking, neighbours) + [cost_note(booking, street, policy)],
+    notes: notes + clash_notes(booking, neighbours) + cost_notes(booking, street, policy),
   }
 }
 

@@ -22,6 +22,7 @@ test "a letter says why a job was moved, and owns up if that's too far" {
     "Proposed: 1 Jan – 10 Jan 2027, 40 days earlier.",
     "Leeway: You gave us 39 days of leeway, and this change needs more.",
     "Repaving: This road can't be dug during 21 Jan 2027 – 30 Jan 2028, and the proposal avoids that.",
+    "Waiver: W1 has 50 m of resurfacing waived, since the pavers are due there within 60 days of the street's reopening.",
     "Resurfacing: $0.00, instead of $500.00 alone.",
   ]
 }

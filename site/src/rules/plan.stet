@@ -43,6 +43,13 @@ pub fn Booking.describe_flag(self, paving: Paving) -> Text {
   "cuts {words.metres(cut.size())} of new surface, which can't be dug until {free_again}"
 }
 
+pub fn Booking.describe_waiver(self) -> Text? {
+  if @metres_waived == 0 { return none }
+  due = if @job.is_issued() { "were due" } else { "are due" }
+  window = words.day_count(waivers.max_days_between)
+  "{@job.code()} has {words.metres(@metres_waived)} of resurfacing waived, since the pavers {due} there within {window} of the street's reopening."
+}
+
 pub fn Dig.cost(self) -> Int { @bookings.sum(booking => booking.charge) }
 
 // An issued job keeps the rate that it was issued with.

@@ -18,7 +18,7 @@ pub view ComparisonPage() {
     <section class="panel" aria-label="By applicant">
       <h2>"By applicant"</h2>
       <p class="muted">
-        "Each length of trench is paid for in equal parts by the jobs that lie in it."
+        "Each length of trench is paid for in equal parts by the jobs that lie in it, unless it's waived. A job whose new dates miss a waiver can pay more than it would alone."
       </p>
       <ApplicantTable/>
     </section>
@@ -47,7 +47,7 @@ view StreetTable() {
       match field {
         "cost_alone" => "{words.money(row.cost_alone)}"
         "cost_planned" => "{words.money(row.cost_planned)}"
-        "saving" => <span class.saving={row.saving > 0}>{words.money(row.saving)}</span>
+        "saving" => <Saving cents={row.saving}/>
         else => "{@table.cell_text(row, field)}"
       }
     }
@@ -72,11 +72,18 @@ view ApplicantTable() {
       match field {
         "cost_alone" => "{words.money(row.cost_alone)}"
         "cost_planned" => "{words.money(row.cost_planned)}"
-        "saving" => <span class.saving={row.saving > 0}>{words.money(row.saving)}</span>
+        "saving" => <Saving cents={row.saving}/>
         else => "{@table.cell_text(row, field)}"
       }
     }
   </data_table.Table>
+}
+
+view Saving(cents: Int) {
+  <span class.saving={cents > 0} class.danger={cents < 0}>
+    if cents < 0 { "Loss: " }
+    {words.money(cents)}
+  </span>
 }
 
 view Closures() {

@@ -1,5 +1,6 @@
 import widgets/dialog
 import widgets/shortcuts
+import ../rules/waivers
 import ../rules/words
 import ../state/commands
 import ../state/desk
@@ -29,11 +30,15 @@ pub view HelpDialog() {
       </p>
       <p>
         <b>"Mark a job to dig alone "</b>
-        "in its panel, and it keeps its date and pays for all of its metres. It clashes with any other opening that's on the same road on the same day."
+        "in its panel, and it keeps its date and pays for all of its metres that aren't waived. It clashes with any other opening that's on the same road on the same day."
       </p>
       <p>
         <b>"Each metre is resurfaced once, "</b>
         "and the jobs that lie in it pay equal parts. Any cents left over go to the deepest."
+      </p>
+      <p>
+        <b>"A metre is waived "</b>
+        "if its repaving starts after the opening's last closed day, with no more than {words.day_count(waivers.max_days_between)} between. Nobody pays for it."
       </p>
       <p>
         <b>"A dig is flagged "</b>

@@ -39,6 +39,7 @@ pub view JobPanel(plan: StreetPlan, job_id: Int) {
         <p class="alert warning clash">{clashes.warning(other)}</p>
       }
       <NoDigNotices booking={booking} street={plan.street}/>
+      if booking.describe_waiver() is some(text) { <p class="alert success waiver">{text}</p> }
       suggestions = advisor.suggestions.filter(it => it.involves(job_id) or it.helped.has(job))
       if not suggestions.is_empty() and drag.outline is none {
         <SuggestionList suggestions={suggestions}/>

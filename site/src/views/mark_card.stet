@@ -12,10 +12,10 @@ pub view MarkCard(job: Job) {
   <section class="marking" aria-label="Digging alone">
     if job.digs_alone {
       <p>
-        <b>"{job.code()} digs alone. "</b>"It shares no trench, and pays for all of its metres."
+        <b>"{job.code()} digs alone. "</b>"It shares no trench, and pays for all of its metres that aren't waived."
       </p>
     } else {
-      <p class="muted">"Marked to dig alone, it would keep its own date and pay in full."</p>
+      <p class="muted">"Marked to dig alone, it would keep its own date and share no costs."</p>
     }
     <button class="small" disabled={job.is_issued()} on.click={toggle()}>
       if job.digs_alone { "Take the mark off" } else { <Icon name={icons.user}/>"Dig alone" }

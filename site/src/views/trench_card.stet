@@ -59,6 +59,7 @@ pub view TrenchCard(dig: Dig, street: Street) {
 
 fn describe_shares(piece: Piece, jobs: [Job]) -> List<Text> {
   var parts = List<Text>()
+  if piece.metres_waived > 0 { parts.push("{words.metres(piece.metres_waived)} waived") }
   for i, job in jobs {
     if job.stretch.covers(piece.stretch) {
       parts.push("{job.code()} pays {words.money(piece.shares[i])}")
