@@ -239,6 +239,23 @@ pub fn coordinated(street: Street, policy: Policy) -> StreetPlan {
   StreetPlan { street, digs }
 }
 
+// Repaving is all that gives a waiver, and whatever there is of it, the openings have the same jobs
+// and the same closed days.
+pub proof fn waivers_change_no_dates(street: Street, pavings: [Paving], policy: Policy) {
+  claim if coordinated(street, policy) returns one {
+    if coordinated(Street { ..street, pavings }, policy) returns other {
+      one.digs.map(dig => dig.opening) == other.digs.map(dig => dig.opening)
+    }
+  }
+}
+
+// Whatever becomes of its street's rate and repaving, nobody's bill changes once it's issued.
+pub proof fn issued_charges_stay(then: Dig, was: Street, now: Dig, street: Street) {
+  require is_booked_rightly(then, was) and is_booked_rightly(now, street)
+  require identical(now.opening, then.opening) and then.opening.is_issued()
+  claim every i, booking in now.bookings { booking.charge == then.bookings[i].charge }
+}
+
 // What would happen if the job dug its own trench on the dates that it asked for.
 fn book_alone(job: Job, street: Street, policy: Policy) -> Dig {
   own_policy = job.permit?.policy else policy

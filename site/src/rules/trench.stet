@@ -128,6 +128,11 @@ proof fn metres_charged_along(jobs: [Job], waived: [Span], stretch: Span, before
   if before > stretch.from { metres_charged_along(jobs, waived, stretch, before - 1) }
 }
 
+// The rate, for each of the job's metres before that one that isn't waived.
+spec fn most_owed(job: Job, rate: Int, waived: [Span], before: Int) -> Int {
+  rate * waivers.metres_outside(waived, job.stretch.from, min(before, job.stretch.to))
+}
+
 fn add_shares(edit charges: List<Int>, shares: [Int]) {
   require charges.size == shares.size
   claim charges.size == shares.size and charges.sum() == (old charges).sum() + shares.sum()
@@ -185,14 +190,25 @@ pub fn cut(jobs: [Job], rate: CentsPerMetre, waived: [Span]) -> Trench {
     }
 
     invariant charges.sum() == rate * metres_charged(jobs, waived, reached)
-    invariant every i, job in jobs {
-      0
-        <= charges[i]
-        <= rate * waivers.metres_outside(waived, job.stretch.from, min(reached, job.stretch.to))
-    }
+    invariant every i, job in jobs { 0 <= charges[i] <= most_owed(job, rate, waived, reached) }
 
     stretch = stretch_from(jobs, reached)
     proof metres_charged_along(jobs, waived, stretch, stretch.to)
+    prove every job in jobs {
+      added = if job.stretch.covers(stretch) {
+        waivers.metres_outside(waived, reached, stretch.to)
+      } else {
+        0
+      }
+
+      most_owed(job, rate, waived, stretch.to)
+        == most_owed(job, rate, waived, reached) + rate * added
+    } by {
+      if job.stretch.covers(stretch) {
+        waivers.metres_add_up(waived, job.stretch.from, reached, stretch.to)
+      }
+    }
+
     if crew_size(jobs, stretch) > 0 {
       piece = divide(jobs, stretch, waivers.metres(stretch, waived), rate)
       add_shares(edit charges, piece.shares)

@@ -51,6 +51,14 @@ pub spec fn metres_outside(waived: [Span], from: Int, to: Int) -> Int {
   max(0, to - from) - metres_among(waived, from, to)
 }
 
+pub proof fn metres_add_up(waived: [Span], from: Int, middle: Int, to: Int) {
+  require from <= middle <= to
+  claim metres_outside(waived, from, to)
+    == metres_outside(waived, from, middle) + metres_outside(waived, middle, to)
+
+  range_list_join(from, middle, to)
+}
+
 // How many metres of the stretch are waived.
 pub fn metres(stretch: Span, waived: [Span]) -> Int {
   claim result == metres_among(waived, stretch.from, stretch.to)
@@ -58,13 +66,24 @@ pub fn metres(stretch: Span, waived: [Span]) -> Int {
 
   var count = 0, reached = stretch.from
   while reached < stretch.to {
+    invariant stretch.from <= reached <= stretch.to
+    invariant count == metres_among(waived, stretch.from, reached)
+
     // Up to the next place where a waived stretch begins or ends, all is waived or nothing is.
     var next = stretch.to
-    for it in waived {
+    for done, it in waived {
+      invariant reached < next <= stretch.to
+      invariant every other in waived[..done] {
+        not (reached < other.from < next) and not (reached < other.to < next)
+      }
+
       if it.from > reached { next = min(next, it.from) }
       if it.to > reached { next = min(next, it.to) }
     }
 
+    proof range_list_join(stretch.from, reached, next)
+    prove metres_among(waived, reached, next)
+      == if is_among(waived, reached) { next - reached } else { 0 }
     if is_among(waived, reached) { count += next - reached }
     reached = next
   }

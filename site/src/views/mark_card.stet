@@ -12,7 +12,8 @@ pub view MarkCard(job: Job) {
   <section class="marking" aria-label="Digging alone">
     if job.digs_alone {
       <p>
-        <b>"{job.code()} digs alone. "</b>"It shares no trench, and pays for all of its metres that aren't waived."
+        <b>"{job.code()} digs alone. "</b>
+        "It shares no trench, and pays for all of its metres that aren't waived."
       </p>
     } else {
       <p class="muted">"Marked to dig alone, it would keep its own date and share no costs."</p>
