@@ -55,8 +55,6 @@ pub proof fn metres_add_up(waived: [Span], from: Int, middle: Int, to: Int) {
   require from <= middle <= to
   claim metres_outside(waived, from, to)
     == metres_outside(waived, from, middle) + metres_outside(waived, middle, to)
-
-  range_list_join(from, middle, to)
 }
 
 // How many metres of the stretch are waived.
