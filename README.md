@@ -11,7 +11,7 @@ A street works calendar for a city's permit office. It finds utility jobs that c
 
 The first visit shows a made-up town. The Office menu starts an empty one, sets the policy, and saves or opens a file.
 
-- **Calendar.** Each street is a lane, with time running across and distance running down. Drag a job, a shared opening or a repaving project, or move it with the arrow keys. Click a job to see its trench from the side, its share of the cost and its flags, to record an exemption, to mark it to dig alone, or to issue or withdraw its opening's permit. A street's `⋯` menu adds repaving. A job that's too small for its code and badges, or lies under another, has them in a caption beside it, which can be clicked and dragged too. A lane with many such jobs is taller.
+- **Calendar.** Each street is a lane, with time running across and distance running down. Drag a job, a shared opening or a repaving project, or move it with the arrow keys. Click a job to see its trench from the side, its share of the cost, its waiver and its flags, to record an exemption, to mark it to dig alone, or to issue or withdraw its opening's permit. A street's `⋯` menu adds repaving. A job that's too small for its code and badges, or lies under another, has them in a caption beside it, which can be clicked and dragged too. A lane with many such jobs is taller.
 - **Suggestions,** beside the calendar, are moves or marks that would share a trench, clear a flag, or mend a clash or a broken leeway. Take one, or all of them. Above them are the jobs that are flagged, clash or are past their leeway.
 - **Jobs** lists every job, and whether it digs alone or is issued. **Comparison** sets closure days and costs beside what they'd be if each job dug alone on the dates that it asked for.
 - **Letters** drafts each applicant's proposed date changes, to copy, download or print.
@@ -66,6 +66,7 @@ Days are calendar days, from 2000 to 2099. A closure day is a day on which some 
 - On a crowded street, merging snowballs: 120 four-day jobs on 1 km became one opening of 484 days.
 - A suggestion picks up one job or opening. So two 10-day jobs that start 45 days apart, with 30 days of leeway each, aren't found, though they could share. Nor is a trouble mended if it takes two marks at once.
 - The least move of an opening is sought among the dates that would suit its crews if they kept their turns. A shorter drag might work by letting another opening pull it in, and that's only found as a move to share a trench.
+- Suggestions don't look for waivers, so a job with no other trouble isn't offered a date just to gain one. But the lowest cost comes before the nearest date and before marking no job. So a job that's in trouble may be offered a further date, or a mark that it could do without, if that date has a waiver.
 - Captions and tags keep off other jobs where there's room within 120 pixels. Otherwise they lie under the blocks, and a caption comes to the front when its job is pointed at or selected. Zooming in makes room.
 
 ## What's proved
@@ -89,16 +90,18 @@ These are about the jobs that are neither issued nor marked.
 
 **Permits** (register.stet, openings.stet, plan.stet, permits.stet)
 
-- Until its permit is withdrawn, no edit takes an issued job off its street, or changes anything about it but its exemptions and its applicant's name. That covers its mark, and the rate and the policy that it was issued with. No other job can join its permit. Undo, opening a file and starting over replace the whole plan, so this doesn't cover them.
-- An issued opening has just the unmarked jobs that hold its permit, or else one marked job. It's charged at that permit's rate, and closed for their work and that permit's days of resurfacing.
+- Until its permit is withdrawn, no edit takes an issued job off its street, or changes anything about it but its exemptions and its applicant's name. That covers its mark, and the rate, the policy and the repaving that it was issued with. No other job can join its permit. Undo, opening a file and starting over replace the whole plan, so this doesn't cover them.
+- An issued opening has just the unmarked jobs that hold its permit, or else one marked job. It's charged at that permit's rate, with the waivers of that permit's repaving, and closed for their work and that permit's days of resurfacing. So no change to its street's rate or repaving changes what any of its jobs pays.
 - Issued, marked or neither, every job is in exactly one opening, and all that's said below of cost and flags holds for it.
 - Withdrawing a permit frees just its own jobs, and changes nothing else about any job. A refusal to issue changes nothing.
 
-**Cost** (trench.stet, plan.stet)
+**Cost and waivers** (trench.stet, waivers.stet, plan.stet)
 
 - Each metre that an opening digs is in exactly one piece of its trench, no other metre is in any, and a piece ends only where a job begins or ends.
-- A job pays for a piece just when it runs the whole length of it. Those who pay differ by a cent at most, and the spare cents go to the deepest.
-- An opening's charges add up to exactly the rate times the metres dug, with each metre counted once. Nobody pays more than they would alone.
+- A metre is waived just when rule 11 says so, by the opening's closed days after merging. Each piece's and each job's count of waived metres is exact, with each metre counted once.
+- A piece costs the rate times its metres that aren't waived, and a job shares that cost just when it runs the whole length of the piece. Those who share it differ by a cent at most, and the spare cents go to the deepest.
+- An opening's charges add up to exactly the rate times the metres that are dug and not waived, with each metre counted once. Nobody pays for a waived metre, or more than the rate for any other.
+- A street's openings have the same jobs, dates and closed days whatever its repaving, and flags go by the rule below, which takes no account of waivers.
 
 **No digging** (no_dig.stet, plan.stet)
 
@@ -132,13 +135,13 @@ These are about the jobs that are neither issued nor marked.
 
 - That suggestions are found at all, their order, and that taking them all comes to an end. The search is greedy, so it may miss a move or the best plan. For a flagged job that's alone, it's compared with trying every day. So are each job's mark and its date, the order of the list, and the least move of an opening, on generated streets (advice.tests). Which job a suggestion says that it marks is checked there too, and whom it helps in page tests.
 - That the search's short cuts lose nothing. It tries an idea on just the nearby openings, after a quick forecast of how they'd merge. Both are compared with the full rules on generated streets. The page also reuses a street's suggestions until the street, the policy or the date changes.
-- That an issued opening's dates and charges are the very ones that were shown, and stay so. They're worked out each time from its jobs, rate and policy, which are proved to stay. Generated runs of changes compare them after each step (register.tests, permits.tests). That an issued job's applicant can only be respelled, and which openings the calendar offers to issue, aren't proved either.
-- Closure days, the “alone” figures, the totals across openings and streets, and the letters, with their warnings about leeway. The figures are compared on generated plans with a slow model that counts metre by metre and day by day (comparison.tests).
+- That an issued opening's dates and charges are the very ones that were shown, and stay so. They're worked out each time from its jobs, rate, policy and repaving, which are proved to stay. That it's given the right ones when it's issued is only tested. Generated runs of changes compare them after each step (register.tests, permits.tests). That an issued job's applicant can only be respelled, and which openings the calendar offers to issue, aren't proved either.
+- Closure days, the “alone” figures with their waivers and losses, “Saved by sharing”, the totals across openings and streets, and the letters, with their warnings about leeway. The figures are compared on generated plans with a slow model that counts metre by metre and day by day (comparison.tests).
 - The rest of editing, such as which changes are accepted, what a deletion removes, and which exemptions are kept when repaving is edited, and keeping the plan in the browser or a file.
 - That a suggestion is taken by the newest saved plan and the date at that moment. The list and the letters look at the date once a minute.
 - Everything that's drawn, and dragging, Undo, the content of a printout and working in two tabs. Page tests read back figures and measure drawings against answers that were worked out by hand.
 
-With 2,000 jobs, a change took about 0.25 s on the machine that this was written on, whether they were on 10 streets or 200, since only the changed street is searched. Opening the plan searches them all, and took 1 to 3 s. “Coordinate them all” took 2 s with 10 jobs to a street, and 8 to 12 s with 40 or 200. Each job is tried for a mark, so a street whose openings have snowballed to hundreds of jobs is slow: a change took 0.5 to 3 s with 400 jobs on it, and about 50 s with all 2,000.
+With 2,000 jobs, a change took about 0.25 s on the machine that this was written on, whether they were on 10 streets or 200, since only the changed street is searched. Opening the plan searches them all, and took 1 to 3 s. “Coordinate them all” took 2 s with 10 jobs to a street, and 8 to 12 s with 40 or 200, but about 2 minutes on 10 crowded streets where half the jobs were flagged. Each job is tried for a mark, so a street whose openings have snowballed to hundreds of jobs is slow: a change took 0.5 to 3 s with 400 jobs on it, and about 50 s with all 2,000.
 
 ## The code
 
