@@ -442,7 +442,17 @@ pub fn Register.issue(edit self, street_id: Int, job_ids: [Int]) {
   pavings =
     waivers.ahead_of(@streets[at].jobs.filter(it => job_ids.has(it.id)), @streets[at].pavings)
   permit = Permit { id, rate: @streets[at].rate, policy: @policy, pavings }
-  for edit job in @streets[at].jobs {
+  give_permit(edit @streets[at].jobs, job_ids, permit)
+}
+
+fn give_permit(edit jobs: List<Job>, job_ids: [Int], permit: Permit) {
+  claim jobs.size == (old jobs).size and every i, was in old jobs {
+    is_given = job_ids.has(was.id) and not was.is_issued()
+    jobs[i] == Job { ..was, permit: jobs[i].permit }
+      and if is_given { jobs[i].permit == permit } else { jobs[i].permit == was.permit }
+  }
+
+  for edit job in jobs {
     if job_ids.has(job.id) and not job.is_issued() { job.permit = permit }
   }
 }
