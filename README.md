@@ -71,7 +71,11 @@ Days are calendar days, from 2000 to 2099. A closure day is a day on which some 
 
 ## What's proved
 
-These hold for every input, in calls that return. The claims are in site/src/rules. Each proof stops at a rule's answer: that the page passes it the right street, policy and date, and draws what it returns, is only tested.
+These hold for every input, in calls that return. The claims are in site/src/rules. Three limits apply throughout:
+
+- Each proof stops at a rule's answer. That the page gives it the right street, policy, date and drag, and shows what it returns, is only tested.
+- An “edit” is any change but Undo, Redo, opening a file or starting over. Those replace the whole plan, so what's said of edits doesn't cover them.
+- What's said of edits is about what's on file, such as the date that a job was put on. Dates after merging, charges and flags are worked out from that. So moving or marking one job, or withdrawing a permit, can change those for other jobs that aren't issued.
 
 **Merging** (openings.stet, which is proved to follow the rule as merging.stet writes it out)
 
@@ -79,29 +83,32 @@ These are about the jobs that are neither issued nor marked.
 
 - The openings are exactly those that rule 1 gives, in its order of merging, however many jobs they have.
 - Every job is in exactly one opening, and no two openings are left that are close in both place and time.
-- An opening is one trench: its jobs can't be split into two groups that have no road in common. Nor were they put on either side of a lull that's long enough for all of its work, its resurfacing and the gap.
+- An opening is one trench: its jobs can't be split into two groups that have no road in common.
+- Jobs that are far apart in time don't merge. Taken by the dates that they were put on, no job of an opening is further from the next than all of its work, its resurfacing and the gap together.
 - The deepest job keeps its date, deeper work ends before shallower work begins, and the earlier job goes first at equal depths. Each crew starts as the last one leaves, so no two have the same day, and the road is closed for just the work and the resurfacing.
 
 **Digging alone, and clashes** (openings.stet, register.stet, clashes.stet)
 
 - A marked job is the only job in its opening, and starts on the date that it was put on. The other jobs merge just as they would without it.
-- Marking a job, or taking its mark off, changes nothing else about any job. It's refused just when the job is issued or gone. No other edit takes a mark off. Undo, opening a file and starting over replace the whole plan, so this doesn't cover them.
-- A job clashes with just the jobs that rule 9 gives. If two openings have the same metre open on the same day, each job there that isn't issued is found to clash with the other. Showing the warning is only tested.
+- Marking a job, or taking its mark off, changes nothing else on file about any job. It's refused just when the job is issued or gone. No other edit takes a mark off.
+- A job clashes with just the jobs that rule 9 gives. If two openings have the same metre open on the same day, each job there that isn't issued is found to clash with the other.
 
 **Permits** (register.stet, openings.stet, plan.stet, permits.stet)
 
-- Until its permit is withdrawn, no edit takes an issued job off its street, or changes anything about it but its exemptions and its applicant's name. That covers its mark, and the rate, the policy and the repaving that it was issued with. No other job can join its permit. Undo, opening a file and starting over replace the whole plan, so this doesn't cover them.
-- An issued opening has just the unmarked jobs that hold its permit, or else one marked job. It's charged at that permit's rate, with the waivers of that permit's repaving, and closed for their work and that permit's days of resurfacing. So no change to its street's rate or repaving changes what any of its jobs pays.
+- Until its permit is withdrawn, no edit takes an issued job off its street, or changes anything about it but its exemptions and its applicant's name. That covers its mark, and the rate, the policy and the repaving that its permit records. No other job can join its permit.
+- An issued opening has just the jobs that hold its permit, and a marked job is still alone. Its charges, waivers and days of resurfacing go by what the permit records, so no change to its street's rate or repaving changes what its jobs pay. That the permit records the right jobs, rate, policy and repaving in the first place is only tested.
 - Issued, marked or neither, every job is in exactly one opening, and all that's said below of cost and flags holds for it.
-- Withdrawing a permit frees just its own jobs, and changes nothing else about any job. A refusal to issue changes nothing.
+- Withdrawing a permit frees just its own jobs, and changes nothing else on file about any job. A refusal to issue changes nothing.
 
 **Cost and waivers** (trench.stet, waivers.stet, plan.stet)
 
+These are about what each opening is charged. The “alone” figures, “Saved by sharing” and the page's totals are only tested.
+
 - Each metre that an opening digs is in exactly one piece of its trench, no other metre is in any, and a piece ends only where a job begins or ends.
-- A metre is waived just when rule 11 says so, by the opening's closed days after merging. Each piece's and each job's count of waived metres is exact, with each metre counted once.
-- A piece costs the rate times its metres that aren't waived, and a job shares that cost just when it runs the whole length of the piece. Those who share it differ by a cent at most, and the spare cents go to the deepest.
+- A metre is waived just when rule 11 says so, by the opening's closed days after merging. An issued opening goes by its permit's repaving, even if that has since been moved or deleted. Each piece's and each job's count of waived metres is exact, with each metre counted once.
+- A piece costs the rate times its metres that aren't waived, and a job shares that cost just when it runs the whole length of the piece. Their shares of the piece differ by a cent at most, and the spare cents go to the deepest.
 - An opening's charges add up to exactly the rate times the metres that are dug and not waived, with each metre counted once. Nobody pays for a waived metre, or more than the rate for any other.
-- A street's openings have the same jobs, dates and closed days whatever its repaving, and flags go by the rule below, which takes no account of waivers.
+- A waiver changes no opening's jobs, dates or closed days, and no flag.
 
 **No digging** (no_dig.stet, plan.stet)
 
@@ -110,18 +117,21 @@ These are about the jobs that are neither issued nor marked.
 
 **Exemptions and the saved plan** (register.stet, integrity.stet)
 
-- Recording an exemption gives it to that job and project alone, and no other edit, to the job or the project, brings a metre of new surface under one. Withdrawing one removes it, and neither of those disturbs another. Undo, opening a file and starting over replace the whole plan, so this doesn't cover them.
-- When an edited job is saved, it keeps its exemptions just when it's still on its street and inside its old stretch. One that's refused changes nothing.
-- A move changes only the dates of what it names, and marks only a job that it says to mark. Only a deletion loses a job or a repaving project.
-- In every plan, each job, street and repaving project has an id of its own among its kind, all works lie within their street, and each exemption is from a project on its job's street. What's written as JSON reads back the same.
+- Recording an exemption gives it to that job and project alone, and withdrawing one removes it. Neither disturbs any other exemption.
+- No other edit, to the job or the project, stretches an exemption over more of the new surface. When an edited job is saved, it keeps its exemptions just when it's still on its street and inside its old stretch. If saving it is refused, nothing changes.
+- A move puts only the jobs or repaving that it names on new dates, and marks only a job that it says to mark.
+- No edit but a deletion loses a job or a repaving project.
+- In every plan, each job, street and repaving project has an id of its own among its kind, all works lie within their street, and each exemption is from a project on its job's street. A plan that's written as JSON reads back the same.
 
 **Suggestions** (advice.stet, following.stet)
 
-- No suggestion raises a new flag, breaks a leeway, or has a job clash with one that it didn't clash with before. None changes an issued job, its dates or its charge. Any job that one moves ends up unflagged and within its leeway, and isn't moved into or out of the past.
-- Exempt or not, no dig that was clear of a project's protected road and days is taken into them, and none is taken into the repaving itself. No repaving is moved.
-- The saving, the flags cleared, the clashes and leeways mended and the new start that a suggestion carries are those of the plan that was checked, and it saves money, clears a flag or mends something. Its partners are just the jobs that it would overlap in the opening where it lands.
-- Following one gives its street exactly that plan, and changes no other street. It changes nothing but jobs' dates and marks, and takes no mark off. It's refused, with nothing changed, just when it's no longer among the suggestions.
-- “Coordinate them all” keeps the same promises about flags, clashes, leeway, issued jobs and the past, from before its first move to after its last, and leaves no suggestion untaken. On a street, it changes nothing but the jobs' dates and marks, and takes no mark off.
+These are about the suggestions that are offered, and each of those is checked on every call. That any are found, and their order, are only tested.
+
+- No suggestion raises a new flag, breaks a leeway, or has a job clash with one that it didn't clash with before. None changes an issued job, its dates or its charge. Any job whose dates it changes ends up unflagged and within its leeway, and isn't moved into or out of the past.
+- No suggestion takes a dig into a no-dig period that it was clear of, or into the repaving itself, even if the job is exempt. None moves any repaving.
+- Each one saves money, clears a flag, or mends a clash or a leeway. Its figures for those, its new start and the jobs that it says would share are all right. Its saving is for the whole street, so an applicant may still pay more. That it names the right jobs as moved or marked is only tested.
+- Taking one gives its street exactly the plan that was checked, and changes no other street. On file, it changes nothing but jobs' dates and marks, and takes no mark off. It's refused, with nothing changed, just when it's no longer among the suggestions.
+- “Coordinate them all” keeps the same promises about flags, clashes, leeway, issued jobs, the past and what's on file, from before its first move to after its last. It leaves no suggestion untaken.
 
 ## What's checked as it runs
 
