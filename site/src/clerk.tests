@@ -48,6 +48,17 @@ pub fn request(
   }
 }
 
+// Ten days of repaving, with 36 months of no digging.
+pub fn repaving(year: Int, month: Int, day: Int, stretch: (Int, Int) = (0, 600)) -> Paving {
+  Paving {
+    id: 2,
+    stretch: Span { from: stretch.0, to: stretch.1 },
+    start: days.day_of(year, month, day),
+    work_days: 10,
+    no_dig_months: 36,
+  }
+}
+
 // Opens a plan with one street, which is 600 m long, at $100 a metre.
 pub fn open_high_street(jobs: [Job], pavings: [Paving] = []) -> BrowserTab {
   street = Street { id: 1, name: "High Street", length: 600, rate: 10_000, jobs, pavings }

@@ -1,5 +1,7 @@
-import test_tabs { css, open_tab }
-import ../clerk { drag, measure, open_office, pull, scores, track }
+import test_tabs { BrowserTab, css, open_tab, wait }
+import ../clerk {
+  drag, measure, open_high_street, open_office, pull, repaving, request, scores, track,
+}
 
 with test_tabs
 
@@ -92,4 +94,55 @@ test "two tabs keep each other's moves, and neither can undo the other's" {
   expect first.is_disabled("Undo")
   first.pointer_up()
   for tab in [first, second] { expect scores(tab) == ["10", "233", "$422,304.50", "1"] }
+}
+
+// The tests' Chromium hides its scroll bars, so a window that's this much narrower stands for one
+// that has gained a scroll bar.
+const scroll_bar = 15
+
+fn scroll_calendar(tab: BrowserTab, pixels: F64) {
+  tab.scroll_by(css(".scroller"), pixels, 0.0)
+  wait(1s)
+}
+
+// Presses on the target, and returns where in the window that was.
+fn press_on(tab: BrowserTab, target: Str) -> (F64, F64) {
+  tab.point_at(target, 3.0, 6.0)
+  block = tab.bounding_box(target)
+  tab.pointer_down()
+  (block.x + 3.0, block.y + 6.0)
+}
+
+fn slide(tab: BrowserTab, from: (F64, F64), right: F64, down: F64 = 0.0) {
+  whole = tab.bounding_box(css("html"))
+  tab.point_at(css("html"), from.0 + right - whole.x, from.1 + down - whole.y)
+}
+
+fn day_width(tab: BrowserTab) -> F64 { tab.bounding_box(track("High Street")).width / 365.0 }
+
+test "a job goes only as far as the pointer does, though selecting it brings a scroll bar" {
+  set_time_limit(120s)
+  (width, height) = each((1366, 625), (1280, 600), (1024, 768), (800, 900))
+  (zoom, right, down) = each(("3 months", 1.0, 0.0), ("6 months", 0.0, 1.0))
+  tab = open_high_street([request(1, :water, (0, 400), 150, 10, (11, 15))], pavings: [
+    repaving(2028, 1, 28),
+  ])
+  tab.resize(width, height)
+  tab.click(zoom)
+  scroll_calendar(tab, 9000.0)
+  clicked = press_on(tab, "W1")
+  tab.resize(width - scroll_bar, height)
+  slide(tab, clicked, right, down: down)
+  tab.pointer_up()
+  expect tab.texts(css(".dates")) == ["15 Nov – 24 Nov 2027, as requested"]
+  expect scores(tab)[2] == "$0.00" and tab.is_disabled("Undo")
+
+  tab.press("escape")
+  tab.resize(width, height)
+  scroll_calendar(tab, 9000.0)
+  grabbed = press_on(tab, "W1")
+  tab.resize(width - scroll_bar, height)
+  slide(tab, grabbed, 7.0 * day_width(tab))
+  tab.pointer_up()
+  expect tab.texts(css(".dates")) == ["22 Nov – 1 Dec 2027, 7 days later"]
 }
