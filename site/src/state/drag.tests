@@ -1,7 +1,9 @@
+import sim
 import test_tabs { BrowserTab, css, open_tab, wait }
 import ../clerk {
   drag, measure, open_high_street, open_office, pull, repaving, request, scores, track,
 }
+import ../rules/register
 
 with test_tabs
 
@@ -145,4 +147,80 @@ test "a job goes only as far as the pointer does, though selecting it brings a s
   slide(tab, grabbed, 7.0 * day_width(tab))
   tab.pointer_up()
   expect tab.texts(css(".dates")) == ["22 Nov – 1 Dec 2027, 7 days later"]
+}
+
+// Each thing that can be dragged, and which of the plan's four dates go with it.
+const grips: List<(Text, List<Int>)> = [
+  ("W1", [1, 0, 0, 0]),
+  ("Opening of W1 and G2", [1, 1, 0, 0]),
+  ("Caption of C3", [0, 0, 1, 0]),
+  ("Repaving of High Street, 420–480 m", [0, 0, 0, 1]),
+]
+
+// It's all late in the year, so that it's in sight at the calendar's right end.
+fn open_late_works() -> BrowserTab {
+  open_high_street(
+    [
+      request(1, :water, (0, 200), 150, 10, (11, 20)),
+      request(2, :gas, (0, 200), 100, 5, (11, 30)),
+      request(3, :cable, (560, 566), 50, 1, (12, 1)),
+    ],
+    pavings: [repaving(2027, 12, 1, stretch: (420, 480))],
+  )
+}
+
+fn saved_dates(tab: BrowserTab) -> List<Int> {
+  filed = register.read(tab.stored(:local, "register") else "") else panic("a plan is saved")
+  filed.jobs().map(it => it.pencilled) + filed.streets[0].pavings.map(it => it.start)
+}
+
+type WindowWidth = Int where 400 <= it <= 1900
+type ShortOfTheEnd = Int where 0 <= it <= 60
+type Slip = Int where -3 <= it <= 3
+type Distance = Int where 4 <= it <= 15
+
+test "however the page shifts under the pointer, a click moves nothing, and a drag goes its length" (
+  width: WindowWidth,
+  short_of_the_end: ShortOfTheEnd,
+  gains_a_bar: Bool,
+  slip: (Slip, Slip),
+  distance: Distance,
+  is_later: Bool,
+) {
+  set_time_limit(120s)
+  (target, goes) = sim.one_of(grips)
+  zoom = sim.one_of(["Year", "6 months", "3 months"])
+  count = if is_later { distance } else { -distance }
+  tab = open_late_works()
+  before = saved_dates(tab)
+  tab.click(zoom)
+  for is_drag in [false, true] {
+    tab.press("escape")
+    tab.resize(width, 900)
+    scroll_calendar(tab, 9000.0)
+    scroll_calendar(tab, -F64(short_of_the_end))
+    pressed = press_on(tab, target)
+    tab.resize(if gains_a_bar { width - scroll_bar } else { width + scroll_bar }, 900)
+    right = if is_drag { F64(count) * day_width(tab) } else { F64(slip.0) }
+    slide(tab, pressed, right, down: F64(slip.1))
+    tab.pointer_up()
+    expect saved_dates(tab)
+      == List.filled_by(4, i => before[i] + if is_drag { goes[i] * count } else { 0 })
+  }
+}
+
+test "a job that's being dragged goes along as the calendar is scrolled, but a clicked one stays" {
+  (is_drag, dates) = each(
+    (false, "20 Nov – 29 Nov 2027, as requested"),
+    (true, "7 Nov – 16 Nov 2027, 13 days earlier"),
+  )
+  tab = open_high_street([request(1, :water, (0, 400), 150, 10, (11, 20))])
+  tab.click("3 months")
+  scroll_calendar(tab, 9000.0)
+  pressed = press_on(tab, "W1")
+  if is_drag { slide(tab, pressed, -3.0 * day_width(tab)) }
+  scroll_calendar(tab, -10.0 * day_width(tab))
+  slide(tab, pressed, if is_drag { -3.0 * day_width(tab) } else { 1.0 })
+  tab.pointer_up()
+  expect tab.texts(css(".dates")) == [dates]
 }
