@@ -1,5 +1,6 @@
 // Moving things along the calendar. A drag is only a preview until it's dropped, so one that's
 // interrupted leaves the register as it was.
+import page
 import ../rules/moves { Footprint, Handle }
 import ../rules/register { Move }
 import ./desk
@@ -8,8 +9,35 @@ import ./focus
 // A day is only a few pixels wide, so an unsteady click mustn't count as a drag.
 const slack_pixels = 4.0
 
-// `origin` is where the track was pressed, and `count` is none until the pointer has left there.
-data Hold { handle: Handle, pointer: Int, origin: F64 = 0.0, count: Int? = none }
+// Where the pointer was, and how wide its track and the page were then.
+data Sighting { in_window: F64, on_track: F64, track_width: F64, page_width: F64? }
+
+fn sight(event: PointerEvent) -> Sighting {
+  Sighting {
+    in_window: event.client_x,
+    on_track: event.x,
+    track_width: event.width,
+    page_width: page.rect("html")?.width,
+  }
+}
+
+// Scrolling the calendar carries a drag along. But a track also shifts when a scroll bar comes or
+// goes, as one may when something is selected. That changes a width, and doesn't count.
+fn Sighting.pixels_since(self, before: Sighting) -> F64 {
+  is_steady = @track_width == before.track_width and @page_width == before.page_width
+  if is_steady { @on_track - before.on_track } else { @in_window - before.in_window }
+}
+
+// `origin` is where in the window the press was, and `count` is none until the pointer has left
+// there.
+data Hold {
+  handle: Handle,
+  pointer: Int,
+  origin: F64,
+  last_seen: Sighting? = none,
+  pixels: F64 = 0.0,
+  count: Int? = none,
+}
 
 var held: Hold? = none
 
@@ -40,12 +68,12 @@ fn outline_so_far() -> Footprint? {
 // A block hears the press first, and then the track that it's on.
 pub fn grab(handle: Handle, event: PointerEvent) {
   if event.button != 0 { return }
-  @held = Hold { handle, pointer: event.id }
+  @held = Hold { handle, pointer: event.id, origin: event.client_x }
   focus.select(handle)
 }
 
 pub fn begin(event: PointerEvent) {
-  if edit @held is some(hold) and hold.pointer == event.id { hold.origin = event.x }
+  if edit @held is some(hold) and hold.pointer == event.id { hold.last_seen = sight(event) }
 }
 
 // Says why, if the thing can't be moved.
@@ -60,16 +88,20 @@ fn refuse_if_issued(handle: Handle) -> Bool {
 }
 
 pub fn follow(event: PointerEvent) {
-  hold = copy (@held else return)
-  pixels = event.x - hold.origin
-  if hold.pointer != event.id or (hold.count is none and pixels.abs() < slack_pixels) { return }
+  var hold = copy (@held else return)
+  if hold.pointer != event.id { return }
+  seen = sight(event)
+  hold.pixels += seen.pixels_since(hold.last_seen else panic("the track heard the press"))
+  hold.last_seen = seen
+  @held = hold
+  if hold.count is none and (event.client_x - hold.origin).abs() < slack_pixels { return }
   if refuse_if_issued(hold.handle) { return }
 
   // Nothing is dragged out of sight.
   start = (desk.footprint(hold.handle) else return).period.from
   earliest = min(0, focus.window.from - start)
   latest = max(0, focus.window.to - 1 - start)
-  count = (pixels / event.width * F64(focus.window.size())).round()
+  count = (hold.pixels / event.width * F64(focus.window.size())).round()
   @held = Hold { ..hold, count: count.to_int_clamped(earliest, latest) }
 }
 

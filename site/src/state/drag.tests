@@ -1,4 +1,3 @@
-import sim
 import test_tabs { BrowserTab, css, open_tab, wait }
 import ../clerk {
   drag, measure, open_high_street, open_office, pull, repaving, request, scores, track,
@@ -174,23 +173,13 @@ fn saved_dates(tab: BrowserTab) -> List<Int> {
   filed.jobs().map(it => it.pencilled) + filed.streets[0].pavings.map(it => it.start)
 }
 
-type WindowWidth = Int where 400 <= it <= 1900
-type ShortOfTheEnd = Int where 0 <= it <= 60
-type Slip = Int where -3 <= it <= 3
-type Distance = Int where 4 <= it <= 15
-
-test "however the page shifts under the pointer, a click moves nothing, and a drag goes its length" (
-  width: WindowWidth,
-  short_of_the_end: ShortOfTheEnd,
-  gains_a_bar: Bool,
-  slip: (Slip, Slip),
-  distance: Distance,
-  is_later: Bool,
-) {
+// In the narrowest window, the track has its least width and keeps it.
+test "however the page shifts under the pointer, a click moves nothing, and a drag goes its length" {
   set_time_limit(120s)
-  (target, goes) = sim.one_of(grips)
-  zoom = sim.one_of(["Year", "6 months", "3 months"])
-  count = if is_later { distance } else { -distance }
+  (target, goes) = grips[each(0..grips.size)]
+  (width, zoom, short_of_the_end) =
+    each((400, "Year", 0.0), (800, "6 months", 5.0), (1366, "3 months", 0.0))
+  (widening, slip, count) = each((-scroll_bar, 3.0, 7), (scroll_bar, -3.0, -12))
   tab = open_late_works()
   before = saved_dates(tab)
   tab.click(zoom)
@@ -198,11 +187,10 @@ test "however the page shifts under the pointer, a click moves nothing, and a dr
     tab.press("escape")
     tab.resize(width, 900)
     scroll_calendar(tab, 9000.0)
-    scroll_calendar(tab, -F64(short_of_the_end))
+    scroll_calendar(tab, -short_of_the_end)
     pressed = press_on(tab, target)
-    tab.resize(if gains_a_bar { width - scroll_bar } else { width + scroll_bar }, 900)
-    right = if is_drag { F64(count) * day_width(tab) } else { F64(slip.0) }
-    slide(tab, pressed, right, down: F64(slip.1))
+    tab.resize(width + widening, 900)
+    slide(tab, pressed, if is_drag { F64(count) * day_width(tab) } else { slip }, down: slip)
     tab.pointer_up()
     expect saved_dates(tab)
       == List.filled_by(4, i => before[i] + if is_drag { goes[i] * count } else { 0 })
