@@ -125,6 +125,10 @@ fn is_clashing(booking: Booking, plans: [StreetPlan]) -> Bool {
   })
 }
 
+fn is_offered_the_past(booking: Booking, today: Int) -> Bool {
+  booking.turn.from < today and booking.turn.from != booking.job.requested
+}
+
 fn both(a: Totals, b: Totals) -> Totals {
   Totals {
     openings: a.openings + b.openings,
@@ -184,7 +188,9 @@ test "each job's waived metres, and what its opening saves by sharing, agree wit
 test "the applicants' rows and letters account for every job and every cent" (
   a: StreetSketch,
   b: StreetSketch,
+  this_week: Small,
 ) {
+  today = day_zero + this_week * 7
   streets = [street_from(a, 1), street_from(b, 2)]
   office = Register.holding(streets, 100, 100) else panic("the streets are sound")
   plans = streets.map(it => plan.coordinated(it, office.policy))
@@ -205,7 +211,7 @@ test "the applicants' rows and letters account for every job and every cent" (
 
     expect row.saving == row.cost_alone - row.cost_planned
 
-    letter = letters.draft(row.applicant, plans, office, day_zero)
+    letter = letters.draft(row.applicant, plans, office, today)
     waiting = own.filter(it => it.job.permit is none)
     expect letters.addressees(office).has(row.applicant) == not waiting.is_empty()
     expect letter.items.map(it => (it.job.id, it.shift, it.charge)).sorted()
@@ -214,6 +220,14 @@ test "the applicants' rows and letters account for every job and every cent" (
       not it.flags.is_empty()
         or is_clashing(it, plans)
         or (it.turn.from - it.job.requested).abs() > it.job.leeway
+        or is_offered_the_past(it, today)
     })
+
+    warned = letter.items.filter(item => {
+      item.notes.any(it => it.is_warning and it.text.ends_with("has passed."))
+    })
+
+    expect warned.map(it => it.job.id).sorted()
+      == waiting.filter(it => is_offered_the_past(it, today)).map(it => it.job.id).sorted()
   }
 }
