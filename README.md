@@ -12,7 +12,7 @@ A street works calendar for a city's permit office. It finds utility jobs that c
 The first visit shows a made-up town. The Office menu starts an empty one, sets the policy, and saves or opens a file.
 
 - **Calendar.** Each street is a lane, with time running across and distance running down. Drag a job, a shared opening or a repaving project, or move it with the arrow keys. A click only selects, and a drag goes by how far the pointer moves, and by any scrolling of the calendar on the way. Click a job to see its trench from the side, its share of the cost, its waiver and its flags, to record an exemption, to mark it to dig alone, or to issue or withdraw its opening's permit. A street's `⋯` menu adds repaving. A job that's too small for its code and badges, or lies under another, has them in a caption beside it, which can be clicked and dragged too. A lane with many such jobs is taller.
-- **Suggestions,** beside the calendar, are moves or marks that would share a trench, clear a flag, or mend a clash or a broken leeway. Take one, or all of them. Above them are the jobs that are flagged, clash or are past their leeway.
+- **Suggestions,** beside the calendar, are moves or marks that would share a trench, clear a flag, or mend a clash or a broken leeway. Take one, or all of them. Above them are the jobs that are flagged, clash, are past their leeway, or are proposed a start that has passed.
 - **Jobs** lists every job, and whether it digs alone or is issued. **Comparison** sets closure days and costs beside what they'd be if each job dug alone on the dates that it asked for.
 - **Letters** drafts each applicant's proposed date changes, to copy, download or print.
 
@@ -56,6 +56,7 @@ The brief is loose, so the details here were decided for this page.
     - The “alone” figures follow the same rule, on each job's requested dates. So a job may pay more than it would alone. The comparison shows that as a loss, and the letter gives both amounts.
     - “Saved by sharing” counts only the metres that the opening is charged for.
     - A suggestion has to save money or mend something, so jobs aren't brought together if that would only save metres that are waived anyway.
+12. **Passed starts.** A job that isn't issued is warned of if it starts before today, on any date but the one that it asked for. It's listed beside the calendar, its panel and letter say that the proposed start has passed, and the calendar's offer to issue permits says how many such jobs it includes, if any. Merging and suggestions take no notice of the warning. The job can still be issued, which ends it.
 
 Names that differ only in their capitals are the same applicant, and a new job takes the spelling that's on file. Correcting the capitals on one job corrects them on all of that applicant's, even those that are issued.
 

@@ -11,7 +11,7 @@ pub data Note { label: Text, text: Text, is_warning: Bool = false }
 pub data Item { job: Job, heading: Text, shift: Int, charge: Int, notes: List<Note> }
 pub data Letter { applicant: Text, office: Text, date: Text, items: List<Item> }
 
-fn date_notes(booking: Booking) -> List<Note> {
+fn date_notes(booking: Booking, today: Int) -> List<Note> {
   job = booking.job
   if booking.shift() == 0 {
     return [Note { label: "Dates", text: "{words.dates(booking.turn)}, as you requested." }]
@@ -24,6 +24,10 @@ fn date_notes(booking: Booking) -> List<Note> {
       text: "{words.dates(booking.turn)}, {words.shift(booking.shift())}.",
     },
   ]
+
+  if booking.describe_passed_start(today) is some(text) {
+    notes.push(Note { label: "Start", text, is_warning: true })
+  }
 
   if booking.is_past_leeway() {
     text = "You gave us {words.day_count(job.leeway)} of leeway, and this change needs more."
@@ -87,9 +91,17 @@ fn cost_notes(booking: Booking, street: Street, policy: Policy) -> List<Note> {
   }
 }
 
-fn item(booking: Booking, dig: Dig, neighbours: [Booking], street: Street, policy: Policy) -> Item {
+fn item(
+  booking: Booking,
+  dig: Dig,
+  neighbours: [Booking],
+  street: Street,
+  policy: Policy,
+  today: Int,
+) -> Item {
   job = booking.job
-  notes = date_notes(booking) + sharing_notes(booking, dig) + no_dig_notes(booking, street, policy)
+  notes =
+    date_notes(booking, today) + sharing_notes(booking, dig) + no_dig_notes(booking, street, policy)
   Item {
     job,
     heading: "{job.title}, {street.name}, {words.stretch(job.stretch)}",
@@ -112,7 +124,7 @@ pub fn draft(applicant: Str, plans: [StreetPlan], register: Register, today: Int
     for dig in planned.digs {
       for booking in dig.bookings {
         if booking.job.applicant == applicant and not booking.job.is_issued() {
-          items.push(item(booking, dig, neighbours, planned.street, register.policy))
+          items.push(item(booking, dig, neighbours, planned.street, register.policy, today))
         }
       }
     }

@@ -24,7 +24,11 @@ test "issuing what has begun fixes just that, and changes no opening's jobs, dat
   var held = office(jobs_from(sketches))
   (before, today) = (figures(held), day_zero + this_week * 7)
   shown = overdue(plans_of(held), today)
+  expect plan.passed_starts(plans_of(held), today).size == shown.sum(
+    it => it.lines.count(line => line.turn.from < today and line.turn.from != line.job.requested)
+  )
   issue(edit held, shown)
+  expect plan.passed_starts(plans_of(held), today).is_empty()
   expect figures(held) == before and overdue(plans_of(held), today).is_empty()
   for dig in plans_of(held)[0].digs {
     expect dig.opening.is_issued() == (dig.opening.days.from < today)

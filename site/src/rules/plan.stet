@@ -31,6 +31,16 @@ pub fn Booking.shift(self) -> Int { @turn.from - @job.requested }
 
 pub fn Booking.is_past_leeway(self) -> Bool { @shift().abs() > @job.leeway }
 
+// A job that began when it asked to is only waiting for its permit.
+pub fn Booking.has_passed_start(self, today: Int) -> Bool {
+  not @job.is_issued() and @shift() != 0 and @turn.from < today
+}
+
+pub fn Booking.describe_passed_start(self, today: Int) -> Text? {
+  if not @has_passed_start(today) { return none }
+  "The proposed start, {words.date(@turn.from)}, has passed."
+}
+
 // Completes a sentence that begins "This dig".
 pub fn Booking.describe_flag(self, paving: Paving) -> Text {
   repaving = no_dig.repaving_days(paving)
@@ -302,6 +312,19 @@ pub fn StreetPlan.flag_count(self) -> Int {
 
 // The days on which some part of the street is closed for a dig.
 pub fn StreetPlan.closures(self) -> List<Span> { span.union(@digs.map(dig => dig.opening.days)) }
+
+// The jobs that are proposed a start that has passed.
+pub fn passed_starts(plans: [StreetPlan], today: Int) -> List<Booking> {
+  claim every booking: Booking {
+    result.has(booking)
+      == (plans.any(it => it.digs.any(dig => dig.bookings.has(booking)))
+        and booking.job.permit is none
+        and booking.turn.from < today
+        and booking.turn.from != booking.job.requested)
+  }
+
+  plans.flat_map(it => it.bookings()).filter(it => it.has_passed_start(today))
+}
 
 pub data Totals { openings: Int, closure_days: Int, cost: Int, flagged_jobs: Int }
 

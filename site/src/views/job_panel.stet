@@ -96,6 +96,9 @@ view Dates(booking: Booking) {
         "It was put on {words.short_date(@job.pencilled)}, and takes its turn in the shared opening."
       </p>
     }
+    if booking.describe_passed_start(desk.today) is some(text) {
+      <p class="alert warning passed">{text}</p>
+    }
     if booking.is_past_leeway() {
       <p class="alert warning">"That's further than {@job.applicant} said it could move."</p>
     }

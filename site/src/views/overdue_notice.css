@@ -1,2 +1,3 @@
 .overdue { display: flex; flex-wrap: wrap; align-items: center; gap: 4px 10px; margin: 0 12px 8px; padding: 6px 10px }
-p { flex: 1 1 12em; margin: 0 }
+.message { flex: 1 1 12em }
+p { margin: 0 }

@@ -1,9 +1,13 @@
 // A reminder of the openings that have begun without a permit.
 import ../rules/permits
+import ../rules/plan
 import ../state/desk
 
 pub view OverdueNotice() {
   live overdue = permits.overdue(desk.plans, desk.today)
+
+  // An opening begins no later than its jobs do, so the offer includes all of these.
+  live passed = plan.passed_starts(desk.plans, desk.today).size
 
   fn issue() {
     shown = copy @overdue
@@ -13,10 +17,17 @@ pub view OverdueNotice() {
   if not @overdue.is_empty() {
     is_one = @overdue.size == 1
     <div class="alert warning overdue">
-      <p>
-        "{@overdue.size.with_noun("opening", "openings")} began before today and "
-        if is_one { "isn't issued." } else { "aren't issued." }
-      </p>
+      <div class="message">
+        <p>
+          "{@overdue.size.with_noun("opening", "openings")} began before today and "
+          if is_one { "isn't issued." } else { "aren't issued." }
+        </p>
+        if @passed > 0 {
+          <b class="includes">
+            "That includes {@passed.with_noun("job", "jobs")} whose proposed start has passed."
+          </b>
+        }
+      </div>
       <button class="small" on.click={issue()}>
         if is_one { "Issue its permit" } else { "Issue their permits" }
       </button>

@@ -1,4 +1,4 @@
-import test_tabs { BrowserTab, css }
+import test_tabs { BrowserTab, css, wait }
 import ../clerk { listed, open_after_february, open_high_street, opening_of, request }
 
 with test_tabs
@@ -75,4 +75,19 @@ test "a job that a merge takes into the past is warned of, until it digs alone o
 test "a proposed start has passed if it was yesterday, and not if it's today" {
   expect warnings(open_with_w1_from(19)) == []
   expect warnings(open_with_w1_from(18)) == warnings_of_g2("28 Feb 2027")
+}
+
+test "the offer counts jobs and not openings, and a start passes at midnight" {
+  tab = open_high_street([
+    request(1, :water, (0, 100), 150, 10, (2, 14)),
+    request(2, :gas, (0, 100), 100, 5, (3, 3)),
+    request(3, :cable, (0, 100), 50, 5, (3, 4)),
+  ])
+  expect listed(tab, "passed") == ["G2"]
+  wait(16h)
+  expect listed(tab, "passed") == ["G2", "C3"]
+  expect tab.texts(css(".overdue :is(p, .includes)")) == [
+    "1 opening began before today and isn't issued.",
+    "That includes 2 jobs whose proposed start has passed.",
+  ]
 }

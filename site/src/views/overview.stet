@@ -11,8 +11,8 @@ import ./job_code { JobCode }
 import ./suggestion_list { SuggestionList }
 
 pub view Overview() {
-  live bookings = desk.plans.flat_map(plan => plan.bookings())
-  live clashing = desk.plans.flat_map(plan => clashes.among(plan.bookings()))
+  live bookings = desk.plans.flat_map(it => it.bookings())
+  live clashing = desk.plans.flat_map(it => clashes.among(it.bookings()))
 
   <div class="overview">
     <p class="muted">
@@ -32,6 +32,11 @@ pub view Overview() {
       kind="stretched"
       label="Moved past their leeway"
       bookings={@bookings.filter(it => it.is_past_leeway() and not it.job.is_issued())}
+    />
+    <Concern
+      kind="passed"
+      label="Proposed start has passed"
+      bookings={plan.passed_starts(desk.plans, desk.today)}
     />
     <header>
       <h2>"Suggestions"</h2>
