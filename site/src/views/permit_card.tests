@@ -1,9 +1,10 @@
 import test_tabs { BrowserTab, css, open_tab }
 import ../clerk {
-  change_unheard, drag, february, move_to, open_after_february, open_with_february_settled,
-  opening_of, problems, scores,
+  change_unheard, drag, february, move_to, open_after_february, open_with_february_settled, listed,
+  open_high_street, opening_of, problems, repaving, request, scores,
 }
 import ../rules/register { Refusal }
+import ../rules/works { Paving }
 
 with test_tabs
 
@@ -118,4 +119,68 @@ test "an issued job is flagged, and exempted, by its fixed dates" {
   tab.type("Approved by", "R. Osei")
   tab.click("Record")
   expect opening_of(tab, "G2") == february and scores(tab) == ["2", "26", "$25,000.00", "0"]
+}
+
+// W1 closes the street through 14 June.
+fn issue_water_main(pavings: [Paving]) -> BrowserTab {
+  tab = open_high_street([request(1, :water, (0, 400), 150, 10, (6, 1))], pavings: pavings)
+  for control in ["W1", "Issue the permit"] { tab.click(control) }
+  tab
+}
+
+// The jobs that are listed for their waivers, what W1's panel says of that, and what's paid.
+fn misfits(tab: BrowserTab) -> List<Text> {
+  codes = listed(tab, "misfit")
+  tab.click("W1")
+  expect scores(tab)[3] == "0" and tab.texts(css(".dates")) == ["1 Jun – 10 Jun 2027, as requested"]
+  codes + tab.texts(css("aside .alert.misfit")) + [scores(tab)[2]]
+}
+
+fn misfit(metres: Str) -> Text {
+  "Its permit doesn't fit the present repaving: {metres}. Its charge stays as it was issued."
+}
+
+fn edit_repaving(tab: BrowserTab, fields: [(Str, Str)]) {
+  tab.click(css(".block.repaving-fill"))
+  tab.click("Edit repaving")
+  for (field, text) in fields { tab.type(field, text) }
+  tab.click("Save")
+}
+
+test "an issued job is listed while the repaving that it was waived for is gone or too late" {
+  tab = issue_water_main([repaving(2027, 7, 1)])
+  unpaid: List<Text> = ["W1", misfit("400 waived metres would now be charged"), "$0.00"]
+  expect misfits(tab) == ["$0.00"]
+  for control in ["Repaving of High Street, 0–600 m", "Delete repaving"] { tab.click(control) }
+  expect misfits(tab) == unpaid
+  tab.click("Undo")
+  expect misfits(tab) == ["$0.00"]
+  edit_repaving(tab, [("First day", "2027-08-14")])
+  expect misfits(tab) == ["$0.00"]
+  edit_repaving(tab, [("First day", "2027-08-15")])
+  expect misfits(tab) == unpaid
+  tab.reload()
+  expect misfits(tab) == unpaid
+
+  tab.press("escape")
+  expect tab.count(css(".settled")) == 1
+  tab.click("Letters")
+  expect tab.is_visible("No letters yet")
+}
+
+test "an issued job is listed if repaving is entered after it, until its permit is withdrawn" {
+  tab = issue_water_main([])
+  for control in ["Options for High Street", "Add repaving"] { tab.click(control) }
+  tab.type("First day", "2027-07-01")
+  tab.click("Save")
+  expect misfits(tab) == ["W1", misfit("400 charged metres would now be waived"), "$40,000.00"]
+  tab.click("Withdraw the permit")
+  expect misfits(tab) == ["$0.00"]
+}
+
+test "an issued job is listed if as many metres would be waived, but other ones" {
+  tab = issue_water_main([repaving(2027, 7, 1, stretch: (0, 100))])
+  edit_repaving(tab, [("From (m)", "100"), ("To (m)", "200")])
+  both = "100 waived metres would now be charged, and 100 charged metres would now be waived"
+  expect misfits(tab) == ["W1", misfit(both), "$30,000.00"]
 }
