@@ -3,8 +3,9 @@ import ../clerk {
   change_unheard, drag, february, move_to, open_after_february, open_with_february_settled, listed,
   open_high_street, opening_of, problems, repaving, request, scores,
 }
+import ../rules/helpers { Small }
 import ../rules/register { Refusal }
-import ../rules/works { Paving }
+import ../rules/works { Job, Paving, Permit, Policy }
 
 with test_tabs
 
@@ -183,4 +184,59 @@ test "an issued job is listed if as many metres would be waived, but other ones"
   edit_repaving(tab, [("From (m)", "100"), ("To (m)", "200")])
   both = "100 waived metres would now be charged, and 100 charged metres would now be waived"
   expect misfits(tab) == ["W1", misfit(both), "$30,000.00"]
+}
+
+// For an opening that's closed through 19 June.
+table Timing | month: Int | day: Int | waives: Bool {
+  too_soon   | 6          | 19       | false
+  soonest    | 6          | 20       | true
+  latest     | 8          | 19       | true
+  too_late   | 8          | 20       | false
+}
+
+data Project { from: Small, metres: Small, timing: Timing }
+type Projects = List<Project> where it.size <= 3
+
+fn pavings_of(projects: Projects) -> List<Paving> {
+  List.filled_by(projects.size, i => {
+    it = projects[i]
+    stretch = (Int(it.from), it.from + it.metres + 1)
+    Paving { ..repaving(2027, it.timing.month, it.timing.day, stretch: stretch), id: i + 2 }
+  })
+}
+
+fn waives(projects: Projects, metre: Int) -> Bool {
+  projects.any(it => it.timing.waives and it.from <= metre <= it.from + it.metres)
+}
+
+// A permit that has no projects is also what one from before there were waivers reads as.
+test "an issued job is warned of just when some metre of its own would now be billed differently" (
+  then: Projects,
+  now: Projects,
+) {
+  permit = Permit { id: 9, rate: 10_000, policy: Policy {}, pavings: pavings_of(then) }
+  jobs = [
+    Job { ..request(1, :water, (2, 9), 150, 10, (6, 1)), permit },
+    Job { ..request(2, :gas, (7, 16), 100, 5, (6, 4)), permit },
+  ]
+  tab = open_high_street(jobs, pavings: pavings_of(now))
+  codes = listed(tab, "misfit")
+  for job in jobs {
+    metres = List.filled_by(job.stretch.size(), i => job.stretch.from + i)
+    charged = metres.count(it => waives(then, it) and not waives(now, it))
+    waived = metres.count(it => waives(now, it) and not waives(then, it))
+    var changes = List<Text>()
+    if charged > 0 {
+      changes.push("{charged.with_noun("waived metre", "waived metres")} would now be charged")
+    }
+
+    if waived > 0 {
+      changes.push("{waived.with_noun("charged metre", "charged metres")} would now be waived")
+    }
+
+    expect codes.has(job.code()) == not changes.is_empty()
+    tab.press_in(job.code(), "enter")
+    expect tab.texts(css("aside .alert.misfit"))
+      == if changes.is_empty() { [] } else { [misfit(changes.join(", and "))] }
+  }
 }
