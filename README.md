@@ -12,7 +12,7 @@ A street works calendar for a city's permit office. It finds utility jobs that c
 The first visit shows a made-up town. The Office menu starts an empty one, sets the policy, and saves or opens a file.
 
 - **Calendar.** Each street is a lane, with time running across and distance running down. Drag a job, a shared opening or a repaving project, or move it with the arrow keys. A click only selects, and a drag goes by how far the pointer moves, and by any scrolling of the calendar on the way. Click a job to see its trench from the side, its share of the cost, its waiver and its flags, to record an exemption, to mark it to dig alone, or to issue or withdraw its opening's permit. A street's `⋯` menu adds repaving. A job that's too small for its code and badges, or lies under another, has them in a caption beside it, which can be clicked and dragged too. A lane with many such jobs is taller.
-- **Suggestions,** beside the calendar, are moves or marks that would share a trench, clear a flag, or mend a clash or a broken leeway. Take one, or all of them. Above them are the jobs that are flagged, clash, are past their leeway, or are proposed a start that has passed.
+- **Suggestions,** beside the calendar, are moves or marks that would share a trench, clear a flag, or mend a clash or a broken leeway. Take one, or all of them. Above them are the jobs that are flagged, clash, are past their leeway, are proposed a start that has passed, or have a permit that doesn't fit the repaving.
 - **Jobs** lists every job, and whether it digs alone or is issued. **Comparison** sets closure days and costs beside what they'd be if each job dug alone on the dates that it asked for.
 - **Letters** drafts each applicant's proposed date changes, to copy, download or print.
 
@@ -57,6 +57,7 @@ The brief is loose, so the details here were decided for this page.
     - “Saved by sharing” counts only the metres that the opening is charged for.
     - A suggestion has to save money or mend something, so jobs aren't brought together if that would only save metres that are waived anyway.
 12. **Passed starts.** A job that isn't issued is warned of if it starts before today, on any date but the one that it asked for. It's listed beside the calendar, its panel and letter say that the proposed start has passed, and the calendar's offer to issue permits says how many such jobs it includes, if any. Merging and suggestions take no notice of the warning. The job can still be issued, which ends it.
+13. **Permits that don't fit the repaving.** An issued job is listed beside the calendar whenever the metres that its permit waives aren't the very ones that the present repaving would waive on its fixed dates. That includes a permit from before there were waivers. Each job goes by its own metres, so the rest of a shared opening may not be listed. Its panel says how many waived metres would now be charged, and how many charged metres would now be waived, leaving out a zero. This isn't a flag, changes no charge, and brings no letter or suggestion. It ends when the repaving fits again or the permit is withdrawn.
 
 Names that differ only in their capitals are the same applicant, and a new job takes the spelling that's on file. Correcting the capitals on one job corrects them on all of that applicant's, even those that are issued.
 

@@ -88,3 +88,11 @@ pub fn metres(stretch: Span, waived: [Span]) -> Int {
 
   count
 }
+
+// How many metres of the stretch are waived by the first list and not by the second.
+pub fn metres_only_in(stretch: Span, waived: [Span], others: [Span]) -> Int {
+  claim result == range_list(stretch.from, stretch.to)
+    .count(metre => is_among(waived, metre) and not is_among(others, metre))
+
+  metres(stretch, waived + others) - metres(stretch, others)
+}

@@ -4,6 +4,7 @@ import time
 import widgets/toasts
 import ../rules/clashes
 import ../rules/days { Day }
+import ../rules/misfits
 import ../rules/plan { Booking, StreetPlan }
 import ../rules/register { Move }
 import ../rules/words
@@ -40,6 +41,9 @@ pub view JobPanel(plan: StreetPlan, job_id: Int) {
       }
       <NoDigNotices booking={booking} street={plan.street}/>
       if booking.describe_waiver() is some(text) { <p class="alert success waiver">{text}</p> }
+      if misfits.find(booking, plan.street.pavings) is some(misfit) {
+        <p class="alert warning misfit">{misfit.warning()}</p>
+      }
       suggestions = advisor.suggestions.filter(it => it.involves(job_id) or it.helped.has(job))
       if not suggestions.is_empty() and drag.outline is none {
         <SuggestionList suggestions={suggestions}/>

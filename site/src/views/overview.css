@@ -7,5 +7,5 @@ h2 { margin: 0; font-size: 1.05rem }
 .concern b { margin-right: auto; color: var(--tone); font-size: 0.85rem }
 .concern button { display: flex; width: auto; min-height: 24px; align-items: center }
 .cutting { --tone: var(--no-dig-text) }
-.clashing, .stretched, .passed { --tone: light-dark(#855300, #f5c15c) }
+.clashing, .stretched, .passed, .misfit { --tone: light-dark(#855300, #f5c15c) }
 .settled { padding: 16px; border: 1px dashed var(--border); border-radius: 8px; color: var(--muted-foreground); text-align: center }

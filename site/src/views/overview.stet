@@ -1,6 +1,7 @@
 // What needs the clerk's attention, which the side panel shows while nothing is selected.
 import icons { Icon }
 import ../rules/clashes
+import ../rules/misfits
 import ../rules/moves { Handle }
 import ../rules/plan { Booking }
 import ../state/advisor
@@ -37,6 +38,11 @@ pub view Overview() {
       kind="passed"
       label="Proposed start has passed"
       bookings={plan.passed_starts(desk.plans, desk.today)}
+    />
+    <Concern
+      kind="misfit"
+      label="Permit doesn't fit the repaving"
+      bookings={desk.plans.flat_map(it => misfits.among(it))}
     />
     <header>
       <h2>"Suggestions"</h2>
