@@ -1,5 +1,7 @@
 import test_tabs { BrowserTab, css, open_tab, role }
-import ../clerk { problems, scores }
+import ../clerk { add_job, open_high_street, problems, request, rows, scores }
+import ../rules/register
+import ../rules/works { Job }
 
 with test_tabs
 
@@ -103,4 +105,52 @@ test "correcting an applicant's capitals reaches their issued jobs, so they're s
   tab.type("Applicant", "NorthGate Gas")
   for control in ["Save", "G2"] { tab.click(control) }
   expect tab.has_text(css("aside"), "NorthGate Gas") and tab.is_visible("Withdraw the permit")
+}
+
+fn main_for(applicant: Str) -> Job {
+  Job { ..request(1, :water, (0, 400), 150, 10, (6, 1)), applicant }
+}
+
+fn service_for(applicant: Str) -> Job {
+  Job { ..request(2, :gas, (500, 510), 100, 2, (9, 1)), applicant }
+}
+
+// What the page shows has its spaces run together, so this reads what's saved.
+fn spellings(tab: BrowserTab) -> List<Text> {
+  filed = register.read(tab.stored(:local, "register") else "") else panic("a plan is saved")
+  filed.jobs().map(it => it.applicant)
+}
+
+fn expect_one_applicant(tab: BrowserTab) {
+  tab.click("Letters")
+  expect tab.texts(css(".applicants b")) == ["Northgate Gas"]
+  expect tab.texts(css(".paper .job-code")) == ["W1", "G2"]
+  expect tab.is_visible("Your resurfacing comes to $41,000.00 in all.")
+  tab.click("Comparison")
+  expect rows(tab, "By applicant", 6) == ["Northgate Gas | 2 | 0 | $41,000.00 | $41,000.00 | $0.00"]
+}
+
+test "a name that's typed with other spaces between its words is the applicant on file" {
+  tab = open_high_street([main_for("Northgate Gas")])
+  add_job(tab, service_for(each("northgate  gas", "northgate\u{a0}gas")))
+  expect spellings(tab) == ["Northgate Gas", "Northgate Gas"]
+  expect_one_applicant(tab)
+}
+
+test "a space inside a word makes another applicant" {
+  tab = open_high_street([main_for("Northgate Gas")])
+  add_job(tab, service_for("North gate Gas"))
+  tab.click("Letters")
+  expect tab.texts(css(".applicants b")) == ["North gate Gas", "Northgate Gas"]
+}
+
+test "a plan that has both spellings has one applicant, and saving a job gives them all its own" {
+  tab = open_high_street([main_for("Northgate Gas"), service_for("northgate  gas")])
+  expect_one_applicant(tab)
+  tab.click("Jobs")
+  expect tab.count(css("td", text: "Northgate Gas")) == 2
+
+  (code, spelling) = each(("W1", "Northgate Gas"), ("G2", "northgate  gas"))
+  for control in ["Calendar", code, "Edit job", "Save"] { tab.click(control) }
+  expect spellings(tab) == [spelling, spelling]
 }
