@@ -27,6 +27,11 @@ fn paving_from(sketch: Sketch, id: Int, start: Int) -> Paving {
   paving(id, sketch.from, sketch.from + sketch.metres + 1, start)
 }
 
+// An older plan may have any of these for one applicant.
+const endings: List<Text> = [" Works", "  works", "\u{a0}Works"]
+
+fn is_for(job: Job, applicant: Str) -> Bool { (job.id % 2 == 0) == applicant.starts_with("Even") }
+
 // Two applicants share the jobs. Every third job has been dragged, every fourth is exempt and every
 // fifth is marked. Some may hold one of two permits, from when the rate, the policy and the
 // repaving were different.
@@ -40,7 +45,7 @@ fn street_from(sketch: StreetSketch, id: Int) -> Street {
   jobs = jobs_from(sketch.jobs).map(it => Job {
     ..it,
     id: id * 10 + it.id,
-    applicant: if it.id % 2 == 0 { "Even" } else { "Odd" },
+    applicant: (if it.id % 2 == 0 { "Even" } else { "Odd" }) + endings[(id + it.id) % 3],
     pencilled: it.requested + if it.id % 3 == 0 { sketch.dragged * 5 - 30 } else { 0 },
     exemptions: if it.id % 4 == 0 { [exemption] } else { [] },
     digs_alone: (it.id + sketch.dragged) % 5 == 0,
@@ -196,16 +201,17 @@ test "the applicants' rows and letters account for every job and every cent" (
   plans = streets.map(it => plan.coordinated(it, office.policy))
   rows = applicant_rows(plans, office.policy)
   expect rows.map(it => it.applicant) == office.applicants()
+  expect rows.size == Set.of(office.jobs().map(it => it.id % 2)).size
   expect rows.sum(it => it.cost_planned)
     == plans.sum(it => modelled_together(it, office.policy).cost)
   expect rows.sum(it => it.cost_alone) == streets.sum(it => modelled_alone(it, office.policy).cost)
 
   for row in rows {
-    own = plans.flat_map(it => it.bookings()).filter(it => it.job.applicant == row.applicant)
+    own = plans.flat_map(it => it.bookings()).filter(it => is_for(it.job, row.applicant))
     expect row.jobs == own.size and row.moved == own.count(it => it.turn.from != it.job.requested)
     expect row.cost_planned == own.sum(it => it.charge)
     expect row.cost_alone == streets.sum(street => {
-      jobs = street.jobs.filter(it => it.applicant == row.applicant)
+      jobs = street.jobs.filter(it => is_for(it, row.applicant))
       modelled_alone(Street { ..street, jobs }, office.policy).cost
     })
 

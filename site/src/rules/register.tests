@@ -61,6 +61,47 @@ test "names that differ only in case are the same" {
   expect register.applicants() == ["Applicant 1"]
 }
 
+table Space | text: Str {
+  plain     | " "
+  no_break  | "\u{a0}"
+  narrow    | "\u{202f}"
+  figure    | "\u{2007}"
+  thin      | "\u{2009}"
+  wide      | "\u{3000}"
+  tab       | "\t"
+}
+
+// "North gate Gas", with any run of spaces or none at each of its two gaps.
+data Typed { first_gap: List<Space>, second_gap: List<Space>, is_shouted: Bool }
+
+fn Typed.name(self) -> Name {
+  (first, second) =
+    (@first_gap.map(it => it.text).join(""), @second_gap.map(it => it.text).join(""))
+  name = "North{first}gate{second}Gas"
+  if @is_shouted { name.upper_ascii() } else { name }
+}
+
+fn Typed.word_breaks(self) -> (Bool, Bool) { (@first_gap.is_empty(), @second_gap.is_empty()) }
+
+test "two names are the same just when they have the same words" (one: Typed, other: Typed) {
+  is_same = one.word_breaks() == other.word_breaks()
+  var register = Register.empty()
+  street = Street { ..street_with([]), id: unsaved, name: one.name() }
+  id = register.save_street(street)
+  for name in [one.name(), other.name()] {
+    _ = register.save_job(id, Job { ..job(unsaved, 0, 10), applicant: name })
+  }
+
+  expect register.jobs().map(it => it.applicant)
+    == [one.name(), if is_same { one.name() } else { other.name() }]
+  second = Street { ..street, name: other.name() }
+  if is_same {
+    expect register.save_street(second) fails :name_taken
+  } else {
+    _ = register.save_street(second)
+  }
+}
+
 test "what has been deleted can't be changed" {
   var register = office()
   register.remove_paving(2)
