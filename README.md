@@ -59,7 +59,7 @@ The brief is loose, so the details here were decided for this page.
 12. **Passed starts.** A job that isn't issued is warned of if it starts before today, on any date but the one that it asked for. It's listed beside the calendar, its panel and letter say that the proposed start has passed, and the calendar's offer to issue permits says how many such jobs it includes, if any. Merging and suggestions take no notice of the warning. The job can still be issued, which ends it.
 13. **Permits that don't fit the repaving.** An issued job is listed beside the calendar whenever the metres that its permit waives aren't the very ones that the present repaving would waive on its fixed dates. That includes a permit from before there were waivers. Each job goes by its own metres, so the rest of a shared opening may not be listed. Its panel says how many waived metres would now be charged, and how many charged metres would now be waived, leaving out a zero. This isn't a flag, changes no charge, and brings no letter or suggestion. It ends when the repaving fits again or the permit is withdrawn.
 
-Names that differ only in their capitals are the same applicant, and a new job takes the spelling that's on file. Correcting the capitals on one job corrects them on all of that applicant's, even those that are issued.
+Names are compared without their capitals, and any run of spaces between words counts as one, including non-breaking ones. Names that then match are the same applicant, and a new job takes the spelling that's on file. Saving a job in its form gives its spelling to all of that applicant's, even those that are issued. An older plan that has several spellings opens as it is, with one letter and one row of the comparison under the first on file. A street can't be given another's name, but two in an older plan can keep theirs.
 
 Days are calendar days, from 2000 to 2099. A closure day is a day on which some part of a street is closed for a dig, counted once for each street. So merging jobs that had asked for the same days can add closure days, and the page shows that. The totals cover every year in the plan.
 

@@ -1,5 +1,6 @@
 // The rows of the page's tables. Money is in cents.
 import fields
+import ./applicants { Applicants }
 import ./plan { StreetPlan }
 import ./works { Policy }
 
@@ -40,10 +41,11 @@ pub data ApplicantRow {
 pub ApplicantRow is fields.Fields
 
 pub fn applicant_rows(plans: [StreetPlan], policy: Policy) -> List<ApplicantRow> {
+  applicants = Applicants(plans.map(it => it.street))
   var rows = Map<Text, ApplicantRow>()
   for planned in plans {
     for booking in planned.bookings() {
-      applicant = booking.job.applicant
+      applicant = applicants.name_for(booking.job)
       edit row = rows.get_or_insert(applicant, ApplicantRow { applicant })
       row.jobs += 1
       if booking.shift() != 0 { row.moved += 1 }

@@ -206,6 +206,10 @@ test "the applicants' rows and letters account for every job and every cent" (
     == plans.sum(it => modelled_together(it, office.policy).cost)
   expect rows.sum(it => it.cost_alone) == streets.sum(it => modelled_alone(it, office.policy).cost)
 
+  drafts = letters.drafts(plans, office, today)
+  expect drafts.map(it => it.applicant) == office.applicants()
+    .filter(name => office.jobs().any(it => is_for(it, name) and it.permit is none))
+
   for row in rows {
     own = plans.flat_map(it => it.bookings()).filter(it => is_for(it.job, row.applicant))
     expect row.jobs == own.size and row.moved == own.count(it => it.turn.from != it.job.requested)
@@ -217,9 +221,8 @@ test "the applicants' rows and letters account for every job and every cent" (
 
     expect row.saving == row.cost_alone - row.cost_planned
 
-    letter = letters.draft(row.applicant, plans, office, today)
+    letter = drafts.first_where(it => it.applicant == row.applicant) else continue
     waiting = own.filter(it => it.job.permit is none)
-    expect letters.addressees(office).has(row.applicant) == not waiting.is_empty()
     expect letter.items.map(it => (it.job.id, it.shift, it.charge)).sorted()
       == waiting.map(it => (it.job.id, it.turn.from - it.job.requested, it.charge)).sorted()
     expect letter.needs_attention() == waiting.any(it => {

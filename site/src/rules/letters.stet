@@ -1,4 +1,5 @@
 // Drafts a letter to an applicant, which proposes the plan's dates and says why.
+import ./applicants { Applicants }
 import ./clashes
 import ./no_dig
 import ./plan { Booking, Dig, StreetPlan }
@@ -111,28 +112,31 @@ fn item(
   }
 }
 
-// Those who get a letter. Issued jobs are settled, so no letter has them.
-pub fn addressees(register: Register) -> List<Text> {
-  waiting = register.jobs().filter(job => not job.is_issued())
-  register.applicants().filter(name => waiting.any(job => job.applicant == name))
-}
-
-pub fn draft(applicant: Str, plans: [StreetPlan], register: Register, today: Int) -> Letter {
-  var items = List<Item>()
+// One letter for each applicant, in order of their names. Issued jobs are settled, so no letter has
+// them.
+pub fn drafts(plans: [StreetPlan], register: Register, today: Int) -> List<Letter> {
+  applicants = Applicants(register.streets)
+  var items = Map<Text, List<Item>>()
   for planned in plans {
     neighbours = planned.bookings()
     for dig in planned.digs {
       for booking in dig.bookings {
-        if booking.job.applicant == applicant and not booking.job.is_issued() {
-          items.push(item(booking, dig, neighbours, planned.street, register.policy, today))
-        }
+        if booking.job.is_issued() { continue }
+        edit own = items.get_or_insert(applicants.name_for(booking.job), [])
+        own.push(item(booking, dig, neighbours, planned.street, register.policy, today))
       }
     }
   }
 
-  // The changes come first, since they're what needs an answer.
-  items.sort_by(it => (it.shift == 0, it.job.requested, it.job.id))
-  Letter { applicant, office: register.office, date: words.date(today), items }
+  letters = items.map((applicant, own) => Letter {
+    applicant,
+    office: register.office,
+    date: words.date(today),
+    // The changes come first, since they're what needs an answer.
+    items: own.sorted_by(it => (it.shift == 0, it.job.requested, it.job.id)),
+  })
+
+  letters.sorted_by(it => it.applicant[..])
 }
 
 pub fn Letter.changes(self) -> Size { @items.count(it => it.shift != 0) }

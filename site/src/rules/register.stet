@@ -1,5 +1,6 @@
 // Everything that the office has on file, and the changes that the clerk can make to it.
 import json { Json }
+import ./applicants { Applicants }
 import ./days { Day }
 import ./integrity {
   has_issued_ids, has_numbered_permits, have_own_job_ids, have_own_paving_ids, have_own_street_ids,
@@ -169,14 +170,7 @@ pub fn Register.street(self, id: Int) -> read Street? { @streets.first_where(it 
 
 pub fn Register.jobs(self) -> List<Job> { @streets.flat_map(street => street.jobs) }
 
-pub fn Register.applicants(self) -> List<Text> {
-  var names = List<Text>()
-  for job in @jobs() {
-    if not names.has(job.applicant) { names.push(job.applicant) }
-  }
-
-  names.sorted()
-}
+pub fn Register.applicants(self) -> List<Text> { Applicants(@streets).names() }
 
 fn Register.position_of(self, street_id: Int) -> Size {
   @streets.find_where(it => it.id == street_id) else fail Refusal.gone
@@ -212,7 +206,10 @@ pub const unsaved = 0
 
 // This takes the street's name, length and rate, and leaves its works as they are.
 pub fn Register.save_street(edit self, street: Street) -> Int {
-  if @streets.any(it => it.id != street.id and works.is_same_name(it.name, street.name)) {
+  // An older plan may have two streets of the same name, and each can keep it.
+  keeps_its_name = @streets.any(it => it.id == street.id and it.name == street.name)
+  if not keeps_its_name
+      and @streets.any(it => it.id != street.id and works.is_same_name(it.name, street.name)) {
     fail Refusal.name_taken
   }
 

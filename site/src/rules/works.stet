@@ -15,7 +15,10 @@ pub type NoDigMonths = Int where 1 <= it <= 120, "Enter 1 to 120 months."
 pub type PolicyDays = Int where 0 <= it <= 60, "Enter 0 to 60 days."
 pub type CentsPerMetre = Int where 0 <= it <= 10_000_000
 
-pub fn is_same_name(a: Str, b: Str) -> Bool { unicode.name_key(a) == unicode.name_key(b) }
+// Names are compared without their capitals, and with any run of spaces as one.
+pub fn name_key(name: Str) -> Text { unicode.name_key(unicode.words(name).join(" ")) }
+
+pub fn is_same_name(a: Str, b: Str) -> Bool { name_key(a) == name_key(b) }
 
 pub table Utility | label: Str | letter: Str {
   water           | "Water"    | "W"

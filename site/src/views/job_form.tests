@@ -147,7 +147,7 @@ test "a space inside a word makes another applicant" {
 test "a plan that has both spellings has one applicant, and saving a job gives them all its own" {
   tab = open_high_street([main_for("Northgate Gas"), service_for("northgate  gas")])
   expect_one_applicant(tab)
-  tab.click("Jobs")
+  tab.click(role(:tab, "Jobs"))
   expect tab.count(css("td", text: "Northgate Gas")) == 2
 
   (code, spelling) = each(("W1", "Northgate Gas"), ("G2", "northgate  gas"))

@@ -2,6 +2,7 @@
 import fields
 import time
 import extra/data_table { DataTable, column }
+import ../rules/applicants { Applicants }
 import ../rules/days
 import ../rules/moves { Handle }
 import ../rules/plan { Booking, Dig }
@@ -41,12 +42,12 @@ fn status(booking: Booking, dig: Dig) -> Status {
   if dig.opening.is_shared() { :sharing } else { :alone }
 }
 
-fn row(booking: Booking, dig: Dig, street: Str) -> Row {
+fn row(booking: Booking, dig: Dig, street: Str, applicants: Applicants) -> Row {
   job = booking.job
   Row {
     id: job.id,
     job: "{job.code()} {job.title}",
-    applicant: job.applicant,
+    applicant: applicants.name_for(job),
     street,
     stretch: words.stretch(job.stretch),
     depth: job.depth,
@@ -59,8 +60,12 @@ fn row(booking: Booking, dig: Dig, street: Str) -> Row {
   }
 }
 
+live on_file = Applicants(desk.saved.streets)
+
 live rows = desk.plans.flat_map(plan => {
-  plan.digs.flat_map(dig => dig.bookings.map(booking => row(booking, dig, plan.street.name)))
+  plan.digs.flat_map(
+    dig => dig.bookings.map(booking => row(booking, dig, plan.street.name, @on_file))
+  )
 })
 
 pub view JobsPage() {

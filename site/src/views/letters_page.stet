@@ -7,8 +7,7 @@ import ./job_code { JobCode }
 
 var chosen = ""
 
-live drafts = letters.addressees(desk.saved)
-  .map(name => letters.draft(name, desk.plans, desk.saved, desk.today))
+live drafts = letters.drafts(desk.plans, desk.saved, desk.today)
 
 action copy_letter(text: Text) {
   skip if running
