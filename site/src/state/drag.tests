@@ -212,3 +212,23 @@ test "a job that's being dragged goes along as the calendar is scrolled, but a c
   tab.pointer_up()
   expect tab.texts(css(".dates")) == [dates]
 }
+
+// Each total as it's planned, its change, and what it would be if each job dug alone.
+fn totals(tab: BrowserTab) -> List<Text> {
+  tab.texts(css(".score :is(b, .change, .before)")).map(it => it.replace(" if each dug", ""))
+}
+
+test "the figures for digging alone follow a drag of repaving" {
+  tab = open_high_street([request(1, :water, (0, 400), 150, 10, (6, 1))], pavings: [
+    repaving(2027, 9, 1),
+  ])
+  pressed = press_on(tab, "Repaving of High Street, 0–600 m")
+  slide(tab, pressed, -48.0 * day_width(tab))
+  expect tab.texts(css(".readout")) == ["15 Jul"]
+  expect totals(tab)[4..] == ["$0.00", "$0.00 alone", "0", "0 alone"]
+  slide(tab, pressed, -123.0 * day_width(tab))
+  expect tab.texts(css(".readout")) == ["1 May"]
+  expect totals(tab)[4..] == ["$40,000.00", "$40,000.00 alone", "1", "1 alone"]
+  tab.press("escape")
+  expect totals(tab)[4..] == ["$40,000.00", "$40,000.00 alone", "0", "0 alone"]
+}
