@@ -232,3 +232,45 @@ test "the figures for digging alone follow a drag of repaving" {
   tab.press("escape")
   expect totals(tab)[4..] == ["$40,000.00", "$40,000.00 alone", "0", "0 alone"]
 }
+
+// Every total and count that's on the screen with the calendar.
+fn figures(tab: BrowserTab) -> List<Text> {
+  totals(tab)
+    + tab.texts(css(".year small, .overdue :is(p, .includes), aside :is(.closed, .number)"))
+}
+
+fn expect_the_drop_to_keep_the_figures(tab: BrowserTab, target: Str, count: Int) {
+  slide(tab, press_on(tab, target), F64(count) * day_width(tab))
+  shown = figures(tab)
+  tab.pointer_up()
+  expect figures(tab) == shown
+}
+
+// The drags reach the past, a waiver, a flag, another opening and the next year.
+test "every figure that's shown during a drag is what the drop gives" {
+  set_time_limit(120s)
+  tab = open_high_street(
+    [
+      request(1, :water, (0, 200), 150, 10, (6, 1)),
+      request(2, :gas, (0, 200), 100, 5, (6, 11)),
+      request(3, :cable, (100, 400), 50, 10, (7, 20)),
+      request(4, :sewer, (500, 600), 250, 10, (1, 10)),
+    ],
+    pavings: [repaving(2027, 10, 1, stretch: (150, 450))],
+  )
+  target = each("W1", "C3", "Opening of W1 and G2", "Repaving of High Street, 150–450 m")
+  expect_the_drop_to_keep_the_figures(tab, target, each(-150, -40, 45, 210))
+}
+
+// No job has road in common with the next. Dragged near G2, S4 draws all four into one opening, in
+// which their turns are the dates that they already had.
+test "a drag that merges jobs without changing their turns is dropped as it was shown" {
+  tab = open_high_street([
+    request(1, :water, (0, 200), 200, 15, (6, 1)),
+    request(2, :gas, (400, 600), 150, 15, (6, 16)),
+    request(3, :cable, (0, 100), 100, 15, (7, 1)),
+    request(4, :sewer, (150, 500), 50, 15, (7, 16)),
+  ])
+  expect_the_drop_to_keep_the_figures(tab, "S4", -5)
+  expect scores(tab) == ["1", "64", "$60,000.00", "0"]
+}
