@@ -11,7 +11,7 @@ A street works calendar for a city's permit office. It finds utility jobs that c
 
 The first visit shows a made-up town. The Office menu starts an empty one, sets the policy, and saves or opens a file.
 
-- **Calendar.** Each street is a lane, with time running across and distance running down. Drag a job, a shared opening or a repaving project, or move it with the arrow keys. A click only selects, and a drag goes by how far the pointer moves, and by any scrolling of the calendar on the way. Click a job to see its trench from the side, its share of the cost, its waiver and its flags, to record an exemption, to mark it to dig alone, or to issue or withdraw its opening's permit. A street's `⋯` menu adds repaving. A job that's too small for its code and badges, or lies under another, has them in a caption beside it, which can be clicked and dragged too. A lane with many such jobs is taller.
+- **Calendar.** Each street is a lane, with time running across and distance running down. Drag a job, a shared opening or a repaving project, or move it with the arrow keys. A click only selects, and a drag goes by how far the pointer moves, and by any scrolling of the calendar on the way. Every total that's shown during a drag is what dropping there would give. Click a job to see its trench from the side, its share of the cost, its waiver and its flags, to record an exemption, to mark it to dig alone, or to issue or withdraw its opening's permit. A street's `⋯` menu adds repaving. A job that's too small for its code and badges, or lies under another, has them in a caption beside it, which can be clicked and dragged too. A lane with many such jobs is taller.
 - **Suggestions,** beside the calendar, are moves or marks that would share a trench, clear a flag, or mend a clash or a broken leeway. Take one, or all of them. Above them are the jobs that are flagged, clash, are past their leeway, are proposed a start that has passed, or have a permit that doesn't fit the repaving.
 - **Jobs** lists every job, and whether it digs alone or is issued. **Comparison** sets closure days and costs beside what they'd be if each job dug alone on the dates that it asked for.
 - **Letters** drafts each applicant's proposed date changes, to copy, download or print.

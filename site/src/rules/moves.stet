@@ -57,10 +57,13 @@ pub fn after(current: StreetPlan, moves: [Move], policy: Policy) -> StreetPlan {
   plan.coordinated(register.moved(copy current.street, moves), policy)
 }
 
-// A job that's dropped near its own opening falls back into its old turn.
+// A job that's dropped near its own opening falls back into its old turn. But jobs can also merge
+// with no change of turn, and then only their trenches' last days differ.
 pub fn changes_dates(before: StreetPlan, later: StreetPlan) -> Bool {
-  before.street.pavings != later.street.pavings
-    or before.bookings().any(booking => later.booking(booking.job.id)?.turn != booking.turn)
+  before.street.pavings != later.street.pavings or before.bookings().any(booking => {
+    now = later.booking(booking.job.id)
+    now?.turn != booking.turn or now?.open != booking.open
+  })
 }
 
 // Takes the thing `step` days along, and then on to the first date that it can have. So the arrow

@@ -1,4 +1,4 @@
-import ./helpers { day_zero, job, street_with }
+import ./helpers { Sketch, Small, day_zero, job, jobs_from, paving, street_with }
 
 const policy = Policy { merge_gap: 7, resurfacing_days: 4 }
 
@@ -26,4 +26,18 @@ test "a nudge takes a job just clear of its opening" {
 test "nothing can be moved off the end of the calendar" {
   first = plan.coordinated(street_with([job(1, 0, 10, start: days.first_day - day_zero)]), policy)
   expect nudge(first, :job(1), -1, policy) is none
+}
+
+test "a drop is only ignored if it would change no total" (
+  first: Sketch,
+  others: List<Sketch>,
+  distance: Small,
+  is_later: Bool,
+) {
+  street = street_with(jobs_from([first] + others), pavings: [paving(9, 3, 9, 80)])
+  before = plan.coordinated(street, policy)
+  moves =
+    shift(before, :job(1), if is_later { distance } else { -distance }) else panic("it can move")
+  later = after(before, moves, policy)
+  expect changes_dates(before, later) or plan.totals([later]) == plan.totals([before])
 }

@@ -2,6 +2,7 @@
 // interrupted leaves the register as it was.
 import page
 import ../rules/moves { Footprint, Handle }
+import ../rules/plan
 import ../rules/register { Move }
 import ./desk
 import ./focus
@@ -47,6 +48,16 @@ live pending: List<Move> = moves_so_far() else []
 pub live plans = desk.plans.map(saved => {
   is_touched = @outline?.street_id == saved.street.id
   if is_touched { moves.after(saved, @pending, desk.saved.policy) } else { copy saved }
+})
+
+// The same, if each job dug alone. Those figures depend on the repaving, which can be dragged too.
+pub live requests = desk.requests.map(saved => {
+  is_touched = @outline?.street_id == saved.street.id
+  if is_touched {
+    plan.as_requested(register.moved(copy saved.street, @pending), desk.saved.policy)
+  } else {
+    copy saved
+  }
 })
 
 // Where the pointer has taken the thing, which an opening may pull it away from.

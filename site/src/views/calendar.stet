@@ -90,7 +90,7 @@ pub view Calendar() {
 }
 
 pub view YearPicker() {
-  live elsewhere = desk.plans.sum(plan => {
+  live elsewhere = drag.plans.sum(plan => {
     plan.bookings().count(booking => not booking.open.overlaps(focus.window))
   })
 

@@ -2,19 +2,22 @@
 import ../rules/permits
 import ../rules/plan
 import ../state/desk
+import ../state/drag
 
 pub view OverdueNotice() {
-  live overdue = permits.overdue(desk.plans, desk.today)
+  // Its counts follow a drag, but it comes and goes only at the drop, since that shifts the lanes.
+  live is_shown = not permits.overdue(desk.plans, desk.today).is_empty()
+  live overdue = permits.overdue(drag.plans, desk.today)
 
   // An opening begins no later than its jobs do, so the offer includes all of these.
-  live passed = plan.passed_starts(desk.plans, desk.today).size
+  live passed = plan.passed_starts(drag.plans, desk.today).size
 
   fn issue() {
     shown = copy @overdue
     desk.attempt(it => permits.issue(edit it, shown))
   }
 
-  if not @overdue.is_empty() {
+  if @is_shown {
     is_one = @overdue.size == 1
     <div class="alert warning overdue">
       <div class="message">

@@ -1,12 +1,11 @@
 // The plan's totals, beside what they'd be if every job dug alone on the dates that it asked for.
 import ../rules/plan
 import ../rules/words
-import ../state/desk
 import ../state/drag
 
 pub view Scoreboard() {
   live planned = plan.totals(drag.plans)
-  live requested = plan.totals(desk.requests)
+  live requested = plan.totals(drag.requests)
 
   <dl class="scoreboard">
     <Score label="Openings" now={@planned.openings} before={@requested.openings}/>
