@@ -1,7 +1,8 @@
 // A permit keeps its waiver whatever becomes of the repaving, so the two may no longer fit.
-import ./plan { Booking, StreetPlan }
+import ./openings
+import ./plan { Booking, Dig, StreetPlan }
 import ./waivers { is_waived }
-import ./works { Paving }
+import ./works { Paving, Street }
 
 // An issued job's waived metres that would now be charged, and its charged ones that would now be
 // waived.
@@ -47,6 +48,26 @@ pub fn among(planned: StreetPlan) -> List<Booking> {
   }
 
   planned.bookings().filter(it => find(it, planned.street.pavings) is not none)
+}
+
+// Unless the clerk is warned, a job is let off just as many metres as the pavers are now due to
+// tear up after its opening, whether it's issued or not.
+pub proof fn no_waiver_goes_wrong_unwarned(dig: Dig, booking: Booking, street: Street) {
+  require plan.is_booked_rightly(dig, street) and openings.has_one_permit(dig.opening)
+  require dig.bookings.has(booking) and not is_misfit(booking, street.pavings)
+  claim booking.metres_waived == range_list(booking.job.stretch.from, booking.job.stretch.to)
+    .count(metre => is_waived(metre, dig.opening.days, street.pavings))
+
+  prove booking.job.permit == dig.opening.jobs[0].permit and booking.open.to == dig.opening.days.to
+
+  (from, to) = (booking.job.stretch.from, booking.job.stretch.to)
+  waived = waivers.stretches(dig.opening.days, booking.job.permit?.pavings else street.pavings)
+  prove booking.metres_waived == waivers.metres_among(waived, from, to)
+  count_same(
+    range_list(from, to),
+    metre => waivers.is_among(waived, metre),
+    metre => is_waived(metre, dig.opening.days, street.pavings),
+  )
 }
 
 pub fn Misfit.warning(self) -> Text {

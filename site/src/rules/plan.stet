@@ -79,7 +79,7 @@ pub fn Dig.saved_by_sharing(self, street: Street) -> Int {
 }
 
 // Each job is booked for its turn, and is flagged by those dates and not by the ones it asked for.
-spec fn is_booked_rightly(dig: Dig, street: Street) -> Bool {
+pub spec fn is_booked_rightly(dig: Dig, street: Street) -> Bool {
   rate = dig.opening.jobs[0].permit?.rate else street.rate
   waived =
     waivers.stretches(dig.opening.days, dig.opening.jobs[0].permit?.pavings else street.pavings)

@@ -20,7 +20,7 @@ pub fn is_among(stretches: [Span], metre: Int) -> Bool { stretches.any(it => it.
 pub fn stretches(closed: Span, pavings: [Paving]) -> List<Span> {
   claim every metre: Int { is_among(result, metre) == is_waived(metre, closed, pavings) }
 
-  pavings.filter(it => 0 <= it.start - closed.to <= max_days_between).map(it => it.stretch)
+  pavings.filter(it => it.start - max_days_between <= closed.to <= it.start).map(it => it.stretch)
 }
 
 // The projects that could waive a metre for these jobs, together or on the dates that they asked
@@ -93,6 +93,13 @@ pub fn metres(stretch: Span, waived: [Span]) -> Int {
 pub fn metres_only_in(stretch: Span, waived: [Span], others: [Span]) -> Int {
   claim result == range_list(stretch.from, stretch.to)
     .count(metre => is_among(waived, metre) and not is_among(others, metre))
+  claim (result == 0) == every metre in stretch.from..stretch.to {
+    is_among(others, metre) or not is_among(waived, metre)
+  }
+
+  prove every metre in stretch.from..stretch.to {
+    range_list(stretch.from, stretch.to)[metre - stretch.from] == metre
+  }
 
   metres(stretch, waived + others) - metres(stretch, others)
 }
