@@ -58,8 +58,6 @@ pub proof fn no_waiver_goes_wrong_unwarned(dig: Dig, booking: Booking, street: S
   claim booking.metres_waived == range_list(booking.job.stretch.from, booking.job.stretch.to)
     .count(metre => is_waived(metre, dig.opening.days, street.pavings))
 
-  prove booking.job.permit == dig.opening.jobs[0].permit and booking.open.to == dig.opening.days.to
-
   (from, to) = (booking.job.stretch.from, booking.job.stretch.to)
   waived = waivers.stretches(dig.opening.days, booking.job.permit?.pavings else street.pavings)
   prove booking.metres_waived == waivers.metres_among(waived, from, to)
