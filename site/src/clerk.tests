@@ -168,9 +168,13 @@ pub fn listed(tab: BrowserTab, concern: Str) -> List<Text> {
   tab.texts(css(".{concern} .job-code"))
 }
 
+pub fn saved_plan(tab: BrowserTab) -> Register {
+  register.read(tab.stored(:local, "register") else "") else panic("a plan is saved")
+}
+
 // Another tab saves a change, and this one isn't told. It returns what's then stored.
 pub fn change_unheard(tab: BrowserTab, change: fn(edit Register) fails Refusal) -> Text {
-  var held = register.read(tab.stored(:local, "register") else "") else panic("a plan is saved")
+  var held = saved_plan(tab)
   change(edit held)
   tab.store(:local, "register", json.encode(held), is_heard: false)
   json.encode(held)

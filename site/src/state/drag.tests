@@ -1,8 +1,7 @@
 import test_tabs { BrowserTab, css, open_tab, wait }
 import ../clerk {
-  drag, measure, open_high_street, open_office, pull, repaving, request, scores, track,
+  drag, measure, open_high_street, open_office, pull, repaving, request, saved_plan, scores, track,
 }
-import ../rules/register
 
 with test_tabs
 
@@ -169,7 +168,7 @@ fn open_late_works() -> BrowserTab {
 }
 
 fn saved_dates(tab: BrowserTab) -> List<Int> {
-  filed = register.read(tab.stored(:local, "register") else "") else panic("a plan is saved")
+  filed = saved_plan(tab)
   filed.jobs().map(it => it.pencilled) + filed.streets[0].pavings.map(it => it.start)
 }
 

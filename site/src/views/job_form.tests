@@ -1,6 +1,5 @@
 import test_tabs { BrowserTab, css, open_tab, role }
-import ../clerk { add_job, open_high_street, problems, request, rows, scores }
-import ../rules/register
+import ../clerk { add_job, open_high_street, problems, request, rows, saved_plan, scores }
 import ../rules/works { Job }
 
 with test_tabs
@@ -116,10 +115,7 @@ fn service_for(applicant: Str) -> Job {
 }
 
 // What the page shows has its spaces run together, so this reads what's saved.
-fn spellings(tab: BrowserTab) -> List<Text> {
-  filed = register.read(tab.stored(:local, "register") else "") else panic("a plan is saved")
-  filed.jobs().map(it => it.applicant)
-}
+fn spellings(tab: BrowserTab) -> List<Text> { saved_plan(tab).jobs().map(it => it.applicant) }
 
 fn expect_one_applicant(tab: BrowserTab) {
   tab.click("Letters")

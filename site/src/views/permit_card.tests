@@ -1,7 +1,7 @@
 import test_tabs { BrowserTab, css, open_tab }
 import ../clerk {
-  change_unheard, drag, february, move_to, open_after_february, open_with_february_settled, listed,
-  open_high_street, opening_of, problems, repaving, request, scores,
+  change_unheard, drag, february, listed, move_to, open_after_february, open_high_street,
+  open_with_february_settled, opening_of, problems, repaving, request, scores,
 }
 import ../rules/helpers { Small }
 import ../rules/register { Refusal }

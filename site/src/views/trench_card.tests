@@ -1,21 +1,10 @@
 // What the page says of waivers, in a job's panel, its letter and the comparison.
 import test_tabs { BrowserTab, css }
-import ../clerk { listed, open_high_street, opening_of, request, rows, scores }
+import ../clerk { listed, open_high_street, opening_of, repaving, request, rows, scores }
 import ../rules/days
-import ../rules/span { Span }
 import ../rules/works { Job, Paving }
 
 with test_tabs
-
-fn repaving(start: (Int, Int), stretch: (Int, Int) = (0, 600), id: Int = 2) -> Paving {
-  Paving {
-    id,
-    stretch: Span { from: stretch.0, to: stretch.1 },
-    start: days.day_of(2027, start.0, start.1),
-    work_days: 10,
-    no_dig_months: 36,
-  }
-}
 
 // It closes the street through 14 June.
 fn water_main() -> Job { request(1, :water, (0, 400), 150, 10, (6, 1)) }
@@ -38,7 +27,8 @@ fn costs_in_letter(tab: BrowserTab, applicant: Str) -> List<Text> {
 }
 
 test "a main that's finished just before the pavers come pays nothing, as it would alone" {
-  tab = open_high_street([water_main()], pavings: [repaving(each((7, 1), (6, 15), (8, 14)))])
+  (month, day) = each((7, 1), (6, 15), (8, 14))
+  tab = open_high_street([water_main()], pavings: [repaving(2027, month, day)])
   expect opening_of(tab, "W1")
     == ["Closed 1 Jun – 14 Jun 2027, 14 days", "W1 | 1 Jun – 10 Jun 2027 | $0.00"]
   expect waivers_in_panel(tab, "W1") == [waiver("W1", 400)]
@@ -50,13 +40,16 @@ test "a main that's finished just before the pavers come pays nothing, as it wou
 
 test "repaving that starts a day too late or too soon waives nothing" {
   (start, flagged) = each(((8, 15), "0"), ((6, 14), "1"))
-  tab = open_high_street([water_main()], pavings: [repaving(start)])
+  tab = open_high_street([water_main()], pavings: [repaving(2027, start.0, start.1)])
   expect waivers_in_panel(tab, "W1") == [] and scores(tab) == ["1", "14", "$40,000.00", flagged]
   expect costs_in_letter(tab, "Water Co") == ["$40,000.00."]
 }
 
 test "a metre under two projects is waived once" {
-  pavings = [repaving((7, 1), stretch: (100, 250)), repaving((8, 1), stretch: (200, 300), id: 3)]
+  pavings = [
+    repaving(2027, 7, 1, stretch: (100, 250)),
+    Paving { ..repaving(2027, 8, 1, stretch: (200, 300)), id: 3 },
+  ]
   tab = open_high_street([water_main()], pavings: pavings)
   expect waivers_in_panel(tab, "W1") == [waiver("W1", 200)] and scores(tab)[2] == "$20,000.00"
 }
@@ -66,7 +59,7 @@ test "jobs share just the metres that aren't waived" {
     request(1, :water, (0, 100), 150, 10, (6, 1)),
     request(2, :gas, (50, 150), 100, 5, (6, 11)),
   ]
-  tab = open_high_street(jobs, pavings: [repaving((7, 1), stretch: (80, 120))])
+  tab = open_high_street(jobs, pavings: [repaving(2027, 7, 1, stretch: (80, 120))])
   expect waivers_in_panel(tab, "W1") == [waiver("W1", 20)]
   expect waivers_in_panel(tab, "G2") == [waiver("G2", 40)]
   expect tab.texts(css(".total .number")) == ["$11,000.00", "$3,000.00"]
@@ -88,7 +81,7 @@ test "a piece that's partly waived is divided as one" {
     request(2, :gas, (0, 3), 100, 2, (6, 1)),
     request(3, :water, (0, 3), 150, 2, (6, 1)),
   ]
-  tab = open_high_street(jobs, pavings: [repaving((7, 1), stretch: (1, 2))])
+  tab = open_high_street(jobs, pavings: [repaving(2027, 7, 1, stretch: (1, 2))])
   tab.press_in("W3", "enter")
   expect tab.texts(css(".crews :is(.job-code, .number)"))
     == ["W3", "$66.67", "G2", "$66.67", "C1", "$66.66"]
@@ -99,7 +92,7 @@ test "a job that's merged away from its waiver makes a loss, until it's marked t
     request(1, :water, (0, 100), 150, 10, (5, 3)),
     request(2, :gas, (0, 100), 100, 5, (5, 22)),
   ]
-  tab = open_high_street(jobs, pavings: [repaving((7, 26))])
+  tab = open_high_street(jobs, pavings: [repaving(2027, 7, 26)])
   expect opening_of(tab, "G2") == [
     "Closed 3 May – 21 May 2027, 19 days",
     "W1 | 3 May – 12 May 2027 | $5,000.00",
@@ -121,7 +114,7 @@ test "a job that's merged away from its waiver makes a loss, until it's marked t
 
 test "a street whose job is moved away from its waiver makes a loss" {
   moved = Job { ..water_main(), pencilled: days.day_of(2027, 5, 31) }
-  tab = open_high_street([moved], pavings: [repaving((8, 14))])
+  tab = open_high_street([moved], pavings: [repaving(2027, 8, 14)])
   tab.click("Comparison")
   expect rows(tab, "By street", 6)
     == ["High Street | 14 | 14 | $0.00 | $40,000.00 | Loss: −$40,000.00"]
@@ -129,7 +122,7 @@ test "a street whose job is moved away from its waiver makes a loss" {
 
 test "a suggestion counts the waiver that it gains" {
   tab = open_high_street([request(1, :water, (0, 100), 150, 10, (7, 10))], pavings: [
-    repaving((7, 1)),
+    repaving(2027, 7, 1),
   ])
   expect listed(tab, "cutting") == ["W1"] and scores(tab)[2] == "$10,000.00"
   expect tab.texts(css(".suggestions :is(.move, .gains span)"))
@@ -143,7 +136,7 @@ test "a suggestion counts the waiver that it gains" {
 test "an issued opening neither gains nor loses a waiver until its permit is withdrawn" {
   (day, arrow, issued, withdrawn) =
     each((14, "right", "$0.00", "$40,000.00"), (15, "left", "$40,000.00", "$0.00"))
-  tab = open_high_street([water_main()], pavings: [repaving((8, day))])
+  tab = open_high_street([water_main()], pavings: [repaving(2027, 8, day)])
   for control in ["W1", "Issue the permit"] { tab.click(control) }
   tab.press_in("Repaving of High Street, 0–600 m", arrow)
   tab.reload()
