@@ -11,7 +11,10 @@ A street works calendar for a city's permit office. It finds utility jobs that c
 
 The first visit shows a made-up town. The Office menu starts an empty one, sets the policy, and saves or opens a file.
 
-- **Calendar.** Each street is a lane, with time running across and distance running down. Drag a job, a shared opening or a repaving project, or move it with the arrow keys. A click only selects, and a drag goes by how far the pointer moves, and by any scrolling of the calendar on the way. Every total that's shown during a drag is what dropping there would give. Click a job to see its trench from the side, its share of the cost, its waiver and its flags, to record an exemption, to mark it to dig alone, or to issue or withdraw its opening's permit. A street's `⋯` menu adds repaving. A job that's too small for its code and badges, or lies under another, has them in a caption beside it, which can be clicked and dragged too. A lane with many such jobs is taller.
+- **Calendar.** Each street is a lane, with time running across and distance running down. Drag a job, a shared opening or a repaving project, or move it with the arrow keys. Click a job to see its trench from the side, its share of the cost, its waiver and its flags, to record an exemption, to mark it to dig alone, or to issue or withdraw its opening's permit. A street's `⋯` menu adds repaving. A job that's too small for its code and badges, or lies under another, has them in a caption beside it, which can be clicked and dragged too. A lane with many such jobs is taller.
+  - A click only selects. A drag goes by how far the pointer moves, and by any scrolling of the calendar on the way.
+  - Every total that's shown during a drag is what dropping there would give. The offer to issue permits has its counts follow too, but only appears or goes at the drop.
+  - An arrow key moves by a day, or a week with Shift, and then skips on to the next date that the job can have. In a shared opening, that may be weeks away.
 - **Suggestions,** beside the calendar, are moves or marks that would share a trench, clear a flag, or mend a clash or a broken leeway. Take one, or all of them. Above them are the jobs that are flagged, clash, are past their leeway, are proposed a start that has passed, or have a permit that doesn't fit the repaving.
 - **Jobs** lists every job, and whether it digs alone or is issued. **Comparison** sets closure days and costs beside what they'd be if each job dug alone on the dates that it asked for.
 - **Letters** drafts each applicant's proposed date changes, to copy, download or print.
@@ -32,7 +35,7 @@ The brief is loose, so the details here were decided for this page.
 4. **No digging.** A job is flagged if its trench is open on a repaved stretch during the repaving or the no-dig period after it. A trench is open from the job's first day until its whole opening is resurfaced. A period that begins on 21 April lets digging start again on the 21st, so many months later, or on the last day of a month that's too short to have that date.
 5. **Exemptions.** One needs a reason and an approver, and covers one job on any date in the no-dig period of one repaving project. It never covers the days of the repaving itself: a dig that's open then is flagged and asked for other dates, and its exemption works again once it's clear of the pavers. It lapses if the job is edited to take in any other road, or the project to take in more of the job's.
 6. **Leeway** is how far an applicant can move. Suggestions keep within it. A drag or a merge can go beyond it, and then the page and the letter give a warning.
-7. **Suggestions** share a trench, clear a flag, or mend a clash or a broken leeway. The last three may cost more. What they save or add counts waivers, but they don't look for them. They make no new flag, clash or broken leeway, leave issued openings alone, take no mark off, and move no job into or out of the past, by the browser's date. Any job whose dates they change ends up unflagged and within its leeway. Nor do they take an exempt job into a no-dig period that it was clear of, or into the repaving itself. Taking one goes by the date and the saved plan at that moment. If it's no longer on offer, nothing moves and the page says so.
+7. **Suggestions** share a trench, clear a flag, or mend a clash or a broken leeway. The last three may cost more. What they save or add is the whole street's, so an applicant may still pay more. It counts waivers, but they don't look for them, and the search may miss a saving. They make no new flag, clash or broken leeway, leave issued openings alone, take no mark off, and move no job into or out of the past, by the browser's date. Any job whose dates they change ends up unflagged and within its leeway. Nor do they take an exempt job into a no-dig period that it was clear of, or into the repaving itself. Taking one goes by the date and the saved plan at that moment. If it's no longer on offer, nothing moves and the page says so.
    - One may move a whole opening by the fewest days that mend anything. If it has two clashes, that may mend just one. A flagged job or opening is also offered the clear date nearest to its request, which comes first if it does as much.
    - One may mark any one job to dig alone, on the date nearest to its request that mends something and does no harm, and the earlier in a tie. That may be the date that it already has, even if that's in the past or beyond its leeway. Whenever marking one job could do that, the street has a suggestion.
    - The best comes first: the most flags cleared, the most clashing pairs and broken leeways mended, the lowest cost, marking no job, the fewest days from the requested dates over the whole plan, and then marking the job with fewer metres. One is left out if a better one picks up the same job, or already deals with all of its jobs.
@@ -53,13 +56,13 @@ The brief is loose, so the details here were decided for this page.
     - Marks are kept with the plan, in the browser and in a file, and an older plan opens with none.
 11. **Waivers.** A metre of an opening is waived if a repaving project covers it, and starts after the opening's last closed day with no more than 60 days between. The 60 is fixed. A metre under two such projects is waived once. A waiver changes no date, closure day or flag, and a job that's flagged for one project can still have a waiver from another.
     - A job's panel and letter say how many of its metres are waived, if any.
-    - The “alone” figures follow the same rule, on each job's requested dates. So a job may pay more than it would alone. The comparison shows that as a loss, and the letter gives both amounts.
+    - The “alone” figures follow the same rule, on each job's requested dates. So a job may pay more than it would alone. The comparison shows that as a loss. A letter gives the “alone” amount whenever it differs from the charge.
     - “Saved by sharing” counts only the metres that the opening is charged for.
     - A suggestion has to save money or mend something, so jobs aren't brought together if that would only save metres that are waived anyway.
 12. **Passed starts.** A job that isn't issued is warned of if it starts before today, on any date but the one that it asked for. It's listed beside the calendar, its panel and letter say that the proposed start has passed, and the calendar's offer to issue permits says how many such jobs it includes, if any. Merging and suggestions take no notice of the warning. The job can still be issued, which ends it.
 13. **Permits that don't fit the repaving.** An issued job is listed beside the calendar whenever the metres that its permit waives aren't the very ones that the present repaving would waive on its fixed dates. That includes a permit from before there were waivers. Each job goes by its own metres, so the rest of a shared opening may not be listed. Its panel says how many waived metres would now be charged, and how many charged metres would now be waived, leaving out a zero. This isn't a flag, changes no charge, and brings no letter or suggestion. It ends when the repaving fits again or the permit is withdrawn.
 
-Names are compared without their capitals, and any run of spaces between words counts as one, including non-breaking ones. Names that then match are the same applicant, and a new job takes the spelling that's on file. Saving a job in its form gives its spelling to all of that applicant's, even those that are issued. An older plan that has several spellings opens as it is, with one letter and one row of the comparison under the first on file. A street can't be given another's name, but two in an older plan can keep theirs.
+Names are compared without their capitals, and any run of spaces between words counts as one, including non-breaking ones. Names that then match are the same applicant, and a new job takes the spelling that's on file. Saving one of an applicant's jobs in its form gives its spelling to all of them, even those that are issued. An older plan that has several spellings opens as it is, with one letter and one row of the comparison under the first on file. A street can't be given another's name, but two in an older plan can keep theirs.
 
 Days are calendar days, from 2000 to 2099. A closure day is a day on which some part of a street is closed for a dig, counted once for each street. So merging jobs that had asked for the same days can add closure days, and the page shows that. The totals cover every year in the plan.
 
@@ -112,6 +115,12 @@ These are about what each opening is charged. The “alone” figures, “Saved 
 - An opening's charges add up to exactly the rate times the metres that are dug and not waived, with each metre counted once. Nobody pays for a waived metre, or more than the rate for any other.
 - A waiver changes no opening's jobs, dates or closed days, and no flag.
 
+**Passed starts, and permits that don't fit** (plan.stet, misfits.stet)
+
+- The jobs that are found to have a passed start are just those that rule 12 gives, by their dates after merging. That their panels and letters say so, and that the offer to issue includes them all, is only tested.
+- A job's permit is found not to fit just when some metre of the job is waived by the permit or by the present repaving, but not by both. Both of its counts are exact.
+- Any other job, issued or not, is let off just as many metres as the present repaving would waive for its opening.
+
 **No digging** (no_dig.stet, plan.stet)
 
 - A job is flagged for a repaving project just when some metre of it is repaved, and its trench is open on a day of the repaving, or on a day of the no-dig period with no exemption for that project. That goes by the dates that it has after merging.
@@ -149,9 +158,10 @@ These are about the suggestions that are offered, and each of those is checked o
 - That the search's short cuts lose nothing. It tries an idea on just the nearby openings, after a quick forecast of how they'd merge. Both are compared with the full rules on generated streets. The page also reuses a street's suggestions until the street, the policy or the date changes.
 - That an issued opening's dates and charges are the very ones that were shown, and stay so. They're worked out each time from its jobs, rate, policy and repaving, which are proved to stay. That it's given the right ones when it's issued is only tested. Generated runs of changes compare them after each step (register.tests, permits.tests). That an issued job's applicant can only be respelled, and which openings the calendar offers to issue, aren't proved either.
 - Closure days, the “alone” figures with their waivers and losses, “Saved by sharing”, the totals across openings and streets, and the letters, with their warnings about leeway. The figures are compared on generated plans with a slow model that counts metre by metre and day by day (comparison.tests).
+- Which names are the same, and that each applicant gets one letter and one row, on generated names and plans (register.tests, comparison.tests).
 - The rest of editing, such as which changes are accepted, what a deletion removes, and which exemptions are kept when repaving is edited, and keeping the plan in the browser or a file.
 - That a suggestion is taken by the newest saved plan and the date at that moment. The list and the letters look at the date once a minute.
-- Everything that's drawn, and dragging, Undo, the content of a printout and working in two tabs. Page tests read back figures and measure drawings against answers that were worked out by hand.
+- Everything that's drawn, and dragging, Undo, the content of a printout and working in two tabs. Page tests read back figures and measure drawings against answers that were worked out by hand. The tests' Chromium hides its scroll bars, so they change the window's width during a press to stand for one that comes or goes (drag.tests).
 
 With 2,000 jobs, a change took about 0.25 s on the machine that this was written on, whether they were on 10 streets or 200, since only the changed street is searched. Opening the plan searches them all, and took 1 to 3 s. “Coordinate them all” took 2 s with 10 jobs to a street, and 8 to 12 s with 40 or 200, but about 2 minutes on 10 crowded streets where half the jobs were flagged. Each job is tried for a mark, so a street whose openings have snowballed to hundreds of jobs is slow: a change took 0.5 to 3 s with 400 jobs on it, and about 50 s with all 2,000.
 
