@@ -265,6 +265,11 @@ pub fn Register.save_job(edit self, street_id: Int, job: Job) -> Int {
     (was_at, position) = @place_of(job.id)
     if @streets[was_at].jobs[position].is_issued() { fail Refusal.issued }
     before = @streets[was_at].jobs.remove(position)
+    prove @streets[was_at].jobs.all(it => it.id != job.id)
+    prove every other, street in @streets {
+      other == was_at or street.jobs.all(it => it.id != job.id)
+    }
+
     if before.requested == job.requested { saved.pencilled = before.pencilled }
     saved.digs_alone = before.digs_alone
 
