@@ -48,6 +48,11 @@ pub fn request(
   }
 }
 
+// W1 digs 400 m. From 1 June, it closes the street through 14 June.
+pub fn water_main(start: (Int, Int) = (6, 1)) -> Job {
+  request(1, :water, (0, 400), 150, 10, start)
+}
+
 // Ten days of repaving, with 36 months of no digging.
 pub fn repaving(year: Int, month: Int, day: Int, stretch: (Int, Int) = (0, 600)) -> Paving {
   Paving {
@@ -67,6 +72,10 @@ pub fn open_high_street(jobs: [Job], pavings: [Paving] = []) -> BrowserTab {
   tab.store(:local, "register", json.encode(register))
   tab.visit("/")
   tab
+}
+
+pub fn click_all(tab: BrowserTab, controls: [Text]) {
+  for control in controls { tab.click(control) }
 }
 
 pub fn add_job(tab: BrowserTab, job: Job) {
@@ -172,9 +181,15 @@ pub fn saved_plan(tab: BrowserTab) -> Register {
   register.read(tab.stored(:local, "register") else "") else panic("a plan is saved")
 }
 
-// Another tab saves a change, and this one isn't told. It returns what's then stored.
+// Another tab saves a change, and this one isn't told, as if it were frozen in the background. It
+// returns what's then stored. Nothing is stored before the first change to the example town.
 pub fn change_unheard(tab: BrowserTab, change: fn(edit Register) fails Refusal) -> Text {
-  var held = saved_plan(tab)
+  var held = if tab.stored(:local, "register") is none {
+    example.town(2027)
+  } else {
+    saved_plan(tab)
+  }
+
   change(edit held)
   tab.store(:local, "register", json.encode(held), is_heard: false)
   json.encode(held)

@@ -1,5 +1,7 @@
-import ./helpers { Sketch, Small, day_zero, job, marked, paving, street_with, with_permit }
-import ./works { Exemption, Paving }
+import ./helpers {
+  Sketch, Small, day_zero, job, leak_exemption, marked, paving, street_with, with_permit,
+}
+import ./works { Paving }
 
 const policy = Policy { merge_gap: 7, resurfacing_days: 4 }
 
@@ -51,8 +53,7 @@ test "clearing a flag may cost money, and the suggestion says how much" {
 
 // The pavers are on 0–90 m from day 20 to day 29, just when job 1 would follow job 2.
 test "an exempt job isn't sent to dig while the pavers are there" {
-  leak = Exemption { paving_id: 9, reason: "Gas leak", approved_by: "R. Osei" }
-  exempt = Job { ..job(1, 0, 150, start: 100), exemptions: [leak] }
+  exempt = Job { ..job(1, 0, 150, start: 100), exemptions: [leak_exemption(9)] }
   jobs = [exempt, with_leeway(job(2, 100, 200, depth: 150, start: 10), 0)]
   expect advise(jobs, pavings: [paving(9, 0, 90, 20)]) == []
 
@@ -62,8 +63,7 @@ test "an exempt job isn't sent to dig while the pavers are there" {
 
 // The pavers are there from day 20 to day 29.
 test "an exempt job under the pavers is offered the day after they leave, or else a waiver" {
-  leak = Exemption { paving_id: 9, reason: "Gas leak", approved_by: "R. Osei" }
-  exempt = Job { ..job(1, 0, 100, start: 25), exemptions: [leak] }
+  exempt = Job { ..job(1, 0, 100, start: 25), exemptions: [leak_exemption(9)] }
   expect advise([with_leeway(exempt, 18)], pavings: [paving(9, 0, 100, 20)]) == [(1, 5, 1, 0)]
   expect advise([exempt], pavings: [paving(9, 0, 100, 20)]) == [(1, -19, 1, 100_000)]
 }
@@ -213,7 +213,6 @@ data Scene {
 // The jobs are within seven weeks, so they merge and clash often. Some are issued, marked or
 // exempt.
 fn street_of(scene: Scene) -> Street {
-  leak = Exemption { paving_id: 9, reason: "Gas leak", approved_by: "R. Osei" }
   jobs = helpers.jobs_from(scene.requests.map(it => it.job)).map(plain => {
     it = scene.requests[plain.id - 1]
     requested = day_zero + it.job.week * 4
@@ -222,7 +221,11 @@ fn street_of(scene: Scene) -> Street {
       requested,
       leeway: it.leeway * 2,
       pencilled: requested + if it.dragged > 8 { it.dragged * 9 - 95 } else { 0 },
-      exemptions: if it.standing % 4 == 3 and scene.project is not none { [leak] } else { [] },
+      exemptions: if it.standing % 4 == 3 and scene.project is not none {
+        [leak_exemption(9)]
+      } else {
+        []
+      },
       digs_alone: it.standing >= 10,
     }
 

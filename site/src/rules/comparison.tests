@@ -1,10 +1,10 @@
 // The totals and the tables, against a slow model that counts metre by metre and day by day. It
 // takes the openings' members from the plan, since those are proved, and works out all the rest.
-import ./helpers { Sketch, Small, day_zero, jobs_from, paving, street_with }
+import ./helpers { Sketch, Small, day_zero, jobs_from, leak_exemption, paving, street_with }
 import ./letters
 import ./plan { Booking, Totals }
 import ./register { Register }
-import ./works { Exemption, Job, Paving, Permit, Street }
+import ./works { Job, Paving, Permit, Street }
 
 type Rate = Int where 0 <= it <= 1000
 type Sketches = List<Sketch> where it.size <= 8
@@ -41,13 +41,12 @@ fn street_from(sketch: StreetSketch, id: Int) -> Street {
     paving_from(sketch.paving, paving_id, sketch.paving.week * 7),
     paving_from(sketch.next_paving, id + 12, 50 + sketch.next_paving.week * 9),
   ]
-  exemption = Exemption { paving_id, reason: "Gas leak", approved_by: "R. Osei" }
   jobs = jobs_from(sketch.jobs).map(it => Job {
     ..it,
     id: id * 10 + it.id,
     applicant: (if it.id % 2 == 0 { "Even" } else { "Odd" }) + endings[(id + it.id) % 3],
     pencilled: it.requested + if it.id % 3 == 0 { sketch.dragged * 5 - 30 } else { 0 },
-    exemptions: if it.id % 4 == 0 { [exemption] } else { [] },
+    exemptions: if it.id % 4 == 0 { [leak_exemption(paving_id)] } else { [] },
     digs_alone: (it.id + sketch.dragged) % 5 == 0,
     permit: if it.id * 2 <= sketch.issued { some(old_permit(id * 20 + it.id % 2)) } else { none },
   })

@@ -1,5 +1,7 @@
 import ./clashes
-import ./helpers { Sketch, Small, day_zero, jobs_from, paving, street_with, with_permit }
+import ./helpers {
+  Sketch, Small, day_zero, jobs_from, paving, register_with, street_with, with_permit,
+}
 import ./works { Job }
 
 const policy = Policy { merge_gap: 7, resurfacing_days: 4 }
@@ -20,7 +22,7 @@ test "following every suggestion leaves none, and does no harm" (
     .map(it => Job { ..it, leeway: if is_tight { it.stretch.size() * 7 } else { 90 } })
   street = street_with(jobs, pavings: [paving(99, 3, 9, week)])
   today = day_zero + this_week * 7
-  var register = Register.holding([street], 10, 101) else panic("the street is sound")
+  var register = register_with(street)
   follow_all(edit register, today)
 
   (before, later) =
@@ -48,7 +50,7 @@ test "following every suggestion leaves issued jobs as they were, and makes no c
   })
 
   street = street_with(jobs, pavings: [paving(99, 3, 9, week)])
-  var register = Register.holding([street], 10, 101) else panic("the street is sound")
+  var register = register_with(street)
   follow_all(edit register, day_zero)
 
   (before, later) =

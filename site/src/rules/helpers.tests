@@ -1,7 +1,8 @@
 // Short ways to write jobs in tests. Days are counted from 1 January 2027, which is day 0.
 import ./days
+import ./register { Register }
 import ./span { Span }
-import ./works { Job, Paving, Permit, Policy, Street }
+import ./works { Exemption, Job, Paving, Permit, Policy, Street }
 
 pub const day_zero = days.day_of(2027, 1, 1)
 
@@ -36,9 +37,18 @@ pub fn paving(id: Int, from: Int, to: Int, start: Int) -> Paving {
   Paving { id, stretch: span(from, to), start: day_zero + start, work_days: 10, no_dig_months: 12 }
 }
 
+pub fn leak_exemption(paving_id: Int) -> Exemption {
+  Exemption { paving_id, reason: "Gas leak", approved_by: "R. Osei" }
+}
+
 // Resurfacing costs $10 a metre here.
 pub fn street_with(jobs: [Job], pavings: [Paving] = []) -> Street {
   Street { id: 100, name: "Test Street", length: 1000, rate: 1000, jobs, pavings }
+}
+
+// The next job is number 10, and the next street, repaving project or permit is number 101.
+pub fn register_with(street: Street) -> Register {
+  Register.holding([street], 10, 101) else panic("the street is sound")
 }
 
 // Generated jobs are drawn from a small world, so that they often overlap and tie.

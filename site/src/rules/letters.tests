@@ -1,7 +1,7 @@
-import ./helpers { day_zero, job, paving, street_with }
+import ./helpers { day_zero, job, paving, register_with, street_with }
 
 fn notes_for(id: Int, street: Street) -> List<Text> {
-  register = Register.holding([street], 10, 101) else panic("the street is sound")
+  register = register_with(street)
   letters = drafts([plan.coordinated(street, register.policy)], register, day_zero)
   letter = letters.first_where(it => it.applicant == "Applicant {id}") else panic("they get one")
   letter.items.flat_map(it => it.notes).map(note => "{note.label}: {note.text}")

@@ -1,4 +1,4 @@
-import ./helpers { day_span, day_zero, job, paving }
+import ./helpers { day_span, day_zero, job, leak_exemption, paving }
 
 // It's repaved from 11 to 20 April 2027, and can be dug again on 21 April 2028.
 const repaved = paving(7, 100, 200, 100)
@@ -34,7 +34,6 @@ test "a dig next to the new surface isn't flagged" {
 
 test "an exemption covers only the project that it names" {
   other = paving(8, 0, 150, 50)
-  exemption = Exemption { paving_id: 7, reason: "Gas leak", approved_by: "R. Osei" }
-  dig = Job { ..job(1, 120, 130), exemptions: [exemption] }
+  dig = Job { ..job(1, 120, 130), exemptions: [leak_exemption(7)] }
   expect flags(dig, day_span(120, 130), [repaved, other]) == [other]
 }

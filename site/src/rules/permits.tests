@@ -1,10 +1,11 @@
-import ./helpers { Sketch, Small, day_zero, job, jobs_from, paving, street_with }
+import ./helpers {
+  Sketch, Small, day_zero, job, jobs_from, leak_exemption, paving, register_with, street_with,
+}
 import ./register { Move, unsaved }
-import ./works { Exemption, Street }
+import ./works { Street }
 
 fn office(jobs: [Job]) -> Register {
-  street = street_with(jobs, pavings: [paving(9, 0, 500, -30), paving(8, 3, 9, 80)])
-  Register.holding([street], 10, 101) else panic("the street is sound")
+  register_with(street_with(jobs, pavings: [paving(9, 0, 500, -30), paving(8, 3, 9, 80)]))
 }
 
 fn plans_of(held: Register) -> List<StreetPlan> {
@@ -53,7 +54,7 @@ test "permits are refused just when a job, a date, a charge or the last closed d
     10 => held.move([Move.job(2, day_zero + 1)])
     11 => held.policy.merge_gap = 6
     12 => held.move([Move.paving(8, day_zero + 81)])
-    13 => held.exempt(1, Exemption { paving_id: 9, reason: "Gas leak", approved_by: "R. Osei" })
+    13 => held.exempt(1, leak_exemption(9))
     else => _ = held.save_job(100, job(unsaved, 150, 160))
   }
 

@@ -1,8 +1,10 @@
-import ./helpers { Sketch, Small, day_zero, job, jobs_from, paving, span, street_with }
+import ./helpers {
+  Sketch, Small, day_zero, job, jobs_from, leak_exemption, paving, register_with, street_with,
+}
 import ./following
 import ./plan
 
-const leak = Exemption { paving_id: 2, reason: "Gas leak", approved_by: "R. Osei" }
+const leak = leak_exemption(2)
 
 // Street 1 has repaving project 2, and job 1, which has been moved and is exempt from it.
 fn office() -> Register {
@@ -290,7 +292,7 @@ test "whatever else the clerk does, an issued opening keeps its jobs, dates and 
   is_marked: Bool,
 ) {
   street = street_with(jobs_from([first] + others), pavings: [paving(2, 0, 9, 60)])
-  var register = Register.holding([street], 10, 101) else panic("the street is sound")
+  var register = register_with(street)
   register.set_mark(1, is_marked)
   shown = terms_of_job_1(register)
   issue_opening_of(edit register, 1)
@@ -348,7 +350,7 @@ test "a plan from before there were permits or marks opens with none" {
 
 test "a permit from before there were waivers keeps its charge until it's withdrawn" {
   street = street_with([job(1, 0, 100)], pavings: [paving(2, 0, 500, 20)])
-  var register = Register.holding([street], 10, 101) else panic("the street is sound")
+  var register = register_with(street)
   old_permit = `"permit":{"id":7,"rate":1000,"policy":{"merge_gap":7,"resurfacing_days":4}},`
   text =
     json.encode(register).replace(`"permit":null,`, "").replace(`"depth"`, old_permit + `"depth"`)

@@ -1,7 +1,6 @@
 import json
 import test_tabs { BrowserTab, css, open_tab, wait }
-import ../clerk { drag, open_after, open_office }
-import ../rules/example
+import ../clerk { change_unheard, drag, open_after, open_office }
 import ../rules/helpers { job, paving }
 import ../rules/register { Register }
 import ../rules/works { Job, Street }
@@ -43,12 +42,9 @@ test "a city with 330 jobs can be coordinated" {
   expect tab.count(css(".suggestions li")) == 0 and tab.count(css(".job")) == 330
 }
 
-// Another tab takes away W8's leeway, and this one hasn't heard yet.
-fn fix_the_date_of_w8(tab: BrowserTab) {
-  var town = example.town(2027)
+fn take_away_the_leeway_of_w8(edit town: Register) {
   hydrants = town.jobs().first_where(it => it.id == 8) else panic("the town has W8")
   _ = town.save_job(2, Job { ..hydrants, leeway: 0 })
-  tab.store(:local, "register", json.encode(town), is_heard: false)
 }
 
 fn dates_of(tab: BrowserTab, code: Str) -> Text {
@@ -58,7 +54,7 @@ fn dates_of(tab: BrowserTab, code: Str) -> Text {
 
 test "a suggestion that another tab has made harmful isn't followed" {
   tab = open_tab("/")
-  fix_the_date_of_w8(tab)
+  _ = change_unheard(tab, it => take_away_the_leeway_of_w8(edit it))
   tab.click("Move W8")
   expect tab.is_visible("That suggestion is out of date, so nothing was moved.")
   expect tab.is_disabled("Undo")
@@ -67,7 +63,7 @@ test "a suggestion that another tab has made harmful isn't followed" {
 
 test "coordinating them all goes by the plan that another tab has just saved" {
   tab = open_tab("/")
-  fix_the_date_of_w8(tab)
+  _ = change_unheard(tab, it => take_away_the_leeway_of_w8(edit it))
   tab.click("Coordinate them all")
   expect dates_of(tab, "W8") == "11 Oct – 21 Oct 2027, as requested"
   expect dates_of(tab, "P4") == "23 Aug – 1 Sep 2027, 56 days earlier"

@@ -1,27 +1,15 @@
-import json
-import test_tabs { BrowserTab, css, open_tab, wait }
-import ../clerk { open_after, scores }
-import ../rules/register { Register }
+import test_tabs { css, open_tab, wait }
+import ../clerk { change_unheard, click_all, open_after, saved_plan, scores }
+import ../rules/register
 
 with test_tabs
-
-fn stored_plan(tab: BrowserTab) -> Register {
-  register.read(tab.stored(:local, "register") else "") else panic("a plan has been saved")
-}
-
-// A tab that's frozen in the background isn't told of a save.
-fn rename_the_office_unheard(tab: BrowserTab) {
-  var plan = stored_plan(tab)
-  plan.office = "Renamed Office"
-  tab.store(:local, "register", json.encode(plan), is_heard: false)
-}
 
 test "Undo doesn't erase a save that this tab hasn't heard of" {
   tab = open_tab("/")
   tab.click("Move C3")
-  rename_the_office_unheard(tab)
+  _ = change_unheard(tab, it => { it.office = "Renamed Office" })
   tab.click("Undo")
-  expect stored_plan(tab).office == "Renamed Office"
+  expect saved_plan(tab).office == "Renamed Office"
 }
 
 const controls: List<List<Text>> = [
@@ -38,20 +26,20 @@ const controls: List<List<Text>> = [
 
 test "whatever is saved or downloaded next has another tab's work in it, heard of or not" {
   tab = open_tab("/")
-  for control in ["Move C3", "Move W8", "Undo"] { tab.click(control) }
-  rename_the_office_unheard(tab)
-  for control in controls[each(0..controls.size)] { tab.click(control) }
+  click_all(tab, ["Move C3", "Move W8", "Undo"])
+  _ = change_unheard(tab, it => { it.office = "Renamed Office" })
+  click_all(tab, controls[each(0..controls.size)])
   for _ in 0..2 { tab.press("ctrl+z") }
 
-  expect stored_plan(tab).office == "Renamed Office"
-  for file in tab.downloads() { expect register.read(file.text()) == stored_plan(tab) }
+  expect saved_plan(tab).office == "Renamed Office"
+  for file in tab.downloads() { expect register.read(file.text()) == saved_plan(tab) }
 }
 
 test "changes that a full browser couldn't save can still be undone, and saved to a file" {
   tab = open_tab("/")
   tab.click("Move C3")
   tab.set_storage_full(true)
-  for control in ["Move W8", "Move P13", "Undo", "Office", "Save to a file"] { tab.click(control) }
+  click_all(tab, ["Move W8", "Move P13", "Undo", "Office", "Save to a file"])
   expect scores(tab) == ["9", "229", "$466,927.50", "3"]
 
   other = open_tab("/", browser: "at home")

@@ -1,6 +1,7 @@
-import test_tabs { BrowserTab, css, open_tab, wait }
+import test_tabs { BrowserTab, css, wait }
 import ../clerk {
   drag, measure, open_high_street, open_office, pull, repaving, request, saved_plan, scores, track,
+  water_main,
 }
 
 with test_tabs
@@ -124,9 +125,7 @@ test "a job goes only as far as the pointer does, though selecting it brings a s
   set_time_limit(120s)
   (width, height) = each((1366, 625), (1280, 600), (1024, 768), (800, 900))
   (zoom, right, down) = each(("3 months", 1.0, 0.0), ("6 months", 0.0, 1.0))
-  tab = open_high_street([request(1, :water, (0, 400), 150, 10, (11, 15))], pavings: [
-    repaving(2028, 1, 28),
-  ])
+  tab = open_high_street([water_main(start: (11, 15))], pavings: [repaving(2028, 1, 28)])
   tab.resize(width, height)
   tab.click(zoom)
   scroll_calendar(tab, 9000.0)
@@ -201,7 +200,7 @@ test "a job that's being dragged goes along as the calendar is scrolled, but a c
     (false, "20 Nov – 29 Nov 2027, as requested"),
     (true, "7 Nov – 16 Nov 2027, 13 days earlier"),
   )
-  tab = open_high_street([request(1, :water, (0, 400), 150, 10, (11, 20))])
+  tab = open_high_street([water_main(start: (11, 20))])
   tab.click("3 months")
   scroll_calendar(tab, 9000.0)
   pressed = press_on(tab, "W1")
@@ -218,9 +217,7 @@ fn totals(tab: BrowserTab) -> List<Text> {
 }
 
 test "the figures for digging alone follow a drag of repaving" {
-  tab = open_high_street([request(1, :water, (0, 400), 150, 10, (6, 1))], pavings: [
-    repaving(2027, 9, 1),
-  ])
+  tab = open_high_street([water_main()], pavings: [repaving(2027, 9, 1)])
   pressed = press_on(tab, "Repaving of High Street, 0–600 m")
   slide(tab, pressed, -48.0 * day_width(tab))
   expect tab.texts(css(".readout")) == ["15 Jul"]

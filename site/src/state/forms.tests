@@ -1,5 +1,5 @@
 import test_tabs { BrowserTab, css, open_tab }
-import ../clerk { problems, scores }
+import ../clerk { click_all, problems, scores }
 
 with test_tabs
 
@@ -50,10 +50,6 @@ const edits: List<(List<Text>, Text, Text)> = [
 const changed: List<Text> = [
   "That has been changed in another tab. Cancel, and open it again to see how.",
 ]
-
-fn click_all(tab: BrowserTab, controls: [Text]) {
-  for control in controls { tab.click(control) }
-}
 
 fn make_edit(tab: BrowserTab, number: Int) {
   (controls, field, text) = edits[number]

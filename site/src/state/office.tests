@@ -1,26 +1,21 @@
 import test_tabs { BrowserTab, css, open_tab }
 import ../clerk {
-  february, open_high_street, open_office, open_with_february_settled, opening_of, pull, rows,
-  scores, sewer_and_leak,
+  click_all, february, open_high_street, open_office, open_with_february_settled, opening_of, pull,
+  rows, scores, sewer_and_leak,
 }
 
 with test_tabs
 
-fn choose(tab: BrowserTab, item: Str) {
-  tab.click("Office")
-  tab.click(item)
-}
-
 fn open_file(tab: BrowserTab, contents: [u8]) {
   tab.add_file("plan.json", "application/json", contents)
-  choose(tab, "Open a file…")
+  click_all(tab, ["Office", "Open a file…"])
   tab.drop_files(css(".drop-zone"), ["plan.json"])
 }
 
 // With no gap and no days for resurfacing, nothing in the example town merges.
 fn open_with_a_strict_policy() -> BrowserTab {
   tab = open_office()
-  choose(tab, "Office policy…")
+  click_all(tab, ["Office", "Office policy…"])
   tab.type("Longest gap (days)", "0")
   tab.type("Resurfacing (days)", "0")
   tab.click("Save")
@@ -62,14 +57,14 @@ test "a drag and the arrow keys go by the office's policy" {
 test "every job can be put back where it asked to be" {
   tab = open_tab("/")
   tab.click("Coordinate them all")
-  choose(tab, "Put every job back")
+  click_all(tab, ["Office", "Put every job back"])
   expect scores(tab) == ["11", "237", "$560,428.50", "3"]
 }
 
 test "a plan that's saved to a file opens in another browser" {
   tab = open_tab("/")
   tab.click("Coordinate them all")
-  choose(tab, "Save to a file")
+  click_all(tab, ["Office", "Save to a file"])
 
   other = open_tab("/", browser: "at home")
   open_file(other, tab.downloads()[0].body)
@@ -84,11 +79,11 @@ test "a file that isn't a plan changes nothing" {
 
 test "starting empty asks first, and leaves every screen usable" {
   tab = open_tab("/")
-  choose(tab, "Start empty…")
+  click_all(tab, ["Office", "Start empty…"])
   tab.click("Cancel")
   expect scores(tab)[0] == "11"
 
-  choose(tab, "Start empty…")
+  click_all(tab, ["Office", "Start empty…"])
   tab.click("Replace")
   tab.reload()
   expect tab.is_visible("No streets yet")
@@ -101,7 +96,7 @@ test "starting empty asks first, and leaves every screen usable" {
     expect tab.is_visible(words)
   }
 
-  choose(tab, "Load the example…")
+  click_all(tab, ["Office", "Load the example…"])
   tab.click("Replace")
   expect scores(tab)[0] == "11"
 }
@@ -125,7 +120,7 @@ test "a saved plan that can't be read can be downloaded, just as it is" {
 
 test "permits are kept in a file" {
   tab = open_with_february_settled()
-  choose(tab, "Save to a file")
+  click_all(tab, ["Office", "Save to a file"])
 
   other = open_tab("/", browser: "at home")
   open_file(other, tab.downloads()[0].body)
@@ -134,8 +129,8 @@ test "permits are kept in a file" {
 
 test "marks are kept in a file" {
   tab = open_high_street(sewer_and_leak((4, 26)))
-  for control in ["G2", "Dig alone"] { tab.click(control) }
-  choose(tab, "Save to a file")
+  click_all(tab, ["G2", "Dig alone"])
+  click_all(tab, ["Office", "Save to a file"])
 
   other = open_tab("/", browser: "at home")
   open_file(other, tab.downloads()[0].body)
@@ -149,7 +144,7 @@ test "an issued opening keeps its rate and its days of resurfacing, even for dig
   tab.click("Edit street")
   tab.type("Resurfacing ($ a metre)", "120")
   tab.click("Save")
-  choose(tab, "Office policy…")
+  click_all(tab, ["Office", "Office policy…"])
   tab.type("Resurfacing (days)", "6")
   tab.click("Save")
 

@@ -1,6 +1,7 @@
 import test_tabs { BrowserTab, css, open_tab }
 import ../clerk {
-  main_and_twelve_services, measure, open_high_street, open_office, request, sewer_and_leak,
+  click_all, main_and_twelve_services, measure, open_high_street, open_office, request,
+  sewer_and_leak,
 }
 import ../rules/helpers { marked }
 import ../rules/works { Job }
@@ -80,7 +81,7 @@ test "a short job's badges leave it in sight, even when it's on top of a long on
   expect tab.texts(css(".caption:has(.alone):has(.clash)")) == ["G1"]
   expect tab.texts(css(".block:has(.clash) b")) == ["S2"]
   expect are_clear(tab, ["Caption of G1"], ["G1", "S2"])
-  for code in ["S2", "G1"] { tab.click(code) }
+  click_all(tab, ["S2", "G1"])
   expect tab.is_visible("G1 digs alone.")
 }
 

@@ -1,5 +1,7 @@
 import test_tabs { BrowserTab, css, open_tab, role }
-import ../clerk { add_job, open_high_street, problems, request, rows, saved_plan, scores }
+import ../clerk {
+  add_job, click_all, open_high_street, problems, request, rows, saved_plan, scores, water_main,
+}
 import ../rules/works { Job }
 
 with test_tabs
@@ -100,15 +102,13 @@ test "an applicant's capitals can be corrected, and they still get one letter" {
 
 test "correcting an applicant's capitals reaches their issued jobs, so they're still one applicant" {
   tab = open_tab("/")
-  for control in ["G2", "Issue the permit", "G5", "Edit job"] { tab.click(control) }
+  click_all(tab, ["G2", "Issue the permit", "G5", "Edit job"])
   tab.type("Applicant", "NorthGate Gas")
-  for control in ["Save", "G2"] { tab.click(control) }
+  click_all(tab, ["Save", "G2"])
   expect tab.has_text(css("aside"), "NorthGate Gas") and tab.is_visible("Withdraw the permit")
 }
 
-fn main_for(applicant: Str) -> Job {
-  Job { ..request(1, :water, (0, 400), 150, 10, (6, 1)), applicant }
-}
+fn main_for(applicant: Str) -> Job { Job { ..water_main(), applicant } }
 
 fn service_for(applicant: Str) -> Job {
   Job { ..request(2, :gas, (500, 510), 100, 2, (9, 1)), applicant }
@@ -147,6 +147,6 @@ test "a plan that has both spellings has one applicant, and saving a job gives t
   expect tab.count(css("td", text: "Northgate Gas")) == 2
 
   (code, spelling) = each(("W1", "Northgate Gas"), ("G2", "northgate  gas"))
-  for control in ["Calendar", code, "Edit job", "Save"] { tab.click(control) }
+  click_all(tab, ["Calendar", code, "Edit job", "Save"])
   expect spellings(tab) == [spelling, spelling]
 }

@@ -1,5 +1,5 @@
 import test_tabs { css, open_tab }
-import ../clerk { open_with_february_settled }
+import ../clerk { click_all, open_with_february_settled }
 
 with test_tabs
 
@@ -91,7 +91,7 @@ test "an applicant whose jobs are all issued gets no letter" {
 
 test "a letter leaves out an issued job and its charge" {
   tab = open_tab("/")
-  for control in ["G2", "Issue the permit", "Letters", "Northgate Gas"] { tab.click(control) }
+  click_all(tab, ["G2", "Issue the permit", "Letters", "Northgate Gas"])
   expect tab.texts(css(".paper .job-code")) == ["G5", "G12"]
   expect tab.is_visible("Your resurfacing comes to $74,775.00 in all.")
 }

@@ -1,14 +1,13 @@
 import test_tabs { BrowserTab, css }
 import ../clerk {
-  change_unheard, listed, open_high_street, opening_of, request, rows, scores, sewer_and_leak,
+  change_unheard, click_all, listed, open_high_street, opening_of, request, rows, scores,
+  sewer_and_leak,
 }
 import ../rules/register { Refusal }
 
 with test_tabs
 
-fn mark(tab: BrowserTab, code: Str) {
-  for control in [code, "Dig alone"] { tab.click(control) }
-}
+fn mark(tab: BrowserTab, code: Str) { click_all(tab, [code, "Dig alone"]) }
 
 const merged: List<Text> = ["1", "51", "$40,000.00", "0"]
 const apart: List<Text> = ["2", "55", "$40,600.00", "0"]
@@ -22,14 +21,14 @@ test "a marked job keeps its date and pays in full, until the mark is taken off"
   expect opening_of(tab, "G2")[1..] == ["G2 | 26 Apr – 27 Apr 2027 | $600.00"]
   expect scores(tab) == apart and listed(tab, "concern") == [] and tab.count(css(".settled")) == 1
 
-  for control in ["G2", "Take the mark off"] { tab.click(control) }
+  click_all(tab, ["G2", "Take the mark off"])
   expect scores(tab) == merged
 }
 
 test "marking a job and taking the mark off are each one step of Undo" {
   tab = open_high_street(sewer_and_leak((4, 26)))
   mark(tab, "G2")
-  for control in ["Take the mark off", "Undo"] { tab.click(control) }
+  click_all(tab, ["Take the mark off", "Undo"])
   expect scores(tab) == apart
   tab.click("Undo")
   expect scores(tab) == merged and tab.is_disabled("Undo")
@@ -64,13 +63,13 @@ test "the others merge without a marked job, whose mark outlasts a permit and an
     == ["W1 | 1 Jun – 10 Jun 2027 | $5,000.00", "C3 | 11 Jun – 15 Jun 2027 | $5,000.00"]
 
   tab.press("escape")
-  for control in ["Show G2", "Issue the permit"] { tab.click(control) }
+  click_all(tab, ["Show G2", "Issue the permit"])
   expect tab.count(css("aside .clash")) == 0 and tab.is_disabled("Take the mark off")
   expect listed(tab, "clashing") == ["W1", "C3"]
 
-  for control in ["G2", "Withdraw the permit", "Edit job"] { tab.click(control) }
+  click_all(tab, ["G2", "Withdraw the permit", "Edit job"])
   tab.type("Work", "Mend the leak")
-  for control in ["Save", "Office", "Put every job back"] { tab.click(control) }
+  click_all(tab, ["Save", "Office", "Put every job back"])
   expect opening_of(tab, "G2")[1..] == alone and tab.is_visible("Take the mark off")
 }
 
@@ -85,7 +84,7 @@ test "a tab that hasn't heard of a permit can't change its job's mark" {
 
 test "a form that was opened before another tab marked its job leaves the mark on" {
   tab = open_high_street(sewer_and_leak((4, 26)))
-  for control in ["G2", "Edit job"] { tab.click(control) }
+  click_all(tab, ["G2", "Edit job"])
   _ = change_unheard(tab, it => it.set_mark(2, true))
   tab.type("Work", "Mend the leak")
   tab.click("Save")

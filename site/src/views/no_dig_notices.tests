@@ -1,6 +1,6 @@
 import test_tabs { BrowserTab, css, open_tab, role }
-import ../clerk { move_to, open_high_street, request, scores }
-import ../rules/helpers
+import ../clerk { move_to, open_high_street, repaving, request, scores }
+import ../rules/helpers { leak_exemption }
 
 with test_tabs
 
@@ -67,11 +67,8 @@ test "repaving that's extended along an exempt job flags it" {
 
 // The pavers are on 0–200 m from 1 to 10 June, and G1 is exempt from their no-dig period.
 fn open_with_an_exempt_job() -> BrowserTab {
-  leak = Exemption { paving_id: 2, reason: "Gas leak", approved_by: "R. Osei" }
-  exempt = Job { ..request(1, :gas, (10, 20), 100, 2, (7, 1)), exemptions: [leak] }
-  open_high_street([exempt], pavings: [
-    Paving { ..helpers.paving(2, 0, 200, 151), no_dig_months: 36 },
-  ])
+  exempt = Job { ..request(1, :gas, (10, 20), 100, 2, (7, 1)), exemptions: [leak_exemption(2)] }
+  open_high_street([exempt], pavings: [repaving(2027, 6, 1, stretch: (0, 200))])
 }
 
 test "an exempt job is flagged under the pavers, and its exemption works again once it's clear" {

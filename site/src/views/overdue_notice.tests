@@ -1,5 +1,5 @@
 import test_tabs { BrowserTab, css, wait }
-import ../clerk { listed, open_after_february, open_high_street, opening_of, request }
+import ../clerk { click_all, listed, open_after_february, open_high_street, opening_of, request }
 
 with test_tabs
 
@@ -67,7 +67,7 @@ test "a job that a merge takes into the past is warned of, until it digs alone o
   expect tab.texts(css(".dates")) == ["3 Mar – 7 Mar 2027, as requested"]
   expect warnings(tab) == []
 
-  for control in ["Undo", "Issue its permit"] { tab.click(control) }
+  click_all(tab, ["Undo", "Issue its permit"])
   expect tab.texts(css(".dates")) == ["20 Feb – 24 Feb 2027, 11 days earlier"]
   expect warnings(tab) == []
 }

@@ -1,11 +1,10 @@
 import test_tabs { BrowserTab, css, open_tab, wait }
 import ../clerk {
-  listed, measure, move_to, open_after, open_high_street, open_office, opening_of, request, scores,
-  sewer_and_leak,
+  click_all, listed, measure, move_to, open_after, open_high_street, open_office, opening_of,
+  repaving, request, scores, sewer_and_leak,
 }
-import ../rules/days
 import ../rules/helpers { marked, span }
-import ../rules/works { Job, Paving }
+import ../rules/works { Job }
 
 with test_tabs
 
@@ -97,14 +96,14 @@ test "two jobs that clash are both listed, and each one's panel and letter name 
   )
   tab.click("Show {code}")
   expect tab.texts(css("aside .clash")) == ["This dig clashes with {other}."]
-  for control in ["Letters", applicant] { tab.click(control) }
+  click_all(tab, ["Letters", applicant])
   expect tab.texts(css(".paper dd.danger")) == ["This dig clashes with {other}."]
 }
 
 test "a job that's issued leaves the list of those past their leeway" {
   tab = open_high_street(sewer_and_leak((4, 26)))
   expect listed(tab, "stretched") == ["G2"]
-  for control in ["Show G2", "Issue the permit"] { tab.click(control) }
+  click_all(tab, ["Show G2", "Issue the permit"])
   expect listed(tab, "stretched") == [] and tab.is_visible("Suggestions")
 }
 
@@ -188,9 +187,7 @@ test "a mark can clear flags, and stays when its job is moved and flagged again"
     request(1, :water, (0, 100), 150, 10, (6, 4)),
     request(2, :gas, (20, 80), 100, 5, (5, 25)),
   ]
-  start = days.day_of(2027, 6, 20)
-  repaving = Paving { id: 2, stretch: span(0, 600), start, work_days: 10, no_dig_months: 36 }
-  tab = open_high_street(jobs.map(it => Job { ..it, leeway: 0 }), pavings: [repaving])
+  tab = open_high_street(jobs.map(it => Job { ..it, leeway: 0 }), pavings: [repaving(2027, 6, 20)])
   expect listed(tab, "cutting") == ["W1", "G2"]
   expect first_suggestion(tab) == [
     "G2",

@@ -1,7 +1,7 @@
 import test_tabs { BrowserTab, css, open_tab }
 import ../clerk {
-  change_unheard, drag, february, listed, move_to, open_after_february, open_high_street,
-  open_with_february_settled, opening_of, problems, repaving, request, scores,
+  change_unheard, click_all, drag, february, listed, move_to, open_after_february, open_high_street,
+  open_with_february_settled, opening_of, repaving, request, scores, water_main,
 }
 import ../rules/helpers { Small }
 import ../rules/register { Refusal }
@@ -52,12 +52,10 @@ fn make_attempt(tab: BrowserTab, attempt: Attempt) -> Refusal {
     :drag => drag(tab, "G2", "High Street", 60)
     :drag_opening => drag(tab, "Opening of W1 and G2", "High Street", 60)
     :arrow => tab.press_in("G2", "right")
-    :delete_street => for control in ["Options for High Street", "Delete street"] {
-      tab.click(control)
-    }
+    :delete_street => click_all(tab, ["Options for High Street", "Delete street"])
     :typed_date => move_to(tab, "G2", "2027-05-01")
-    :rewrite => for control in ["G2", "Edit job", "Save"] { tab.click(control) }
-    :delete => for control in ["G2", "Delete job"] { tab.click(control) }
+    :rewrite => click_all(tab, ["G2", "Edit job", "Save"])
+    :delete => click_all(tab, ["G2", "Delete job"])
   }
 
   if attempt == :delete_street { :has_permits } else { :issued }
@@ -100,14 +98,14 @@ test "putting every job back leaves the issued ones" {
   move_to(tab, "W1", "2027-05-01")
   tab.click("Issue the permit")
   move_to(tab, "G2", "2027-07-01")
-  for control in ["Office", "Put every job back"] { tab.click(control) }
+  click_all(tab, ["Office", "Put every job back"])
   expect opening_of(tab, "W1")[1] == "W1 | 1 May – 10 May 2027 | $10,000.00"
   expect opening_of(tab, "G2")[1] == "G2 | 15 Feb – 19 Feb 2027 | $10,000.00"
 }
 
 test "an issued job is flagged, and exempted, by its fixed dates" {
   tab = open_with_february_settled()
-  for control in ["Options for High Street", "Add repaving"] { tab.click(control) }
+  click_all(tab, ["Options for High Street", "Add repaving"])
   tab.type("First day", "2027-01-04")
   tab.type("From (m)", "100")
   tab.type("To (m)", "200")
@@ -115,7 +113,7 @@ test "an issued job is flagged, and exempted, by its fixed dates" {
   tab.click("Save")
   expect tab.attribute(css(".flagged"), "aria-label") == "G2" and scores(tab)[3] == "1"
 
-  for control in ["G2", "Record an exemption"] { tab.click(control) }
+  click_all(tab, ["G2", "Record an exemption"])
   tab.type("Reason", "Gas leak")
   tab.type("Approved by", "R. Osei")
   tab.click("Record")
@@ -124,8 +122,8 @@ test "an issued job is flagged, and exempted, by its fixed dates" {
 
 // W1 closes the street through 14 June.
 fn issue_water_main(pavings: [Paving]) -> BrowserTab {
-  tab = open_high_street([request(1, :water, (0, 400), 150, 10, (6, 1))], pavings: pavings)
-  for control in ["W1", "Issue the permit"] { tab.click(control) }
+  tab = open_high_street([water_main()], pavings: pavings)
+  click_all(tab, ["W1", "Issue the permit"])
   tab
 }
 
@@ -152,7 +150,7 @@ test "an issued job is listed while the repaving that it was waived for is gone 
   tab = issue_water_main([repaving(2027, 7, 1)])
   unpaid: List<Text> = ["W1", misfit("400 waived metres would now be charged"), "$0.00"]
   expect misfits(tab) == ["$0.00"]
-  for control in ["Repaving of High Street, 0–600 m", "Delete repaving"] { tab.click(control) }
+  click_all(tab, ["Repaving of High Street, 0–600 m", "Delete repaving"])
   expect misfits(tab) == unpaid
   tab.click("Undo")
   expect misfits(tab) == ["$0.00"]
@@ -171,7 +169,7 @@ test "an issued job is listed while the repaving that it was waived for is gone 
 
 test "an issued job is listed if repaving is entered after it, until its permit is withdrawn" {
   tab = issue_water_main([])
-  for control in ["Options for High Street", "Add repaving"] { tab.click(control) }
+  click_all(tab, ["Options for High Street", "Add repaving"])
   tab.type("First day", "2027-07-01")
   tab.click("Save")
   expect misfits(tab) == ["W1", misfit("400 charged metres would now be waived"), "$40,000.00"]

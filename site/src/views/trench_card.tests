@@ -1,13 +1,12 @@
 // What the page says of waivers, in a job's panel, its letter and the comparison.
 import test_tabs { BrowserTab, css }
-import ../clerk { listed, open_high_street, opening_of, repaving, request, rows, scores }
+import ../clerk {
+  click_all, listed, open_high_street, opening_of, repaving, request, rows, scores, water_main,
+}
 import ../rules/days
 import ../rules/works { Job, Paving }
 
 with test_tabs
-
-// It closes the street through 14 June.
-fn water_main() -> Job { request(1, :water, (0, 400), 150, 10, (6, 1)) }
 
 fn waiver(code: Str, metres: Int) -> Text {
   "{code} has {metres} m of resurfacing waived, since the pavers are due there within 60 days of the street's reopening."
@@ -20,7 +19,7 @@ fn waivers_in_panel(tab: BrowserTab, code: Str) -> List<Text> {
 
 // What a letter about one job says of its waiver and its cost.
 fn costs_in_letter(tab: BrowserTab, applicant: Str) -> List<Text> {
-  for control in ["Letters", applicant] { tab.click(control) }
+  click_all(tab, ["Letters", applicant])
   notes = tab.texts(css(".paper dd"))
   tab.click("Calendar")
   notes.filter(it => it.contains("waive") or it.starts_with("$"))
@@ -107,7 +106,7 @@ test "a job that's merged away from its waiver makes a loss, until it's marked t
     "Water Co | 1 | 0 | $10,000.00 | $5,000.00 | $5,000.00",
   ]
 
-  for control in ["Calendar", "G2", "Dig alone"] { tab.click(control) }
+  click_all(tab, ["Calendar", "G2", "Dig alone"])
   expect opening_of(tab, "G2")[1..] == ["G2 | 22 May – 26 May 2027 | $0.00"]
   expect opening_of(tab, "W1")[1..] == ["W1 | 3 May – 12 May 2027 | $10,000.00"]
 }
@@ -137,13 +136,13 @@ test "an issued opening neither gains nor loses a waiver until its permit is wit
   (day, arrow, issued, withdrawn) =
     each((14, "right", "$0.00", "$40,000.00"), (15, "left", "$40,000.00", "$0.00"))
   tab = open_high_street([water_main()], pavings: [repaving(2027, 8, day)])
-  for control in ["W1", "Issue the permit"] { tab.click(control) }
+  click_all(tab, ["W1", "Issue the permit"])
   tab.press_in("Repaving of High Street, 0–600 m", arrow)
   tab.reload()
   expect waivers_in_panel(tab, "W1")
     == if day == 14 { [waiver("W1", 400).replace("are due", "were due")] } else { [] }
   tab.click("Comparison")
   expect rows(tab, "By street", 6) == ["High Street | 14 | 14 | {issued} | {issued} | $0.00"]
-  for control in ["Calendar", "W1", "Withdraw the permit"] { tab.click(control) }
+  click_all(tab, ["Calendar", "W1", "Withdraw the permit"])
   expect scores(tab)[2] == withdrawn
 }
