@@ -197,7 +197,7 @@ test "an opening goes on past the dates on which a merge would do harm" {
   expect advise([dragged, with_leeway(job(2, 0, 100, start: 13), 6)])[0] == (1, -67, 0, 100_000)
 }
 
-// A slow model of the ticket's words, which tries every job on every day.
+// A slow model of the rule for suggestions in README.md, which tries every job on every day.
 
 data Request { job: Sketch, leeway: Small, dragged: Small, standing: Small }
 type Requests = List<Request> where 2 <= it.size <= 8

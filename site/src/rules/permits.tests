@@ -36,29 +36,56 @@ test "issuing what has begun fixes just that, and changes no opening's jobs, dat
   }
 }
 
+// What another tab may do after the clerk has seen the openings, and whether that alters their
+// terms.
+table Change                      | alters_terms: Bool {
+  move_the_deepest_job            | true
+  delete_a_job                    | true
+  add_a_job_that_merges           | true
+  edit_a_job                      | true
+  raise_the_rate                  | true
+  lengthen_resurfacing            | true
+  issue_an_opening                | true
+  delete_the_street               | true
+  mark_a_job                      | true
+  delete_a_waiver                 | true
+  move_a_job_within_its_turn      | false
+  shorten_the_gap                 | false
+  move_repaving_that_still_waives | false
+  exempt_a_job                    | false
+  add_a_job_elsewhere             | false
+}
+
+fn make(edit held: Register, change: Change) {
+  match change {
+    :move_the_deepest_job => held.move([Move.job(1, day_zero + 1)])
+    :delete_a_job => held.remove_job(2)
+    :add_a_job_that_merges => _ = held.save_job(100, job(unsaved, 0, 10))
+    :edit_a_job => _ = held.save_job(100, job(2, 50, 150, depth: 90))
+    :raise_the_rate => _ = held.save_street(Street { ..street_with([]), rate: 1001 })
+    :lengthen_resurfacing => held.policy.resurfacing_days = 5
+    :issue_an_opening => held.issue(100, [1, 2])
+    :delete_the_street => held.remove_street(100)
+    :mark_a_job => held.set_mark(3, true)
+    :delete_a_waiver => held.remove_paving(8)
+    :move_a_job_within_its_turn => held.move([Move.job(2, day_zero + 1)])
+    :shorten_the_gap => held.policy.merge_gap = 6
+    :move_repaving_that_still_waives => held.move([Move.paving(8, day_zero + 81)])
+    :exempt_a_job => held.exempt(1, leak_exemption(9))
+    :add_a_job_elsewhere => _ = held.save_job(100, job(unsaved, 150, 160))
+  }
+}
+
 test "permits are refused just when a job, a date, a charge or the last closed day has changed" {
   var held = office([job(1, 0, 100, depth: 150), job(2, 50, 150), job(3, 300, 400, start: -5)])
   shown = unissued(plans_of(held))
-  change = each(0..15)
-  match change {
-    0 => held.move([Move.job(1, day_zero + 1)])
-    1 => held.remove_job(2)
-    2 => _ = held.save_job(100, job(unsaved, 0, 10))
-    3 => _ = held.save_job(100, job(2, 50, 150, depth: 90))
-    4 => _ = held.save_street(Street { ..street_with([]), rate: 1001 })
-    5 => held.policy.resurfacing_days = 5
-    6 => held.issue(100, [1, 2])
-    7 => held.remove_street(100)
-    8 => held.set_mark(3, true)
-    9 => held.remove_paving(8)
-    10 => held.move([Move.job(2, day_zero + 1)])
-    11 => held.policy.merge_gap = 6
-    12 => held.move([Move.paving(8, day_zero + 81)])
-    13 => held.exempt(1, leak_exemption(9))
-    else => _ = held.save_job(100, job(unsaved, 150, 160))
+  change = each(Change.all)
+  make(edit held, change)
+  if change.alters_terms {
+    expect issue(edit held, shown) fails :overtaken
+  } else {
+    issue(edit held, shown)
   }
 
-  is_changed = change < 10
-  if is_changed { expect issue(edit held, shown) fails :overtaken } else { issue(edit held, shown) }
-  expect held.jobs().any(it => it.id == 3 and it.is_issued()) == not is_changed
+  expect held.jobs().any(it => it.id == 3 and it.is_issued()) == not change.alters_terms
 }

@@ -23,38 +23,37 @@ const edit_street: List<Text> = ["Options for Harbour Street", "Edit street"]
 const edit_policy: List<Text> = ["Office", "Office policy…"]
 
 // How to reach each field of each form, and something new to type there.
-const edits: List<(List<Text>, Text, Text)> = [
-  (edit_job, "Work", "Fibre to the dock"),
-  (edit_job, "Applicant", "Signal Co"),
-  (edit_job, "Utility", "Power"),
-  (edit_job, "Street", "Station Lane (320 m)"),
-  (edit_job, "From (m)", "10"),
-  (edit_job, "To (m)", "250"),
-  (edit_job, "Depth (cm)", "70"),
-  (edit_job, "Requested start", "2027-05-18"),
-  (edit_job, "Days of work", "13"),
-  (edit_job, "Leeway (days)", "5"),
-  (edit_paving, "First day", "2027-04-20"),
-  (edit_paving, "Days of work", "13"),
-  (edit_paving, "No digging (months)", "30"),
-  (edit_paving, "From (m)", "10"),
-  (edit_paving, "To (m)", "300"),
-  (edit_street, "Name", "Harbour Road"),
-  (edit_street, "Length (m)", "500"),
-  (edit_street, "Resurfacing ($ a metre)", "200"),
-  (edit_policy, "Office's name", "Renamed Office"),
-  (edit_policy, "Longest gap (days)", "3"),
-  (edit_policy, "Resurfacing (days)", "2"),
-]
+table Edit         | controls: List<Text> | field: Str                | text: Str {
+  job_title        | edit_job             | "Work"                    | "Fibre to the dock"
+  job_applicant    | edit_job             | "Applicant"               | "Signal Co"
+  job_utility      | edit_job             | "Utility"                 | "Power"
+  job_street       | edit_job             | "Street"                  | "Station Lane (320 m)"
+  job_from         | edit_job             | "From (m)"                | "10"
+  job_to           | edit_job             | "To (m)"                  | "250"
+  job_depth        | edit_job             | "Depth (cm)"              | "70"
+  job_start        | edit_job             | "Requested start"         | "2027-05-18"
+  job_days         | edit_job             | "Days of work"            | "13"
+  job_leeway       | edit_job             | "Leeway (days)"           | "5"
+  paving_start     | edit_paving          | "First day"               | "2027-04-20"
+  paving_days      | edit_paving          | "Days of work"            | "13"
+  paving_months    | edit_paving          | "No digging (months)"     | "30"
+  paving_from      | edit_paving          | "From (m)"                | "10"
+  paving_to        | edit_paving          | "To (m)"                  | "300"
+  street_name      | edit_street          | "Name"                    | "Harbour Road"
+  street_length    | edit_street          | "Length (m)"              | "500"
+  street_rate      | edit_street          | "Resurfacing ($ a metre)" | "200"
+  office_name      | edit_policy          | "Office's name"           | "Renamed Office"
+  merge_gap        | edit_policy          | "Longest gap (days)"      | "3"
+  resurfacing_days | edit_policy          | "Resurfacing (days)"      | "2"
+}
 
 const changed: List<Text> = [
   "That has been changed in another tab. Cancel, and open it again to see how.",
 ]
 
-fn make_edit(tab: BrowserTab, number: Int) {
-  (controls, field, text) = edits[number]
-  click_all(tab, controls)
-  tab.type(field, text)
+fn make_edit(tab: BrowserTab, change: Edit) {
+  click_all(tab, change.controls)
+  tab.type(change.field, change.text)
   tab.click("Save")
 }
 
@@ -66,10 +65,10 @@ fn begin_exemption(tab: BrowserTab) {
 
 test "no form is saved over a change to any of its fields" {
   set_time_limit(120s)
-  number = each(0..edits.size)
+  change = each(Edit.all)
   (first, second) = (open_tab("/"), open_tab("/"))
-  click_all(first, edits[number].0)
-  make_edit(second, number)
+  click_all(first, change.controls)
+  make_edit(second, change)
   newest = second.stored(:local, "register")
   first.click("Save")
   expect first.stored(:local, "register") == newest and problems(first) == changed
@@ -77,12 +76,12 @@ test "no form is saved over a change to any of its fields" {
 
 test "an exemption is only recorded for the job and the repaving that the clerk saw" {
   set_time_limit(120s)
-  number = each(0..edits.size)
+  change = each(Edit.all)
   (first, second) = (open_tab("/"), open_tab("/"))
   begin_exemption(first)
-  make_edit(second, number)
+  make_edit(second, change)
   first.click("Record")
-  is_affected = edits[number].0 == edit_job or edits[number].0 == edit_paving
+  is_affected = change.controls == edit_job or change.controls == edit_paving
   expect first.count(css(".notice.exempt")) == if is_affected { 0 } else { 1 }
   if is_affected {
     expect problems(first) == changed and first.value("Reason") == "Hospital link"
@@ -90,11 +89,10 @@ test "an exemption is only recorded for the job and the repaving that the clerk 
 }
 
 test "a form is saved although another tab has moved its job, or changed the street's other works" {
-  number = each(0, 11, 17, 18)
+  change = each<Edit>(:job_title, :paving_days, :street_rate, :office_name)
   (first, second) = (open_tab("/"), open_tab("/"))
-  (controls, field, text) = edits[number]
-  click_all(first, controls)
-  first.type(field, text)
+  click_all(first, change.controls)
+  first.type(change.field, change.text)
   click_all(second, ["Move C6", "Move W8"])
   first.click("Save")
   expect first.count(css("dialog form")) == 0 and scores(first)[0] == "10"

@@ -64,7 +64,7 @@ test "an issued job isn't moved, nor its street deleted, and the page says why" 
   tab = open_after_february()
   tab.click("Issue its permit")
   issued = tab.stored(:local, "register")
-  refusal = make_attempt(tab, Attempt.all[each(0..3)])
+  refusal = make_attempt(tab, each<Attempt>(:drag, :arrow, :delete_street))
   expect tab.stored(:local, "register") == issued and tab.is_visible(refusal.message())
 }
 
@@ -72,7 +72,7 @@ test "a tab that hasn't heard of a permit can't change its jobs either" {
   set_time_limit(120s)
   tab = open_after_february()
   issued = change_unheard(tab, it => it.issue(1, [1, 2]))
-  refusal = make_attempt(tab, Attempt.all[each(0..Attempt.all.size)])
+  refusal = make_attempt(tab, each(Attempt.all))
   expect tab.stored(:local, "register") == issued and tab.is_visible(refusal.message())
 }
 
