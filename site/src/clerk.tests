@@ -126,6 +126,13 @@ pub fn move_to(tab: BrowserTab, code: Str, date: Str) {
   tab.click("Move there")
 }
 
+pub fn record_exemption(tab: BrowserTab, code: Str) {
+  click_all(tab, [code, "Record an exemption"])
+  tab.type("Reason", "Gas leak")
+  tab.type("Approved by", "R. Osei")
+  tab.click("Record")
+}
+
 // Openings, closure days, resurfacing and flagged digs.
 pub fn scores(tab: BrowserTab) -> List<Text> { tab.texts(css(".score b")) }
 

@@ -1,5 +1,7 @@
 import test_tabs { css, open_tab, wait }
-import ../clerk { change_unheard, click_all, open_after, saved_plan, scores }
+import ../clerk {
+  change_unheard, click_all, open_after, open_high_street, saved_plan, scores, water_main,
+}
 import ../rules/register
 
 with test_tabs
@@ -10,6 +12,15 @@ test "Undo doesn't erase a save that this tab hasn't heard of" {
   _ = change_unheard(tab, it => { it.office = "Renamed Office" })
   tab.click("Undo")
   expect saved_plan(tab).office == "Renamed Office"
+}
+
+test "only the last 200 changes can be undone" {
+  set_time_limit(120s)
+  tab = open_high_street([water_main()])
+  tab.focus("W1")
+  for _ in 0..201 { tab.press("right") }
+  for _ in 0..201 { tab.press("ctrl+z") }
+  expect tab.texts(css(".dates")) == ["2 Jun – 11 Jun 2027, 1 day later"]
 }
 
 const controls: List<List<Text>> = [

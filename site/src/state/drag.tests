@@ -64,6 +64,20 @@ test "a drag stops at the start of the year" {
   expect measure(tab, "C14", "Station Lane", 320) == "2027-01-01 for 10 days, 100 to 300 m"
 }
 
+test "a drag stops at the end of the year" {
+  tab = open_high_street([water_main()])
+  tab.resize(1400, 1000)
+  drag(tab, "W1", "High Street", 230)
+  expect tab.texts(css(".dates")) == ["31 Dec 2027 – 9 Jan 2028, 213 days later"]
+}
+
+test "an arrow key with Alt is left to the browser" {
+  tab = open_high_street([water_main()])
+  tab.click("W1")
+  tab.press_in("W1", "alt+right")
+  expect tab.texts(css(".dates")) == ["1 Jun – 10 Jun 2027, as requested"]
+}
+
 test "the arrow keys move a job by a day, or by a week with Shift" {
   tab = open_office()
   tab.press_in("C3", "right")

@@ -1,5 +1,5 @@
 import test_tabs { css, role, wait }
-import ../clerk { open_office, rows }
+import ../clerk { click_all, move_to, open_high_street, open_office, repaving, rows, water_main }
 
 with test_tabs
 
@@ -47,4 +47,21 @@ test "the keyboard can find out the dates of a closure" {
   tab.press_in("Next year", "tab")
   wait(1s)
   expect tab.texts(role(:tooltip)) == ["15 Mar – 8 Apr 2027"]
+}
+
+// Only its planned dates, and not those that it asked for, bring W1 within 60 days of the repaving.
+test "an issued job's figures, planned and alone, go by its permit until that's withdrawn" {
+  tab = open_high_street([water_main()], pavings: [repaving(2027, 8, 20, stretch: (0, 100))])
+  click_all(tab, ["W1", "Dig alone"])
+  move_to(tab, "W1", "2027-06-11")
+  click_all(tab, ["Issue the permit", "Options for High Street", "Edit street"])
+  tab.type("Resurfacing ($ a metre)", "150")
+  click_all(tab, ["Save", "Office", "Office policy…"])
+  tab.type("Resurfacing (days)", "10")
+  click_all(tab, ["Save", "Repaving of High Street, 0–100 m", "Delete repaving", "Comparison"])
+  expect rows(tab, "By street", 6)
+    == ["High Street | 14 | 14 | $40,000.00 | $30,000.00 | $10,000.00"]
+
+  click_all(tab, ["Calendar", "W1", "Withdraw the permit", "Comparison"])
+  expect rows(tab, "By street", 6) == ["High Street | 20 | 20 | $60,000.00 | $60,000.00 | $0.00"]
 }

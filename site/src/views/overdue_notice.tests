@@ -1,5 +1,5 @@
 import test_tabs { css, wait }
-import ../clerk { listed, open_after_february, open_high_street, request }
+import ../clerk { listed, open_after_february, open_high_street, pull, request, water_main }
 
 with test_tabs
 
@@ -36,4 +36,14 @@ test "the offer counts jobs and not openings, and a start passes at midnight" {
     "1 opening began before today and isn't issued.",
     "That includes 2 jobs whose proposed start has passed.",
   ]
+}
+
+test "the offer's count follows a drag, but the offer goes only at the drop" {
+  tab = open_high_street([water_main(start: (2, 10))])
+  tab.resize(1400, 1000)
+  pull(tab, "W1", "High Street", 50)
+  expect tab.texts(css(".overdue p")) == ["0 openings began before today and aren't issued."]
+  tab.pointer_up()
+  expect tab.count(css(".overdue")) == 0
+  expect tab.texts(css(".dates")) == ["1 Apr – 10 Apr 2027, 50 days later"]
 }

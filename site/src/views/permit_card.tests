@@ -1,7 +1,7 @@
 import test_tabs { BrowserTab, css, open_tab }
 import ../clerk {
   change_unheard, click_all, drag, february, move_to, open_after_february,
-  open_with_february_settled, opening_of, repaving, scores,
+  open_with_february_settled, opening_of, record_exemption, repaving, scores,
 }
 import ../rules/register { Refusal }
 import ../rules/works { Street }
@@ -111,9 +111,6 @@ test "an issued job is flagged, and exempted, by its fixed dates" {
   tab.click("Save")
   expect tab.attribute(css(".flagged"), "aria-label") == "G2" and scores(tab)[3] == "1"
 
-  click_all(tab, ["G2", "Record an exemption"])
-  tab.type("Reason", "Gas leak")
-  tab.type("Approved by", "R. Osei")
-  tab.click("Record")
+  record_exemption(tab, "G2")
   expect opening_of(tab, "G2") == february and scores(tab) == ["2", "26", "$25,000.00", "0"]
 }

@@ -1,7 +1,7 @@
 import test_tabs { BrowserTab, css, open_tab, wait }
 import ../clerk {
-  listed, measure, move_to, open_after, open_high_street, open_office, opening_of, repaving,
-  request, scores, sewer_and_leak,
+  click_all, listed, measure, move_to, open_after, open_high_street, open_office, opening_of,
+  repaving, request, scores, sewer_and_leak, water_main,
 }
 import ../rules/helpers { marked, span }
 import ../rules/works { Job }
@@ -164,4 +164,19 @@ test "a mark can clear flags, and stays when its job is moved and flagged again"
   expect listed(tab, "concern") == []
   move_to(tab, "G2", "2027-07-05")
   expect tab.is_visible("G2 digs alone.") and listed(tab, "cutting") == ["G2"]
+}
+
+test "either of two jobs that clash is offered the earlier of its least moves, unless it's issued" {
+  tab = open_high_street([water_main(), marked(request(2, :gas, (0, 400), 100, 10, (6, 1)))])
+  shown = css(".suggestions :is(.job-code, .move, .gains span)")
+  gains: List<Text> = ["Mends 1 clash", "No extra cost", "Marks no job"]
+  expect tab.texts(shown)
+    == ["W1", "Start 14 days earlier, on 18 May. That helps G2."]
+      + gains
+      + ["G2", "Start 14 days earlier, on 18 May. That helps W1."]
+      + gains
+
+  tab.press_in("W1", "enter")
+  click_all(tab, ["Issue the permit", "Close the panel"])
+  expect tab.texts(shown) == ["G2", "Start 14 days earlier, on 18 May."] + gains
 }
