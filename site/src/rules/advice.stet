@@ -1,162 +1,16 @@
 // Looks for moves that would let jobs share a trench, take them out of a no-dig period, or mend a
 // clash or a broken leeway.
-import ./clashes
+import ./advice/promises { is_good_advice }
+import ./advice/suggestion { Suggestion }
+import ./advice/trial { Idea, is_harmless, try_out }
 import ./mending
-import ./moves { Footprint, Handle }
+import ./moves { Handle }
 import ./no_dig
 import ./plan { Booking, Dig, StreetPlan }
-import ./register { Move }
+import ./register
 import ./span { Span }
 import ./vicinity
-import ./works { Job, Paving, Policy, Street }
-
-pub data Suggestion {
-  moves: List<Move>,
-  // The jobs that are picked up, deepest first, and the others in the opening that they land in.
-  movers: List<Job>,
-  others: List<Job>,
-  // Those of the others that dig some of the same road as a mover.
-  partners: List<Job>,
-  // The jobs that would have fewer flags or clashes, or be back within their leeway.
-  helped: List<Job>,
-  from: Footprint,
-  to: Footprint,
-  flags_cleared: Int,
-  clashes_mended: Int,
-  leeways_mended: Int,
-  saving: Int,
-  // How much further, in all, the jobs would be from the dates that they asked for.
-  days_shifted: Int,
-}
-
-// How far a dig gets in a project's way, exempt or not: 2 if its trench is open while the pavers
-// are there, 1 if it only cuts their new surface, and otherwise 0.
-spec fn intrusion(booking: Booking, paving: Paving) -> Int {
-  if not no_dig.digs_protected_road(booking.job, booking.open, paving) { return 0 }
-  if booking.open.from < paving.start + paving.work_days { 2 } else { 1 }
-}
-
-// The job already clashed with each job that it clashes with now.
-spec fn has_no_new_clash(was: Booking, earlier: [Booking], now: Booking, later: [Booking]) -> Bool {
-  every other in later {
-    if clashes.is_clash(now, other) {
-      any same in earlier { same.job.id == other.job.id and clashes.is_clash(was, same) }
-    }
-  }
-}
-
-spec fn is_leeway_broken(booking: Booking) -> Bool {
-  (booking.turn.from - booking.job.requested).abs() > booking.job.leeway
-}
-
-// A suggestion makes no new flag, clash or broken leeway. Any job that it moves ends up with no
-// flags and within its leeway, and isn't moved into or out of the past. Issued jobs and the
-// repaving stay as they are.
-pub spec fn does_no_harm(before: StreetPlan, later: StreetPlan, today: Int) -> Bool {
-  later.street.pavings == before.street.pavings and every now in later.bookings() {
-    any was in before.bookings() {
-      was.job.id == now.job.id
-        and (not was.job.is_issued() or now == was)
-        and (not is_leeway_broken(now) or is_leeway_broken(was))
-        and (every paving in now.flags { was.flags.has(paving) })
-        and (every paving in before.street.pavings {
-          intrusion(now, paving) <= intrusion(was, paving)
-        })
-        and has_no_new_clash(was, before.bookings(), now, later.bookings())
-        and if now.turn != was.turn {
-          now.flags.size == 0
-            and (now.turn.from - now.job.requested).abs() <= now.job.leeway
-            and min(now.turn.from, was.turn.from) >= today
-        }
-    }
-  }
-}
-
-// An exemption lifts a flag, so flags alone wouldn't show this.
-fn intrudes_further(was: Booking, now: Booking, paving: Paving) -> Bool {
-  claim result == (intrusion(now, paving) > intrusion(was, paving))
-
-  if not no_dig.cuts_into(now.job, now.open, paving) { return false }
-  repaving = no_dig.repaving_days(paving)
-  not no_dig.cuts_into(was.job, was.open, paving)
-    or (now.open.overlaps(repaving) and not was.open.overlaps(repaving))
-}
-
-fn clashes_anew(was: Booking, earlier: [Booking], now: Booking, later: [Booking]) -> Bool {
-  claim result == not has_no_new_clash(was, earlier, now, later)
-
-  known = clashes.find(was, earlier)
-  clashes.find(now, later).any(other => known.all(it => it.job.id != other.job.id))
-}
-
-fn is_acceptable(was: Booking, now: Booking, pavings: [Paving], today: Int) -> Bool {
-  if was.job.is_issued() and now != was { return false }
-  if now.is_past_leeway() and not was.is_past_leeway() { return false }
-  if pavings.any(paving => intrudes_further(was, now, paving)) { return false }
-  if now.turn == was.turn { return now.flags.all(paving => was.flags.has(paving)) }
-  if was.turn.from < today or now.turn.from < today { return false }
-  now.flags.is_empty() and not now.is_past_leeway()
-}
-
-fn is_harmless(before: StreetPlan, later: StreetPlan, today: Int) -> Bool {
-  claim result == does_no_harm(before, later, today)
-
-  (earlier, booked, pavings) = (before.bookings(), later.bookings(), before.street.pavings)
-  later.street.pavings == pavings and booked.all(now => {
-    earlier.any(
-      was => was.job.id == now.job.id
-        and is_acceptable(was, now, pavings, today)
-        and not clashes_anew(was, earlier, now, booked)
-    )
-  })
-}
-
-// What the page says of a suggestion is true of the plan that it leads to, and it's a gain.
-pub spec fn is_as_shown(shown: Suggestion, before: StreetPlan, later: StreetPlan) -> Bool {
-  lead = shown.movers.first() else return false
-  shown.saving == plan.cents_charged(before) - plan.cents_charged(later)
-    and shown.flags_cleared == plan.flags_raised(before) - plan.flags_raised(later)
-    and shown.clashes_mended
-      == clashes.pairs_among(before.bookings()) - clashes.pairs_among(later.bookings())
-    and shown.leeways_mended
-      == before.bookings().count(is_leeway_broken) - later.bookings().count(is_leeway_broken)
-    and shown.from.street_id == before.street.id
-    and (shown.saving > 0
-      or shown.flags_cleared > 0
-      or shown.clashes_mended > 0
-      or shown.leeways_mended > 0)
-    and before.bookings().any(it => it.job.id == lead.id and it.turn == shown.from.period)
-    and later.bookings().any(it => it.job.id == lead.id and it.turn == shown.to.period)
-    and later.digs.any(
-      dig => dig.opening.has(lead.id)
-        and are_partners(shown.partners, shown.movers, dig.opening.jobs)
-    )
-}
-
-// The partners are just the opening's other jobs that dig some of the same road as one that's
-// moved.
-spec fn are_partners(partners: [Job], movers: [Job], opening: [Job]) -> Bool {
-  opaque
-  every job: Job {
-    meets = movers.any(it => it.stretch.common(job.stretch) is not none)
-    partners.has(job) == (opening.has(job) and meets and movers.all(it => it.id != job.id))
-  }
-}
-
-pub spec fn is_good_advice(
-  found: Suggestion,
-  current: StreetPlan,
-  policy: Policy,
-  today: Int,
-) -> Bool {
-  opaque
-  if moves.after(current, found.moves, policy) returns later {
-    does_no_harm(current, later, today) and is_as_shown(found, current, later)
-  }
-}
-
-// Some jobs that could be picked up together, and the moves to try with them.
-data Idea { movers: List<Job>, moves: List<Move> }
+import ./works { Policy, Street }
 
 // The first days that are worth trying: just before or after the work in another opening that's
 // within reach, and for a flagged job, the date that it asked for or just clear of any repaving or
@@ -229,49 +83,6 @@ fn ideas(current: StreetPlan, policy: Policy, today: Int) -> List<Idea> {
   found
 }
 
-fn helped(earlier: [Booking], booked: [Booking]) -> List<Job> {
-  left = Map.of(booked, now => (now.job.id, mending.troubles(now, booked)))
-  earlier.filter(was => left[was.job.id] < mending.troubles(was, earlier)).map(was => was.job)
-}
-
-// It's none if the idea would do harm, or would do no good.
-fn try_out(current: StreetPlan, idea: Idea, policy: Policy, today: Int) -> Suggestion? {
-  claim if result is some(found) { is_good_advice(found, current, policy, today) }
-
-  later = moves.after(current, idea.moves, policy)
-  if not is_harmless(current, later, today) { return none }
-  (earlier, booked) = (current.bookings(), later.bookings())
-  flags_cleared = current.flag_count() - later.flag_count()
-  clashes_mended = clashes.pair_count(earlier) - clashes.pair_count(booked)
-  leeways_mended =
-    earlier.count(it => it.is_past_leeway()) - booked.count(it => it.is_past_leeway())
-  saving = current.cost() - later.cost()
-  if flags_cleared <= 0 and clashes_mended <= 0 and leeways_mended <= 0 and saving <= 0 {
-    return none
-  }
-
-  lead = idea.movers[0].id
-  landing = try later.dig_with(lead)
-  others = landing.opening.jobs.filter(job => idea.movers.all(it => it.id != job.id))
-  partners = others.filter(job => idea.movers.any(it => it.stretch.overlaps(job.stretch)))
-  prove later.digs.has(landing) and landing.opening.has(lead)
-  prove are_partners(partners, idea.movers, landing.opening.jobs)
-  Suggestion {
-    moves: idea.moves,
-    movers: idea.movers,
-    others,
-    partners,
-    helped: helped(earlier, booked),
-    from: try moves.footprint(current, :job(lead)),
-    to: try moves.footprint(later, :job(lead)),
-    flags_cleared,
-    clashes_mended,
-    leeways_mended,
-    saving,
-    days_shifted: booked.sum(it => it.shift().abs()) - earlier.sum(it => it.shift().abs()),
-  }
-}
-
 // The same, on just the part of the street that the idea could affect.
 fn try_nearby(current: StreetPlan, idea: Idea, policy: Policy, today: Int) -> Suggestion? {
   own = try current.dig_with(idea.movers[0].id)
@@ -320,26 +131,23 @@ fn marking(current: StreetPlan, was: Booking, policy: Policy, today: Int) -> Sug
   try_out(near, Idea { movers: [was.job], moves: [:job(id, day), :mark(id)] }, policy, today)
 }
 
-// Whether it marks the job that it picks up.
-pub fn Suggestion.marks(self) -> Bool { @moves.any(it => it is :mark(_)) }
-
-pub fn Suggestion.mended(self) -> Int { @clashes_mended + @leeways_mended }
-
-pub fn Suggestion.shift(self) -> Int { @to.period.from - @from.period.from }
-
-pub fn Suggestion.involves(self, job_id: Int) -> Bool {
-  @movers.any(it => it.id == job_id) or @others.any(it => it.id == job_id)
-}
-
 // Sorting by this puts the best first.
-pub fn Suggestion.rank(self) -> (Int, Int, Int, Bool, Int, Int) {
-  metres_marked = if @marks() { @from.stretch.size() } else { 0 }
-  (-@flags_cleared, -@mended(), -@saving, @marks(), @days_shifted, metres_marked)
+pub fn rank(found: Suggestion) -> (Int, Int, Int, Bool, Int, Int) {
+  metres_marked = if found.marks() { found.from.stretch.size() } else { 0 }
+  (
+    -found.flags_cleared,
+    -found.mended(),
+    -found.saving,
+    found.marks(),
+    found.days_shifted,
+    metres_marked,
+  )
 }
 
 // Moving A to B is much the same as moving B to A, so only the better of the two is offered.
-fn Suggestion.repeats(self, better: Suggestion) -> Bool {
-  @movers[0].id == better.movers[0].id or (@movers + @others).all(job => better.involves(job.id))
+fn repeats(found: Suggestion, better: Suggestion) -> Bool {
+  found.movers[0].id == better.movers[0].id
+    or (found.movers + found.others).all(job => better.involves(job.id))
 }
 
 fn search(current: StreetPlan, policy: Policy, today: Int) -> List<Suggestion> {
@@ -347,10 +155,10 @@ fn search(current: StreetPlan, policy: Policy, today: Int) -> List<Suggestion> {
     ideas(current, policy, today).filter_map(idea => try_nearby(current, idea, policy, today))
   for dig in current.digs { useful.append(least_moves(current, dig, policy, today)) }
   useful.append(current.bookings().filter_map(it => marking(current, it, policy, today)))
-  useful.sort_by(it => it.rank())
+  useful.sort_by(it => rank(it))
   var kept = List<Suggestion>()
   for found in useful {
-    if not kept.any(better => found.repeats(better)) { kept.push(found) }
+    if not kept.any(better => repeats(found, better)) { kept.push(found) }
   }
 
   kept

@@ -1,7 +1,7 @@
 import ./helpers {
   Sketch, Small, day_zero, job, leak_exemption, marked, paving, street_with, with_permit,
 }
-import ./works { Paving }
+import ./works { Job, Paving }
 
 const policy = Policy { merge_gap: 7, resurfacing_days: 4 }
 

@@ -1,5 +1,6 @@
 // Works out which dates could mend a clash or a broken leeway, or clear a flag. These are only
 // proposals, and advice.stet tries each one before it's offered.
+import ./advice/trial
 import ./clashes
 import ./days { Day }
 import ./forecast
@@ -86,14 +87,9 @@ pub fn moves_of(dig: Dig, current: StreetPlan, today: Int) -> List<Int> {
   counts.sorted_by(count => count.abs())
 }
 
-// Its flags, its clashes and its broken leeway.
-pub fn troubles(booking: Booking, bookings: [Booking]) -> Int {
-  booking.flags.size
-    + clashes.find(booking, bookings).size
-    + (if booking.is_past_leeway() { 1 } else { 0 })
+pub fn troubles_among(bookings: [Booking]) -> Int {
+  bookings.sum(it => trial.troubles(it, bookings))
 }
-
-pub fn troubles_among(bookings: [Booking]) -> Int { bookings.sum(it => troubles(it, bookings)) }
 
 // Whether one of these jobs would get a new date that's beyond its leeway, if they were all that
 // merged.

@@ -1,7 +1,7 @@
 import ./helpers {
   Sketch, Small, day_zero, job, jobs_from, leak_exemption, paving, register_with, street_with,
 }
-import ./following
+import ./advice/following
 import ./plan
 
 const leak = leak_exemption(2)

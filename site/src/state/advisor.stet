@@ -1,7 +1,8 @@
 // The suggestions for the saved plans. They don't follow a drag, since finding them takes a while.
 import widgets/toasts
-import ../rules/advice { Suggestion }
-import ../rules/following
+import ../rules/advice
+import ../rules/advice/following
+import ../rules/advice/suggestion { Suggestion }
 import ../rules/plan { StreetPlan }
 import ../rules/words
 import ../rules/works { Policy, Street }
@@ -27,7 +28,7 @@ task remember {
   @remembered = @findings
 }
 
-pub live suggestions = @findings.flat_map(it => it.suggestions).sorted_by(it => it.rank())
+pub live suggestions = @findings.flat_map(it => it.suggestions).sorted_by(it => advice.rank(it))
 
 pub fn apply(suggestion: Suggestion) {
   desk.check_date()

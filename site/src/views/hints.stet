@@ -1,5 +1,5 @@
 // Marks on a lane that show where something was asked for, could go, or is being taken.
-import ../rules/advice { Suggestion }
+import ../rules/advice/suggestion { Suggestion }
 import ../rules/moves { Footprint }
 import ../rules/span { Span }
 import ../rules/words

@@ -1,4 +1,4 @@
-import ../rules/advice { Suggestion }
+import ../rules/advice/suggestion { Suggestion }
 import ../rules/words
 import ../rules/works { Job }
 import ../state/advisor

@@ -1,10 +1,12 @@
 // Carries out one suggestion, or all of them, on the register.
-import ./advice { Suggestion, does_no_harm, is_as_shown, suggestions }
-import ./integrity
-import ./moves
-import ./plan { StreetPlan }
-import ./register { Move, Register, differs_only_at, is_moved }
-import ./works { Job, Policy, Street }
+import ../advice { suggestions }
+import ../integrity
+import ../moves
+import ../plan { StreetPlan }
+import ../register { Move, Register, differs_only_at, is_moved }
+import ../works { Job, Policy, Street }
+import ./promises { does_no_harm, is_as_shown, is_good_advice }
+import ./suggestion { Suggestion }
 
 fn plan_at(register: Register, at: Size) -> StreetPlan {
   plan.coordinated(register.streets[at], register.policy)
@@ -40,7 +42,7 @@ pub fn follow(edit register: Register, shown: Suggestion, today: Int) -> Bool {
   current = plan_at(register, at)
   if not suggestions(current, register.policy, today).has(shown) { return false }
   prove current.street == register.streets[at]
-  prove advice.is_good_advice(shown, current, register.policy, today)
+  prove is_good_advice(shown, current, register.policy, today)
   prove if moves.after(current, shown.moves, register.policy) returns checked {
     does_no_harm(current, checked, today) and is_as_shown(shown, current, checked)
   }
@@ -130,7 +132,7 @@ fn follow_all_at(edit register: Register, at: Size, today: Int) {
     invariant has_same_works((old register).streets[at], register.streets[at])
 
     later = moves.after(current, best.moves, register.policy)
-    prove advice.is_good_advice(best, current, register.policy, today)
+    prove is_good_advice(best, current, register.policy, today)
     prove does_no_harm(current, later, today)
     proof integrity.job_ids_differ_on_a_street(register.streets, at)
     proof moves_keep_the_terms(current, later, best.moves)
