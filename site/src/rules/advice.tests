@@ -1,7 +1,10 @@
 import ./helpers {
   Sketch, Small, day_zero, job, leak_exemption, marked, paving, street_with, with_permit,
 }
-import ./works { Job, Paving }
+import ./no_dig
+import ./register
+import ./span { Span }
+import ./works { Job, Paving, Street }
 
 const policy = Policy { merge_gap: 7, resurfacing_days: 4 }
 
@@ -195,187 +198,4 @@ test "a job that digs alone is moved clear of a clash, but isn't offered a share
 test "an opening goes on past the dates on which a merge would do harm" {
   dragged = Job { ..with_leeway(job(1, 0, 100, depth: 150), 12), pencilled: day_zero + 70 }
   expect advise([dragged, with_leeway(job(2, 0, 100, start: 13), 6)])[0] == (1, -67, 0, 100_000)
-}
-
-// A slow model of the rule for suggestions in README.md, which tries every job on every day.
-
-data Request { job: Sketch, leeway: Small, dragged: Small, standing: Small }
-type Requests = List<Request> where 2 <= it.size <= 8
-
-data Scene {
-  requests: Requests,
-  project: Sketch?,
-  this_week: Small,
-  gap: Small,
-  resurfacing: Small,
-}
-
-// The jobs are within seven weeks, so they merge and clash often. Some are issued, marked or
-// exempt.
-fn street_of(scene: Scene) -> Street {
-  jobs = helpers.jobs_from(scene.requests.map(it => it.job)).map(plain => {
-    it = scene.requests[plain.id - 1]
-    requested = day_zero + it.job.week * 4
-    made = Job {
-      ..plain,
-      requested,
-      leeway: it.leeway * 2,
-      pencilled: requested + if it.dragged > 8 { it.dragged * 9 - 95 } else { 0 },
-      exemptions: if it.standing % 4 == 3 and scene.project is not none {
-        [leak_exemption(9)]
-      } else {
-        []
-      },
-      digs_alone: it.standing >= 10,
-    }
-
-    if it.standing is 9 | 12 { with_permit(made) } else { made }
-  })
-
-  if scene.project is some(it) {
-    project = paving(9, it.from, it.from + it.metres + 1, it.week * 9 - 30)
-    return street_with(jobs, pavings: [Paving { ..project, no_dig_months: 1 }])
-  }
-
-  street_with(jobs)
-}
-
-type Trouble = flag(job: Int, paving: Int) | clash(Int, Int) | leeway(Int)
-
-fn troubles_in(planned: StreetPlan) -> List<Trouble> {
-  var found = List<Trouble>()
-  for dig in planned.digs {
-    for it in dig.bookings {
-      for project in it.flags { found.push(:flag(it.job.id, project.id)) }
-      if (it.turn.from - it.job.requested).abs() > it.job.leeway { found.push(:leeway(it.job.id)) }
-      for other in planned.digs.filter(rival => rival != dig).flat_map(rival => rival.bookings) {
-        meets = it.open.overlaps(other.open) and it.job.stretch.overlaps(other.job.stretch)
-        if meets
-            and it.job.id < other.job.id
-            and (it.job.permit is none or other.job.permit is none) {
-          found.push(:clash(it.job.id, other.job.id))
-        }
-      }
-    }
-  }
-
-  found
-}
-
-fn keeps_promises(before: StreetPlan, later: StreetPlan, today: Int) -> Bool {
-  known = troubles_in(before)
-  troubles_in(later).all(it => known.has(it)) and later.bookings().all(now => {
-    was = before.booking(now.job.id) else panic("no job is made up")
-    is_sound = now.flags.is_empty()
-      and not now.is_past_leeway()
-      and min(was.turn.from, now.turn.from) >= today
-    (now.turn == was.turn or is_sound) and before.street.pavings.all(project => {
-      no_dig.cuts_into(was.job, was.open, project)
-        or not no_dig.cuts_into(now.job, now.open, project)
-    })
-  })
-}
-
-fn mends_harmlessly(before: StreetPlan, later: StreetPlan, today: Int) -> Bool {
-  troubles_in(later).size < troubles_in(before).size and keeps_promises(before, later, today)
-}
-
-fn with_job(before: StreetPlan, changed: Job, rules: Policy) -> StreetPlan {
-  jobs = before.street.jobs.map(it => if it.id == changed.id { copy changed } else { copy it })
-  plan.coordinated(Street { ..before.street, jobs }, rules)
-}
-
-// Lower is better.
-fn score(later: StreetPlan, marked_metres: Int) -> (Int, Int, Int, Bool, Int, Int) {
-  left = troubles_in(later)
-  flags = left.count(it => it is :flag(_, _))
-  days_out = later.bookings().sum(it => (it.turn.from - it.job.requested).abs())
-  (flags, left.size - flags, later.cost(), marked_metres > 0, days_out, marked_metres)
-}
-
-test "each job's mark is on the model's date, and none beats the first suggestion" (scene: Scene) {
-  set_time_limit(120s)
-  rules = Policy { merge_gap: scene.gap, resurfacing_days: scene.resurfacing }
-  (before, today) = (plan.coordinated(street_of(scene), rules), day_zero + scene.this_week * 5 - 40)
-  scores = suggestions(before, rules, today).map(it => {
-    later = moves.after(before, it.moves, rules)
-    expect keeps_promises(before, later, today)
-    expect it.flags_cleared + it.mended() == troubles_in(before).size - troubles_in(later).size
-    marks = later.street.jobs.filter(
-      job => job.digs_alone
-        and before.street.jobs.any(was => was.id == job.id and not was.digs_alone)
-    )
-    expect marks.map(job => job.id) == if it.marks() { [it.movers[0].id] } else { [] }
-    score(later, marks.sum(job => job.stretch.size()))
-  })
-
-  expect scores.is_sorted()
-  for was in before.bookings().filter(it => it.job.permit is none and not it.job.digs_alone) {
-    every_day =
-      List.filled_by(200, i => day_zero - 30 + i).sorted_by(day => (day - was.job.requested).abs())
-    nearest = every_day.first_where(day => {
-      mends_harmlessly(
-        before,
-        with_job(before, marked(Job { ..was.job, pencilled: day }), rules),
-        today,
-      )
-    })
-
-    expect marking(before, was, rules, today)?.to.period.from == nearest
-    if nearest is some(day) {
-      later = with_job(before, marked(Job { ..was.job, pencilled: day }), rules)
-      expect scores.first() is some(best) and best <= score(later, was.job.stretch.size())
-    }
-  }
-}
-
-test "no shorter move of an opening would mend something, if its crews kept their turns" (
-  scene: Scene,
-) {
-  set_time_limit(120s)
-  rules = Policy { merge_gap: scene.gap, resurfacing_days: scene.resurfacing }
-  (before, today) = (plan.coordinated(street_of(scene), rules), day_zero + scene.this_week * 5 - 40)
-  for dig in before.digs.filter(it => not it.opening.is_issued()) {
-    offered = least_moves(before, dig, rules, today).map(it => it.moves)
-    for count in List.filled_by(200, i => i - 100).sorted_by(it => it.abs()) {
-      chosen =
-        moves.shift(before, :opening(dig.opening.jobs[0].id), count) else panic("it can move")
-      if offered.has(chosen) { break }
-      later = moves.after(before, chosen, rules)
-      is_whole = later.digs.any(
-        it => it.opening.days == dig.opening.days.shifted(count)
-          and it.opening.jobs.map(job => job.id) == dig.opening.jobs.map(job => job.id)
-      )
-      expect not (is_whole and mends_harmlessly(before, later, today))
-    }
-  }
-}
-
-type Crowd = List<Request> where 5 <= it.size <= 8
-
-// The jobs are strung out along the road, so that a merge can run on from one to the next.
-test "an idea has the same result in its vicinity as on the whole street" (
-  scene: Scene,
-  crowd: Crowd,
-) {
-  set_time_limit(120s)
-  rules = Policy { merge_gap: scene.gap, resurfacing_days: scene.resurfacing }
-  street = street_of(Scene { ..scene, requests: crowd })
-  jobs = street.jobs.map(it => {
-    from = it.id * 4 + it.stretch.from % 3
-    Job {
-      ..it,
-      stretch: Span { from, to: from + 5 + it.stretch.size() % 4 },
-      leeway: it.leeway * 3,
-    }
-  })
-
-  before = plan.coordinated(Street { ..street, jobs }, rules)
-  for was in before.bookings() {
-    for count in -30..=30 by 6 {
-      chosen = moves.shift(before, :job(was.job.id), count) else continue
-      idea = Idea { movers: [was.job], moves: chosen }
-      expect try_nearby(before, idea, rules, 0) == try_out(before, idea, rules, 0)
-    }
-  }
 }

@@ -4,6 +4,7 @@ import ../rules/advice
 import ../rules/advice/following
 import ../rules/advice/suggestion { Suggestion }
 import ../rules/plan { StreetPlan }
+import ../rules/search/ranking
 import ../rules/words
 import ../rules/works { Policy, Street }
 import ./desk
@@ -28,7 +29,7 @@ task remember {
   @remembered = @findings
 }
 
-pub live suggestions = @findings.flat_map(it => it.suggestions).sorted_by(it => advice.rank(it))
+pub live suggestions = @findings.flat_map(it => it.suggestions).sorted_by(it => ranking.rank(it))
 
 pub fn apply(suggestion: Suggestion) {
   desk.check_date()

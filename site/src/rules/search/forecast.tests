@@ -1,5 +1,5 @@
-import ./helpers { Sketch, Small, jobs_from, street_with }
-import ./plan
+import ../helpers { Sketch, Small, jobs_from, street_with }
+import ../plan
 
 test "the forecast gives each job the date that merging does" (
   sketches: List<Sketch>,

@@ -1,10 +1,10 @@
 // Picks out the part of a street that a change to one opening could affect. An idea has the same
 // result there as on the whole street, and is much quicker to try.
+import ../openings { Opening }
+import ../plan { Dig, StreetPlan }
+import ../span { Span }
+import ../works { Job, Policy, Street }
 import ./forecast
-import ./openings { Opening }
-import ./plan { Dig, StreetPlan }
-import ./span { Span }
-import ./works { Job, Policy, Street }
 
 // The days that an opening's jobs could have had at any stage of their merging.
 fn reach(put_on: Span, closed_days: Int) -> Span {

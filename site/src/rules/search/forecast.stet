@@ -1,8 +1,8 @@
 // Foresees how jobs would merge, so that the search can drop a hopeless idea early. openings.stet
 // puts the crews in order again at every merge, which is too slow to repeat for each job of a
 // crowded street. No date that the page shows comes from here.
-import ./span { Span }
-import ./works { Job, Policy }
+import ../span { Span }
+import ../works { Job, Policy }
 
 // A future opening. It's one trench, so it digs all of `road`. Its jobs were put on days in
 // `put_on`.
