@@ -6,6 +6,7 @@ import ./rules/days
 import ./rules/example
 import ./rules/register { Refusal, Register }
 import ./rules/span { Span }
+import ./rules/warnings { Warning }
 import ./rules/works { Job, Paving, Street, Utility }
 
 pub fn open_office() -> BrowserTab {
@@ -179,9 +180,15 @@ pub fn sewer_and_leak(start: (Int, Int)) -> List<Job> {
 }
 
 // The codes in one of the lists beside the calendar.
-pub fn listed(tab: BrowserTab, concern: Str) -> List<Text> {
+pub fn listed(tab: BrowserTab, kind: Warning) -> List<Text> {
   tab.press("escape")
-  tab.texts(css(".{concern} .job-code"))
+  tab.texts(css("[data-warning={kind.name}] .job-code"))
+}
+
+// The codes in all of those lists.
+pub fn all_listed(tab: BrowserTab) -> List<Text> {
+  tab.press("escape")
+  tab.texts(css(".concern .job-code"))
 }
 
 pub fn saved_plan(tab: BrowserTab) -> Register {

@@ -41,7 +41,7 @@ test "a job that's just after an issued one, or just beside it, doesn't clash" {
 test "two jobs that clash are both listed, and each one's panel and letter name the other" {
   [sewer, leak] = sewer_and_leak((5, 10)) else panic("there are two")
   tab = open_high_street([sewer, marked(leak)])
-  expect listed(tab, "clashing") == ["S1", "G2"]
+  expect listed(tab, :clash) == ["S1", "G2"]
   (code, applicant, other) = each(
     ("S1", "Sewer Co", "G2, which is planned to be open at 100–106 m during 10 May – 15 May 2027"),
     ("G2", "Gas Co", "S1, which is planned to be open at 0–400 m during 3 May – 20 Jun 2027"),

@@ -14,7 +14,7 @@ fn issue_water_main(pavings: [Paving]) -> BrowserTab {
 
 // The jobs that are listed for their waivers, what W1's panel says of that, and what's paid.
 fn misfits(tab: BrowserTab) -> List<Text> {
-  codes = listed(tab, "misfit")
+  codes = listed(tab, :misfit)
   tab.click("W1")
   expect scores(tab)[3] == "0" and tab.texts(css(".dates")) == ["1 Jun – 10 Jun 2027, as requested"]
   codes + tab.texts(css("aside .alert.misfit")) + [scores(tab)[2]]
@@ -103,7 +103,7 @@ test "an issued job is warned of just when some metre of its own would now be bi
     Job { ..request(2, :gas, (7, 16), 100, 5, (6, 4)), permit },
   ]
   tab = open_high_street(jobs, pavings: pavings_of(now))
-  codes = listed(tab, "misfit")
+  codes = listed(tab, :misfit)
   for job in jobs {
     metres = List.filled_by(job.stretch.size(), i => job.stretch.from + i)
     charged = metres.count(it => waives(then, it) and not waives(now, it))

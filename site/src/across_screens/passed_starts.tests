@@ -15,7 +15,7 @@ fn open_with_w1_from(day: Int) -> BrowserTab {
 
 // All that's said of a passed start: in the list, the offer, the panels and the letters.
 fn warnings(tab: BrowserTab) -> List<Text> {
-  var said = listed(tab, "passed") + tab.texts(css(".overdue .includes"))
+  var said = listed(tab, :passed_start) + tab.texts(css(".overdue .includes"))
   for code in ["W1", "G2"] {
     tab.click(code)
     said += tab.texts(css("aside .alert.passed")).map(it => "{code}: {it}")

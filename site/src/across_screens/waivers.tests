@@ -123,7 +123,7 @@ test "a suggestion counts the waiver that it gains" {
   tab = open_high_street([request(1, :water, (0, 100), 150, 10, (7, 10))], pavings: [
     repaving(2027, 7, 1),
   ])
-  expect listed(tab, "cutting") == ["W1"] and scores(tab)[2] == "$10,000.00"
+  expect listed(tab, :flag) == ["W1"] and scores(tab)[2] == "$10,000.00"
   expect tab.texts(css(".suggestions :is(.move, .gains span)"))
     == ["Start 23 days earlier, on 17 Jun.", "Clears 1 flag", "Saves $10,000.00", "Marks no job"]
   tab.click("Move W1")

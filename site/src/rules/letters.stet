@@ -1,16 +1,22 @@
 // Drafts a letter to an applicant, which proposes the plan's dates and says why.
 import ./applicants { Applicants }
-import ./clashes
 import ./no_dig
 import ./plan { Booking, Dig, StreetPlan }
 import ./register { Register }
 import ./span { Span }
+import ./waivers
+import ./warnings/clashes
+import ./warnings/flags
+import ./warnings/leeways
+import ./warnings/passed_starts
 import ./words
 import ./works { Job, Policy, Street }
 
 pub data Note { label: Text, text: Text, is_warning: Bool = false }
 pub data Item { job: Job, heading: Text, shift: Int, charge: Int, notes: List<Note> }
 pub data Letter { applicant: Text, office: Text, date: Text, items: List<Item> }
+
+fn warning(label: Str, text: Str) -> Note { Note { label, text, is_warning: true } }
 
 fn date_notes(booking: Booking, today: Int) -> List<Note> {
   job = booking.job
@@ -26,15 +32,8 @@ fn date_notes(booking: Booking, today: Int) -> List<Note> {
     },
   ]
 
-  if booking.describe_passed_start(today) is some(text) {
-    notes.push(Note { label: "Start", text, is_warning: true })
-  }
-
-  if booking.is_past_leeway() {
-    text = "You gave us {words.day_count(job.leeway)} of leeway, and this change needs more."
-    notes.push(Note { label: "Leeway", text, is_warning: true })
-  }
-
+  if passed_starts.warning(booking, today) is some(text) { notes.push(warning("Start", text)) }
+  if leeways.letter_warning(booking) is some(text) { notes.push(warning("Leeway", text)) }
   notes
 }
 
@@ -60,9 +59,7 @@ fn no_dig_notes(booking: Booking, street: Street, policy: Policy) -> List<Note> 
   var notes = List<Note>()
   for paving in street.pavings {
     if booking.flags.has(paving) {
-      alternative = if no_dig.can_be_exempt(booking.open, paving) { " or an exemption" } else { "" }
-      text = "This dig {booking.describe_flag(paving)}. It needs other dates{alternative}."
-      notes.push(Note { label: "Flagged", text, is_warning: true })
+      notes.push(warning("Flagged", flags.letter_warning(booking, paving)))
     } else if no_dig.exemption_for(job, paving) is some(exemption) {
       text = "Approved by {exemption.approved_by}, for the repaving of {words.date(paving.start)}: {exemption.reason}"
       notes.push(Note { label: "Exemption", text })
@@ -77,15 +74,14 @@ fn no_dig_notes(booking: Booking, street: Street, policy: Policy) -> List<Note> 
 }
 
 fn clash_notes(booking: Booking, neighbours: [Booking]) -> List<Note> {
-  clashes.find(booking, neighbours)
-    .map(it => Note { label: "Clash", text: clashes.warning(it), is_warning: true })
+  clashes.find(booking, neighbours).map(other => warning("Clash", clashes.warning(other)))
 }
 
 fn cost_notes(booking: Booking, street: Street, policy: Policy) -> List<Note> {
   alone = plan.cost_alone(booking.job, street, policy)
   comparison = if booking.charge != alone { ", instead of {words.money(alone)} alone" } else { "" }
   cost = Note { label: "Resurfacing", text: "{words.money(booking.charge)}{comparison}." }
-  if booking.describe_waiver() is some(text) {
+  if waivers.notice(booking.job, booking.metres_waived) is some(text) {
     [Note { label: "Waiver", text }, cost]
   } else {
     [cost]

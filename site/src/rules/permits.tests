@@ -2,6 +2,7 @@ import ./helpers {
   Sketch, Small, day_zero, job, jobs_from, leak_exemption, paving, register_with, street_with,
 }
 import ./register { Move, unsaved }
+import ./warnings
 import ./works { Street }
 
 fn office(jobs: [Job]) -> Register {
@@ -25,11 +26,11 @@ test "issuing what has begun fixes just that, and changes no opening's jobs, dat
   var held = office(jobs_from(sketches))
   (before, today) = (figures(held), day_zero + this_week * 7)
   shown = overdue(plans_of(held), today)
-  expect plan.passed_starts(plans_of(held), today).size == shown.sum(
+  expect warnings.listed(:passed_start, plans_of(held), today).size == shown.sum(
     it => it.lines.count(line => line.turn.from < today and line.turn.from != line.job.requested)
   )
   issue(edit held, shown)
-  expect plan.passed_starts(plans_of(held), today).is_empty()
+  expect warnings.listed(:passed_start, plans_of(held), today).is_empty()
   expect figures(held) == before and overdue(plans_of(held), today).is_empty()
   for dig in plans_of(held)[0].digs {
     expect dig.opening.is_issued() == (dig.opening.days.from < today)

@@ -5,7 +5,6 @@ import ./openings { Opening }
 import ./span { Span }
 import ./trench { Piece }
 import ./waivers
-import ./words
 import ./works { CentsPerMetre, Job, Paving, Policy, Street, max_street_length }
 
 pub data Booking {
@@ -31,34 +30,7 @@ pub fn Booking.shift(self) -> Int { @turn.from - @job.requested }
 
 pub fn Booking.is_past_leeway(self) -> Bool { @shift().abs() > @job.leeway }
 
-// A job that began when it asked to is only waiting for its permit.
-pub fn Booking.has_passed_start(self, today: Int) -> Bool {
-  not @job.is_issued() and @shift() != 0 and @turn.from < today
-}
-
-pub fn Booking.describe_passed_start(self, today: Int) -> Text? {
-  if not @has_passed_start(today) { return none }
-  "The proposed start, {words.date(@turn.from)}, has passed."
-}
-
-// Completes a sentence that begins "This dig".
-pub fn Booking.describe_flag(self, paving: Paving) -> Text {
-  repaving = no_dig.repaving_days(paving)
-  if @open.overlaps(repaving) {
-    return "is open during the repaving of {words.dates(repaving)}"
-  }
-
-  cut = @job.stretch.common(paving.stretch) else panic("a flagged job overlaps the repaving")
-  free_again = words.date(no_dig.no_dig_days(paving).to)
-  "cuts {words.metres(cut.size())} of new surface, which can't be dug until {free_again}"
-}
-
-pub fn Booking.describe_waiver(self) -> Text? {
-  if @metres_waived == 0 { return none }
-  due = if @job.is_issued() { "were due" } else { "are due" }
-  window = words.day_count(waivers.max_days_between)
-  "{@job.code()} has {words.metres(@metres_waived)} of resurfacing waived, since the pavers {due} there within {window} of the street's reopening."
-}
+pub fn Booking.is_flagged(self) -> Bool { not @flags.is_empty() }
 
 pub fn Dig.cost(self) -> Int { @bookings.sum(booking => booking.charge) }
 
@@ -282,6 +254,10 @@ pub fn as_requested(street: Street, policy: Policy) -> StreetPlan {
 
 pub fn StreetPlan.bookings(self) -> List<Booking> { @digs.flat_map(dig => dig.bookings) }
 
+pub fn StreetPlan.bookings_where(self, is_wanted: fn(Booking) -> Bool) -> List<Booking> {
+  @digs.flat_map(dig => dig.bookings.filter(is_wanted))
+}
+
 pub fn StreetPlan.booking(self, job_id: Int) -> Booking? {
   @bookings().first_where(booking => booking.job.id == job_id)
 }
@@ -313,19 +289,6 @@ pub fn StreetPlan.flag_count(self) -> Int {
 // The days on which some part of the street is closed for a dig.
 pub fn StreetPlan.closures(self) -> List<Span> { span.union(@digs.map(dig => dig.opening.days)) }
 
-// The jobs that are proposed a start that has passed.
-pub fn passed_starts(plans: [StreetPlan], today: Int) -> List<Booking> {
-  claim every booking: Booking {
-    result.has(booking)
-      == (plans.any(it => it.digs.any(dig => dig.bookings.has(booking)))
-        and booking.job.permit is none
-        and booking.turn.from < today
-        and booking.turn.from != booking.job.requested)
-  }
-
-  plans.flat_map(it => it.bookings()).filter(it => it.has_passed_start(today))
-}
-
 pub data Totals { openings: Int, closure_days: Int, cost: Int, flagged_jobs: Int }
 
 pub fn totals(plans: [StreetPlan]) -> Totals {
@@ -333,6 +296,6 @@ pub fn totals(plans: [StreetPlan]) -> Totals {
     openings: plans.sum(it => it.digs.size),
     closure_days: plans.sum(it => it.closures().sum(days => days.size())),
     cost: plans.sum(it => it.cost()),
-    flagged_jobs: plans.sum(it => it.bookings().count(booking => not booking.flags.is_empty())),
+    flagged_jobs: plans.sum(it => it.bookings().count(booking => booking.is_flagged())),
   }
 }

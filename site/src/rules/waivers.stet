@@ -1,5 +1,6 @@
 // Nobody is charged for a surface that the pavers are about to tear up.
 import ./span { Span }
+import ./words
 import ./works { Job, Paving }
 
 pub const max_days_between = 60
@@ -102,4 +103,12 @@ pub fn metres_only_in(stretch: Span, waived: [Span], others: [Span]) -> Int {
   }
 
   metres(stretch, waived + others) - metres(stretch, others)
+}
+
+// What a job's panel and its letter say of its waiver, if it has one.
+pub fn notice(job: Job, metres_waived: Int) -> Text? {
+  if metres_waived == 0 { return none }
+  due = if job.is_issued() { "were due" } else { "are due" }
+  window = words.day_count(max_days_between)
+  "{job.code()} has {words.metres(metres_waived)} of resurfacing waived, since the pavers {due} there within {window} of the street's reopening."
 }

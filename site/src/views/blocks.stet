@@ -103,7 +103,7 @@ fn describe(booking: Booking, is_clashing: Bool) -> Text {
   var text = "{job.title}, {words.stretch(job.stretch)}, {words.dates(booking.turn)}"
   if job.digs_alone { text.add(", digs alone") }
   if job.is_issued() { text.add(", issued") }
-  if not booking.flags.is_empty() { text.add(", flagged") }
+  if booking.is_flagged() { text.add(", flagged") }
   if is_clashing { text.add(", clashes with another job") }
   text
 }
@@ -141,7 +141,7 @@ pub view JobBlock(booking: Booking, street: Street, is_clashing: Bool, look: Loo
       class="block"
       data-tip={if drag.is_dragging { none } else { some("{@job.title}, {@job.applicant}") }}
       aria-current={focus.selected_job == @job.id}
-      class.flagged={not booking.flags.is_empty()}
+      class.flagged={booking.is_flagged()}
       class.issued={@job.is_issued()}
       class.upright={look.lettering == :upright}
       data-utility={@job.utility}

@@ -2,11 +2,14 @@
 import icons { Icon }
 import time
 import widgets/toasts
-import ../rules/clashes
 import ../rules/days { Day }
-import ../rules/misfits
 import ../rules/plan { Booking, StreetPlan }
 import ../rules/register { Move }
+import ../rules/waivers
+import ../rules/warnings/clashes
+import ../rules/warnings/leeways
+import ../rules/warnings/misfits
+import ../rules/warnings/passed_starts
 import ../rules/words
 import ../rules/works { Job }
 import ../state/advisor
@@ -40,9 +43,11 @@ pub view JobPanel(plan: StreetPlan, job_id: Int) {
         <p class="alert warning clash">{clashes.warning(other)}</p>
       }
       <NoDigNotices booking={booking} street={plan.street}/>
-      if booking.describe_waiver() is some(text) { <p class="alert success waiver">{text}</p> }
-      if misfits.find(booking, plan.street.pavings) is some(misfit) {
-        <p class="alert warning misfit">{misfit.warning()}</p>
+      if waivers.notice(job, booking.metres_waived) is some(text) {
+        <p class="alert success waiver">{text}</p>
+      }
+      if misfits.warning(booking, plan.street.pavings) is some(text) {
+        <p class="alert warning misfit">{text}</p>
       }
       suggestions = advisor.suggestions.filter(it => it.involves(job_id) or it.helped.has(job))
       if not suggestions.is_empty() and drag.outline is none {
@@ -100,12 +105,10 @@ view Dates(booking: Booking) {
         "It was put on {words.short_date(@job.pencilled)}, and takes its turn in the shared opening."
       </p>
     }
-    if booking.describe_passed_start(desk.today) is some(text) {
+    if passed_starts.warning(booking, desk.today) is some(text) {
       <p class="alert warning passed">{text}</p>
     }
-    if booking.is_past_leeway() {
-      <p class="alert warning">"That's further than {@job.applicant} said it could move."</p>
-    }
+    if leeways.warning(booking) is some(text) { <p class="alert warning">{text}</p> }
     <form on.submit={submit()}>
       <input
         type="date"

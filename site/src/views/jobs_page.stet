@@ -36,7 +36,7 @@ data Row {
 Row is fields.Fields
 
 fn status(booking: Booking, dig: Dig) -> Status {
-  if not booking.flags.is_empty() { return :flagged }
+  if booking.is_flagged() { return :flagged }
   if booking.is_past_leeway() { return :stretched }
   if not booking.job.exemptions.is_empty() { return :exempt }
   if dig.opening.is_shared() { :sharing } else { :alone }

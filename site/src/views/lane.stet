@@ -2,9 +2,9 @@
 // trench are side by side, and a job in a no-dig period is on top of it.
 import icons { Icon }
 import widgets/menus
-import ../rules/clashes
 import ../rules/days
 import ../rules/plan { StreetPlan }
+import ../rules/warnings/clashes
 import ../rules/words
 import ../rules/works { Street }
 import ../state/advisor
@@ -22,7 +22,7 @@ import ./street_form
 pub view Lane(plan: StreetPlan, width: F64, height: F64) {
   live street = plan.street
   live bookings = plan.bookings().sorted_by(booking => booking.job.id)
-  live clashing = clashes.among(@bookings).map(booking => booking.job.id)
+  live clashing = clashes.among(plan).map(booking => booking.job.id)
   live placed = layout.lay_out(plan, @clashing, focus.window, width, height)
   live suggestions = advisor.suggestions.filter(it => it.from.street_id == @street.id)
   live outline = if drag.outline?.street_id == @street.id { copy drag.outline } else { none }

@@ -25,8 +25,8 @@ pub fn badges(booking: Booking, is_clashing: Bool) -> List<Badge> {
     :alone => booking.job.digs_alone
     :lock => booking.job.is_issued()
     :clash => is_clashing
-    :flag => not booking.flags.is_empty()
-    :exempt => booking.flags.is_empty() and not booking.job.exemptions.is_empty()
+    :flag => booking.is_flagged()
+    :exempt => not booking.is_flagged() and not booking.job.exemptions.is_empty()
   })
 }
 

@@ -1,7 +1,7 @@
 import test_tabs { BrowserTab, css }
 import ../clerk {
-  change_unheard, click_all, listed, open_high_street, opening_of, request, rows, scores,
-  sewer_and_leak,
+  all_listed, change_unheard, click_all, listed, open_high_street, opening_of, request, rows,
+  scores, sewer_and_leak,
 }
 import ../rules/register { Refusal }
 
@@ -19,7 +19,7 @@ test "a marked job keeps its date and pays in full, until the mark is taken off"
   if each(false, true) { tab.reload() }
   expect opening_of(tab, "S1")[1..] == ["S1 | 3 May – 16 Jun 2027 | $40,000.00"]
   expect opening_of(tab, "G2")[1..] == ["G2 | 26 Apr – 27 Apr 2027 | $600.00"]
-  expect scores(tab) == apart and listed(tab, "concern") == [] and tab.count(css(".settled")) == 1
+  expect scores(tab) == apart and all_listed(tab) == [] and tab.count(css(".settled")) == 1
 
   click_all(tab, ["G2", "Take the mark off"])
   expect scores(tab) == merged
@@ -58,14 +58,14 @@ test "the others merge without a marked job, whose mark outlasts a permit and an
   mark(tab, "G2")
   alone: List<Text> = ["G2 | 11 Jun – 15 Jun 2027 | $10,000.00"]
   expect tab.texts(css("aside .clash")).size == 2 and scores(tab) == ["2", "19", "$20,000.00", "0"]
-  expect listed(tab, "clashing") == ["W1", "C3", "G2"]
+  expect listed(tab, :clash) == ["W1", "C3", "G2"]
   expect opening_of(tab, "W1")[1..]
     == ["W1 | 1 Jun – 10 Jun 2027 | $5,000.00", "C3 | 11 Jun – 15 Jun 2027 | $5,000.00"]
 
   tab.press("escape")
   click_all(tab, ["Show G2", "Issue the permit"])
   expect tab.count(css("aside .clash")) == 0 and tab.is_disabled("Take the mark off")
-  expect listed(tab, "clashing") == ["W1", "C3"]
+  expect listed(tab, :clash) == ["W1", "C3"]
 
   click_all(tab, ["G2", "Withdraw the permit", "Edit job"])
   tab.type("Work", "Mend the leak")

@@ -2,6 +2,7 @@
 import icons { Icon }
 import ../rules/no_dig
 import ../rules/plan { Booking }
+import ../rules/warnings/flags
 import ../rules/words
 import ../rules/works { Exemption, Job, Paving, Street }
 import ../state/desk
@@ -22,13 +23,11 @@ view Flag(booking: Booking, paving: Paving, street_id: Int) {
   <div class="notice flag">
     <Icon name={icons.flag}/>
     <div>
+      <p>{flags.warning(booking, paving)}</p>
       if no_dig.can_be_exempt(booking.open, paving) {
-        <p>"This dig {booking.describe_flag(paving)}."</p>
         <button class="small" on.click={forms.open(:exemption(street_id, booking.job, paving))}>
           "Record an exemption"
         </button>
-      } else {
-        <p>"This dig {booking.describe_flag(paving)}. It needs other dates."</p>
       }
     </div>
   </div>

@@ -1,6 +1,6 @@
 // A reminder of the openings that have begun without a permit.
 import ../rules/permits
-import ../rules/plan
+import ../rules/warnings
 import ../state/desk
 import ../state/drag
 
@@ -10,7 +10,7 @@ pub view OverdueNotice() {
   live overdue = permits.overdue(drag.plans, desk.today)
 
   // An opening begins no later than its jobs do, so the offer includes all of these.
-  live passed = plan.passed_starts(drag.plans, desk.today).size
+  live passed = warnings.listed(:passed_start, drag.plans, desk.today).size
 
   fn issue() {
     shown = copy @overdue

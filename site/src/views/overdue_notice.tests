@@ -29,9 +29,9 @@ test "the offer counts jobs and not openings, and a start passes at midnight" {
     request(2, :gas, (0, 100), 100, 5, (3, 3)),
     request(3, :cable, (0, 100), 50, 5, (3, 4)),
   ])
-  expect listed(tab, "passed") == ["G2"]
+  expect listed(tab, :passed_start) == ["G2"]
   wait(16h)
-  expect listed(tab, "passed") == ["G2", "C3"]
+  expect listed(tab, :passed_start) == ["G2", "C3"]
   expect tab.texts(css(".overdue :is(p, .includes)")) == [
     "1 opening began before today and isn't issued.",
     "That includes 2 jobs whose proposed start has passed.",

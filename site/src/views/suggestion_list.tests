@@ -1,7 +1,7 @@
 import test_tabs { BrowserTab, css, open_tab, wait }
 import ../clerk {
-  click_all, listed, measure, move_to, open_after, open_high_street, open_office, opening_of,
-  repaving, request, scores, sewer_and_leak, water_main,
+  all_listed, click_all, listed, measure, move_to, open_after, open_high_street, open_office,
+  opening_of, repaving, request, scores, sewer_and_leak, water_main,
 }
 import ../rules/helpers { marked, span }
 import ../rules/works { Job }
@@ -85,7 +85,7 @@ test "a job is moved clear of one that digs alone" {
     "Marks no job",
   ]
   tab.click("Move S1")
-  expect listed(tab, "concern") == []
+  expect all_listed(tab) == []
 }
 
 test "a whole opening is moved just far enough to mend a leeway" {
@@ -142,7 +142,7 @@ test "nothing is suggested if the only cure is beyond a leeway" {
     Job { ..sewer, leeway: 12 },
     Job { ..leak, digs_alone: each(false, true) },
   ])
-  expect listed(tab, "concern").has("G2") and first_suggestion(tab) == []
+  expect all_listed(tab).has("G2") and first_suggestion(tab) == []
 }
 
 test "a mark can clear flags, and stays when its job is moved and flagged again" {
@@ -151,7 +151,7 @@ test "a mark can clear flags, and stays when its job is moved and flagged again"
     request(2, :gas, (20, 80), 100, 5, (5, 25)),
   ]
   tab = open_high_street(jobs.map(it => Job { ..it, leeway: 0 }), pavings: [repaving(2027, 6, 20)])
-  expect listed(tab, "cutting") == ["W1", "G2"]
+  expect listed(tab, :flag) == ["W1", "G2"]
   expect first_suggestion(tab) == [
     "G2",
     "Start 20 days earlier, on 25 May, and dig alone. That helps W1.",
@@ -161,9 +161,9 @@ test "a mark can clear flags, and stays when its job is moved and flagged again"
     "Marks G2",
   ]
   tab.click("Mark G2")
-  expect listed(tab, "concern") == []
+  expect all_listed(tab) == []
   move_to(tab, "G2", "2027-07-05")
-  expect tab.is_visible("G2 digs alone.") and listed(tab, "cutting") == ["G2"]
+  expect tab.is_visible("G2 digs alone.") and listed(tab, :flag) == ["G2"]
 }
 
 test "either of two jobs that clash is offered the earlier of its least moves, unless it's issued" {

@@ -1,7 +1,7 @@
-import ../clashes
 import ../helpers {
   Sketch, Small, day_zero, jobs_from, paving, register_with, street_with, with_permit,
 }
+import ../warnings/clashes
 import ../works { Job }
 
 const policy = Policy { merge_gap: 7, resurfacing_days: 4 }

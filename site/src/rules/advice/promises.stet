@@ -1,9 +1,9 @@
 // What's promised of every suggestion. None of this is built: trial.stet has the checks that run,
 // which are proved to agree with it.
-import ../clashes
 import ../moves
 import ../no_dig
 import ../plan { Booking, StreetPlan }
+import ../warnings/clashes
 import ../works { Job, Paving, Policy }
 import ./suggestion { Suggestion }
 

@@ -1,9 +1,9 @@
 // Tries an idea out by the full rules, and makes a suggestion of it only if it keeps the promises.
-import ../clashes
 import ../moves
 import ../no_dig
 import ../plan { Booking, StreetPlan }
 import ../register { Move }
+import ../warnings/clashes
 import ../works { Job, Paving, Policy }
 import ./promises { are_partners, does_no_harm, has_no_new_clash, intrusion, is_good_advice }
 import ./suggestion { Suggestion }

@@ -32,7 +32,7 @@ fn movers_in(dig: Dig) -> List<Movers> {
     Movers { handle: :opening(dig.opening.jobs[0].id), bookings: dig.bookings },
   ]
   for booking in dig.bookings {
-    if dig.opening.is_shared() and not booking.flags.is_empty() {
+    if dig.opening.is_shared() and booking.is_flagged() {
       found.push(Movers { handle: :job(booking.job.id), bookings: [booking] })
     }
   }
@@ -97,7 +97,7 @@ fn starts_to_try(
   today: Int,
 ) -> List<Int> {
   var starts = starts_to_share(movers, own, current, policy)
-  if movers.bookings.any(it => not it.flags.is_empty()) {
+  if movers.bookings.any(it => it.is_flagged()) {
     starts.push(max(movers.lead().requested, today))
     starts.append(starts_clear_of_repaving(movers, current, policy))
     starts.append(starts_clear_of_trenches(movers, current, policy))

@@ -1,9 +1,9 @@
 // Finds the shortest move of each opening that clears a flag, or mends a clash or a broken leeway.
 import ../advice/suggestion { Suggestion }
 import ../advice/trial { Idea }
-import ../clashes
 import ../moves
 import ../plan { Dig, StreetPlan }
+import ../warnings/clashes
 import ../works { Policy }
 import ./outlook { Outlook, is_misplaced, room_to_move }
 import ./short_cuts

@@ -1,9 +1,9 @@
 // Foresees which moves of a job would do harm or mend something, so that least_moves.stet and
 // marking.stet needn't try every day of its leeway.
-import ../clashes
 import ../no_dig
 import ../plan { Booking, StreetPlan }
 import ../span { Span }
+import ../warnings/clashes
 
 // What a job would meet if it were moved. Each span is a run of moves, in days.
 pub type Outlook {
@@ -51,9 +51,7 @@ pub fn Outlook.allows(self, count: Int) -> Bool {
 pub fn Outlook.ends_a_clash(self, count: Int) -> Bool { @old_clashes.any(it => not it.has(count)) }
 
 // Any move that does no harm mends this.
-pub fn is_misplaced(booking: Booking) -> Bool {
-  booking.is_past_leeway() or not booking.flags.is_empty()
-}
+pub fn is_misplaced(booking: Booking) -> Bool { booking.is_past_leeway() or booking.is_flagged() }
 
 // The moves that keep every one of the jobs within its leeway, and out of the past.
 pub fn room_to_move(group: [Booking], today: Int) -> Span? {

@@ -1,12 +1,12 @@
 // A permit keeps its waiver whatever becomes of the repaving, so the two may no longer fit.
-import ./openings
-import ./plan { Booking, Dig, StreetPlan }
-import ./waivers { is_waived }
-import ./works { Paving, Street }
+import ../openings
+import ../plan { Booking, Dig, StreetPlan }
+import ../waivers { is_waived }
+import ../works { Paving, Street }
 
 // An issued job's waived metres that would now be charged, and its charged ones that would now be
 // waived.
-pub data Misfit { now_charged: Int, now_waived: Int }
+data Misfit { now_charged: Int, now_waived: Int }
 
 spec fn metres_waived_only_by(booking: Booking, pavings: [Paving], others: [Paving]) -> Int {
   range_list(booking.job.stretch.from, booking.job.stretch.to).count(metre => {
@@ -24,7 +24,7 @@ spec fn is_misfit(booking: Booking, pavings: [Paving]) -> Bool {
 }
 
 // A job's trench is open until its opening's last closed day, which is what a waiver goes by.
-pub fn find(booking: Booking, pavings: [Paving]) -> Misfit? {
+fn find(booking: Booking, pavings: [Paving]) -> Misfit? {
   claim (result is not none) == is_misfit(booking, pavings)
   claim if result is some(misfit) and booking.job.permit is some(permit) {
     misfit.now_charged == metres_waived_only_by(booking, permit.pavings, pavings)
@@ -47,7 +47,7 @@ pub fn among(planned: StreetPlan) -> List<Booking> {
         and is_misfit(booking, planned.street.pavings))
   }
 
-  planned.bookings().filter(it => find(it, planned.street.pavings) is not none)
+  planned.bookings_where(it => find(it, planned.street.pavings) is not none)
 }
 
 // Unless the clerk is warned, a job is let off just as many metres as the pavers are now due to
@@ -68,7 +68,7 @@ pub proof fn no_waiver_goes_wrong_unwarned(dig: Dig, booking: Booking, street: S
   )
 }
 
-pub fn Misfit.warning(self) -> Text {
+fn Misfit.describe(self) -> Text {
   var changes = List<Text>()
   if @now_charged > 0 {
     changes.push("{@now_charged.with_noun("waived metre", "waived metres")} would now be charged")
@@ -81,5 +81,7 @@ pub fn Misfit.warning(self) -> Text {
   "Its permit doesn't fit the present repaving: {changes.join(", and ")}. Its charge stays as it was issued."
 }
 
-expect Misfit { now_charged: 1200, now_waived: 1 }.warning()
+expect Misfit { now_charged: 1200, now_waived: 1 }.describe()
   .contains("1,200 waived metres would now be charged, and 1 charged metre would now be waived.")
+
+pub fn warning(booking: Booking, pavings: [Paving]) -> Text? { find(booking, pavings)?.describe() }

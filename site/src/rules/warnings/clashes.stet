@@ -1,9 +1,9 @@
 // An opening that's issued or digs alone merges with nothing, so another can be booked on top of
 // it.
-import ./integrity
-import ./plan { Booking }
-import ./words
-import ./works { Policy, Street }
+import ../integrity
+import ../plan { Booking, StreetPlan }
+import ../words
+import ../works { Policy, Street }
 
 // The job isn't issued, the other is in another opening, and both trenches are open on some metre
 // on the same day.
@@ -29,12 +29,14 @@ pub fn find(booking: Booking, bookings: [Booking]) -> List<Booking> {
   })
 }
 
-// The bookings that clash with any other.
-pub fn among(bookings: [Booking]) -> List<Booking> {
+// The street's jobs that clash with any other.
+pub fn among(planned: StreetPlan) -> List<Booking> {
   claim every booking: Booking {
-    result.has(booking) == (bookings.has(booking) and bookings.any(it => is_clash(booking, it)))
+    result.has(booking)
+      == (planned.bookings().has(booking) and planned.bookings().any(it => is_clash(booking, it)))
   }
 
+  bookings = planned.bookings()
   bookings.filter(booking => not find(booking, bookings).is_empty())
 }
 
@@ -74,6 +76,7 @@ pub fn pair_count(bookings: [Booking]) -> Int {
   bookings.sum(a => find(a, bookings).count(b => b.job.is_issued() or a.job.id < b.job.id))
 }
 
+// `other` is one of the jobs that `find` gave.
 pub fn warning(other: Booking) -> Text {
   standing = if other.job.is_issued() { "has a permit" } else { "is planned" }
   place = words.stretch(other.job.stretch)

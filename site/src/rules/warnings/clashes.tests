@@ -1,5 +1,5 @@
-import ./helpers { job, marked, street_with, with_permit }
-import ./works { Job, Policy }
+import ../helpers { job, marked, street_with, with_permit }
+import ../works { Job, Policy }
 
 // Job 1's trench is open on days 0 to 23, and job 2's on days 10 to 23.
 fn clashes_of(third: Job) -> List<Int> {
@@ -28,6 +28,5 @@ test "a marked job clashes with each job that it meets, and they with it, unless
     (with_permit(job(3, 99, 300, start: 23)), [1, 2]),
   )
   jobs = [job(1, 0, 100, depth: 150), job(2, 50, 200), marked(third)]
-  expect among(plan.coordinated(street_with(jobs), Policy {}).bookings()).map(it => it.job.id)
-    == expected
+  expect among(plan.coordinated(street_with(jobs), Policy {})).map(it => it.job.id) == expected
 }
