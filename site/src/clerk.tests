@@ -4,7 +4,8 @@ import json
 import test_tabs { BrowserTab, css, open_blank_tab, open_tab, wait }
 import ./rules/days
 import ./rules/example
-import ./rules/register { Refusal, Register }
+import ./rules/refusals { Refusal }
+import ./rules/register { Register }
 import ./rules/span { Span }
 import ./rules/warnings { Warning }
 import ./rules/works { Job, Paving, Street, Utility }

@@ -19,7 +19,7 @@ fn guesses(current: StreetPlan, policy: Policy, today: Int) -> List<Idea> {
   var found = adjacent_dates.find(current, policy, today)
   found.append(least_moves.find(current, policy, today))
   found.append(marking.find(current, policy, today))
-  ranking.best_first(found).map(it => Idea { movers: it.movers, moves: it.moves })
+  ranking.best_first(found).map(it => Idea { movers: it.movers, adjustments: it.adjustments })
 }
 
 // The best comes first.

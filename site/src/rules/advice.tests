@@ -1,8 +1,8 @@
+import ./adjustments
 import ./helpers {
   Sketch, Small, day_zero, job, leak_exemption, marked, paving, street_with, with_permit,
 }
 import ./no_dig
-import ./register
 import ./span { Span }
 import ./works { Job, Paving, Street }
 
@@ -174,7 +174,7 @@ test "a flagged job that's alone is offered the clear date nearest its request, 
 
 // What the street's one job would pay.
 fn cost_on(day: Int, street: Street) -> Int {
-  plan.coordinated(register.moved(copy street, [:job(1, day)]), policy).cost()
+  plan.coordinated(adjustments.applied(copy street, [:move_job(1, day)]), policy).cost()
 }
 
 fn is_flagged_on(day: Int, job: Job, pavings: [Paving]) -> Bool {

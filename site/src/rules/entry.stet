@@ -2,8 +2,8 @@
 import time
 import unicode
 import ./days { Day }
+import ./refusals { Refusal }
 import ./span { Span }
-import ./register { Refusal }
 import ./works { Name, Stretch }
 
 pub data Mistake { message: Text }

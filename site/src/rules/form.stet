@@ -1,6 +1,7 @@
 // A form keeps what it was opened on, so that it isn't saved over a change that the clerk hasn't
 // seen.
-import ./register { Refusal, Register }
+import ./refusals { Refusal }
+import ./register { Register }
 import ./works { Job, Name, Paving, Policy, Street }
 
 // One that's given a record changes it, and one that isn't adds a new one.

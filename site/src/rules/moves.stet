@@ -1,8 +1,8 @@
-// Turns "take this so many days along the calendar" into changes to the register.
+// Turns "take this so many days along the calendar" into adjustments to the register.
+import ./adjustments { Adjustment }
 import ./days { Day }
 import ./no_dig
 import ./plan { StreetPlan }
-import ./register { Move }
 import ./span { Span }
 import ./works { Policy }
 
@@ -38,23 +38,19 @@ pub fn is_issued(current: StreetPlan, handle: Handle) -> Bool {
 }
 
 // It's none if the thing is issued, or would leave the calendar.
-pub fn shift(current: StreetPlan, handle: Handle, count: Int) -> List<Move>? {
+pub fn shift(current: StreetPlan, handle: Handle, count: Int) -> List<Adjustment>? {
   if is_issued(current, handle) { return none }
   to = (try footprint(current, handle)).period.from + count
-  var moves = List<Move>()
+  var chosen = List<Adjustment>()
   match handle {
-    :job(id) => moves.push(:job(id, try Day.of(to)))
-    :paving(id) => moves.push(:paving(id, try Day.of(to)))
+    :job(id) => chosen.push(:move_job(id, try Day.of(to)))
+    :paving(id) => chosen.push(:move_paving(id, try Day.of(to)))
     :opening(job_id) => for job in (try current.dig_with(job_id)).opening.jobs {
-      moves.push(:job(job.id, try Day.of(job.pencilled + count)))
+      chosen.push(:move_job(job.id, try Day.of(job.pencilled + count)))
     }
   }
 
-  moves
-}
-
-pub fn after(current: StreetPlan, moves: [Move], policy: Policy) -> StreetPlan {
-  plan.coordinated(register.moved(copy current.street, moves), policy)
+  chosen
 }
 
 // A job that's dropped near its own opening falls back into its old turn. But jobs can also merge
@@ -68,16 +64,16 @@ pub fn changes_dates(before: StreetPlan, later: StreetPlan) -> Bool {
 
 // Takes the thing `step` days along, and then on to the first date that it can have. So the arrow
 // keys can take a job out of an opening, although a small move would leave it where it was.
-pub fn nudge(current: StreetPlan, handle: Handle, step: Int, policy: Policy) -> List<Move>? {
+pub fn nudge(current: StreetPlan, handle: Handle, step: Int, policy: Policy) -> List<Adjustment>? {
   require step != 0
 
   start = (try footprint(current, handle)).period.from
   direction = if step < 0 { -1 } else { 1 }
   var count = step
   loop {
-    moves = try shift(current, handle, count)
-    landed = (try footprint(after(current, moves, policy), handle)).period.from
-    if (landed - start) * direction > 0 { return moves }
+    chosen = try shift(current, handle, count)
+    landed = (try footprint(plan.after(current, chosen, policy), handle)).period.from
+    if (landed - start) * direction > 0 { return chosen }
     count += direction
   }
 }

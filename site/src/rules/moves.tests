@@ -7,8 +7,8 @@ fn sharing() -> StreetPlan {
   plan.coordinated(street_with([job(1, 0, 100, depth: 150), job(2, 0, 100, start: 15)]), policy)
 }
 
-fn starts(moves: List<Move>?) -> List<Int> {
-  moved = after(sharing(), moves else panic("the move was refused"), policy)
+fn starts(chosen: List<Adjustment>?) -> List<Int> {
+  moved = plan.after(sharing(), chosen else panic("the move was refused"), policy)
   moved.bookings().sorted_by(it => it.job.id).map(it => it.turn.from - day_zero)
 }
 
@@ -36,8 +36,8 @@ test "a drop is only ignored if it would change no total" (
 ) {
   street = street_with(jobs_from([first] + others), pavings: [paving(9, 3, 9, 80)])
   before = plan.coordinated(street, policy)
-  moves =
+  chosen =
     shift(before, :job(1), if is_later { distance } else { -distance }) else panic("it can move")
-  later = after(before, moves, policy)
+  later = plan.after(before, chosen, policy)
   expect changes_dates(before, later) or plan.totals([later]) == plan.totals([before])
 }

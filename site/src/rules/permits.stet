@@ -1,6 +1,7 @@
 // Issues permits for openings, on the terms that the clerk was shown.
 import ./plan { Dig, StreetPlan }
-import ./register { Refusal, Register }
+import ./refusals { Refusal }
+import ./register { Register }
 import ./span { Span }
 import ./works { Job }
 

@@ -1,7 +1,8 @@
+import ./adjustments { Adjustment }
 import ./helpers {
   Sketch, Small, day_zero, job, jobs_from, leak_exemption, paving, register_with, street_with,
 }
-import ./register { Move, unsaved }
+import ./register { unsaved }
 import ./warnings
 import ./works { Street }
 
@@ -59,7 +60,7 @@ table Change                      | alters_terms: Bool {
 
 fn make(edit held: Register, change: Change) {
   match change {
-    :move_the_deepest_job => held.move([Move.job(1, day_zero + 1)])
+    :move_the_deepest_job => held.adjust([Adjustment.move_job(1, day_zero + 1)])
     :delete_a_job => held.remove_job(2)
     :add_a_job_that_merges => _ = held.save_job(100, job(unsaved, 0, 10))
     :edit_a_job => _ = held.save_job(100, job(2, 50, 150, depth: 90))
@@ -69,9 +70,9 @@ fn make(edit held: Register, change: Change) {
     :delete_the_street => held.remove_street(100)
     :mark_a_job => held.set_mark(3, true)
     :delete_a_waiver => held.remove_paving(8)
-    :move_a_job_within_its_turn => held.move([Move.job(2, day_zero + 1)])
+    :move_a_job_within_its_turn => held.adjust([Adjustment.move_job(2, day_zero + 1)])
     :shorten_the_gap => held.policy.merge_gap = 6
-    :move_repaving_that_still_waives => held.move([Move.paving(8, day_zero + 81)])
+    :move_repaving_that_still_waives => held.adjust([Adjustment.move_paving(8, day_zero + 81)])
     :exempt_a_job => held.exempt(1, leak_exemption(9))
     :add_a_job_elsewhere => _ = held.save_job(100, job(unsaved, 150, 160))
   }

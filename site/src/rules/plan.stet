@@ -1,4 +1,5 @@
 // Applies the rules to a street, and gives each job its dates, its charge and its flags.
+import ./adjustments { Adjustment }
 import ./integrity
 import ./no_dig
 import ./openings { Opening }
@@ -219,6 +220,11 @@ pub fn coordinated(street: Street, policy: Policy) -> StreetPlan {
   }
 
   StreetPlan { street, digs }
+}
+
+// The plan that the street would have with these adjustments.
+pub fn after(current: StreetPlan, chosen: [Adjustment], policy: Policy) -> StreetPlan {
+  coordinated(adjustments.applied(copy current.street, chosen), policy)
 }
 
 // Repaving is all that gives a waiver, and whatever there is of it, the openings have the same jobs

@@ -1,14 +1,14 @@
 // Everything that the office has on file, and the changes that the clerk can make to it.
 import json { Json }
+import ./adjustments { Adjustment, is_adjusted }
 import ./applicants { Applicants }
-import ./days { Day }
 import ./integrity {
   has_issued_ids, has_numbered_permits, have_own_job_ids, have_own_paving_ids, have_own_street_ids,
   is_sound,
 }
+import ./refusals { Refusal }
 import ./span { Span }
 import ./waivers
-import ./words
 import ./works { Exemption, Job, Name, Paving, Permit, Policy, Street }
 
 type Counter = Int where 1 <= it <= 1_000_000_000
@@ -123,35 +123,6 @@ spec fn was_repaved(before: [Street], job: Job, paving: Paving) -> Bool {
 }
 
 pub Register is Json
-
-// `gone`, `changed` and `overtaken` mean that another tab got to the thing first.
-pub type Refusal =
-  | gone
-  | changed
-  | overtaken
-  | issued
-  | has_permits
-  | past_the_end(length: Int)
-  | too_short(needed: Int)
-  | name_taken
-  | out_of_ids
-
-pub fn Refusal.message(self) -> Text {
-  match self {
-    :gone => "That has been deleted in another tab."
-    :changed => "That has been changed in another tab. Cancel, and open it again to see how."
-    :overtaken => "Another tab has changed that work, so nothing was done. Check it, and try again."
-    :issued => "That job's permit is issued. Withdraw it to move, edit, mark or delete the job."
-    :has_permits => "That street has issued permits. Withdraw them to delete it."
-    :past_the_end(length) => "The street is only {words.metres(length)} long."
-    :too_short(needed) => "The street has works as far as {words.metres(needed)}."
-    :name_taken => "There's already a street with that name."
-    :out_of_ids => "This plan has used up its numbers, so nothing can be added to it."
-  }
-}
-
-// A new place on the calendar, or a job's mark to dig alone.
-pub type Move = job(id: Int, to: Day) | paving(id: Int, to: Day) | mark(id: Int)
 
 pub fn Register.empty() -> Register { Register { streets: [] } }
 
@@ -487,80 +458,24 @@ fn drop_permit(edit jobs: List<Job>, permit: Permit) {
   }
 }
 
-// Where the moves leave a job or a repaving project. The last one that names it counts, but an
-// issued job stays put.
-spec fn job_date(job: Job, moves: [Move]) -> Int {
-  if job.is_issued() { return job.pencilled }
-  last = moves.last() else return job.pencilled
-  if last is :job(id, to) and id == job.id { to } else { job_date(job, moves[..moves.size - 1]) }
-}
-
-// No move takes a mark off, or marks an issued job.
-spec fn is_marked(job: Job, moves: [Move]) -> Bool {
-  job.digs_alone or (not job.is_issued() and moves.has(Move.mark(job.id)))
-}
-
-spec fn paving_date(paving: Paving, moves: [Move]) -> Int {
-  last = moves.last() else return paving.start
-  if last is :paving(id, to) and id == paving.id { return to }
-  paving_date(paving, moves[..moves.size - 1])
-}
-
-// The things that are named have their new dates and marks, and nothing else has changed.
-pub spec fn is_moved(before: Street, later: Street, moves: [Move]) -> Bool {
-  later == Street { ..before, jobs: later.jobs, pavings: later.pavings }
-    and later.jobs.size == before.jobs.size
-    and later.pavings.size == before.pavings.size
-    and (every i, job in later.jobs {
-      job == Job { ..before.jobs[i], pencilled: job.pencilled, digs_alone: job.digs_alone }
-        and job.digs_alone == is_marked(before.jobs[i], moves)
-        and job.pencilled == job_date(before.jobs[i], moves)
-    })
-    and every i, paving in later.pavings {
-      paving == Paving { ..before.pavings[i], start: paving.start }
-        and paving.start == paving_date(before.pavings[i], moves)
-    }
-}
-
-fn move_on(edit street: Street, moves: [Move]) {
-  claim is_moved(old street, street, moves)
-
-  for move in moves {
-    match move {
-      :job(id, to) => for edit job in street.jobs {
-        if job.id == id and not job.is_issued() { job.pencilled = to }
-      }
-      :mark(id) => for edit job in street.jobs {
-        if job.id == id and not job.is_issued() { job.digs_alone = true }
-      }
-      :paving(id, to) => for edit paving in street.pavings {
-        if paving.id == id { paving.start = to }
-      }
-    }
-  }
-}
-
-pub fn moved(take street: Street, moves: [Move]) -> Street {
-  claim is_moved(old street, result, moves)
-
-  move_on(edit street, moves)
-  street
-}
-
-pub fn Register.move(edit self, moves: [Move]) {
+pub fn Register.adjust(edit self, chosen: [Adjustment]) {
   claim @streets.size == (old @streets).size and @policy == old @policy
   claim if fails { identical(self, old self) }
   claim fails == any job in (old self).jobs() {
-    job.is_issued() and any move in moves { move is :job(id, _) | :mark(id) and id == job.id }
+    job.is_issued()
+      and any adjustment in chosen { adjustment is :move_job(id, _) | :mark(id) and id == job.id }
   }
 
   claim if succeeds {
-    every at, street in @streets { is_moved((old @streets)[at], street, moves) }
+    every at, street in @streets { is_adjusted((old @streets)[at], street, chosen) }
   }
 
   fixed = @jobs().filter(job => job.is_issued()).map(job => job.id)
-  if moves.any(move => move is :job(id, _) | :mark(id) and fixed.has(id)) { fail Refusal.issued }
-  for edit street in @streets { move_on(edit street, moves) }
+  if chosen.any(adjustment => adjustment is :move_job(id, _) | :mark(id) and fixed.has(id)) {
+    fail Refusal.issued
+  }
+
+  for edit street in @streets { adjustments.apply(edit street, chosen) }
   prove every at, street in @streets {
     was = (old @streets)[at]
     street.id == was.id and street.jobs.size == was.jobs.size and every i, job in street.jobs {
@@ -576,11 +491,12 @@ pub spec fn differs_only_at(before: Register, later: Register, at: Int) -> Bool 
     and every other, street in later.streets { other == at or street == before.streets[other] }
 }
 
-pub fn Register.move_within(edit self, at: Size, moves: [Move]) {
+pub fn Register.adjust_street(edit self, at: Size, chosen: [Adjustment]) {
   require at < @streets.size
-  claim differs_only_at(old self, self, at) and @streets[at] == moved((old @streets)[at], moves)
+  claim differs_only_at(old self, self, at)
+    and @streets[at] == adjustments.applied((old @streets)[at], chosen)
 
-  move_on(edit @streets[at], moves)
+  adjustments.apply(edit @streets[at], chosen)
 }
 
 pub fn read(text: Str) -> Register? { json.try_decode<Register>(text) }

@@ -12,7 +12,7 @@ fn office() -> Register {
   street = register.save_street(Street { ..street_with([]), id: unsaved })
   _ = register.save_paving(street, paving(unsaved, 0, 500, 0))
   id = register.save_job(street, Job { ..job(1, 100, 200), id: unsaved })
-  register.move([Move.job(id, day_zero + 30)])
+  register.adjust([Adjustment.move_job(id, day_zero + 30)])
   register.exempt(id, leak)
   register
 }
@@ -258,7 +258,8 @@ fn take_step(edit register: Register, step: Step, kept: Permit?) {
     :add(sketch) => _ = register.save_job(100, Job { ..jobs_from([sketch])[0], id: unsaved })
     :rewrite(n, sketch) =>
       _ = register.save_job(100, Job { ..jobs_from([sketch])[0], id: jobs[n % jobs.size].id })
-    :move(n, week) => register.move([Move.job(jobs[n % jobs.size].id, day_zero + week * 7)])
+    :move(n, week) =>
+      register.adjust([Adjustment.move_job(jobs[n % jobs.size].id, day_zero + week * 7)])
     :delete(n) => register.remove_job(jobs[n % jobs.size].id)
     :mark(n, digs_alone) => register.set_mark(jobs[n % jobs.size].id, digs_alone)
     :exempt(n) => register.exempt(jobs[n % jobs.size].id, leak)
@@ -310,7 +311,7 @@ test "whatever else the clerk does, an issued opening keeps its jobs, dates and 
 test "an issued job can't be moved, edited or deleted until its permit is withdrawn" {
   var register = office()
   register.issue(1, [1])
-  expect register.move([Move.job(1, day_zero)]) fails :issued
+  expect register.adjust([Adjustment.move_job(1, day_zero)]) fails :issued
   expect register.save_job(1, job(1, 100, 200)) fails :issued
   expect register.remove_job(1) fails :issued
   expect register.remove_street(1) fails :has_permits
@@ -365,7 +366,7 @@ test "a mark lasts through edits, moves and a permit, which fixes it" {
   register.set_mark(1, true)
   other = register.save_street(Street { ..street_with([]), id: unsaved, name: "Other Street" })
   _ = register.save_job(other, job(1, 0, 300, start: 60))
-  register.move([Move.job(1, day_zero)])
+  register.adjust([Adjustment.move_job(1, day_zero)])
   register.issue(other, [1])
   expect register.set_mark(1, false) fails :issued
   register.withdraw(other, register.jobs()[0].permit else panic("it's issued"))

@@ -4,11 +4,13 @@ import storage
 import time
 import extra/undo
 import widgets/toasts
+import ../rules/adjustments { Adjustment }
 import ../rules/days
 import ../rules/example
 import ../rules/moves { Footprint, Handle }
 import ../rules/plan { StreetPlan }
-import ../rules/register { Move, Refusal, Register }
+import ../rules/refusals { Refusal }
+import ../rules/register { Register }
 
 fn local_day() -> Int {
   (locale.local_date(Clock.now()) else time.date(Clock.now())).day_number()
@@ -88,7 +90,7 @@ pub fn attempt(make_change: pure fn(edit Register) fails Refusal) -> ignorable B
   true
 }
 
-pub fn move(moves: [Move]) { attempt(it => it.move(moves)) }
+pub fn adjust(chosen: [Adjustment]) { attempt(it => it.adjust(chosen)) }
 
 pub fn undo_change() {
   catch_up()

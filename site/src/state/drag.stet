@@ -1,9 +1,9 @@
 // Moving things along the calendar. A drag is only a preview until it's dropped, so one that's
 // interrupted leaves the register as it was.
 import page
+import ../rules/adjustments { Adjustment }
 import ../rules/moves { Footprint, Handle }
 import ../rules/plan
-import ../rules/register { Move }
 import ./desk
 import ./focus
 
@@ -42,19 +42,19 @@ data Hold {
 
 var held: Hold? = none
 
-live pending: List<Move> = moves_so_far() else []
+live pending: List<Adjustment> = moves_so_far() else []
 
 // The plans as they'd be if the drag were dropped now.
 pub live plans = desk.plans.map(saved => {
   is_touched = @outline?.street_id == saved.street.id
-  if is_touched { moves.after(saved, @pending, desk.saved.policy) } else { copy saved }
+  if is_touched { plan.after(saved, @pending, desk.saved.policy) } else { copy saved }
 })
 
 // The same, if each job dug alone. Those figures depend on the repaving, which can be dragged too.
 pub live requests = desk.requests.map(saved => {
   is_touched = @outline?.street_id == saved.street.id
   if is_touched {
-    plan.as_requested(register.moved(copy saved.street, @pending), desk.saved.policy)
+    plan.as_requested(adjustments.applied(copy saved.street, @pending), desk.saved.policy)
   } else {
     copy saved
   }
@@ -63,7 +63,7 @@ pub live requests = desk.requests.map(saved => {
 // Where the pointer has taken the thing, which an opening may pull it away from.
 pub live outline = outline_so_far()
 
-fn moves_so_far() -> List<Move>? {
+fn moves_so_far() -> List<Adjustment>? {
   hold = try @held
   count = try hold.count
   if count == 0 { return none }
@@ -118,12 +118,12 @@ pub fn follow(event: PointerEvent) {
 
 fn changes_dates() -> Bool {
   before = desk.plan_with((@held else return false).handle) else return false
-  moves.changes_dates(before, moves.after(before, @pending, desk.saved.policy))
+  moves.changes_dates(before, plan.after(before, @pending, desk.saved.policy))
 }
 
 pub fn drop(event: PointerEvent) {
   if @held?.pointer != event.id { return }
-  if changes_dates() { desk.move(@pending) }
+  if changes_dates() { desk.adjust(@pending) }
   cancel()
 }
 
@@ -154,6 +154,6 @@ pub fn press_key(handle: Handle, event: KeyEvent) {
   step = if event.shift { 7 * direction } else { direction }
   chosen =
     moves.nudge(desk.plan_with(handle) else return, handle, step, desk.saved.policy) else return
-  desk.move(chosen)
+  desk.adjust(chosen)
   focus.go_to(handle)
 }

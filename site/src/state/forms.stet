@@ -1,6 +1,7 @@
 // Which form is open.
 import ../rules/form { Form }
-import ../rules/register { Refusal, Register }
+import ../rules/refusals { Refusal }
+import ../rules/register { Register }
 import ./desk
 
 pub var current: Form? = none

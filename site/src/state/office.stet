@@ -3,8 +3,9 @@ import browser
 import json
 import widgets/dialog
 import widgets/toasts
+import ../rules/adjustments { Adjustment }
 import ../rules/days
-import ../rules/register { Move, Register }
+import ../rules/register { Register }
 import ./desk
 import ./focus
 
@@ -37,7 +38,7 @@ pub action ask_to_replace(question: Text, replacement: Register) {
 pub fn put_jobs_back() {
   desk.attempt(it => {
     movable = it.jobs().filter(job => not job.is_issued())
-    it.move(movable.map(job => Move.job(job.id, job.requested)))
+    it.adjust(movable.map(job => Adjustment.move_job(job.id, job.requested)))
   })
 
   if desk.saved.jobs().any(job => job.is_issued()) {

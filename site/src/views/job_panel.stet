@@ -2,9 +2,9 @@
 import icons { Icon }
 import time
 import widgets/toasts
+import ../rules/adjustments { Adjustment }
 import ../rules/days { Day }
 import ../rules/plan { Booking, StreetPlan }
-import ../rules/register { Move }
 import ../rules/waivers
 import ../rules/warnings/clashes
 import ../rules/warnings/leeways
@@ -77,7 +77,7 @@ view Dates(booking: Booking) {
   live job = booking.job
 
   fn move_to(day: Day) {
-    desk.move([Move.job(@job.id, day)])
+    desk.adjust([Adjustment.move_job(@job.id, day)])
     focus.go_to(:job(@job.id))
   }
 

@@ -3,7 +3,7 @@ import ../clerk {
   all_listed, change_unheard, click_all, listed, open_high_street, opening_of, request, rows,
   scores, sewer_and_leak,
 }
-import ../rules/register { Refusal }
+import ../rules/refusals { Refusal }
 
 with test_tabs
 

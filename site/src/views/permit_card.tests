@@ -3,7 +3,7 @@ import ../clerk {
   change_unheard, click_all, drag, february, move_to, open_after_february,
   open_with_february_settled, opening_of, record_exemption, repaving, scores,
 }
-import ../rules/register { Refusal }
+import ../rules/refusals { Refusal }
 import ../rules/works { Street }
 
 with test_tabs

@@ -1,9 +1,9 @@
 // Carries out one suggestion, or all of them, on the register.
+import ../adjustments { Adjustment, is_adjusted }
 import ../advice { suggestions }
 import ../integrity
-import ../moves
 import ../plan { StreetPlan }
-import ../register { Move, Register, differs_only_at, is_moved }
+import ../register { Register, differs_only_at }
 import ../works { Job, Policy, Street }
 import ./promises { does_no_harm, is_as_shown, is_good_advice }
 import ./suggestion { Suggestion }
@@ -27,7 +27,7 @@ pub fn follow(edit register: Register, shown: Suggestion, today: Int) -> Bool {
   claim every at, street in (old register).streets {
     if result and street.id == shown.from.street_id {
       before = plan_at(old register, at)
-      if moves.after(before, shown.moves, register.policy) returns checked {
+      if plan.after(before, shown.adjustments, register.policy) returns checked {
         plan_at(register, at) == checked
           and does_no_harm(before, checked, today)
           and is_as_shown(shown, before, checked)
@@ -43,12 +43,12 @@ pub fn follow(edit register: Register, shown: Suggestion, today: Int) -> Bool {
   if not suggestions(current, register.policy, today).has(shown) { return false }
   prove current.street == register.streets[at]
   prove is_good_advice(shown, current, register.policy, today)
-  prove if moves.after(current, shown.moves, register.policy) returns checked {
+  prove if plan.after(current, shown.adjustments, register.policy) returns checked {
     does_no_harm(current, checked, today) and is_as_shown(shown, current, checked)
   }
 
-  register.move_within(at, shown.moves)
-  prove if moves.after(current, shown.moves, register.policy) returns checked {
+  register.adjust_street(at, shown.adjustments)
+  prove if plan.after(current, shown.adjustments, register.policy) returns checked {
     identical(plan_at(register, at), checked)
       and does_no_harm(current, checked, today)
       and is_as_shown(shown, current, checked)
@@ -81,12 +81,12 @@ proof fn harmless_steps_add_up(
   claim does_no_harm(first, last, today)
 }
 
-proof fn moves_keep_the_terms(before: StreetPlan, later: StreetPlan, chosen: [Move]) {
+proof fn adjustments_keep_the_terms(before: StreetPlan, later: StreetPlan, chosen: [Adjustment]) {
   spec jobs = before.street.jobs
 
   require integrity.have_different_ids(jobs)
   require plan.books_just(before.digs, jobs) and plan.books_just(later.digs, later.street.jobs)
-  require is_moved(before.street, later.street, chosen)
+  require is_adjusted(before.street, later.street, chosen)
 
   claim has_same_terms(before, later)
 }
@@ -131,13 +131,13 @@ fn follow_all_at(edit register: Register, at: Size, today: Int) {
     invariant does_no_harm(start, current, today)
     invariant has_same_works((old register).streets[at], register.streets[at])
 
-    later = moves.after(current, best.moves, register.policy)
+    later = plan.after(current, best.adjustments, register.policy)
     prove is_good_advice(best, current, register.policy, today)
     prove does_no_harm(current, later, today)
     proof integrity.job_ids_differ_on_a_street(register.streets, at)
-    proof moves_keep_the_terms(current, later, best.moves)
+    proof adjustments_keep_the_terms(current, later, best.adjustments)
     proof harmless_steps_add_up(start, current, later, today)
-    register.move_within(at, best.moves)
+    register.adjust_street(at, best.adjustments)
     current = later
   }
 }

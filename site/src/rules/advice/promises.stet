@@ -1,6 +1,5 @@
 // What's promised of every suggestion. None of this is built: trial.stet has the checks that run,
 // which are proved to agree with it.
-import ../moves
 import ../no_dig
 import ../plan { Booking, StreetPlan }
 import ../warnings/clashes
@@ -94,7 +93,7 @@ pub spec fn is_good_advice(
   today: Int,
 ) -> Bool {
   opaque
-  if moves.after(current, found.moves, policy) returns later {
+  if plan.after(current, found.adjustments, policy) returns later {
     does_no_harm(current, later, today) and is_as_shown(found, current, later)
   }
 }

@@ -1,10 +1,10 @@
 // What the page shows of a suggestion, and what taking it would change.
+import ../adjustments { Adjustment }
 import ../moves { Footprint }
-import ../register { Move }
 import ../works { Job }
 
 pub data Suggestion {
-  moves: List<Move>,
+  adjustments: List<Adjustment>,
   // The jobs that are picked up, deepest first, and the others in the opening that they land in.
   movers: List<Job>,
   others: List<Job>,
@@ -23,7 +23,7 @@ pub data Suggestion {
 }
 
 // Whether it marks the job that it picks up.
-pub fn Suggestion.marks(self) -> Bool { @moves.any(it => it is :mark(_)) }
+pub fn Suggestion.marks(self) -> Bool { @adjustments.any(it => it is :mark(_)) }
 
 pub fn Suggestion.mended(self) -> Int { @clashes_mended + @leeways_mended }
 

@@ -1,15 +1,15 @@
 // Tries an idea out by the full rules, and makes a suggestion of it only if it keeps the promises.
+import ../adjustments { Adjustment }
 import ../moves
 import ../no_dig
 import ../plan { Booking, StreetPlan }
-import ../register { Move }
 import ../warnings/clashes
 import ../works { Job, Paving, Policy }
 import ./promises { are_partners, does_no_harm, has_no_new_clash, intrusion, is_good_advice }
 import ./suggestion { Suggestion }
 
-// Some jobs that could be picked up together, and the moves to try with them.
-pub data Idea { movers: List<Job>, moves: List<Move> }
+// Some jobs that could be picked up together, and the adjustments to try with them.
+pub data Idea { movers: List<Job>, adjustments: List<Adjustment> }
 
 // An exemption lifts a flag, so flags alone wouldn't show this.
 fn intrudes_further(was: Booking, now: Booking, paving: Paving) -> Bool {
@@ -66,7 +66,7 @@ fn helped(earlier: [Booking], booked: [Booking]) -> List<Job> {
 pub fn try_out(current: StreetPlan, idea: Idea, policy: Policy, today: Int) -> Suggestion? {
   claim if result is some(found) { is_good_advice(found, current, policy, today) }
 
-  later = moves.after(current, idea.moves, policy)
+  later = plan.after(current, idea.adjustments, policy)
   if not is_harmless(current, later, today) { return none }
   (earlier, booked) = (current.bookings(), later.bookings())
   flags_cleared = current.flag_count() - later.flag_count()
@@ -85,7 +85,7 @@ pub fn try_out(current: StreetPlan, idea: Idea, policy: Policy, today: Int) -> S
   prove later.digs.has(landing) and landing.opening.has(lead)
   prove are_partners(partners, idea.movers, landing.opening.jobs)
   Suggestion {
-    moves: idea.moves,
+    adjustments: idea.adjustments,
     movers: idea.movers,
     others,
     partners,

@@ -114,7 +114,7 @@ pub fn find(current: StreetPlan, policy: Policy, today: Int) -> List<Suggestion>
       for start in starts_to_try(movers, dig, current, policy, today) {
         count = start - movers.bookings[0].turn.from
         chosen = moves.shift(current, movers.handle, count) else continue
-        ideas.push(Idea { movers: movers.bookings.map(it => it.job), moves: chosen })
+        ideas.push(Idea { movers: movers.bookings.map(it => it.job), adjustments: chosen })
       }
     }
   }

@@ -39,7 +39,7 @@ fn for_opening(current: StreetPlan, dig: Dig, policy: Policy, today: Int) -> Lis
   for count in counts_to_try(dig, vicinity.along(current, dig.opening.stretch()), today) {
     if distance is some(shortest) and count.abs() > shortest { break }
     chosen = moves.shift(current, :opening(dig.opening.jobs[0].id), count) else continue
-    idea = Idea { movers: copy dig.opening.jobs, moves: chosen }
+    idea = Idea { movers: copy dig.opening.jobs, adjustments: chosen }
     if short_cuts.try_nearby(current, idea, policy, today) is some(found)
         and found.flags_cleared + found.mended() > 0 {
       least.push(found)

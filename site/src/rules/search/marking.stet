@@ -57,7 +57,12 @@ fn for_job(current: StreetPlan, was: Booking, policy: Policy, today: Int) -> Sug
   rest = plan.coordinated(Street { ..near.street, jobs: staying }, policy)
   if not trial.is_harmless(near, rest, today) { return none }
   day = try day_alone(was, near, rest.bookings(), policy, today)
-  trial.try_out(near, Idea { movers: [was.job], moves: [:job(id, day), :mark(id)] }, policy, today)
+  trial.try_out(
+    near,
+    Idea { movers: [was.job], adjustments: [:move_job(id, day), :mark(id)] },
+    policy,
+    today,
+  )
 }
 
 pub fn find(current: StreetPlan, policy: Policy, today: Int) -> List<Suggestion> {

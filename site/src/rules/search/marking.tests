@@ -1,6 +1,5 @@
 import ../advice { suggestions }
 import ../helpers { day_zero, marked }
-import ../moves
 import ../works { Job }
 import ./model { Scene, keeps_promises, mends_harmlessly, street_of, troubles_in }
 
@@ -22,7 +21,7 @@ test "each job's mark is on the model's date, and none beats the first suggestio
   rules = scene.policy()
   (before, today) = (plan.coordinated(street_of(scene), rules), scene.today())
   scores = suggestions(before, rules, today).map(it => {
-    later = moves.after(before, it.moves, rules)
+    later = plan.after(before, it.adjustments, rules)
     expect keeps_promises(before, later, today)
     expect it.flags_cleared + it.mended() == troubles_in(before).size - troubles_in(later).size
     marks = later.street.jobs.filter(

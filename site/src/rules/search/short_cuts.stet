@@ -1,8 +1,8 @@
 // Ways to try an idea, or to drop it, without planning the whole street again.
+import ../adjustments
 import ../advice/suggestion { Suggestion }
 import ../advice/trial { Idea }
 import ../plan { StreetPlan }
-import ../register
 import ../works { Job, Policy, Street }
 import ./forecast
 import ./vicinity
@@ -20,9 +20,12 @@ pub fn strands_a_job(current: StreetPlan, jobs: [Job], policy: Policy) -> Bool {
 // Tries the idea on just the part of the street that it could affect.
 pub fn try_nearby(current: StreetPlan, idea: Idea, policy: Policy, today: Int) -> Suggestion? {
   own = try current.dig_with(idea.movers[0].id)
-  changed = register.moved(Street { ..current.street, jobs: own.opening.jobs }, idea.moves).jobs
+  changed =
+    adjustments.applied(Street { ..current.street, jobs: own.opening.jobs }, idea.adjustments).jobs
   near = vicinity.around(current, own, changed, policy)
-  if strands_a_job(near, register.moved(near.street, idea.moves).jobs, policy) { return none }
+  if strands_a_job(near, adjustments.applied(near.street, idea.adjustments).jobs, policy) {
+    return none
+  }
 
   trial.try_out(near, idea, policy, today)
 }

@@ -25,7 +25,7 @@ test "an idea has the same result in its vicinity as on the whole street" (
   for was in before.bookings() {
     for count in -30..=30 by 6 {
       chosen = moves.shift(before, :job(was.job.id), count) else continue
-      idea = Idea { movers: [was.job], moves: chosen }
+      idea = Idea { movers: [was.job], adjustments: chosen }
       expect try_nearby(before, idea, rules, 0) == trial.try_out(before, idea, rules, 0)
     }
   }
