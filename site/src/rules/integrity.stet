@@ -1,5 +1,6 @@
-// What has to be true of a register's streets, for an id to name just one thing.
-import ./works { Job, Street }
+// The terms of the register's claims: what has to be true of its streets for an id to name just one
+// thing, and what an edit has to keep.
+import ./works { Exemption, Job, Paving, Street }
 
 pub fn have_own_job_ids(streets: [Street]) -> Bool {
   every a, one in streets {
@@ -59,4 +60,35 @@ pub fn is_sound(street: Street) -> Bool {
       street.pavings.any(paving => paving.id == exemption.paving_id)
     })
   })
+}
+
+// That street has the job, which differs at most in its exemptions and its applicant's spelling.
+pub spec fn is_on_file(streets: [Street], street_id: Int, job: Job) -> Bool {
+  any street in streets {
+    street.id == street_id and any filed in street.jobs {
+      filed == Job { ..job, applicant: filed.applicant, exemptions: filed.exemptions }
+    }
+  }
+}
+
+// The same job, on the same street, already had this exemption for every metre that it now digs.
+pub spec fn was_approved(before: [Street], street_id: Int, job: Job, exemption: Exemption) -> Bool {
+  any street in before {
+    street.id == street_id and any was in street.jobs {
+      was.id == job.id
+        and was.exemptions.has(exemption)
+        and was.stretch.from <= job.stretch.from
+        and job.stretch.to <= was.stretch.to
+    }
+  }
+}
+
+// The same project already had every metre that it now has in common with the job.
+pub spec fn was_repaved(before: [Street], job: Job, paving: Paving) -> Bool {
+  (from, to) = (max(job.stretch.from, paving.stretch.from), min(job.stretch.to, paving.stretch.to))
+  any street in before {
+    any was in street.pavings {
+      was.id == paving.id and (to <= from or (was.stretch.from <= from and to <= was.stretch.to))
+    }
+  }
 }
