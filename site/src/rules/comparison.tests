@@ -198,16 +198,16 @@ test "the applicants' rows and letters account for every job and every cent" (
   streets = [street_from(a, 1), street_from(b, 2)]
   office = Register.holding(streets, 100, 100) else panic("the streets are sound")
   plans = streets.map(it => plan.coordinated(it, office.policy))
-  rows = applicant_rows(plans, office.policy)
-  expect rows.map(it => it.applicant) == office.applicants()
+  (rows, names) = (applicant_rows(plans, office.policy), Applicants(streets).names())
+  expect rows.map(it => it.applicant) == names
   expect rows.size == Set.of(office.jobs().map(it => it.id % 2)).size
   expect rows.sum(it => it.cost_planned)
     == plans.sum(it => modelled_together(it, office.policy).cost)
   expect rows.sum(it => it.cost_alone) == streets.sum(it => modelled_alone(it, office.policy).cost)
 
   drafts = letters.drafts(plans, office, today)
-  expect drafts.map(it => it.applicant) == office.applicants()
-    .filter(name => office.jobs().any(it => is_for(it, name) and it.permit is none))
+  expect drafts.map(it => it.applicant)
+    == names.filter(name => office.jobs().any(it => is_for(it, name) and it.permit is none))
 
   for row in rows {
     own = plans.flat_map(it => it.bookings()).filter(it => is_for(it.job, row.applicant))

@@ -62,8 +62,8 @@ fn make(edit held: Register, change: Change) {
   match change {
     :move_the_deepest_job => held.adjust([Adjustment.move_job(1, day_zero + 1)])
     :delete_a_job => held.remove_job(2)
-    :add_a_job_that_merges => _ = held.save_job(100, job(unsaved, 0, 10))
-    :edit_a_job => _ = held.save_job(100, job(2, 50, 150, depth: 90))
+    :add_a_job_that_merges => _ = held.add_job(100, job(unsaved, 0, 10))
+    :edit_a_job => held.edit_job(100, job(2, 50, 150, depth: 90))
     :raise_the_rate => _ = held.save_street(Street { ..street_with([]), rate: 1001 })
     :lengthen_resurfacing => held.policy.resurfacing_days = 5
     :issue_an_opening => held.issue(100, [1, 2])
@@ -74,7 +74,7 @@ fn make(edit held: Register, change: Change) {
     :shorten_the_gap => held.policy.merge_gap = 6
     :move_repaving_that_still_waives => held.adjust([Adjustment.move_paving(8, day_zero + 81)])
     :exempt_a_job => held.exempt(1, leak_exemption(9))
-    :add_a_job_elsewhere => _ = held.save_job(100, job(unsaved, 150, 160))
+    :add_a_job_elsewhere => _ = held.add_job(100, job(unsaved, 150, 160))
   }
 }
 

@@ -2,7 +2,6 @@
 // in register/.
 import json { Json }
 import ./adjustments { Adjustment, is_adjusted }
-import ./applicants { Applicants }
 import ./integrity {
   has_issued_ids, has_numbered_permits, have_own_job_ids, have_own_paving_ids, have_own_street_ids,
   is_on_file, is_sound, was_approved, was_repaved,
@@ -118,10 +117,15 @@ pub fn Register.street(self, id: Int) -> read Street? { @streets.first_where(it 
 
 pub fn Register.jobs(self) -> List<Job> { @streets.flat_map(street => street.jobs) }
 
-pub fn Register.applicants(self) -> List<Text> { Applicants(@streets).names() }
-
 fn Register.position_of(self, street_id: Int) -> Size {
   @streets.find_where(it => it.id == street_id) else fail Refusal.gone
+}
+
+// The street's position, if the stretch lies within it.
+fn Register.position_with_room(self, street_id: Int, stretch: Span) -> Size {
+  at = @position_of(street_id)
+  if stretch.to > @streets[at].length { fail Refusal.past_the_end(@streets[at].length) }
+  at
 }
 
 // The positions of a job's street, and of the job in it.
@@ -143,8 +147,8 @@ fn Register.new_id(edit self) -> Int {
   @next_id - 1
 }
 
-// Each `save_` method adds a record whose id is `unsaved`, and otherwise replaces the one with that
-// id. It returns the id.
+// The id of a record that's not yet on file. Each `save_` function adds such a record, and
+// otherwise replaces the one with its id. It returns the id.
 pub const unsaved = 0
 
 pub fn read(text: Str) -> Register? { json.try_decode<Register>(text) }

@@ -7,7 +7,7 @@ fn office() -> Register {
   var register = Register.empty()
   street = register.save_street(Street { ..street_with([]), id: unsaved })
   _ = register.save_paving(street, paving(unsaved, 0, 500, 0))
-  id = register.save_job(street, Job { ..job(1, 100, 200), id: unsaved })
+  id = register.add_job(street, Job { ..job(1, 100, 200), id: unsaved })
   register.adjust([Adjustment.move_job(id, day_zero + 30)])
   register.exempt(id, leak)
   register
@@ -15,7 +15,8 @@ fn office() -> Register {
 
 test "nothing can run past the end of its street" {
   var register = office()
-  expect register.save_job(1, job(1, 900, 1001)) fails :past_the_end(1000)
+  expect register.add_job(1, job(unsaved, 900, 1001)) fails :past_the_end(1000)
+  expect register.edit_job(1, job(1, 900, 1001)) fails :past_the_end(1000)
   expect register.save_paving(1, paving(2, 900, 1001, 0)) fails :past_the_end(1000)
   expect register.save_street(Street { ..street_with([]), id: 1, length: 499 }) fails :too_short(
     500
@@ -23,65 +24,12 @@ test "nothing can run past the end of its street" {
   expect register == office()
 }
 
-test "names that differ only in case are the same" {
-  var register = office()
-  expect register.save_street(Street {
-    ..street_with([]),
-    id: unsaved,
-    name: "test street",
-  }) fails :name_taken
-
-  _ = register.save_job(1, Job { ..job(unsaved, 0, 10), applicant: "APPLICANT 1" })
-  expect register.applicants() == ["Applicant 1"]
-}
-
-table Space | text: Str {
-  plain     | " "
-  no_break  | "\u{a0}"
-  narrow    | "\u{202f}"
-  figure    | "\u{2007}"
-  thin      | "\u{2009}"
-  wide      | "\u{3000}"
-  tab       | "\t"
-}
-
-// "North gate Gas", with any run of spaces or none at each of its two gaps.
-data Typed { first_gap: List<Space>, second_gap: List<Space>, is_shouted: Bool }
-
-fn Typed.name(self) -> Name {
-  (first, second) =
-    (@first_gap.map(it => it.text).join(""), @second_gap.map(it => it.text).join(""))
-  name = "North{first}gate{second}Gas"
-  if @is_shouted { name.upper_ascii() } else { name }
-}
-
-fn Typed.word_breaks(self) -> (Bool, Bool) { (@first_gap.is_empty(), @second_gap.is_empty()) }
-
-test "two names are the same just when they have the same words" (one: Typed, other: Typed) {
-  is_same = one.word_breaks() == other.word_breaks()
-  var register = Register.empty()
-  street = Street { ..street_with([]), id: unsaved, name: one.name() }
-  id = register.save_street(street)
-  for name in [one.name(), other.name()] {
-    _ = register.save_job(id, Job { ..job(unsaved, 0, 10), applicant: name })
-  }
-
-  expect register.jobs().map(it => it.applicant)
-    == [one.name(), if is_same { one.name() } else { other.name() }]
-  second = Street { ..street, name: other.name() }
-  if is_same {
-    expect register.save_street(second) fails :name_taken
-  } else {
-    _ = register.save_street(second)
-  }
-}
-
 test "what has been deleted can't be changed" {
   var register = office()
   register.remove_paving(2)
   expect register.exempt(1, leak) fails :gone
   register.remove_job(1)
-  expect register.save_job(1, job(1, 0, 10)) fails :gone
+  expect register.edit_job(1, job(1, 0, 10)) fails :gone
 }
 
 test "a register reads back, and a damaged one doesn't" {
@@ -128,7 +76,7 @@ test "saved text is read just when its ids are distinct and issued" {
 test "a new street or job brings no works or exemptions with it" {
   var register = office()
   _ = register.save_street(Street { ..register.streets[0], id: unsaved, name: "Other Street" })
-  _ = register.save_job(1, Job { ..job(unsaved, 0, 500), exemptions: [leak] })
+  _ = register.add_job(1, Job { ..job(unsaved, 0, 500), exemptions: [leak] })
   expect register.streets.map(it => (it.jobs.size, it.pavings.size)) == [(2, 1), (0, 0)]
   expect register.jobs().map(it => it.exemptions.size) == [1, 0]
 }
@@ -137,7 +85,7 @@ test "a file whose ids have run out refuses new records, and can still be edited
   var register =
     Register.holding(office().streets, 1_000_000_000, 1_000_000_000) else panic("it's sound")
   before = copy register
-  expect register.save_job(1, job(unsaved, 0, 10)) fails :out_of_ids
+  expect register.add_job(1, job(unsaved, 0, 10)) fails :out_of_ids
   expect register.save_paving(1, paving(unsaved, 0, 10, 0)) fails :out_of_ids
   expect register.save_street(Street {
     ..street_with([]),
@@ -146,7 +94,8 @@ test "a file whose ids have run out refuses new records, and can still be edited
   }) fails :out_of_ids
 
   expect register == before
-  expect register.save_job(1, job(1, 0, 10)) == 1
+  register.edit_job(1, job(1, 0, 10))
+  expect register.jobs().map(it => (it.id, it.stretch.to)) == [(1, 10)]
 }
 
 test "a file is refused if its next permit could have an old one's id" {

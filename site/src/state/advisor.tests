@@ -44,7 +44,7 @@ test "a city with 330 jobs can be coordinated" {
 
 fn take_away_the_leeway_of_w8(edit town: Register) {
   hydrants = town.jobs().first_where(it => it.id == 8) else panic("the town has W8")
-  _ = town.save_job(2, Job { ..hydrants, leeway: 0 })
+  town.edit_job(2, Job { ..hydrants, leeway: 0 })
 }
 
 fn dates_of(tab: BrowserTab, code: Str) -> Text {

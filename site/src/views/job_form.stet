@@ -1,6 +1,7 @@
 import text_search
 import time
 import widgets/combobox
+import ../rules/applicants { Applicants }
 import ../rules/days
 import ../rules/entry
 import ../rules/register
@@ -48,14 +49,7 @@ pub view JobForm(first_street_id: Int, original: Job?) {
 
   fn save() {
     (chosen_street, job) = (@street_id, entered())
-    is_same_applicant = original is some(was) and works.is_same_name(was.applicant, job.applicant)
-    id = forms.save(it => {
-      saved_id = it.save_job(chosen_street, job)
-      if is_same_applicant { it.respell_applicant(job.applicant) }
-      saved_id
-    })
-
-    focus.go_to(:job(id))
+    focus.go_to(:job(forms.save(it => applicants.save_job(edit it, chosen_street, job))))
   }
 
   <FormDialog
@@ -100,7 +94,7 @@ pub view JobForm(first_street_id: Int, original: Job?) {
 }
 
 view ApplicantField(edit name: Text) {
-  live known = desk.saved.applicants().filter(it => text_search.contains(it, @name))
+  live known = Applicants(desk.saved.streets).names().filter(it => text_search.contains(it, @name))
 
   <label class="half">
     "Applicant"

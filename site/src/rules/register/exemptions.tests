@@ -2,9 +2,9 @@ import ../helpers { job, paving, street_with }
 
 test "an exemption lapses if the job grows, changes street or loses its repaving project" {
   var grown = office(), moved = office(), unpaved = office()
-  _ = grown.save_job(1, job(1, 100, 201))
+  grown.edit_job(1, job(1, 100, 201))
   other = moved.save_street(Street { ..street_with([]), id: unsaved, name: "Other Street" })
-  _ = moved.save_job(other, job(1, 100, 200))
+  moved.edit_job(other, job(1, 100, 200))
   unpaved.remove_paving(2)
   for register in [grown, moved, unpaved] {
     expect register.jobs().map(it => it.exemptions.size) == [0]
@@ -14,14 +14,14 @@ test "an exemption lapses if the job grows, changes street or loses its repaving
 test "an exemption is kept just when the edited job stays inside the road that was approved" {
   (from, to) = (each(0, 99, 100, 101), each(199, 200, 201))
   var register = office()
-  _ = register.save_job(1, job(1, from, to))
+  register.edit_job(1, job(1, from, to))
   expect register.jobs()[0].exemptions.has(leak) == (from >= 100 and to <= 200)
 }
 
 test "a job that's shortened doesn't get its exemption back by growing again" {
   var register = office()
-  _ = register.save_job(1, job(1, 150, 200))
-  _ = register.save_job(1, job(1, 100, 200))
+  register.edit_job(1, job(1, 150, 200))
+  register.edit_job(1, job(1, 100, 200))
   expect register.jobs()[0].exemptions == []
 }
 

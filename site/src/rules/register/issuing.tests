@@ -1,4 +1,5 @@
 import ../advice/following
+import ../applicants
 import ../helpers { Sketch, Small, day_zero, job, jobs_from, paving, register_with, street_with }
 import ../plan
 
@@ -31,9 +32,12 @@ fn issue_opening_of(edit register: Register, job_id: Int) {
 fn take_step(edit register: Register, step: Step, kept: Permit?) {
   jobs = register.jobs()
   match step {
-    :add(sketch) => _ = register.save_job(100, Job { ..jobs_from([sketch])[0], id: unsaved })
-    :rewrite(n, sketch) =>
-      _ = register.save_job(100, Job { ..jobs_from([sketch])[0], id: jobs[n % jobs.size].id })
+    :add(sketch) =>
+      _ = applicants.save_job(edit register, 100, Job { ..jobs_from([sketch])[0], id: unsaved })
+    :rewrite(n, sketch) => _ = applicants.save_job(edit register, 100, Job {
+      ..jobs_from([sketch])[0],
+      id: jobs[n % jobs.size].id,
+    })
     :move(n, week) =>
       register.adjust([Adjustment.move_job(jobs[n % jobs.size].id, day_zero + week * 7)])
     :delete(n) => register.remove_job(jobs[n % jobs.size].id)
@@ -88,7 +92,7 @@ test "an issued job can't be moved, edited or deleted until its permit is withdr
   var register = office()
   register.issue(1, [1])
   expect register.adjust([Adjustment.move_job(1, day_zero)]) fails :issued
-  expect register.save_job(1, job(1, 100, 200)) fails :issued
+  expect register.edit_job(1, job(1, 100, 200)) fails :issued
   expect register.remove_job(1) fails :issued
   expect register.remove_street(1) fails :has_permits
 

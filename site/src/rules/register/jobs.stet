@@ -1,65 +1,69 @@
 // Adding, editing, marking and deleting a job.
 part of register
 
-pub fn Register.save_job(edit self, street_id: Int, job: Job) -> Int {
-  // The job is filed as it was entered, and keeps its exemptions if it takes in no other road.
-  claim if succeeds {
-    any street in @streets {
-      street.id == street_id and any filed in street.jobs {
-        filed == Job {
-          ..job,
-          id: result,
-          applicant: filed.applicant,
-          pencilled: filed.pencilled,
-          exemptions: filed.exemptions,
-          permit: none,
-          digs_alone: filed.digs_alone,
-        }
-          and every exemption: Exemption {
-            filed.exemptions.has(exemption) == was_approved(old @streets, street_id, job, exemption)
-          }
+// The job is on that street as it was entered, under that id. It kept its exemptions if it takes in
+// no other road.
+pub spec fn is_filed(before: [Street], later: [Street], street_id: Int, job: Job, id: Int) -> Bool {
+  any street in later {
+    street.id == street_id and any filed in street.jobs {
+      filed == Job {
+        ..job,
+        id,
+        applicant: filed.applicant,
+        pencilled: filed.pencilled,
+        exemptions: filed.exemptions,
+        permit: none,
+        digs_alone: filed.digs_alone,
       }
+        and every exemption: Exemption {
+          filed.exemptions.has(exemption) == was_approved(before, street_id, job, exemption)
+        }
     }
   }
+}
 
+// Returns the job's new id. The page calls this and `edit_job` through applicants.stet, which
+// settles the spelling of the name.
+pub fn Register.add_job(edit self, street_id: Int, job: Job) -> Int {
+  require job.id == unsaved
+  claim if succeeds { is_filed(old @streets, @streets, street_id, job, result) }
   claim if fails { identical(self, old self) }
 
-  at = @position_of(street_id)
-  if job.stretch.to > @streets[at].length { fail Refusal.past_the_end(@streets[at].length) }
-
-  // An applicant gets one letter, however their name was typed.
-  others = @jobs().filter(it => it.id != job.id)
-  var saved = Job { ..job, permit: none }
-  if others.first_where(it => works.is_same_name(it.applicant, job.applicant)) is some(namesake) {
-    saved.applicant = namesake.applicant
-  }
-
-  if job.id == unsaved {
-    (saved.id, saved.exemptions, saved.digs_alone) = (@next_job_id, [], false)
-    @next_job_id = next_after(@next_job_id)
-  } else {
-    (was_at, position) = @place_of(job.id)
-    if @streets[was_at].jobs[position].is_issued() { fail Refusal.issued }
-    before = @streets[was_at].jobs.remove(position)
-    prove @streets[was_at].jobs.all(it => it.id != job.id)
-    prove every other, street in @streets {
-      other == was_at or street.jobs.all(it => it.id != job.id)
-    }
-
-    if before.requested == job.requested { saved.pencilled = before.pencilled }
-    saved.digs_alone = before.digs_alone
-
-    // An exemption was granted for a certain length of road, and doesn't extend to any other.
-    is_still_covered = was_at == at and before.stretch.covers(job.stretch)
-    saved.exemptions = if is_still_covered { before.exemptions } else { [] }
-  }
-
-  // The job has been taken out, or has a new id, so putting it back can't make two alike.
-  prove have_own_job_ids(@streets)
-  prove @streets.all(street => street.jobs.all(it => it.id != saved.id))
-  id = saved.id
-  @streets[at].jobs.push(saved)
+  at = @position_with_room(street_id, job.stretch)
+  id = @next_job_id
+  @next_job_id = next_after(id)
+  @streets[at].jobs.push(Job { ..job, id, exemptions: [], permit: none, digs_alone: false })
   id
+}
+
+// The job goes to the end of that street's list, and may come from another street.
+pub fn Register.edit_job(edit self, street_id: Int, job: Job) {
+  claim if succeeds { is_filed(old @streets, @streets, street_id, job, job.id) }
+  claim if fails { identical(self, old self) }
+
+  at = @position_with_room(street_id, job.stretch)
+  (was_at, position) = @place_of(job.id)
+  if @streets[was_at].jobs[position].is_issued() { fail Refusal.issued }
+  before = @streets[was_at].jobs.remove(position)
+  prove @streets[was_at].jobs.all(it => it.id != job.id)
+  prove every other, street in @streets {
+    other == was_at or street.jobs.all(it => it.id != job.id)
+  }
+
+  // An exemption was granted for a certain length of road, and doesn't extend to any other.
+  is_still_covered = was_at == at and before.stretch.covers(job.stretch)
+  edited = Job {
+    ..job,
+    pencilled: if before.requested == job.requested { before.pencilled } else { job.pencilled },
+    exemptions: if is_still_covered { before.exemptions } else { [] },
+    permit: none,
+    digs_alone: before.digs_alone,
+  }
+
+  // The job has been taken out, so putting it back can't make two alike.
+  prove have_own_job_ids(@streets)
+  prove @streets.all(street => street.jobs.all(it => it.id != edited.id))
+  @streets[at].jobs.push(edited)
 }
 
 // Marks the job to dig alone, or takes its mark off.

@@ -2,14 +2,14 @@ import ../helpers { day_zero, job, street_with }
 
 test "editing a job keeps its place and its exemption" {
   var register = office()
-  _ = register.save_job(1, job(1, 120, 200, depth: 90))
+  register.edit_job(1, job(1, 120, 200, depth: 90))
   expect register.jobs()
     == [Job { ..job(1, 120, 200, depth: 90), pencilled: day_zero + 30, exemptions: [leak] }]
 }
 
 test "a new requested date puts the job there" {
   var register = office()
-  _ = register.save_job(1, job(1, 100, 200, start: 60))
+  register.edit_job(1, job(1, 100, 200, start: 60))
   expect register.jobs()[0].pencilled == day_zero + 60
 }
 
@@ -17,7 +17,7 @@ test "a mark lasts through edits, moves and a permit, which fixes it" {
   var register = office()
   register.set_mark(1, true)
   other = register.save_street(Street { ..street_with([]), id: unsaved, name: "Other Street" })
-  _ = register.save_job(other, job(1, 0, 300, start: 60))
+  register.edit_job(other, job(1, 0, 300, start: 60))
   register.adjust([Adjustment.move_job(1, day_zero)])
   register.issue(other, [1])
   expect register.set_mark(1, false) fails :issued

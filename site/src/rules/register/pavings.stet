@@ -3,8 +3,7 @@ part of register
 
 // A repaving project stays on the street that it was added to.
 pub fn Register.save_paving(edit self, street_id: Int, paving: Paving) -> Int {
-  at = @position_of(street_id)
-  if paving.stretch.to > @streets[at].length { fail Refusal.past_the_end(@streets[at].length) }
+  at = @position_with_room(street_id, paving.stretch)
   if paving.id == unsaved {
     id = @new_id()
     @streets[at].pavings.push(Paving { ..paving, id })
