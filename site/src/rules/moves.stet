@@ -6,7 +6,7 @@ import ./plan { StreetPlan }
 import ./span { Span }
 import ./works { Policy }
 
-// What the clerk can take hold of. An opening has no id of its own, so it goes by one of its jobs.
+// What the clerk can take hold of. An opening is found by any of its jobs.
 pub type Handle = job(Int) | opening(job_id: Int) | paving(Int)
 
 pub data Footprint { street_id: Int, period: Span, stretch: Span }

@@ -1,4 +1,5 @@
 // Merges the jobs on one street into openings, and gives each job its turn, deepest first.
+import ./in_force
 import ./merging
 import ./span { Span }
 import ./works { Job, Permit, Policy }
@@ -63,19 +64,24 @@ pub proof fn each_crew_starts_as_the_last_one_leaves(opening: Opening, position:
   claim opening.turn(position + 1).from == opening.turn(position).to
 }
 
+// The deepest job. The others have the same permit, or none, so it can answer for them.
+pub fn Opening.lead(self) -> read Job { @jobs[0] }
+
+// Openings are worked out and never saved, so each borrows its lead's id.
+pub fn Opening.id(self) -> Int { @lead().id }
+
 pub fn Opening.has(self, job_id: Int) -> Bool { @jobs.any(job => job.id == job_id) }
 
 pub fn Opening.is_shared(self) -> Bool { @jobs.size > 1 }
 
-pub fn Opening.is_issued(self) -> Bool { @jobs[0].is_issued() }
+pub fn Opening.is_issued(self) -> Bool { @lead().is_issued() }
+
+pub fn Opening.can_merge(self) -> Bool { @lead().can_merge() }
 
 // From where the first of its jobs begins to where the last one ends.
 pub fn Opening.stretch(self) -> Span {
-  var whole = @jobs[0].stretch
-  for job in @jobs {
-    whole = Span { from: min(whole.from, job.stretch.from), to: max(whole.to, job.stretch.to) }
-  }
-
+  var whole: Span = @lead().stretch
+  for job in @jobs { whole = whole.hull(job.stretch) }
   whole
 }
 
@@ -260,8 +266,12 @@ pub fn issued(jobs: [Job]) -> List<Opening> {
   openings
 }
 
-// One opening for each job, on the date that it was put on. An issued job goes by its permit's
-// policy.
+// An opening of just this job, on the date that it was put on.
+pub fn to_itself(take job: Job, policy: Policy) -> Opening {
+  own_policy = in_force.policy(job, policy)
+  Opening([job], own_policy)
+}
+
 pub fn apart(jobs: [Job], policy: Policy) -> List<Opening> {
   claim result.size == jobs.size and every i, opening in result {
     opening.jobs == [jobs[i]] and follows(opening, jobs[i].permit?.policy else policy)
@@ -269,7 +279,7 @@ pub fn apart(jobs: [Job], policy: Policy) -> List<Opening> {
 
   claim every job: Job { copies_in(result, job) == jobs.count(it => it == job) }
 
-  jobs.map(job => Opening([job], job.permit?.policy else policy))
+  jobs.map(job => to_itself(job, policy))
 }
 
 // The issued openings, the jobs that merge as if no others were there, and those that dig alone.

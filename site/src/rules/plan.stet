@@ -1,17 +1,17 @@
 // Applies the rules to a street, and gives each job its dates, its charge and its flags.
 import ./adjustments { Adjustment }
+import ./in_force
 import ./integrity
 import ./no_dig
 import ./openings { Opening }
 import ./span { Span }
 import ./trench { Piece }
 import ./waivers
-import ./works { CentsPerMetre, Job, Paving, Policy, Street, max_street_length }
+import ./works { Job, Paving, Policy, Street, max_street_length }
 
 pub data Booking {
   job: Job,
-  // An opening has no id of its own, so it goes by that of its deepest job.
-  lead_id: Int,
+  opening_id: Int,
   // The days on which its own crew is at work.
   turn: Span,
   // Its trench is open from its first day until the whole opening has been resurfaced.
@@ -35,23 +35,15 @@ pub fn Booking.is_flagged(self) -> Bool { not @flags.is_empty() }
 
 pub fn Dig.cost(self) -> Int { @bookings.sum(booking => booking.charge) }
 
-// An issued job keeps the rate that it was issued with.
-fn rate_for(job: Job, street: Street) -> CentsPerMetre { job.permit?.rate else street.rate }
-
-// The road that an opening isn't charged for. An issued one keeps the repaving that it was issued
-// with.
-fn waived_for(opening: Opening, street: Street) -> List<Span> {
-  waivers.stretches(opening.days, opening.jobs[0].permit?.pavings else street.pavings)
-}
-
 // What its jobs would pay for the metres that it's charged for, if none of them shared, less what
 // they do pay.
 pub fn Dig.saved_by_sharing(self, street: Street) -> Int {
   metres = @bookings.sum(it => it.job.stretch.size() - it.metres_waived)
-  metres * rate_for(@opening.jobs[0], street) - @cost()
+  metres * in_force.rate(@opening.lead(), street) - @cost()
 }
 
 // Each job is booked for its turn, and is flagged by those dates and not by the ones it asked for.
+// This spells out for itself what in_force.stet decides, so that one slip can't change both.
 pub spec fn is_booked_rightly(dig: Dig, street: Street) -> Bool {
   rate = dig.opening.jobs[0].permit?.rate else street.rate
   waived =
@@ -61,7 +53,7 @@ pub spec fn is_booked_rightly(dig: Dig, street: Street) -> Bool {
     and dig.cost() == rate * trench.metres_charged(dig.opening.jobs, waived, max_street_length)
     and every i, booking in dig.bookings {
       booking.job == dig.opening.jobs[i]
-        and booking.lead_id == dig.opening.jobs[0].id
+        and booking.opening_id == dig.opening.jobs[0].id
         and booking.turn == dig.opening.turn(i)
         and booking.open.covers(booking.turn)
         and booking.open.from == booking.turn.from
@@ -103,7 +95,7 @@ spec fn flags_what_meets_the_pavers(dig: Dig, pavings: [Paving]) -> Bool {
 
 spec fn books_its_jobs(dig: Dig) -> Bool {
   dig.bookings.size == dig.opening.jobs.size and every i, booking in dig.bookings {
-    booking.job == dig.opening.jobs[i] and booking.lead_id == dig.opening.jobs[0].id
+    booking.job == dig.opening.jobs[i] and booking.opening_id == dig.opening.jobs[0].id
   }
 }
 
@@ -113,9 +105,8 @@ fn book(opening: Opening, street: Street) -> Dig {
   claim books_its_jobs(result) and gives_spare_cents_to_the_deepest(result)
   claim flags_what_meets_the_pavers(result, street.pavings)
 
-  waived = waived_for(opening, street)
-  cut = trench.cut(opening.jobs, rate_for(opening.jobs[0], street), waived)
-  lead_id = opening.jobs[0].id
+  waived = waivers.stretches(opening.days, in_force.pavings(opening.lead(), street))
+  cut = trench.cut(opening.jobs, in_force.rate(opening.lead(), street), waived)
   var bookings = List<Booking>()
   for i, job in opening.jobs {
     turn = opening.turn(i)
@@ -124,7 +115,7 @@ fn book(opening: Opening, street: Street) -> Dig {
     metres_waived = waivers.metres(job.stretch, waived)
     bookings.push(Booking {
       job,
-      lead_id,
+      opening_id: opening.id(),
       turn,
       open,
       charge: cut.charges[i],
@@ -159,11 +150,11 @@ proof fn books_what_was_merged(digs: [Dig], merged: [Opening], jobs: [Job]) {
   prove every i, dig in digs { merged[i] == dig.opening }
 }
 
-pub spec fn have_own_leads(digs: [Dig]) -> Bool {
+pub spec fn have_own_opening_ids(digs: [Dig]) -> Bool {
   every a, one in digs {
     every b, other in digs {
       every mine in one.bookings {
-        every theirs in other.bookings { (mine.lead_id == theirs.lead_id) == (a == b) }
+        every theirs in other.bookings { (mine.opening_id == theirs.opening_id) == (a == b) }
       }
     }
   }
@@ -181,14 +172,14 @@ proof fn leads_differ(merged: [Opening], jobs: [Job], a: Size, b: Size) {
   prove jobs.has(first) and jobs.has(second)
 }
 
-proof fn openings_have_own_leads(digs: [Dig], merged: [Opening], jobs: [Job]) {
+proof fn openings_have_own_ids(digs: [Dig], merged: [Opening], jobs: [Job]) {
   require integrity.have_different_ids(jobs) and digs.map(dig => dig.opening) == merged
   require every dig in digs { books_its_jobs(dig) }
   require every job: Job {
     openings.copies_in(merged, job) == jobs.count(it => it == job)
   }
 
-  claim have_own_leads(digs)
+  claim have_own_opening_ids(digs)
 
   prove every i, dig in digs { merged[i] == dig.opening }
   prove every b in 0..merged.size {
@@ -206,8 +197,8 @@ pub fn coordinated(street: Street, policy: Policy) -> StreetPlan {
   claim every dig in result.digs { gives_spare_cents_to_the_deepest(dig) }
   claim every dig in result.digs { flags_what_meets_the_pavers(dig, street.pavings) }
 
-  // A booking's `lead_id` tells its opening from every other.
-  claim if integrity.have_different_ids(street.jobs) { have_own_leads(result.digs) }
+  // A booking's `opening_id` tells its opening from every other.
+  claim if integrity.have_different_ids(street.jobs) { have_own_opening_ids(result.digs) }
 
   // No job is left out of what's judged for harm, and none is made up.
   claim books_just(result.digs, street.jobs)
@@ -216,7 +207,7 @@ pub fn coordinated(street: Street, policy: Policy) -> StreetPlan {
   digs = merged.map(opening => book(opening, street))
   proof books_what_was_merged(digs, merged, street.jobs)
   proof if integrity.have_different_ids(street.jobs) {
-    openings_have_own_leads(digs, merged, street.jobs)
+    openings_have_own_ids(digs, merged, street.jobs)
   }
 
   StreetPlan { street, digs }
@@ -246,8 +237,7 @@ pub proof fn issued_charges_stay(then: Dig, was: Street, now: Dig, street: Stree
 
 // What would happen if the job dug its own trench on the dates that it asked for.
 fn book_alone(job: Job, street: Street, policy: Policy) -> Dig {
-  own_policy = job.permit?.policy else policy
-  book(Opening([Job { ..job, pencilled: job.requested }], own_policy), street)
+  book(openings.to_itself(Job { ..job, pencilled: job.requested }, policy), street)
 }
 
 pub fn cost_alone(job: Job, street: Street, policy: Policy) -> Int {

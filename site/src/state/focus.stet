@@ -25,7 +25,7 @@ pub live window = days.year(@year)
 
 pub var selected: Handle? = none
 
-// Selecting an opening shows its deepest job.
+// Selecting an opening shows its lead.
 pub live selected_job: Int? = match @selected {
   some(:job(id)) | some(:opening(id)) => some(id)
   else => none

@@ -86,7 +86,7 @@ pub view OpeningBlock(dig: Dig, street: Street, tag: Spot?, track: Rect) {
   }
   if tag is some(spot) {
     <Label
-      handle={:opening(@opening.jobs[0].id)}
+      handle={:opening(@opening.id())}
       spot={spot}
       track={track}
       class="tag"

@@ -57,11 +57,11 @@ pub view Lane(plan: StreetPlan, width: F64, height: F64) {
           <Arrow suggestion={suggestion} street={@street}/>
         }
       }
-      for dig in plan.digs key dig.opening.jobs[0].id {
+      for dig in plan.digs key dig.opening.id() {
         <OpeningBlock
           dig={dig}
           street={@street}
-          tag={@placed.tags.get(dig.opening.jobs[0].id)}
+          tag={@placed.tags.get(dig.opening.id())}
           track={@placed.track}
         />
       }

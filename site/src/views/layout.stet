@@ -39,7 +39,7 @@ pub type Lettering = across | upright | caption(Spot)
 // `is_behind` means that a smaller block lies on this one.
 pub data Look { lettering: Lettering, is_behind: Bool }
 
-// `jobs` has those in the year on show, and `tags` goes by the id of each opening's deepest job.
+// `jobs` has those in the year on show, and `tags` goes by each opening's id.
 pub data Layout { track: Rect, jobs: Map<Int, Look>, tags: Map<Int, Spot> }
 
 data Canvas { track: Rect, window: Span, road: Span }
@@ -140,7 +140,7 @@ pub fn lay_out(
     size = 50.0 + 7.0 * F64("{opening.jobs.size}".size)
     label = room.place(size, tag_height, owner, taken, canvas.track)
     taken.push(label)
-    layout.tags[opening.jobs[0].id] = Spot { label, owner }
+    layout.tags[opening.id()] = Spot { label, owner }
   }
 
   layout

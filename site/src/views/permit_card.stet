@@ -17,7 +17,7 @@ pub view PermitCard(dig: Dig, street_id: Int) {
   live codes = words.list(dig.opening.jobs.map(job => job.code()))
 
   <section class="permit" aria-label="Permit">
-    if dig.opening.jobs[0].permit is some(permit) {
+    if dig.opening.lead().permit is some(permit) {
       <p>
         <b>"The permit for {@codes} is issued. "</b>
         "Its dates and charges are fixed, so this job can't be moved, edited, marked or deleted."

@@ -28,9 +28,7 @@ fn Movers.reach(self) -> Span {
 
 // An opening moves as a whole, but a flagged job may also leave its opening.
 fn movers_in(dig: Dig) -> List<Movers> {
-  var found: List<Movers> = [
-    Movers { handle: :opening(dig.opening.jobs[0].id), bookings: dig.bookings },
-  ]
+  var found: List<Movers> = [Movers { handle: :opening(dig.opening.id()), bookings: dig.bookings }]
   for booking in dig.bookings {
     if dig.opening.is_shared() and booking.is_flagged() {
       found.push(Movers { handle: :job(booking.job.id), bookings: [booking] })
@@ -45,7 +43,7 @@ fn starts_to_share(movers: Movers, own: Dig, current: StreetPlan, policy: Policy
   (lead, reach) = (movers.lead(), movers.reach())
   var starts = List<Int>()
   for other in current.digs {
-    if not lead.can_merge() or not other.opening.jobs[0].can_merge() { continue }
+    if not lead.can_merge() or not other.opening.can_merge() { continue }
     if other.opening.has(lead.id) or not other.opening.days.is_within(0, reach) { continue }
     if not other.opening.shares_road_with(own.opening) { continue }
     starts.push(other.opening.days.from - movers.work_days())

@@ -20,7 +20,7 @@ fn counts_to_try(dig: Dig, current: StreetPlan, today: Int) -> List<Int> {
 
   room = room_to_move(dig.bookings, today) else return []
 
-  others = bookings.filter(it => not (it.job.can_merge() and dig.opening.jobs[0].can_merge()))
+  others = bookings.filter(it => not (it.job.can_merge() and dig.opening.can_merge()))
   outlooks = dig.bookings.map(it => Outlook(it, current, it.open, others))
   var counts = List<Int>()
   for count in room.from..room.to {
@@ -38,7 +38,7 @@ fn for_opening(current: StreetPlan, dig: Dig, policy: Policy, today: Int) -> Lis
   if dig.opening.is_issued() { return least }
   for count in counts_to_try(dig, vicinity.along(current, dig.opening.stretch()), today) {
     if distance is some(shortest) and count.abs() > shortest { break }
-    chosen = moves.shift(current, :opening(dig.opening.jobs[0].id), count) else continue
+    chosen = moves.shift(current, :opening(dig.opening.id()), count) else continue
     idea = Idea { movers: copy dig.opening.jobs, adjustments: chosen }
     if short_cuts.try_nearby(current, idea, policy, today) is some(found)
         and found.flags_cleared + found.mended() > 0 {

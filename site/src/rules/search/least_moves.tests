@@ -9,8 +9,7 @@ test "no shorter move of an opening would mend something, if its crews kept thei
   for dig in before.digs.filter(it => not it.opening.is_issued()) {
     offered = for_opening(before, dig, rules, today).map(it => it.adjustments)
     for count in List.filled_by(200, i => i - 100).sorted_by(it => it.abs()) {
-      chosen =
-        moves.shift(before, :opening(dig.opening.jobs[0].id), count) else panic("it can move")
+      chosen = moves.shift(before, :opening(dig.opening.id()), count) else panic("it can move")
       if offered.has(chosen) { break }
       later = plan.after(before, chosen, rules)
       is_whole = later.digs.any(

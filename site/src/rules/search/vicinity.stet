@@ -28,20 +28,20 @@ pub fn around(
   take changed: List<Job>,
   policy: Policy,
 ) -> StreetPlan {
-  var drawn_in = Set.of([own.opening.jobs[0].id]), road = own.opening.stretch()
+  var drawn_in = Set.of([own.opening.id()]), road = own.opening.stretch()
   loop {
     merged = forecast.groups(changed, policy).map(it => (it.road, reach(it.put_on, it.closed_days)))
     known = drawn_in.size
     for dig in current.digs {
-      (jobs, stretch) = (dig.opening.jobs, dig.opening.stretch())
-      if not stretch.overlaps(road) or not jobs[0].can_merge() or drawn_in.has(jobs[0].id) {
+      (opening, stretch) = (dig.opening, dig.opening.stretch())
+      if not stretch.overlaps(road) or not opening.can_merge() or drawn_in.has(opening.id()) {
         continue
       }
 
-      period = reach_of(dig.opening)
+      period = reach_of(opening)
       if merged.any(it => it.0.overlaps(stretch) and it.1.is_within(policy.merge_gap, period)) {
-        drawn_in.add(jobs[0].id)
-        changed.extend(jobs)
+        drawn_in.add(opening.id())
+        changed.extend(opening.jobs)
         road = road.hull(stretch)
       }
     }

@@ -10,7 +10,7 @@ import ../works { Policy, Street }
 pub spec fn is_clash(booking: Booking, other: Booking) -> Bool {
   (mine, theirs) = (booking.job.stretch, other.job.stretch)
   booking.job.permit is none
-    and booking.lead_id != other.lead_id
+    and booking.opening_id != other.opening_id
     and max(mine.from, theirs.from) < min(mine.to, theirs.to)
     and max(booking.open.from, other.open.from) < min(booking.open.to, other.open.to)
 }
@@ -23,7 +23,7 @@ pub fn find(booking: Booking, bookings: [Booking]) -> List<Booking> {
 
   if booking.job.is_issued() { return [] }
   bookings.filter(it => {
-    it.lead_id != booking.lead_id
+    it.opening_id != booking.opening_id
       and it.open.overlaps(booking.open)
       and it.job.stretch.overlaps(booking.job.stretch)
   })
