@@ -1,31 +1,44 @@
-// The rows of the page's tables. Money is in cents.
+// The page's totals, and the rows of its tables that set the plan beside the baseline. Money is in
+// cents.
 import fields
 import ./applicants { Applicants }
+import ./baseline
 import ./plan { StreetPlan }
 import ./works { Policy }
+
+pub data Totals { openings: Int, closure_days: Int, cost: Int, flagged_jobs: Int }
+
+pub fn totals(plans: [StreetPlan]) -> Totals {
+  Totals {
+    openings: plans.sum(it => it.digs.size),
+    closure_days: plans.sum(it => it.closures().sum(days => days.size())),
+    cost: plans.sum(it => it.cost()),
+    flagged_jobs: plans.sum(it => it.bookings().count(booking => booking.is_flagged())),
+  }
+}
 
 pub data StreetRow {
   id: Int,
   street: Text,
-  days_alone: Int,
-  days_planned: Int,
-  cost_alone: Int,
-  cost_planned: Int,
+  baseline_days: Int,
+  planned_days: Int,
+  baseline_cost: Int,
+  planned_cost: Int,
   saving: Int,
 }
 
 pub StreetRow is fields.Fields
 
 pub fn street_row(planned: StreetPlan, policy: Policy) -> StreetRow {
-  (now, alone) = (plan.totals([planned]), plan.totals([plan.as_requested(planned.street, policy)]))
+  (now, base) = (totals([planned]), totals([baseline.for_street(planned.street, policy)]))
   StreetRow {
     id: planned.street.id,
     street: planned.street.name,
-    days_alone: alone.closure_days,
-    days_planned: now.closure_days,
-    cost_alone: alone.cost,
-    cost_planned: now.cost,
-    saving: alone.cost - now.cost,
+    baseline_days: base.closure_days,
+    planned_days: now.closure_days,
+    baseline_cost: base.cost,
+    planned_cost: now.cost,
+    saving: base.cost - now.cost,
   }
 }
 
@@ -33,8 +46,8 @@ pub data ApplicantRow {
   applicant: Text,
   jobs: Int = 0,
   moved: Int = 0,
-  cost_alone: Int = 0,
-  cost_planned: Int = 0,
+  baseline_cost: Int = 0,
+  planned_cost: Int = 0,
   saving: Int = 0,
 }
 
@@ -49,9 +62,9 @@ pub fn applicant_rows(plans: [StreetPlan], policy: Policy) -> List<ApplicantRow>
       edit row = rows.get_or_insert(applicant, ApplicantRow { applicant })
       row.jobs += 1
       if booking.shift() != 0 { row.moved += 1 }
-      row.cost_alone += plan.cost_alone(booking.job, planned.street, policy)
-      row.cost_planned += booking.charge
-      row.saving = row.cost_alone - row.cost_planned
+      row.baseline_cost += baseline.cost(booking.job, planned.street, policy)
+      row.planned_cost += booking.charge
+      row.saving = row.baseline_cost - row.planned_cost
     }
   }
 

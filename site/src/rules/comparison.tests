@@ -1,8 +1,9 @@
 // The totals and the tables, against a slow model that counts metre by metre and day by day. It
 // takes the openings' members from the plan, since those are proved, and works out all the rest.
+import ./baseline
 import ./helpers { Sketch, Small, day_zero, jobs_from, leak_exemption, paving, street_with }
 import ./letters
-import ./plan { Booking, Totals }
+import ./plan { Booking }
 import ./register { Register }
 import ./works { Job, Paving, Permit, Street }
 
@@ -115,7 +116,7 @@ fn modelled_together(planned: StreetPlan, policy: Policy) -> Totals {
   modelled(planned.digs.map(dig => dig.opening.jobs), planned.street, policy)
 }
 
-fn modelled_alone(street: Street, policy: Policy) -> Totals {
+fn modelled_baseline(street: Street, policy: Policy) -> Totals {
   modelled(street.jobs.map(it => [Job { ..it, pencilled: it.requested }]), street, policy)
 }
 
@@ -152,17 +153,17 @@ test "the totals and each street's row agree with the model" (
   streets = [street_from(a, 1), street_from(b, 2)]
   plans = streets.map(it => plan.coordinated(it, policy))
   together = plans.map(it => modelled_together(it, policy))
-  alone = streets.map(it => modelled_alone(it, policy))
-  expect plan.totals(plans) == both(together[0], together[1])
-  expect plan.totals(streets.map(it => plan.as_requested(it, policy))) == both(alone[0], alone[1])
+  base = streets.map(it => modelled_baseline(it, policy))
+  expect totals(plans) == both(together[0], together[1])
+  expect totals(streets.map(it => baseline.for_street(it, policy))) == both(base[0], base[1])
   expect street_row(plans[1], policy) == StreetRow {
     id: 2,
     street: "Test Street",
-    days_alone: alone[1].closure_days,
-    days_planned: together[1].closure_days,
-    cost_alone: alone[1].cost,
-    cost_planned: together[1].cost,
-    saving: alone[1].cost - together[1].cost,
+    baseline_days: base[1].closure_days,
+    planned_days: together[1].closure_days,
+    baseline_cost: base[1].cost,
+    planned_cost: together[1].cost,
+    saving: base[1].cost - together[1].cost,
   }
 }
 
@@ -201,9 +202,10 @@ test "the applicants' rows and letters account for every job and every cent" (
   (rows, names) = (applicant_rows(plans, office.policy), Applicants(streets).names())
   expect rows.map(it => it.applicant) == names
   expect rows.size == Set.of(office.jobs().map(it => it.id % 2)).size
-  expect rows.sum(it => it.cost_planned)
+  expect rows.sum(it => it.planned_cost)
     == plans.sum(it => modelled_together(it, office.policy).cost)
-  expect rows.sum(it => it.cost_alone) == streets.sum(it => modelled_alone(it, office.policy).cost)
+  expect rows.sum(it => it.baseline_cost)
+    == streets.sum(it => modelled_baseline(it, office.policy).cost)
 
   drafts = letters.drafts(plans, office, today)
   expect drafts.map(it => it.applicant)
@@ -212,13 +214,13 @@ test "the applicants' rows and letters account for every job and every cent" (
   for row in rows {
     own = plans.flat_map(it => it.bookings()).filter(it => is_for(it.job, row.applicant))
     expect row.jobs == own.size and row.moved == own.count(it => it.turn.from != it.job.requested)
-    expect row.cost_planned == own.sum(it => it.charge)
-    expect row.cost_alone == streets.sum(street => {
+    expect row.planned_cost == own.sum(it => it.charge)
+    expect row.baseline_cost == streets.sum(street => {
       jobs = street.jobs.filter(it => is_for(it, row.applicant))
-      modelled_alone(Street { ..street, jobs }, office.policy).cost
+      modelled_baseline(Street { ..street, jobs }, office.policy).cost
     })
 
-    expect row.saving == row.cost_alone - row.cost_planned
+    expect row.saving == row.baseline_cost - row.planned_cost
 
     letter = drafts.first_where(it => it.applicant == row.applicant) else continue
     waiting = own.filter(it => it.job.permit is none)

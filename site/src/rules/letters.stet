@@ -1,5 +1,6 @@
 // Drafts a letter to an applicant, which proposes the plan's dates and says why.
 import ./applicants { Applicants }
+import ./baseline
 import ./no_dig
 import ./plan { Booking, Dig, StreetPlan }
 import ./register { Register }
@@ -78,8 +79,8 @@ fn clash_notes(booking: Booking, neighbours: [Booking]) -> List<Note> {
 }
 
 fn cost_notes(booking: Booking, street: Street, policy: Policy) -> List<Note> {
-  alone = plan.cost_alone(booking.job, street, policy)
-  comparison = if booking.charge != alone { ", instead of {words.money(alone)} alone" } else { "" }
+  base = baseline.cost(booking.job, street, policy)
+  comparison = if booking.charge != base { ", instead of {words.money(base)} alone" } else { "" }
   cost = Note { label: "Resurfacing", text: "{words.money(booking.charge)}{comparison}." }
   if waivers.notice(booking.job, booking.metres_waived) is some(text) {
     [Note { label: "Waiver", text }, cost]

@@ -1,3 +1,4 @@
+import ./comparison
 import ./helpers { Sketch, Small, day_zero, job, jobs_from, paving, street_with }
 
 const policy = Policy { merge_gap: 7, resurfacing_days: 4 }
@@ -39,5 +40,5 @@ test "a drop is only ignored if it would change no total" (
   chosen =
     shift(before, :job(1), if is_later { distance } else { -distance }) else panic("it can move")
   later = plan.after(before, chosen, policy)
-  expect changes_dates(before, later) or plan.totals([later]) == plan.totals([before])
+  expect changes_dates(before, later) or comparison.totals([later]) == comparison.totals([before])
 }

@@ -1,4 +1,5 @@
 import ./adjustments { Adjustment }
+import ./baseline
 import ./helpers {
   Sketch, Small, day_zero, job, jobs_from, leak_exemption, paving, register_with, street_with,
 }
@@ -16,7 +17,7 @@ fn plans_of(held: Register) -> List<StreetPlan> {
 
 // Each opening as it's planned, and each job as it would be alone.
 fn figures(held: Register) -> List<List<(Int, Int, Int, Int)>> {
-  digs = plans_of(held)[0].digs + plan.as_requested(held.streets[0], held.policy).digs
+  digs = plans_of(held)[0].digs + baseline.for_street(held.streets[0], held.policy).digs
   digs.map(dig => dig.bookings.map(it => (it.job.id, it.turn.from, it.open.to, it.charge))).sorted()
 }
 

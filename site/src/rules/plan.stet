@@ -99,7 +99,7 @@ spec fn books_its_jobs(dig: Dig) -> Bool {
   }
 }
 
-fn book(opening: Opening, street: Street) -> Dig {
+pub fn book(opening: Opening, street: Street) -> Dig {
   proved require openings.has_one_permit(opening)
   claim result.opening == opening and is_booked_rightly(result, street)
   claim books_its_jobs(result) and gives_spare_cents_to_the_deepest(result)
@@ -235,19 +235,6 @@ pub proof fn issued_charges_stay(then: Dig, was: Street, now: Dig, street: Stree
   claim every i, booking in now.bookings { booking.charge == then.bookings[i].charge }
 }
 
-// What would happen if the job dug its own trench on the dates that it asked for.
-fn book_alone(job: Job, street: Street, policy: Policy) -> Dig {
-  book(openings.to_itself(Job { ..job, pencilled: job.requested }, policy), street)
-}
-
-pub fn cost_alone(job: Job, street: Street, policy: Policy) -> Int {
-  book_alone(job, street, policy).cost()
-}
-
-pub fn as_requested(street: Street, policy: Policy) -> StreetPlan {
-  StreetPlan { street, digs: street.jobs.map(job => book_alone(job, street, policy)) }
-}
-
 pub fn StreetPlan.bookings(self) -> List<Booking> { @digs.flat_map(dig => dig.bookings) }
 
 pub fn StreetPlan.bookings_where(self, is_wanted: fn(Booking) -> Bool) -> List<Booking> {
@@ -284,14 +271,3 @@ pub fn StreetPlan.flag_count(self) -> Int {
 
 // The days on which some part of the street is closed for a dig.
 pub fn StreetPlan.closures(self) -> List<Span> { span.union(@digs.map(dig => dig.opening.days)) }
-
-pub data Totals { openings: Int, closure_days: Int, cost: Int, flagged_jobs: Int }
-
-pub fn totals(plans: [StreetPlan]) -> Totals {
-  Totals {
-    openings: plans.sum(it => it.digs.size),
-    closure_days: plans.sum(it => it.closures().sum(days => days.size())),
-    cost: plans.sum(it => it.cost()),
-    flagged_jobs: plans.sum(it => it.bookings().count(booking => booking.is_flagged())),
-  }
-}

@@ -1,10 +1,12 @@
+import ./baseline
+import ./comparison { Totals, totals }
 import ./helpers { Sketch, day_span, job, jobs_from, paving, street_with, with_permit }
 
 const policy = Policy { merge_gap: 7, resurfacing_days: 4 }
 
 test "sharing saves the overlap's resurfacing, and one wait for the pavers" {
   street = street_with([job(1, 0, 100, depth: 150), job(2, 60, 150, start: 16)])
-  expect totals([as_requested(street, policy)])
+  expect totals([baseline.for_street(street, policy)])
     == Totals { openings: 2, closure_days: 28, cost: 190_000, flagged_jobs: 0 }
   expect totals([coordinated(street, policy)])
     == Totals { openings: 1, closure_days: 24, cost: 150_000, flagged_jobs: 0 }
@@ -21,7 +23,7 @@ test "a job is flagged if waiting for the other crews keeps its trench open into
   deep = job(1, 0, 100, depth: 150)
   shallow = job(2, 50, 200)
   street = street_with([deep, shallow], pavings: [paving(9, 0, 40, 20)])
-  expect totals([as_requested(street, policy)]).flagged_jobs == 0
+  expect totals([baseline.for_street(street, policy)]).flagged_jobs == 0
   expect coordinated(street, policy).bookings().map(it => it.flags.size) == [1, 0]
 }
 

@@ -3,6 +3,7 @@ import widgets/toasts
 import ../rules/advice
 import ../rules/advice/following
 import ../rules/advice/suggestion { Suggestion }
+import ../rules/comparison
 import ../rules/plan { StreetPlan }
 import ../rules/search/ranking
 import ../rules/words
@@ -42,9 +43,9 @@ pub fn apply(suggestion: Suggestion) {
 pub fn apply_all() {
   desk.catch_up()
   desk.check_date()
-  (before, today) = (plan.totals(desk.plans), desk.today)
+  (before, today) = (comparison.totals(desk.plans), desk.today)
   desk.change(it => following.follow_all(edit it, today))
-  now = plan.totals(desk.plans)
+  now = comparison.totals(desk.plans)
   toasts.show(
     "Done. Resurfacing went from {words.money(before.cost)} to {words.money(now.cost)}.",
     kind: :success,

@@ -5,6 +5,7 @@ import time
 import extra/undo
 import widgets/toasts
 import ../rules/adjustments { Adjustment }
+import ../rules/baseline
 import ../rules/days
 import ../rules/example
 import ../rules/moves { Footprint, Handle }
@@ -59,7 +60,7 @@ pub live saved = @store.value
 pub live is_first_visit = @store.found is none
 pub live is_unreadable = @store.is_unreadable
 pub live plans = @saved.streets.map(street => plan.coordinated(street, @saved.policy))
-pub live requests = @saved.streets.map(street => plan.as_requested(street, @saved.policy))
+pub live baselines = @saved.streets.map(street => baseline.for_street(street, @saved.policy))
 
 pub fn plan_with(handle: Handle) -> StreetPlan? {
   @plans.first_where(it => moves.footprint(it, handle) is not none)

@@ -2,6 +2,7 @@
 // interrupted leaves the register as it was.
 import page
 import ../rules/adjustments { Adjustment }
+import ../rules/baseline
 import ../rules/moves { Footprint, Handle }
 import ../rules/plan
 import ./desk
@@ -51,10 +52,10 @@ pub live plans = desk.plans.map(saved => {
 })
 
 // The same, if each job dug alone. Those figures depend on the repaving, which can be dragged too.
-pub live requests = desk.requests.map(saved => {
+pub live baselines = desk.baselines.map(saved => {
   is_touched = @outline?.street_id == saved.street.id
   if is_touched {
-    plan.as_requested(adjustments.applied(copy saved.street, @pending), desk.saved.policy)
+    baseline.for_street(adjustments.applied(copy saved.street, @pending), desk.saved.policy)
   } else {
     copy saved
   }

@@ -33,7 +33,7 @@
 
 .mark { display: grid; flex: none; place-items: center; width: 14px; height: 14px; border-radius: 50%; box-shadow: 0 0 0 0.5px var(--card); color: white; font-size: 9px }
 .mark.flag { background: var(--flag) }
-.mark.alone, .mark.lock { background: var(--foreground); color: var(--background) }
+.mark.digs_alone, .mark.lock { background: var(--foreground); color: var(--background) }
 .mark.clash { background: var(--paint); box-shadow: inset 0 0 0 1px var(--asphalt); color: var(--asphalt) }
 .mark.exempt { background: var(--saving-fill) }
 

@@ -114,7 +114,7 @@ view Inscription(booking: Booking, is_clashing: Bool) {
     for badge in layout.badges(booking, is_clashing) {
       <span class="mark {badge.name}">
         match badge {
-          :alone => <Icon name={icons.user}/>
+          :digs_alone => <Icon name={icons.user}/>
           :lock => <Icon name={icons.lock}/>
           :clash => <Icon name={icons.triangle_alert}/>
           :flag => <Icon name={icons.flag}/>

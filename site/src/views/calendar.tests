@@ -78,7 +78,7 @@ test "a short job's badges leave it in sight, even when it's on top of a long on
   [sewer, leak] = sewer_and_leak((5, 10)) else panic("there are two")
   tab = open_high_street([marked(Job { ..leak, id: 1 }), Job { ..sewer, id: 2 }])
   tab.resize(1400, 1000)
-  expect tab.texts(css(".caption:has(.alone):has(.clash)")) == ["G1"]
+  expect tab.texts(css(".caption:has(.digs_alone):has(.clash)")) == ["G1"]
   expect tab.texts(css(".block:has(.clash) b")) == ["S2"]
   expect are_clear(tab, ["Caption of G1"], ["G1", "S2"])
   click_all(tab, ["S2", "G1"])

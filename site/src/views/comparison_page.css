@@ -11,7 +11,7 @@ header { display: flex; flex-wrap: wrap; align-items: center; justify-content: s
 .street small { color: var(--muted-foreground); font-size: 0.72rem; line-height: 1 }
 .strip { position: relative; height: 14px; border-radius: 3px; background: var(--road) }
 .strip i { position: absolute; inset-block: 0; border-radius: 2px }
-.alone i { background: #9b9893 }
+.baseline i { background: #9b9893 }
 .planned i { background: repeating-linear-gradient(135deg, #e8620f 0 6px, #ffb27a 6px 9px) }
 
 @media (width < 760px) {

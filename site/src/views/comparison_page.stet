@@ -32,10 +32,10 @@ pub view ComparisonPage() {
 view StreetTable() {
   live columns = [
     column("street", "Street"),
-    column("days_alone", "Days alone", numeric: true),
-    column("days_planned", "Days planned", numeric: true),
-    column("cost_alone", "Cost alone", numeric: true),
-    column("cost_planned", "Cost planned", numeric: true),
+    column("baseline_days", "Days alone", numeric: true),
+    column("planned_days", "Days planned", numeric: true),
+    column("baseline_cost", "Cost alone", numeric: true),
+    column("planned_cost", "Cost planned", numeric: true),
     column("saving", "Saved", numeric: true),
   ]
 
@@ -45,8 +45,8 @@ view StreetTable() {
   <data_table.Table table={@table} label="Streets" empty="There are no streets yet.">
     view cell(row, field) {
       match field {
-        "cost_alone" => "{words.money(row.cost_alone)}"
-        "cost_planned" => "{words.money(row.cost_planned)}"
+        "baseline_cost" => "{words.money(row.baseline_cost)}"
+        "planned_cost" => "{words.money(row.planned_cost)}"
         "saving" => <Saving cents={row.saving}/>
         else => "{@table.cell_text(row, field)}"
       }
@@ -59,8 +59,8 @@ view ApplicantTable() {
     column("applicant", "Applicant"),
     column("jobs", "Jobs", numeric: true),
     column("moved", "Dates changed", numeric: true),
-    column("cost_alone", "Cost alone", numeric: true),
-    column("cost_planned", "Cost planned", numeric: true),
+    column("baseline_cost", "Cost alone", numeric: true),
+    column("planned_cost", "Cost planned", numeric: true),
     column("saving", "Saved", numeric: true),
   ]
 
@@ -70,8 +70,8 @@ view ApplicantTable() {
   <data_table.Table table={@table} label="Applicants" empty="There are no jobs yet.">
     view cell(row, field) {
       match field {
-        "cost_alone" => "{words.money(row.cost_alone)}"
-        "cost_planned" => "{words.money(row.cost_planned)}"
+        "baseline_cost" => "{words.money(row.baseline_cost)}"
+        "planned_cost" => "{words.money(row.planned_cost)}"
         "saving" => <Saving cents={row.saving}/>
         else => "{@table.cell_text(row, field)}"
       }
@@ -92,7 +92,7 @@ view Closures() {
     for i, planned in desk.plans key planned.street.id {
       <div class="street" role="group" aria-label={planned.street.name}>
         <b>{planned.street.name}</b>
-        <Strip kind="alone" label="Alone" closures={desk.requests[i].closures()}/>
+        <Strip kind="baseline" label="Alone" closures={desk.baselines[i].closures()}/>
         <Strip kind="planned" label="Planned" closures={planned.closures()}/>
       </div>
     }

@@ -31,7 +31,7 @@ test "applicants are compared by what they'd pay" {
 test "closures are drawn as they were asked for, and as they're planned" {
   tab = open_office()
   tab.click("Comparison")
-  expect tab.attribute(css(".street:nth-child(2) .alone i:first-of-type"), "aria-label")
+  expect tab.attribute(css(".street:nth-child(2) .baseline i:first-of-type"), "aria-label")
     == "15 Mar – 8 Apr 2027"
 
   // W1 and G2 close Mill Road for 39 days, from the 74th day of the year.

@@ -10,12 +10,12 @@ import ../rules/words
 import ../state/desk
 import ../state/focus
 
-table Status | label: Str    | tone: Literal {
-  flagged    | "Flagged"     | "danger"
-  stretched  | "Past leeway" | "warning"
-  exempt     | "Exempt"      | "hue-1"
-  sharing    | "Sharing"     | "success"
-  alone      | "Alone"       | "muted"
+table Status  | label: Str    | tone: Literal {
+  flagged     | "Flagged"     | "danger"
+  past_leeway | "Past leeway" | "warning"
+  exempt      | "Exempt"      | "hue-1"
+  sharing     | "Sharing"     | "success"
+  unshared    | "Alone"       | "muted"
 }
 
 data Row {
@@ -37,9 +37,9 @@ Row is fields.Fields
 
 fn status(booking: Booking, dig: Dig) -> Status {
   if booking.is_flagged() { return :flagged }
-  if booking.is_past_leeway() { return :stretched }
+  if booking.is_past_leeway() { return :past_leeway }
   if not booking.job.exemptions.is_empty() { return :exempt }
-  if dig.opening.is_shared() { :sharing } else { :alone }
+  if dig.opening.is_shared() { :sharing } else { :unshared }
 }
 
 fn row(booking: Booking, dig: Dig, street: Str, applicants: Applicants) -> Row {

@@ -18,11 +18,11 @@ const no_dig_label_width = 160.0
 const line_height = 17.0
 const most_lines = 16
 
-pub type Badge = alone | lock | clash | flag | exempt
+pub type Badge = digs_alone | lock | clash | flag | exempt
 
 pub fn badges(booking: Booking, is_clashing: Bool) -> List<Badge> {
   Badge.all.filter(badge => match badge {
-    :alone => booking.job.digs_alone
+    :digs_alone => booking.job.digs_alone
     :lock => booking.job.is_issued()
     :clash => is_clashing
     :flag => booking.is_flagged()

@@ -37,7 +37,7 @@ test "marking a job and taking the mark off are each one step of Undo" {
 test "the calendar, the panel, the list of jobs and the letter say that a job digs alone" {
   tab = open_high_street(sewer_and_leak((4, 26)))
   mark(tab, "G2")
-  expect tab.texts(css(".inscription:has(.alone)")) == ["G2"]
+  expect tab.texts(css(".inscription:has(.digs_alone)")) == ["G2"]
   expect tab.attribute("G2", "aria-description")?.ends_with(", digs alone") == true
   expect tab.texts(css(".marking b")) == ["G2 digs alone."]
   tab.click("Jobs")

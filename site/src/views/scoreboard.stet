@@ -1,20 +1,20 @@
 // The plan's totals, beside what they'd be if every job dug alone on the dates that it asked for.
-import ../rules/plan
+import ../rules/comparison
 import ../rules/words
 import ../state/drag
 
 pub view Scoreboard() {
-  live planned = plan.totals(drag.plans)
-  live requested = plan.totals(drag.requests)
+  live planned = comparison.totals(drag.plans)
+  live base = comparison.totals(drag.baselines)
 
   <dl class="scoreboard">
-    <Score label="Openings" now={@planned.openings} before={@requested.openings}/>
-    <Score label="Closure days" now={@planned.closure_days} before={@requested.closure_days}/>
-    <Score label="Resurfacing" now={@planned.cost} before={@requested.cost} is_money={true}/>
+    <Score label="Openings" now={@planned.openings} before={@base.openings}/>
+    <Score label="Closure days" now={@planned.closure_days} before={@base.closure_days}/>
+    <Score label="Resurfacing" now={@planned.cost} before={@base.cost} is_money={true}/>
     <Score
       label="Flagged digs"
       now={@planned.flagged_jobs}
-      before={@requested.flagged_jobs}
+      before={@base.flagged_jobs}
       class.alarm={@planned.flagged_jobs > 0}
     />
   </dl>

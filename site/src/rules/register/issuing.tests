@@ -1,5 +1,6 @@
 import ../advice/following
 import ../applicants
+import ../baseline
 import ../helpers { Sketch, Small, day_zero, job, jobs_from, paving, register_with, street_with }
 import ../plan
 
@@ -62,7 +63,7 @@ fn take_step(edit register: Register, step: Step, kept: Permit?) {
 fn terms_of_job_1(register: Register) -> List<(Int, Span, Span, Int, Int)>? {
   street = try register.streets.first()
   plan_of(register).dig_with(1)?.bookings.map(it => {
-    (it.job.id, it.turn, it.open, it.charge, plan.cost_alone(it.job, street, register.policy))
+    (it.job.id, it.turn, it.open, it.charge, baseline.cost(it.job, street, register.policy))
   })
 }
 
