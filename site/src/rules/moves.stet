@@ -53,9 +53,10 @@ pub fn shift(current: StreetPlan, handle: Handle, count: Int) -> List<Adjustment
   chosen
 }
 
-// A job that's dropped near its own opening falls back into its old turn. But jobs can also merge
-// with no change of turn, and then only their trenches' last days differ.
-pub fn changes_dates(before: StreetPlan, later: StreetPlan) -> Bool {
+// Whether a drop that leads to `later` should be saved. It isn't if the job only falls back into
+// its old turn. Jobs can also merge with no change of turn, and then only their trenches' last days
+// differ.
+pub fn is_worth_keeping(before: StreetPlan, later: StreetPlan) -> Bool {
   before.street.pavings != later.street.pavings or before.bookings().any(booking => {
     now = later.booking(booking.job.id)
     now?.turn != booking.turn or now?.open != booking.open

@@ -40,5 +40,6 @@ test "a drop is only ignored if it would change no total" (
   chosen =
     shift(before, :job(1), if is_later { distance } else { -distance }) else panic("it can move")
   later = plan.after(before, chosen, policy)
-  expect changes_dates(before, later) or comparison.totals([later]) == comparison.totals([before])
+  expect is_worth_keeping(before, later)
+    or comparison.totals([later]) == comparison.totals([before])
 }

@@ -71,7 +71,7 @@ pub fn footprint(handle: Handle) -> Footprint? { moves.footprint(try plan_with(h
 pub live can_undo = @history.can_undo()
 pub live can_redo = @history.can_redo()
 
-// Every change goes through here, and is one step for Undo.
+// Makes a change to the newest saved plan, and records it as one step for Undo.
 pub fn change<R: Owned, E>(make_change: pure fn(edit Register) -> R fails E) -> R fails E {
   (before, answer) = @store.change(it => (copy it, make_change(edit it)))
   if before != @store.value { @history.record(before) }
@@ -93,14 +93,13 @@ pub fn attempt(make_change: pure fn(edit Register) fails Refusal) -> ignorable B
 
 pub fn adjust(chosen: [Adjustment]) { attempt(it => it.adjust(chosen)) }
 
-pub fn undo_change() {
+// Undo and Redo don't go through `change`, since they mustn't be recorded as steps themselves.
+fn restore(step: fn(edit undo.History<Register>, edit Register) -> Bool) {
   catch_up()
   var restored = copy @saved
-  if @history.undo(edit restored) { @store.set(restored) }
+  if step(edit @history, edit restored) { @store.set(restored) }
 }
 
-pub fn redo_change() {
-  catch_up()
-  var restored = copy @saved
-  if @history.redo(edit restored) { @store.set(restored) }
-}
+pub fn undo_change() { restore((steps, it) => steps.undo(edit it)) }
+
+pub fn redo_change() { restore((steps, it) => steps.redo(edit it)) }

@@ -4,7 +4,8 @@ import page
 import ../rules/adjustments { Adjustment }
 import ../rules/baseline
 import ../rules/moves { Footprint, Handle }
-import ../rules/plan
+import ../rules/plan { StreetPlan }
+import ../rules/works { Policy, Street }
 import ./desk
 import ./focus
 
@@ -45,21 +46,18 @@ var held: Hold? = none
 
 live pending: List<Adjustment> = moves_so_far() else []
 
-// The plans as they'd be if the drag were dropped now.
-pub live plans = desk.plans.map(saved => {
-  is_touched = @outline?.street_id == saved.street.id
-  if is_touched { plan.after(saved, @pending, desk.saved.policy) } else { copy saved }
-})
+// Works out the dragged street again, as it would be after the drop, and keeps the others.
+fn previewed(saved: [StreetPlan], work_out: fn(Street, Policy) -> StreetPlan) -> List<StreetPlan> {
+  saved.map(it => {
+    if @outline?.street_id != it.street.id { return copy it }
+    work_out(adjustments.applied(copy it.street, @pending), desk.saved.policy)
+  })
+}
 
-// The same, if each job dug alone. Those figures depend on the repaving, which can be dragged too.
-pub live baselines = desk.baselines.map(saved => {
-  is_touched = @outline?.street_id == saved.street.id
-  if is_touched {
-    baseline.for_street(adjustments.applied(copy saved.street, @pending), desk.saved.policy)
-  } else {
-    copy saved
-  }
-})
+pub live plans = previewed(desk.plans, plan.coordinated)
+
+// A baseline depends on the repaving, which can be dragged too.
+pub live baselines = previewed(desk.baselines, baseline.for_street)
 
 // Where the pointer has taken the thing, which an opening may pull it away from.
 pub live outline = outline_so_far()
@@ -117,14 +115,14 @@ pub fn follow(event: PointerEvent) {
   @held = Hold { ..hold, count: count.to_int_clamped(earliest, latest) }
 }
 
-fn changes_dates() -> Bool {
+fn is_drop_kept() -> Bool {
   before = desk.plan_with((@held else return false).handle) else return false
-  moves.changes_dates(before, plan.after(before, @pending, desk.saved.policy))
+  moves.is_worth_keeping(before, plan.after(before, @pending, desk.saved.policy))
 }
 
 pub fn drop(event: PointerEvent) {
   if @held?.pointer != event.id { return }
-  if changes_dates() { desk.adjust(@pending) }
+  if is_drop_kept() { desk.adjust(@pending) }
   cancel()
 }
 
