@@ -1,5 +1,5 @@
-// Generated streets, and a slow model of what README.md says that a suggestion may do. It shares no
-// code with the search or its checks.
+// Generated streets, and a slow model of what README.md says that a suggestion may do. Keep it
+// apart from the search and its checks, however alike they look.
 import ../helpers { Sketch, Small, day_zero, leak_exemption, paving, street_with, with_permit }
 import ../no_dig
 import ../plan { StreetPlan }
